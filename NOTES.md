@@ -1,0 +1,18 @@
+# Notes
+
+## Open questions about the spec
+
+1. **What if a mark disagrees with the rough mask?** "Keep" and "exclude" could force pixels on and off, but the spec also says that protected pixels never change. That sentence wins: a marked pixel stays as it came, so product pixels under an exclude mark stay product. A caller who wants to force them passes `rough.union(keep).without(exclude)` as the rough mask.
+2. **Does a mark protect more than its own pixels?** Here it does, in one way each. A piece with a pixel marked keep isn't a speck, and a hole with a pixel marked exclude isn't filled. So a dab is enough to save an earring, or the gap in a mug's handle.
+3. **Does the size limit on holes bind the brush steps too?** Here it only binds `fill_holes`. Growing, or closing cracks, covers any gap that's too narrow for the brush, unless it's marked.
+4. **What lies beyond the frame?** Background, except that shrinking ignores it. So a product that the photo crops isn't pulled off the edge, and closing cracks doesn't join a product to an edge that it's near.
+
+## Rules that must always hold
+
+1. I get the same result as if my recipe had been done pixel by pixel.
+2. Nothing at the end of one row shows up in another row, or outside my mask.
+3. A hole is filled only if it's enclosed and under my size limit.
+4. A pixel that I marked keep or exclude never changes.
+5. A piece is removed as a speck only if it's under my size limit and I marked none of it keep.
+6. The bounds and the changed pixels that I'm given are exactly those of the cleaned mask.
+7. A fifty-megapixel mask is done in moments.
