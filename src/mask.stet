@@ -1,0 +1,99 @@
+// A one-bit picture that says which pixels belong to the product. x counts from the left, and y
+// from the top.
+
+import ./rows { is_set, words_for }
+
+// A width or a height, in pixels.
+pub type Side = Size where it >= 1
+
+pub data Rect { left: Int, top: Int, width: Side, height: Side }
+
+// Why pixels couldn't be read as a mask.
+pub type BadPixels = empty | uneven_row(y: Size) | bad_character(x: Size, y: Size)
+
+BadPixels is Shown {
+  fn text(self) -> Text {
+    match self {
+      :empty => "a mask needs at least one pixel"
+      :uneven_row(y) => "row {y} isn't as long as row 0"
+      :bad_character(x, y) => "pixel {x} of row {y} isn't '#' or '.'"
+    }
+  }
+}
+
+// Each row starts a new word, and is laid out as rows.stet says. The bits that are left over in a
+// row's last word are its padding, and are always 0.
+pub type Mask { pub readonly width: Side, pub readonly height: Side, words: List<u64> }
+  where words.size == words_for(width) * height
+
+pub Mask is Equal
+
+// Returns a mask that's all background.
+pub fn Mask.new(width: Side, height: Side) -> Mask {
+  Mask { width, height, words: List.filled(words_for(width) * height, u64(0)) }
+}
+
+// The number of words in each row.
+pub fn Mask.stride(self) -> Size { words_for(@width) }
+
+pub fn Mask.row(self, y: Size) -> [u64] {
+  require y < @height
+
+  @words[y * @stride()..(y + 1) * @stride()]
+}
+
+// Whether a pixel is product. Those beyond the frame aren't.
+pub fn Mask.get(self, x: Int, y: Int) -> Bool {
+  0 <= x < @width and 0 <= y < @height and is_set(@words[y * @stride() + x / 64], x % 64)
+}
+
+pub fn Mask.set(edit self, x: Size, y: Size, is_product: Bool) {
+  require x < @width, y < @height
+
+  at = y * @stride() + x / 64
+  bit = u64(1) << (x % 64)
+  @words[at] = if is_product { @words[at] | bit } else { @words[at] & ~bit }
+}
+
+// Makes every pixel of an area product. The area has to be inside the frame.
+pub fn Mask.fill(edit self, area: Rect) {
+  require 0 <= area.left <= @width - area.width, 0 <= area.top <= @height - area.height
+
+  stride = @stride()
+  for y in area.top..area.top + area.height {
+    rows.fill(edit @words[y * stride..(y + 1) * stride], area.left, area.left + area.width)
+  }
+}
+
+// Reads a drawing that has a line for each row, with '#' for product and '.' for background.
+pub fn Mask.from_text(drawing: Str) -> Mask fails BadPixels {
+  lines = drawing.lines()
+  first = lines.first() else fail :empty
+  if first.is_empty() { fail :empty }
+  if lines.find_where(line => line.size != first.size) is some(y) { fail :uneven_row(y) }
+
+  var mask = Mask.new(first.size, lines.size)
+  for y, line in lines {
+    for x, character in line.bytes {
+      if character is not '#' | '.' { fail :bad_character(x, y) }
+      mask.set(x, y, character == '#')
+    }
+  }
+
+  mask
+}
+
+// A mask is shown as the drawing that from_text reads.
+pub Mask is Shown {
+  fn text(self) -> Text {
+    var drawing = ""
+    for y in 0..@height {
+      if y > 0 { drawing.push('\n') }
+      for x in 0..@width {
+        drawing.push(if @get(x, y) { '#' } else { '.' })
+      }
+    }
+
+    drawing
+  }
+}

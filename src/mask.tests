@@ -1,0 +1,44 @@
+test "a drawing reads back as it was written" {
+  mask = Mask.from_text("#..\n.##\n")
+  expect mask.width == 3 and mask.height == 2
+  expect mask.row(0) == [0b001] and mask.row(1) == [0b110]
+  expect mask.text() == "#..\n.##"
+}
+
+test "a bad drawing is refused" {
+  expect Mask.from_text("") fails :empty
+  expect Mask.from_text("\n") fails :empty
+  expect Mask.from_text("##\n#") fails :uneven_row(1)
+  expect Mask.from_text("##\n#x") fails :bad_character(1, 1)
+}
+
+test "there's no product beyond the frame" {
+  var mask = Mask.new(64, 2)
+  mask.fill(Rect { left: 0, top: 0, width: 64, height: 2 })
+  expect not mask.get(64, 0) and not mask.get(-1, 1)
+  expect not mask.get(0, -1) and not mask.get(0, 2)
+}
+
+test "a pixel is set and cleared without touching another" {
+  x = each(0, 63, 64, 129)
+  var mask = Mask.new(130, 3)
+  mask.set(x, 1, true)
+  for y in 0..3 {
+    for other in 0..130 { expect mask.get(other, y) == (other == x and y == 1) }
+  }
+
+  mask.set(x, 1, false)
+  expect mask == Mask.new(130, 3)
+}
+
+test "filling an area sets just its pixels" {
+  left = each(0, 1, 63, 64)
+  width = each(1, 63, 64, 65, 128)
+  var filled = Mask.new(192, 4), expected = Mask.new(192, 4)
+  filled.fill(Rect { left, top: 1, width, height: 2 })
+  for y in 1..3 {
+    for x in left..left + width { expected.set(x, y, true) }
+  }
+
+  expect filled == expected
+}

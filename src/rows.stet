@@ -1,0 +1,41 @@
+// Operations on one row of pixels that's packed into words. Pixel x is bit x % 64 of word x / 64,
+// counting from the lowest bit, and a 1 is product.
+
+pub const all_ones: u64 = 0xffff_ffff_ffff_ffff
+
+pub type Bit = Int where 0 <= it < 64
+
+pub fn words_for(width: Size) -> Size { (width + 63) / 64 }
+
+pub fn is_set(word: u64, bit: Bit) -> Bool { (word >> bit) & 1 == 1 }
+
+pub fn bits_from(first: Bit) -> u64 {
+  claim every bit in 0..64 { is_set(result, bit) == (bit >= first) }
+
+  all_ones <<% first
+}
+
+pub fn bits_through(last: Bit) -> u64 {
+  claim every bit in 0..64 { is_set(result, bit) == (bit <= last) }
+
+  all_ones >> (63 - last)
+}
+
+// Calls visit for each word that has some of the pixels start..end, with the bits that hold them.
+inline fn each_word_of(start: Size, end: Size, visit: fn(Size, u64)) {
+  require start < end
+
+  last = (end - 1) / 64
+  var bits = bits_from(start % 64)
+  for at in start / 64..last {
+    visit(at, bits)
+    bits = all_ones
+  }
+
+  visit(last, bits & bits_through((end - 1) % 64))
+}
+
+// Sets the pixels start..end.
+pub fn fill(edit row: [u64], start: Size, end: Size) {
+  each_word_of(start, end, (at, bits) => { row[at] |= bits })
+}
