@@ -33,10 +33,20 @@ pub fn Mask.new(width: Side, height: Side) -> Mask {
   Mask { width, height, words: List.filled(words_for(width) * height, u64(0)) }
 }
 
-// The number of words in each row.
-pub fn Mask.stride(self) -> Size { words_for(@width) }
+// Makes a mask from its rows of words, and clears whatever they have in their padding.
+internal fn Mask.from_words(width: Side, height: Side, take words: List<u64>) -> Mask {
+  require words.size == words_for(width) * height
 
-pub fn Mask.row(self, y: Size) -> [u64] {
+  stride = words_for(width)
+  in_frame = rows.bits_through((width - 1) % 64)
+  for y in 0..height { words[y * stride + stride - 1] &= in_frame }
+  Mask { width, height, words }
+}
+
+// The number of words in each row.
+internal fn Mask.stride(self) -> Size { words_for(@width) }
+
+internal fn Mask.row(self, y: Size) -> [u64] {
   require y < @height
 
   @words[y * @stride()..(y + 1) * @stride()]
@@ -63,6 +73,56 @@ pub fn Mask.fill(edit self, area: Rect) {
   for y in area.top..area.top + area.height {
     rows.fill(edit @words[y * stride..(y + 1) * stride], area.left, area.left + area.width)
   }
+}
+
+pub fn Mask.has_size_of(self, other: Mask) -> Bool {
+  @width == other.width and @height == other.height
+}
+
+// Swaps product and background.
+pub fn Mask.inverted(take self) -> Mask {
+  Mask { width, height, words } = take self
+  Mask.from_words(width, height, flipped(words))
+}
+
+simd fn flipped(take words: List<u64>) -> List<u64> {
+  for edit word in words { word = ~word }
+  words
+}
+
+// The pixels that are in either mask. Like the next three, it needs two masks of one size.
+pub fn Mask.union(take self, other: Mask) -> Mask { @combined(other, (a, b) => a | b) }
+
+// The pixels that are in both masks.
+pub fn Mask.intersection(take self, other: Mask) -> Mask { @combined(other, (a, b) => a & b) }
+
+// The pixels that are in this mask and not in the other.
+pub fn Mask.without(take self, other: Mask) -> Mask { @combined(other, (a, b) => a & ~b) }
+
+// The pixels that are in just one of the masks.
+pub fn Mask.changes_from(take self, other: Mask) -> Mask { @combined(other, (a, b) => a ^ b) }
+
+// `combine` has to give 0 for two bits of 0, so that the padding stays clear.
+inline fn Mask.combined(take self, other: Mask, combine: pure fn(u64, u64) -> u64) -> Mask {
+  require @has_size_of(other)
+
+  for at in 0..@words.size { @words[at] = combine(@words[at], other.words[at]) }
+  self
+}
+
+// The number of product pixels.
+pub simd fn Mask.count(self) -> Size { @words.sum(word => word.count_ones()) }
+
+// The smallest rectangle that holds all of the product, or none if there isn't any.
+pub fn Mask.bounds(self) -> Rect? {
+  top = (try @words.find_where(word => word != 0)) / @stride()
+  bottom = (try @words.find_last_where(word => word != 0)) / @stride()
+
+  var columns = List.filled(@stride(), u64(0))
+  for y in top..=bottom { rows.add(edit columns, @row(y)) }
+  left = try rows.first_pixel(columns)
+  right = try rows.last_pixel(columns)
+  Rect { left, top, width: right - left + 1, height: bottom - top + 1 }
 }
 
 // Reads a drawing that has a line for each row, with '#' for product and '.' for background.

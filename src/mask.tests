@@ -1,3 +1,7 @@
+import random
+import ../test/plain { Grid }
+import ../test/samples { any_grid, grid_of_size, packed }
+
 test "a drawing reads back as it was written" {
   mask = Mask.from_text("#..\n.##\n")
   expect mask.width == 3 and mask.height == 2
@@ -41,4 +45,32 @@ test "filling an area sets just its pixels" {
   }
 
   expect filled == expected
+}
+
+test "masks are combined as their pixels would be" (seed: u64) {
+  var rng = random.new(seed)
+  a = any_grid(edit rng)
+  b = grid_of_size(edit rng, a.width, a.height)
+  expect packed(a).inverted() == by_pixel(a, b, (p, _) => not p)
+  expect packed(a).union(packed(b)) == by_pixel(a, b, (p, q) => p or q)
+  expect packed(a).intersection(packed(b)) == by_pixel(a, b, (p, q) => p and q)
+  expect packed(a).without(packed(b)) == by_pixel(a, b, (p, q) => p and not q)
+  expect packed(a).changes_from(packed(b)) == by_pixel(a, b, (p, q) => p != q)
+}
+
+fn by_pixel(a: Grid, b: Grid, rule: fn(Bool, Bool) -> Bool) -> Mask {
+  packed(Grid(a.width, a.height, (x, y) => rule(a.get(x, y), b.get(x, y))))
+}
+
+test "the count and the bounds are those of the pixels" (seed: u64) {
+  var rng = random.new(seed)
+  grid = any_grid(edit rng)
+  mask = packed(grid)
+  expect mask.count() == grid.pixels.count(is_product => is_product)
+  expect mask.bounds().map(it => (it.left, it.top, Int(it.width), Int(it.height))) == grid.bounds()
+}
+
+test "a blank mask has no bounds" {
+  expect Mask.new(65, 2).bounds() is none
+  expect Mask.new(65, 2).inverted().bounds() == Rect { left: 0, top: 0, width: 65, height: 2 }
 }

@@ -39,3 +39,20 @@ inline fn each_word_of(start: Size, end: Size, visit: fn(Size, u64)) {
 pub fn fill(edit row: [u64], start: Size, end: Size) {
   each_word_of(start, end, (at, bits) => { row[at] |= bits })
 }
+
+// Sets the pixels that are set in another row.
+pub simd fn add(edit row: [u64], other: [u64]) {
+  require other.size == row.size
+
+  for at in 0..row.size { row[at] |= other[at] }
+}
+
+pub fn first_pixel(row: [u64]) -> Int? {
+  at = try row.find_where(word => word != 0)
+  64 * at + row[at].trailing_zeros()
+}
+
+pub fn last_pixel(row: [u64]) -> Int? {
+  at = try row.find_last_where(word => word != 0)
+  64 * at + 63 - row[at].leading_zeros()
+}
