@@ -1,25 +1,15 @@
 // A one-bit picture that says which pixels belong to the product. x counts from the left, and y
 // from the top.
 
+part formats
+
+import masks
 import ./rows { is_set, words_for }
 
 // A width or a height, in pixels.
 pub type Side = Size where it >= 1
 
 pub data Rect { left: Int, top: Int, width: Side, height: Side }
-
-// Why pixels couldn't be read as a mask.
-pub type BadPixels = empty | uneven_row(y: Size) | bad_character(x: Size, y: Size)
-
-BadPixels is Shown {
-  fn text(self) -> Text {
-    match self {
-      :empty => "a mask needs at least one pixel"
-      :uneven_row(y) => "row {y} isn't as long as row 0"
-      :bad_character(x, y) => "pixel {x} of row {y} isn't '#' or '.'"
-    }
-  }
-}
 
 // Each row starts a new word, and is laid out as rows.stet says. The bits that are left over in a
 // row's last word are its padding, and are always 0.
@@ -123,37 +113,4 @@ pub fn Mask.bounds(self) -> Rect? {
   left = try rows.first_pixel(columns)
   right = try rows.last_pixel(columns)
   Rect { left, top, width: right - left + 1, height: bottom - top + 1 }
-}
-
-// Reads a drawing that has a line for each row, with '#' for product and '.' for background.
-pub fn Mask.from_text(drawing: Str) -> Mask fails BadPixels {
-  lines = drawing.lines()
-  first = lines.first() else fail :empty
-  if first.is_empty() { fail :empty }
-  if lines.find_where(line => line.size != first.size) is some(y) { fail :uneven_row(y) }
-
-  var mask = Mask.new(first.size, lines.size)
-  for y, line in lines {
-    for x, character in line.bytes {
-      if character is not '#' | '.' { fail :bad_character(x, y) }
-      mask.set(x, y, character == '#')
-    }
-  }
-
-  mask
-}
-
-// A mask is shown as the drawing that from_text reads.
-pub Mask is Shown {
-  fn text(self) -> Text {
-    var drawing = ""
-    for y in 0..@height {
-      if y > 0 { drawing.push('\n') }
-      for x in 0..@width {
-        drawing.push(if @get(x, y) { '#' } else { '.' })
-      }
-    }
-
-    drawing
-  }
 }

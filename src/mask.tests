@@ -74,3 +74,44 @@ test "a blank mask has no bounds" {
   expect Mask.new(65, 2).bounds() is none
   expect Mask.new(65, 2).inverted().bounds() == Rect { left: 0, top: 0, width: 65, height: 2 }
 }
+
+test "gray pixels at or above the threshold are product" {
+  expect Mask.from_gray(2, 2, [0, 127, 128, 255]).text() == "..\n##"
+  expect Mask.from_gray(2, 2, [0, 1, 0, 255], threshold: 1).text() == ".#\n.#"
+  expect Mask.from_gray(2, 1, [0, 0], threshold: 0) == Mask.from_text("##")
+}
+
+test "gray is read and written pixel by pixel" (seed: u64, threshold: u8) {
+  var rng = random.new(seed)
+  (width, height) = (rng.between(1, 200), rng.between(1, 4))
+  gray = rng.bytes(width * height)
+  mask = Mask.from_gray(width, height, gray, threshold)
+  expect mask == packed(Grid(width, height, (x, y) => gray[y * width + x] >= threshold))
+  expect mask.to_gray() == gray.map(level => if level >= threshold { u8(255) } else { u8(0) })
+}
+
+test "bits are read from the highest, and spare ones are dropped" {
+  mask = Mask.from_bits(10, 2, [0b1100_0001, 0b0111_1111, 0b0000_0000, 0b1000_0001])
+  expect mask == Mask.from_text("##.....#.#\n........#.")
+  expect mask.to_bits() == [0b1100_0001, 0b0100_0000, 0b0000_0000, 0b1000_0000]
+}
+
+test "bits are read and written pixel by pixel" (seed: u64) {
+  var rng = random.new(seed)
+  (width, height) = (rng.between(1, 200), rng.between(1, 4))
+  line_size = (width + 7) / 8
+  bits = rng.bytes(line_size * height)
+  mask = Mask.from_bits(width, height, bits)
+  grid = Grid(width, height, (x, y) => (bits[y * line_size + x / 8] >> (7 - x % 8)) & 1 == 1)
+  expect mask == packed(grid)
+  expect Mask.from_bits(width, height, mask.to_bits()) == mask
+  expect mask.to_bits().sum(byte => byte.count_ones()) == mask.count()
+}
+
+test "bytes that don't match the size are refused, before anything is allocated" {
+  expect Mask.from_gray(2, 2, [0, 0, 0]) fails :wrong_size(3, 2, 2)
+  expect Mask.from_gray(2, 2, [0, 0, 0, 0, 0]) fails :wrong_size(5, 2, 2)
+  expect Mask.from_bits(9, 2, [0, 0, 0]) fails :wrong_size(3, 9, 2)
+  expect Mask.from_gray(1 << 32, 1 << 32, []) fails :wrong_size(..)
+  expect Mask.from_bits(1 << 56, 1 << 56, []) fails :wrong_size(..)
+}
