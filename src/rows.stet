@@ -56,3 +56,22 @@ pub fn last_pixel(row: [u64]) -> Int? {
   at = try row.find_last_where(word => word != 0)
   64 * at + 63 - row[at].leading_zeros()
 }
+
+// Calls visit with the start and end of each run of set pixels, from left to right.
+pub inline fn each_run(row: [u64], visit: fn(Size, Size)) {
+  var start: Size = 0
+  var pixel_before = u64(0)
+  for at, word in row {
+    // An edge is a pixel that differs from the one before, so starts and ends take turns.
+    var edges = word ^ ((word <<% 1) | pixel_before)
+    while edges != 0 {
+      bit = edges.trailing_zeros()
+      if is_set(word, bit) { start = 64 * at + bit } else { visit(start, 64 * at + bit) }
+      edges &= edges - 1
+    }
+
+    pixel_before = word >> 63
+  }
+
+  if pixel_before == 1 { visit(start, 64 * row.size) }
+}

@@ -1,0 +1,41 @@
+// Draws the offsets from -2 to 2, with a space after each row but the last.
+fn drawn(brush: Brush) -> Text {
+  var mask = Mask.new(5, 5)
+  for bar in brush.bars {
+    mask.fill(Rect {
+      left: bar.left + 2,
+      top: bar.top + 2,
+      width: bar.width,
+      height: brush.bar_height,
+    })
+  }
+
+  mask.text().replace("\n", " ")
+}
+
+test drawn {
+  Brush.square(0)       => "..... ..... ..#.. ..... ....."
+  Brush.disk(0)         => "..... ..... ..#.. ..... ....."
+  Brush.square(1)       => "..... .###. .###. .###. ....."
+  Brush.disk(1)         => "..... ..#.. .###. ..#.. ....."
+  Brush.diamond(2)      => "..#.. .###. ##### .###. ..#.."
+  Brush.rectangle(4, 2) => "..... ####. ####. ..... ....."
+}
+
+test "a drawn brush keeps its shape, and can be turned around" {
+  brush = Brush.from_mask(Mask.from_text("#.##\n.#..\n...."))
+  expect drawn(brush) == "..... #.##. .#... ..... ....."
+  expect drawn(brush.reflected()) == "..... ..... ...#. .##.# ....."
+  expect brush.extent() == Rect { left: -2, top: -1, width: 4, height: 2 }
+  expect brush.bars.map(bar => Int(bar.width)) == [2, 1, 1]
+}
+
+test "an even rectangle is turned around its center" {
+  expect drawn(Brush.rectangle(4, 2).reflected()) == "..... ..... .#### .#### ....."
+}
+
+test "a bar can fill its row to the end of a word" {
+  expect Brush.from_mask(Mask.new(128, 1).inverted()).bars == Brush.rectangle(128, 1).bars
+}
+
+test "a brush can't be empty" { expect Brush.from_mask(Mask.new(3, 3)) fails EmptyBrush {} }
