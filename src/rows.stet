@@ -75,3 +75,40 @@ pub inline fn each_run(row: [u64], visit: fn(Size, Size)) {
 
   if pixel_before == 1 { visit(start, 64 * row.size) }
 }
+
+// Sets each pixel x for which `other` has pixel x + shift. The rows can differ in size, and there's
+// only background beyond the ends of `other`.
+pub inline fn add_shifted(edit row: [u64], other: [u64], shift: Int) {
+  skip = shift >> 6
+  bit = shift & 63
+
+  // Each word of the row lies across two words of the other. These have both inside it.
+  start = max(0, -skip)
+  end = min(row.size, other.size - 1 - skip)
+  if start < end {
+    add_straddling(edit row[start..end], other[start + skip..end + skip + 1], bit)
+  }
+
+  // These lie across its two ends.
+  if edit row.get(-1 - skip) is some(word) { word |= straddling(0, other[0], bit) }
+  if edit row.get(other.size - 1 - skip) is some(word) {
+    word |= straddling(other[other.size - 1], 0, bit)
+  }
+}
+
+inline fn add_straddling(edit row: [u64], other: [u64], first: Bit) {
+  require other.size == row.size + 1
+
+  for at in 0..row.size { row[at] |= straddling(other[at], other[at + 1], first) }
+}
+
+// The 64 pixels that start at bit `first` of one word, and run on into the next.
+inline fn straddling(word: u64, next: u64, first: Bit) -> u64 {
+  claim every bit in 0..64 {
+    is_set(result, bit)
+      == if first + bit < 64 { is_set(word, first + bit) } else { is_set(next, first + bit - 64) }
+  }
+
+  // The second shift is in two parts, since it's by 64 when `first` is 0.
+  (word >> first) | ((next <<% 1) <<% (63 - first))
+}

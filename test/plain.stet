@@ -29,3 +29,35 @@ pub fn Grid.bounds(self) -> (Int, Int, Int, Int)? {
 
   if right < 0 { none } else { (left, top, right - left + 1, bottom - top + 1) }
 }
+
+// A brush is a list of these.
+pub data Offset { x: Int, y: Int }
+
+// The offsets in a box that pass a test. The box's center is at (width / 2, height / 2).
+pub fn offsets(width: Int, height: Int, is_in_brush: fn(Int, Int) -> Bool) -> List<Offset> {
+  var found = List<Offset>()
+  for y in -(height / 2)..height - height / 2 {
+    for x in -(width / 2)..width - width / 2 {
+      if is_in_brush(x, y) { found.push(Offset { x, y }) }
+    }
+  }
+
+  found
+}
+
+pub fn disk(radius: Int) -> List<Offset> {
+  offsets(2 * radius + 1, 2 * radius + 1, (x, y) => x * x + y * y <= radius * radius)
+}
+
+pub fn grow(grid: Grid, brush: [Offset]) -> Grid {
+  Grid(grid.width, grid.height, (x, y) => brush.any(offset => grid.get(x - offset.x, y - offset.y)))
+}
+
+pub fn shrink(grid: Grid, brush: [Offset]) -> Grid {
+  Grid(grid.width, grid.height, (x, y) => {
+    brush.all(
+      offset => grid.get(x + offset.x, y + offset.y)
+        or not grid.is_in_frame(x + offset.x, y + offset.y)
+    )
+  })
+}

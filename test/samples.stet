@@ -1,8 +1,9 @@
-// Masks for tests to work on.
+// Masks and brushes for tests to work on.
 
 import random
+import ../src/brush { Brush }
 import ../src/mask { Mask }
-import ./plain { Grid }
+import ./plain { Grid, Offset }
 
 // Mistakes gather where a row ends at or near the end of a word.
 const widths = [1, 2, 7, 31, 63, 64, 65, 100, 127, 128, 129, 192, 330]
@@ -40,4 +41,31 @@ pub fn packed(grid: Grid) -> Mask {
   }
 
   mask
+}
+
+// Returns a brush, and the offsets that it should stand for.
+pub fn any_brush(edit rng: random.Rng) -> (Brush, List<Offset>) {
+  radius = rng.below(6)
+  side = 2 * radius + 1
+  match rng.below(7) {
+    0 => (Brush.square(radius), plain.offsets(side, side, (_, _) => true))
+    1 => (Brush.disk(radius), plain.disk(radius))
+    2 => (Brush.diamond(radius), plain.offsets(side, side, (x, y) => x.abs() + y.abs() <= radius))
+    3 => rectangle(rng.between(1, 4), rng.between(1, 32))
+    4 => rectangle(rng.between(1, 140), 1)
+    5 => scattered(edit rng, rng.between(1, 7), rng.between(1, 7), 0.5)
+    else => scattered(edit rng, rng.between(1, 280), rng.between(1, 3), 0.01)
+  }
+}
+
+pub fn rectangle(width: Int, height: Int) -> (Brush, List<Offset>) {
+  (Brush.rectangle(width, height), plain.offsets(width, height, (_, _) => true))
+}
+
+// A lopsided brush, which may lack its own center.
+fn scattered(edit rng: random.Rng, width: Int, height: Int, density: F64) -> (Brush, List<Offset>) {
+  var shape = Grid(width, height, (_, _) => rng.chance(density))
+  shape.pixels[rng.below(width * height)] = true
+  brush = Brush.from_mask(packed(shape)) catch _ { panic("the shape has a pixel") }
+  (brush, plain.offsets(width, height, (x, y) => shape.get(x + width / 2, y + height / 2)))
 }

@@ -1,0 +1,87 @@
+// Grows and shrinks a mask with a brush. It's all done by `sweep`, since to shrink the product is
+// to grow the background.
+
+import ./brush { Brush }
+import ./mask { Mask, Rect, Side }
+import ./rows { words_for }
+
+// Stamps the brush on every product pixel.
+pub fn grow(mask: Mask, brush: Brush) -> Mask {
+  sweep(mask, brush, Rect { left: 0, top: 0, width: mask.width, height: mask.height })
+}
+
+// Leaves the pixels where the brush touches no background. What's beyond the frame is ignored.
+pub fn shrink(take mask: Mask, brush: Brush) -> Mask {
+  grow(mask.inverted(), brush.reflected()).inverted()
+}
+
+// Stamps the brush on every product pixel of an endless plane, and returns a window of that plane.
+fn sweep(mask: Mask, brush: Brush, window: Rect) -> Mask {
+  stride = words_for(window.width)
+
+  // Stamp only the bottom row of each bar, and then draw that upward to the bar's height.
+  extra_rows = brush.bar_height - 1
+  var words = List.filled(stride * (window.height + extra_rows), u64(0))
+  stamp_rows(edit words, mask, brush, window.left, window.top - extra_rows, window.width)
+  spread(extra_rows, distance => add_later_words(edit words, distance * stride))
+
+  words.truncate(stride * window.height)
+  Mask.from_words(window.width, window.height, words)
+}
+
+// Fills `out` with rows that start at (left, top), as if each bar were only its top row.
+//
+// Stamping a bar is shifting a row of the mask into place, and then widening it. Widening twice
+// adds up, so the bars are added to one row, widest first, and that's only widened by the
+// difference from each bar to the next. All of the work stays in the cache.
+simd fn stamp_rows(edit out: [u64], mask: Mask, brush: Brush, left: Int, top: Int, width: Side) {
+  stride = words_for(width)
+  bars = brush.widest_first()
+
+  // Widening draws pixels to the left, so it needs those that are past the window's right edge.
+  var row = List.filled(words_for(width + bars[0].width - 1), u64(0))
+  var scratch = copy row
+  for y in 0..out.size / stride {
+    row.fill(0)
+    var width_to_go = bars[0].width
+    for bar in bars {
+      source_y = top + y - bar.top
+      if not (0 <= source_y < mask.height) { continue }
+
+      widen(edit row, edit scratch, width_to_go - bar.width)
+      width_to_go = bar.width
+      rows.add_shifted(edit row, mask.row(source_y), left - (bar.left + bar.width - 1))
+    }
+
+    widen(edit row, edit scratch, width_to_go - 1)
+    out[y * stride..(y + 1) * stride].copy_from(row[..stride])
+  }
+}
+
+// Sets the `extra` pixels to the left of each one that's set.
+inline fn widen(edit row: [u64], edit scratch: [u64], extra: Size) {
+  spread(extra, distance => {
+    scratch.copy_from(row)
+    rows.add_shifted(edit row, scratch, distance)
+  })
+}
+
+// Stretches something by `extra`, with calls that each add a copy of it at some distance. Each call
+// but the last doubles the length, so it takes about log2(extra) of them.
+inline fn spread(extra: Size, add_copy: fn(Size)) {
+  var done: Size = 0
+  while done < extra {
+    distance = min(done + 1, extra - done)
+    add_copy(distance)
+    done += distance
+  }
+}
+
+// Adds to each word the one that was `distance` after it.
+fn add_later_words(edit words: [u64], distance: Size) {
+  for at in 0..words.size - distance by distance {
+    size = min(distance, words.size - distance - at)
+    middle = at + distance
+    rows.add(edit words[..middle][at..at + size], words[middle..][..size])
+  }
+}

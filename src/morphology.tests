@@ -1,0 +1,38 @@
+import random
+import ../test/plain { Grid }
+import ../test/samples { any_brush, any_grid, packed }
+
+test "growing stamps the brush the way that it was drawn" {
+  brush = Brush.from_mask(Mask.from_text("#..\n.##\n..."))
+  expect grow(Mask.from_text(".....\n..#..\n....."), brush).text() == ".#...\n..##.\n....."
+}
+
+test "shrinking doesn't pull a cropped product off the edge" {
+  cropped = Mask.from_text(".....\n####.\n####.\n####.")
+  expect shrink(cropped, Brush.square(1)).text() == ".....\n.....\n###..\n###.."
+}
+
+test "nothing leaks from the end of a row to the next, or back" {
+  width = each(63, 64, 65, 128)
+  x = each(0, width - 1)
+  radius = each(1, 63, 64, 200)
+  brush = Brush.rectangle(2 * radius + 1, 1)
+  dot = packed(Grid(width, 3, (at, y) => y == 1 and at == x))
+  line = packed(Grid(width, 3, (at, y) => y == 1 and (at - x).abs() <= radius))
+  expect grow(dot, brush) == line
+  expect shrink(dot.inverted(), brush) == line.inverted()
+}
+
+test "a disk that's wider than two words is round" {
+  dot = packed(Grid(150, 150, (x, y) => x == 80 and y == 72))
+  disk = packed(Grid(150, 150, (x, y) => (x - 80).pow(2) + (y - 72).pow(2) <= 70 * 70))
+  expect grow(dot, Brush.disk(70)) == disk
+}
+
+test "growing and shrinking match the plain versions" (seed: u64) {
+  var rng = random.new(seed)
+  grid = any_grid(edit rng)
+  (brush, offsets) = any_brush(edit rng)
+  expect grow(packed(grid), brush) == packed(plain.grow(grid, offsets))
+  expect shrink(packed(grid), brush) == packed(plain.shrink(grid, offsets))
+}
