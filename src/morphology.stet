@@ -15,6 +15,21 @@ pub fn shrink(take mask: Mask, brush: Brush) -> Mask {
   grow(mask.inverted(), brush.reflected()).inverted()
 }
 
+// Fills the background that the brush can't reach without touching the product. This grows the mask
+// into a frame that's large enough to lose nothing, and shrinks it back. Within the old frame, a
+// product that grew as far as the edge would stick to it.
+pub fn close_cracks(mask: Mask, brush: Brush) -> Mask {
+  reach = brush.extent()
+  grown = sweep(mask, brush, Rect {
+    ..reach,
+    width: mask.width + reach.width - 1,
+    height: mask.height + reach.height - 1,
+  })
+
+  old_frame = Rect { left: -reach.left, top: -reach.top, width: mask.width, height: mask.height }
+  sweep(grown.inverted(), brush.reflected(), old_frame).inverted()
+}
+
 // Stamps the brush on every product pixel of an endless plane, and returns a window of that plane.
 fn sweep(mask: Mask, brush: Brush, window: Rect) -> Mask {
   stride = words_for(window.width)

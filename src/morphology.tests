@@ -36,3 +36,29 @@ test "growing and shrinking match the plain versions" (seed: u64) {
   expect grow(packed(grid), brush) == packed(plain.grow(grid, offsets))
   expect shrink(packed(grid), brush) == packed(plain.shrink(grid, offsets))
 }
+
+test "a crack is closed, and a wider gap isn't" {
+  cracked = Mask.from_text("##..##...##\n##..##...##")
+  expect close_cracks(cracked, Brush.square(1)).text() == "######...##\n######...##"
+}
+
+test "closing cracks doesn't join the product to an edge that it's near" {
+  block = Mask.from_text("....\n.##.\n.##.\n....")
+  expect close_cracks(block, Brush.disk(each(1, 2, 70))) == block
+}
+
+test "closing cracks matches the plain version" (seed: u64) {
+  var rng = random.new(seed)
+  grid = any_grid(edit rng)
+  (brush, offsets) = any_brush(edit rng)
+  expect close_cracks(packed(grid), brush) == packed(plain.close_cracks(grid, offsets))
+}
+
+test "closing cracks takes nothing away, and leaves none to close" (seed: u64) {
+  var rng = random.new(seed)
+  mask = packed(any_grid(edit rng))
+  (brush, _) = any_brush(edit rng)
+  closed = close_cracks(mask, brush)
+  expect mask.without(closed).count() == 0
+  expect close_cracks(closed, brush) == closed
+}

@@ -50,7 +50,7 @@ pub fn disk(radius: Int) -> List<Offset> {
 }
 
 pub fn grow(grid: Grid, brush: [Offset]) -> Grid {
-  Grid(grid.width, grid.height, (x, y) => brush.any(offset => grid.get(x - offset.x, y - offset.y)))
+  Grid(grid.width, grid.height, (x, y) => is_grown(grid, brush, x, y))
 }
 
 pub fn shrink(grid: Grid, brush: [Offset]) -> Grid {
@@ -60,4 +60,16 @@ pub fn shrink(grid: Grid, brush: [Offset]) -> Grid {
         or not grid.is_in_frame(x + offset.x, y + offset.y)
     )
   })
+}
+
+// Grows and then shrinks, as if there were no frame.
+pub fn close_cracks(grid: Grid, brush: [Offset]) -> Grid {
+  Grid(grid.width, grid.height, (x, y) => {
+    brush.all(offset => is_grown(grid, brush, x + offset.x, y + offset.y))
+  })
+}
+
+// Whether growing would reach a pixel, which may be beyond the frame.
+fn is_grown(grid: Grid, brush: [Offset], x: Int, y: Int) -> Bool {
+  brush.any(offset => grid.get(x - offset.x, y - offset.y))
 }
