@@ -40,6 +40,13 @@ pub fn fill(edit row: [u64], start: Size, end: Size) {
   each_word_of(start, end, (at, bits) => { row[at] |= bits })
 }
 
+// Whether any of the pixels start..end is set.
+pub fn has_any(row: [u64], start: Size, end: Size) -> Bool {
+  var found = u64(0)
+  each_word_of(start, end, (at, bits) => { found |= row[at] & bits })
+  found != 0
+}
+
 // Sets the pixels that are set in another row.
 pub simd fn add(edit row: [u64], other: [u64]) {
   require other.size == row.size

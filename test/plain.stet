@@ -73,3 +73,53 @@ pub fn close_cracks(grid: Grid, brush: [Offset]) -> Grid {
 fn is_grown(grid: Grid, brush: [Offset], x: Int, y: Int) -> Bool {
   brush.any(offset => grid.get(x - offset.x, y - offset.y))
 }
+
+pub fn remove_specks(grid: Grid, under: Int, keep: Grid) -> Grid {
+  var cleaned = grid
+  each_region(grid, true, offsets(3, 3, (_, _) => true), piece => {
+    if piece.size < under and not piece.any(at => keep.pixels[at]) {
+      for at in piece { cleaned.pixels[at] = false }
+    }
+  })
+
+  cleaned
+}
+
+pub fn fill_holes(grid: Grid, under: Int, exclude: Grid) -> Grid {
+  sides = offsets(3, 3, (x, y) => x.abs() + y.abs() == 1)
+  var cleaned = grid
+  each_region(grid, false, sides, hole => {
+    is_enclosed = hole.all(at => {
+      sides.all(side => grid.is_in_frame(at % grid.width + side.x, at / grid.width + side.y))
+    })
+
+    if is_enclosed and hole.size < under and not hole.any(at => exclude.pixels[at]) {
+      for at in hole { cleaned.pixels[at] = true }
+    }
+  })
+
+  cleaned
+}
+
+// Floods each region of one color, and calls visit with the positions of its pixels.
+fn each_region(grid: Grid, color: Bool, neighbors: [Offset], visit: fn([Int])) {
+  var is_waiting = grid.pixels.map(pixel => pixel == color)
+  for first in 0..grid.pixels.size {
+    if not is_waiting[first] { continue }
+    is_waiting[first] = false
+    var region: List<Int> = [first], done = 0
+    while done < region.size {
+      for offset in neighbors {
+        (x, y) = (region[done] % grid.width + offset.x, region[done] / grid.width + offset.y)
+        if grid.is_in_frame(x, y) and is_waiting[y * grid.width + x] {
+          is_waiting[y * grid.width + x] = false
+          region.push(y * grid.width + x)
+        }
+      }
+
+      done += 1
+    }
+
+    visit(region)
+  }
+}

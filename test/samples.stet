@@ -69,3 +69,18 @@ fn scattered(edit rng: random.Rng, width: Int, height: Int, density: F64) -> (Br
   brush = Brush.from_mask(packed(shape)) catch _ { panic("the shape has a pixel") }
   (brush, plain.offsets(width, height, (x, y) => shape.get(x + width / 2, y + height / 2)))
 }
+
+// Marks that cover none, a little or much of a grid.
+pub fn marks_for(edit rng: random.Rng, grid: Grid) -> Grid {
+  density = noise_levels[rng.below(noise_levels.size)]
+  Grid(grid.width, grid.height, (_, _) => rng.chance(density))
+}
+
+// A size limit. Most are small, so that some region is likely to be just at the limit.
+pub fn any_limit(edit rng: random.Rng) -> Size {
+  match rng.below(8) {
+    0 => 1 << 56
+    1 | 2 => rng.below(300)
+    else => rng.below(8)
+  }
+}
