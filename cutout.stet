@@ -4,6 +4,8 @@ pub module
 
 import ./src/brush
 import ./src/mask
+import ./src/morphology
+import ./src/regions
 
 pub type Mask = mask.Mask
 pub type Side = mask.Side
@@ -11,3 +13,56 @@ pub type Rect = mask.Rect
 pub type BadPixels = mask.BadPixels
 pub type Brush = brush.Brush
 pub type EmptyBrush = brush.EmptyBrush
+
+// One step of a recipe. Sizes are numbers of pixels.
+pub type Step =
+  | grow(Brush)                 // Stamps the brush on every product pixel.
+  | shrink(Brush)               // Leaves the pixels where the brush touches no background.
+  | close_cracks(Brush)         // Fills the gaps that the brush doesn't fit into.
+  | remove_specks(under: Size)  // Removes the pieces that are smaller than this.
+  | fill_holes(under: Size)     // Fills the enclosed holes that are smaller than this.
+
+// The areas that a retoucher has protected. No step changes a pixel that's in either one.
+pub data Marks {
+  keep: Mask? = none,     // A piece that has one of these pixels isn't removed as a speck.
+  exclude: Mask? = none,  // A hole that has one of these pixels isn't filled.
+}
+
+pub data Cleaned {
+  mask: Mask,
+  bounds: Rect?,  // This is none if no product is left.
+  changed: Mask,  // The pixels that differ from the rough mask's.
+}
+
+// Says which marks aren't the size of the rough mask.
+pub type MisfitMarks = keep | exclude
+
+MisfitMarks is Shown {
+  fn text(self) -> Text { "the {@name} marks aren't the same size as the mask" }
+}
+
+// Does the steps of a recipe in order.
+pub fn clean(rough: Mask, recipe: [Step], marks: Marks = Marks {}) -> Cleaned fails MisfitMarks {
+  if marks.keep is some(area) and not area.has_size_of(rough) { fail :keep }
+  if marks.exclude is some(area) and not area.has_size_of(rough) { fail :exclude }
+
+  var current = rough
+  for step in recipe {
+    // Marked pixels are put back after each step, so that no later step builds on a change to one.
+    current = apply(current, step, marks)
+    if marks.keep is some(area) { current = current.patched(rough, area) }
+    if marks.exclude is some(area) { current = current.patched(rough, area) }
+  }
+
+  Cleaned { bounds: current.bounds(), changed: current.changes_from(rough), mask: current }
+}
+
+fn apply(take current: Mask, step: Step, marks: Marks) -> Mask {
+  match step {
+    :grow(shape) => morphology.grow(current, shape)
+    :shrink(shape) => morphology.shrink(current, shape)
+    :close_cracks(shape) => morphology.close_cracks(current, shape)
+    :remove_specks(under) => regions.remove_specks(current, under, marks.keep)
+    :fill_holes(under) => regions.fill_holes(current, under, marks.exclude)
+  }
+}

@@ -100,6 +100,17 @@ inline fn Mask.combined(take self, other: Mask, combine: pure fn(u64, u64) -> u6
   self
 }
 
+// Takes the pixels in `area` from the source, and leaves the rest.
+pub fn Mask.patched(take self, source: Mask, area: Mask) -> Mask {
+  require @has_size_of(source), @has_size_of(area)
+
+  for at in 0..@words.size {
+    @words[at] = (@words[at] & ~area.words[at]) | (source.words[at] & area.words[at])
+  }
+
+  self
+}
+
 // The number of product pixels.
 pub simd fn Mask.count(self) -> Size { @words.sum(word => word.count_ones()) }
 

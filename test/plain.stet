@@ -123,3 +123,29 @@ fn each_region(grid: Grid, color: Bool, neighbors: [Offset], visit: fn([Int])) {
     visit(region)
   }
 }
+
+pub type Step =
+  | grow(List<Offset>)
+  | shrink(List<Offset>)
+  | close_cracks(List<Offset>)
+  | remove_specks(Int)
+  | fill_holes(Int)
+
+pub fn clean(rough: Grid, recipe: [Step], keep: Grid, exclude: Grid) -> Grid {
+  var grid = rough
+  for step in recipe {
+    proposed = match step {
+      :grow(brush) => grow(grid, brush)
+      :shrink(brush) => shrink(grid, brush)
+      :close_cracks(brush) => close_cracks(grid, brush)
+      :remove_specks(under) => remove_specks(grid, under, keep)
+      :fill_holes(under) => fill_holes(grid, under, exclude)
+    }
+
+    for at, pixel in proposed.pixels {
+      if not keep.pixels[at] and not exclude.pixels[at] { grid.pixels[at] = pixel }
+    }
+  }
+
+  grid
+}
