@@ -1,0 +1,61 @@
+// Times each step on masks of fifty megapixels.
+
+import cutout { Brush, Marks, Mask, Step }
+import random
+import ../test/scene { height, width }
+
+const rounds = 5
+
+// Prints the best time of a few calls, and the call's answer so that the work can't be dropped.
+fn time<E>(name: Str, work: fn() -> Int fails E) fails E {
+  var best = 1h, answer = 0
+  for _ in 0..rounds {
+    start = Clock.monotonic()
+    answer = work()
+    best = min(best, Clock.monotonic() - start)
+  }
+
+  milliseconds = (1000.0 * best.float_seconds()).to_fixed(1)
+  Console.print("{name.pad_end(32)}{milliseconds.pad_start(8)} ms  ({answer})")
+}
+
+fn time_recipe(name: Str, rough: Mask, recipe: [Step], marks: Marks = Marks {}) {
+  time(name, () => cutout.clean(rough, recipe, marks).changed.count())
+}
+
+fn main() {
+  gray = scene.rough_gray()
+  rough = Mask.from_gray(width, height, gray)
+  bits = rough.to_bits()
+  time("from_gray", () => Mask.from_gray(width, height, gray).count())
+  time("to_gray", () => rough.to_gray().size)
+  time("from_bits", () => Mask.from_bits(width, height, bits).count())
+  time("to_bits", () => rough.to_bits().size)
+
+  time_recipe("no steps", rough, [])
+  for radius in [1, 10, 100] {
+    time_recipe("grow, square of radius {radius}", rough, [:grow(Brush.square(radius))])
+    time_recipe("grow, disk of radius {radius}", rough, [:grow(Brush.disk(radius))])
+  }
+
+  time_recipe("shrink, disk of radius 10", rough, [:shrink(Brush.disk(10))])
+  time_recipe("close cracks, disk of radius 10", rough, [:close_cracks(Brush.disk(10))])
+  time_recipe("remove specks", rough, [:remove_specks(under: 64)])
+  time_recipe("fill holes", rough, [:fill_holes(under: 100)])
+
+  unmarked = Mask.new(width, height)
+  recipe = [Step.remove_specks(under: 64), :close_cracks(Brush.disk(3)), :fill_holes(under: 100)]
+  time_recipe("specks, cracks and holes", rough, recipe, Marks {
+    keep: unmarked,
+    exclude: unmarked,
+  })
+
+  // These are the hardest masks to find regions in.
+  var rng = random.new(1)
+  noise = Mask.from_bits(width, height, rng.bytes(bits.size))
+  time_recipe("remove specks from noise", noise, [:remove_specks(under: 64)])
+  checks = List.filled_by(width * height, at => u8((at % width + at / width) % 2))
+  checkerboard = Mask.from_gray(width, height, checks, threshold: 1)
+  time_recipe("remove specks from checkerboard", checkerboard, [:remove_specks(under: 64)])
+  time_recipe("fill holes in checkerboard", checkerboard, [:fill_holes(under: 100)])
+}
