@@ -5,6 +5,10 @@ import ./brush { Brush }
 import ./mask { Mask, Rect, Side }
 import ./rows { words_for }
 
+// Bands of rows are stamped in parallel. A small mask is one band, and stays on the caller's
+// thread.
+const words_per_band = 8192
+
 // Stamps the brush on every product pixel.
 pub fn grow(mask: Mask, brush: Brush) -> Mask {
   sweep(mask, brush, Rect { left: 0, top: 0, width: mask.width, height: mask.height })
@@ -37,7 +41,11 @@ fn sweep(mask: Mask, brush: Brush, window: Rect) -> Mask {
   // Stamp only the bottom row of each bar, and then draw that upward to the bar's height.
   extra_rows = brush.bar_height - 1
   var words = List.filled(stride * (window.height + extra_rows), u64(0))
-  stamp_rows(edit words, mask, brush, window.left, window.top - extra_rows, window.width)
+  words.parallel_chunks(words_per_band.round_up(stride), (start, edit band) => {
+    top = window.top - extra_rows + start / stride
+    stamp_rows(edit band, mask, brush, window.left, top, window.width)
+  })
+
   spread(extra_rows, distance => add_later_words(edit words, distance * stride))
 
   words.truncate(stride * window.height)
