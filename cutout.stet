@@ -43,11 +43,25 @@ MisfitMarks is Shown {
 
 // Does the steps of a recipe in order.
 pub fn clean(rough: Mask, recipe: [Step], marks: Marks = Marks {}) -> Cleaned fails MisfitMarks {
+  claim succeeds == (fits(marks.keep, rough) and fits(marks.exclude, rough))
+  claim if succeeds { leaves_marked_pixels(result.mask, rough, marks) }
+  claim if succeeds {
+    result.mask.has_size_of(rough) and result.changed.has_size_of(rough)
+  }
+
+  claim if succeeds {
+    every x: Int, y: Int {
+      result.changed.get(x, y) == (result.mask.get(x, y) != rough.get(x, y))
+    }
+  }
+
   if marks.keep is some(area) and not area.has_size_of(rough) { fail :keep }
   if marks.exclude is some(area) and not area.has_size_of(rough) { fail :exclude }
 
   var current = rough
   for step in recipe {
+    invariant leaves_marked_pixels(current, rough, marks)
+
     // Marked pixels are put back after each step, so that no later step builds on a change to one.
     current = apply(current, step, marks)
     if marks.keep is some(area) { current = current.patched(rough, area) }
@@ -64,5 +78,24 @@ fn apply(take current: Mask, step: Step, marks: Marks) -> Mask {
     :close_cracks(shape) => morphology.close_cracks(current, shape)
     :remove_specks(under) => regions.remove_specks(current, under, marks.keep)
     :fill_holes(under) => regions.fill_holes(current, under, marks.exclude)
+  }
+}
+
+spec fn fits(marked: Mask?, rough: Mask) -> Bool {
+  if marked is some(area) {
+    area.width == rough.width and area.height == rough.height
+  } else {
+    true
+  }
+}
+
+spec fn is_marked(marks: Marks, x: Int, y: Int) -> Bool {
+  (marks.keep is some(kept) and kept.get(x, y))
+    or (marks.exclude is some(excluded) and excluded.get(x, y))
+}
+
+spec fn leaves_marked_pixels(cleaned: Mask, rough: Mask, marks: Marks) -> Bool {
+  every x: Int, y: Int {
+    if is_marked(marks, x, y) { cleaned.get(x, y) == rough.get(x, y) }
   }
 }

@@ -90,7 +90,14 @@ pub fn Mask.intersection(take self, other: Mask) -> Mask { @combined(other, (a, 
 pub fn Mask.without(take self, other: Mask) -> Mask { @combined(other, (a, b) => a & ~b) }
 
 // The pixels that are in just one of the masks.
-pub fn Mask.changes_from(take self, other: Mask) -> Mask { @combined(other, (a, b) => a ^ b) }
+pub fn Mask.changes_from(take self, other: Mask) -> Mask {
+  claim result.has_size_of(other)
+  claim every x: Int, y: Int {
+    result.get(x, y) == ((old self).get(x, y) != other.get(x, y))
+  }
+
+  @combined(other, (a, b) => a ^ b)
+}
 
 // `combine` has to give 0 for two bits of 0, so that the padding stays clear.
 inline fn Mask.combined(take self, other: Mask, combine: pure fn(u64, u64) -> u64) -> Mask {
@@ -103,6 +110,10 @@ inline fn Mask.combined(take self, other: Mask, combine: pure fn(u64, u64) -> u6
 // Takes the pixels in `area` from the source, and leaves the rest.
 pub fn Mask.patched(take self, source: Mask, area: Mask) -> Mask {
   require @has_size_of(source), @has_size_of(area)
+  claim result.has_size_of(source)
+  claim every x: Int, y: Int {
+    result.get(x, y) == if area.get(x, y) { source.get(x, y) } else { (old self).get(x, y) }
+  }
 
   for at in 0..@words.size {
     @words[at] = (@words[at] & ~area.words[at]) | (source.words[at] & area.words[at])
