@@ -15,6 +15,7 @@ pub data Rect { left: Int, top: Int, width: Side, height: Side }
 // row's last word are its padding, and are always 0.
 pub type Mask { pub readonly width: Side, pub readonly height: Side, words: List<u64> }
   where words.size == words_for(width) * height
+  claim every at in 0..@words.size { @words[at] & padding_at(at, @width) == 0 }
 
 pub Mask is Equal
 
@@ -29,7 +30,14 @@ internal fn Mask.from_words(width: Side, height: Side, take words: List<u64>) ->
 
   stride = words_for(width)
   in_frame = rows.bits_through((width - 1) % 64)
-  for y in 0..height { words[y * stride + stride - 1] &= in_frame }
+  for y in 0..height {
+    invariant every at in 0..y * stride { words[at] & padding_at(at, width) == 0 }
+
+    proof column_of(stride, y)
+
+    words[y * stride + stride - 1] &= in_frame
+  }
+
   Mask { width, height, words }
 }
 
@@ -52,6 +60,9 @@ pub fn Mask.set(edit self, x: Size, y: Size, is_product: Bool) {
 
   at = y * @stride() + x / 64
   bit = u64(1) << (x % 64)
+  proof column_of(@stride(), y)
+  prove bit & padding_at(at, @width) == 0
+  proof stays_clear(@words[at], bit, padding_at(at, @width))
   @words[at] = if is_product { @words[at] | bit } else { @words[at] & ~bit }
 }
 
@@ -61,6 +72,10 @@ pub fn Mask.fill(edit self, area: Rect) {
 
   stride = @stride()
   for y in area.top..area.top + area.height {
+    invariant every at in 0..@words.size { @words[at] & padding_at(at, @width) == 0 }
+
+    proof column_of(stride, y)
+
     rows.fill(edit @words[y * stride..(y + 1) * stride], area.left, area.left + area.width)
   }
 }
@@ -81,13 +96,31 @@ simd fn flipped(take words: List<u64>) -> List<u64> {
 }
 
 // The pixels that are in either mask. Like the next three, it needs two masks of one size.
-pub fn Mask.union(take self, other: Mask) -> Mask { @combined(other, (a, b) => a | b) }
+pub fn Mask.union(take self, other: Mask) -> Mask {
+  claim every x: Int, y: Int {
+    result.get(x, y) == ((old self).get(x, y) or other.get(x, y))
+  }
+
+  @combined(other, (a, b) => a | b)
+}
 
 // The pixels that are in both masks.
-pub fn Mask.intersection(take self, other: Mask) -> Mask { @combined(other, (a, b) => a & b) }
+pub fn Mask.intersection(take self, other: Mask) -> Mask {
+  claim every x: Int, y: Int {
+    result.get(x, y) == ((old self).get(x, y) and other.get(x, y))
+  }
+
+  @combined(other, (a, b) => a & b)
+}
 
 // The pixels that are in this mask and not in the other.
-pub fn Mask.without(take self, other: Mask) -> Mask { @combined(other, (a, b) => a & ~b) }
+pub fn Mask.without(take self, other: Mask) -> Mask {
+  claim every x: Int, y: Int {
+    result.get(x, y) == ((old self).get(x, y) and not other.get(x, y))
+  }
+
+  @combined(other, (a, b) => a & ~b)
+}
 
 // The pixels that are in just one of the masks.
 pub fn Mask.changes_from(take self, other: Mask) -> Mask {
@@ -135,4 +168,21 @@ pub fn Mask.bounds(self) -> Rect? {
   left = try rows.first_pixel(columns)
   right = try rows.last_pixel(columns)
   Rect { left, top, width: right - left + 1, height: bottom - top + 1 }
+}
+
+// The bits of a mask's word that are past the end of its row.
+spec fn padding_at(at: Int, width: Side) -> u64 {
+  stride = words_for(width)
+  if at % stride == stride - 1 { (rows.all_ones <<% ((width - 1) % 64)) <<% 1 } else { 0 }
+}
+
+proof fn stays_clear(word: u64, bit: u64, padding: u64) {
+  require word & padding == 0, bit & padding == 0
+  claim (word | bit) & padding == 0 and (word & ~bit) & padding == 0
+}
+
+// Where a word of row y is within its row.
+proof fn column_of(stride: Int, y: Int) {
+  require stride >= 1, y >= 0
+  claim every at in y * stride..y * stride + stride { at % stride == at - y * stride }
 }

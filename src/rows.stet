@@ -37,6 +37,12 @@ inline fn each_word_of(start: Size, end: Size, visit: fn(Size, u64)) {
 
 // Sets the pixels start..end.
 pub fn fill(edit row: [u64], start: Size, end: Size) {
+  claim every at in 0..row.size {
+    every bit in 0..64 {
+      is_set(row[at], bit) == (is_set((old row)[at], bit) or start <= 64 * at + bit < end)
+    }
+  }
+
   each_word_of(start, end, (at, bits) => { row[at] |= bits })
 }
 
