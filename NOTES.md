@@ -16,3 +16,15 @@
 5. A piece is removed as a speck only if it's under my size limit and I marked none of it keep.
 6. The bounds and the changed pixels that I'm given are exactly those of the cleaned mask.
 7. A fifty-megapixel mask is done in moments.
+
+## Other rules
+
+- A mask or a brush has at least one pixel, and only memory limits its size.
+- Marked pixels are put back after each step, so a later step never builds on a change to one. Closing cracks is one step.
+- A speck with an excluded pixel loses only its unmarked pixels, and a hole with a kept pixel is filled only at its unmarked ones.
+- A piece or a hole is measured as it is when its step begins, marked pixels included.
+- A small piece that touches the frame is still a speck.
+- An island inside a hole doesn't count toward the hole's size.
+- A brush's center is at (width / 2, height / 2), rounded down. A drawn brush needn't include it, and then it moves the product as well.
+- With a lopsided brush, closing cracks fills the gaps that the brush doesn't fit into when it's turned half way around.
+- A gray pixel that's equal to the threshold is product.
