@@ -97,6 +97,6 @@ These hold for every call that returns.
 ## What's only tested
 
 - Each step, and whole recipes, match a version that goes pixel by pixel (test/plain.stet). That covers which specks are removed, and that a hole is filled only if it's enclosed and under the limit. They're compared on generated masks, brushes and marks, with rows that end at and around a word's end, and on one mask of fifty megapixels. Specks and holes are also compared on every mask of 4 by 4.
-- The bounds, the count, `inverted`, painting and the conversions.
+- The bounds, the count, `inverted`, painting and the conversions. So is `get`, which is how the proved rules read a pixel.
 
 Indexes and sums that aren't proved safe are checked at run time, and so is that a step keeps the mask's size.

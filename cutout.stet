@@ -60,9 +60,9 @@ pub fn clean(rough: Mask, recipe: [Step], marks: Marks = Marks {}) -> Cleaned fa
 
   var current = rough
   for step in recipe {
+    // Marked pixels are put back after each step, so that no later step builds on a change to one.
     invariant leaves_marked_pixels(current, rough, marks)
 
-    // Marked pixels are put back after each step, so that no later step builds on a change to one.
     current = apply(current, step, marks)
     if marks.keep is some(area) { current = current.patched(rough, area) }
     if marks.exclude is some(area) { current = current.patched(rough, area) }

@@ -30,13 +30,7 @@ internal fn Mask.from_words(width: Side, height: Side, take words: List<u64>) ->
 
   stride = words_for(width)
   in_frame = rows.bits_through((width - 1) % 64)
-  for y in 0..height {
-    invariant every at in 0..y * stride { words[at] & padding_at(at, width) == 0 }
-
-    proof column_of(stride, y)
-
-    words[y * stride + stride - 1] &= in_frame
-  }
+  for y in 0..height { words[y * stride + stride - 1] &= in_frame }
 
   Mask { width, height, words }
 }
@@ -60,7 +54,6 @@ pub fn Mask.set(edit self, x: Size, y: Size, is_product: Bool) {
 
   at = y * @stride() + x / 64
   bit = u64(1) << (x % 64)
-  proof column_of(@stride(), y)
   prove bit & padding_at(at, @width) == 0
   proof stays_clear(@words[at], bit, padding_at(at, @width))
   @words[at] = if is_product { @words[at] | bit } else { @words[at] & ~bit }
