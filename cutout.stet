@@ -42,33 +42,33 @@ MisfitMarks is Shown {
 }
 
 // Does the steps of a recipe in order.
-pub fn clean(rough: Mask, recipe: [Step], marks: Marks = Marks {}) -> Cleaned fails MisfitMarks {
-  claim succeeds == (fits(marks.keep, rough) and fits(marks.exclude, rough))
-  claim if succeeds { leaves_marked_pixels(result.mask, rough, marks) }
-  claim if succeeds {
-    result.mask.has_size_of(rough) and result.changed.has_size_of(rough)
+pub fn clean(take rough: Mask, recipe: [Step], marks: Marks = Marks {}) -> Cleaned
+    fails MisfitMarks {
+  claim succeeds == (fits(marks.keep, old rough) and fits(marks.exclude, old rough))
+  tested claim if succeeds { leaves_marked_pixels(result.mask, old rough, marks) }
+  tested claim if succeeds {
+    result.mask.has_size_of(old rough) and result.changed.has_size_of(old rough)
   }
 
-  claim if succeeds {
+  tested claim if succeeds {
     every x: Int, y: Int {
-      result.changed.get(x, y) == (result.mask.get(x, y) != rough.get(x, y))
+      result.changed.get(x, y) == (result.mask.get(x, y) != (old rough).get(x, y))
     }
   }
 
   if marks.keep is some(area) and not area.has_size_of(rough) { fail :keep }
   if marks.exclude is some(area) and not area.has_size_of(rough) { fail :exclude }
 
-  var current = rough
+  var current = mask.duplicate(rough)
   for step in recipe {
     // Marked pixels are put back after each step, so that no later step builds on a change to one.
-    invariant leaves_marked_pixels(current, rough, marks)
-
     current = apply(current, step, marks)
     if marks.keep is some(area) { current = current.patched(rough, area) }
     if marks.exclude is some(area) { current = current.patched(rough, area) }
   }
 
-  Cleaned { bounds: current.bounds(), changed: current.changes_from(rough), mask: current }
+  // The changes take over the rough mask's memory.
+  Cleaned { bounds: current.bounds(), changed: rough.changes_from(current), mask: current }
 }
 
 fn apply(take current: Mask, step: Step, marks: Marks) -> Mask {

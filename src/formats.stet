@@ -26,21 +26,35 @@ pub fn Mask.from_gray(width: Side, height: Side, gray: [u8], threshold: u8 = 128
     fails BadPixels {
   if width.checked_mul(height) != gray.size { fail :wrong_size(gray.size, width, height) }
 
-  var words = List<u64>()
-  words.reserve_exact(words_for(width) * height)
-  for line in gray.chunks(width) { pack_gray(line, threshold, edit words) }
-  Mask.from_words(width, height, words)
+  var mask = Mask.new(width, height)
+  mask.edit_bands((number, edit band) => {
+    pack_gray(gray[number * band_height * width..], width, threshold, edit band)
+  })
+
+  mask
 }
 
-simd fn pack_gray(line: [u8], threshold: u8, edit words: List<u64>) {
-  var x: Size = 0
-  while x + 64 <= line.size {
-    words.push(masks.bitmask_x64(bit => line[x + bit] >= threshold))
-    x += 64
-  }
+// How many bytes ahead the gray is asked for. It comes from main memory, and that sets the pace.
+const prefetch_distance = 4096
 
-  if x < line.size {
-    words.push(masks.bitmask_x64(bit => x + bit < line.size and line[x + bit] >= threshold))
+// Fills a band from the gray that starts at its first pixel. A row's last word runs on into the
+// next row's gray, which only reaches its padding.
+simd fn pack_gray(gray: [u8], width: Side, threshold: u8, edit band: [u64]) {
+  stride = words_for(width)
+  for y in 0..band.size / stride {
+    line = gray[y * width..]
+    edit row = band.chunk(y, stride)
+    whole_words = min(stride, line.size / 64)
+    for at in 0..whole_words {
+      line.prefetch(64 * at + prefetch_distance)
+      row[at] = masks.bitmask_x64(bit => line[64 * at + bit] >= threshold)
+    }
+
+    if whole_words < stride {
+      for bit, level in line[64 * whole_words..] {
+        row[whole_words] |= u64(level >= threshold) << bit
+      }
+    }
   }
 }
 
@@ -53,6 +67,7 @@ pub fn Mask.to_gray(self) -> List<u8> {
       for byte in word.le_bytes() { gray.put_le64(gray_of_eight[byte]) }
     }
 
+    gray.grow_to((y + 1) * @width, 0)  // A blank row has no words.
     gray.truncate((y + 1) * @width)
   }
 
@@ -75,26 +90,54 @@ pub fn Mask.from_bits(width: Side, height: Side, bits: [u8]) -> Mask fails BadPi
   line_size = width.ceil_div(8)
   if line_size.checked_mul(height) != bits.size { fail :wrong_size(bits.size, width, height) }
 
-  var words = List<u64>()
-  words.reserve_exact(words_for(width) * height)
-  for line in bits.chunks(line_size) {
-    for eight in line.chunks(8) { words.push(mirror_bytes(eight.load_le64_padded())) }
-  }
+  var mask = Mask.new(width, height)
+  mask.edit_bands((number, edit band) => {
+    read_lines(bits.chunk_up_to(number, band_height * line_size), line_size, edit band)
+  })
 
-  Mask.from_words(width, height, words)
+  mask
+}
+
+simd fn read_lines(bits: [u8], line_size: Side, edit band: [u64]) {
+  stride = line_size.ceil_div(8)
+  for y in 0..band.size / stride {
+    line = bits.chunk(y, line_size)
+    edit row = band.chunk(y, stride)
+    for at in 0..line.size / 8 { row[at] = mirror_bytes(line.load_le64(8 * at)) }
+    if line.size % 8 != 0 {
+      row[stride - 1] = mirror_bytes(line[8 * (stride - 1)..].load_le64_padded())
+    }
+  }
 }
 
 // Returns the bytes that from_bits reads, with 0 in the spare bits.
 pub fn Mask.to_bits(self) -> List<u8> {
   line_size = @width.ceil_div(8)
-  var bits = List<u8>()
-  bits.reserve_exact(line_size * @height + 7)
-  for y in 0..@height {
-    bits.put_le64s(@row(y), mirror_bytes)
-    bits.truncate((y + 1) * line_size)
-  }
+  var bits = List.filled(line_size * @height, u8(0))
+  band_size = band_height * line_size
+  bits.parallel_chunks(band_size * @bands_per_task(), (start, edit lines) => {
+    for at in 0..lines.size.ceil_div(band_size) {
+      write_lines(@bands[start / band_size + at], line_size, edit lines.chunk_up_to(at, band_size))
+    }
+  })
 
   bits
+}
+
+simd fn write_lines(band: [u64], line_size: Side, edit bits: [u8]) {
+  stride = line_size.ceil_div(8)
+  for y in 0..band.size / stride {
+    row = band.chunk(y, stride)
+
+    // A row's last word runs on into the next line, which is written over it.
+    edit line = bits[y * line_size..]
+    whole_words = min(stride, line.size / 8)
+    for at in 0..whole_words { line.store_le64(8 * at, mirror_bytes(row[at])) }
+    if whole_words < stride {
+      edit rest = line[8 * whole_words..]
+      rest.copy_from(mirror_bytes(row[whole_words]).le_bytes()[..rest.size])
+    }
+  }
 }
 
 // Reverses the bits within each byte.

@@ -4,6 +4,7 @@
 part formats
 
 import masks
+import parallel
 import ./rows { is_set, words_for }
 
 // A width or a height, in pixels.
@@ -11,52 +12,124 @@ pub type Side = Size where it >= 1
 
 pub data Rect { left: Int, top: Int, width: Side, height: Side }
 
-// Each row starts a new word, and is laid out as rows.stet says. The bits that are left over in a
-// row's last word are its padding, and are always 0.
-pub type Mask { pub readonly width: Side, pub readonly height: Side, words: List<u64> }
-  where words.size == words_for(width) * height
-  claim every at in 0..@words.size { @words[at] & padding_at(at, @width) == 0 }
+// Rows are stored in bands of this many, apart from the last. A band is the work that one core
+// takes at a time.
+internal const band_height = 256
 
-pub Mask is Equal
+// A mask with fewer words than this isn't worth waking other cores for.
+const min_parallel_words = 16_384
+
+// A band has its rows one after another, each laid out as rows.stet says. The bits that are left
+// over in a row's last word are its padding, and are always 0. A band that has no words is all
+// background, so marks only take memory near where they were painted.
+pub type Mask { pub readonly width: Side, pub readonly height: Side, bands: List<List<u64>> }
+  where bands.size == bands_for(height)
+  tested claim every number, band in @bands { is_sound(band, @width, rows_in(number, @height)) }
+
+pub Mask is Equal {
+  fn equals(self, other: Mask) -> Bool {
+    if not @has_size_of(other) { return false }
+    for number, band in @bands {
+      if not same_pixels(band, other.bands[number]) { return false }
+    }
+
+    true
+  }
+}
+
+fn same_pixels(a: [u64], b: [u64]) -> Bool {
+  if a.size == b.size { a == b } else { a.all(word => word == 0) and b.all(word => word == 0) }
+}
+
+fn bands_for(height: Size) -> Size { (height + band_height - 1) / band_height }
+
+fn rows_in(number: Int, height: Side) -> Int { min(band_height, height - number * band_height) }
 
 // Returns a mask that's all background.
 pub fn Mask.new(width: Side, height: Side) -> Mask {
-  Mask { width, height, words: List.filled(words_for(width) * height, u64(0)) }
-}
-
-// Makes a mask from its rows of words, and clears whatever they have in their padding.
-internal fn Mask.from_words(width: Side, height: Side, take words: List<u64>) -> Mask {
-  require words.size == words_for(width) * height
-
-  stride = words_for(width)
-  in_frame = rows.bits_through((width - 1) % 64)
-  for y in 0..height { words[y * stride + stride - 1] &= in_frame }
-
-  Mask { width, height, words }
+  Mask { width, height, bands: List.filled(bands_for(height), List<u64>()) }
 }
 
 // The number of words in each row.
 internal fn Mask.stride(self) -> Size { words_for(@width) }
 
+// A band's words, or none of them if it's blank.
+internal fn Mask.band(self, number: Size) -> [u64] { @bands[number] }
+
+// A row's words, or none of them if its band is blank.
 internal fn Mask.row(self, y: Size) -> [u64] {
   require y < @height
 
-  @words[y * @stride()..(y + 1) * @stride()]
+  band = @band(y / band_height)
+  if band.is_empty() { band } else { band.chunk(y % band_height, @stride()) }
+}
+
+fn Mask.is_large(self) -> Bool { @height >= min_parallel_words / @stride() }
+
+fn Mask.bands_per_task(self) -> Side {
+  if @is_large() { 1 } else { @bands.size }
+}
+
+// Returns what `work` gives for each band's number. It runs on several cores.
+internal inline fn Mask.map_bands<T>(self, work: pure fn(Size) -> T) -> List<T> {
+  if @is_large() {
+    parallel.filled_by(@bands.size, number => work(number))
+  } else {
+    List.filled_by(@bands.size, number => work(number))
+  }
+}
+
+// Has `work` edit each band, given its number, on several cores. A blank band is given its words
+// first, and whatever `work` leaves in the padding is cleared.
+internal inline fn Mask.edit_bands(edit self, work: pure fn(Size, edit [u64])) {
+  (width, height) = (@width, @height)
+  @bands.parallel_chunks(@bands_per_task(), (first, edit bands) => {
+    for at in 0..bands.size {
+      give_words(edit bands[at], width, rows_in(first + at, height))
+      work(first + at, edit bands[at])
+      clear_padding(edit bands[at], width)
+    }
+  })
+}
+
+fn give_words(edit band: List<u64>, width: Side, row_count: Int) {
+  if band.is_empty() { band = List.filled(words_for(width) * row_count, u64(0)) }
+}
+
+fn clear_padding(edit band: [u64], width: Side) {
+  stride = words_for(width)
+  in_frame = rows.bits_through((width - 1) % 64)
+  for at in stride - 1..band.size by stride { band[at] &= in_frame }
+}
+
+// A copy that's made on several cores.
+pub fn duplicate(mask: Mask) -> Mask {
+  Mask {
+    width: mask.width,
+    height: mask.height,
+    bands: mask.map_bands(number => copy mask.bands[number]),
+  }
 }
 
 // Whether a pixel is product. Those beyond the frame aren't.
 pub fn Mask.get(self, x: Int, y: Int) -> Bool {
-  0 <= x < @width and 0 <= y < @height and is_set(@words[y * @stride() + x / 64], x % 64)
+  0 <= x < @width
+    and 0 <= y < @height
+    and is_set(word_at(@bands[y / band_height], y % band_height * @stride() + x / 64), x % 64)
+}
+
+inline fn word_at(band: [u64], at: Size) -> u64 {
+  if band.is_empty() { 0 } else { band[at] }
 }
 
 pub fn Mask.set(edit self, x: Size, y: Size, is_product: Bool) {
   require x < @width, y < @height
 
-  at = y * @stride() + x / 64
+  at = y % band_height * @stride() + x / 64
   bit = u64(1) << (x % 64)
-  prove bit & padding_at(at, @width) == 0
-  proof stays_clear(@words[at], bit, padding_at(at, @width))
-  @words[at] = if is_product { @words[at] | bit } else { @words[at] & ~bit }
+  edit band = @bands[y / band_height]
+  give_words(edit band, @width, rows_in(y / band_height, @height))
+  band[at] = if is_product { band[at] | bit } else { band[at] & ~bit }
 }
 
 // Makes every pixel of an area product. The area has to be inside the frame.
@@ -65,11 +138,9 @@ pub fn Mask.fill(edit self, area: Rect) {
 
   stride = @stride()
   for y in area.top..area.top + area.height {
-    invariant every at in 0..@words.size { @words[at] & padding_at(at, @width) == 0 }
-
-    proof column_of(stride, y)
-
-    rows.fill(edit @words[y * stride..(y + 1) * stride], area.left, area.left + area.width)
+    edit band = @bands[y / band_height]
+    give_words(edit band, @width, rows_in(y / band_height, @height))
+    rows.fill(edit band.chunk(y % band_height, stride), area.left, area.left + area.width)
   }
 }
 
@@ -79,18 +150,17 @@ pub fn Mask.has_size_of(self, other: Mask) -> Bool {
 
 // Swaps product and background.
 pub fn Mask.inverted(take self) -> Mask {
-  Mask { width, height, words } = take self
-  Mask.from_words(width, height, flipped(words))
+  @edit_bands((_, edit band) => flip(edit band))
+  self
 }
 
-simd fn flipped(take words: List<u64>) -> List<u64> {
+simd fn flip(edit words: [u64]) {
   for edit word in words { word = ~word }
-  words
 }
 
 // The pixels that are in either mask. Like the next three, it needs two masks of one size.
 pub fn Mask.union(take self, other: Mask) -> Mask {
-  claim every x: Int, y: Int {
+  tested claim every x: Int, y: Int {
     result.get(x, y) == ((old self).get(x, y) or other.get(x, y))
   }
 
@@ -99,7 +169,7 @@ pub fn Mask.union(take self, other: Mask) -> Mask {
 
 // The pixels that are in both masks.
 pub fn Mask.intersection(take self, other: Mask) -> Mask {
-  claim every x: Int, y: Int {
+  tested claim every x: Int, y: Int {
     result.get(x, y) == ((old self).get(x, y) and other.get(x, y))
   }
 
@@ -108,7 +178,7 @@ pub fn Mask.intersection(take self, other: Mask) -> Mask {
 
 // The pixels that are in this mask and not in the other.
 pub fn Mask.without(take self, other: Mask) -> Mask {
-  claim every x: Int, y: Int {
+  tested claim every x: Int, y: Int {
     result.get(x, y) == ((old self).get(x, y) and not other.get(x, y))
   }
 
@@ -118,64 +188,91 @@ pub fn Mask.without(take self, other: Mask) -> Mask {
 // The pixels that are in just one of the masks.
 pub fn Mask.changes_from(take self, other: Mask) -> Mask {
   claim result.has_size_of(other)
-  claim every x: Int, y: Int {
+  tested claim every x: Int, y: Int {
     result.get(x, y) == ((old self).get(x, y) != other.get(x, y))
   }
 
   @combined(other, (a, b) => a ^ b)
 }
 
-// `combine` has to give 0 for two bits of 0, so that the padding stays clear.
 inline fn Mask.combined(take self, other: Mask, combine: pure fn(u64, u64) -> u64) -> Mask {
   require @has_size_of(other)
 
-  for at in 0..@words.size { @words[at] = combine(@words[at], other.words[at]) }
+  @edit_bands((number, edit band) => combine_words(edit band, other.bands[number], combine))
   self
+}
+
+simd fn combine_words(edit band: [u64], other: [u64], combine: pure fn(u64, u64) -> u64) {
+  require other.is_empty() or other.size == band.size
+
+  if other.is_empty() {
+    for edit word in band { word = combine(word, 0) }
+  } else {
+    for at in 0..band.size { band[at] = combine(band[at], other[at]) }
+  }
 }
 
 // Takes the pixels in `area` from the source, and leaves the rest.
 pub fn Mask.patched(take self, source: Mask, area: Mask) -> Mask {
   require @has_size_of(source), @has_size_of(area)
   claim result.has_size_of(source)
-  claim every x: Int, y: Int {
+  tested claim every x: Int, y: Int {
     result.get(x, y) == if area.get(x, y) { source.get(x, y) } else { (old self).get(x, y) }
   }
 
-  for at in 0..@words.size {
-    @words[at] = (@words[at] & ~area.words[at]) | (source.words[at] & area.words[at])
-  }
+  @edit_bands((number, edit band) => {
+    for at, marked in area.bands[number] {
+      band[at] = (band[at] & ~marked) | (word_at(source.bands[number], at) & marked)
+    }
+  })
 
   self
 }
 
 // The number of product pixels.
-pub simd fn Mask.count(self) -> Size { @words.sum(word => word.count_ones()) }
+pub fn Mask.count(self) -> Size { @map_bands(number => count_ones(@bands[number])).sum() }
+
+simd fn count_ones(words: [u64]) -> Size { words.sum(word => word.count_ones()) }
 
 // The smallest rectangle that holds all of the product, or none if there isn't any.
 pub fn Mask.bounds(self) -> Rect? {
-  top = (try @words.find_where(word => word != 0)) / @stride()
-  bottom = (try @words.find_last_where(word => word != 0)) / @stride()
+  boxes = @map_bands(number => band_bounds(@bands[number], @stride(), number * band_height))
+  var all: Rect? = none
+  for found in boxes {
+    box = found else continue
+    all = if all is some(above) { stacked(above, box) } else { box }
+  }
 
-  var columns = List.filled(@stride(), u64(0))
-  for y in top..=bottom { rows.add(edit columns, @row(y)) }
-  left = try rows.first_pixel(columns)
-  right = try rows.last_pixel(columns)
-  Rect { left, top, width: right - left + 1, height: bottom - top + 1 }
+  all
 }
 
-// The bits of a mask's word that are past the end of its row.
+// The bounds of a band whose first row is `first_y`.
+fn band_bounds(band: [u64], stride: Size, first_y: Int) -> Rect? {
+  top = (try band.find_where(word => word != 0)) / stride
+  bottom = (try band.find_last_where(word => word != 0)) / stride
+
+  var columns = List.filled(stride, u64(0))
+  for y in top..=bottom { rows.add(edit columns, band.chunk(y, stride)) }
+  left = try rows.first_pixel(columns)
+  right = try rows.last_pixel(columns)
+  Rect { left, top: first_y + top, width: right - left + 1, height: bottom - top + 1 }
+}
+
+// The smallest rectangle that holds one rectangle and another that's below it.
+fn stacked(above: Rect, below: Rect) -> Rect {
+  left = min(above.left, below.left)
+  right = max(above.left + above.width, below.left + below.width)
+  Rect { left, top: above.top, width: right - left, height: below.top + below.height - above.top }
+}
+
+// Whether a band is blank, or has the right number of words and nothing in their padding.
+spec fn is_sound(band: [u64], width: Side, row_count: Int) -> Bool {
+  (band.size == 0 or band.size == words_for(width) * row_count)
+    and every at in 0..band.size { band[at] & padding_at(at, width) == 0 }
+}
+
+// The bits of a band's word that are past the end of its row.
 spec fn padding_at(at: Int, width: Side) -> u64 {
   stride = words_for(width)
   if at % stride == stride - 1 { (rows.all_ones <<% ((width - 1) % 64)) <<% 1 } else { 0 }
-}
-
-proof fn stays_clear(word: u64, bit: u64, padding: u64) {
-  require word & padding == 0, bit & padding == 0
-  claim (word | bit) & padding == 0 and (word & ~bit) & padding == 0
-}
-
-// Where a word of row y is within its row.
-proof fn column_of(stride: Int, y: Int) {
-  require stride >= 1, y >= 0
-  claim every at in y * stride..y * stride + stride { at % stride == at - y * stride }
 }

@@ -1,6 +1,6 @@
 import random
 import ../test/plain { Grid }
-import ../test/samples { any_grid, grid_of_size, packed }
+import ../test/samples { any_grid, banded_grid, grid_of_size, packed, tall_grid }
 
 test "a drawing reads back as it was written" {
   mask = Mask.from_text("#..\n.##\n")
@@ -50,12 +50,22 @@ test "filling an area sets just its pixels" {
 test "masks are combined as their pixels would be" (seed: u64) {
   var rng = random.new(seed)
   a = any_grid(edit rng)
-  b = grid_of_size(edit rng, a.width, a.height)
+  expect_combined(a, grid_of_size(edit rng, a.width, a.height))
+}
+
+test "masks of several bands are combined as their pixels would be" (seed: u64) {
+  var rng = random.new(seed)
+  a = tall_grid(edit rng, 3)
+  expect_combined(a, banded_grid(edit rng, a.width, a.height))
+}
+
+fn expect_combined(a: Grid, b: Grid) {
   expect packed(a).inverted() == by_pixel(a, b, (p, _) => not p)
   expect packed(a).union(packed(b)) == by_pixel(a, b, (p, q) => p or q)
   expect packed(a).intersection(packed(b)) == by_pixel(a, b, (p, q) => p and q)
   expect packed(a).without(packed(b)) == by_pixel(a, b, (p, q) => p and not q)
   expect packed(a).changes_from(packed(b)) == by_pixel(a, b, (p, q) => p != q)
+  expect packed(a).inverted().patched(packed(a), packed(b)) == by_pixel(a, b, (p, q) => p == q)
 }
 
 fn by_pixel(a: Grid, b: Grid, rule: fn(Bool, Bool) -> Bool) -> Mask {
@@ -64,7 +74,7 @@ fn by_pixel(a: Grid, b: Grid, rule: fn(Bool, Bool) -> Bool) -> Mask {
 
 test "the count and the bounds are those of the pixels" (seed: u64) {
   var rng = random.new(seed)
-  grid = any_grid(edit rng)
+  grid = if rng.chance(0.8) { any_grid(edit rng) } else { tall_grid(edit rng, 70) }
   mask = packed(grid)
   expect mask.count() == grid.pixels.count(is_product => is_product)
   expect mask.bounds().map(it => (it.left, it.top, Int(it.width), Int(it.height))) == grid.bounds()
@@ -114,4 +124,42 @@ test "bytes that don't match the size are refused, before anything is allocated"
   expect Mask.from_bits(9, 2, [0, 0, 0]) fails :wrong_size(3, 9, 2)
   expect Mask.from_gray(1 << 32, 1 << 32, []) fails :wrong_size(..)
   expect Mask.from_bits(1 << 56, 1 << 56, []) fails :wrong_size(..)
+}
+
+test "masks are equal if their pixels are, whether or not a blank band has its words" {
+  var erased = Mask.new(70, 600)
+  erased.set(3, 300, true)
+  expect erased != Mask.new(70, 600) and Mask.new(70, 600) != erased
+  erased.set(3, 300, false)
+  expect erased == Mask.new(70, 600) and Mask.new(70, 600) == erased
+  expect Mask.new(70, 600) != Mask.new(70, 601) and Mask.new(70, 600) != Mask.new(71, 600)
+}
+
+test "an area is filled across bands, and only those take memory" {
+  area = Rect { left: 60, top: 250, width: 9, height: 20 }
+  var mask = Mask.new(70, 600)
+  mask.fill(area)
+  expect mask.bounds() == area and mask.count() == 180
+  expect mask.band(2).is_empty()
+}
+
+test "a mask of several bands is written and read back" (seed: u64) {
+  var rng = random.new(seed)
+  width = rng.between(1, 70)
+  grid = tall_grid(edit rng, width)
+  mask = packed(grid)
+  gray = grid.pixels.map(is_product => if is_product { u8(255) } else { u8(0) })
+  expect mask.to_gray() == gray
+  expect Mask.from_gray(width, grid.height, gray) == mask
+  expect Mask.from_bits(width, grid.height, mask.to_bits()) == mask
+  expect mask.to_bits().sum(byte => byte.count_ones()) == mask.count()
+}
+
+test "a mask that's large enough for several cores is written and read back" {
+  var rng = random.new(1)
+  bits = rng.bytes(257 * 520)
+  mask = Mask.from_bits(8 * 257, 520, bits)
+  expect mask.is_large()
+  expect mask.to_bits() == bits
+  expect mask.count() == bits.sum(byte => byte.count_ones())
 }

@@ -2,12 +2,11 @@
 // to grow the background.
 
 import ./brush { Brush }
-import ./mask { Mask, Rect, Side }
+import ./mask { Mask, Rect, Side, band_height }
 import ./rows { words_for }
 
-// Bands of rows are stamped in parallel. A small mask is one band, and stays on the caller's
-// thread.
-const words_per_band = 8192
+// Rows are stamped in parallel, about this many words at a time.
+const words_per_task = 8192
 
 // Stamps the brush on every product pixel.
 pub fn grow(mask: Mask, brush: Brush) -> Mask {
@@ -41,15 +40,19 @@ fn sweep(mask: Mask, brush: Brush, window: Rect) -> Mask {
   // Stamp only the bottom row of each bar, and then draw that upward to the bar's height.
   extra_rows = brush.bar_height - 1
   var words = List.filled(stride * (window.height + extra_rows), u64(0))
-  words.parallel_chunks(words_per_band.round_up(stride), (start, edit band) => {
+  words.parallel_chunks(words_per_task.round_up(stride), (start, edit out) => {
     top = window.top - extra_rows + start / stride
-    stamp_rows(edit band, mask, brush, window.left, top, window.width)
+    stamp_rows(edit out, mask, brush, window.left, top, window.width)
   })
 
   spread(extra_rows, distance => add_later_words(edit words, distance * stride))
 
-  words.truncate(stride * window.height)
-  Mask.from_words(window.width, window.height, words)
+  var swept = Mask.new(window.width, window.height)
+  swept.edit_bands((number, edit band) => {
+    band.copy_from(words[number * band_height * stride..][..band.size])
+  })
+
+  swept
 }
 
 // Fills `out` with rows that start at (left, top), as if each bar were only its top row.
@@ -69,7 +72,7 @@ simd fn stamp_rows(edit out: [u64], mask: Mask, brush: Brush, left: Int, top: In
     var width_to_go = bars[0].width
     for bar in bars {
       source_y = top + y - bar.top
-      if not (0 <= source_y < mask.height) { continue }
+      if not (0 <= source_y < mask.height) or mask.row(source_y).is_empty() { continue }
 
       widen(edit row, edit scratch, width_to_go - bar.width)
       width_to_go = bar.width

@@ -65,7 +65,7 @@ test "closing cracks takes nothing away, and leaves none to close" (seed: u64) {
 
 test "there's no seam between bands" {
   var rng = random.new(1)
-  grid = Grid(3, 2 * words_per_band + 5, (_, _) => rng.chance(0.1))
+  grid = Grid(3, 2 * words_per_task + 5, (_, _) => rng.chance(0.1))
   (brush, offsets) = each(samples.rectangle(2, 4), (Brush.disk(2), plain.disk(2)))
   expect grow(packed(grid), brush) == packed(plain.grow(grid, offsets))
 }

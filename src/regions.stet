@@ -1,7 +1,7 @@
 // Finds small specks and holes. It works on runs of pixels, and joins each run to those that it
 // touches in the row above, so its time goes by the length of the outline and not by the area.
 
-import ./mask { Mask }
+import ./mask { Mask, Rect }
 import ./rows
 
 // Product that meets at a corner is joined, so background mustn't be. Otherwise a hole could escape
@@ -30,19 +30,18 @@ fn small_regions(mask: Mask, kind: Kind, under: Size, spare: Mask?) -> Mask {
   regions.flatten()
 
   // The runs come in the same order as before, so they didn't have to be stored.
-  stride = mask.stride()
-  var words = List.filled(stride * mask.height, u64(0)), id = 0
+  var small = Mask.new(mask.width, mask.height), id = 0
   for y in 0..mask.height {
     rows.each_run(mask.row(y), (start, end) => {
       if regions.weight_at(id) < under {
-        rows.fill(edit words[y * stride..(y + 1) * stride], start, end)
+        small.fill(Rect { left: start, top: y, width: end - start, height: 1 })
       }
 
       id += 1
     })
   }
 
-  Mask.from_words(mask.width, mask.height, words)
+  small
 }
 
 type Run { start: Size, end: Size, id: Size }

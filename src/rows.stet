@@ -46,8 +46,10 @@ pub fn fill(edit row: [u64], start: Size, end: Size) {
   each_word_of(start, end, (at, bits) => { row[at] |= bits })
 }
 
-// Whether any of the pixels start..end is set.
+// Whether any of the pixels start..end is set. A row with no words is blank.
 pub fn has_any(row: [u64], start: Size, end: Size) -> Bool {
+  if row.is_empty() { return false }
+
   var found = u64(0)
   each_word_of(start, end, (at, bits) => { found |= row[at] & bits })
   found != 0

@@ -17,6 +17,21 @@ pub fn any_grid(edit rng: random.Rng) -> Grid {
   grid_of_size(edit rng, width, height)
 }
 
+// Mistakes also gather where a mask ends at or near the end of a band of 256 rows.
+const tall_heights = [255, 256, 257, 270, 512, 515]
+
+// A grid that may have several bands, of which one is often blank.
+pub fn tall_grid(edit rng: random.Rng, width: Int) -> Grid {
+  height = tall_heights[rng.below(tall_heights.size)]
+  banded_grid(edit rng, width, height)
+}
+
+pub fn banded_grid(edit rng: random.Rng, width: Int, height: Int) -> Grid {
+  grid = grid_of_size(edit rng, width, height)
+  blank_band = rng.below(4)
+  Grid(width, height, (x, y) => y / 256 != blank_band and grid.get(x, y))
+}
+
 // Returns a few blocks that flip what's under them, with some noise on top.
 pub fn grid_of_size(edit rng: random.Rng, width: Int, height: Int) -> Grid {
   is_inverted = rng.chance(0.5)
@@ -37,7 +52,9 @@ pub fn grid_of_size(edit rng: random.Rng, width: Int, height: Int) -> Grid {
 pub fn packed(grid: Grid) -> Mask {
   var mask = Mask.new(grid.width, grid.height)
   for y in 0..grid.height {
-    for x in 0..grid.width { mask.set(x, y, grid.get(x, y)) }
+    for x in 0..grid.width {
+      if grid.get(x, y) { mask.set(x, y, true) }
+    }
   }
 
   mask
