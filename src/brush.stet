@@ -87,3 +87,27 @@ internal fn Brush.extent(self) -> Rect {
 
   Rect { left, top, width: right - left, height: bottom - top }
 }
+
+// Describes a brush that's convex and symmetric both ways. Item n is the number of its columns that
+// reach just n rows up and down, counting the middle one and those to one side of it. It's none for
+// any other brush, or one that reaches past `max_reach`.
+internal fn Brush.column_counts(self, max_reach: Size) -> List<Size>? {
+  box = @extent()
+  (reach_x, reach_y) = (box.width / 2, box.height / 2)
+  if max(reach_x, reach_y) > max_reach { return none }
+  if box.top != -reach_y or box.height % 2 == 0 { return none }
+
+  // No two bars overlap, so one that's centered is the only centered one in its rows.
+  var widths = List.filled(box.height, 0)
+  for bar in @bars {
+    if bar.width % 2 == 0 or bar.left != -(bar.width / 2) { return none }
+    widths[reach_y + bar.top..][..@bar_height].fill(bar.width)
+  }
+
+  if widths[0] == 0 or not widths[..reach_y + 1].is_sorted() or widths != widths.reversed() {
+    return none
+  }
+
+  halves = widths[reach_y..].map(width => (width + 1) / 2) + [0]
+  List.filled_by(reach_y + 1, n => Size(halves[n] - halves[n + 1]))
+}

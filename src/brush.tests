@@ -39,3 +39,19 @@ test "a bar can fill its row to the end of a word" {
 }
 
 test "a brush can't be empty" { expect Brush.from_mask(Mask.new(3, 3)) fails EmptyBrush {} }
+
+test "a convex, symmetric brush is described by its columns" {
+  expect Brush.disk(0).column_counts(9) == [1]
+  expect Brush.disk(3).column_counts(9) == [1, 0, 2, 1]
+  expect Brush.rectangle(5, 3).column_counts(9) == [0, 3]
+  expect Brush.from_mask(Mask.from_text(".#.\n###\n.#.")).column_counts(1) == [1, 1]
+}
+
+test "no other brush is" {
+  drawing =
+    each("#.#", "##", "##.", "#\n.\n#", "###\n.#.\n###", ".#.\n###\n###", "#\n#\n.", "#\n.\n.")
+  expect Brush.from_mask(Mask.from_text(drawing)).column_counts(9) is none
+  expect Brush.rectangle(3, 2).column_counts(9) is none
+  expect Brush.rectangle(21, 1).column_counts(9) is none
+  expect Brush.rectangle(1, 21).column_counts(9) is none
+}

@@ -64,6 +64,19 @@ internal fn Mask.row(self, y: Size) -> [u64] {
   if band.is_empty() { band } else { band.chunk(y % band_height, @stride()) }
 }
 
+// The words of `count` rows from `top` down, leaving out the rows that are beyond the frame.
+internal fn Mask.copy_rows(self, top: Int, count: Size) -> List<u64> {
+  (start, end) = (max(top, 0), min(top + count, @height))
+  var words = List<u64>()
+  words.reserve_exact(max(end - start, 0) * @stride())
+  for y in start..end {
+    words.extend(@row(y))
+    words.grow_to((y + 1 - start) * @stride(), 0)
+  }
+
+  words
+}
+
 fn Mask.is_large(self) -> Bool { @height >= min_parallel_words / @stride() }
 
 fn Mask.bands_per_task(self) -> Side {

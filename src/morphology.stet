@@ -1,27 +1,47 @@
-// Grows and shrinks a mask with a brush. It's all done by `sweep`, since to shrink the product is
-// to grow the background.
+// Grows and shrinks a mask with a brush. To shrink the product is to grow the background, so it's
+// all done by stamping. tiles.stet stamps the usual brushes, and `sweep` stamps any other.
 
 import ./brush { Brush }
 import ./mask { Mask, Rect, Side, band_height }
 import ./rows { words_for }
+import ./tiles { Pass }
 
 // Rows are stamped in parallel, about this many words at a time.
 const words_per_task = 8192
 
 // Stamps the brush on every product pixel.
-pub fn grow(mask: Mask, brush: Brush) -> Mask {
-  sweep(mask, brush, Rect { left: 0, top: 0, width: mask.width, height: mask.height })
+pub fn grow(take mask: Mask, brush: Brush) -> Mask {
+  column_counts = brush.column_counts(tiles.max_reach) else return grow_by_bars(mask, brush)
+  tiles.sweep(edit mask, false, [Pass { column_counts, inverts_after: false }])
+  mask
 }
 
 // Leaves the pixels where the brush touches no background. What's beyond the frame is ignored.
 pub fn shrink(take mask: Mask, brush: Brush) -> Mask {
-  grow(mask.inverted(), brush.reflected()).inverted()
+  column_counts = brush.column_counts(tiles.max_reach) else return shrink_by_bars(mask, brush)
+  tiles.sweep(edit mask, true, [Pass { column_counts, inverts_after: true }])
+  mask
 }
 
-// Fills the background that the brush can't reach without touching the product. This grows the mask
-// into a frame that's large enough to lose nothing, and shrinks it back. Within the old frame, a
-// product that grew as far as the edge would stick to it.
-pub fn close_cracks(mask: Mask, brush: Brush) -> Mask {
+// Fills the background that the brush can't reach without touching the product.
+pub fn close_cracks(take mask: Mask, brush: Brush) -> Mask {
+  column_counts = brush.column_counts(tiles.max_reach / 2) else return close_by_bars(mask, brush)
+  pass = Pass { column_counts, inverts_after: true }
+  tiles.sweep(edit mask, false, [pass, pass])
+  mask
+}
+
+fn grow_by_bars(mask: Mask, brush: Brush) -> Mask {
+  sweep(mask, brush, Rect { left: 0, top: 0, width: mask.width, height: mask.height })
+}
+
+fn shrink_by_bars(take mask: Mask, brush: Brush) -> Mask {
+  grow_by_bars(mask.inverted(), brush.reflected()).inverted()
+}
+
+// Grows the mask into a frame that's large enough to lose nothing, and shrinks it back. Within the
+// old frame, a product that grew as far as the edge would stick to it.
+fn close_by_bars(mask: Mask, brush: Brush) -> Mask {
   reach = brush.extent()
   grown = sweep(mask, brush, Rect {
     ..reach,

@@ -27,6 +27,7 @@ test "a disk that's wider than two words is round" {
   dot = packed(Grid(150, 150, (x, y) => x == 80 and y == 72))
   disk = packed(Grid(150, 150, (x, y) => (x - 80).pow(2) + (y - 72).pow(2) <= 70 * 70))
   expect grow(dot, Brush.disk(70)) == disk
+  expect grow_by_bars(dot, Brush.disk(70)) == disk
 }
 
 test "growing and shrinking match the plain versions" (seed: u64) {
@@ -67,5 +68,65 @@ test "there's no seam between bands" {
   var rng = random.new(1)
   grid = Grid(3, 2 * words_per_task + 5, (_, _) => rng.chance(0.1))
   (brush, offsets) = each(samples.rectangle(2, 4), (Brush.disk(2), plain.disk(2)))
-  expect grow(packed(grid), brush) == packed(plain.grow(grid, offsets))
+  expected = packed(plain.grow(grid, offsets))
+  expect grow(packed(grid), brush) == expected and grow_by_bars(packed(grid), brush) == expected
+}
+
+// A disk, a diamond, or a rectangle with odd sides.
+fn convex_brush(edit rng: random.Rng, radius: Size) -> Brush {
+  match rng.below(4) {
+    0 => Brush.diamond(radius)
+    1 => Brush.rectangle(2 * radius + 1, 2 * rng.below(radius + 1) + 1)
+    else => Brush.disk(radius)
+  }
+}
+
+// A few blocks, on background or on product. They're far enough apart for a large brush to show.
+fn blocks(edit rng: random.Rng, width: Side, height: Side) -> Mask {
+  var mask = Mask.new(width, height)
+  for _ in 0..rng.between(1, 30) {
+    (left, top) = (rng.below(width), rng.below(height))
+    mask.fill(Rect {
+      left,
+      top,
+      width: rng.between(1, min(width - left, 9)),
+      height: rng.between(1, min(height - top, 9)),
+    })
+  }
+
+  if rng.chance(0.5) { mask.inverted() } else { mask }
+}
+
+// The plain version is too slow for these sizes. Stamping by bars is another method, which a test
+// below compares with it.
+fn expect_tiles_match_bars(mask: Mask, brush: Brush) {
+  expect grow(mask, brush) == grow_by_bars(mask, brush)
+  expect shrink(mask, brush) == shrink_by_bars(mask, brush)
+  expect close_cracks(mask, brush) == close_by_bars(mask, brush)
+}
+
+test "there's no seam between strips or tiles, whatever their margins" (seed: u64) {
+  var rng = random.new(seed)
+  radius = [0, 1, 3, 16, 17, 32, 33, 48, 49, 64, 65, 96, 97, 128][rng.below(14)]
+  width = [448, 449, 1024, 1535, 1792, 1793, 1856, 3600][rng.below(8)]
+  height = rng.between(1, 9)
+  mask = blocks(edit rng, width, height)
+  expect_tiles_match_bars(mask, convex_brush(edit rng, radius))
+}
+
+test "tiles see the rows of the bands above and below" (seed: u64) {
+  var rng = random.new(seed)
+  radius = [1, 2, 5, 12, 40, 128][rng.below(6)]
+  height = [256, 257, 300, 512, 530][rng.below(5)]
+  mask = blocks(edit rng, 70, height)
+  expect_tiles_match_bars(mask, convex_brush(edit rng, radius))
+}
+
+test "stamping by bars matches the plain versions" (seed: u64) {
+  var rng = random.new(seed)
+  grid = any_grid(edit rng)
+  (brush, offsets) = any_brush(edit rng)
+  expect grow_by_bars(packed(grid), brush) == packed(plain.grow(grid, offsets))
+  expect shrink_by_bars(packed(grid), brush) == packed(plain.shrink(grid, offsets))
+  expect close_by_bars(packed(grid), brush) == packed(plain.close_cracks(grid, offsets))
 }

@@ -21,6 +21,11 @@ pub fn bits_through(last: Bit) -> u64 {
   all_ones >> (63 - last)
 }
 
+// Word `at` of a row that has the pixels 0..end set, and goes on without any in both directions.
+pub fn word_below(end: Size, at: Int) -> u64 {
+  if at < 0 or 64 * at >= end { 0 } else { bits_through(min(end - 1 - 64 * at, 63)) }
+}
+
 // Calls visit for each word that has some of the pixels start..end, with the bits that hold them.
 inline fn each_word_of(start: Size, end: Size, visit: fn(Size, u64)) {
   require start < end

@@ -1,0 +1,259 @@
+// Grows and shrinks a mask in place with a brush that's symmetric and convex, such as a disk.
+//
+// Such a brush is a row of centered columns that get taller toward the middle. So to stamp it, OR
+// together the rows that its outermost column covers, spread those pixels one to each side, add the
+// rows that the next column covers, and so on to the middle.
+//
+// Shifts are what that costs, so the work is done on tiles whose layout needs few of them. A tile
+// is four strips of a band, side by side and each 512 pixels wide. Its row is four vectors, and
+// vector j has the pixels of all four strips whose x % 4 is j. A pixel's neighbors are then at the
+// same bit of the next vectors, and only the first and last vectors need a shift.
+
+import ./mask { Mask, Side, band_height }
+import ./rows { all_ones, words_for }
+
+// How far the passes of one sweep may reach in all, in any direction.
+pub const max_reach = 128
+
+// Stamps a brush on each set pixel, and then may swap product and background. The brush is given
+// as Brush.column_counts returns it.
+pub data Pass { column_counts: List<Size>, inverts_after: Bool } where not column_counts.is_empty()
+
+pub fn Pass.reach_x(self) -> Size { @column_counts.sum() - 1 }
+
+pub fn Pass.reach_y(self) -> Size { @column_counts.size - 1 }
+
+type Vector = [u64; 8]
+type TileRow = [Vector; 4]
+
+const blank_row: TileRow = [[u64(0); 8]; 4]
+
+// A strip has a margin at each side, where its results are wrong since it can't see beyond itself.
+// These are the words between the margins, which is also how far apart the strips are.
+type StripWords = Int where 4 <= it <= 7
+
+data Layout { width: Side, strip_words: StripWords, reach_y: Size, flip_first: u64 }
+
+// The rows that a band needs from its neighbors, as they were before the sweep.
+data Halo { above: List<u64>, below: List<u64> }
+
+// Does the passes in order on an endless plane, which has the mask or its inverse, and is clear
+// beyond the frame.
+pub fn sweep(edit mask: Mask, inverts_first: Bool, passes: [Pass]) {
+  reach_x = passes.sum(pass => pass.reach_x())
+  layout = Layout {
+    width: mask.width,
+    strip_words: 8 - max(reach_x.ceil_div(32), 1),
+    reach_y: passes.sum(pass => pass.reach_y()),
+    flip_first: flip_for(inverts_first),
+  }
+
+  halos = mask.map_bands(number => Halo {
+    above: mask.copy_rows(number * band_height - layout.reach_y, layout.reach_y),
+    below: mask.copy_rows((number + 1) * band_height, layout.reach_y),
+  })
+
+  mask.edit_bands((number, edit band) => sweep_band(edit band, halos[number], layout, passes))
+}
+
+fn flip_for(inverts: Bool) -> u64 {
+  if inverts { all_ones } else { 0 }
+}
+
+fn sweep_band(edit band: [u64], halo: Halo, layout: Layout, passes: [Pass]) {
+  stride = words_for(layout.width)
+  tile_words = 4 * layout.strip_words
+  var tile = List.filled(band.size / stride + 2 * layout.reach_y, blank_row)
+  var next = List.filled(if stride > tile_words { tile.size } else { 0 }, blank_row)
+  load_tile(edit tile, band, halo, layout, 0)
+  for left in 0..stride by tile_words {
+    // Storing a tile overwrites the next one's margin, so that one is loaded first.
+    if left + tile_words < stride { load_tile(edit next, band, halo, layout, left + tile_words) }
+
+    var row_count = tile.size
+    for pass in passes {
+      stamp(edit tile[..row_count], pass.column_counts, flip_for(pass.inverts_after))
+      row_count -= 2 * pass.reach_y()
+    }
+
+    store_rows(tile[..row_count], edit band, layout, left)
+    swap(edit tile, edit next)
+  }
+}
+
+// A strip's vector is a ring. It starts with the words between its margins, then has its right
+// margin, and ends with its left one. `left` is the first strip's first word in a row of the mask.
+data Place { left: Size, left_margin: Vector, in_frame: [Vector; 4] }
+
+fn place_at(layout: Layout, left: Size) -> Place {
+  var left_margin = [u64(0); 8], in_frame = blank_row
+  for k in 0..8 {
+    left_margin[k] = ~rows.word_below(512 - 32 * (8 - layout.strip_words), k)
+    for strip in 0..4 {
+      at = left + strip * layout.strip_words + k
+      in_frame[strip][k] = blend(
+        left_margin[k],
+        rows.word_below(layout.width, at - 8),
+        rows.word_below(layout.width, at),
+      )
+    }
+  }
+
+  Place { left, left_margin, in_frame }
+}
+
+// Loads the tile whose first word is `left`, from the top of the halo to its bottom.
+fn load_tile(edit tile: [TileRow], band: [u64], halo: Halo, layout: Layout, left: Size) {
+  stride = words_for(layout.width)
+  place = place_at(layout, left)
+  var y = layout.reach_y - halo.above.size / stride
+  tile[..y].fill(blank_row)
+  for words in [halo.above[..], band, halo.below[..]] {
+    load_rows(edit tile[y..y + words.size / stride], words, layout, place)
+    y += words.size / stride
+  }
+
+  tile[y..].fill(blank_row)
+}
+
+// A tile's row comes from the 8 words before its first, and at most 32 from there on.
+const window_words = 40
+
+simd fn load_rows(edit tile: [TileRow], words: [u64], layout: Layout, place: Place) {
+  stride = words_for(layout.width)
+  step = layout.strip_words
+  (left_margin, in_frame, flip) = (place.left_margin, place.in_frame, layout.flip_first)
+  for y in 0..tile.size {
+    start = y * stride + place.left - 8
+    if 0 <= start <= words.size - window_words {
+      window = words[start..start + window_words]
+      load_row(edit tile[y], window, step, left_margin, flip, in_frame)
+    } else {
+      var window = [u64(0); window_words]
+      for at in max(start, 0)..min(start + window_words, words.size) {
+        window[at - start] = words[at]
+      }
+
+      load_row(edit tile[y], window, step, left_margin, flip, in_frame)
+    }
+  }
+}
+
+inline fn load_row(
+  edit row: TileRow,
+  window: [u64],
+  step: StripWords,
+  left_margin: Vector,
+  flip: u64,
+  in_frame: TileRow,
+) {
+  require window.size == window_words
+
+  var strips = [[u64(0); 8]; 4]
+  for strip in 0..4 {
+    for k in 0..8 {
+      word = blend(left_margin[k], window[strip * step + k], window[strip * step + 8 + k])
+      strips[strip][k] = (word ^ flip) & in_frame[strip][k]
+    }
+  }
+
+  transpose(strips, edit row)
+}
+
+// Each strip's margins spill onto the words after it, which are stored later.
+simd fn store_rows(tile: [TileRow], edit band: [u64], layout: Layout, left: Size) {
+  stride = words_for(layout.width)
+  step = layout.strip_words
+  if left + 3 * step + 8 <= stride {
+    for y in 0..tile.size {
+      var strips = [[u64(0); 8]; 4]
+      transpose(tile[y], edit strips)
+      edit window = band[y * stride + left..][..3 * step + 8]
+      for strip in 0..4 {
+        for k in 0..8 { window[strip * step + k] = strips[strip][k] }
+      }
+    }
+  } else {
+    for y in 0..tile.size {
+      var strips = [[u64(0); 8]; 4]
+      transpose(tile[y], edit strips)
+      edit rest = band[y * stride + left..(y + 1) * stride]
+      for strip in 0..4 {
+        at = strip * step
+        if at + 8 <= rest.size {
+          for k in 0..8 { rest[at + k] = strips[strip][k] }
+        } else {
+          last = strips[strip]
+          for k in 0..rest.size - at { rest[at + k] = last[k] }
+        }
+      }
+    }
+  }
+}
+
+// Turns four strips into a tile's row, or back. Bit 4 * n + i of vector j trades places with bit
+// 4 * n + j of vector i.
+inline fn transpose(from: TileRow, edit to: TileRow) {
+  for k in 0..8 {
+    (a, b) = traded(from[0][k], from[1][k], 0x5555_5555_5555_5555, 1)
+    (c, d) = traded(from[2][k], from[3][k], 0x5555_5555_5555_5555, 1)
+    (to[0][k], to[2][k]) = traded(a, c, 0x3333_3333_3333_3333, 2)
+    (to[1][k], to[3][k]) = traded(b, d, 0x3333_3333_3333_3333, 2)
+  }
+}
+
+// Trades the high half of each group of bits in `a` for the low half of that group in `b`.
+inline fn traded(a: u64, b: u64, low_halves: u64, half: rows.Bit) -> (u64, u64) {
+  (blend(low_halves, a, b <<% half), blend(low_halves, a >> half, b))
+}
+
+inline fn blend(where_first: u64, first: u64, second: u64) -> u64 {
+  second ^ ((first ^ second) & where_first)
+}
+
+// Stamps the brush, in place. The result for each row is left where the highest row that it needed
+// was, so the tile moves up by the brush's reach, and gets shorter by twice that.
+simd fn stamp(edit tile: [TileRow], column_counts: [Size], flip: u64) {
+  require not column_counts.is_empty()
+
+  reach = column_counts.size - 1
+  for middle in reach..tile.size - reach {
+    var column = [[u64(0); 8]; 4], stamped = [[u64(0); 8]; 4]
+    for distance, count in column_counts {
+      add_rows(edit column, tile[middle - distance], tile[middle + distance])
+      for _ in 0..count { spread_and_add(edit stamped, column) }
+    }
+
+    for j in 0..4 {
+      for k in 0..8 { stamped[j][k] ^= flip }
+    }
+
+    edit out = tile[middle - reach]
+    for j in 0..4 {
+      for k in 0..8 { out[j][k] = stamped[j][k] }
+    }
+  }
+}
+
+inline fn add_rows(edit column: TileRow, above: TileRow, below: TileRow) {
+  for j in 0..4 {
+    for k in 0..8 { column[j][k] |= above[j][k] | below[j][k] }
+  }
+}
+
+// Replaces each pixel with its left and right neighbors, and adds a column. The pixel's own place
+// isn't lost, since a column that's at least as tall is spread to it.
+inline fn spread_and_add(edit row: TileRow, column: TileRow) {
+  var before = [u64(0); 8], after = [u64(0); 8]
+  for k in 0..8 { before[k] = (row[3][k] <<% 4) | (row[3][(k + 7) % 8] >> 60) }
+  for k in 0..8 { after[k] = (row[0][k] >> 4) | (row[0][(k + 1) % 8] <<% 60) }
+  for k in 0..8 {
+    before[k] |= column[0][k] | row[1][k]
+    after[k] |= column[3][k] | row[2][k]
+    row[0][k] |= column[1][k] | row[2][k]
+    row[2][k] = column[2][k] | row[1][k] | row[3][k]
+    row[1][k] = row[0][k]
+    row[0][k] = before[k]
+    row[3][k] = after[k]
+  }
+}
