@@ -105,6 +105,27 @@ internal inline fn Mask.edit_bands(edit self, work: pure fn(Size, edit [u64])) {
   })
 }
 
+// The same, and each call also edits its band's item of `notes`.
+internal inline fn Mask.edit_bands_with<T>(
+  edit self,
+  edit notes: [T],
+  work: pure fn(Size, edit [u64], edit T),
+) {
+  require notes.size == @bands.size
+
+  (width, height, per_task) = (@width, @height, @bands_per_task())
+  edit all_bands = @bands[..]
+  parallel.each_index(notes.size.ceil_div(per_task), task => {
+    edit bands = all_bands.chunk_up_to(task, per_task)
+    edit own_notes = notes.chunk_up_to(task, per_task)
+    for at in 0..bands.size {
+      give_words(edit bands[at], width, rows_in(task * per_task + at, height))
+      work(task * per_task + at, edit bands[at], edit own_notes[at])
+      clear_padding(edit bands[at], width)
+    }
+  })
+}
+
 fn give_words(edit band: List<u64>, width: Side, row_count: Int) {
   if band.is_empty() { band = List.filled(words_for(width) * row_count, u64(0)) }
 }
@@ -155,6 +176,15 @@ pub fn Mask.fill(edit self, area: Rect) {
     give_words(edit band, @width, rows_in(y / band_height, @height))
     rows.fill(edit band.chunk(y % band_height, stride), area.left, area.left + area.width)
   }
+}
+
+// Flips the pixels start..end of a row.
+internal fn Mask.flip_run(edit self, y: Size, start: Size, end: Size) {
+  require y < @height, start < end <= @width
+
+  edit band = @bands[y / band_height]
+  give_words(edit band, @width, rows_in(y / band_height, @height))
+  rows.flip(edit band.chunk(y % band_height, words_for(@width)), start, end)
 }
 
 pub fn Mask.has_size_of(self, other: Mask) -> Bool {

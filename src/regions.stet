@@ -1,120 +1,124 @@
-// Finds small specks and holes. It works on runs of pixels, and joins each run to those that it
-// touches in the row above, so its time goes by the length of the outline and not by the area.
+// Removes small specks and fills small holes. Both are regions of one color that get flipped, and
+// flipping one changes no other, so they can be dealt with in any order. There are three ways, and
+// each takes what the one before it left:
+//
+// 1. windows.stet floods from the top of each region, a word at a time and on every core. That
+//    settles nearly all of them.
+// 2. `flood` follows a region that left its window, such as one that crosses into another band.
+// 3. union_find.stet measures all that remain, if flooding them would take too long.
 
-import ./mask { Mask, Rect }
-import ./rows
+part union_find, windows
+
+import masks
+import ./mask { Mask, Rect, Side, band_height }
+import ./rows { flip_for, words_for }
 
 // Product that meets at a corner is joined, so background mustn't be. Otherwise a hole could escape
 // through a slanting wall that's in one piece.
-table Kind | joins_at_corners: Bool | may_touch_frame: Bool {
-  speck    | true                   | true
-  hole     | false                  | false
+table Kind | is_product: Bool | joins_at_corners: Bool | may_touch_frame: Bool {
+  speck    | true             | true                   | true
+  hole     | false            | false                  | false
 }
+
+data Search { kind: Kind, under: Size }
+
+data Pixel { x: Size, y: Size }
 
 // Removes each piece that has fewer than `under` pixels, unless one of them is in `keep`.
 pub fn remove_specks(take mask: Mask, under: Size, keep: Mask?) -> Mask {
-  specks = small_regions(mask, :speck, under, keep)
-  mask.without(specks)
+  flip_small_regions(mask, Search { kind: :speck, under }, keep)
 }
 
 // Fills each enclosed hole that has fewer than `under` pixels, unless one of them is in `exclude`.
 pub fn fill_holes(take mask: Mask, under: Size, exclude: Mask?) -> Mask {
-  background = mask.inverted()
-  holes = small_regions(background, :hole, under, exclude)
-  background.without(holes).inverted()
+  flip_small_regions(mask, Search { kind: :hole, under }, exclude)
 }
 
-// Returns the regions of set pixels that are smaller than `under` and aren't spared.
-fn small_regions(mask: Mask, kind: Kind, under: Size, spare: Mask?) -> Mask {
-  var regions = join_runs(mask, kind, spare)
-  regions.flatten()
+fn flip_small_regions(take mask: Mask, search: Search, spare: Mask?) -> Mask {
+  unsettled = flip_in_windows(edit mask, search, spare)
 
-  // The runs come in the same order as before, so they didn't have to be stored.
-  var small = Mask.new(mask.width, mask.height), id = 0
-  for y in 0..mask.height {
-    rows.each_run(mask.row(y), (start, end) => {
-      if regions.weight_at(id) < under {
-        small.fill(Rect { left: start, top: y, width: end - start, height: 1 })
-      }
+  // A large region may be flooded again from each of its tops, so the floods share a budget. It's
+  // about what the union-find would take.
+  budget = mask.stride() * mask.height + longest_flood
+  if flood_each(edit mask, unsettled, search, spare, budget) { return mask }
+  flip_by_union_find(mask, search, spare)
+}
 
-      id += 1
-    })
+// A flood that finds more runs than this gives way to the union-find, which needs less memory.
+const longest_flood = 4096
+
+data Run { y: Size, start: Size, end: Size }
+
+// Flips the small regions among those that have these pixels. Returns false if it gave up, which it
+// does once it has been through `budget` words.
+fn flood_each(edit mask: Mask, seeds: [Pixel], search: Search, spare: Mask?, budget: Int) -> Bool {
+  var runs = List<Run>(), words_left = budget
+  for seed in seeds {
+    if mask.get(seed.x, seed.y) != search.kind.is_product { continue }
+
+    runs.clear()
+    if not flood(edit mask, edit runs, seed, search, spare) {
+      for run in runs { mask.flip_run(run.y, run.start, run.end) }
+    }
+
+    words_left -= runs.sum(run => words_for(run.end - run.start))
+    if runs.size > longest_flood or words_left < 0 { return false }
   }
 
-  small
+  true
 }
 
-type Run { start: Size, end: Size, id: Size }
-
-fn join_runs(mask: Mask, kind: Kind, spare: Mask?) -> Regions {
+// Flips each run of a region as it's found, so that none is found twice, and lists it in `runs`.
+// Returns whether that finished, and the region is one to flip. If not, the caller flips them back.
+fn flood(edit mask: Mask, edit runs: List<Run>, seed: Pixel, search: Search, spare: Mask?) -> Bool {
+  Search { kind, under } = search
   slack = Int(kind.joins_at_corners)
-  var regions = Regions {}, above = List<Run>(), here = List<Run>()
-  for y in 0..mask.height {
-    var first = 0  // The runs above that come before this one are too far left to touch.
-    rows.each_run(mask.row(y), (start, end) => {
-      touches_frame = y == 0 or y == mask.height - 1 or start == 0 or end == mask.width
-      is_spared = (touches_frame and not kind.may_touch_frame)
-        or (spare is some(marks) and rows.has_any(marks.row(y), start, end))
+  flip_runs_within(edit mask, edit runs, kind, seed.y, seed.x, seed.x + 1)
 
-      id = regions.add_run(if is_spared { spared } else { end - start })
-      here.push(Run { start, end, id })
+  var size = 0, done = 0
+  while done < runs.size {
+    Run { y, start, end } = runs[done]
+    size += end - start
+    if size >= under or runs.size > longest_flood { return false }
+    if is_spared(mask, kind, spare, y, start, end) { return false }
 
-      while first < above.size and above[first].end + slack <= start { first += 1 }
-      var root = id
-      for run in above[first..] {
-        if run.start >= end + slack { break }
-        root = regions.join(root, regions.root_of(run.id))
-      }
-    })
+    (left, right) = (max(start - slack, 0), min(end + slack, mask.width))
+    if y > 0 {
+      flip_runs_within(edit mask, edit runs, kind, y - 1, left, right)
+    }
 
-    swap(edit above, edit here)
-    here.clear()
+    if y + 1 < mask.height {
+      flip_runs_within(edit mask, edit runs, kind, y + 1, left, right)
+    }
+
+    done += 1
   }
 
-  regions
+  true
 }
 
-// A region's weight is its number of pixels, or this if it has to stay. No limit is above it.
-const spared = 1 << 56
-
-// A union-find forest, with one number for each run. That's the id of an earlier run in the same
-// region, or for a region's first run, which is its root, minus the region's weight.
-type Regions { links: List<Int> = [] }
-
-// Adds a run as a region of its own, and returns its id.
-fn Regions.add_run(edit self, weight: Size) -> Size {
-  @links.push(-weight)
-  @links.size - 1
-}
-
-fn Regions.weight_at(self, root: Size) -> Int { -@links[root] }
-
-// This also halves the path that it follows, so that later searches are short.
-fn Regions.root_of(edit self, id: Size) -> Size {
-  var at = id
-  while @links[at] >= 0 {
-    parent = @links[at]
-    grandparent = @links[parent]
-    if grandparent < 0 { return parent }
-    @links[at] = grandparent
-    at = grandparent
+// Flips and lists each run of row y that has some of the pixels left..right.
+fn flip_runs_within(
+  edit mask: Mask,
+  edit runs: List<Run>,
+  kind: Kind,
+  y: Size,
+  left: Size,
+  right: Size,
+) {
+  var x = rows.find(mask.row(y), kind.is_product, left, right)
+  while x < right {
+    start = rows.run_start(mask.row(y), kind.is_product, x)
+    end = rows.find(mask.row(y), not kind.is_product, x, mask.width)
+    mask.flip_run(y, start, end)
+    runs.push(Run { y, start, end })
+    x = rows.find(mask.row(y), kind.is_product, end, right)
   }
-
-  at
 }
 
-// Makes one region of those with these two roots, and returns its root.
-fn Regions.join(edit self, a: Size, b: Size) -> Size {
-  if a == b { return a }
-  (root, other) = (min(a, b), max(a, b))
-  @links[root] = -min(@weight_at(a) + @weight_at(b), spared)
-  @links[other] = root
-  root
-}
-
-// Gives each run its region's weight. Links lead to earlier runs, so one pass is enough.
-fn Regions.flatten(edit self) {
-  for id in 0..@links.size {
-    if @links[id] >= 0 { @links[id] = @links[@links[id]] }
-  }
+// Whether a run's region has to stay, however small it is.
+inline fn is_spared(mask: Mask, kind: Kind, spare: Mask?, y: Size, start: Size, end: Size) -> Bool {
+  touches_frame = y == 0 or y == mask.height - 1 or start == 0 or end == mask.width
+  (touches_frame and not kind.may_touch_frame)
+    or (spare is some(marks) and rows.has_any(marks.row(y), start, end))
 }

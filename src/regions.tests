@@ -1,6 +1,6 @@
 import random
 import ../test/plain { Grid }
-import ../test/samples { any_grid, any_limit, marks_for, packed }
+import ../test/samples { any_grid, any_limit, grid_of_size, marks_for, packed, tall_grid }
 
 // Reads a drawing that has a space between its rows.
 fn drawn(drawing: Str) -> Mask { Mask.from_text(drawing.replace(" ", "\n")) }
@@ -63,4 +63,83 @@ test "specks and holes match the plain versions" (seed: u64) {
   (mask, spare) = (packed(grid), packed(marks))
   expect remove_specks(mask, under, spare) == packed(plain.remove_specks(grid, under, marks))
   expect fill_holes(mask, under, spare) == packed(plain.fill_holes(grid, under, marks))
+}
+
+fn plain_flip(grid: Grid, search: Search, marks: Grid) -> Mask {
+  packed(match search.kind {
+    :speck => plain.remove_specks(grid, search.under, marks)
+    :hole => plain.fill_holes(grid, search.under, marks)
+  })
+}
+
+fn any_search(edit rng: random.Rng) -> Search {
+  Search { kind: Kind.all[rng.below(2)], under: any_limit(edit rng) }
+}
+
+// Random walks, which turn back on themselves and may be too wide or too tall for a window.
+fn scribbles(edit rng: random.Rng, width: Int, height: Int) -> Grid {
+  color = rng.chance(0.5)
+  var grid = Grid(width, height, (_, _) => not color)
+  for _ in 0..rng.between(1, 12) {
+    var x = rng.below(width), y = rng.below(height)
+    for _ in 0..rng.below(8) {
+      (step_x, step_y) = (rng.between(-1, 1), rng.between(-1, 1))
+      for _ in 0..rng.below(if rng.chance(0.2) { 60 } else { 8 }) {
+        (x, y) = (x + step_x, y + step_y)
+        if grid.is_in_frame(x, y) { grid.pixels[y * width + x] = color }
+      }
+    }
+  }
+
+  grid
+}
+
+test "regions that wind, or leave their window or band, match the plain versions" (seed: u64) {
+  var rng = random.new(seed)
+  grid = match rng.below(4) {
+    0 => tall_grid(edit rng, 9)
+    1 => scribbles(edit rng, 20, 300)
+    2 => scribbles(edit rng, 130, 60)
+    else => grid_of_size(edit rng, 70, 70)
+  }
+
+  marks = marks_for(edit rng, grid)
+  search = any_search(edit rng)
+  expect flip_small_regions(packed(grid), search, packed(marks)) == plain_flip(grid, search, marks)
+}
+
+test "a region is flipped just under the limit, on either side of a window's size" {
+  (across, down) = each((1, 47), (1, 48), (1, 49), (31, 1), (32, 2), (33, 1), (64, 1), (65, 2))
+  top = each(1, 208, 255, 256)
+  var speck = Mask.new(200, 320)
+  speck.fill(Rect { left: 60, top, width: across, height: down })
+  size = across * down
+  expect remove_specks(speck, size, none) == speck
+  expect remove_specks(speck, size + 1, none).count() == 0
+  expect fill_holes(speck.inverted(), size, none) == speck.inverted()
+  expect fill_holes(speck.inverted(), size + 1, none).count() == 200 * 320
+}
+
+test "the union-find matches the plain versions, after floods that gave up or not" (seed: u64) {
+  var rng = random.new(seed)
+  grid = any_grid(edit rng)
+  marks = marks_for(edit rng, grid)
+  search = any_search(edit rng)
+  (spare, expected) = (packed(marks), plain_flip(grid, search, marks))
+  expect flip_by_union_find(packed(grid), search, spare) == expected
+
+  var mask = packed(grid)
+  seeds = List.filled_by(grid.pixels.size, at => Pixel { x: at % grid.width, y: at / grid.width })
+  if flood_each(edit mask, seeds, search, spare, rng.below(3000)) { expect mask == expected }
+  expect flip_by_union_find(mask, search, spare) == expected
+}
+
+test "a region that's too long to flood is still measured" {
+  length = longest_flood + 10
+  var line = Mask.new(3, length + 2)
+  line.fill(Rect { left: 1, top: 1, width: 1, height: length })
+  expect remove_specks(line, length, none) == line
+  expect remove_specks(line, length + 1, none).count() == 0
+  expect fill_holes(line.inverted(), length, none) == line.inverted()
+  expect fill_holes(line.inverted(), length + 1, none).count() == 3 * (length + 2)
 }

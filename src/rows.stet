@@ -1,5 +1,5 @@
 // Operations on one row of pixels that's packed into words. Pixel x is bit x % 64 of word x / 64,
-// counting from the lowest bit, and a 1 is product.
+// counting from the lowest bit, and a 1 is product. The searches take a row with no words as blank.
 
 pub const all_ones: u64 = 0xffff_ffff_ffff_ffff
 
@@ -8,6 +8,11 @@ pub type Bit = Int where 0 <= it < 64
 pub fn words_for(width: Size) -> Size { (width + 63) / 64 }
 
 pub fn is_set(word: u64, bit: Bit) -> Bool { (word >> bit) & 1 == 1 }
+
+// What to XOR a word with, to invert it or not.
+pub fn flip_for(inverts: Bool) -> u64 {
+  if inverts { all_ones } else { 0 }
+}
 
 pub fn bits_from(first: Bit) -> u64 {
   claim every bit in 0..64 { is_set(result, bit) == (bit >= first) }
@@ -51,7 +56,42 @@ pub fn fill(edit row: [u64], start: Size, end: Size) {
   each_word_of(start, end, (at, bits) => { row[at] |= bits })
 }
 
-// Whether any of the pixels start..end is set. A row with no words is blank.
+// Flips the pixels start..end.
+pub fn flip(edit row: [u64], start: Size, end: Size) {
+  each_word_of(start, end, (at, bits) => { row[at] ^= bits })
+}
+
+// The first of the pixels start..end that has this value, or else `end`.
+pub fn find(row: [u64], value: Bool, start: Size, end: Size) -> Size {
+  if row.is_empty() {
+    return if value { end } else { start }
+  }
+
+  var x = start
+  while x < end {
+    matches = (row[x / 64] ^ flip_for(not value)) & bits_from(x % 64)
+    if matches != 0 { return min(x - x % 64 + matches.trailing_zeros(), end) }
+    x += 64 - x % 64
+  }
+
+  end
+}
+
+// Where the run of pixels that have this value and lead up to pixel x begins.
+pub fn run_start(row: [u64], value: Bool, x: Size) -> Size {
+  if row.is_empty() { return 0 }
+
+  var bits = bits_through(x % 64)
+  for at in reverse 0..x / 64 + 1 {
+    others = (row[at] ^ flip_for(value)) & bits
+    if others != 0 { return 64 * at + others.bit_width() }
+    bits = all_ones
+  }
+
+  0
+}
+
+// Whether any of the pixels start..end is set.
 pub fn has_any(row: [u64], start: Size, end: Size) -> Bool {
   if row.is_empty() { return false }
 
@@ -123,7 +163,7 @@ inline fn add_straddling(edit row: [u64], other: [u64], first: Bit) {
 }
 
 // The 64 pixels that start at bit `first` of one word, and run on into the next.
-inline fn straddling(word: u64, next: u64, first: Bit) -> u64 {
+pub inline fn straddling(word: u64, next: u64, first: Bit) -> u64 {
   claim every bit in 0..64 {
     is_set(result, bit)
       == if first + bit < 64 { is_set(word, first + bit) } else { is_set(next, first + bit - 64) }

@@ -10,7 +10,7 @@
 // same bit of the next vectors, and only the first and last vectors need a shift.
 
 import ./mask { Mask, Side, band_height }
-import ./rows { all_ones, words_for }
+import ./rows { flip_for, words_for }
 
 // How far the passes of one sweep may reach in all, in any direction.
 pub const max_reach = 128
@@ -54,10 +54,6 @@ pub fn sweep(edit mask: Mask, inverts_first: Bool, passes: [Pass]) {
   })
 
   mask.edit_bands((number, edit band) => sweep_band(edit band, halos[number], layout, passes))
-}
-
-fn flip_for(inverts: Bool) -> u64 {
-  if inverts { all_ones } else { 0 }
 }
 
 fn sweep_band(edit band: [u64], halo: Halo, layout: Layout, passes: [Pass]) {
