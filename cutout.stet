@@ -59,12 +59,15 @@ pub fn clean(take rough: Mask, recipe: [Step], marks: Marks = Marks {}) -> Clean
   if marks.keep is some(area) and not area.has_size_of(rough) { fail :keep }
   if marks.exclude is some(area) and not area.has_size_of(rough) { fail :exclude }
 
+  var stencils = List<mask.Stencil>()
+  if marks.keep is some(area) { stencils.push(mask.Stencil(area)) }
+  if marks.exclude is some(area) { stencils.push(mask.Stencil(area)) }
+
   var current = mask.duplicate(rough)
   for step in recipe {
     // Marked pixels are put back after each step, so that no later step builds on a change to one.
     current = apply(current, step, marks)
-    if marks.keep is some(area) { current = current.patched(rough, area) }
-    if marks.exclude is some(area) { current = current.patched(rough, area) }
+    for stencil in stencils { stencil.patch(edit current, rough) }
   }
 
   // The changes take over the rough mask's memory.

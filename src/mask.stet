@@ -1,7 +1,7 @@
 // A one-bit picture that says which pixels belong to the product. x counts from the left, and y
 // from the top.
 
-part formats
+part formats, stencil
 
 import masks
 import parallel

@@ -66,6 +66,12 @@ fn expect_combined(a: Grid, b: Grid) {
   expect packed(a).without(packed(b)) == by_pixel(a, b, (p, q) => p and not q)
   expect packed(a).changes_from(packed(b)) == by_pixel(a, b, (p, q) => p != q)
   expect packed(a).inverted().patched(packed(a), packed(b)) == by_pixel(a, b, (p, q) => p == q)
+
+  var target = packed(b)
+  Stencil(packed(a)).patch(edit target, packed(a))
+  expect target == by_pixel(a, b, (p, q) => p or q)
+  Stencil(packed(b)).patch(edit target, packed(a))
+  expect target == packed(a)
 }
 
 fn by_pixel(a: Grid, b: Grid, rule: fn(Bool, Bool) -> Bool) -> Mask {
