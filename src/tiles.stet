@@ -59,7 +59,7 @@ pub fn sweep(edit mask: Mask, inverts_first: Bool, passes: [Pass]) {
 fn sweep_band(edit band: [u64], halo: Halo, layout: Layout, passes: [Pass]) {
   stride = words_for(layout.width)
   tile_words = 4 * layout.strip_words
-  var tile = List.filled(band.size / stride + 2 * layout.reach_y, blank_row)
+  var tile = List.filled((band.size / stride).round_up(2) + 2 * layout.reach_y, blank_row)
   var next = List.filled(if stride > tile_words { tile.size } else { 0 }, blank_row)
   load_tile(edit tile, band, halo, layout, 0)
   for left in 0..stride by tile_words {
@@ -72,7 +72,7 @@ fn sweep_band(edit band: [u64], halo: Halo, layout: Layout, passes: [Pass]) {
       row_count -= 2 * pass.reach_y()
     }
 
-    store_rows(tile[..row_count], edit band, layout, left)
+    store_rows(tile[..band.size / stride], edit band, layout, left)
     swap(edit tile, edit next)
   }
 }
@@ -122,6 +122,7 @@ simd fn load_rows(edit tile: [TileRow], words: [u64], layout: Layout, place: Pla
   for y in 0..tile.size {
     start = y * stride + place.left - 8
     if 0 <= start <= words.size - window_words {
+      for line in 1..5 { words.prefetch(start + 8 * stride + 8 * line) }
       window = words[start..start + window_words]
       load_row(edit tile[y], window, step, left_margin, flip, in_frame)
     } else {
@@ -209,47 +210,67 @@ inline fn blend(where_first: u64, first: u64, second: u64) -> u64 {
 
 // Stamps the brush, in place. The result for each row is left where the highest row that it needed
 // was, so the tile moves up by the brush's reach, and gets shorter by twice that.
+//
+// It does two rows at a time, since between them they have all but one of the rows that each needs
+// next. So the number of results has to be even.
 simd fn stamp(edit tile: [TileRow], column_counts: [Size], flip: u64) {
-  require not column_counts.is_empty()
+  require not column_counts.is_empty(), tile.size % 2 == 0
 
   reach = column_counts.size - 1
-  for middle in reach..tile.size - reach {
-    var column = [[u64(0); 8]; 4], stamped = [[u64(0); 8]; 4]
+  for middle in reach..tile.size - reach - 1 by 2 {
+    var upper_column = [[u64(0); 8]; 4], lower_column = [[u64(0); 8]; 4]
+    var upper = [[u64(0); 8]; 4], lower = [[u64(0); 8]; 4]
     for distance, count in column_counts {
-      add_rows(edit column, tile[middle - distance], tile[middle + distance])
-      for _ in 0..count { spread_and_add(edit stamped, column) }
+      lengthen(
+        edit upper_column,
+        edit lower_column,
+        tile[middle - distance],
+        tile[middle + 1 + distance],
+      )
+      for _ in 0..count {
+        spread_and_add(edit upper, upper_column)
+        spread_and_add(edit lower, lower_column)
+      }
     }
 
-    for j in 0..4 {
-      for k in 0..8 { stamped[j][k] ^= flip }
-    }
+    edit results = tile[middle - reach..middle - reach + 2]
+    put(edit results[0], upper, flip)
+    put(edit results[1], lower, flip)
+  }
+}
 
-    edit out = tile[middle - reach]
-    for j in 0..4 {
-      for k in 0..8 { out[j][k] = stamped[j][k] }
+// Makes two columns, whose middles are a row apart, each reach one row further up and down.
+inline fn lengthen(edit upper: TileRow, edit lower: TileRow, above: TileRow, below: TileRow) {
+  for j in 0..4 {
+    for k in 0..8 {
+      both = upper[j][k] | lower[j][k]
+      upper[j][k] = both | above[j][k]
+      lower[j][k] = both | below[j][k]
     }
   }
 }
 
-inline fn add_rows(edit column: TileRow, above: TileRow, below: TileRow) {
+inline fn put(edit to: TileRow, from: TileRow, flip: u64) {
   for j in 0..4 {
-    for k in 0..8 { column[j][k] |= above[j][k] | below[j][k] }
+    for k in 0..8 { to[j][k] = from[j][k] ^ flip }
   }
 }
 
 // Replaces each pixel with its left and right neighbors, and adds a column. The pixel's own place
 // isn't lost, since a column that's at least as tall is spread to it.
 inline fn spread_and_add(edit row: TileRow, column: TileRow) {
-  var before = [u64(0); 8], after = [u64(0); 8]
-  for k in 0..8 { before[k] = (row[3][k] <<% 4) | (row[3][(k + 7) % 8] >> 60) }
-  for k in 0..8 { after[k] = (row[0][k] >> 4) | (row[0][(k + 1) % 8] <<% 60) }
+  var next = [[u64(0); 8]; 4]
   for k in 0..8 {
-    before[k] |= column[0][k] | row[1][k]
-    after[k] |= column[3][k] | row[2][k]
-    row[0][k] |= column[1][k] | row[2][k]
-    row[2][k] = column[2][k] | row[1][k] | row[3][k]
-    row[1][k] = row[0][k]
-    row[0][k] = before[k]
-    row[3][k] = after[k]
+    before = (row[3][k] <<% 4) | (row[3][(k + 7) % 8] >> 60)
+    next[0][k] = column[0][k] | before | row[1][k]
   }
+
+  for k in 0..8 { next[1][k] = column[1][k] | row[0][k] | row[2][k] }
+  for k in 0..8 { next[2][k] = column[2][k] | row[1][k] | row[3][k] }
+  for k in 0..8 {
+    after = (row[0][k] >> 4) | (row[0][(k + 1) % 8] <<% 60)
+    next[3][k] = column[3][k] | row[2][k] | after
+  }
+
+  put(edit row, next, 0)
 }
