@@ -64,8 +64,19 @@ internal fn Mask.row(self, y: Size) -> [u64] {
   if band.is_empty() { band } else { band.chunk(y % band_height, @stride()) }
 }
 
+// The rows just above and below a band, as far as the frame goes. With these, a band can be worked
+// on while its neighbors change.
+internal data Halo { above: List<u64>, below: List<u64> }
+
+internal fn Mask.halos(self, rows_above: Size, rows_below: Size) -> List<Halo> {
+  @map_bands(number => Halo {
+    above: @copy_rows(number * band_height - rows_above, rows_above),
+    below: @copy_rows((number + 1) * band_height, rows_below),
+  })
+}
+
 // The words of `count` rows from `top` down, leaving out the rows that are beyond the frame.
-internal fn Mask.copy_rows(self, top: Int, count: Size) -> List<u64> {
+fn Mask.copy_rows(self, top: Int, count: Size) -> List<u64> {
   (start, end) = (max(top, 0), min(top + count, @height))
   var words = List<u64>()
   words.reserve_exact(max(end - start, 0) * @stride())

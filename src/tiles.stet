@@ -9,7 +9,7 @@
 // vector j has the pixels of all four strips whose x % 4 is j. A pixel's neighbors are then at the
 // same bit of the next vectors, and only the first and last vectors need a shift.
 
-import ./mask { Mask, Side, band_height }
+import ./mask { Halo, Mask, Side }
 import ./rows { flip_for, words_for }
 
 // How far the passes of one sweep may reach in all, in any direction.
@@ -34,9 +34,6 @@ type StripWords = Int where 4 <= it <= 7
 
 data Layout { width: Side, strip_words: StripWords, reach_y: Size, flip_first: u64 }
 
-// The rows that a band needs from its neighbors, as they were before the sweep.
-data Halo { above: List<u64>, below: List<u64> }
-
 // Does the passes in order on an endless plane, which has the mask or its inverse, and is clear
 // beyond the frame.
 pub fn sweep(edit mask: Mask, inverts_first: Bool, passes: [Pass]) {
@@ -48,11 +45,7 @@ pub fn sweep(edit mask: Mask, inverts_first: Bool, passes: [Pass]) {
     flip_first: flip_for(inverts_first),
   }
 
-  halos = mask.map_bands(number => Halo {
-    above: mask.copy_rows(number * band_height - layout.reach_y, layout.reach_y),
-    below: mask.copy_rows((number + 1) * band_height, layout.reach_y),
-  })
-
+  halos = mask.halos(layout.reach_y, layout.reach_y)
   mask.edit_bands((number, edit band) => sweep_band(edit band, halos[number], layout, passes))
 }
 

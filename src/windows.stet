@@ -1,81 +1,119 @@
-// Finds the small regions that fit in a window, which is one word wide and lies within a band.
+// Finds the small regions that fit in a window, which is one word wide.
 //
 // Every region has a top, which is a run that touches nothing of it in the row above. Vector code
 // finds those, and then each is flooded a whole row of its window at a time. A flood stops as soon
-// as it has too many pixels, so the large regions cost next to nothing.
+// as it has too many pixels, so the large regions cost next to nothing. A region is flipped by the
+// band that has its highest row.
 
 part of regions
 
+import hint
+
 const window_height = 48
 
-// What a band needs from outside itself, and the tops that it couldn't settle.
-data BandNotes { row_above: List<u64>, unsettled: List<Pixel> = [] }
+// How far a window may reach into the next band.
+const rows_past_band = 16
+
+// What a band leaves to be done once the others are finished.
+data Leftovers { flips_below: List<Run> = [], unsettled: List<Pixel> = [] }
 
 // Flips the small regions that fit in a window. Returns a pixel of every other one that may be
 // small.
 fn flip_in_windows(edit mask: Mask, search: Search, spare: Mask?) -> List<Pixel> {
-  // Above the frame is background, so no hole has its top there or next to it.
+  halos = mask.halos(1, rows_past_band)
+  blank_row = List.filled(mask.stride(), u64(0))
+  var leftovers = List.filled(halos.size, Leftovers {})
   width = mask.width
-  var notes = List.filled_by(mask.height.ceil_div(band_height), number => BandNotes {
-    row_above: if number == 0 {
-      List.filled(mask.stride(), u64(0))
-    } else {
-      mask.copy_rows(number * band_height - 1, 1)
-    },
-  })
-
-  mask.edit_bands_with(edit notes, (number, edit band, edit note) => {
-    place = BandPlace {
+  mask.edit_bands_with(edit leftovers, (number, edit band, edit left_over) => {
+    around = Surroundings {
       width,
       first_y: number * band_height,
-      row_above: note.row_above,
+      // With background above the frame, no hole has its top in the first row.
+      above: if number == 0 { blank_row } else { halos[number].above },
+      below: halos[number].below,
       spared: if spare is some(marks) { marks.band(number) } else { [] },
+      spared_below: if spare is some(marks) and number + 1 < halos.size {
+        marks.band(number + 1)
+      } else {
+        []
+      },
     }
 
-    note.unsettled = match search.kind {
-      :speck => flip_specks(edit band, place, search.under)
-      :hole => flip_holes(edit band, place, search.under)
+    left_over = match search.kind {
+      :speck => flip_specks(edit band, around, search.under)
+      :hole => flip_holes(edit band, around, search.under)
     }
   })
 
-  notes.flat_map(note => note.unsettled)
+  for left_over in leftovers {
+    for run in left_over.flips_below { mask.flip_run(run.y, run.start, run.end) }
+  }
+
+  leftovers.flat_map(left_over => left_over.unsettled)
 }
 
-// `spared` has the marks for the band's words, or is empty if it has none.
-data BandPlace { width: Side, first_y: Size, row_above: [u64], spared: [u64] }
+// The rows next to a band, and the marks for it and the next one, which are empty if it has none.
+data Surroundings {
+  width: Side,
+  first_y: Size,
+  above: [u64],
+  below: [u64],
+  spared: [u64],
+  spared_below: [u64],
+}
 
 // Each kind gets its own copy of the code.
-simd fn flip_specks(edit band: [u64], place: BandPlace, under: Size) -> List<Pixel> {
-  flip_in_band(edit band, place, :speck, under)
+simd fn flip_specks(edit band: [u64], around: Surroundings, under: Size) -> Leftovers {
+  flip_in_band(edit band, around, :speck, under)
 }
 
-simd fn flip_holes(edit band: [u64], place: BandPlace, under: Size) -> List<Pixel> {
-  flip_in_band(edit band, place, :hole, under)
+simd fn flip_holes(edit band: [u64], around: Surroundings, under: Size) -> Leftovers {
+  flip_in_band(edit band, around, :hole, under)
 }
 
-inline fn flip_in_band(edit band: [u64], place: BandPlace, kind: Kind, under: Size) -> List<Pixel> {
-  stride = words_for(place.width)
+// A region's pixels in each row of its window. The first item stands for the row above the window,
+// and the last two for rows below it.
+type Found = [u64; window_height + 3]
+
+// What a flood learned. A small region has `depth` rows.
+type Verdict = stays | small(depth: Size) | unknown
+
+inline fn flip_in_band(
+  edit band: [u64],
+  around: Surroundings,
+  kind: Kind,
+  under: Size,
+) -> Leftovers {
+  stride = words_for(around.width)
   var with_tops = List<Size>()
-  find_tops(band[..stride], place.row_above, kind, 0, edit with_tops)
+  find_tops(band[..stride], around.above, kind, 0, edit with_tops)
   find_tops(band[stride..], band[..band.size - stride], kind, stride, edit with_tops)
 
-  var unsettled = List<Pixel>(), found = [u64(0); window_height + 3]
+  var left_over = Leftovers {}, found: Found = [0; window_height + 3]
+  var y: Size = 0, row_start: Size = 0
   for at in with_tops {
-    (y, column) = (at / stride, at % stride)
-    above = if y == 0 { place.row_above[column] } else { band[at - stride] }
+    while at >= row_start + stride { (y, row_start) = (y + 1, row_start + stride) }
+    above = if y == 0 { around.above[at] } else { band[at - stride] }
     var tops = top_ends(band[at], above, kind)
     while tops != 0 {
-      x = 64 * column + tops.trailing_zeros()
+      x = 64 * (at - row_start) + tops.trailing_zeros()
       tops &= tops - 1
+      if x >= around.width { continue }  // Background that runs into the padding is at the frame.
 
-      // Background that runs on into the padding has reached the frame.
-      if x < place.width and not settle(edit band, edit found, place, kind, under, x, y) {
-        unsettled.push(Pixel { x, y: place.first_y + y })
+      window = Window.around(x, row_start, stride)
+      verdict = flood_down(band, around, window, kind, under, edit found)
+        else flood_any_way(band, around, window, kind, under, edit found)
+
+      match verdict {
+        :stays => {}
+        :unknown => left_over.unsettled.push(Pixel { x, y: around.first_y + y })
+        :small(depth) =>
+          flip_found(edit band, around, window, y, found[1..depth + 1], edit left_over.flips_below)
       }
     }
   }
 
-  unsettled
+  left_over
 }
 
 // Lists the words that may have a top, numbering them from `first`.
@@ -119,77 +157,93 @@ inline fn reach_of(pixels: u64, kind: Kind) -> u64 {
   if kind.joins_at_corners { pixels | (pixels <<% 1) | (pixels >> 1) } else { pixels }
 }
 
-// Floods the region at (x, y) of the band, and flips it if it's small. Returns false if that can't
-// be told from inside the window. A region that goes on above row y is left to its real top.
-//
-// `found` is scratch space. Item n has the region's pixels in row y - 1 + n of the window.
-inline fn settle(
-  edit band: [u64],
-  edit found: [u64; window_height + 3],
-  place: BandPlace,
+// Floods a region that can be followed straight down from its top, within the band, as most can.
+// Returns none for any other. A region that goes on above the window is left to its real top.
+inline fn flood_down(
+  band: [u64],
+  around: Surroundings,
+  window: Window,
   kind: Kind,
   under: Size,
-  x: Size,
-  y: Size,
-) -> Bool {
-  stride = words_for(place.width)
+  edit found: Found,
+) -> Verdict? {
   flip = flip_for(not kind.is_product)
-  left = (x - 32).clamp(0, 64 * stride - 64)
-  window = Window { first: left / 64, second: (left + 63) / 64, bit: left % 64 }
-  last = min(window_height, band.size / stride - y)
+  var open = window.load(band, window.top) ^ flip
+  if open & window.seed == 0 { return :stays }  // It has been flipped, from another of its tops.
+  var pixels = runs_of(open, window.seed)
+  if reach_of(pixels, kind) & (window.load_near(band, around, -1) ^ flip) != 0 { return :stays }
 
-  open_above = flip
-    ^ if y == 0 { window.load(place.row_above, 0) } else { window.load(band, (y - 1) * stride) }
-  var open_before = window.load(band, y * stride) ^ flip
-  seed = u64(1) << (x - left)
-  if open_before & seed == 0 { return true }  // It was flipped from another of its tops.
-  var before = runs_of(open_before, seed)
-  if reach_of(before, kind) & open_above != 0 { return true }
+  var size = 0, columns = u64(0), passed_by = u64(0), row_start = window.top
+  var depth: Size = 0
+  while depth < window_height {
+    depth += 1
+    found[depth] = pixels
+    size += pixels.count_ones()
+    columns |= pixels
+    if size >= under { return :stays }
 
-  (found[0], found[1], found[2], found[3]) = (0, before, 0, 0)
-  var size = before.count_ones(), columns = before, depth = 1, n = 2
+    row_start += window.stride
+    if row_start >= band.size { return none }
+    others = open & ~pixels
+    open = window.load(band, row_start) ^ flip
+    touched = reach_of(pixels, kind) & open
+    if touched == 0 {
+      return if passed_by == 0 { verdict_of(columns, depth) } else { none }
+    }
+
+    pixels = runs_of(open, touched)
+    passed_by |= reach_of(pixels, kind) & others
+  }
+
+  :unknown
+}
+
+// Floods a region of any shape, going back up a row whenever it finds more of it there.
+fn flood_any_way(
+  band: [u64],
+  around: Surroundings,
+  window: Window,
+  kind: Kind,
+  under: Size,
+  edit found: Found,
+) -> Verdict {
+  hint.no_inline()
+
+  flip = flip_for(not kind.is_product)
+  last = min(window_height, (band.size + around.below.size - window.top) / window.stride)
+  (found[0], found[1], found[2]) = (0, 0, 0)
+  var size = 0, columns = u64(0), depth: Size = 0, n: Size = 1
   while n <= depth + 1 {
-    if size >= under { return true }
-    if n > last { return false }
+    if size >= under { return :stays }
+    if n > last { return :unknown }
 
-    open = window.load(band, (y - 1 + n) * stride) ^ flip
-    touched = reach_of(before | found[n + 1], kind) & open & ~found[n]
+    open = window.load_near(band, around, n - 1) ^ flip
+    near = if depth == 0 { window.seed } else { reach_of(found[n - 1] | found[n + 1], kind) }
+    touched = near & open & ~found[n]
     if touched != 0 {
       fresh = runs_of(open, touched)
       found[n] |= fresh
       (size, columns, depth) = (size + fresh.count_ones(), columns | fresh, max(depth, n))
       found[depth + 2] = 0
 
-      // The region may turn upward again.
-      if reach_of(fresh, kind) & open_before & ~before != 0 {
-        if n == 1 { return true }
+      open_above = window.load_near(band, around, n - 2) ^ flip
+      if reach_of(fresh, kind) & open_above & ~found[n - 1] != 0 {
+        if n == 1 { return :stays }
         n -= 1
-        before = found[n - 1]
-        open_before = if n == 1 {
-          open_above
-        } else {
-          window.load(band, (y - 2 + n) * stride) ^ flip
-        }
-
         continue
       }
     }
 
-    (before, open_before, n) = (found[n], open, n + 1)
+    n += 1
   }
 
-  if columns & window_sides != 0 { return false }
-  if not place.spared.is_empty() {
-    for row in 0..depth {
-      if window.load(place.spared, (y + row) * stride) & found[row + 1] != 0 { return true }
-    }
-  }
-
-  for row in 0..depth { window.flip(edit band, (y + row) * stride, found[row + 1]) }
-  true
+  verdict_of(columns, depth)
 }
 
-const window_sides: u64 = 0x8000_0000_0000_0001
+// A region that has reached a side of its window may go on beyond it.
+inline fn verdict_of(columns: u64, depth: Size) -> Verdict {
+  if columns & 0x8000_0000_0000_0001 == 0 { :small(depth) } else { :unknown }
+}
 
 // The runs of `open` that have any of `touched`, which has to be some of its pixels.
 inline fn runs_of(open: u64, touched: u64) -> u64 {
@@ -203,14 +257,78 @@ inline fn runs_of(open: u64, touched: u64) -> u64 {
   runs
 }
 
-// The 64 pixels from bit `bit` of a row's word `first`. If that's 0, `second` is the same word.
-data Window { first: Size, second: Size, bit: rows.Bit }
+// Flips a small region whose top is in row y of the band, unless it has a marked pixel. Its runs in
+// the next band are added to `flips_below`.
+inline fn flip_found(
+  edit band: [u64],
+  around: Surroundings,
+  window: Window,
+  y: Size,
+  found: [u64],
+  edit flips_below: List<Run>,
+) {
+  if window.has_any(around.spared, window.top, found) { return }
+  in_band = min(found.size, band_height - y)
+  if in_band < found.size {
+    if window.has_any(around.spared_below, 0, found[in_band..]) { return }
+    for n, pixels in found[in_band..] {
+      rows.each_run([pixels], (start, end) => {
+        flips_below.push(Run {
+          y: around.first_y + band_height + n,
+          start: window.left + start,
+          end: window.left + end,
+        })
+      })
+    }
+  }
+
+  for n, pixels in found[..in_band] {
+    window.flip(edit band, window.top + n * window.stride, pixels)
+  }
+}
+
+// The pixels left..left + 64 of some rows, the first of which starts at the band's word `top`.
+// `seed` is the pixel of that row to flood from.
+data Window { left: Size, top: Size, stride: Side, seed: u64 }
+
+inline fn Window.around(x: Size, top: Size, stride: Side) -> Window {
+  left = (x - 32).clamp(0, 64 * stride - 64)
+  Window { left, top, stride, seed: u64(1) << (x - left) }
+}
+
+// If the window starts a word, these two are the same word.
+inline fn Window.first_word(self) -> Size { @left / 64 }
+
+inline fn Window.second_word(self) -> Size { (@left + 63) / 64 }
 
 inline fn Window.load(self, words: [u64], row_start: Size) -> u64 {
-  rows.straddling(words[row_start + @first], words[row_start + @second], @bit)
+  rows.straddling(words[row_start + @first_word()], words[row_start + @second_word()], @left % 64)
+}
+
+// Loads the row that's n below the top, which may be in the band above or below.
+inline fn Window.load_near(self, band: [u64], around: Surroundings, n: Int) -> u64 {
+  row_start = @top + n * @stride
+  if row_start < 0 { return @load(around.above, 0) }
+  if row_start < band.size {
+    @load(band, row_start)
+  } else {
+    @load(around.below, row_start - band.size)
+  }
+}
+
+// Whether a band of marks has any of the pixels, from the row at `first` down to its last.
+inline fn Window.has_any(self, marks: [u64], first: Size, found: [u64]) -> Bool {
+  var row_start = first
+  for pixels in found {
+    if row_start >= marks.size { break }
+    if @load(marks, row_start) & pixels != 0 { return true }
+    row_start += @stride
+  }
+
+  false
 }
 
 inline fn Window.flip(self, edit words: [u64], row_start: Size, pixels: u64) {
-  words[row_start + @first] ^= pixels <<% @bit
-  words[row_start + @second] ^= (pixels >> 1) >> (63 - @bit)
+  words[row_start + @first_word()] ^= pixels <<% (@left % 64)
+  words[row_start + @second_word()] ^= (pixels >> 1) >> (63 - @left % 64)
 }
