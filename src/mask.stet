@@ -301,12 +301,22 @@ pub fn Mask.bounds(self) -> Rect? {
 }
 
 // The bounds of a band whose first row is `first_y`.
-fn band_bounds(band: [u64], stride: Size, first_y: Int) -> Rect? {
+simd fn band_bounds(band: [u64], stride: Size, first_y: Int) -> Rect? {
   top = (try band.find_where(word => word != 0)) / stride
   bottom = (try band.find_last_where(word => word != 0)) / stride
 
-  var columns = List.filled(stride, u64(0))
-  for y in top..=bottom { rows.add(edit columns, band.chunk(y, stride)) }
+  // A word that's between two with product can't move a side, so later rows skip those.
+  var columns = copy band.chunk(top, stride)
+  for first in top + 1..bottom + 1 by 16 {
+    inner_start = (try rows.first_pixel(columns)) / 64 + 1
+    inner_end = max((try rows.last_pixel(columns)) / 64, inner_start)
+    for y in first..min(first + 16, bottom + 1) {
+      row = band.chunk(y, stride)
+      for at in 0..inner_start { columns[at] |= row[at] }
+      for at in inner_end..stride { columns[at] |= row[at] }
+    }
+  }
+
   left = try rows.first_pixel(columns)
   right = try rows.last_pixel(columns)
   Rect { left, top: first_y + top, width: right - left + 1, height: bottom - top + 1 }

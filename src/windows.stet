@@ -248,7 +248,7 @@ inline fn verdict_of(columns: u64, depth: Size) -> Verdict {
 // The runs of `open` that have any of `touched`, which has to be some of its pixels.
 inline fn runs_of(open: u64, touched: u64) -> u64 {
   // Go down to the start of the first run. Then a carry takes each to its end.
-  gaps_below = ~open & ~touched & (touched -% 1)
+  gaps_below = ~open & (touched -% 1)
   seeds = touched | (u64(1) <<% (gaps_below.bit_width() & 63))
   var runs = (open & ~(open +% seeds)) | seeds
 
