@@ -114,10 +114,14 @@ simd fn read_lines(bits: [u8], line_size: Side, edit band: [u64]) {
 pub fn Mask.to_bits(self) -> List<u8> {
   line_size = @width.ceil_div(8)
   var bits = List.filled(line_size * @height, u8(0))
-  band_size = band_height * line_size
-  bits.parallel_chunks(band_size * @bands_per_task(), (start, edit lines) => {
-    for at in 0..lines.size.ceil_div(band_size) {
-      write_lines(@bands[start / band_size + at], line_size, edit lines.chunk_up_to(at, band_size))
+  band_bytes = band_height * line_size
+  bits.parallel_chunks(band_bytes * @bands_per_task(), (start, edit lines) => {
+    for at in 0..lines.size.ceil_div(band_bytes) {
+      write_lines(
+        @bands[start / band_bytes + at],
+        line_size,
+        edit lines.chunk_up_to(at, band_bytes),
+      )
     }
   })
 

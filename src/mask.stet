@@ -24,7 +24,7 @@ const min_parallel_words = 16_384
 // background, so marks only take memory near where they were painted.
 pub type Mask { pub readonly width: Side, pub readonly height: Side, bands: List<List<u64>> }
   where bands.size == bands_for(height)
-  tested claim every number, band in @bands { is_sound(band, @width, rows_in(number, @height)) }
+  tested claim every number, band in @bands { is_sound(band, number, @width, @height) }
 
 pub Mask is Equal {
   fn equals(self, other: Mask) -> Bool {
@@ -43,7 +43,10 @@ fn same_pixels(a: [u64], b: [u64]) -> Bool {
 
 fn bands_for(height: Size) -> Size { (height + band_height - 1) / band_height }
 
-fn rows_in(number: Int, height: Side) -> Int { min(band_height, height - number * band_height) }
+// The number of words in a band that isn't blank.
+fn band_size(number: Size, width: Side, height: Side) -> Size {
+  words_for(width) * min(band_height, height - number * band_height)
+}
 
 // Returns a mask that's all background.
 pub fn Mask.new(width: Side, height: Side) -> Mask {
@@ -106,14 +109,8 @@ internal inline fn Mask.map_bands<T>(self, work: pure fn(Size) -> T) -> List<T> 
 // Has `work` edit each band, given its number, on several cores. A blank band is given its words
 // first, and whatever `work` leaves in the padding is cleared.
 internal inline fn Mask.edit_bands(edit self, work: pure fn(Size, edit [u64])) {
-  (width, height) = (@width, @height)
-  @bands.parallel_chunks(@bands_per_task(), (first, edit bands) => {
-    for at in 0..bands.size {
-      give_words(edit bands[at], width, rows_in(first + at, height))
-      work(first + at, edit bands[at])
-      clear_padding(edit bands[at], width)
-    }
-  })
+  var no_notes = List.filled(@bands.size, false)
+  @edit_bands_with(edit no_notes, (number, edit band, edit _) => work(number, edit band))
 }
 
 // The same, and each call also edits its band's item of `notes`.
@@ -126,19 +123,33 @@ internal inline fn Mask.edit_bands_with<T>(
 
   (width, height, per_task) = (@width, @height, @bands_per_task())
   edit all_bands = @bands[..]
+  for number in 0..all_bands.size {
+    make_room(edit all_bands[number], band_size(number, width, height))
+  }
+
   parallel.each_index(notes.size.ceil_div(per_task), task => {
     edit bands = all_bands.chunk_up_to(task, per_task)
     edit own_notes = notes.chunk_up_to(task, per_task)
     for at in 0..bands.size {
-      give_words(edit bands[at], width, rows_in(task * per_task + at, height))
-      work(task * per_task + at, edit bands[at], edit own_notes[at])
+      number = task * per_task + at
+      give_words(edit bands[at], band_size(number, width, height))
+      work(number, edit bands[at], edit own_notes[at])
       clear_padding(edit bands[at], width)
     }
   })
 }
 
-fn give_words(edit band: List<u64>, width: Side, row_count: Int) {
-  if band.is_empty() { band = List.filled(words_for(width) * row_count, u64(0)) }
+// Each thread has its own heap, which keeps the most that it has ever held. So bands are allocated
+// by the caller's thread, though others fill them.
+fn make_room(edit band: List<u64>, size: Size) {
+  if band.is_empty() { band.reserve_exact(size) }
+}
+
+fn give_words(edit band: List<u64>, size: Size) {
+  if band.is_empty() {
+    band.reserve_exact(size)
+    band.grow_to(size, 0)
+  }
 }
 
 fn clear_padding(edit band: [u64], width: Side) {
@@ -149,11 +160,13 @@ fn clear_padding(edit band: [u64], width: Side) {
 
 // A copy that's made on several cores.
 pub fn duplicate(mask: Mask) -> Mask {
-  Mask {
-    width: mask.width,
-    height: mask.height,
-    bands: mask.map_bands(number => copy mask.bands[number]),
-  }
+  var bands = List.filled(mask.bands.size, List<u64>())
+  for number in 0..bands.size { make_room(edit bands[number], mask.bands[number].size) }
+  bands.parallel_chunks(mask.bands_per_task(), (first, edit copies) => {
+    for at in 0..copies.size { copies[at].extend(mask.bands[first + at]) }
+  })
+
+  Mask { width: mask.width, height: mask.height, bands }
 }
 
 // Whether a pixel is product. Those beyond the frame aren't.
@@ -173,7 +186,7 @@ pub fn Mask.set(edit self, x: Size, y: Size, is_product: Bool) {
   at = y % band_height * @stride() + x / 64
   bit = u64(1) << (x % 64)
   edit band = @bands[y / band_height]
-  give_words(edit band, @width, rows_in(y / band_height, @height))
+  give_words(edit band, band_size(y / band_height, @width, @height))
   band[at] = if is_product { band[at] | bit } else { band[at] & ~bit }
 }
 
@@ -184,7 +197,7 @@ pub fn Mask.fill(edit self, area: Rect) {
   stride = @stride()
   for y in area.top..area.top + area.height {
     edit band = @bands[y / band_height]
-    give_words(edit band, @width, rows_in(y / band_height, @height))
+    give_words(edit band, band_size(y / band_height, @width, @height))
     rows.fill(edit band.chunk(y % band_height, stride), area.left, area.left + area.width)
   }
 }
@@ -194,7 +207,7 @@ internal fn Mask.flip_run(edit self, y: Size, start: Size, end: Size) {
   require y < @height, start < end <= @width
 
   edit band = @bands[y / band_height]
-  give_words(edit band, @width, rows_in(y / band_height, @height))
+  give_words(edit band, band_size(y / band_height, @width, @height))
   rows.flip(edit band.chunk(y % band_height, words_for(@width)), start, end)
 }
 
@@ -330,8 +343,9 @@ fn stacked(above: Rect, below: Rect) -> Rect {
 }
 
 // Whether a band is blank, or has the right number of words and nothing in their padding.
-spec fn is_sound(band: [u64], width: Side, row_count: Int) -> Bool {
-  (band.size == 0 or band.size == words_for(width) * row_count)
+spec fn is_sound(band: [u64], number: Int, width: Side, height: Side) -> Bool {
+  (band.size == 0
+      or band.size == words_for(width) * min(band_height, height - number * band_height))
     and every at in 0..band.size { band[at] & padding_at(at, width) == 0 }
 }
 

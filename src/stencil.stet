@@ -44,7 +44,7 @@ pub fn Stencil.patch(self, edit target: Mask, source: Mask) {
     for at in 0..bands.size {
       number = first + at
       if @spans[number].is_empty() { continue }
-      give_words(edit bands[at], width, rows_in(number, height))
+      give_words(edit bands[at], band_size(number, width, height))
       patch_spans(edit bands[at], source.bands[number], @area.bands[number], @spans[number])
     }
   })
