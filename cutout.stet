@@ -63,24 +63,37 @@ pub fn clean(take rough: Mask, recipe: [Step], marks: Marks = Marks {}) -> Clean
   if marks.keep is some(area) { stencils.push(mask.Stencil(area)) }
   if marks.exclude is some(area) { stencils.push(mask.Stencil(area)) }
 
-  var current = mask.duplicate(rough)
+  var current = mask.duplicate(rough), queue = morphology.Queue()
   for step in recipe {
+    start(step, edit current, edit queue, marks)
+
     // Marked pixels are put back after each step, so that no later step builds on a change to one.
-    current = apply(current, step, marks)
-    for stencil in stencils { stencil.patch(edit current, rough) }
+    for stencil in stencils {
+      queue.finish(edit current)
+      stencil.patch(edit current, rough)
+    }
   }
+
+  queue.finish(edit current)
 
   // The changes take over the rough mask's memory.
   Cleaned { bounds: current.bounds(), changed: rough.changes_from(current), mask: current }
 }
 
-fn apply(take current: Mask, step: Step, marks: Marks) -> Mask {
+// Does a step, or leaves it in the queue.
+fn start(step: Step, edit current: Mask, edit queue: morphology.Queue, marks: Marks) {
   match step {
-    :grow(shape) => morphology.grow(current, shape)
-    :shrink(shape) => morphology.shrink(current, shape)
-    :close_cracks(shape) => morphology.close_cracks(current, shape)
-    :remove_specks(under) => regions.remove_specks(current, under, marks.keep)
-    :fill_holes(under) => regions.fill_holes(current, under, marks.exclude)
+    :grow(shape) => queue.add(edit current, :grow, shape)
+    :shrink(shape) => queue.add(edit current, :shrink, shape)
+    :close_cracks(shape) => queue.add(edit current, :close_cracks, shape)
+    :remove_specks(under) => {
+      queue.finish(edit current)
+      current = regions.remove_specks(current, under, marks.keep)
+    }
+    :fill_holes(under) => {
+      queue.finish(edit current)
+      current = regions.fill_holes(current, under, marks.exclude)
+    }
   }
 }
 

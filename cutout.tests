@@ -67,6 +67,15 @@ test "any recipe matches the same one done pixel by pixel" (seed: u64) {
     == expected.bounds()
 }
 
+test "any recipe without marks matches the same one done pixel by pixel" (seed: u64) {
+  var rng = random.new(seed)
+  rough = any_grid(edit rng)
+  unmarked = Grid(rough.width, rough.height, (_, _) => false)
+  steps = List.filled_by(rng.between(2, 4), _ => any_step(edit rng))
+  expected = plain.clean(rough, steps.map(pair => pair.1), unmarked, unmarked)
+  expect clean(packed(rough), steps.map(pair => pair.0)).mask == packed(expected)
+}
+
 test "each failure says what's wrong" {
   expect "{MisfitMarks.keep}" == "the keep marks aren't the same size as the mask"
   expect "{EmptyBrush {}}" == "a brush needs at least one pixel"

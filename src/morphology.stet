@@ -1,38 +1,66 @@
 // Grows and shrinks a mask with a brush. To shrink the product is to grow the background, so it's
-// all done by stamping. tiles.stet stamps the usual brushes, and `sweep` stamps any other.
+// all done by stamping. tiles.stet stamps the usual brushes, and `stamp_bars` stamps any other.
 
 import ./brush { Brush }
 import ./mask { Mask, Rect, Side, band_height }
 import ./rows { words_for }
-import ./tiles { Pass }
+import ./tiles { Pass, Sweep }
 
 // Rows are stamped in parallel, about this many words at a time.
 const words_per_task = 8192
 
-// Stamps the brush on every product pixel.
-pub fn grow(take mask: Mask, brush: Brush) -> Mask {
-  column_counts = brush.column_counts(tiles.max_reach) else return grow_by_bars(mask, brush)
-  tiles.sweep(edit mask, false, [Pass { column_counts, inverts_after: false }])
-  mask
+pub type Operation =
+  | grow          // Stamps the brush on every product pixel.
+  | shrink        // Leaves the pixels where the brush touches no background inside the frame.
+  | close_cracks  // Fills the background that the brush can't reach without touching the product.
+
+// Operations that have been put off, so that the next can share their trip through the mask.
+pub type Queue { waiting: Sweep? = none }
+
+pub fn Queue.new() -> Queue { Queue {} }
+
+// Does an operation to the mask, now or by the time that `finish` returns.
+pub fn Queue.add(edit self, edit mask: Mask, operation: Operation, brush: Brush) {
+  next = sweep_for(operation, brush) else {
+    @finish(edit mask)
+    mask = by_bars(mask, operation, brush)
+    return
+  }
+
+  if @waiting is some(earlier) {
+    both = earlier.followed_by(next)
+    if max(both.reach_x(), both.reach_y()) <= tiles.margin_step {
+      @waiting = both
+      return
+    }
+  }
+
+  @finish(edit mask)
+  @waiting = next
 }
 
-// Leaves the pixels where the brush touches no background. What's beyond the frame is ignored.
-pub fn shrink(take mask: Mask, brush: Brush) -> Mask {
-  column_counts = brush.column_counts(tiles.max_reach) else return shrink_by_bars(mask, brush)
-  tiles.sweep(edit mask, true, [Pass { column_counts, inverts_after: true }])
-  mask
+pub fn Queue.finish(edit self, edit mask: Mask) {
+  if @waiting.take() is some(sweep) { sweep.apply(edit mask) }
 }
 
-// Fills the background that the brush can't reach without touching the product.
-pub fn close_cracks(take mask: Mask, brush: Brush) -> Mask {
-  column_counts = brush.column_counts(tiles.max_reach / 2) else return close_by_bars(mask, brush)
-  pass = Pass { column_counts, inverts_after: true }
-  tiles.sweep(edit mask, false, [pass, pass])
-  mask
+// It's none if tiles can't take the brush.
+fn sweep_for(operation: Operation, brush: Brush) -> Sweep? {
+  pass_count = if operation is :close_cracks { 2 } else { 1 }
+  column_counts = try brush.column_counts(tiles.max_reach / pass_count)
+  pass = Pass { column_counts, inverts_after: operation is not :grow }
+  Sweep { inverts_first: operation is :shrink, passes: List.filled(pass_count, pass) }
+}
+
+fn by_bars(take mask: Mask, operation: Operation, brush: Brush) -> Mask {
+  match operation {
+    :grow => grow_by_bars(mask, brush)
+    :shrink => shrink_by_bars(mask, brush)
+    :close_cracks => close_by_bars(mask, brush)
+  }
 }
 
 fn grow_by_bars(mask: Mask, brush: Brush) -> Mask {
-  sweep(mask, brush, Rect { left: 0, top: 0, width: mask.width, height: mask.height })
+  stamp_bars(mask, brush, Rect { left: 0, top: 0, width: mask.width, height: mask.height })
 }
 
 fn shrink_by_bars(take mask: Mask, brush: Brush) -> Mask {
@@ -43,18 +71,18 @@ fn shrink_by_bars(take mask: Mask, brush: Brush) -> Mask {
 // old frame, a product that grew as far as the edge would stick to it.
 fn close_by_bars(mask: Mask, brush: Brush) -> Mask {
   reach = brush.extent()
-  grown = sweep(mask, brush, Rect {
+  grown = stamp_bars(mask, brush, Rect {
     ..reach,
     width: mask.width + reach.width - 1,
     height: mask.height + reach.height - 1,
   })
 
   old_frame = Rect { left: -reach.left, top: -reach.top, width: mask.width, height: mask.height }
-  sweep(grown.inverted(), brush.reflected(), old_frame).inverted()
+  stamp_bars(grown.inverted(), brush.reflected(), old_frame).inverted()
 }
 
 // Stamps the brush on every product pixel of an endless plane, and returns a window of that plane.
-fn sweep(mask: Mask, brush: Brush, window: Rect) -> Mask {
+fn stamp_bars(mask: Mask, brush: Brush, window: Rect) -> Mask {
   stride = words_for(window.width)
 
   // Stamp only the bottom row of each bar, and then draw that upward to the bar's height.

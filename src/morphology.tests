@@ -2,6 +2,19 @@ import random
 import ../test/plain { Grid }
 import ../test/samples { any_brush, any_grid, packed }
 
+fn done(take mask: Mask, steps: [(Operation, Brush)]) -> Mask {
+  var queue = Queue()
+  for (operation, brush) in steps { queue.add(edit mask, operation, brush) }
+  queue.finish(edit mask)
+  mask
+}
+
+fn grow(mask: Mask, brush: Brush) -> Mask { done(mask, [(:grow, brush)]) }
+
+fn shrink(mask: Mask, brush: Brush) -> Mask { done(mask, [(:shrink, brush)]) }
+
+fn close_cracks(mask: Mask, brush: Brush) -> Mask { done(mask, [(:close_cracks, brush)]) }
+
 test "growing stamps the brush the way that it was drawn" {
   brush = Brush.from_mask(Mask.from_text("#..\n.##\n..."))
   expect grow(Mask.from_text(".....\n..#..\n....."), brush).text() == ".#...\n..##.\n....."
@@ -129,4 +142,22 @@ test "stamping by bars matches the plain versions" (seed: u64) {
   expect grow_by_bars(packed(grid), brush) == packed(plain.grow(grid, offsets))
   expect shrink_by_bars(packed(grid), brush) == packed(plain.shrink(grid, offsets))
   expect close_by_bars(packed(grid), brush) == packed(plain.close_cracks(grid, offsets))
+}
+
+test "operations that share a sweep give what they would one at a time" (seed: u64) {
+  var rng = random.new(seed)
+  mask = match rng.below(4) {
+    0 => blocks(edit rng, 1800, 5)
+    1 => blocks(edit rng, 20, 260)
+    else => packed(any_grid(edit rng))
+  }
+
+  steps = List.filled_by(rng.between(2, 4), _ => {
+    radius = rng.below(9)
+    (Operation.all[rng.below(3)], convex_brush(edit rng, radius))
+  })
+
+  var expected = mask
+  for (operation, brush) in steps { expected = by_bars(expected, operation, brush) }
+  expect done(mask, steps) == expected
 }

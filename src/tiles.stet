@@ -9,19 +9,37 @@
 // vector j has the pixels of all four strips whose x % 4 is j. A pixel's neighbors are then at the
 // same bit of the next vectors, and only the first and last vectors need a shift.
 
-import ./mask { Halo, Mask, Side }
-import ./rows { flip_for, words_for }
+import ./mask { Halo, Mask, Side, band_height }
+import ./rows { all_ones, flip_for, words_for }
 
 // How far the passes of one sweep may reach in all, in any direction.
 pub const max_reach = 128
 
-// Stamps a brush on each set pixel, and then may swap product and background. The brush is given
-// as Brush.column_counts returns it.
-pub data Pass { column_counts: List<Size>, inverts_after: Bool } where not column_counts.is_empty()
+// Strips get narrower, and so a sweep gets slower, each time that its reach passes this many
+// pixels.
+pub const margin_step = 32
 
-pub fn Pass.reach_x(self) -> Size { @column_counts.sum() - 1 }
+// Stamps a brush on each set pixel. Then it may swap set and clear pixels, and then it may clear
+// those beyond the frame. The brush is given as Brush.column_counts returns it.
+pub data Pass { column_counts: List<Size>, inverts_after: Bool, crops_after: Bool = false }
+  where not column_counts.is_empty()
 
-pub fn Pass.reach_y(self) -> Size { @column_counts.size - 1 }
+// Passes that are done in order on an endless plane. That starts with the mask or its inverse, and
+// is clear beyond the frame. Each tile goes through all of them while it's in the cache.
+pub data Sweep { inverts_first: Bool, passes: List<Pass> } where not passes.is_empty()
+
+// The sweep that has the effect of this one and then another.
+pub fn Sweep.followed_by(take self, next: Sweep) -> Sweep {
+  edit last = @passes[@passes.size - 1]
+  last.inverts_after = last.inverts_after != next.inverts_first
+  last.crops_after = true
+  @passes.extend(next.passes)
+  self
+}
+
+pub fn Sweep.reach_x(self) -> Size { @passes.sum(pass => pass.column_counts.sum() - 1) }
+
+pub fn Sweep.reach_y(self) -> Size { @passes.sum(pass => pass.column_counts.size - 1) }
 
 type Vector = [u64; 8]
 type TileRow = [Vector; 4]
@@ -32,41 +50,62 @@ const blank_row: TileRow = [[u64(0); 8]; 4]
 // These are the words between the margins, which is also how far apart the strips are.
 type StripWords = Int where 4 <= it <= 7
 
-data Layout { width: Side, strip_words: StripWords, reach_y: Size, flip_first: u64 }
+data Layout { width: Side, height: Side, strip_words: StripWords, reach_y: Size, flip_first: u64 }
 
-// Does the passes in order on an endless plane, which has the mask or its inverse, and is clear
-// beyond the frame.
-pub fn sweep(edit mask: Mask, inverts_first: Bool, passes: [Pass]) {
-  reach_x = passes.sum(pass => pass.reach_x())
+// The sweep mustn't reach past max_reach.
+pub fn Sweep.apply(self, edit mask: Mask) {
   layout = Layout {
     width: mask.width,
-    strip_words: 8 - max(reach_x.ceil_div(32), 1),
-    reach_y: passes.sum(pass => pass.reach_y()),
-    flip_first: flip_for(inverts_first),
+    height: mask.height,
+    strip_words: 8 - max(@reach_x().ceil_div(margin_step), 1),
+    reach_y: @reach_y(),
+    flip_first: flip_for(@inverts_first),
   }
 
   halos = mask.halos(layout.reach_y, layout.reach_y)
-  mask.edit_bands((number, edit band) => sweep_band(edit band, halos[number], layout, passes))
+  mask.edit_bands((number, edit band) => {
+    sweep_band(edit band, number * band_height, halos[number], layout, @passes)
+  })
 }
 
-fn sweep_band(edit band: [u64], halo: Halo, layout: Layout, passes: [Pass]) {
+fn sweep_band(edit band: [u64], first_y: Size, halo: Halo, layout: Layout, passes: [Pass]) {
   stride = words_for(layout.width)
-  tile_words = 4 * layout.strip_words
-  var tile = List.filled((band.size / stride).round_up(2) + 2 * layout.reach_y, blank_row)
+  (row_count, tile_words) = (band.size / stride, 4 * layout.strip_words)
+  var tile = List.filled(row_count.round_up(2) + 2 * layout.reach_y, blank_row)
   var next = List.filled(if stride > tile_words { tile.size } else { 0 }, blank_row)
-  load_tile(edit tile, band, halo, layout, 0)
-  for left in 0..stride by tile_words {
-    // Storing a tile overwrites the next one's margin, so that one is loaded first.
-    if left + tile_words < stride { load_tile(edit next, band, halo, layout, left + tile_words) }
+  var place = place_at(layout, 0)
+  load_tile(edit tile, band, halo, layout, place)
+  loop {
+    stamp_passes(edit tile, first_y - layout.reach_y, passes, layout, place)
 
-    var row_count = tile.size
-    for pass in passes {
-      stamp(edit tile[..row_count], pass.column_counts, flip_for(pass.inverts_after))
-      row_count -= 2 * pass.reach_y()
+    // Storing a tile overwrites the start of the next and its margin, so that one is loaded first.
+    left = place.left
+    is_last = left + tile_words >= stride
+    if not is_last {
+      place = place_at(layout, left + tile_words)
+      load_tile(edit next, band, halo, layout, place)
     }
 
-    store_rows(tile[..band.size / stride], edit band, layout, left)
+    store_rows(tile[..row_count], edit band, layout, left)
+    if is_last { return }
     swap(edit tile, edit next)
+  }
+}
+
+// Does the passes on a tile whose first row is the mask's row `first_y`.
+fn stamp_passes(edit tile: [TileRow], first_y: Int, passes: [Pass], layout: Layout, place: Place) {
+  var row_count = tile.size, top = first_y
+  for pass in passes {
+    var kept = [[all_ones; 8]; 4]
+    if pass.crops_after { transpose(place.in_frame, edit kept) }
+    stamp(edit tile[..row_count], pass.column_counts, flip_for(pass.inverts_after), kept)
+
+    reach = pass.column_counts.size - 1
+    (row_count, top) = (row_count - 2 * reach, top + reach)
+    if pass.crops_after {
+      tile[..max(-top, 0)].fill(blank_row)
+      tile[min(layout.height - top, row_count)..row_count].fill(blank_row)
+    }
   }
 }
 
@@ -77,7 +116,7 @@ data Place { left: Size, left_margin: Vector, in_frame: [Vector; 4] }
 fn place_at(layout: Layout, left: Size) -> Place {
   var left_margin = [u64(0); 8], in_frame = blank_row
   for k in 0..8 {
-    left_margin[k] = ~rows.word_below(512 - 32 * (8 - layout.strip_words), k)
+    left_margin[k] = ~rows.word_below(512 - margin_step * (8 - layout.strip_words), k)
     for strip in 0..4 {
       at = left + strip * layout.strip_words + k
       in_frame[strip][k] = blend(
@@ -91,10 +130,9 @@ fn place_at(layout: Layout, left: Size) -> Place {
   Place { left, left_margin, in_frame }
 }
 
-// Loads the tile whose first word is `left`, from the top of the halo to its bottom.
-fn load_tile(edit tile: [TileRow], band: [u64], halo: Halo, layout: Layout, left: Size) {
+// Loads a tile, from the top of the halo to its bottom.
+fn load_tile(edit tile: [TileRow], band: [u64], halo: Halo, layout: Layout, place: Place) {
   stride = words_for(layout.width)
-  place = place_at(layout, left)
   var y = layout.reach_y - halo.above.size / stride
   tile[..y].fill(blank_row)
   for words in [halo.above[..], band, halo.below[..]] {
@@ -206,7 +244,7 @@ inline fn blend(where_first: u64, first: u64, second: u64) -> u64 {
 //
 // It does two rows at a time, since between them they have all but one of the rows that each needs
 // next. So the number of results has to be even.
-simd fn stamp(edit tile: [TileRow], column_counts: [Size], flip: u64) {
+simd fn stamp(edit tile: [TileRow], column_counts: [Size], flip: u64, kept: TileRow) {
   require not column_counts.is_empty(), tile.size % 2 == 0
 
   reach = column_counts.size - 1
@@ -227,8 +265,8 @@ simd fn stamp(edit tile: [TileRow], column_counts: [Size], flip: u64) {
     }
 
     edit results = tile[middle - reach..middle - reach + 2]
-    put(edit results[0], upper, flip)
-    put(edit results[1], lower, flip)
+    put(edit results[0], upper, flip, kept)
+    put(edit results[1], lower, flip, kept)
   }
 }
 
@@ -243,9 +281,9 @@ inline fn lengthen(edit upper: TileRow, edit lower: TileRow, above: TileRow, bel
   }
 }
 
-inline fn put(edit to: TileRow, from: TileRow, flip: u64) {
+inline fn put(edit to: TileRow, from: TileRow, flip: u64, kept: TileRow) {
   for j in 0..4 {
-    for k in 0..8 { to[j][k] = from[j][k] ^ flip }
+    for k in 0..8 { to[j][k] = (from[j][k] ^ flip) & kept[j][k] }
   }
 }
 
@@ -265,5 +303,7 @@ inline fn spread_and_add(edit row: TileRow, column: TileRow) {
     next[3][k] = column[3][k] | row[2][k] | after
   }
 
-  put(edit row, next, 0)
+  for j in 0..4 {
+    for k in 0..8 { row[j][k] = next[j][k] }
+  }
 }
