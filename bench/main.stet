@@ -58,4 +58,32 @@ fn main() {
   checkerboard = Mask.from_gray(width, height, checks, threshold: 1)
   time_recipe("remove specks from checkerboard", checkerboard, [:remove_specks(under: 64)])
   time_recipe("fill holes in checkerboard", checkerboard, [:fill_holes(under: 100)])
+
+  // These miss the fast paths.
+  time_recipe("remove specks under a million", rough, [:remove_specks(under: 1_000_000)])
+  time_recipe("fill holes under a million", rough, [:fill_holes(under: 1_000_000)])
+  time_recipe("the same, in noise", noise, [:fill_holes(under: 1_000_000)])
+  time_recipe("grow, rectangle of 10 by 10", rough, [:grow(Brush.rectangle(10, 10))])
+  time_recipe("close cracks, rectangle 4 by 2", rough, [:close_cracks(Brush.rectangle(4, 2))])
+  time_recipe("grow, disk of radius 200", rough, [:grow(Brush.disk(200))])
+
+  // The same pixels in other shapes, and a few of them alone.
+  for side in [1, 50, 1_000_000] {
+    other = 50_000_000 / side
+    shaped = Mask.from_gray(side, other, gray[..50_000_000])
+    time_recipe("three steps, {side} by {other}", shaped, recipe)
+  }
+
+  for side in [16, 300] {
+    small = Mask.from_gray(
+      side,
+      side,
+      List.filled_by(side * side, at => gray[(3192 + at / side) * width + 3692 + at % side]),
+    )
+    time("1000 times, {side} by {side}", () => {
+      var changes = 0
+      for _ in 0..1000 { changes += cutout.clean(small, recipe).changed.count() }
+      changes
+    })
+  }
 }
