@@ -46,7 +46,7 @@ pub fn clean(take rough: Mask, recipe: [Step], marks: Marks = Marks {}) -> Clean
     fails MisfitMarks {
   claim succeeds == (fits(marks.keep, old rough) and fits(marks.exclude, old rough))
   tested claim if succeeds { leaves_marked_pixels(result.mask, old rough, marks) }
-  tested claim if succeeds {
+  claim if succeeds {
     result.mask.has_size_of(old rough) and result.changed.has_size_of(old rough)
   }
 

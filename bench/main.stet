@@ -82,7 +82,7 @@ fn main() {
     )
     time("1000 times, {side} by {side}", () => {
       var changes = 0
-      for _ in 0..1000 { changes += cutout.clean(small, recipe).changed.count() }
+      for _ in 0..1000 { changes += cutout.clean(copy small, recipe).changed.count() }
       changes
     })
   }

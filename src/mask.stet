@@ -24,7 +24,7 @@ const min_parallel_words = 16_384
 // background, so marks only take memory near where they were painted.
 pub type Mask { pub readonly width: Side, pub readonly height: Side, bands: List<List<u64>> }
   where bands.size == bands_for(height)
-  tested claim every number, band in @bands { is_sound(band, number, @width, @height) }
+  claim every number, band in @bands { is_sound(band, number, @width, @height) }
 
 pub Mask is Equal {
   fn equals(self, other: Mask) -> Bool {
@@ -128,9 +128,13 @@ internal inline fn Mask.edit_bands_with<T>(
   }
 
   parallel.each_index(notes.size.ceil_div(per_task), task => {
+    invariant every number, band in all_bands { is_sound(band, number, width, height) }
+
     edit bands = all_bands.chunk_up_to(task, per_task)
     edit own_notes = notes.chunk_up_to(task, per_task)
     for at in 0..bands.size {
+      invariant every n, band in bands { is_sound(band, task * per_task + n, width, height) }
+
       number = task * per_task + at
       give_words(edit bands[at], band_size(number, width, height))
       work(number, edit bands[at], edit own_notes[at])
@@ -142,10 +146,15 @@ internal inline fn Mask.edit_bands_with<T>(
 // Each thread has its own heap, which keeps the most that it has ever held. So bands are allocated
 // by the caller's thread, though others fill them.
 fn make_room(edit band: List<u64>, size: Size) {
+  claim band == old band
+
   if band.is_empty() { band.reserve_exact(size) }
 }
 
 fn give_words(edit band: List<u64>, size: Size) {
+  claim band.size == if (old band).is_empty() { size } else { (old band).size }
+  claim every at in 0..band.size { band[at] == word_at(old band, at) }
+
   if band.is_empty() {
     band.reserve_exact(size)
     band.grow_to(size, 0)
@@ -153,9 +162,28 @@ fn give_words(edit band: List<u64>, size: Size) {
 }
 
 fn clear_padding(edit band: [u64], width: Side) {
+  claim every at in 0..band.size { band[at] == (old band)[at] & ~padding_at(at, width) }
+  claim every at in 0..band.size { band[at] & padding_at(at, width) == 0 }
+
   stride = words_for(width)
   in_frame = rows.bits_through((width - 1) % 64)
-  for at in stride - 1..band.size by stride { band[at] &= in_frame }
+  prove in_frame == ~((rows.all_ones <<% ((width - 1) % 64)) <<% 1)
+  for y in 0..band.size / stride {
+    invariant every at in 0..band.size {
+      band[at]
+        == if at < y * stride { (old band)[at] & ~padding_at(at, width) } else { (old band)[at] }
+    }
+
+    proof column_of(stride, y)
+
+    prove every at in y * stride..y * stride + stride - 1 { padding_at(at, width) == 0 }
+    prove ~padding_at(y * stride + stride - 1, width) == in_frame
+
+    band[y * stride + stride - 1] &= in_frame
+  }
+
+  proof column_of(stride, band.size / stride)
+  prove every at in band.size / stride * stride..band.size { padding_at(at, width) == 0 }
 }
 
 // A copy that's made on several cores.
@@ -187,6 +215,9 @@ pub fn Mask.set(edit self, x: Size, y: Size, is_product: Bool) {
   bit = u64(1) << (x % 64)
   edit band = @bands[y / band_height]
   give_words(edit band, band_size(y / band_height, @width, @height))
+  proof column_of(@stride(), y % band_height)
+  prove bit & padding_at(at, @width) == 0
+  proof stays_clear(band[at], bit, padding_at(at, @width))
   band[at] = if is_product { band[at] | bit } else { band[at] & ~bit }
 }
 
@@ -271,6 +302,7 @@ inline fn Mask.combined(take self, other: Mask, combine: pure fn(u64, u64) -> u6
 
 simd fn combine_words(edit band: [u64], other: [u64], combine: pure fn(u64, u64) -> u64) {
   require other.is_empty() or other.size == band.size
+  claim every at in 0..band.size { band[at] == combine((old band)[at], word_at(other, at)) }
 
   if other.is_empty() {
     for edit word in band { word = combine(word, 0) }
@@ -353,4 +385,15 @@ spec fn is_sound(band: [u64], number: Int, width: Side, height: Side) -> Bool {
 spec fn padding_at(at: Int, width: Side) -> u64 {
   stride = words_for(width)
   if at % stride == stride - 1 { (rows.all_ones <<% ((width - 1) % 64)) <<% 1 } else { 0 }
+}
+
+proof fn stays_clear(word: u64, bit: u64, padding: u64) {
+  require word & padding == 0, bit & padding == 0
+  claim (word | bit) & padding == 0 and (word & ~bit) & padding == 0
+}
+
+// Where a word of row y is within its row.
+proof fn column_of(stride: Int, y: Int) {
+  require stride >= 1, y >= 0
+  claim every at in y * stride..y * stride + stride { at % stride == at - y * stride }
 }

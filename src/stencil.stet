@@ -41,19 +41,35 @@ pub fn Stencil.patch(self, edit target: Mask, source: Mask) {
 
   (width, height) = (target.width, target.height)
   target.bands.parallel_chunks(target.bands_per_task(), (first, edit bands) => {
+    invariant every number, band in target.bands { is_sound(band, number, width, height) }
+
     for at in 0..bands.size {
+      invariant every n, band in bands { is_sound(band, first + n, width, height) }
+
       number = first + at
       if @spans[number].is_empty() { continue }
       give_words(edit bands[at], band_size(number, width, height))
+      spec before = bands[at]
       patch_spans(edit bands[at], source.bands[number], @area.bands[number], @spans[number])
+      prove every k in 0..before.size { bands[at][k] & padding_at(k, width) == 0 } by {
+        stays_clear_outside(before[k], bands[at][k], @area.bands[number][k], padding_at(k, width))
+      }
     }
   })
 }
 
 simd fn patch_spans(edit band: [u64], source: [u64], area: [u64], spans: [Span]) {
+  require area.size == band.size
+  claim every at in 0..band.size { (band[at] ^ (old band)[at]) & ~area[at] == 0 }
+
   for span in spans {
     for at in span.start..span.end {
       band[at] = (band[at] & ~area[at]) | (word_at(source, at) & area[at])
     }
   }
+}
+
+proof fn stays_clear_outside(before: u64, after: u64, area: u64, padding: u64) {
+  require (after ^ before) & ~area == 0, before & padding == 0, area & padding == 0
+  claim after & padding == 0
 }

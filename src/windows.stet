@@ -249,7 +249,7 @@ inline fn verdict_of(columns: u64, depth: Size) -> Verdict {
 inline fn runs_of(open: u64, touched: u64) -> u64 {
   // Go down to the start of the first run. Then a carry takes each to its end.
   gaps_below = ~open & (touched -% 1)
-  seeds = touched | (u64(1) <<% (gaps_below.bit_width() & 63))
+  seeds = touched | (u64(1) << gaps_below.bit_width())
   var runs = (open & ~(open +% seeds)) | seeds
 
   // A later run may still lack its start.
