@@ -45,12 +45,12 @@ MisfitMarks is Shown {
 pub fn clean(take rough: Mask, recipe: [Step], marks: Marks = Marks {}) -> Cleaned
     fails MisfitMarks {
   claim succeeds == (fits(marks.keep, old rough) and fits(marks.exclude, old rough))
-  tested claim if succeeds { leaves_marked_pixels(result.mask, old rough, marks) }
+  claim if succeeds { leaves_marked_pixels(result.mask, old rough, marks) }
   claim if succeeds {
     result.mask.has_size_of(old rough) and result.changed.has_size_of(old rough)
   }
 
-  tested claim if succeeds {
+  claim if succeeds {
     every x: Int, y: Int {
       result.changed.get(x, y) == (result.mask.get(x, y) != (old rough).get(x, y))
     }
@@ -59,22 +59,22 @@ pub fn clean(take rough: Mask, recipe: [Step], marks: Marks = Marks {}) -> Clean
   if marks.keep is some(area) and not area.has_size_of(rough) { fail :keep }
   if marks.exclude is some(area) and not area.has_size_of(rough) { fail :exclude }
 
-  var stencils = List<mask.Stencil>()
-  if marks.keep is some(area) { stencils.push(mask.Stencil(area)) }
-  if marks.exclude is some(area) { stencils.push(mask.Stencil(area)) }
+  keep = marks.keep.map(area => mask.Stencil(area))
+  exclude = marks.exclude.map(area => mask.Stencil(area))
+  is_marked_anywhere = keep is not none or exclude is not none
 
   var current = mask.duplicate(rough), queue = morphology.Queue()
   for step in recipe {
-    start(step, edit current, edit queue, marks)
-
     // Marked pixels are put back after each step, so that no later step builds on a change to one.
-    for stencil in stencils {
-      queue.finish(edit current)
-      stencil.patch(edit current, rough)
-    }
+    invariant leaves_marked_pixels(current, rough, marks)
+
+    start(step, edit current, edit queue, marks)
+    if is_marked_anywhere { queue.finish(edit current) }
+    if keep is some(stencil) { stencil.patch(edit current, rough) }
+    if exclude is some(stencil) { stencil.patch(edit current, rough) }
   }
 
-  queue.finish(edit current)
+  if not is_marked_anywhere { queue.finish(edit current) }  // Otherwise it's empty.
 
   // The changes take over the rough mask's memory.
   Cleaned { bounds: current.bounds(), changed: rough.changes_from(current), mask: current }

@@ -188,6 +188,8 @@ fn clear_padding(edit band: [u64], width: Side) {
 
 // A copy that's made on several cores.
 pub fn duplicate(mask: Mask) -> Mask {
+  claim identical(result, mask)
+
   var bands = List.filled(mask.bands.size, List<u64>())
   for number in 0..bands.size { make_room(edit bands[number], mask.bands[number].size) }
   bands.parallel_chunks(mask.bands_per_task(), (first, edit copies) => {
@@ -258,7 +260,7 @@ simd fn flip(edit words: [u64]) {
 
 // The pixels that are in either mask. Like the next three, it needs two masks of one size.
 pub fn Mask.union(take self, other: Mask) -> Mask {
-  tested claim every x: Int, y: Int {
+  claim every x: Int, y: Int {
     result.get(x, y) == ((old self).get(x, y) or other.get(x, y))
   }
 
@@ -267,7 +269,7 @@ pub fn Mask.union(take self, other: Mask) -> Mask {
 
 // The pixels that are in both masks.
 pub fn Mask.intersection(take self, other: Mask) -> Mask {
-  tested claim every x: Int, y: Int {
+  claim every x: Int, y: Int {
     result.get(x, y) == ((old self).get(x, y) and other.get(x, y))
   }
 
@@ -276,7 +278,7 @@ pub fn Mask.intersection(take self, other: Mask) -> Mask {
 
 // The pixels that are in this mask and not in the other.
 pub fn Mask.without(take self, other: Mask) -> Mask {
-  tested claim every x: Int, y: Int {
+  claim every x: Int, y: Int {
     result.get(x, y) == ((old self).get(x, y) and not other.get(x, y))
   }
 
@@ -286,17 +288,53 @@ pub fn Mask.without(take self, other: Mask) -> Mask {
 // The pixels that are in just one of the masks.
 pub fn Mask.changes_from(take self, other: Mask) -> Mask {
   claim result.has_size_of(other)
-  tested claim every x: Int, y: Int {
+  claim every x: Int, y: Int {
     result.get(x, y) == ((old self).get(x, y) != other.get(x, y))
   }
 
   @combined(other, (a, b) => a ^ b)
 }
 
+// `combine` has to give 0 for two bits of 0, so that the padding stays clear.
 inline fn Mask.combined(take self, other: Mask, combine: pure fn(u64, u64) -> u64) -> Mask {
   require @has_size_of(other)
 
-  @edit_bands((number, edit band) => combine_words(edit band, other.bands[number], combine))
+  (width, height) = (@width, @height)
+  spec before = @bands
+  @bands.parallel_chunks(@bands_per_task(), (first, edit bands) => {
+    invariant every n in first..before.size { @bands[n] == before[n] }
+    invariant every n in 0..first {
+      @bands[n].size == size_of_band(n, width, height) and every at in 0..@bands[n].size {
+        @bands[n][at] == combine(word_at(before[n], at), word_at(other.bands[n], at))
+      }
+    }
+
+    for done in 0..bands.size {
+      invariant every n in done..bands.size { bands[n] == before[first + n] }
+      invariant every n in 0..done {
+        bands[n].size == size_of_band(first + n, width, height) and every at in 0..bands[n].size {
+          bands[n][at]
+            == combine(word_at(before[first + n], at), word_at(other.bands[first + n], at))
+        }
+      }
+
+      give_words(edit bands[done], band_size(first + done, width, height))
+      combine_words(edit bands[done], other.bands[first + done], combine)
+    }
+  })
+
+  prove every n, band in @bands {
+    every at in 0..band.size { band[at] & padding_at(at, width) == 0 }
+  } by {
+    spec first = word_at(before[n], at)
+    spec second = word_at(other.bands[n], at)
+    spec padding = padding_at(at, width)
+    prove first & padding == 0 and second & padding == 0
+    stays_clear(first, second, padding)
+  }
+
+  proof pixels_are_in_bands(width, height)
+
   self
 }
 
@@ -315,16 +353,11 @@ simd fn combine_words(edit band: [u64], other: [u64], combine: pure fn(u64, u64)
 pub fn Mask.patched(take self, source: Mask, area: Mask) -> Mask {
   require @has_size_of(source), @has_size_of(area)
   claim result.has_size_of(source)
-  tested claim every x: Int, y: Int {
+  claim every x: Int, y: Int {
     result.get(x, y) == if area.get(x, y) { source.get(x, y) } else { (old self).get(x, y) }
   }
 
-  @edit_bands((number, edit band) => {
-    for at, marked in area.bands[number] {
-      band[at] = (band[at] & ~marked) | (word_at(source.bands[number], at) & marked)
-    }
-  })
-
+  Stencil(area).patch(edit self, source)
   self
 }
 
@@ -374,10 +407,13 @@ fn stacked(above: Rect, below: Rect) -> Rect {
   Rect { left, top: above.top, width: right - left, height: below.top + below.height - above.top }
 }
 
+spec fn size_of_band(number: Int, width: Side, height: Side) -> Int {
+  words_for(width) * min(band_height, height - number * band_height)
+}
+
 // Whether a band is blank, or has the right number of words and nothing in their padding.
 spec fn is_sound(band: [u64], number: Int, width: Side, height: Side) -> Bool {
-  (band.size == 0
-      or band.size == words_for(width) * min(band_height, height - number * band_height))
+  (band.size == 0 or band.size == size_of_band(number, width, height))
     and every at in 0..band.size { band[at] & padding_at(at, width) == 0 }
 }
 
@@ -387,13 +423,25 @@ spec fn padding_at(at: Int, width: Side) -> u64 {
   if at % stride == stride - 1 { (rows.all_ones <<% ((width - 1) % 64)) <<% 1 } else { 0 }
 }
 
-proof fn stays_clear(word: u64, bit: u64, padding: u64) {
-  require word & padding == 0, bit & padding == 0
-  claim (word | bit) & padding == 0 and (word & ~bit) & padding == 0
+proof fn stays_clear(a: u64, b: u64, padding: u64) {
+  require a & padding == 0, b & padding == 0
+  claim (a | b) & padding == 0 and (a & ~b) & padding == 0
+  claim (a & b) & padding == 0 and (a ^ b) & padding == 0
 }
 
 // Where a word of row y is within its row.
 proof fn column_of(stride: Int, y: Int) {
   require stride >= 1, y >= 0
   claim every at in y * stride..y * stride + stride { at % stride == at - y * stride }
+}
+
+// Each pixel's word is inside its band.
+proof fn pixels_are_in_bands(width: Side, height: Side) {
+  claim every x in 0..width {
+    every y in 0..height {
+      0
+        <= y % band_height * words_for(width) + x / 64
+        < size_of_band(y / band_height, width, height)
+    }
+  }
 }
