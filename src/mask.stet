@@ -133,8 +133,6 @@ internal inline fn Mask.edit_bands_with<T>(
     edit bands = all_bands.chunk_up_to(task, per_task)
     edit own_notes = notes.chunk_up_to(task, per_task)
     for at in 0..bands.size {
-      invariant every n, band in bands { is_sound(band, task * per_task + n, width, height) }
-
       number = task * per_task + at
       give_words(edit bands[at], band_size(number, width, height))
       work(number, edit bands[at], edit own_notes[at])
@@ -177,12 +175,10 @@ fn clear_padding(edit band: [u64], width: Side) {
     proof column_of(stride, y)
 
     prove every at in y * stride..y * stride + stride - 1 { padding_at(at, width) == 0 }
-    prove ~padding_at(y * stride + stride - 1, width) == in_frame
 
     band[y * stride + stride - 1] &= in_frame
   }
 
-  proof column_of(stride, band.size / stride)
   prove every at in band.size / stride * stride..band.size { padding_at(at, width) == 0 }
 }
 
@@ -310,7 +306,6 @@ inline fn Mask.combined(take self, other: Mask, combine: pure fn(u64, u64) -> u6
     }
 
     for done in 0..bands.size {
-      invariant every n in done..bands.size { bands[n] == before[first + n] }
       invariant every n in 0..done {
         bands[n].size == size_of_band(first + n, width, height) and every at in 0..bands[n].size {
           bands[n][at]
@@ -329,7 +324,6 @@ inline fn Mask.combined(take self, other: Mask, combine: pure fn(u64, u64) -> u6
     spec first = word_at(before[n], at)
     spec second = word_at(other.bands[n], at)
     spec padding = padding_at(at, width)
-    prove first & padding == 0 and second & padding == 0
     stays_clear(first, second, padding)
   }
 

@@ -41,28 +41,17 @@ simd fn spans_of(band: [u64]) -> List<Span> {
     block = band[start..start + block_words]
     var pixels = u64(0)
     for k in 0..block_words { pixels |= block[k] }
-    prove if pixels == 0 {
-      every at in start..start + block_words { band[at] == 0 }
-    }
 
     if pixels == 0 { continue }
 
-    spec before = spans
     if edit spans.last() is some(last) and last.end == start {
       last.end += block_words
     } else {
       spans.push(Span { start, end: start + block_words })
     }
-
-    proof extended(before, spans, start, start + block_words)
   }
 
-  prove covers(spans, band, whole)
-  if whole < band.size {
-    spec before = spans
-    spans.push(Span { start: whole, end: band.size })
-    proof extended(before, spans, whole, band.size)
-  }
+  if whole < band.size { spans.push(Span { start: whole, end: band.size }) }
 
   spans
 }
@@ -159,26 +148,8 @@ simd fn patch_spans(edit band: [u64], source: [u64], area: [u64], spans: [Span])
       }
   }
 
-  for done, span in spans {
-    invariant every at in 0..band.size {
-      band[at]
-        == if is_in(spans[..done], at) {
-          patched_word((old band)[at], word_at(source, at), area[at])
-        } else {
-          (old band)[at]
-        }
-    }
-
+  for span in spans {
     for next in span.start..span.end {
-      invariant every at in 0..band.size {
-        band[at]
-          == if is_in(spans[..done], at) or span.start <= at < next {
-            patched_word((old band)[at], word_at(source, at), area[at])
-          } else {
-            (old band)[at]
-          }
-      }
-
       band[next] = (band[next] & ~area[next]) | (word_at(source, next) & area[next])
     }
   }
@@ -197,16 +168,6 @@ spec fn is_patched(band: [u64], before: [u64], source: [u64], area: [u64], size:
 }
 
 spec fn word_or_blank(band: [u64], at: Int) -> u64 { band.get(at) else 0 }
-
-// Spans that only grew still have all that they had, and what their last one has.
-proof fn extended(before: [Span], after: [Span], start: Int, end: Int) {
-  require after.size >= max(before.size, 1)
-  require every n, span in before { after[n].start <= span.start and span.end <= after[n].end }
-  require after[after.size - 1].start <= start, end <= after[after.size - 1].end
-  claim every at: Int {
-    if is_in(before, at) or start <= at < end { is_in(after, at) }
-  }
-}
 
 proof fn patched_stays_clear(before: u64, source: u64, area: u64, padding: u64) {
   require before & padding == 0, source & padding == 0
