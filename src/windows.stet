@@ -7,8 +7,6 @@
 
 part of regions
 
-import hint
-
 const window_height = 48
 
 // How far a window may reach into the next band.
@@ -207,8 +205,6 @@ fn flood_any_way(
   under: Size,
   edit found: Found,
 ) -> Verdict {
-  hint.no_inline()
-
   flip = flip_for(not kind.is_product)
   last = min(window_height, (band.size + around.below.size - window.top) / window.stride)
   (found[0], found[1], found[2]) = (0, 0, 0)

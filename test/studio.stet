@@ -1,4 +1,4 @@
-// Rough masks like those of a studio's batch, for the large test and the benchmark.
+// Rough masks like those of a studio's batch, for large_studio.stet and bench/batch.stet.
 
 import random
 
