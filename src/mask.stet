@@ -72,23 +72,26 @@ internal fn Mask.row(self, y: Size) -> [u64] {
 internal data Halo { above: List<u64>, below: List<u64> }
 
 internal fn Mask.halos(self, rows_above: Size, rows_below: Size) -> List<Halo> {
-  @map_bands(number => Halo {
-    above: @copy_rows(number * band_height - rows_above, rows_above),
-    below: @copy_rows((number + 1) * band_height, rows_below),
+  var halos = List.filled(@bands.size, Halo { above: [], below: [] })
+  for edit halo in halos[1..] { make_room(edit halo.above, rows_above * @stride()) }
+  for edit halo in halos[..halos.size - 1] { make_room(edit halo.below, rows_below * @stride()) }
+  halos.parallel_chunks(@bands_per_task(), (first, edit some_halos) => {
+    for at in 0..some_halos.size {
+      top = (first + at) * band_height
+      @copy_rows(top - rows_above, top, edit some_halos[at].above)
+      @copy_rows(top + band_height, top + band_height + rows_below, edit some_halos[at].below)
+    }
   })
+
+  halos
 }
 
-// The words of `count` rows from `top` down, leaving out the rows that are beyond the frame.
-fn Mask.copy_rows(self, top: Int, count: Size) -> List<u64> {
-  (start, end) = (max(top, 0), min(top + count, @height))
-  var words = List<u64>()
-  words.reserve_exact(max(end - start, 0) * @stride())
-  for y in start..end {
-    words.extend(@row(y))
-    words.grow_to((y + 1 - start) * @stride(), 0)
+// Appends the words of the rows start..end, leaving out those that are beyond the frame.
+fn Mask.copy_rows(self, start: Int, end: Int, edit words: List<u64>) {
+  for y in max(start, 0)..min(end, @height) {
+    row = @row(y)
+    if row.is_empty() { words.grow_by(@stride(), 0) } else { words.extend(row) }
   }
-
-  words
 }
 
 fn Mask.is_large(self) -> Bool { @height >= min_parallel_words / @stride() }
@@ -141,8 +144,8 @@ internal inline fn Mask.edit_bands_with<T>(
   })
 }
 
-// Each thread has its own heap, which keeps the most that it has ever held. So bands are allocated
-// by the caller's thread, though others fill them.
+// Bands and halos are allocated by the caller's thread, though others fill them. When each thread
+// allocates its own, less of the freed memory is used again, and a batch needs a fifth more.
 fn make_room(edit band: List<u64>, size: Size) {
   claim band == old band
 
