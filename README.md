@@ -71,18 +71,23 @@ The readers fail on pixels that don't make a picture. Painting outside the frame
 
 ## Speed
 
-These are for a rough mask of 8660 by 5774 pixels, on four cores at 2.1 GHz. bench/main.stet measures them.
+A studio's batch of 100 rough masks of 8688 by 5792 pixels takes about 0.6 s, on four cores at 2.1 GHz with AVX-512, or 0.9 s with AVX2. That's for reading each from gray, five steps, marks on half of them, the bounds, the count of changes and writing bits. It needs about 37 MB on top of the gray. bench/batch.stet measures it.
+
+`clean` takes over the rough mask's memory for `changed`. If you use the rough mask afterward, it's copied for you, which takes about 0.6 ms. These times include that copy, for a mask of 8660 by 5774. bench/main.stet measures them.
 
 | Recipe | Time |
 |-|-:|
-| Grow by a square of radius 100 | 5 ms |
-| Grow by a disk of radius 10, or of 100 | 6 ms, 40 ms |
-| Close cracks with a disk of radius 10 | 11 ms |
-| Remove specks, or fill holes | 25 ms |
-| Remove specks, close cracks and fill holes, with marks | 50 ms |
-| Remove specks from pure noise or a checkerboard | 430 ms |
+| Grow by a disk or a square of radius 10, or of 100 | 1.7 ms, 8 ms |
+| Grow by a rectangle of 10 by 10, or a disk of radius 200 | 4 ms, 70 ms |
+| Close cracks with a disk of radius 10 | 2 ms |
+| Remove specks, or fill holes | 2 ms |
+| The same with a limit of a million pixels | 17 ms |
+| Remove specks, close cracks and fill holes, with marks | 3 ms |
+| Remove specks from pure noise, or fill a checkerboard's holes | 30 ms, 100 ms |
 
-A mask of that size takes 6 MB, and a recipe holds a few at once. Finding specks or holes also takes 8 bytes for each run of pixels in a row, which comes to 200 MB for a checkerboard. A brush step works on up to the mask's size plus the brush's.
+The fastest brushes are convex and symmetric both ways, such as disks, diamonds and squares, and reach at most 128 pixels from their center, or 64 to close cracks. Any other works on a new mask, of up to the mask's size plus the brush's.
+
+A mask of that size takes 6 MB, and `clean` holds two. A band of 256 rows that was never painted takes nothing, so sparse marks are small. If a limit is so large that specks or holes can't be flooded quickly, measuring them takes 8 bytes for each run of pixels in a row, which comes to at most 200 MB.
 
 ## What's proved
 
@@ -96,7 +101,7 @@ These hold for every call that returns.
 
 ## What's only tested
 
-- Each step, and whole recipes, match a version that goes pixel by pixel (test/plain.stet). That covers which specks are removed, and that a hole is filled only if it's enclosed and under the limit. They're compared on generated masks, brushes and marks, with rows that end at and around a word's end, and on one mask of fifty megapixels. Specks and holes are also compared on every mask of 4 by 4.
-- The bounds, the count, `inverted`, painting and the conversions. So is `get`, which is how the proved rules read a pixel.
+- Each step, and whole recipes, match a version that goes pixel by pixel (test/plain.stet). That covers which specks are removed, and that a hole is filled only if it's enclosed and under the limit. They're compared on generated masks, brushes and marks, with rows that end at and around a word's end, and on two masks of fifty megapixels. Specks and holes are also compared on every mask of 4 by 4. Large disks, diamonds and rectangles are compared with the package's own method for other brushes.
+- The bounds, the count, `==`, `inverted`, painting and the conversions. So is `get`, which is how the proved rules read a pixel.
 
 Indexes and sums that aren't proved safe are checked at run time, and so is that a step keeps the mask's size.
