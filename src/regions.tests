@@ -120,6 +120,38 @@ test "a region is flipped just under the limit, on either side of a window's siz
   expect fill_holes(speck.inverted(), size + 1, none).count() == 200 * 320
 }
 
+test "one mark saves a region that lies across a seam, in whichever row it is" {
+  // These end just past the seam, at the last row that a window reaches, and beyond that.
+  (top, down) = each((255, 2), (250, 12), (240, 31), (240, 32), (240, 33), (200, 60))
+  left = each(1, 62)
+  var speck = Mask.new(130, 300)
+  speck.fill(Rect { left, top, width: 3, height: down })
+  hole = speck.inverted()
+  for y in top - 1..=top + down {
+    for x in [left + 2, left + 3] {
+      var mark = Mask.new(130, 300)
+      mark.set(x, y, true)
+      is_saved = speck.get(x, y)
+      expect remove_specks(speck, 999, mark) == if is_saved { speck } else { Mask.new(130, 300) }
+      expect fill_holes(hole, 999, mark) == if is_saved { hole } else { hole.union(speck) }
+    }
+  }
+}
+
+// Noise around each seam, on a plain ground, with few enough marks that a region seldom has two.
+test "regions and marks that crowd the seams match the plain versions" (seed: u64) {
+  var rng = random.new(seed)
+  search = Search { kind: Kind.all[rng.below(2)], under: rng.between(2, 80) }
+  (width, height) = (rng.between(60, 70), [258, 275, 520][rng.below(3)])
+  density = if search.kind.joins_at_corners { 0.3 } else { 0.45 }
+  grid = Grid(width, height, (_, y) => {
+    ((y + 8) % band_height < 16 and rng.chance(density)) == search.kind.is_product
+  })
+
+  marks = Grid(width, height, (_, y) => (y + 3) % band_height < 6 and rng.chance(0.1))
+  expect flip_small_regions(packed(grid), search, packed(marks)) == plain_flip(grid, search, marks)
+}
+
 test "the union-find matches the plain versions, after floods that gave up or not" (seed: u64) {
   var rng = random.new(seed)
   grid = any_grid(edit rng)
