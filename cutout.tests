@@ -1,6 +1,7 @@
 import random
 import ./test/plain { Grid }
-import ./test/samples { any_brush, any_grid, any_limit, marks_for, packed }
+import ./test/recipes { any_step }
+import ./test/samples { any_grid, banded_grid, grid_of_size, tall_grid }
 
 // Reads a drawing that has a space between its rows.
 fn drawn(drawing: Str) -> Mask { Mask.from_text(drawing.replace(" ", "\n")) }
@@ -37,43 +38,45 @@ test "marks of another size are refused" {
   expect clean(Mask.new(2, 2), [], Marks { exclude: other }) fails :exclude
 }
 
-// Returns a step, and the same one for the plain version.
-fn any_step(edit rng: random.Rng) -> (Step, plain.Step) {
-  (shape, offsets) = any_brush(edit rng)
-  under = any_limit(edit rng)
-  match rng.below(5) {
-    0 => (:grow(shape), :grow(offsets))
-    1 => (:shrink(shape), :shrink(offsets))
-    2 => (:close_cracks(shape), :close_cracks(offsets))
-    3 => (:remove_specks(under), :remove_specks(under))
-    else => (:fill_holes(under), :fill_holes(under))
-  }
+fn expect_plain_result(edit rng: random.Rng, rough: Grid, is_marked: Bool) {
+  steps = List.filled_by(rng.between(if is_marked { 1 } else { 2 }, 4), _ => any_step(edit rng))
+  expect recipes.first_mistake(edit rng, rough, steps, is_marked) is none
 }
 
 test "any recipe matches the same one done pixel by pixel" (seed: u64) {
   var rng = random.new(seed)
   rough = any_grid(edit rng)
-  keep = marks_for(edit rng, rough)
-  exclude = marks_for(edit rng, rough)
-  steps = List.filled_by(rng.between(1, 4), _ => any_step(edit rng))
-
-  marks = Marks { keep: packed(keep), exclude: packed(exclude) }
-  cleaned = clean(packed(rough), steps.map(pair => pair.0), marks)
-  expected = plain.clean(rough, steps.map(pair => pair.1), keep, exclude)
-  changed = Grid(rough.width, rough.height, (x, y) => expected.get(x, y) != rough.get(x, y))
-  expect cleaned.mask == packed(expected)
-  expect cleaned.changed == packed(changed)
-  expect cleaned.bounds.map(it => (it.left, it.top, Int(it.width), Int(it.height)))
-    == expected.bounds()
+  expect_plain_result(edit rng, rough, is_marked: true)
 }
 
 test "any recipe without marks matches the same one done pixel by pixel" (seed: u64) {
   var rng = random.new(seed)
   rough = any_grid(edit rng)
-  unmarked = Grid(rough.width, rough.height, (_, _) => false)
-  steps = List.filled_by(rng.between(2, 4), _ => any_step(edit rng))
-  expected = plain.clean(rough, steps.map(pair => pair.1), unmarked, unmarked)
-  expect clean(packed(rough), steps.map(pair => pair.0)).mask == packed(expected)
+  expect_plain_result(edit rng, rough, is_marked: false)
+}
+
+// These masks are thin, to keep the plain version quick. test/drawn_recipes.stet has some that are
+// tall and wide at once.
+test "any recipe matches on a mask of several bands" (seed: u64, is_marked: Bool) {
+  var rng = random.new(seed)
+  width = [1, 5, 12, 66][rng.below(4)]
+  rough = tall_grid(edit rng, width)
+  expect_plain_result(edit rng, rough, is_marked)
+}
+
+test "any recipe matches on a mask of several tiles" (seed: u64, is_marked: Bool) {
+  var rng = random.new(seed)
+  (width, height) = ([1537, 1793, 1857, 3600][rng.below(4)], rng.between(1, 6))
+  rough = grid_of_size(edit rng, width, height)
+  expect_plain_result(edit rng, rough, is_marked)
+}
+
+test "any recipe matches on a mask that's shared among cores" (seed: u64, is_marked: Bool) {
+  set_time_limit(120s)
+  var rng = random.new(seed)
+  height = rng.between(16_384, 16_700)
+  rough = banded_grid(edit rng, 3, height)
+  expect_plain_result(edit rng, rough, is_marked)
 }
 
 test "each failure says what's wrong" {

@@ -1,0 +1,46 @@
+// Draws recipes, and compares what `clean` makes of them with the plain version.
+
+import random
+import ../cutout { Brush, Marks, Step }
+import ./plain { Grid, Offset }
+import ./samples { any_brush, any_limit, marks_for, packed }
+
+// Returns a step, and the same one for the plain version.
+pub fn any_step(edit rng: random.Rng) -> (Step, plain.Step) {
+  (shape, offsets) = any_brush(edit rng)
+  step_with(edit rng, shape, offsets)
+}
+
+// The same, with a given brush if the step needs one.
+pub fn step_with(edit rng: random.Rng, shape: Brush, offsets: List<Offset>) -> (Step, plain.Step) {
+  under = any_limit(edit rng)
+  match rng.below(5) {
+    0 => (:grow(shape), :grow(offsets))
+    1 => (:shrink(shape), :shrink(offsets))
+    2 => (:close_cracks(shape), :close_cracks(offsets))
+    3 => (:remove_specks(under), :remove_specks(under))
+    else => (:fill_holes(under), :fill_holes(under))
+  }
+}
+
+// Cleans a mask both ways, and names the first part of the results that differs.
+pub fn first_mistake(
+  edit rng: random.Rng,
+  rough: Grid,
+  steps: [(Step, plain.Step)],
+  is_marked: Bool,
+) -> Text? {
+  unmarked = Grid(rough.width, rough.height, (_, _) => false)
+  keep = if is_marked { marks_for(edit rng, rough) } else { unmarked }
+  exclude = if is_marked { marks_for(edit rng, rough) } else { unmarked }
+  marks = if is_marked { Marks { keep: packed(keep), exclude: packed(exclude) } } else { Marks {} }
+  cleaned = cutout.clean(packed(rough), steps.map(pair => pair.0), marks) catch e { return "{e}" }
+
+  expected = plain.clean(rough, steps.map(pair => pair.1), keep, exclude)
+  changed = Grid(rough.width, rough.height, (x, y) => expected.get(x, y) != rough.get(x, y))
+  bounds = cleaned.bounds.map(it => (it.left, it.top, Int(it.width), Int(it.height)))
+  if cleaned.mask != packed(expected) { return "the mask" }
+  if cleaned.changed != packed(changed) { return "the changes" }
+  if bounds != expected.bounds() { return "the bounds" }
+  none
+}
