@@ -56,6 +56,8 @@ pub fn clean(take rough: Mask, recipe: [Step], marks: Marks = Marks {}) -> Clean
     }
   }
 
+  claim if succeeds { result.mask.has_bounds(result.bounds) }
+
   if marks.keep is some(area) and not area.has_size_of(rough) { fail :keep }
   if marks.exclude is some(area) and not area.has_size_of(rough) { fail :exclude }
 

@@ -1,7 +1,7 @@
 // A one-bit picture that says which pixels belong to the product. x counts from the left, and y
 // from the top.
 
-part formats, stencil
+part bounds, formats, stencil, proofs/mask
 
 import masks
 import parallel
@@ -11,6 +11,10 @@ import ./rows { is_set, words_for }
 pub type Side = Size where it >= 1
 
 pub data Rect { left: Int, top: Int, width: Side, height: Side }
+
+pub spec fn Rect.has(self, x: Int, y: Int) -> Bool {
+  @left <= x < @left + @width and @top <= y < @top + @height
+}
 
 // Rows are stored in bands of this many, apart from the last. A band is the work that one core
 // takes at a time.
@@ -28,9 +32,14 @@ pub type Mask { pub readonly width: Side, pub readonly height: Side, bands: List
 
 pub Mask is Equal {
   fn equals(self, other: Mask) -> Bool {
+    claim result == (@has_size_of(other) and every x: Int, y: Int { @has(x, y) == other.has(x, y) })
+
     if not @has_size_of(other) { return false }
     for number, band in @bands {
-      if not same_pixels(band, other.bands[number]) { return false }
+      if not same_pixels(band, other.bands[number]) {
+        proof pixels_settle_words(self, other, number)
+        return false
+      }
     }
 
     true
@@ -50,6 +59,9 @@ fn band_size(number: Size, width: Side, height: Side) -> Size {
 
 // Returns a mask that's all background.
 pub fn Mask.new(width: Side, height: Side) -> Mask {
+  claim result.width == width, result.height == height
+  claim every x: Int, y: Int { not result.has(x, y) }
+
   Mask { width, height, bands: List.filled(bands_for(height), List<u64>()) }
 }
 
@@ -62,6 +74,8 @@ internal fn Mask.band(self, number: Size) -> [u64] { @bands[number] }
 // A row's words, or none of them if its band is blank.
 internal fn Mask.row(self, y: Size) -> [u64] {
   require y < @height
+  claim result.size == 0 or result.size == @stride()
+  claim every x: Int { rows.has(result, x) == @has(x, y) }
 
   band = @band(y / band_height)
   if band.is_empty() { band } else { band.chunk(y % band_height, @stride()) }
@@ -117,31 +131,83 @@ internal inline fn Mask.edit_bands(edit self, work: pure fn(Size, edit [u64])) {
 }
 
 // The same, and each call also edits its band's item of `notes`.
-internal inline fn Mask.edit_bands_with<T>(
+internal inline fn Mask.edit_bands_with<T: Copy>(
   edit self,
   edit notes: [T],
   work: pure fn(Size, edit [u64], edit T),
 ) {
   require notes.size == @bands.size
+  claim @has_size_of(old self)
+  claim every n in 0..@bands.size {
+    is_worked(old self, n, (old notes)[n], work, @bands[n], notes[n])
+  }
 
   (width, height, per_task) = (@width, @height, @bands_per_task())
+  spec before = self
   edit all_bands = @bands[..]
   for number in 0..all_bands.size {
+    invariant every n, band in before.bands { all_bands[n] == band }
+
     make_room(edit all_bands[number], band_size(number, width, height))
   }
 
   parallel.each_index(notes.size.ceil_div(per_task), task => {
+    spec first = task * per_task
+
     invariant every number, band in all_bands { is_sound(band, number, width, height) }
+    invariant every n in first..notes.size {
+      all_bands[n] == before.bands[n] and identical(notes[n], (old notes)[n])
+    }
+
+    invariant every n in 0..min(first, notes.size) {
+      is_worked(before, n, (old notes)[n], work, all_bands[n], notes[n])
+    }
 
     edit bands = all_bands.chunk_up_to(task, per_task)
     edit own_notes = notes.chunk_up_to(task, per_task)
     for at in 0..bands.size {
+      invariant every n in at..bands.size {
+        bands[n] == before.bands[first + n] and identical(own_notes[n], (old notes)[first + n])
+      }
+
+      invariant every n in 0..at {
+        is_worked(before, first + n, (old notes)[first + n], work, bands[n], own_notes[n])
+      }
+
       number = task * per_task + at
       give_words(edit bands[at], band_size(number, width, height))
       work(number, edit bands[at], edit own_notes[at])
       clear_padding(edit bands[at], width)
     }
   })
+}
+
+// Whether `band` and `note` are what `work` makes of one of the mask's bands and of `first_note`.
+spec fn is_worked<T: Copy>(
+  mask: Mask,
+  number: Size,
+  first_note: T,
+  work: pure fn(Size, edit [u64], edit T),
+  band: [u64],
+  note: T,
+) -> Bool {
+  worked(mask, number, first_note, work) returns _
+    and worked(mask, number, first_note, work).0 == band
+    and identical(worked(mask, number, first_note, work).1, note)
+}
+
+// Only claims call this, since they can't call `work`, which edits its arguments.
+fn worked<T: Copy>(
+  mask: Mask,
+  number: Size,
+  take note: T,
+  work: pure fn(Size, edit [u64], edit T),
+) -> (List<u64>, T) {
+  var band = copy mask.bands[number]
+  give_words(edit band, band_size(number, mask.width, mask.height))
+  work(number, edit band, edit note)
+  clear_padding(edit band, mask.width)
+  (band, note)
 }
 
 // Bands and halos are allocated by the caller's thread, though others fill them. When each thread
@@ -200,17 +266,36 @@ pub fn duplicate(mask: Mask) -> Mask {
 
 // Whether a pixel is product. Those beyond the frame aren't.
 pub fn Mask.get(self, x: Int, y: Int) -> Bool {
+  claim result == @has(x, y)
+  claim never panics
+
   0 <= x < @width
     and 0 <= y < @height
     and is_set(word_at(@bands[y / band_height], y % band_height * @stride() + x / 64), x % 64)
 }
 
-inline fn word_at(band: [u64], at: Size) -> u64 {
+// What `get` returns, for proofs.
+pub spec fn Mask.has(self, x: Int, y: Int) -> Bool {
+  0 <= x < @width
+    and 0 <= y < @height
+    and band_has(@bands[y / band_height], words_for(@width), x, y % band_height)
+}
+
+// Whether some rows, which are one after another, have a pixel.
+internal spec fn band_has(words: [u64], stride: Int, x: Int, y: Int) -> Bool {
+  0 <= x < 64 * stride and 0 <= y and is_set(word_or_blank(words, y * stride + x / 64), x % 64)
+}
+
+inline fn word_at(band: [u64], at: Int) -> u64 {
   if band.is_empty() { 0 } else { band[at] }
 }
 
 pub fn Mask.set(edit self, x: Size, y: Size, is_product: Bool) {
   require x < @width, y < @height
+  claim @has_size_of(old self)
+  claim every u: Int, v: Int {
+    @has(u, v) == if u == x and v == y { is_product } else { (old self).has(u, v) }
+  }
 
   at = y % band_height * @stride() + x / 64
   bit = u64(1) << (x % 64)
@@ -225,9 +310,16 @@ pub fn Mask.set(edit self, x: Size, y: Size, is_product: Bool) {
 // Makes every pixel of an area product. The area has to be inside the frame.
 pub fn Mask.fill(edit self, area: Rect) {
   require 0 <= area.left <= @width - area.width, 0 <= area.top <= @height - area.height
+  claim @has_size_of(old self)
+  claim every x: Int, y: Int { @has(x, y) == ((old self).has(x, y) or area.has(x, y)) }
 
   stride = @stride()
   for y in area.top..area.top + area.height {
+    invariant @has_size_of(old self)
+    invariant every u: Int, v: Int {
+      @has(u, v) == ((old self).has(u, v) or (v < y and area.has(u, v)))
+    }
+
     edit band = @bands[y / band_height]
     give_words(edit band, band_size(y / band_height, @width, @height))
     rows.fill(edit band.chunk(y % band_height, stride), area.left, area.left + area.width)
@@ -237,6 +329,10 @@ pub fn Mask.fill(edit self, area: Rect) {
 // Flips the pixels start..end of a row.
 internal fn Mask.flip_run(edit self, y: Size, start: Size, end: Size) {
   require y < @height, start < end <= @width
+  claim @has_size_of(old self)
+  claim every u: Int, v: Int {
+    @has(u, v) == ((old self).has(u, v) != (v == y and start <= u < end))
+  }
 
   edit band = @bands[y / band_height]
   give_words(edit band, band_size(y / band_height, @width, @height))
@@ -249,11 +345,18 @@ pub fn Mask.has_size_of(self, other: Mask) -> Bool {
 
 // Swaps product and background.
 pub fn Mask.inverted(take self) -> Mask {
+  claim result.has_size_of(old self)
+  claim every x in 0..@width {
+    every y in 0..@height { result.has(x, y) != (old self).has(x, y) }
+  }
+
   @edit_bands((_, edit band) => flip(edit band))
   self
 }
 
 simd fn flip(edit words: [u64]) {
+  claim every at in 0..words.size { words[at] == ~(old words)[at] }
+
   for edit word in words { word = ~word }
 }
 
@@ -363,47 +466,6 @@ pub fn Mask.count(self) -> Size { @map_bands(number => count_ones(@bands[number]
 
 simd fn count_ones(words: [u64]) -> Size { words.sum(word => word.count_ones()) }
 
-// The smallest rectangle that holds all of the product, or none if there isn't any.
-pub fn Mask.bounds(self) -> Rect? {
-  boxes = @map_bands(number => band_bounds(@bands[number], @stride(), number * band_height))
-  var all: Rect? = none
-  for found in boxes {
-    box = found else continue
-    all = if all is some(above) { stacked(above, box) } else { box }
-  }
-
-  all
-}
-
-// The bounds of a band whose first row is `first_y`.
-simd fn band_bounds(band: [u64], stride: Size, first_y: Int) -> Rect? {
-  top = (try band.find_where(word => word != 0)) / stride
-  bottom = (try band.find_last_where(word => word != 0)) / stride
-
-  // A word that's between two with product can't move a side, so later rows skip those.
-  var columns = copy band.chunk(top, stride)
-  for first in top + 1..bottom + 1 by 16 {
-    inner_start = (try rows.first_pixel(columns)) / 64 + 1
-    inner_end = max((try rows.last_pixel(columns)) / 64, inner_start)
-    for y in first..min(first + 16, bottom + 1) {
-      row = band.chunk(y, stride)
-      for at in 0..inner_start { columns[at] |= row[at] }
-      for at in inner_end..stride { columns[at] |= row[at] }
-    }
-  }
-
-  left = try rows.first_pixel(columns)
-  right = try rows.last_pixel(columns)
-  Rect { left, top: first_y + top, width: right - left + 1, height: bottom - top + 1 }
-}
-
-// The smallest rectangle that holds one rectangle and another that's below it.
-fn stacked(above: Rect, below: Rect) -> Rect {
-  left = min(above.left, below.left)
-  right = max(above.left + above.width, below.left + below.width)
-  Rect { left, top: above.top, width: right - left, height: below.top + below.height - above.top }
-}
-
 spec fn size_of_band(number: Int, width: Side, height: Side) -> Int {
   words_for(width) * min(band_height, height - number * band_height)
 }
@@ -418,27 +480,4 @@ spec fn is_sound(band: [u64], number: Int, width: Side, height: Side) -> Bool {
 spec fn padding_at(at: Int, width: Side) -> u64 {
   stride = words_for(width)
   if at % stride == stride - 1 { (rows.all_ones <<% ((width - 1) % 64)) <<% 1 } else { 0 }
-}
-
-proof fn stays_clear(a: u64, b: u64, padding: u64) {
-  require a & padding == 0, b & padding == 0
-  claim (a | b) & padding == 0 and (a & ~b) & padding == 0
-  claim (a & b) & padding == 0 and (a ^ b) & padding == 0
-}
-
-// Where a word of row y is within its row.
-proof fn column_of(stride: Int, y: Int) {
-  require stride >= 1, y >= 0
-  claim every at in y * stride..y * stride + stride { at % stride == at - y * stride }
-}
-
-// Each pixel's word is inside its band.
-proof fn pixels_are_in_bands(width: Side, height: Side) {
-  claim every x in 0..width {
-    every y in 0..height {
-      0
-        <= y % band_height * words_for(width) + x / 64
-        < size_of_band(y / band_height, width, height)
-    }
-  }
 }

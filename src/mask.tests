@@ -23,6 +23,8 @@ test "there's no product beyond the frame" {
   expect not mask.get(0, -1) and not mask.get(0, 2)
 }
 
+test "a blank mask can be read, however wide it is" { expect not Mask.new(1 << 56, 65).get(0, 64) }
+
 test "a pixel is set and cleared without touching another" {
   x = each(0, 63, 64, 129)
   var mask = Mask.new(130, 3)
@@ -84,6 +86,15 @@ test "the count and the bounds are those of the pixels" (seed: u64) {
   mask = packed(grid)
   expect mask.count() == grid.pixels.count(is_product => is_product)
   expect mask.bounds().map(it => (it.left, it.top, Int(it.width), Int(it.height))) == grid.bounds()
+}
+
+test "each side of the bounds may come from any band" {
+  (left_y, right_y) = (each(0, 300, 599), each(0, 300, 599))
+  var mask = Mask.new(200, 600)
+  for y in [0, 300, 599] { mask.set(100, y, true) }
+  mask.set(3, left_y, true)
+  mask.set(190, right_y, true)
+  expect mask.bounds() == Rect { left: 3, top: 0, width: 188, height: 600 }
 }
 
 test "a blank mask has no bounds" {

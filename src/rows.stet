@@ -9,6 +9,11 @@ pub fn words_for(width: Size) -> Size { (width + 63) / 64 }
 
 pub fn is_set(word: u64, bit: Bit) -> Bool { (word >> bit) & 1 == 1 }
 
+// Whether pixel x is set. There are none beyond a row's ends.
+pub spec fn has(row: [u64], x: Int) -> Bool {
+  0 <= x < 64 * row.size and is_set(row[x / 64], x % 64)
+}
+
 // What to XOR a word with, to invert it or not.
 pub fn flip_for(inverts: Bool) -> u64 {
   if inverts { all_ones } else { 0 }
@@ -32,12 +37,14 @@ pub fn word_below(end: Size, at: Int) -> u64 {
 }
 
 // Calls visit for each word that has some of the pixels start..end, with the bits that hold them.
-inline fn each_word_of(start: Size, end: Size, visit: fn(Size, u64)) {
+inline fn each_word_of(start: Size, end: Size, visit: fn(Int, u64)) {
   require start < end
 
   last = (end - 1) / 64
   var bits = bits_from(start % 64)
   for at in start / 64..last {
+    invariant every bit in 0..64 { is_set(bits, bit) == (start <= 64 * at + bit) }
+
     visit(at, bits)
     bits = all_ones
   }
@@ -58,17 +65,37 @@ pub fn fill(edit row: [u64], start: Size, end: Size) {
 
 // Flips the pixels start..end.
 pub fn flip(edit row: [u64], start: Size, end: Size) {
-  each_word_of(start, end, (at, bits) => { row[at] ^= bits })
+  claim every at in 0..row.size {
+    every bit in 0..64 {
+      is_set(row[at], bit) == (is_set((old row)[at], bit) != (start <= 64 * at + bit < end))
+    }
+  }
+
+  each_word_of(start, end, (at, bits) => {
+    invariant every n in 0..row.size {
+      every bit in 0..64 {
+        is_set(row[n], bit)
+          == (is_set((old row)[n], bit) != (n < at and start <= 64 * n + bit < end))
+      }
+    }
+
+    row[at] ^= bits
+  })
 }
 
 // The first of the pixels start..end that has this value, or else `end`.
 pub fn find(row: [u64], value: Bool, start: Size, end: Size) -> Size {
+  claim result <= end, result == end or (start <= result and has(row, result) == value)
+  claim every x in start..result { has(row, x) != value }
+
   if row.is_empty() {
-    return if value { end } else { start }
+    return if value { end } else { min(start, end) }
   }
 
   var x = start
   while x < end {
+    invariant start <= x and every u in start..x { has(row, u) != value }
+
     matches = (row[x / 64] ^ flip_for(not value)) & bits_from(x % 64)
     if matches != 0 { return min(x - x % 64 + matches.trailing_zeros(), end) }
     x += 64 - x % 64
@@ -79,11 +106,27 @@ pub fn find(row: [u64], value: Bool, start: Size, end: Size) -> Size {
 
 // Where the run of pixels that have this value and lead up to pixel x begins.
 pub fn run_start(row: [u64], value: Bool, x: Size) -> Size {
+  claim if has(row, x) == value {
+    result <= x and (result == 0 or has(row, result - 1) != value)
+  }
+
+  claim if has(row, x) == value {
+    every u in result..x { has(row, u) == value }
+  }
+
   if row.is_empty() { return 0 }
 
   var bits = bits_through(x % 64)
   for at in reverse 0..x / 64 + 1 {
+    invariant every u in 64 * at..x + 1 { has(row, u) == value }
+    invariant every bit in 0..64 { is_set(bits, bit) == (64 * (at - 1) + bit <= x) }
+
     others = (row[at] ^ flip_for(value)) & bits
+    prove every u in 64 * at..64 * at + 64 {
+      is_set(others, u % 64) == (u <= x and has(row, u) != value)
+    }
+
+    proof ends_of(others)
     if others != 0 { return 64 * at + others.bit_width() }
     bits = all_ones
   }
@@ -93,10 +136,21 @@ pub fn run_start(row: [u64], value: Bool, x: Size) -> Size {
 
 // Whether any of the pixels start..end is set.
 pub fn has_any(row: [u64], start: Size, end: Size) -> Bool {
+  claim every x in start..end {
+    if has(row, x) { result }
+  }
+
   if row.is_empty() { return false }
 
   var found = u64(0)
-  each_word_of(start, end, (at, bits) => { found |= row[at] & bits })
+  each_word_of(start, end, (at, bits) => {
+    invariant every x in start..min(64 * at, end) {
+      if has(row, x) { found != 0 }
+    }
+
+    found |= row[at] & bits
+  })
+
   found != 0
 }
 
@@ -108,11 +162,21 @@ pub simd fn add(edit row: [u64], other: [u64]) {
 }
 
 pub fn first_pixel(row: [u64]) -> Int? {
+  claim if result is some(first) { has(row, first) }
+  claim every x: Int {
+    if has(row, x) { result is some(first) and first <= x }
+  }
+
   at = try row.find_where(word => word != 0)
   64 * at + row[at].trailing_zeros()
 }
 
 pub fn last_pixel(row: [u64]) -> Int? {
+  claim if result is some(last) { has(row, last) }
+  claim every x: Int {
+    if has(row, x) { result is some(last) and x <= last }
+  }
+
   at = try row.find_last_where(word => word != 0)
   64 * at + 63 - row[at].leading_zeros()
 }
@@ -171,4 +235,20 @@ pub inline fn straddling(word: u64, next: u64, first: Bit) -> u64 {
 
   // The second shift is in two parts, since it's by 64 when `first` is 0.
   (word >> first) | ((next <<% 1) <<% (63 - first))
+}
+
+// Where a word's lowest and highest bits are.
+pub proof fn ends_of(word: u64) {
+  claim if word != 0 {
+    is_set(word, word.trailing_zeros()) and is_set(word, word.bit_width() - 1)
+  }
+
+  claim every bit in 0..64 {
+    if is_set(word, bit) { word.trailing_zeros() <= bit < word.bit_width() }
+  }
+}
+
+pub proof fn same_bits(a: u64, b: u64) {
+  require every bit in 0..64 { is_set(a, bit) == is_set(b, bit) }
+  claim a == b
 }
