@@ -54,6 +54,8 @@ fn bands_for(height: Size) -> Size { (height + band_height - 1) / band_height }
 
 // The number of words in a band that isn't blank.
 fn band_size(number: Size, width: Side, height: Side) -> Size {
+  claim result / words_for(width) == min(band_height, height - number * band_height)
+
   words_for(width) * min(band_height, height - number * band_height)
 }
 
@@ -231,6 +233,13 @@ fn give_words(edit band: List<u64>, size: Size) {
 fn clear_padding(edit band: [u64], width: Side) {
   claim every at in 0..band.size { band[at] == (old band)[at] & ~padding_at(at, width) }
   claim every at in 0..band.size { band[at] & padding_at(at, width) == 0 }
+  claim every x in 0..width {
+    every y: Int {
+      band_has(band, words_for(width), x, y) == band_has(old band, words_for(width), x, y)
+    }
+  } by {
+    column_of(words_for(width), y)
+  }
 
   stride = words_for(width)
   in_frame = rows.bits_through((width - 1) % 64)

@@ -103,3 +103,22 @@ proof fn word_has_pixel(words: [u64], stride: Side, at: Size) {
   rows.ends_of(words[at])
   word_in_rows(words, stride, at)
 }
+
+// Editing rows from y on leaves the pixels above it.
+pub proof fn rows_above_stay(before: [u64], after: [u64], stride: Int, y: Int) {
+  require stride >= 1,
+    before.size == after.size,
+    every at in 0..min(y * stride, after.size) { after[at] == before[at] }
+  claim every u: Int, v: Int {
+    if v < y {
+      band_has(after, stride, u, v) == band_has(before, stride, u, v)
+    }
+  }
+}
+
+proof fn mirrored_load(line: [u8], at: Size, word: u64) {
+  require every k in 0..8 { u8.wrap(word >> (8 * k)) == (line.get(8 * at + k) else 0) }
+  claim every bit in 0..64 {
+    is_set(mirror_bytes(word), bit) == bits_have(line, 0, 64 * at + bit, 0)
+  }
+}
