@@ -33,15 +33,16 @@ pub fn Brush.diamond(radius: Size) -> Brush { symmetric(radius, y => radius - y.
 
 // The product pixels of a mask. The center is where a rectangle of the mask's size has it.
 pub fn Brush.from_mask(shape: Mask) -> Brush fails EmptyBrush {
-  var bars = List<Bar>()
+  var bars = List<Bar>(), runs = List<rows.Run>()
   for y in 0..shape.height {
-    rows.each_run(shape.row(y), (start, end) => {
+    rows.list_runs(shape.row(y), y, edit runs)
+    for run in runs {
       bars.push(Bar {
-        left: start - shape.width / 2,
+        left: run.start - shape.width / 2,
         top: y - shape.height / 2,
-        width: end - start,
+        width: run.end - run.start,
       })
-    })
+    }
   }
 
   if bars.is_empty() { fail EmptyBrush {} }

@@ -109,6 +109,8 @@ fn stamp_bars(mask: Mask, brush: Brush, window: Rect) -> Mask {
 // adds up, so the bars are added to one row, widest first, and that's only widened by the
 // difference from each bar to the next. All of the work stays in the cache.
 simd fn stamp_rows(edit out: [u64], mask: Mask, brush: Brush, left: Int, top: Int, width: Side) {
+  claim terminates
+
   stride = words_for(width)
   bars = brush.widest_first()
 
@@ -145,6 +147,8 @@ inline fn widen(edit row: [u64], edit scratch: [u64], extra: Size) {
 inline fn spread(extra: Size, add_copy: fn(Size)) {
   var done: Size = 0
   while done < extra {
+    decreases extra - done
+
     distance = min(done + 1, extra - done)
     add_copy(distance)
     done += distance

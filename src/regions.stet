@@ -11,7 +11,7 @@ part union_find, windows
 
 import masks
 import ./mask { Mask, Rect, Side, band_height }
-import ./rows { flip_for, words_for }
+import ./rows { Run, flip_for, words_for }
 
 // Product that meets at a corner is joined, so background mustn't be. Otherwise a hole could escape
 // through a slanting wall that's in one piece.
@@ -47,11 +47,11 @@ fn flip_small_regions(take mask: Mask, search: Search, spare: Mask?) -> Mask {
 // A flood that finds more runs than this gives way to the union-find, which needs less memory.
 const longest_flood = 4096
 
-data Run { y: Size, start: Size, end: Size }
-
 // Flips the small regions among those that have these pixels. Returns false if it gave up, which it
 // does once it has been through `budget` words.
 fn flood_each(edit mask: Mask, seeds: [Pixel], search: Search, spare: Mask?, budget: Int) -> Bool {
+  claim terminates
+
   var runs = List<Run>(), words_left = budget
   for seed in seeds {
     if mask.get(seed.x, seed.y) != search.kind.is_product { continue }
@@ -106,8 +106,13 @@ fn flip_runs_within(
   left: Size,
   right: Size,
 ) {
+  require right <= mask.width
+
   var x = rows.find(mask.row(y), kind.is_product, left, right)
   while x < right {
+    invariant x <= right <= mask.width and (x == right or mask.has(x, y) == kind.is_product)
+    decreases right - x
+
     start = rows.run_start(mask.row(y), kind.is_product, x)
     end = rows.find(mask.row(y), not kind.is_product, x, mask.width)
     mask.flip_run(y, start, end)

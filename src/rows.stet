@@ -1,6 +1,8 @@
 // Operations on one row of pixels that's packed into words. Pixel x is bit x % 64 of word x / 64,
 // counting from the lowest bit, and a 1 is product. The searches take a row with no words as blank.
 
+part proofs/rows
+
 pub const all_ones: u64 = 0xffff_ffff_ffff_ffff
 
 pub type Bit = Int where 0 <= it < 64
@@ -181,23 +183,84 @@ pub fn last_pixel(row: [u64]) -> Int? {
   64 * at + 63 - row[at].leading_zeros()
 }
 
-// Calls visit with the start and end of each run of set pixels, from left to right.
-pub inline fn each_run(row: [u64], visit: fn(Size, Size)) {
+// The pixels start..end of row y.
+pub data Run { y: Size, start: Size, end: Size }
+
+pub spec fn Run.has(self, x: Int, y: Int) -> Bool { y == @y and @start <= x < @end }
+
+// Replaces `runs` with each run of set pixels in row y, from left to right.
+pub inline fn list_runs(row: [u64], y: Size, edit runs: List<Run>) {
+  claim runs == runs_in(row, y)
+
+  runs.clear()
   var start: Size = 0
   var pixel_before = u64(0)
   for at, word in row {
+    invariant pixel_before == u64(has(row, 64 * at - 1))
+    invariant runs == runs_before(row, y, 64 * at) and start == last_start(row, 64 * at)
+
     // An edge is a pixel that differs from the one before, so starts and ends take turns.
     var edges = word ^ ((word <<% 1) | pixel_before)
+    spec var done = 64 * at
     while edges != 0 {
+      invariant 64 * at <= done <= 64 * at + 64
+      invariant every k in 0..64 {
+        is_set(edges, k) == (64 * at + k >= done and is_edge(row, 64 * at + k))
+      }
+
+      invariant runs == runs_before(row, y, done) and start == last_start(row, done)
+
       bit = edges.trailing_zeros()
-      if is_set(word, bit) { start = 64 * at + bit } else { visit(start, 64 * at + bit) }
+      proof {
+        ends_of(edges)
+        prove every x in done..64 * at + bit { not is_set(edges, x - 64 * at) }
+        no_edge_between(row, y, done, 64 * at + bit)
+      }
+
+      if is_set(word, bit) {
+        start = 64 * at + bit
+      } else {
+        runs.push(Run { y, start, end: 64 * at + bit })
+      }
+
       edges &= edges - 1
+      spec done = 64 * at + bit + 1
     }
 
+    prove every x in done..64 * at + 64 { not is_set(edges, x - 64 * at) and not is_edge(row, x) }
+    proof no_edge_between(row, y, done, 64 * at + 64)
     pixel_before = word >> 63
   }
 
-  if pixel_before == 1 { visit(start, 64 * row.size) }
+  if pixel_before == 1 { runs.push(Run { y, start, end: 64 * row.size }) }
+}
+
+// A row's runs are in order, with gaps between them, and have just its set pixels.
+pub spec fn runs_in(row: [u64], y: Size) -> List<Run> {
+  opaque
+
+  require row.size <= 1 << 48
+  claim are_runs(result, row, y)
+  claim every x: Int {
+    if has(row, x) {
+      any run in result { run.has(x, y) }
+    }
+  }
+
+  runs_before(row, y, 64 * row.size + 1)
+}
+
+pub spec fn are_runs(runs: [Run], row: [u64], y: Int) -> Bool {
+  (every run in runs {
+    run.y == y
+      and run.start < run.end
+      and not has(row, run.start - 1)
+      and not has(row, run.end)
+      and every x in run.start..run.end { has(row, x) }
+  })
+    and every j in 0..runs.size {
+      every i in 0..j { runs[i].end < runs[j].start }
+    }
 }
 
 // Sets each pixel x for which `other` has pixel x + shift. The rows can differ in size, and there's
@@ -235,20 +298,4 @@ pub inline fn straddling(word: u64, next: u64, first: Bit) -> u64 {
 
   // The second shift is in two parts, since it's by 64 when `first` is 0.
   (word >> first) | ((next <<% 1) <<% (63 - first))
-}
-
-// Where a word's lowest and highest bits are.
-pub proof fn ends_of(word: u64) {
-  claim if word != 0 {
-    is_set(word, word.trailing_zeros()) and is_set(word, word.bit_width() - 1)
-  }
-
-  claim every bit in 0..64 {
-    if is_set(word, bit) { word.trailing_zeros() <= bit < word.bit_width() }
-  }
-}
-
-pub proof fn same_bits(a: u64, b: u64) {
-  require every bit in 0..64 { is_set(a, bit) == is_set(b, bit) }
-  claim a == b
 }

@@ -69,6 +69,8 @@ pub fn Sweep.apply(self, edit mask: Mask) {
 }
 
 fn sweep_band(edit band: [u64], first_y: Size, halo: Halo, layout: Layout, passes: [Pass]) {
+  claim terminates
+
   stride = words_for(layout.width)
   (row_count, tile_words) = (band.size / stride, 4 * layout.strip_words)
   var tile = List.filled(row_count.round_up(2) + 2 * layout.reach_y, blank_row)

@@ -16,46 +16,46 @@ fn flip_by_union_find(take mask: Mask, search: Search, spare: Mask?) -> Mask {
 
 // Returns the regions of set pixels that are smaller than `under` and aren't spared.
 fn small_regions(mask: Mask, kind: Kind, under: Size, spare: Mask?) -> Mask {
+  claim terminates
+
   var regions = join_runs(mask, kind, spare)
   regions.flatten()
 
   // The runs come in the same order as before, so they didn't have to be stored.
-  var small = Mask.new(mask.width, mask.height), id = 0
+  var small = Mask.new(mask.width, mask.height), runs = List<Run>(), first_id = 0
   for y in 0..mask.height {
-    rows.each_run(mask.row(y), (start, end) => {
-      if regions.weight_at(id) < under {
-        small.fill(Rect { left: start, top: y, width: end - start, height: 1 })
+    rows.list_runs(mask.row(y), y, edit runs)
+    for at, run in runs {
+      if regions.weight_at(first_id + at) < under {
+        small.fill(Rect { left: run.start, top: y, width: run.end - run.start, height: 1 })
       }
+    }
 
-      id += 1
-    })
+    first_id += runs.size
   }
 
   small
 }
 
-type NumberedRun { start: Size, end: Size, id: Size }
-
 fn join_runs(mask: Mask, kind: Kind, spare: Mask?) -> Regions {
   slack = Int(kind.joins_at_corners)
-  var regions = Regions {}, above = List<NumberedRun>(), here = List<NumberedRun>()
+  var regions = Regions {}, above = List<Run>(), here = List<Run>()
   for y in 0..mask.height {
+    rows.list_runs(mask.row(y), y, edit here)
+    first_id_above = regions.links.size - above.size
     var first = 0  // The runs above that come before this one are too far left to touch.
-    rows.each_run(mask.row(y), (start, end) => {
+    for run in here {
+      Run { start, end, .. } = run
       weight = if is_spared(mask, kind, spare, y, start, end) { spared } else { end - start }
-      id = regions.add_run(weight)
-      here.push(NumberedRun { start, end, id })
-
+      var root = regions.add_run(weight)
       while first < above.size and above[first].end + slack <= start { first += 1 }
-      var root = id
-      for run in above[first..] {
-        if run.start >= end + slack { break }
-        root = regions.join(root, regions.root_of(run.id))
+      for at in first..above.size {
+        if above[at].start >= end + slack { break }
+        root = regions.join(root, regions.root_of(first_id_above + at))
       }
-    })
+    }
 
     swap(edit above, edit here)
-    here.clear()
   }
 
   regions
@@ -67,9 +67,10 @@ const spared = 1 << 56
 // A union-find forest, with one number for each run. That's the id of an earlier run in the same
 // region, or for a region's first run, which is its root, minus the region's weight.
 type Regions { links: List<Int> = [] }
+  claim every id, link in @links { link < id }
 
 // Adds a run as a region of its own, and returns its id.
-fn Regions.add_run(edit self, weight: Size) -> Size {
+fn Regions.add_run(edit self, weight: Side) -> Size {
   @links.push(-weight)
   @links.size - 1
 }
@@ -80,6 +81,8 @@ fn Regions.weight_at(self, root: Size) -> Int { -@links[root] }
 fn Regions.root_of(edit self, id: Size) -> Size {
   var at = id
   while @links[at] >= 0 {
+    decreases at
+
     parent = @links[at]
     grandparent = @links[parent]
     if grandparent < 0 { return parent }
@@ -92,6 +95,8 @@ fn Regions.root_of(edit self, id: Size) -> Size {
 
 // Makes one region of those with these two roots, and returns its root.
 fn Regions.join(edit self, a: Size, b: Size) -> Size {
+  require @links[a] < 0, @links[b] < 0
+
   if a == b { return a }
   (root, other) = (min(a, b), max(a, b))
   @links[root] = -min(@weight_at(a) + @weight_at(b), spared)

@@ -12,8 +12,11 @@ const window_height = 48
 // How far a window may reach into the next band.
 const rows_past_band = 16
 
+// Some of the pixels left..left + 64 of row y.
+data Strip { y: Size, left: Size, pixels: u64 }
+
 // What a band leaves to be done once the others are finished.
-data Leftovers { flips_below: List<Run> = [], unsettled: List<Pixel> = [] }
+data Leftovers { flips_below: List<Strip> = [], unsettled: List<Pixel> = [] }
 
 // Flips the small regions that fit in a window. Returns a pixel of every other one that may be
 // small.
@@ -43,11 +46,20 @@ fn flip_in_windows(edit mask: Mask, search: Search, spare: Mask?) -> List<Pixel>
     }
   })
 
+  var runs = List<Run>()
   for left_over in leftovers {
-    for run in left_over.flips_below { mask.flip_run(run.y, run.start, run.end) }
+    for strip in left_over.flips_below { flip_strip(edit mask, strip, edit runs) }
   }
 
   leftovers.flat_map(left_over => left_over.unsettled)
+}
+
+// `runs` is scratch space.
+fn flip_strip(edit mask: Mask, strip: Strip, edit runs: List<Run>) {
+  rows.list_runs([strip.pixels], strip.y, edit runs)
+  for run in runs {
+    mask.flip_run(run.y, strip.left + run.start, strip.left + run.end)
+  }
 }
 
 // The rows next to a band, and the marks for it and the next one, which are empty if it has none.
@@ -62,10 +74,14 @@ data Surroundings {
 
 // Each kind gets its own copy of the code.
 simd fn flip_specks(edit band: [u64], around: Surroundings, under: Size) -> Leftovers {
+  claim terminates
+
   flip_in_band(edit band, around, :speck, under)
 }
 
 simd fn flip_holes(edit band: [u64], around: Surroundings, under: Size) -> Leftovers {
+  claim terminates
+
   flip_in_band(edit band, around, :hole, under)
 }
 
@@ -210,6 +226,9 @@ fn flood_any_way(
   (found[0], found[1], found[2]) = (0, 0, 0)
   var size = 0, columns = u64(0), depth: Size = 0, n: Size = 1
   while n <= depth + 1 {
+    // It only goes back up a row after finding more pixels.
+    decreases (max(under - size, 0), window_height + 2 - n)
+
     if size >= under { return :stays }
     if n > last { return :unknown }
 
@@ -243,17 +262,26 @@ inline fn verdict_of(columns: u64, depth: Size) -> Verdict {
 
 // The runs of `open` that have any of `touched`, which has to be some of its pixels.
 inline fn runs_of(open: u64, touched: u64) -> u64 {
+  claim touched & ~result == 0
+
   // Go down to the start of the first run. Then a carry takes each to its end.
   gaps_below = ~open & (touched -% 1)
   seeds = touched | (u64(1) << gaps_below.bit_width())
   var runs = (open & ~(open +% seeds)) | seeds
 
   // A later run may still lack its start.
-  while (runs >> 1) & open & ~runs != 0 { runs |= (runs >> 1) & open }
+  while (runs >> 1) & open & ~runs != 0 {
+    invariant touched & ~runs == 0
+    decreases rows.all_ones - runs
+
+    prove runs | ((runs >> 1) & open) > runs by bits
+    runs |= (runs >> 1) & open
+  }
+
   runs
 }
 
-// Flips a small region whose top is in row y of the band, unless it has a marked pixel. Its runs in
+// Flips a small region whose top is in row y of the band, unless it has a marked pixel. Its rows in
 // the next band are added to `flips_below`.
 inline fn flip_found(
   edit band: [u64],
@@ -261,20 +289,14 @@ inline fn flip_found(
   window: Window,
   y: Size,
   found: [u64],
-  edit flips_below: List<Run>,
+  edit flips_below: List<Strip>,
 ) {
   if window.has_any(around.spared, window.top, found) { return }
   in_band = min(found.size, band_height - y)
   if in_band < found.size {
     if window.has_any(around.spared_below, 0, found[in_band..]) { return }
     for n, pixels in found[in_band..] {
-      rows.each_run([pixels], (start, end) => {
-        flips_below.push(Run {
-          y: around.first_y + band_height + n,
-          start: window.left + start,
-          end: window.left + end,
-        })
-      })
+      flips_below.push(Strip { y: around.first_y + band_height + n, left: window.left, pixels })
     }
   }
 
