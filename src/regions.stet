@@ -7,11 +7,13 @@
 // 2. `flood` follows a region that left its window, such as one that crosses into another band.
 // 3. union_find.stet measures all that remain, if flooding them would take too long.
 
-part union_find, windows
+part union_find, windows, proofs/floods, proofs/windows
 
 import masks
-import ./mask { Mask, Rect, Side, band_height }
-import ./rows { Run, flip_for, words_for }
+import ./mask { Halo, Mask, Rect, Side, band_has, band_height, band_is_in_frame }
+import ./picture { Spot }
+import ./region_rules { Task, has_no_repeats }
+import ./rows { Run, flip_for, is_set, words_for }
 
 // Product that meets at a corner is joined, so background mustn't be. Otherwise a hole could escape
 // through a slanting wall that's in one piece.
@@ -35,13 +37,56 @@ pub fn fill_holes(take mask: Mask, under: Size, exclude: Mask?) -> Mask {
 }
 
 fn flip_small_regions(take mask: Mask, search: Search, spare: Mask?) -> Mask {
-  unsettled = flip_in_windows(edit mask, search, spare)
+  require spare is none or spare?.has_size_of(mask) == true
+
+  task: ProofOnly<Task> = proof_only(task_for(mask, search, spare))
+  unsettled = flip_in_windows(edit mask, search, spare, task)
 
   // A large region may be flooded again from each of its tops, so the floods share a budget. It's
   // about what the union-find would take.
   budget = mask.stride() * mask.height + longest_flood
   if flood_each(edit mask, unsettled, search, spare, budget) { return mask }
   flip_by_union_find(mask, search, spare)
+}
+
+spec fn task_for(mask: Mask, search: Search, spare: Mask?) -> Task {
+  Task {
+    picture: picture.picture_of(mask),
+    removes_specks: search.kind.is_product,
+    under: search.under,
+    marks: spare,
+  }
+}
+
+spec fn is_for(task: Task, search: Search, spare: Mask?) -> Bool {
+  task.removes_specks == search.kind.is_product
+    and task.under == search.under
+    and identical(task.marks, spare)
+    and if spare is some(marks) {
+      marks.width == task.picture.width and marks.height == task.picture.height
+    } else {
+      true
+    }
+}
+
+spec fn is_flipped(task: Task, mask: Mask, spot: Spot) -> Bool {
+  mask.has(spot.x, spot.y) != task.picture.has(spot.x, spot.y)
+}
+
+spec fn is_pending(task: Task, mask: Mask, spot: Spot) -> Bool {
+  task.flips(spot) and not is_flipped(task, mask, spot)
+}
+
+// Whether the mask is the task's picture, with some of the right regions wholly flipped.
+spec fn is_partway(task: Task, mask: Mask) -> Bool {
+  mask.width == task.picture.width
+    and mask.height == task.picture.height
+    and (every spot: Spot {
+      if is_flipped(task, mask, spot) { task.flips(spot) }
+    })
+    and every a: Spot, b: Spot {
+      if task.joins(a, b) and is_flipped(task, mask, a) { is_flipped(task, mask, b) }
+    }
 }
 
 // A flood that finds more runs than this gives way to the union-find, which needs less memory.

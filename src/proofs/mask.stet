@@ -122,3 +122,18 @@ proof fn mirrored_load(line: [u8], at: Size, word: u64) {
     is_set(mirror_bytes(word), bit) == bits_have(line, 0, 64 * at + bit, 0)
   }
 }
+
+proof fn added_row(before: [u64], after: [u64], row: [u64], stride: Side, count: Int) {
+  require count >= 0,
+    before.size == stride * count,
+    after.size == before.size + stride,
+    row.size == 0 or row.size == stride
+  require every at in 0..after.size {
+    after[at] == if at < before.size { before[at] } else { word_or_blank(row, at - before.size) }
+  }
+
+  claim every x: Int, y: Int {
+    band_has(after, stride, x, y)
+      == if y == count { rows.has(row, x) } else { band_has(before, stride, x, y) }
+  }
+}

@@ -1,0 +1,74 @@
+// Says which specks are removed and which holes are filled, pixel by pixel. The proofs show that
+// regions.stet does just that. Nothing here is compiled.
+
+part proofs/region_rules
+
+import ./mask { Mask }
+import ./picture { Picture, Spot }
+
+// To remove specks from a picture, or to fill its holes.
+pub spec data Task { picture: Picture, removes_specks: Bool, under: Int, marks: Mask? }
+
+// Whether a pixel has the color of the regions that are sought.
+pub spec fn Task.is_open(self, spot: Spot) -> Bool {
+  @picture.has(spot.x, spot.y) == @removes_specks
+}
+
+// Product that meets at a corner is joined, and background isn't.
+pub spec fn Task.touches(self, a: Spot, b: Spot) -> Bool {
+  -1 <= a.x - b.x <= 1 and -1 <= a.y - b.y <= 1 and (@removes_specks or a.x == b.x or a.y == b.y)
+}
+
+pub spec data Walk { spots: List<Spot> }
+
+pub spec fn Task.leads(self, walk: [Spot], from: Spot, to: Spot) -> Bool {
+  walk.size > 0
+    and walk[0] == from
+    and walk[walk.size - 1] == to
+    and (every spot in walk { @is_open(spot) })
+    and every i in 1..walk.size { @touches(walk[i - 1], walk[i]) }
+}
+
+// Whether two pixels are in one region. Background goes on beyond the frame.
+pub spec fn Task.joins(self, a: Spot, b: Spot) -> Bool {
+  opaque
+
+  claim if result { @is_open(a) and @is_open(b) }
+
+  any walk: Walk { @leads(walk.spots, a, b) }
+}
+
+// Whether a list of fewer than `under` pixels has all of a pixel's region.
+pub spec fn Task.is_small(self, spot: Spot) -> Bool {
+  opaque
+  any list: Walk {
+    list.spots.size < @under and every other: Spot {
+      if @joins(spot, other) { list.spots.has(other) }
+    }
+  }
+}
+
+pub spec fn Task.is_marked(self, spot: Spot) -> Bool {
+  @marks is some(marks) and marks.has(spot.x, spot.y)
+}
+
+// A pixel is flipped if its region is under the limit, is enclosed, and has no marked pixel.
+pub spec fn Task.flips(self, spot: Spot) -> Bool {
+  opaque
+
+  claim if result { @is_open(spot) }
+
+  @is_open(spot) and @is_small(spot) and every other: Spot {
+    if @joins(spot, other) {
+      @picture.is_in_frame(other.x, other.y) and not @is_marked(other)
+    }
+  }
+}
+
+pub spec fn Task.outcome(self) -> Picture {
+  picture.drawn(
+    @picture.width,
+    @picture.height,
+    (x, y) => @picture.has(x, y) != @flips(Spot { x, y }),
+  )
+}
