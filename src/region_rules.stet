@@ -72,3 +72,11 @@ pub spec fn Task.outcome(self) -> Picture {
     (x, y) => @picture.has(x, y) != @flips(Spot { x, y }),
   )
 }
+
+pub spec fn without_specks(picture: Picture, under: Int, keep: Mask?) -> Picture {
+  Task { picture, removes_specks: true, under, marks: keep }.outcome()
+}
+
+pub spec fn with_holes_filled(picture: Picture, under: Int, exclude: Mask?) -> Picture {
+  Task { picture, removes_specks: false, under, marks: exclude }.outcome()
+}

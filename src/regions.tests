@@ -158,12 +158,13 @@ test "the union-find matches the plain versions, after floods that gave up or no
   marks = marks_for(edit rng, grid)
   search = any_search(edit rng)
   (spare, expected) = (packed(marks), plain_flip(grid, search, marks))
-  expect flip_by_union_find(packed(grid), search, spare) == expected
+  task: ProofOnly<Task> = proof_only(task_for(packed(grid), search, spare))
+  expect flip_by_union_find(packed(grid), search, spare, task) == expected
 
   var mask = packed(grid)
   seeds = List.filled_by(grid.pixels.size, at => Pixel { x: at % grid.width, y: at / grid.width })
-  if flood_each(edit mask, seeds, search, spare, rng.below(3000)) { expect mask == expected }
-  expect flip_by_union_find(mask, search, spare) == expected
+  if flood_each(edit mask, seeds, search, spare, rng.below(3000), task) { expect mask == expected }
+  expect flip_by_union_find(mask, search, spare, task) == expected
 }
 
 test "a region that's too long to flood is still measured" {

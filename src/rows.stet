@@ -138,19 +138,18 @@ pub fn run_start(row: [u64], value: Bool, x: Size) -> Size {
 
 // Whether any of the pixels start..end is set.
 pub fn has_any(row: [u64], start: Size, end: Size) -> Bool {
-  claim every x in start..end {
-    if has(row, x) { result }
-  }
+  claim result == any x in start..end { has(row, x) }
 
   if row.is_empty() { return false }
 
   var found = u64(0)
   each_word_of(start, end, (at, bits) => {
-    invariant every x in start..min(64 * at, end) {
-      if has(row, x) { found != 0 }
-    }
+    invariant (found != 0) == any x in start..min(64 * at, end) { has(row, x) }
 
-    found |= row[at] & bits
+    pixels = row[at] & bits
+    proof ends_of(pixels)
+    prove pixels == 0 or has(row, 64 * at + pixels.trailing_zeros())
+    found |= pixels
   })
 
   found != 0

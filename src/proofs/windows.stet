@@ -512,6 +512,12 @@ proof fn shares_add_up(task: Task, in_bands: Mask, leftovers: [Leftovers], mask:
     }
   }
 
+  prove every a: Spot, b: Spot {
+    if task.joins(a, b) { task.joins(b, a) }
+  } by {
+    region_rules.same_region(task, a, b)
+  }
+
   prove every spot: Spot {
     if is_pending(task, mask, spot) {
       any head: Spot {
