@@ -1,6 +1,7 @@
 // The shapes that a mask is grown and shrunk with. A brush is a set of offsets from its center.
 
 import ./mask { Mask, Rect, Side }
+import ./picture { Spot }
 import ./rows
 
 // A part of a brush. It's as tall as the brush's `bar_height`.
@@ -8,6 +9,15 @@ internal data Bar { left: Int, top: Int, width: Side }
 
 // The bars are widest first, which lets them share their work (see morphology.stet).
 pub type Brush { bars: List<Bar>, internal readonly bar_height: Side } where not bars.is_empty()
+
+// Whether the brush has the pixel that's x to the right of its center, and y below it.
+pub spec fn Brush.has(self, x: Int, y: Int) -> Bool { bars_have(@bars, @bar_height, x, y) }
+
+internal spec fn bars_have(bars: [Bar], height: Int, x: Int, y: Int) -> Bool {
+  any bar in bars {
+    bar.left <= x < bar.left + bar.width and bar.top <= y < bar.top + height
+  }
+}
 
 pub data EmptyBrush {}
 
@@ -17,26 +27,81 @@ EmptyBrush is Shown {
 
 // Where a side is even, the center is the pixel just right of or below the middle.
 pub fn Brush.rectangle(width: Side, height: Side) -> Brush {
+  claim every at: Spot {
+    result.has(at.x, at.y) == (0 <= at.x + width / 2 < width and 0 <= at.y + height / 2 < height)
+  }
+
   Brush { bars: [Bar { left: -(width / 2), top: -(height / 2), width }], bar_height: height }
 }
 
 // Reaches `radius` pixels from its center each way, so its side is 2 * radius + 1.
-pub fn Brush.square(radius: Size) -> Brush { Brush.rectangle(2 * radius + 1, 2 * radius + 1) }
+pub fn Brush.square(radius: Size) -> Brush {
+  claim every at: Spot {
+    result.has(at.x, at.y) == (at.x.abs() <= radius and at.y.abs() <= radius)
+  }
+
+  Brush.rectangle(2 * radius + 1, 2 * radius + 1)
+}
 
 // The pixels that are at most `radius` from the center, in a straight line.
 pub fn Brush.disk(radius: Size) -> Brush {
-  symmetric(radius, y => (radius * radius - y * y).isqrt())
+  claim every at: Spot {
+    result.has(at.x, at.y) == (at.x * at.x + at.y * at.y <= radius * radius)
+  }
+
+  reaches = List.filled_by(radius + 1, y => Size((radius * radius - y * y).isqrt()))
+  prove every at: Spot {
+    (at.y.abs() <= radius and at.x.abs() <= reaches[at.y.abs()])
+      == (at.x * at.x + at.y * at.y <= radius * radius)
+  } by {
+    smaller_square(at.y.abs(), radius)
+    if at.y.abs() <= radius { smaller_square(at.x.abs(), reaches[at.y.abs()]) }
+  }
+
+  symmetric(reaches)
+}
+
+proof fn smaller_square(a: Int, b: Int) {
+  require a >= 0, b >= 0
+  claim if a <= b { a * a <= b * b } else { a * a >= (b + 1) * (b + 1) }
 }
 
 // The pixels that are at most `radius` from the center, in steps along rows and columns.
-pub fn Brush.diamond(radius: Size) -> Brush { symmetric(radius, y => radius - y.abs()) }
+pub fn Brush.diamond(radius: Size) -> Brush {
+  claim every at: Spot {
+    result.has(at.x, at.y) == (at.x.abs() + at.y.abs() <= radius)
+  }
+
+  symmetric(List.filled_by(radius + 1, y => Size(radius - y)))
+}
 
 // The product pixels of a mask. The center is where a rectangle of the mask's size has it.
 pub fn Brush.from_mask(shape: Mask) -> Brush fails EmptyBrush {
+  claim succeeds == any x: Int, y: Int { shape.has(x, y) }
+  claim if succeeds {
+    every at: Spot {
+      result.has(at.x, at.y) == shape.has(at.x + shape.width / 2, at.y + shape.height / 2)
+    }
+  }
+
   var bars = List<Bar>(), runs = List<rows.Run>()
   for y in 0..shape.height {
+    invariant every at: Spot {
+      bars_have(bars, 1, at.x, at.y)
+        == (at.y + shape.height / 2 < y
+          and shape.has(at.x + shape.width / 2, at.y + shape.height / 2))
+    }
+
+    spec before = bars
     rows.list_runs(shape.row(y), y, edit runs)
-    for run in runs {
+    for done, run in runs {
+      invariant every at: Spot {
+        bars_have(bars, 1, at.x, at.y)
+          == (bars_have(before, 1, at.x, at.y) or any earlier in runs[..done] {
+            earlier.has(at.x + shape.width / 2, at.y + shape.height / 2)
+          })
+      }
+
       bars.push(Bar {
         left: run.start - shape.width / 2,
         top: y - shape.height / 2,
@@ -45,15 +110,29 @@ pub fn Brush.from_mask(shape: Mask) -> Brush fails EmptyBrush {
     }
   }
 
+  prove every x: Int, y: Int {
+    shape.has(x, y) == bars_have(bars, 1, x - shape.width / 2, y - shape.height / 2)
+  }
+
   if bars.is_empty() { fail EmptyBrush {} }
+  prove bars_have(bars, 1, bars[0].left, bars[0].top)
   of_thin_bars(bars)
 }
 
-// Makes a brush whose row y reaches `reach_at(y)` pixels to each side.
-fn symmetric(radius: Size, reach_at: fn(Int) -> Size) -> Brush {
+// Makes a brush whose rows y and -y reach `reaches[y]` pixels to each side.
+fn symmetric(reaches: [Size]) -> Brush {
+  claim every at: Spot {
+    result.has(at.x, at.y) == (reaches.get(at.y.abs()) is some(reach) and at.x.abs() <= reach)
+  }
+
   var bars = List<Bar>()
-  for y in -radius..=radius {
-    reach = reach_at(y)
+  for y in 1 - reaches.size..reaches.size {
+    invariant every at: Spot {
+      bars_have(bars, 1, at.x, at.y)
+        == (at.y < y and reaches.get(at.y.abs()) is some(reach) and at.x.abs() <= reach)
+    }
+
+    reach = reaches[y.abs()]
     bars.push(Bar { left: -reach, top: y, width: 2 * reach + 1 })
   }
 
@@ -61,6 +140,8 @@ fn symmetric(radius: Size, reach_at: fn(Int) -> Size) -> Brush {
 }
 
 fn of_thin_bars(take bars: List<Bar>) -> Brush {
+  claim every at: Spot { result.has(at.x, at.y) == bars_have(bars, 1, at.x, at.y) }
+
   bars.sort_by(bar => -bar.width)
   Brush { bars, bar_height: 1 }
 }
@@ -69,6 +150,8 @@ internal fn Brush.widest_first(self) -> [Bar] { @bars }
 
 // The brush turned half way around its center.
 internal fn Brush.reflected(self) -> Brush {
+  claim every at: Spot { result.has(at.x, at.y) == @has(-at.x, -at.y) }
+
   bars = @bars.map(bar => Bar {
     left: -(bar.left + bar.width - 1),
     top: -(bar.top + @bar_height - 1),
@@ -80,8 +163,19 @@ internal fn Brush.reflected(self) -> Brush {
 
 // The smallest rectangle that holds all of the offsets.
 internal fn Brush.extent(self) -> Rect {
+  claim every at: Spot {
+    if @has(at.x, at.y) { result.has(at.x, at.y) }
+  }
+
   var left = @bars[0].left, right = left, top = @bars[0].top, bottom = top
-  for bar in @bars {
+  for done, bar in @bars {
+    invariant every earlier in @bars[..done] {
+      left <= earlier.left
+        and earlier.left + earlier.width <= right
+        and top <= earlier.top
+        and earlier.top + @bar_height <= bottom
+    }
+
     (left, right) = (min(left, bar.left), max(right, bar.left + bar.width))
     (top, bottom) = (min(top, bar.top), max(bottom, bar.top + @bar_height))
   }

@@ -1,8 +1,13 @@
 // Grows and shrinks a mask with a brush. To shrink the product is to grow the background, so it's
 // all done by stamping. tiles.stet stamps the usual brushes, and `stamp_bars` stamps any other.
 
-import ./brush { Brush }
-import ./mask { Mask, Rect, Side, band_height }
+part proofs/morphology
+
+import parallel
+import ./brush { Bar, Brush }
+import ./brush_rules { closed, grown, is_stamped, shrunk }
+import ./mask { Mask, Rect, Side, band_has, band_height, row_of, rows_above_stay }
+import ./picture { Picture, Spot, picture_of, shows }
 import ./rows { words_for }
 import ./tiles { Pass, Sweep }
 
@@ -13,6 +18,15 @@ pub type Operation =
   | grow          // Stamps the brush on every product pixel.
   | shrink        // Leaves the pixels where the brush touches no background inside the frame.
   | close_cracks  // Fills the background that the brush can't reach without touching the product.
+
+// What an operation makes of a picture.
+pub spec fn Operation.outcome(self, picture: Picture, brush: Brush) -> Picture {
+  match self {
+    :grow => grown(picture, brush)
+    :shrink => shrunk(picture, brush)
+    :close_cracks => closed(picture, brush)
+  }
+}
 
 // Operations that have been put off, so that the next can share their trip through the mask.
 pub type Queue { waiting: Sweep? = none }
@@ -52,6 +66,8 @@ fn sweep_for(operation: Operation, brush: Brush) -> Sweep? {
 }
 
 fn by_bars(take mask: Mask, operation: Operation, brush: Brush) -> Mask {
+  claim shows(result, operation.outcome(picture_of(mask), brush))
+
   match operation {
     :grow => grow_by_bars(mask, brush)
     :shrink => shrink_by_bars(mask, brush)
@@ -60,55 +76,150 @@ fn by_bars(take mask: Mask, operation: Operation, brush: Brush) -> Mask {
 }
 
 fn grow_by_bars(mask: Mask, brush: Brush) -> Mask {
+  claim shows(result, grown(picture_of(mask), brush))
+
   stamp_bars(mask, brush, Rect { left: 0, top: 0, width: mask.width, height: mask.height })
 }
 
 fn shrink_by_bars(take mask: Mask, brush: Brush) -> Mask {
-  grow_by_bars(mask.inverted(), brush.reflected()).inverted()
+  claim shows(result, shrunk(picture_of(mask), brush))
+
+  (background, turned) = (mask.inverted(), brush.reflected())
+  prove every x in 0..background.width {
+    every y in 0..background.height {
+      shrunk(picture_of(old mask), brush).has(x, y)
+        != is_stamped(picture_of(background), turned, x, y)
+    }
+  } by {
+    shrunk_by_background(picture_of(old mask), brush, turned, picture_of(background), x, y)
+  }
+
+  grow_by_bars(background, turned).inverted()
 }
 
 // Grows the mask into a frame that's large enough to lose nothing, and shrinks it back. Within the
 // old frame, a product that grew as far as the edge would stick to it.
 fn close_by_bars(mask: Mask, brush: Brush) -> Mask {
+  claim shows(result, closed(picture_of(mask), brush))
+
   reach = brush.extent()
-  grown = stamp_bars(mask, brush, Rect {
+  wide_frame = Rect {
     ..reach,
     width: mask.width + reach.width - 1,
     height: mask.height + reach.height - 1,
-  })
+  }
+
+  (background, turned) = (stamp_bars(mask, brush, wide_frame).inverted(), brush.reflected())
+  prove every x in 0..mask.width {
+    every y in 0..mask.height {
+      closed(picture_of(mask), brush).has(x, y)
+        != is_stamped(picture_of(background), turned, x - reach.left, y - reach.top)
+    }
+  } by {
+    closed_in_wide_frame(picture_of(mask), brush, turned, reach, picture_of(background), x, y)
+  }
 
   old_frame = Rect { left: -reach.left, top: -reach.top, width: mask.width, height: mask.height }
-  stamp_bars(grown.inverted(), brush.reflected(), old_frame).inverted()
+  stamp_bars(background, turned, old_frame).inverted()
 }
 
 // Stamps the brush on every product pixel of an endless plane, and returns a window of that plane.
 fn stamp_bars(mask: Mask, brush: Brush, window: Rect) -> Mask {
-  stride = words_for(window.width)
+  claim result.width == window.width, result.height == window.height
+  claim every x in 0..window.width {
+    every y in 0..window.height {
+      result.has(x, y) == is_stamped(picture_of(mask), brush, window.left + x, window.top + y)
+    }
+  }
 
   // Stamp only the bottom row of each bar, and then draw that upward to the bar's height.
-  extra_rows = brush.bar_height - 1
-  var words = List.filled(stride * (window.height + extra_rows), u64(0))
-  words.parallel_chunks(words_per_task.round_up(stride), (start, edit out) => {
-    top = window.top - extra_rows + start / stride
-    stamp_rows(edit out, mask, brush, window.left, top, window.width)
+  (stride, extra_rows) = (words_for(window.width), brush.bar_height - 1)
+  var words = stamp_thin_bars(mask, brush, Rect {
+    ..window,
+    top: window.top - extra_rows,
+    height: window.height + extra_rows,
   })
 
-  spread(extra_rows, distance => add_later_words(edit words, distance * stride))
+  spec thin = words
+  draw_upward(edit words, stride, extra_rows)
+  prove every x in 0..window.width {
+    every y in 0..window.height {
+      band_has(words, stride, x, y)
+        == is_stamped(picture_of(mask), brush, window.left + x, window.top + y)
+    }
+  } by {
+    thin_bars_add_up(mask, brush, thin, stride, window.left, window.top - extra_rows, x, y)
+  }
 
-  var swept = Mask.new(window.width, window.height)
-  swept.edit_bands((number, edit band) => {
-    band.copy_from(words[number * band_height * stride..][..band.size])
-  })
+  mask_of_rows(words, window.width, window.height)
+}
+
+fn mask_of_rows(words: [u64], width: Side, height: Side) -> Mask {
+  claim result.width == width, result.height == height
+  claim every x in 0..width {
+    every y in 0..height { result.has(x, y) == band_has(words, words_for(width), x, y) }
+  }
+
+  stride = words_for(width)
+  var swept = Mask.new(width, height)
+  swept.edit_bands((number, edit band) => copy_rows(words, stride, number * band_height, edit band))
+  prove every x in 0..width {
+    every y in 0..height { swept.has(x, y) == band_has(words, stride, x, y) }
+  } by {
+    prove band_has(swept.band(y / band_height), stride, x, y % band_height)
+      == band_has(words, stride, x, y / band_height * band_height + y % band_height)
+  }
 
   swept
 }
 
+fn copy_rows(words: [u64], stride: Side, first_y: Size, edit band: [u64]) {
+  claim every x: Int {
+    every y in 0..band.size / stride {
+      band_has(band, stride, x, y) == band_has(words, stride, x, first_y + y)
+    }
+  }
+
+  band.copy_from(words[first_y * stride..][..band.size])
+}
+
+// Returns the rows of a window, stamped as if each bar were only its top row.
+fn stamp_thin_bars(mask: Mask, brush: Brush, window: Rect) -> List<u64> {
+  claim has_thin_bars(result, mask, brush, window.left, window.top, window.width, window.height)
+
+  stride = words_for(window.width)
+  rows_per_task = words_per_task.ceil_div(stride)
+  var words = List.filled(stride * window.height, u64(0))
+  edit all_words = words[..]
+  parallel.each_index(window.height.ceil_div(rows_per_task), task => {
+    invariant has_thin_bars(
+      all_words,
+      mask,
+      brush,
+      window.left,
+      window.top,
+      window.width,
+      min(task * rows_per_task, window.height),
+    )
+
+    spec before = all_words
+    stamp_rows(
+      edit all_words.chunk_up_to(task, rows_per_task * stride),
+      mask,
+      brush,
+      window.left,
+      window.top + task * rows_per_task,
+      window.width,
+    )
+    proof more_thin_bars(before, all_words, mask, brush, window, task, rows_per_task)
+  })
+
+  words
+}
+
 // Fills `out` with rows that start at (left, top), as if each bar were only its top row.
-//
-// Stamping a bar is shifting a row of the mask into place, and then widening it. Widening twice
-// adds up, so the bars are added to one row, widest first, and that's only widened by the
-// difference from each bar to the next. All of the work stays in the cache.
 simd fn stamp_rows(edit out: [u64], mask: Mask, brush: Brush, left: Int, top: Int, width: Side) {
+  claim has_thin_bars(out, mask, brush, left, top, width, out.size / words_for(width))
   claim terminates
 
   stride = words_for(width)
@@ -118,48 +229,134 @@ simd fn stamp_rows(edit out: [u64], mask: Mask, brush: Brush, left: Int, top: In
   var row = List.filled(words_for(width + bars[0].width - 1), u64(0))
   var scratch = copy row
   for y in 0..out.size / stride {
-    row.fill(0)
-    var width_to_go = bars[0].width
-    for bar in bars {
-      source_y = top + y - bar.top
-      if not (0 <= source_y < mask.height) or mask.row(source_y).is_empty() { continue }
+    invariant row.size == words_for(width + bars[0].width - 1)
+    invariant has_thin_bars(out, mask, brush, left, top, width, y)
 
-      widen(edit row, edit scratch, width_to_go - bar.width)
-      width_to_go = bar.width
-      rows.add_shifted(edit row, mask.row(source_y), left - (bar.left + bar.width - 1))
+    stamp_row(edit row, edit scratch, mask, bars, left, top + y)
+    spec before = out
+    out[y * stride..(y + 1) * stride].copy_from(row[..stride])
+    proof {
+      row_of(out, stride, y)
+      rows_above_stay(before, out, stride, y)
+      prove every x in 0..width { band_has(out, stride, x, y) == rows.has(row, x) }
+    }
+  }
+}
+
+// Stamping a bar is shifting a row of the mask into place, and then widening it. Widening twice
+// adds up, so the bars are added to one row, widest first, and that's only widened by the
+// difference from each bar to the next. All of the work stays in the cache.
+inline fn stamp_row(
+  edit row: [u64],
+  edit scratch: [u64],
+  mask: Mask,
+  bars: [Bar],
+  left: Int,
+  y: Int,
+) {
+  spec width = 64 * (old row).size - bars[0].width + 1
+
+  require not bars.is_empty()
+  claim every x in 0..width {
+    rows.has(row, x) == is_under_thin_bar(mask, bars, left + x, y)
+  }
+
+  row.fill(0)
+  var width_to_go = bars[0].width
+  for done, bar in bars {
+    invariant 1 <= width_to_go <= bars[0].width
+    invariant every x in 0..width {
+      has_between(row, x, x + width_to_go) == is_under_thin_bar(mask, bars[..done], left + x, y)
     }
 
-    widen(edit row, edit scratch, width_to_go - 1)
-    out[y * stride..(y + 1) * stride].copy_from(row[..stride])
+    source_y = y - bar.top
+    prove every x in 0..width {
+      is_under_thin_bar(mask, bars[..done + 1], left + x, y)
+        == (is_under_thin_bar(mask, bars[..done], left + x, y)
+          or is_under_bar(mask, bar, left + x, y))
+    }
+
+    if not (0 <= source_y < mask.height) or mask.row(source_y).is_empty() { continue }
+
+    spec narrow = row
+    widen(edit row, edit scratch, width_to_go - bar.width)
+    prove every x in 0..width {
+      has_between(row, x, x + bar.width) == has_between(narrow, x, x + width_to_go)
+    } by {
+      widening_adds_up(narrow, row, width_to_go - bar.width, x, x + bar.width)
+    }
+
+    width_to_go = bar.width
+    spec wide = row
+    rows.add_shifted(edit row, mask.row(source_y), left - (bar.left + bar.width - 1))
+    prove every x in 0..width {
+      has_between(row, x, x + bar.width)
+        == (has_between(wide, x, x + bar.width) or is_under_bar(mask, bar, left + x, y))
+    } by {
+      added_bar(wide, row, mask, bar, left, x, y)
+    }
   }
+
+  widen(edit row, edit scratch, width_to_go - 1)
 }
 
 // Sets the `extra` pixels to the left of each one that's set.
 inline fn widen(edit row: [u64], edit scratch: [u64], extra: Size) {
-  spread(extra, distance => {
-    scratch.copy_from(row)
-    rows.add_shifted(edit row, scratch, distance)
-  })
-}
+  claim is_widened(old row, row, extra)
 
-// Stretches something by `extra`, with calls that each add a copy of it at some distance. Each call
-// but the last doubles the length, so it takes about log2(extra) of them.
-inline fn spread(extra: Size, add_copy: fn(Size)) {
   var done: Size = 0
   while done < extra {
-    decreases extra - done
+    invariant done <= extra and is_widened(old row, row, done)
 
-    distance = min(done + 1, extra - done)
-    add_copy(distance)
+    distance = next_stretch(done, extra)
+    scratch.copy_from(row)
+    rows.add_shifted(edit row, scratch, distance)
+    prove every x in 0..64 * row.size {
+      rows.has(row, x)
+        == (has_between(old row, x, x + done + 1)
+          or has_between(old row, x + distance, x + distance + done + 1))
+    }
+
     done += distance
   }
 }
 
+// Sets the `extra` pixels above each one that's set.
+fn draw_upward(edit words: [u64], stride: Side, extra: Size) {
+  claim is_drawn_upward(old words, words, stride, extra)
+  claim terminates
+
+  var done: Size = 0
+  while done < extra {
+    invariant done <= extra and is_drawn_upward(old words, words, stride, done)
+
+    distance = next_stretch(done, extra)
+    spec before = words
+    add_later_words(edit words, distance * stride)
+    proof drawn_further(old words, before, words, stride, done, distance)
+    done += distance
+  }
+}
+
+// To stretch something by `extra`, add copies of it at these distances. Each but the last doubles
+// the length, so it takes about log2(extra) of them.
+inline fn next_stretch(done: Size, extra: Size) -> Int { min(done + 1, extra - done) }
+
 // Adds to each word the one that was `distance` after it.
-fn add_later_words(edit words: [u64], distance: Size) {
-  for at in 0..words.size - distance by distance {
-    size = min(distance, words.size - distance - at)
-    middle = at + distance
-    rows.add(edit words[..middle][at..at + size], words[middle..][..size])
+fn add_later_words(edit words: [u64], distance: Side) {
+  claim every at, word in words {
+    word == (old words)[at] | ((old words).get(at + distance) else 0)
+  }
+
+  var done: Size = 0
+  while done < words.size - distance {
+    invariant every at, word in words {
+      word == (old words)[at] | if at < done { (old words).get(at + distance) else 0 } else { 0 }
+    }
+
+    size = min(distance, words.size - distance - done)
+    middle = done + distance
+    rows.add(edit words[..middle][done..done + size], words[middle..][..size])
+    done += size
   }
 }

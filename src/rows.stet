@@ -158,6 +158,7 @@ pub fn has_any(row: [u64], start: Size, end: Size) -> Bool {
 // Sets the pixels that are set in another row.
 pub simd fn add(edit row: [u64], other: [u64]) {
   require other.size == row.size
+  claim every at in 0..row.size { row[at] == (old row)[at] | other[at] }
 
   for at in 0..row.size { row[at] |= other[at] }
 }
@@ -265,6 +266,8 @@ pub spec fn are_runs(runs: [Run], row: [u64], y: Int) -> Bool {
 // Sets each pixel x for which `other` has pixel x + shift. The rows can differ in size, and there's
 // only background beyond the ends of `other`.
 pub inline fn add_shifted(edit row: [u64], other: [u64], shift: Int) {
+  claim every x in 0..64 * row.size { has(row, x) == (has(old row, x) or has(other, x + shift)) }
+
   skip = shift >> 6
   bit = shift & 63
 
@@ -280,10 +283,20 @@ pub inline fn add_shifted(edit row: [u64], other: [u64], shift: Int) {
   if edit row.get(other.size - 1 - skip) is some(word) {
     word |= straddling(other[other.size - 1], 0, bit)
   }
+
+  prove shift == 64 * skip + bit
+  prove every at, word in row {
+    word
+      == (old row)[at]
+        | straddling(other.get(at + skip) else 0, other.get(at + skip + 1) else 0, bit)
+  }
 }
 
 inline fn add_straddling(edit row: [u64], other: [u64], first: Bit) {
   require other.size == row.size + 1
+  claim every at in 0..row.size {
+    row[at] == (old row)[at] | straddling(other[at], other[at + 1], first)
+  }
 
   for at in 0..row.size { row[at] |= straddling(other[at], other[at + 1], first) }
 }

@@ -1,0 +1,302 @@
+// Why stamping by bars is right.
+
+part of morphology
+
+// Whether a pixel is under a bar's top row, when the brush is on some product pixel.
+spec fn is_under_bar(mask: Mask, bar: Bar, x: Int, y: Int) -> Bool {
+  any source: Int {
+    mask.has(source, y - bar.top) and bar.left <= x - source < bar.left + bar.width
+  }
+}
+
+spec fn is_under_thin_bar(mask: Mask, bars: [Bar], x: Int, y: Int) -> Bool {
+  any bar in bars { is_under_bar(mask, bar, x, y) }
+}
+
+spec fn has_thin_bars(
+  words: [u64],
+  mask: Mask,
+  brush: Brush,
+  left: Int,
+  top: Int,
+  width: Side,
+  height: Int,
+) -> Bool {
+  every x in 0..width {
+    every y in 0..height {
+      band_has(words, words_for(width), x, y)
+        == is_under_thin_bar(mask, brush.widest_first(), left + x, top + y)
+    }
+  }
+}
+
+proof fn more_thin_bars(
+  before: [u64],
+  after: [u64],
+  mask: Mask,
+  brush: Brush,
+  window: Rect,
+  task: Size,
+  rows_per_task: Side,
+) {
+  spec stride = words_for(window.width)
+  spec first_y = task * rows_per_task
+  spec chunk = after.chunk_up_to(task, rows_per_task * stride)
+
+  require first_y < window.height,
+    after.size == stride * window.height,
+    before.size == after.size,
+    rows_per_task * stride <= 1 << 56
+  require every at in 0..task * (rows_per_task * stride) { after.get(at) == before.get(at) }
+  require task * (rows_per_task * stride) <= after.size
+  require has_thin_bars(before, mask, brush, window.left, window.top, window.width, first_y)
+  require has_thin_bars(
+    chunk,
+    mask,
+    brush,
+    window.left,
+    window.top + first_y,
+    window.width,
+    chunk.size / stride,
+  )
+
+  claim has_thin_bars(
+    after,
+    mask,
+    brush,
+    window.left,
+    window.top,
+    window.width,
+    min(first_y + rows_per_task, window.height),
+  )
+
+  spec count = min(rows_per_task, window.height - first_y)
+  prove task * (rows_per_task * stride) == first_y * stride
+  rows_above_stay(before, after, stride, first_y)
+  prove chunk.size == count * stride and chunk.size / stride == count
+  prove every x in 0..window.width {
+    every y in first_y..first_y + count {
+      band_has(after, stride, x, y) == band_has(chunk, stride, x, y - first_y)
+    }
+  } by {
+    prove 0 <= (y - first_y) * stride + x / 64 < chunk.size
+  }
+}
+
+spec fn has_between(row: [u64], start: Int, end: Int) -> Bool {
+  any x: Int { start <= x < end and rows.has(row, x) }
+}
+
+spec fn is_widened(before: [u64], after: [u64], extra: Int) -> Bool {
+  after.size == before.size and every x in 0..64 * after.size {
+    rows.has(after, x) == has_between(before, x, x + extra + 1)
+  }
+}
+
+proof fn widening_adds_up(before: [u64], after: [u64], extra: Size, start: Size, end: Int) {
+  require is_widened(before, after, extra), start < end
+  claim has_between(after, start, end) == has_between(before, start, end + extra)
+
+  prove every x: Int {
+    if start <= x < end + extra and rows.has(before, x) { has_between(after, start, end) }
+  } by {
+    prove rows.has(after, min(x, end - 1))
+  }
+}
+
+proof fn added_bar(before: [u64], after: [u64], mask: Mask, bar: Bar, left: Int, x: Size, y: Int) {
+  spec shift = left - (bar.left + bar.width - 1)
+
+  require after.size == before.size,
+    x + bar.width <= 64 * after.size <= 1 << 56,
+    0 <= y - bar.top < mask.height
+  require every u in 0..64 * after.size {
+    rows.has(after, u) == (rows.has(before, u) or mask.has(u + shift, y - bar.top))
+  }
+
+  claim has_between(after, x, x + bar.width)
+    == (has_between(before, x, x + bar.width) or is_under_bar(mask, bar, left + x, y))
+
+  prove every source: Int {
+    if mask.has(source, y - bar.top) and bar.left <= left + x - source < bar.left + bar.width {
+      has_between(after, x, x + bar.width)
+    }
+  } by {
+    prove rows.has(after, source - shift)
+  }
+}
+
+spec fn has_in_column(words: [u64], stride: Int, x: Int, start: Int, end: Int) -> Bool {
+  any spot: Spot {
+    spot.x == x and start <= spot.y < end and band_has(words, stride, x, spot.y)
+  }
+}
+
+spec fn is_drawn_upward(before: [u64], after: [u64], stride: Int, extra: Int) -> Bool {
+  every spot: Spot {
+    if spot.y >= 0 {
+      band_has(after, stride, spot.x, spot.y)
+        == has_in_column(before, stride, spot.x, spot.y, spot.y + extra + 1)
+    }
+  }
+}
+
+proof fn drawn_further(
+  first: [u64],
+  before: [u64],
+  after: [u64],
+  stride: Side,
+  done: Size,
+  distance: Side,
+) {
+  require is_drawn_upward(first, before, stride, done),
+    distance <= done + 1,
+    after.size == before.size
+  require every at, word in after {
+    word == before[at] | (before.get(at + distance * stride) else 0)
+  }
+
+  claim is_drawn_upward(first, after, stride, done + distance)
+
+  prove every spot: Spot {
+    if spot.y >= 0 {
+      band_has(after, stride, spot.x, spot.y)
+        == has_in_column(first, stride, spot.x, spot.y, spot.y + done + distance + 1)
+    }
+  } by {
+    spec lower = Spot { x: spot.x, y: spot.y + distance }
+    prove lower.y * stride == spot.y * stride + distance * stride and spot.y * stride >= 0
+    prove band_has(after, stride, spot.x, spot.y)
+      == (band_has(before, stride, spot.x, spot.y) or band_has(before, stride, lower.x, lower.y))
+    prove band_has(before, stride, lower.x, lower.y)
+      == has_in_column(first, stride, lower.x, lower.y, lower.y + done + 1)
+  }
+}
+
+// A bar is its top row, drawn down to its height.
+proof fn thin_bars_add_up(
+  mask: Mask,
+  brush: Brush,
+  thin: [u64],
+  stride: Side,
+  left: Int,
+  top: Int,
+  x: Size,
+  y: Size,
+) {
+  spec bars = brush.widest_first()
+  spec target = top + y + brush.bar_height - 1
+
+  require every v in y..y + brush.bar_height {
+    band_has(thin, stride, x, v) == is_under_thin_bar(mask, bars, left + x, top + v)
+  }
+
+  claim has_in_column(thin, stride, x, y, y + brush.bar_height)
+    == is_stamped(picture_of(mask), brush, left + x, target)
+
+  prove every bar in bars {
+    every source: Spot {
+      if mask.has(source.x, source.y)
+          and bar.left <= left + x - source.x < bar.left + bar.width
+          and bar.top <= target - source.y < bar.top + brush.bar_height {
+        has_in_column(thin, stride, x, y, y + brush.bar_height)
+      }
+    }
+  } by {
+    spec spot = Spot { x, y: source.y + bar.top - top }
+    prove is_under_bar(mask, bar, left + x, top + spot.y)
+    prove band_has(thin, stride, spot.x, spot.y)
+  }
+
+  prove every bar in bars {
+    every v in y..y + brush.bar_height {
+      every u: Int {
+        if mask.has(u, top + v - bar.top) and bar.left <= left + x - u < bar.left + bar.width {
+          is_stamped(picture_of(mask), brush, left + x, target)
+        }
+      }
+    }
+  } by {
+    spec source = Spot { x: u, y: top + v - bar.top }
+    prove picture_of(mask).has(source.x, source.y)
+      and brush.has(left + x - source.x, target - source.y)
+  }
+}
+
+// The wide frame has every pixel that the brush can touch from the picture's own frame.
+proof fn closed_in_wide_frame(
+  picture: Picture,
+  brush: Brush,
+  turned: Brush,
+  reach: Rect,
+  background: Picture,
+  x: Int,
+  y: Int,
+) {
+  require picture.is_in_frame(x, y)
+  require background.width == picture.width + reach.width - 1,
+    background.height == picture.height + reach.height - 1
+  require every at: Spot { turned.has(at.x, at.y) == brush.has(-at.x, -at.y) }
+  require every at: Spot {
+    if brush.has(at.x, at.y) { reach.has(at.x, at.y) }
+  }
+
+  require every u in 0..background.width {
+    every v in 0..background.height {
+      background.has(u, v) != is_stamped(picture, brush, reach.left + u, reach.top + v)
+    }
+  }
+
+  claim closed(picture, brush).has(x, y)
+    != is_stamped(background, turned, x - reach.left, y - reach.top)
+
+  prove every spot: Spot {
+    if brush.has(spot.x - x, spot.y - y) and not is_stamped(picture, brush, spot.x, spot.y) {
+      is_stamped(background, turned, x - reach.left, y - reach.top)
+    }
+  } by {
+    spec source = Spot { x: spot.x - reach.left, y: spot.y - reach.top }
+    prove reach.has(spot.x - x, spot.y - y)
+    prove background.has(source.x, source.y)
+      and turned.has(x - reach.left - source.x, y - reach.top - source.y)
+  }
+
+  prove every source: Spot {
+    if background.has(source.x, source.y)
+        and turned.has(x - reach.left - source.x, y - reach.top - source.y) {
+      not closed(picture, brush).has(x, y)
+    }
+  } by {
+    spec spot = Spot { x: reach.left + source.x, y: reach.top + source.y }
+    prove brush.has(spot.x - x, spot.y - y) and not is_stamped(picture, brush, spot.x, spot.y)
+  }
+}
+
+// To shrink the product is to grow the background.
+proof fn shrunk_by_background(
+  picture: Picture,
+  brush: Brush,
+  turned: Brush,
+  background: Picture,
+  x: Int,
+  y: Int,
+) {
+  require picture.is_in_frame(x, y),
+    background.width == picture.width,
+    background.height == picture.height
+  require every at: Spot { turned.has(at.x, at.y) == brush.has(-at.x, -at.y) }
+  require every u in 0..picture.width {
+    every v in 0..picture.height { background.has(u, v) != picture.has(u, v) }
+  }
+
+  claim shrunk(picture, brush).has(x, y) != is_stamped(background, turned, x, y)
+
+  prove every spot: Spot {
+    turned.has(x - spot.x, y - spot.y) == brush.has(spot.x - x, spot.y - y)
+  }
+
+  prove every spot: Spot {
+    background.has(spot.x, spot.y)
+      == (picture.is_in_frame(spot.x, spot.y) and not picture.has(spot.x, spot.y))
+  }
+}
