@@ -187,22 +187,62 @@ internal fn Brush.extent(self) -> Rect {
 // reach just n rows up and down, counting the middle one and those to one side of it. It's none for
 // any other brush, or one that reaches past `max_reach`.
 internal fn Brush.column_counts(self, max_reach: Size) -> List<Size>? {
+  claim if result is some(counts) {
+    counts.sum() >= 1 and every at: Spot { @has(at.x, at.y) == columns_have(counts, at.x, at.y) }
+  }
+
   box = @extent()
   (reach_x, reach_y) = (box.width / 2, box.height / 2)
   if max(reach_x, reach_y) > max_reach { return none }
   if box.top != -reach_y or box.height % 2 == 0 { return none }
 
-  // No two bars overlap, so one that's centered is the only centered one in its rows.
-  var widths = List.filled(box.height, 0)
-  for bar in @bars {
-    if bar.width % 2 == 0 or bar.left != -(bar.width / 2) { return none }
-    widths[reach_y + bar.top..][..@bar_height].fill(bar.width)
-  }
-
+  widths = try @centered_widths(reach_y)
   if widths[0] == 0 or not widths[..reach_y + 1].is_sorted() or widths != widths.reversed() {
     return none
   }
 
   halves = widths[reach_y..].map(width => (width + 1) / 2) + [0]
-  List.filled_by(reach_y + 1, n => Size(halves[n] - halves[n + 1]))
+  counts = List.filled_by(reach_y + 1, n => Size(halves[n] - halves[n + 1]))
+  prove every n in 0..reach_y + 2 { counts[..n].sum() == halves[0] - halves[n] }
+  prove every y in -reach_y..reach_y + 1 { halves[y.abs()] == (widths[reach_y + y] + 1) / 2 } by {
+    prove widths.reversed()[reach_y + y] == widths[reach_y - y]
+  }
+
+  prove widths[..reach_y + 1][0] <= widths[..reach_y + 1][reach_y]
+  counts
+}
+
+// The width of each row of the brush, or none unless all of its bars are centered.
+fn Brush.centered_widths(self, reach_y: Size) -> List<Size>? {
+  claim if result is some(widths) {
+    widths.size == 2 * reach_y + 1
+      and every at: Spot { @has(at.x, at.y) == rows_have(widths, at.x, reach_y + at.y) }
+  }
+
+  var widths = List.filled(2 * reach_y + 1, Size(0))
+  for done, bar in @bars {
+    invariant widths.size == 2 * reach_y + 1
+    invariant every at: Spot {
+      bars_have(@bars[..done], @bar_height, at.x, at.y) == rows_have(widths, at.x, reach_y + at.y)
+    }
+
+    if bar.width % 2 == 0 or bar.left != -(bar.width / 2) { return none }
+    for edit width in widths[reach_y + bar.top..][..@bar_height] { width = max(width, bar.width) }
+  }
+
+  widths
+}
+
+spec fn rows_have(widths: [Size], x: Int, y: Int) -> Bool {
+  widths.get(y) is some(width) and 2 * x.abs() < width
+}
+
+// Whether the brush that some column counts describe has an offset.
+pub spec fn columns_have(counts: [Size], x: Int, y: Int) -> Bool {
+  outer_columns_have(counts, counts.sum(), x, y)
+}
+
+// The same, for a narrower brush that's made of just its outer `count` columns on each side.
+pub spec fn outer_columns_have(counts: [Size], count: Int, x: Int, y: Int) -> Bool {
+  y.abs() < counts.size and x.abs() < count - counts[..y.abs()].sum()
 }

@@ -35,6 +35,8 @@ pub fn bits_through(last: Bit) -> u64 {
 
 // Word `at` of a row that has the pixels 0..end set, and goes on without any in both directions.
 pub fn word_below(end: Size, at: Int) -> u64 {
+  claim every bit in 0..64 { is_set(result, bit) == (0 <= 64 * at + bit < end) }
+
   if at < 0 or 64 * at >= end { 0 } else { bits_through(min(end - 1 - 64 * at, 63)) }
 }
 

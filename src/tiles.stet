@@ -9,8 +9,12 @@
 // vector j has the pixels of all four strips whose x % 4 is j. A pixel's neighbors are then at the
 // same bit of the next vectors, and only the first and last vectors need a shift.
 
-import ./mask { Halo, Mask, Side, band_height }
-import ./rows { all_ones, flip_for, words_for }
+part proofs/tiles
+
+import ./brush { columns_have, outer_columns_have }
+import ./mask { Halo, Mask, Side, band_has, band_height }
+import ./picture { Picture, Spot, drawn, picture_of, shows }
+import ./rows { all_ones, flip_for, is_set, straddling, words_for }
 
 // How far the passes of one sweep may reach in all, in any direction.
 pub const max_reach = 128
@@ -22,11 +26,38 @@ pub const margin_step = 32
 // Stamps a brush on each set pixel. Then it may swap set and clear pixels, and then it may clear
 // those beyond the frame. The brush is given as Brush.column_counts returns it.
 pub data Pass { column_counts: List<Size>, inverts_after: Bool, crops_after: Bool = false }
-  where not column_counts.is_empty()
+  where column_counts.sum() >= 1
 
 // Passes that are done in order on an endless plane. That starts with the mask or its inverse, and
 // is clear beyond the frame. Each tile goes through all of them while it's in the cache.
 pub data Sweep { inverts_first: Bool, passes: List<Pass> } where not passes.is_empty()
+
+// Whether a pixel of the plane is set after the first `count` passes.
+pub spec fn Sweep.plane(self, picture: Picture, count: Int, x: Int, y: Int) -> Bool {
+  opaque
+
+  decreases count
+  claim if count == 0 {
+    result == (picture.is_in_frame(x, y) and picture.has(x, y) != @inverts_first)
+  }
+
+  if not (1 <= count <= @passes.size) {
+    return picture.is_in_frame(x, y) and picture.has(x, y) != @inverts_first
+  }
+
+  Pass { column_counts, inverts_after, crops_after } = @passes[count - 1]
+  is_stamped = any u in x - column_counts.sum()..x + column_counts.sum() {
+    any v in y - column_counts.size..y + column_counts.size {
+      @plane(picture, count - 1, u, v) and columns_have(column_counts, x - u, y - v)
+    }
+  }
+
+  is_stamped != inverts_after and (picture.is_in_frame(x, y) or not crops_after)
+}
+
+pub spec fn Sweep.outcome(self, picture: Picture) -> Picture {
+  drawn(picture.width, picture.height, (x, y) => @plane(picture, @passes.size, x, y))
+}
 
 // The sweep that has the effect of this one and then another.
 pub fn Sweep.followed_by(take self, next: Sweep) -> Sweep {
@@ -50,63 +81,157 @@ const blank_row: TileRow = [[u64(0); 8]; 4]
 // These are the words between the margins, which is also how far apart the strips are.
 type StripWords = Int where 4 <= it <= 7
 
-data Layout { width: Side, height: Side, strip_words: StripWords, reach_y: Size, flip_first: u64 }
+data Layout {
+  width: Side,
+  height: Side,
+  strip_words: StripWords,
+  reach_y: Size,
+  inverts_first: Bool,
+}
 
 // The sweep mustn't reach past max_reach.
 pub fn Sweep.apply(self, edit mask: Mask) {
+  claim shows(mask, @outcome(picture_of(old mask)))
+
   layout = Layout {
     width: mask.width,
     height: mask.height,
     strip_words: 8 - max(@reach_x().ceil_div(margin_step), 1),
     reach_y: @reach_y(),
-    flip_first: flip_for(@inverts_first),
+    inverts_first: @inverts_first,
   }
 
+  picture: ProofOnly<Picture> = proof_only(picture_of(mask))
   halos = mask.halos(layout.reach_y, layout.reach_y)
+  proof reaches_add_up(self, @passes.size)
+  prove layout.reach_y == @reach_y_of(@passes.size) and layout.margin() >= @reach_x_of(@passes.size)
+  spec before = mask
   mask.edit_bands((number, edit band) => {
-    sweep_band(edit band, number * band_height, halos[number], layout, @passes)
+    sweep_band(edit band, number * band_height, halos[number], layout, self, picture)
   })
+
+  prove every n in 0..halos.size {
+    Scene { picture, sweep: self, first_y: n * band_height }.is_swept(mask.band(n), mask.width)
+  } by {
+    spec scene = Scene { picture, sweep: self, first_y: n * band_height }
+    halo_is_unswept(scene, before, n, halos[n], layout)
+  }
+
+  prove every x in 0..mask.width {
+    every y in 0..mask.height { mask.has(x, y) == @plane(picture, @passes.size, x, y) }
+  } by {
+    spec scene = Scene { picture, sweep: self, first_y: y / band_height * band_height }
+    prove scene.is_swept(mask.band(y / band_height), mask.width)
+    prove band_has(mask.band(y / band_height), mask.stride(), x, y % band_height)
+      == @plane(picture, @passes.size, x, scene.first_y + y % band_height)
+  }
 }
 
-fn sweep_band(edit band: [u64], first_y: Size, halo: Halo, layout: Layout, passes: [Pass]) {
+fn sweep_band(
+  edit band: [u64],
+  first_y: Size,
+  halo: Halo,
+  layout: Layout,
+  sweep: Sweep,
+  picture: ProofOnly<Picture>,
+) {
+  // A parallel loop's closure can't have a `proved require`, so the claims have this as a
+  // condition.
+  spec is_set_up = Scene { picture, sweep, first_y }.is_unswept(old band, halo, layout, 0)
+
+  claim if is_set_up {
+    Scene { picture, sweep, first_y }.is_swept(band, layout.width)
+  }
+
   claim terminates
 
+  scene: ProofOnly<Scene> = proof_only(Scene { picture, sweep, first_y })
   stride = words_for(layout.width)
   (row_count, tile_words) = (band.size / stride, 4 * layout.strip_words)
   var tile = List.filled(row_count.round_up(2) + 2 * layout.reach_y, blank_row)
   var next = List.filled(if stride > tile_words { tile.size } else { 0 }, blank_row)
   var place = place_at(layout, 0)
-  load_tile(edit tile, band, halo, layout, place)
+  load_tile(edit tile, band, halo, layout, place, scene)
   loop {
-    stamp_passes(edit tile, first_y - layout.reach_y, passes, layout, place)
+    invariant place.suits(layout) and tile.size == row_count.round_up(2) + 2 * layout.reach_y
+    invariant stride <= tile_words or next.size == tile.size
+    invariant if is_set_up {
+      scene.is_tile(tile, layout, place.left, 0)
+        and scene.is_swept(band, 64 * place.left)
+        and scene.is_unswept(band, halo, layout, 64 * (place.left + 4))
+    }
+
+    stamp_passes(edit tile, first_y - layout.reach_y, sweep.passes, layout, place, scene)
 
     // Storing a tile overwrites the start of the next and its margin, so that one is loaded first.
     left = place.left
     is_last = left + tile_words >= stride
     if not is_last {
       place = place_at(layout, left + tile_words)
-      load_tile(edit next, band, halo, layout, place)
+      load_tile(edit next, band, halo, layout, place, scene)
     }
 
+    spec before = band
     store_rows(tile[..row_count], edit band, layout, left)
+    proof if is_set_up {
+      swept_further(scene, before, band, tile[..row_count], layout, left)
+    }
+
     if is_last { return }
     swap(edit tile, edit next)
   }
 }
 
 // Does the passes on a tile whose first row is the mask's row `first_y`.
-fn stamp_passes(edit tile: [TileRow], first_y: Int, passes: [Pass], layout: Layout, place: Place) {
+fn stamp_passes(
+  edit tile: [TileRow],
+  first_y: Int,
+  passes: [Pass],
+  layout: Layout,
+  place: Place,
+  scene: ProofOnly<Scene>,
+) {
+  spec is_set_up = scene.fits(layout) and scene.is_tile(old tile, layout, place.left, 0)
+
+  proved require place.suits(layout),
+    passes == scene.sweep.passes,
+    first_y == scene.first_y - layout.reach_y
+  claim if is_set_up and 2 * layout.reach_y <= tile.size {
+    scene.is_tile(tile[..tile.size - 2 * layout.reach_y], layout, place.left, passes.size)
+  }
+
   var row_count = tile.size, top = first_y
-  for pass in passes {
+  for count, pass in passes {
+    invariant top == first_y + scene.sweep.reach_y_of(count)
+      and row_count == tile.size - 2 * scene.sweep.reach_y_of(count)
+    invariant if is_set_up {
+      every y in 0..row_count { scene.is_row(tile[y], layout, place.left, count, top + y) }
+    }
+
     var kept = [[all_ones; 8]; 4]
+    proof filled_row(kept, true)
     if pass.crops_after { transpose(place.in_frame, edit kept) }
-    stamp(edit tile[..row_count], pass.column_counts, flip_for(pass.inverts_after), kept)
+    spec before = tile.first_items(max(row_count, 0))
+    stamp(edit tile[..row_count], pass.column_counts, pass.inverts_after, kept)
 
     reach = pass.column_counts.size - 1
     (row_count, top) = (row_count - 2 * reach, top + reach)
     if pass.crops_after {
       tile[..max(-top, 0)].fill(blank_row)
       tile[min(layout.height - top, row_count)..row_count].fill(blank_row)
+    }
+
+    proof filled_row(blank_row, false)
+    prove if is_set_up {
+      every y in 0..row_count {
+        scene.is_row(tile[y], layout, place.left, count + 1, top + y)
+      }
+    } by {
+      prove every y in 0..row_count {
+        scene.is_row(tile[y], layout, place.left, count + 1, top + y)
+      } by {
+        passed_row(scene, before, tile[y], kept, layout, place, count, top - reach, y)
+      }
     }
   }
 }
@@ -116,55 +241,153 @@ fn stamp_passes(edit tile: [TileRow], first_y: Int, passes: [Pass], layout: Layo
 data Place { left: Size, left_margin: Vector, in_frame: [Vector; 4] }
 
 fn place_at(layout: Layout, left: Size) -> Place {
+  claim result.left == left and result.suits(layout)
+
   var left_margin = [u64(0); 8], in_frame = blank_row
   for k in 0..8 {
+    invariant every done in 0..k {
+      every bit in 0..64 {
+        is_set(left_margin[done], bit) == (64 * done + bit >= 512 - layout.margin())
+      }
+    }
+
+    invariant every strip in 0..4 {
+      every done in 0..k {
+        is_frame_word(in_frame[strip][done], layout, left, strip, done)
+      }
+    }
+
     left_margin[k] = ~rows.word_below(512 - margin_step * (8 - layout.strip_words), k)
     for strip in 0..4 {
+      invariant every other in 0..4 {
+        every done in 0..k + Int(other < strip) {
+          is_frame_word(in_frame[other][done], layout, left, other, done)
+        }
+      }
+
       at = left + strip * layout.strip_words + k
       in_frame[strip][k] = blend(
         left_margin[k],
         rows.word_below(layout.width, at - 8),
         rows.word_below(layout.width, at),
       )
+      prove is_frame_word(in_frame[strip][k], layout, left, strip, k)
     }
+  }
+
+  prove every cell: Cell {
+    if layout.is_inside(cell, 0) {
+      strips_have(in_frame, cell.strip, cell.x)
+        == (0 <= layout.strip_start(left, cell.strip) + cell.x < layout.width)
+    }
+  } by {
+    spec at = cell.x.floor_mod(512)
+    prove at == if cell.x < 0 { cell.x + 512 } else { cell.x }
+    prove is_frame_word(in_frame[cell.strip][at / 64], layout, left, cell.strip, at / 64)
   }
 
   Place { left, left_margin, in_frame }
 }
 
 // Loads a tile, from the top of the halo to its bottom.
-fn load_tile(edit tile: [TileRow], band: [u64], halo: Halo, layout: Layout, place: Place) {
-  stride = words_for(layout.width)
-  var y = layout.reach_y - halo.above.size / stride
-  tile[..y].fill(blank_row)
-  for words in [halo.above[..], band, halo.below[..]] {
-    load_rows(edit tile[y..y + words.size / stride], words, layout, place)
-    y += words.size / stride
-  }
+fn load_tile(
+  edit tile: [TileRow],
+  band: [u64],
+  halo: Halo,
+  layout: Layout,
+  place: Place,
+  scene: ProofOnly<Scene>,
+) {
+  spec is_set_up = scene.is_unswept(band, halo, layout, max(64 * place.left - 128, 0))
+    and (old tile).size <= band_height + 2 * layout.reach_y
 
-  tile[y..].fill(blank_row)
+  proved require place.suits(layout)
+  claim if is_set_up { scene.is_tile(tile, layout, place.left, 0) }
+
+  stride = words_for(layout.width)
+  band_start = layout.reach_y
+  band_end = band_start + band.size / stride
+  (start, end) = (band_start - halo.above.size / stride, band_end + halo.below.size / stride)
+  tile[..start].fill(blank_row)
+  load_rows(edit tile[start..band_start], halo.above, layout, place)
+  load_rows(edit tile[band_start..band_end], band, layout, place)
+  load_rows(edit tile[band_end..end], halo.below, layout, place)
+  tile[end..].fill(blank_row)
+  proof if is_set_up {
+    spec top = scene.first_y - layout.reach_y
+    prove every y, row in tile { scene.is_row(row, layout, place.left, 0, top + y) } by {
+      if y < start or y >= end {
+        filled_row(row, false)
+      } else if y < band_start {
+        loaded_row(
+          scene,
+          row,
+          halo.above,
+          top + start,
+          scene.first_y,
+          y - start,
+          layout,
+          place.left,
+        )
+      } else if y < band_end {
+        loaded_row(
+          scene,
+          row,
+          band,
+          scene.first_y,
+          top + band_end,
+          y - band_start,
+          layout,
+          place.left,
+        )
+      } else {
+        loaded_row(
+          scene,
+          row,
+          halo.below,
+          top + band_end,
+          top + end,
+          y - band_end,
+          layout,
+          place.left,
+        )
+      }
+    }
+  }
 }
 
 // A tile's row comes from the 8 words before its first, and at most 32 from there on.
 const window_words = 40
 
 simd fn load_rows(edit tile: [TileRow], words: [u64], layout: Layout, place: Place) {
+  proved require place.suits(layout)
+  claim every y, row in tile { is_loaded(row, words, y, layout, place.left) }
+
   stride = words_for(layout.width)
   step = layout.strip_words
-  (left_margin, in_frame, flip) = (place.left_margin, place.in_frame, layout.flip_first)
+  (left_margin, in_frame, flip) =
+    (place.left_margin, place.in_frame, flip_for(layout.inverts_first))
   for y in 0..tile.size {
+    invariant every done in 0..y { is_loaded(tile[done], words, done, layout, place.left) }
+
     start = y * stride + place.left - 8
     if 0 <= start <= words.size - window_words {
       for line in 1..5 { words.prefetch(start + 8 * stride + 8 * line) }
       window = words[start..start + window_words]
       load_row(edit tile[y], window, step, left_margin, flip, in_frame)
+      proof window_is_row(tile[y], window, words, y, layout, place)
     } else {
       var window = [u64(0); window_words]
       for at in max(start, 0)..min(start + window_words, words.size) {
+        invariant every n in 0..window_words {
+          window[n] == if start + n < at { words.get(start + n) else 0 } else { 0 }
+        }
+
         window[at - start] = words[at]
       }
 
       load_row(edit tile[y], window, step, left_margin, flip, in_frame)
+      proof window_is_row(tile[y], window, words, y, layout, place)
     }
   }
 }
@@ -178,10 +401,23 @@ inline fn load_row(
   in_frame: TileRow,
 ) {
   require window.size == window_words
+  claim is_from_window(row, window, step, left_margin, flip, in_frame)
 
   var strips = [[u64(0); 8]; 4]
   for strip in 0..4 {
+    invariant every done in 0..strip {
+      every k in 0..8 {
+        strips[done][k] == loaded_word(window, step, left_margin, flip, in_frame, done, k)
+      }
+    }
+
     for k in 0..8 {
+      invariant every done in 0..strip + 1 {
+        every n in 0..if done < strip { 8 } else { k } {
+          strips[done][n] == loaded_word(window, step, left_margin, flip, in_frame, done, n)
+        }
+      }
+
       word = blend(left_margin[k], window[strip * step + k], window[strip * step + 8 + k])
       strips[strip][k] = (word ^ flip) & in_frame[strip][k]
     }
@@ -192,44 +428,107 @@ inline fn load_row(
 
 // Each strip's margins spill onto the words after it, which are stored later.
 simd fn store_rows(tile: [TileRow], edit band: [u64], layout: Layout, left: Size) {
+  claim is_stored(old band, band, tile, layout, left, tile.size)
+
   stride = words_for(layout.width)
   step = layout.strip_words
   if left + 3 * step + 8 <= stride {
     for y in 0..tile.size {
+      invariant is_stored(old band, band, tile, layout, left, y)
+
       var strips = [[u64(0); 8]; 4]
       transpose(tile[y], edit strips)
-      edit window = band[y * stride + left..][..3 * step + 8]
-      for strip in 0..4 {
-        for k in 0..8 { window[strip * step + k] = strips[strip][k] }
-      }
+      spec before = band
+      store_whole(strips, step, edit band[y * stride + left..][..3 * step + 8])
+      proof stored_row(
+        old band,
+        before,
+        band,
+        tile,
+        strips,
+        layout,
+        left,
+        y,
+        y * stride + left + 3 * step + 8,
+      )
     }
   } else {
     for y in 0..tile.size {
+      invariant is_stored(old band, band, tile, layout, left, y)
+
       var strips = [[u64(0); 8]; 4]
       transpose(tile[y], edit strips)
-      edit rest = band[y * stride + left..(y + 1) * stride]
-      for strip in 0..4 {
-        at = strip * step
-        if at + 8 <= rest.size {
-          for k in 0..8 { rest[at + k] = strips[strip][k] }
-        } else {
-          last = strips[strip]
-          for k in 0..rest.size - at { rest[at + k] = last[k] }
-        }
-      }
+      spec before = band
+      store_to_end(strips, step, edit band[y * stride + left..(y + 1) * stride])
+      proof stored_row(old band, before, band, tile, strips, layout, left, y, (y + 1) * stride)
     }
   }
+}
+
+inline fn store_whole(strips: TileRow, step: StripWords, edit window: [u64]) {
+  claim has_strips(old window, window, strips, step, 4)
+
+  for strip in 0..4 {
+    invariant has_strips(old window, window, strips, step, strip)
+
+    store_strip(strips[strip], strip * step, 8, edit window)
+  }
+}
+
+// The same, where the row ends before the last strip does.
+inline fn store_to_end(strips: TileRow, step: StripWords, edit rest: [u64]) {
+  claim has_strips(old rest, rest, strips, step, 4)
+
+  for strip in 0..4 {
+    invariant has_strips(old rest, rest, strips, step, strip)
+
+    at = strip * step
+    if at + 8 <= rest.size {
+      store_strip(strips[strip], at, 8, edit rest)
+    } else {
+      last = strips[strip]
+      store_strip(last, at, rest.size - at, edit rest)
+    }
+  }
+}
+
+inline fn store_strip(strip: Vector, start: Size, count: Int, edit words: [u64]) {
+  proved require count <= 8
+  claim every at, word in words {
+    word == if start <= at < start + count { strip[at - start] } else { (old words)[at] }
+  }
+
+  for k in 0..count { words[start + k] = strip[k] }
 }
 
 // Turns four strips into a tile's row, or back. Bit 4 * n + i of vector j trades places with bit
 // 4 * n + j of vector i.
 inline fn transpose(from: TileRow, edit to: TileRow) {
+  claim every cell: Cell {
+    row_has(to, cell.strip, cell.x) == strips_have(from, cell.strip, cell.x)
+  }
+
+  claim every cell: Cell {
+    strips_have(to, cell.strip, cell.x) == row_has(from, cell.strip, cell.x)
+  }
+
   for k in 0..8 {
+    invariant every done in 0..k { is_transposed(from, to, done) }
+
     (a, b) = traded(from[0][k], from[1][k], 0x5555_5555_5555_5555, 1)
     (c, d) = traded(from[2][k], from[3][k], 0x5555_5555_5555_5555, 1)
     (to[0][k], to[2][k]) = traded(a, c, 0x3333_3333_3333_3333, 2)
     (to[1][k], to[3][k]) = traded(b, d, 0x3333_3333_3333_3333, 2)
+    proof {
+      traded_twice(
+        [from[0][k], from[1][k], from[2][k], from[3][k]],
+        [to[0][k], to[1][k], to[2][k], to[3][k]],
+      )
+      prove is_transposed(from, to, k)
+    }
   }
+
+  proof transposed_pixels(from, to)
 }
 
 // Trades the high half of each group of bits in `a` for the low half of that group in `b`.
@@ -246,34 +545,89 @@ inline fn blend(where_first: u64, first: u64, second: u64) -> u64 {
 //
 // It does two rows at a time, since between them they have all but one of the rows that each needs
 // next. So the number of results has to be even.
-simd fn stamp(edit tile: [TileRow], column_counts: [Size], flip: u64, kept: TileRow) {
+simd fn stamp(edit tile: [TileRow], column_counts: [Size], inverts: Bool, kept: TileRow) {
   require not column_counts.is_empty(), tile.size % 2 == 0
+  claim every y in 0..tile.size - 2 * (column_counts.size - 1) {
+    is_stamped_row(tile[y], old tile, column_counts, inverts, kept, y + column_counts.size - 1)
+  }
 
   reach = column_counts.size - 1
-  for middle in reach..tile.size - reach - 1 by 2 {
+  for pair in 0..tile.size / 2 - reach {
+    invariant every y in 0..2 * pair {
+      is_stamped_row(tile[y], old tile, column_counts, inverts, kept, y + reach)
+    }
+
+    invariant every y in 2 * pair..tile.size { tile[y] == (old tile)[y] }
+
+    middle = 2 * pair + reach
     var upper_column = [[u64(0); 8]; 4], lower_column = [[u64(0); 8]; 4]
     var upper = [[u64(0); 8]; 4], lower = [[u64(0); 8]; 4]
+    proof {
+      filled_row(upper, false)
+      sums_rise(column_counts)
+    }
+
     for distance, count in column_counts {
+      spec outer = column_counts[..distance].sum()
+
+      invariant is_column(upper_column, old tile, middle, distance)
+        and is_column(lower_column, old tile, middle + 1, distance)
+      invariant is_spread(upper, old tile, column_counts, outer, middle)
+        and is_spread(lower, old tile, column_counts, outer, middle + 1)
+
+      spec short = (upper_column, lower_column)
       lengthen(
         edit upper_column,
         edit lower_column,
         tile[middle - distance],
         tile[middle + 1 + distance],
       )
-      for _ in 0..count {
+      proof lengthened(short.0, short.1, upper_column, lower_column, old tile, middle, distance)
+      for done in 0..count {
+        invariant is_spread(upper, old tile, column_counts, outer + done, middle)
+          and is_spread(lower, old tile, column_counts, outer + done, middle + 1)
+
+        spec narrow = (upper, lower)
         spread_and_add(edit upper, upper_column)
         spread_and_add(edit lower, lower_column)
+        proof {
+          spread_further(
+            narrow.0,
+            upper_column,
+            upper,
+            old tile,
+            column_counts,
+            distance,
+            outer + done,
+            middle,
+          )
+          spread_further(
+            narrow.1,
+            lower_column,
+            lower,
+            old tile,
+            column_counts,
+            distance,
+            outer + done,
+            middle + 1,
+          )
+        }
       }
     }
 
     edit results = tile[middle - reach..middle - reach + 2]
-    put(edit results[0], upper, flip, kept)
-    put(edit results[1], lower, flip, kept)
+    put(edit results[0], upper, inverts, kept)
+    put(edit results[1], lower, inverts, kept)
+    prove is_stamped_row(results[0], old tile, column_counts, inverts, kept, middle)
+    prove is_stamped_row(results[1], old tile, column_counts, inverts, kept, middle + 1)
   }
 }
 
 // Makes two columns, whose middles are a row apart, each reach one row further up and down.
 inline fn lengthen(edit upper: TileRow, edit lower: TileRow, above: TileRow, below: TileRow) {
+  claim is_union(upper, old upper, old lower, above)
+    and is_union(lower, old upper, old lower, below)
+
   for j in 0..4 {
     for k in 0..8 {
       both = upper[j][k] | lower[j][k]
@@ -283,26 +637,47 @@ inline fn lengthen(edit upper: TileRow, edit lower: TileRow, above: TileRow, bel
   }
 }
 
-inline fn put(edit to: TileRow, from: TileRow, flip: u64, kept: TileRow) {
+inline fn put(edit to: TileRow, from: TileRow, inverts: Bool, kept: TileRow) {
+  claim every cell: Cell {
+    row_has(to, cell.strip, cell.x)
+      == (row_has(from, cell.strip, cell.x) != inverts and row_has(kept, cell.strip, cell.x))
+  } by {
+    unfold row_has(to, cell.strip, cell.x)
+    unfold row_has(from, cell.strip, cell.x)
+    unfold row_has(kept, cell.strip, cell.x)
+  }
+
+  flip = flip_for(inverts)
   for j in 0..4 {
     for k in 0..8 { to[j][k] = (from[j][k] ^ flip) & kept[j][k] }
+  }
+
+  prove every j in 0..4 {
+    every k in 0..8 { to[j][k] == (from[j][k] ^ flip) & kept[j][k] }
   }
 }
 
 // Replaces each pixel with its left and right neighbors, and adds a column. The pixel's own place
 // isn't lost, since a column that's at least as tall is spread to it.
 inline fn spread_and_add(edit row: TileRow, column: TileRow) {
-  var next = [[u64(0); 8]; 4]
-  for k in 0..8 {
-    before = (row[3][k] <<% 4) | (row[3][(k + 7) % 8] >> 60)
-    next[0][k] = column[0][k] | before | row[1][k]
+  claim every cell: Cell {
+    row_has(row, cell.strip, cell.x)
+      == (row_has(column, cell.strip, cell.x)
+        or row_has(old row, cell.strip, cell.x - 1)
+        or row_has(old row, cell.strip, cell.x + 1))
+  } by {
+    spread_pixel(old row, column, row, cell.strip, cell.x)
   }
 
-  for k in 0..8 { next[1][k] = column[1][k] | row[0][k] | row[2][k] }
-  for k in 0..8 { next[2][k] = column[2][k] | row[1][k] | row[3][k] }
+  var next = [[u64(0); 8]; 4]
   for k in 0..8 {
-    after = (row[0][k] >> 4) | (row[0][(k + 1) % 8] <<% 60)
-    next[3][k] = column[3][k] | row[2][k] | after
+    next[0][k] = column[0][k] | (straddling(row[3][(k + 7) % 8], row[3][k], 60) | row[1][k])
+  }
+
+  for k in 0..8 { next[1][k] = column[1][k] | (row[0][k] | row[2][k]) }
+  for k in 0..8 { next[2][k] = column[2][k] | (row[1][k] | row[3][k]) }
+  for k in 0..8 {
+    next[3][k] = column[3][k] | (row[2][k] | straddling(row[0][k], row[0][(k + 1) % 8], 4))
   }
 
   for j in 0..4 {
