@@ -3,8 +3,11 @@
 pub module
 
 import ./src/brush
+import ./src/brush_rules
 import ./src/mask
 import ./src/morphology
+import ./src/picture { Picture, picture_of }
+import ./src/region_rules
 import ./src/regions
 
 pub type Mask = mask.Mask
@@ -45,6 +48,10 @@ MisfitMarks is Shown {
 pub fn clean(take rough: Mask, recipe: [Step], marks: Marks = Marks {}) -> Cleaned
     fails MisfitMarks {
   claim succeeds == (fits(marks.keep, old rough) and fits(marks.exclude, old rough))
+  claim if succeeds {
+    picture_of(result.mask) == pixel_by_pixel(picture_of(old rough), recipe, marks)
+  }
+
   claim if succeeds { leaves_marked_pixels(result.mask, old rough, marks) }
   claim if succeeds {
     result.mask.has_size_of(old rough) and result.changed.has_size_of(old rough)
@@ -66,14 +73,22 @@ pub fn clean(take rough: Mask, recipe: [Step], marks: Marks = Marks {}) -> Clean
   is_marked_anywhere = keep is not none or exclude is not none
 
   var current = mask.duplicate(rough), queue = morphology.Queue()
-  for step in recipe {
+  for done, step in recipe {
+    invariant queue.outcome(current) == pixel_by_pixel(picture_of(rough), recipe[..done], marks)
+    invariant queue.is_empty() or not is_marked_anywhere
+
     // Marked pixels are put back after each step, so that no later step builds on a change to one.
     invariant leaves_marked_pixels(current, rough, marks)
 
     start(step, edit current, edit queue, marks)
-    if is_marked_anywhere { queue.finish(edit current) }
-    if keep is some(stencil) { stencil.patch(edit current, rough) }
-    if exclude is some(stencil) { stencil.patch(edit current, rough) }
+    spec proposed = queue.outcome(current)
+    if is_marked_anywhere {
+      queue.finish(edit current)
+      restore(edit current, rough, keep, exclude, proof_only(marks))
+    }
+
+    proof picture.same_pixels(queue.outcome(current), restored(proposed, picture_of(rough), marks))
+    prove recipe[..done + 1][..done] == recipe[..done]
   }
 
   if not is_marked_anywhere { queue.finish(edit current) }  // Otherwise it's empty.
@@ -82,21 +97,97 @@ pub fn clean(take rough: Mask, recipe: [Step], marks: Marks = Marks {}) -> Clean
   Cleaned { bounds: current.bounds(), changed: rough.changes_from(current), mask: current }
 }
 
+// Puts the marked pixels back as they were in the rough mask.
+fn restore(
+  edit current: Mask,
+  rough: Mask,
+  keep: mask.Stencil?,
+  exclude: mask.Stencil?,
+  marks: ProofOnly<Marks>,
+) {
+  proved require is_stencil_of(keep, marks.keep), is_stencil_of(exclude, marks.exclude)
+  proved require current.has_size_of(rough)
+  claim picture_of(current) == restored(picture_of(old current), picture_of(rough), marks)
+  claim leaves_marked_pixels(current, rough, marks)
+
+  if keep is some(stencil) { stencil.patch(edit current, rough) }
+  if exclude is some(stencil) { stencil.patch(edit current, rough) }
+  prove every x: Int, y: Int {
+    current.get(x, y)
+      == if is_marked(marks, x, y) { rough.get(x, y) } else { (old current).get(x, y) }
+  }
+
+  prove every x in 0..rough.width {
+    every y in 0..rough.height {
+      current.get(x, y) == restored(picture_of(old current), picture_of(rough), marks).has(x, y)
+    }
+  }
+
+  proof picture.same_pixels(
+    picture_of(current),
+    restored(picture_of(old current), picture_of(rough), marks),
+  )
+}
+
+spec fn is_stencil_of(stencil: mask.Stencil?, marked: Mask?) -> Bool {
+  if stencil is some(made) {
+    marked is some(area) and identical(made.area, area)
+  } else {
+    marked is none
+  }
+}
+
 // Does a step, or leaves it in the queue.
 fn start(step: Step, edit current: Mask, edit queue: morphology.Queue, marks: Marks) {
+  claim queue.outcome(current) == step.outcome((old queue).outcome(old current), marks)
+
   match step {
     :grow(shape) => queue.add(edit current, :grow, shape)
     :shrink(shape) => queue.add(edit current, :shrink, shape)
     :close_cracks(shape) => queue.add(edit current, :close_cracks, shape)
     :remove_specks(under) => {
       queue.finish(edit current)
+      spec before = picture_of(current)
       current = regions.remove_specks(current, under, marks.keep)
+      proof picture.is_picture_of(current, step.outcome(before, marks))
     }
     :fill_holes(under) => {
       queue.finish(edit current)
+      spec before = picture_of(current)
       current = regions.fill_holes(current, under, marks.exclude)
+      proof picture.is_picture_of(current, step.outcome(before, marks))
     }
   }
+}
+
+// A recipe done pixel by pixel. Marked pixels are put back after each step.
+spec fn pixel_by_pixel(rough: Picture, recipe: [Step], marks: Marks) -> Picture {
+  claim result.width == rough.width and result.height == rough.height
+
+  last = recipe.last() else return rough
+  restored(
+    last.outcome(pixel_by_pixel(rough, recipe[..recipe.size - 1], marks), marks),
+    rough,
+    marks,
+  )
+}
+
+spec fn Step.outcome(self, before: Picture, marks: Marks) -> Picture {
+  match self {
+    :grow(shape) => brush_rules.grown(before, shape)
+    :shrink(shape) => brush_rules.shrunk(before, shape)
+    :close_cracks(shape) => brush_rules.closed(before, shape)
+    :remove_specks(under) => region_rules.without_specks(before, under, marks.keep)
+    :fill_holes(under) => region_rules.with_holes_filled(before, under, marks.exclude)
+  }
+}
+
+spec fn restored(proposed: Picture, rough: Picture, marks: Marks) -> Picture {
+  picture.drawn(rough.width, rough.height, (x, y) => if is_marked(marks, x, y) {
+    rough.has(x, y)
+  } else {
+    proposed.has(x, y)
+  })
 }
 
 spec fn fits(marked: Mask?, rough: Mask) -> Bool {
@@ -108,8 +199,8 @@ spec fn fits(marked: Mask?, rough: Mask) -> Bool {
 }
 
 spec fn is_marked(marks: Marks, x: Int, y: Int) -> Bool {
-  (marks.keep is some(kept) and kept.get(x, y))
-    or (marks.exclude is some(excluded) and excluded.get(x, y))
+  (marks.keep is some(kept) and kept.has(x, y))
+    or (marks.exclude is some(excluded) and excluded.has(x, y))
 }
 
 spec fn leaves_marked_pixels(cleaned: Mask, rough: Mask, marks: Marks) -> Bool {

@@ -4,7 +4,7 @@
 part proofs/morphology
 
 import parallel
-import ./brush { Bar, Brush }
+import ./brush { Bar, Brush, columns_have }
 import ./brush_rules { closed, grown, is_stamped, shrunk }
 import ./mask { Mask, Rect, Side, band_has, band_height, row_of, rows_above_stay }
 import ./picture { Picture, Spot, picture_of, shows }
@@ -33,11 +33,22 @@ pub type Queue { waiting: Sweep? = none }
 
 pub fn Queue.new() -> Queue { Queue {} }
 
+pub spec fn Queue.is_empty(self) -> Bool { @waiting is none }
+
+// What a mask will be once the queue is finished.
+pub spec fn Queue.outcome(self, mask: Mask) -> Picture {
+  if @waiting is some(sweep) { sweep.outcome(picture_of(mask)) } else { picture_of(mask) }
+}
+
 // Does an operation to the mask, now or by the time that `finish` returns.
 pub fn Queue.add(edit self, edit mask: Mask, operation: Operation, brush: Brush) {
+  claim @outcome(mask) == operation.outcome((old self).outcome(old mask), brush)
+
   next = sweep_for(operation, brush) else {
     @finish(edit mask)
+    spec before = picture_of(mask)
     mask = by_bars(mask, operation, brush)
+    proof picture.is_picture_of(mask, operation.outcome(before, brush))
     return
   }
 
@@ -54,15 +65,29 @@ pub fn Queue.add(edit self, edit mask: Mask, operation: Operation, brush: Brush)
 }
 
 pub fn Queue.finish(edit self, edit mask: Mask) {
-  if @waiting.take() is some(sweep) { sweep.apply(edit mask) }
+  claim @is_empty() and picture_of(mask) == (old self).outcome(old mask)
+
+  if @waiting.take() is some(sweep) {
+    sweep.apply(edit mask)
+    proof picture.is_picture_of(mask, sweep.outcome(picture_of(old mask)))
+  }
 }
 
 // It's none if tiles can't take the brush.
 fn sweep_for(operation: Operation, brush: Brush) -> Sweep? {
+  claim if result is some(sweep) {
+    every before: Picture { sweep.outcome(before) == operation.outcome(before, brush) }
+  }
+
   pass_count = if operation is :close_cracks { 2 } else { 1 }
   column_counts = try brush.column_counts(tiles.max_reach / pass_count)
   pass = Pass { column_counts, inverts_after: operation is not :grow }
-  Sweep { inverts_first: operation is :shrink, passes: List.filled(pass_count, pass) }
+  made = Sweep { inverts_first: operation is :shrink, passes: List.filled(pass_count, pass) }
+  prove every before: Picture { made.outcome(before) == operation.outcome(before, brush) } by {
+    sweep_follows_rules(made, operation, brush, before)
+  }
+
+  made
 }
 
 fn by_bars(take mask: Mask, operation: Operation, brush: Brush) -> Mask {

@@ -5,7 +5,8 @@ import ./mask { Mask }
 // A pixel of an endless plane, so it may be beyond the frame.
 pub spec data Spot { x: Int, y: Int }
 
-pub spec data Picture { width: Int, height: Int, rows: List<List<Bool>> }
+pub spec type Picture { pub readonly width: Int, pub readonly height: Int, rows: List<List<Bool>> }
+  claim @rows.size == max(@height, 0) and every row in @rows { row.size == max(@width, 0) }
 
 pub spec fn Picture.is_in_frame(self, x: Int, y: Int) -> Bool {
   0 <= x < @width and 0 <= y < @height
@@ -17,6 +18,8 @@ pub spec fn Picture.has(self, x: Int, y: Int) -> Bool {
 }
 
 pub spec fn drawn(width: Int, height: Int, is_product: fn(Int, Int) -> Bool) -> Picture {
+  opaque
+
   claim result.width == width, result.height == height
   claim every x in 0..width {
     every y in 0..height { result.has(x, y) == is_product(x, y) }
@@ -42,4 +45,25 @@ pub spec fn picture_of(mask: Mask) -> Picture {
   claim shows(mask, result)
 
   drawn(mask.width, mask.height, (x, y) => mask.has(x, y))
+}
+
+pub proof fn same_pixels(a: Picture, b: Picture) {
+  require a.width == b.width, a.height == b.height
+  require every x in 0..a.width {
+    every y in 0..a.height { a.has(x, y) == b.has(x, y) }
+  }
+
+  claim a == b
+
+  prove every y, row in a.rows { row == b.rows[y] } by {
+    prove every x in 0..row.size { a.has(x, y) == b.has(x, y) and row[x] == b.rows[y][x] }
+  }
+}
+
+// A mask shows only one picture.
+pub proof fn is_picture_of(mask: Mask, picture: Picture) {
+  require shows(mask, picture)
+  claim picture_of(mask) == picture
+
+  same_pixels(picture_of(mask), picture)
 }

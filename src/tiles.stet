@@ -9,7 +9,7 @@
 // vector j has the pixels of all four strips whose x % 4 is j. A pixel's neighbors are then at the
 // same bit of the next vectors, and only the first and last vectors need a shift.
 
-part proofs/tiles
+part proofs/sweeps, proofs/tiles
 
 import ./brush { columns_have, outer_columns_have }
 import ./mask { Halo, Mask, Side, band_has, band_height }
@@ -61,6 +61,12 @@ pub spec fn Sweep.outcome(self, picture: Picture) -> Picture {
 
 // The sweep that has the effect of this one and then another.
 pub fn Sweep.followed_by(take self, next: Sweep) -> Sweep {
+  claim every before: Picture {
+    result.outcome(before) == next.outcome((old self).outcome(before))
+  } by {
+    does_both(result, old self, next, before)
+  }
+
   edit last = @passes[@passes.size - 1]
   last.inverts_after = last.inverts_after != next.inverts_first
   last.crops_after = true

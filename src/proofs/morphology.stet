@@ -1,4 +1,4 @@
-// Why stamping by bars is right.
+// Why stamping by bars follows the rules, and so does each operation's sweep.
 
 part of morphology
 
@@ -299,4 +299,42 @@ proof fn shrunk_by_background(
     background.has(spot.x, spot.y)
       == (picture.is_in_frame(spot.x, spot.y) and not picture.has(spot.x, spot.y))
   }
+}
+
+proof fn sweep_follows_rules(sweep: Sweep, operation: Operation, brush: Brush, before: Picture) {
+  require sweep.inverts_first == (operation is :shrink),
+    sweep.passes.size == if operation is :close_cracks { 2 } else { 1 }
+  require every pass in sweep.passes {
+    pass.inverts_after == (operation is not :grow) and not pass.crops_after and every at: Spot {
+      brush.has(at.x, at.y) == columns_have(pass.column_counts, at.x, at.y)
+    }
+  }
+
+  claim sweep.outcome(before) == operation.outcome(before, brush)
+
+  prove every x in 0..before.width {
+    every y in 0..before.height {
+      sweep.outcome(before).has(x, y) == operation.outcome(before, brush).has(x, y)
+    }
+  } by {
+    tiles.next_plane(sweep, before, sweep.passes.size - 1, x, y)
+    prove every pass in sweep.passes {
+      every spot: Spot {
+        columns_have(pass.column_counts, x - spot.x, y - spot.y)
+          == brush.has(spot.x - x, spot.y - y)
+      }
+    }
+
+    if operation is :close_cracks {
+      prove every spot: Spot {
+        sweep.plane(before, 1, spot.x, spot.y) != is_stamped(before, brush, spot.x, spot.y)
+      } by {
+        tiles.next_plane(sweep, before, 0, spot.x, spot.y)
+      }
+    }
+
+    cases operation
+  }
+
+  picture.same_pixels(sweep.outcome(before), operation.outcome(before, brush))
 }
