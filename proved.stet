@@ -1,0 +1,129 @@
+// Harm that must never happen, in a retoucher's terms. `clean` is proved to follow the rules in
+// src/brush_rules.stet and src/region_rules.stet, so these are a check on the rules themselves.
+
+import ./src/brush { Brush }
+import ./src/brush_rules { closed, grown, is_stamped, shrunk }
+import ./src/mask { Mask }
+import ./src/picture { Picture, Spot }
+import ./src/region_rules { Task, has_no_repeats, with_holes_filled, without_specks }
+
+pub proof fn repairs_go_one_way(
+  picture: Picture,
+  under: Int,
+  marks: Mask?,
+  brush: Brush,
+  x: Int,
+  y: Int,
+) {
+  // Filling holes and closing cracks never take product away.
+  claim if picture.has(x, y) { with_holes_filled(picture, under, marks).has(x, y) }
+  claim if picture.has(x, y) { closed(picture, brush).has(x, y) } by {
+    spec source = Spot { x, y }
+    prove picture.has(source.x, source.y)
+  }
+
+  // Removing specks never adds any.
+  claim if without_specks(picture, under, marks).has(x, y) { picture.has(x, y) }
+}
+
+// Whether each of some pixels has one color, and is a step along a row or a column from an earlier
+// one.
+spec fn is_patch(picture: Picture, is_product: Bool, spots: [Spot]) -> Bool {
+  spots.size > 0
+    and (every spot in spots { picture.has(spot.x, spot.y) == is_product })
+    and every j in 1..spots.size {
+      any i in 0..j {
+        (spots[i].x - spots[j].x).abs() + (spots[i].y - spots[j].y).abs() == 1
+      }
+    }
+}
+
+// Background is never filled if it leads out of the frame, has as many pixels as the limit, or has
+// one that's marked exclude.
+pub proof fn gaps_stay_open(picture: Picture, under: Int, exclude: Mask?, gap: [Spot]) {
+  require is_patch(picture, false, gap)
+  require (any spot in gap { not picture.is_in_frame(spot.x, spot.y) })
+    or is_large_or_marked(gap, under, exclude)
+  claim every spot in gap {
+    not with_holes_filled(picture, under, exclude).has(spot.x, spot.y)
+  }
+
+  patch_stays(Task { picture, removes_specks: false, under, marks: exclude }, gap)
+}
+
+// Product is never removed if it has as many pixels as the limit, or has one that's marked keep.
+pub proof fn pieces_stay(picture: Picture, under: Int, keep: Mask?, piece: [Spot]) {
+  require is_patch(picture, true, piece), is_large_or_marked(piece, under, keep)
+  claim every spot in piece { without_specks(picture, under, keep).has(spot.x, spot.y) }
+
+  patch_stays(Task { picture, removes_specks: true, under, marks: keep }, piece)
+}
+
+spec fn is_large_or_marked(spots: [Spot], under: Int, marks: Mask?) -> Bool {
+  (has_no_repeats(spots) and spots.size >= under)
+    or (marks is some(marked) and any spot in spots { marked.has(spot.x, spot.y) })
+}
+
+proof fn patch_stays(task: Task, spots: [Spot]) {
+  require is_patch(task.picture, task.removes_specks, spots)
+  require (any spot in spots { not task.picture.is_in_frame(spot.x, spot.y) })
+    or is_large_or_marked(spots, task.under, task.marks)
+  claim every spot in spots { not task.flips(spot) }
+
+  patch_is_joined(task, spots, spots.size)
+  region_rules.counted(task, spots[0], spots)
+  region_rules.is_flippable(task, spots[0])
+  prove every spot in spots { task.flips(spot) == task.flips(spots[0]) } by {
+    region_rules.same_region(task, spots[0], spot)
+  }
+}
+
+proof fn patch_is_joined(task: Task, spots: [Spot], count: Int) {
+  require is_patch(task.picture, task.removes_specks, spots), 1 <= count <= spots.size
+  claim every j in 0..count { task.joins(spots[0], spots[j]) }
+
+  region_rules.joins_itself(task, spots[0])
+  if count > 1 {
+    patch_is_joined(task, spots, count - 1)
+    prove every i in 0..count - 1 {
+      if task.touches(spots[i], spots[count - 1]) { task.joins(spots[0], spots[count - 1]) }
+    } by {
+      region_rules.joins_neighbor(task, spots[0], spots[i], spots[count - 1])
+    }
+  }
+}
+
+// A pixel of background that has product on all four sides is filled, so the rules do fill
+// something.
+pub proof fn pinholes_are_filled(picture: Picture, x: Int, y: Int) {
+  require picture.has(x - 1, y), picture.has(x + 1, y), picture.has(x, y - 1), picture.has(x, y + 1)
+  claim with_holes_filled(picture, 2, none).has(x, y)
+
+  spec task = Task { picture, removes_specks: false, under: 2, marks: none }
+  spec pinhole = Spot { x, y }
+  if not picture.has(x, y) {
+    region_rules.holds_regions(task, pinhole, spot => spot == pinhole)
+    region_rules.counted(task, pinhole, [pinhole])
+    region_rules.is_flippable(task, pinhole)
+  }
+}
+
+// With a brush that's one row high, what a row becomes depends on no other row.
+pub proof fn rows_dont_leak(a: Picture, b: Picture, brush: Brush, x: Int, y: Int) {
+  require a.width == b.width,
+    a.height == b.height,
+    every u in 0..a.width { a.has(u, y) == b.has(u, y) }
+  require every at: Spot {
+    if brush.has(at.x, at.y) { at.y == 0 }
+  }
+
+  claim grown(a, brush).has(x, y) == grown(b, brush).has(x, y)
+  claim shrunk(a, brush).has(x, y) == shrunk(b, brush).has(x, y)
+  claim closed(a, brush).has(x, y) == closed(b, brush).has(x, y)
+
+  prove every spot: Spot {
+    if spot.y == y {
+      is_stamped(a, brush, spot.x, spot.y) == is_stamped(b, brush, spot.x, spot.y)
+    }
+  }
+}
