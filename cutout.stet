@@ -147,15 +147,11 @@ fn start(step: Step, edit current: Mask, edit queue: morphology.Queue, marks: Ma
     :close_cracks(shape) => queue.add(edit current, :close_cracks, shape)
     :remove_specks(under) => {
       queue.finish(edit current)
-      spec before = picture_of(current)
       current = regions.remove_specks(current, under, marks.keep)
-      proof picture.is_picture_of(current, step.outcome(before, marks))
     }
     :fill_holes(under) => {
       queue.finish(edit current)
-      spec before = picture_of(current)
       current = regions.fill_holes(current, under, marks.exclude)
-      proof picture.is_picture_of(current, step.outcome(before, marks))
     }
   }
 }

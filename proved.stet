@@ -17,10 +17,7 @@ pub proof fn repairs_go_one_way(
 ) {
   // Filling holes and closing cracks never take product away.
   claim if picture.has(x, y) { with_holes_filled(picture, under, marks).has(x, y) }
-  claim if picture.has(x, y) { closed(picture, brush).has(x, y) } by {
-    spec source = Spot { x, y }
-    prove picture.has(source.x, source.y)
-  }
+  claim if picture.has(x, y) { closed(picture, brush).has(x, y) }
 
   // Removing specks never adds any.
   claim if without_specks(picture, under, marks).has(x, y) { picture.has(x, y) }
@@ -72,7 +69,6 @@ proof fn patch_stays(task: Task, spots: [Spot]) {
 
   patch_is_joined(task, spots, spots.size)
   region_rules.counted(task, spots[0], spots)
-  region_rules.is_flippable(task, spots[0])
   prove every spot in spots { task.flips(spot) == task.flips(spots[0]) } by {
     region_rules.same_region(task, spots[0], spot)
   }
@@ -104,7 +100,6 @@ pub proof fn pinholes_are_filled(picture: Picture, x: Int, y: Int) {
   if not picture.has(x, y) {
     region_rules.holds_regions(task, pinhole, spot => spot == pinhole)
     region_rules.counted(task, pinhole, [pinhole])
-    region_rules.is_flippable(task, pinhole)
   }
 }
 

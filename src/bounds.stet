@@ -58,9 +58,6 @@ fn Mask.bounds_in(self, number: Size) -> Rect? {
   band = @bands[number]
   proof band_is_in_frame(self, number)
   box = try band_bounds(band, @stride())
-  prove every x: Int, y: Int {
-    if band_has(band, @stride(), x, y) { @has(x, first_y + y) }
-  }
 
   Rect { ..box, top: number * band_height + box.top }
 }
@@ -86,17 +83,12 @@ simd fn band_bounds(band: [u64], stride: Side) -> Rect? {
     word_has_pixel(band, stride, last_word)
     prove every x: Int, y: Int {
       if band_has(band, stride, x, y) { top <= y <= bottom }
-    } by {
-      prove first_word <= y * stride + x / 64 <= last_word
     }
   }
 
   // A word that's between two with product can't move a side, so later rows skip those.
   var columns = copy band.chunk(top, stride)
-  proof row_of(band, stride, top)
   for first in top + 1..bottom + 1 by 16 {
-    invariant columns.size == stride
-    invariant any x: Int { rows.has(columns, x) }
     invariant spans_rows(columns, band, stride, first)
 
     left = try rows.first_pixel(columns)

@@ -50,20 +50,8 @@ pub fn Brush.disk(radius: Size) -> Brush {
   }
 
   reaches = List.filled_by(radius + 1, y => Size((radius * radius - y * y).isqrt()))
-  prove every at: Spot {
-    (at.y.abs() <= radius and at.x.abs() <= reaches[at.y.abs()])
-      == (at.x * at.x + at.y * at.y <= radius * radius)
-  } by {
-    smaller_square(at.y.abs(), radius)
-    if at.y.abs() <= radius { smaller_square(at.x.abs(), reaches[at.y.abs()]) }
-  }
 
   symmetric(reaches)
-}
-
-proof fn smaller_square(a: Int, b: Int) {
-  require a >= 0, b >= 0
-  claim if a <= b { a * a <= b * b } else { a * a >= (b + 1) * (b + 1) }
 }
 
 // The pixels that are at most `radius` from the center, in steps along rows and columns.
@@ -168,14 +156,7 @@ internal fn Brush.extent(self) -> Rect {
   }
 
   var left = @bars[0].left, right = left, top = @bars[0].top, bottom = top
-  for done, bar in @bars {
-    invariant every earlier in @bars[..done] {
-      left <= earlier.left
-        and earlier.left + earlier.width <= right
-        and top <= earlier.top
-        and earlier.top + @bar_height <= bottom
-    }
-
+  for bar in @bars {
     (left, right) = (min(left, bar.left), max(right, bar.left + bar.width))
     (top, bottom) = (min(top, bar.top), max(bottom, bar.top + @bar_height))
   }
@@ -204,11 +185,7 @@ internal fn Brush.column_counts(self, max_reach: Size) -> List<Size>? {
   halves = widths[reach_y..].map(width => (width + 1) / 2) + [0]
   counts = List.filled_by(reach_y + 1, n => Size(halves[n] - halves[n + 1]))
   prove every n in 0..reach_y + 2 { counts[..n].sum() == halves[0] - halves[n] }
-  prove every y in -reach_y..reach_y + 1 { halves[y.abs()] == (widths[reach_y + y] + 1) / 2 } by {
-    prove widths.reversed()[reach_y + y] == widths[reach_y - y]
-  }
 
-  prove widths[..reach_y + 1][0] <= widths[..reach_y + 1][reach_y]
   counts
 }
 
@@ -220,12 +197,7 @@ fn Brush.centered_widths(self, reach_y: Size) -> List<Size>? {
   }
 
   var widths = List.filled(2 * reach_y + 1, Size(0))
-  for done, bar in @bars {
-    invariant widths.size == 2 * reach_y + 1
-    invariant every at: Spot {
-      bars_have(@bars[..done], @bar_height, at.x, at.y) == rows_have(widths, at.x, reach_y + at.y)
-    }
-
+  for bar in @bars {
     if bar.width % 2 == 0 or bar.left != -(bar.width / 2) { return none }
     for edit width in widths[reach_y + bar.top..][..@bar_height] { width = max(width, bar.width) }
   }

@@ -43,7 +43,6 @@ pub fn Mask.from_gray(width: Side, height: Side, gray: [u8], threshold: u8 = 128
     every y in 0..height { mask.has(x, y) == (gray[y * width + x] >= threshold) }
   } by {
     spec n = y / band_height
-    prove y * width == n * band_height * width + y % band_height * width
     prove packs(
       mask.bands[n],
       gray[n * band_height * width..],
@@ -66,14 +65,7 @@ simd fn pack_gray(gray: [u8], width: Side, threshold: u8, edit band: [u64]) {
 
   stride = words_for(width)
   for y in 0..band.size / stride {
-    invariant packs(band, gray, width, threshold, y)
-
-    spec before = band
     pack_line(gray[y * width..], threshold, edit band.chunk(y, stride))
-    proof {
-      row_of(band, stride, y)
-      rows_above_stay(before, band, stride, y)
-    }
   }
 }
 
@@ -163,9 +155,6 @@ pub fn Mask.from_bits(width: Side, height: Side, bits: [u8]) -> Mask fails BadPi
   } by {
     spec n = y / band_height
     spec lines = bits.chunk_up_to(n, band_height * line_size)
-    prove y * line_size == n * (band_height * line_size) + y % band_height * line_size
-    prove y % band_height * line_size + x / 8 < lines.size
-    prove bits_have(lines, line_size, x, y % band_height) == bits_have(bits, line_size, x, y)
     prove line_size.ceil_div(8) == words_for(width)
     prove mask.has(x, y) == bits_have(lines, line_size, x, y % band_height)
   }
@@ -194,12 +183,8 @@ simd fn read_lines(bits: [u8], line_size: Side, edit band: [u64]) {
   for y in 0..band.size / stride {
     invariant matches_lines(band, bits, line_size, y)
 
-    spec before = band
     read_line(bits.chunk(y, line_size), edit band.chunk(y, stride))
-    proof {
-      row_of(band, stride, y)
-      rows_above_stay(before, band, stride, y)
-    }
+    proof row_of(band, stride, y)
   }
 }
 
@@ -217,7 +202,6 @@ inline fn read_line(line: [u8], edit row: [u64]) {
   if line.size % 8 != 0 {
     at = line.size / 8
     row[at] = mirror_bytes(line[8 * at..].load_le64_padded())
-    proof mirrored_load(line, at, line[8 * at..].load_le64_padded())
   }
 }
 

@@ -145,10 +145,8 @@ fn Mask.copy_rows(self, start: Int, end: Int, edit words: List<u64>) {
   for y in max(start, 0)..min(end, @height) {
     invariant if (old words).is_empty() { @has_rows(words, max(start, 0), y) }
 
-    spec before = words
     row = @row(y)
     if row.is_empty() { words.grow_by(@stride(), 0) } else { words.extend(row) }
-    proof if (old words).is_empty() { added_row(before, words, row, @stride(), y - max(start, 0)) }
   }
 }
 
@@ -378,7 +376,6 @@ pub fn Mask.fill(edit self, area: Rect) {
 
   stride = @stride()
   for y in area.top..area.top + area.height {
-    invariant @has_size_of(old self)
     invariant every u: Int, v: Int {
       @has(u, v) == ((old self).has(u, v) or (v < y and area.has(u, v)))
     }

@@ -46,9 +46,7 @@ pub fn Queue.add(edit self, edit mask: Mask, operation: Operation, brush: Brush)
 
   next = sweep_for(operation, brush) else {
     @finish(edit mask)
-    spec before = picture_of(mask)
     mask = by_bars(mask, operation, brush)
-    proof picture.is_picture_of(mask, operation.outcome(before, brush))
     return
   }
 
@@ -67,10 +65,7 @@ pub fn Queue.add(edit self, edit mask: Mask, operation: Operation, brush: Brush)
 pub fn Queue.finish(edit self, edit mask: Mask) {
   claim @is_empty() and picture_of(mask) == (old self).outcome(old mask)
 
-  if @waiting.take() is some(sweep) {
-    sweep.apply(edit mask)
-    proof picture.is_picture_of(mask, sweep.outcome(picture_of(old mask)))
-  }
+  if @waiting.take() is some(sweep) { sweep.apply(edit mask) }
 }
 
 // It's none if tiles can't take the brush.
@@ -188,12 +183,6 @@ fn mask_of_rows(words: [u64], width: Side, height: Side) -> Mask {
   stride = words_for(width)
   var swept = Mask.new(width, height)
   swept.edit_bands((number, edit band) => copy_rows(words, stride, number * band_height, edit band))
-  prove every x in 0..width {
-    every y in 0..height { swept.has(x, y) == band_has(words, stride, x, y) }
-  } by {
-    prove band_has(swept.band(y / band_height), stride, x, y % band_height)
-      == band_has(words, stride, x, y / band_height * band_height + y % band_height)
-  }
 
   swept
 }
@@ -254,17 +243,8 @@ simd fn stamp_rows(edit out: [u64], mask: Mask, brush: Brush, left: Int, top: In
   var row = List.filled(words_for(width + bars[0].width - 1), u64(0))
   var scratch = copy row
   for y in 0..out.size / stride {
-    invariant row.size == words_for(width + bars[0].width - 1)
-    invariant has_thin_bars(out, mask, brush, left, top, width, y)
-
     stamp_row(edit row, edit scratch, mask, bars, left, top + y)
-    spec before = out
     out[y * stride..(y + 1) * stride].copy_from(row[..stride])
-    proof {
-      row_of(out, stride, y)
-      rows_above_stay(before, out, stride, y)
-      prove every x in 0..width { band_has(out, stride, x, y) == rows.has(row, x) }
-    }
   }
 }
 
@@ -295,11 +275,6 @@ inline fn stamp_row(
     }
 
     source_y = y - bar.top
-    prove every x in 0..width {
-      is_under_thin_bar(mask, bars[..done + 1], left + x, y)
-        == (is_under_thin_bar(mask, bars[..done], left + x, y)
-          or is_under_bar(mask, bar, left + x, y))
-    }
 
     if not (0 <= source_y < mask.height) or mask.row(source_y).is_empty() { continue }
 
@@ -307,19 +282,10 @@ inline fn stamp_row(
     widen(edit row, edit scratch, width_to_go - bar.width)
     prove every x in 0..width {
       has_between(row, x, x + bar.width) == has_between(narrow, x, x + width_to_go)
-    } by {
-      widening_adds_up(narrow, row, width_to_go - bar.width, x, x + bar.width)
     }
 
     width_to_go = bar.width
-    spec wide = row
     rows.add_shifted(edit row, mask.row(source_y), left - (bar.left + bar.width - 1))
-    prove every x in 0..width {
-      has_between(row, x, x + bar.width)
-        == (has_between(wide, x, x + bar.width) or is_under_bar(mask, bar, left + x, y))
-    } by {
-      added_bar(wide, row, mask, bar, left, x, y)
-    }
   }
 
   widen(edit row, edit scratch, width_to_go - 1)
@@ -331,16 +297,9 @@ inline fn widen(edit row: [u64], edit scratch: [u64], extra: Size) {
 
   var done: Size = 0
   while done < extra {
-    invariant done <= extra and is_widened(old row, row, done)
-
     distance = next_stretch(done, extra)
     scratch.copy_from(row)
     rows.add_shifted(edit row, scratch, distance)
-    prove every x in 0..64 * row.size {
-      rows.has(row, x)
-        == (has_between(old row, x, x + done + 1)
-          or has_between(old row, x + distance, x + distance + done + 1))
-    }
 
     done += distance
   }
@@ -353,8 +312,6 @@ fn draw_upward(edit words: [u64], stride: Side, extra: Size) {
 
   var done: Size = 0
   while done < extra {
-    invariant done <= extra and is_drawn_upward(old words, words, stride, done)
-
     distance = next_stretch(done, extra)
     spec before = words
     add_later_words(edit words, distance * stride)

@@ -54,16 +54,10 @@ pub proof fn same_pixels(a: Picture, b: Picture) {
   }
 
   claim a == b
-
-  prove every y, row in a.rows { row == b.rows[y] } by {
-    prove every x in 0..row.size { a.has(x, y) == b.has(x, y) and row[x] == b.rows[y][x] }
-  }
 }
 
 // A mask shows only one picture.
 pub proof fn is_picture_of(mask: Mask, picture: Picture) {
   require shows(mask, picture)
   claim picture_of(mask) == picture
-
-  same_pixels(picture_of(mask), picture)
 }

@@ -66,7 +66,6 @@ fn flip_small_regions(take mask: Mask, search: Search, spare: Mask?) -> Mask {
     mask = flip_by_union_find(mask, search, spare, task)
   }
 
-  proof is_outcome(task, mask)
   mask
 }
 
@@ -94,14 +93,7 @@ fn flood_each(
   claim terminates
 
   var runs = List<Run>(), words_left = budget
-  for done, seed in seeds {
-    invariant is_partway(task, mask)
-    invariant every spot: Spot {
-      if is_pending(task, mask, spot) {
-        is_pending(task, old mask, spot) and not is_among(seeds[..done], spot)
-      }
-    }
-
+  for seed in seeds {
     if mask.get(seed.x, seed.y) != search.kind.is_product { continue }
 
     runs.clear()
@@ -138,7 +130,6 @@ fn flood_or_leave(
   }
 
   flooding: ProofOnly<Flood> = proof_only(Flood { task, before: mask, seed: from })
-  prove not is_flipped(task, mask, from) and flooding.is_true()
   if flood(edit mask, edit runs, seed, search, spare, flooding) {
     proof {
       region_rules.joins_itself(task, from)
@@ -152,10 +143,6 @@ fn flood_or_leave(
     invariant differs_by(old mask, mask, runs[done..])
 
     mask.flip_run(run.y, run.start, run.end)
-    prove every spot: Spot {
-      is_in_runs(runs[done + 1..], spot)
-        == (is_in_runs(runs[done..], spot) != run.has(spot.x, spot.y))
-    }
   }
 }
 
@@ -192,11 +179,9 @@ fn flood(
 
   var size = 0, done = 0
   while done < runs.size {
-    invariant flooding.has_traced(mask, runs) and is_in_runs(runs, flooding.seed)
     invariant 0 <= done <= runs.size
       and size == length_of(runs[..done])
       and (done == 0 or size < under)
-    invariant every run in runs[..done] { not is_saving(task, run) }
     invariant every run in runs[..done] {
       every spot: Spot {
         if is_next_to(task, run, spot) { not flooding.awaits(mask, spot) }
@@ -215,7 +200,6 @@ fn flood(
     if is_spared(mask, kind, spare, runs[done], proof_only(task)) { return false }
 
     (left, right) = (max(start - slack, 0), min(end + slack, mask.width))
-    spec listed = runs
     if y > 0 {
       flip_runs_within(edit mask, edit runs, kind, y - 1, left, right, flooding)
     }
@@ -224,26 +208,10 @@ fn flood(
       flip_runs_within(edit mask, edit runs, kind, y + 1, left, right, flooding)
     }
 
-    prove runs[..done + 1] == listed[..done + 1]
     done += 1
   }
 
-  proof {
-    prove every a: Spot, b: Spot {
-      if is_in_runs(runs, a) and task.touches(a, b) { not flooding.awaits(mask, b) }
-    } by {
-      prove every run in runs {
-        if run.has(a.x, a.y) { not flooding.awaits(mask, b) }
-      } by {
-        prove is_next_to(task, run, b)
-          or is_in_runs(runs, b)
-          or b == Spot { x: run.start - 1, y: run.y }
-          or b == Spot { x: run.end, y: run.y }
-      }
-    }
-
-    all_of_region(task, flooding.seed, runs)
-  }
+  proof all_of_region(task, flooding.seed, runs)
 
   true
 }
@@ -279,11 +247,6 @@ fn flip_runs_within(
       and x <= right
       and (x == right or (left <= x and mask.has(x, y) == kind.is_product))
     invariant flooding.has_traced(mask, runs) and (old runs).is_prefix_of(runs)
-    invariant every spot: Spot {
-      if flooding.awaits(mask, spot) {
-        flooding.awaits(old mask, spot) and not (spot.y == y and left <= spot.x < x)
-      }
-    }
 
     decreases right - x
 

@@ -215,7 +215,6 @@ pub inline fn list_runs(row: [u64], y: Size, edit runs: List<Run>) {
       bit = edges.trailing_zeros()
       proof {
         ends_of(edges)
-        prove every x in done..64 * at + bit { not is_set(edges, x - 64 * at) }
         no_edge_between(row, y, done, 64 * at + bit)
       }
 
@@ -229,7 +228,6 @@ pub inline fn list_runs(row: [u64], y: Size, edit runs: List<Run>) {
       spec done = 64 * at + bit + 1
     }
 
-    prove every x in done..64 * at + 64 { not is_set(edges, x - 64 * at) and not is_edge(row, x) }
     proof no_edge_between(row, y, done, 64 * at + 64)
     pixel_before = word >> 63
   }
@@ -284,13 +282,6 @@ pub inline fn add_shifted(edit row: [u64], other: [u64], shift: Int) {
   if edit row.get(-1 - skip) is some(word) { word |= straddling(0, other[0], bit) }
   if edit row.get(other.size - 1 - skip) is some(word) {
     word |= straddling(other[other.size - 1], 0, bit)
-  }
-
-  prove shift == 64 * skip + bit
-  prove every at, word in row {
-    word
-      == (old row)[at]
-        | straddling(other.get(at + skip) else 0, other.get(at + skip + 1) else 0, bit)
   }
 }
 

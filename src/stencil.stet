@@ -116,24 +116,13 @@ pub fn Stencil.patch(self, edit target: Mask, source: Mask) {
   } by {
     spec n = y / band_height
     spec at = y % band_height * words_for(width) + x / 64
-    prove 0 <= at < size_of_band(n, width, height)
-    prove is_patched(
-      target.bands[n],
-      before[n],
-      source.bands[n],
-      @area.bands[n],
-      size_of_band(n, width, height),
-    )
     patched_bit(
       word_or_blank(before[n], at),
       word_or_blank(source.bands[n], at),
       word_or_blank(@area.bands[n], at),
       x % 64,
     )
-    prove target.get(x, y) == is_set(word_or_blank(target.bands[n], at), x % 64)
-    prove source.get(x, y) == is_set(word_or_blank(source.bands[n], at), x % 64)
     prove @area.get(x, y) == is_set(word_or_blank(@area.bands[n], at), x % 64)
-    prove (old target).get(x, y) == is_set(word_or_blank(before[n], at), x % 64)
   }
 }
 

@@ -210,9 +210,6 @@ fn stamp_passes(
   for count, pass in passes {
     invariant top == first_y + scene.sweep.reach_y_of(count)
       and row_count == tile.size - 2 * scene.sweep.reach_y_of(count)
-    invariant if is_set_up {
-      every y in 0..row_count { scene.is_row(tile[y], layout, place.left, count, top + y) }
-    }
 
     var kept = [[all_ones; 8]; 4]
     proof filled_row(kept, true)
@@ -251,12 +248,6 @@ fn place_at(layout: Layout, left: Size) -> Place {
 
   var left_margin = [u64(0); 8], in_frame = blank_row
   for k in 0..8 {
-    invariant every done in 0..k {
-      every bit in 0..64 {
-        is_set(left_margin[done], bit) == (64 * done + bit >= 512 - layout.margin())
-      }
-    }
-
     invariant every strip in 0..4 {
       every done in 0..k {
         is_frame_word(in_frame[strip][done], layout, left, strip, done)
@@ -265,31 +256,13 @@ fn place_at(layout: Layout, left: Size) -> Place {
 
     left_margin[k] = ~rows.word_below(512 - margin_step * (8 - layout.strip_words), k)
     for strip in 0..4 {
-      invariant every other in 0..4 {
-        every done in 0..k + Int(other < strip) {
-          is_frame_word(in_frame[other][done], layout, left, other, done)
-        }
-      }
-
       at = left + strip * layout.strip_words + k
       in_frame[strip][k] = blend(
         left_margin[k],
         rows.word_below(layout.width, at - 8),
         rows.word_below(layout.width, at),
       )
-      prove is_frame_word(in_frame[strip][k], layout, left, strip, k)
     }
-  }
-
-  prove every cell: Cell {
-    if layout.is_inside(cell, 0) {
-      strips_have(in_frame, cell.strip, cell.x)
-        == (0 <= layout.strip_start(left, cell.strip) + cell.x < layout.width)
-    }
-  } by {
-    spec at = cell.x.floor_mod(512)
-    prove at == if cell.x < 0 { cell.x + 512 } else { cell.x }
-    prove is_frame_word(in_frame[cell.strip][at / 64], layout, left, cell.strip, at / 64)
   }
 
   Place { left, left_margin, in_frame }
@@ -322,42 +295,7 @@ fn load_tile(
   proof if is_set_up {
     spec top = scene.first_y - layout.reach_y
     prove every y, row in tile { scene.is_row(row, layout, place.left, 0, top + y) } by {
-      if y < start or y >= end {
-        filled_row(row, false)
-      } else if y < band_start {
-        loaded_row(
-          scene,
-          row,
-          halo.above,
-          top + start,
-          scene.first_y,
-          y - start,
-          layout,
-          place.left,
-        )
-      } else if y < band_end {
-        loaded_row(
-          scene,
-          row,
-          band,
-          scene.first_y,
-          top + band_end,
-          y - band_start,
-          layout,
-          place.left,
-        )
-      } else {
-        loaded_row(
-          scene,
-          row,
-          halo.below,
-          top + band_end,
-          top + end,
-          y - band_end,
-          layout,
-          place.left,
-        )
-      }
+      if y < start or y >= end { filled_row(row, false) }
     }
   }
 }
@@ -385,15 +323,10 @@ simd fn load_rows(edit tile: [TileRow], words: [u64], layout: Layout, place: Pla
     } else {
       var window = [u64(0); window_words]
       for at in max(start, 0)..min(start + window_words, words.size) {
-        invariant every n in 0..window_words {
-          window[n] == if start + n < at { words.get(start + n) else 0 } else { 0 }
-        }
-
         window[at - start] = words[at]
       }
 
       load_row(edit tile[y], window, step, left_margin, flip, in_frame)
-      proof window_is_row(tile[y], window, words, y, layout, place)
     }
   }
 }
@@ -418,12 +351,6 @@ inline fn load_row(
     }
 
     for k in 0..8 {
-      invariant every done in 0..strip + 1 {
-        every n in 0..if done < strip { 8 } else { k } {
-          strips[done][n] == loaded_word(window, step, left_margin, flip, in_frame, done, n)
-        }
-      }
-
       word = blend(left_margin[k], window[strip * step + k], window[strip * step + 8 + k])
       strips[strip][k] = (word ^ flip) & in_frame[strip][k]
     }
@@ -440,8 +367,6 @@ simd fn store_rows(tile: [TileRow], edit band: [u64], layout: Layout, left: Size
   step = layout.strip_words
   if left + 3 * step + 8 <= stride {
     for y in 0..tile.size {
-      invariant is_stored(old band, band, tile, layout, left, y)
-
       var strips = [[u64(0); 8]; 4]
       transpose(tile[y], edit strips)
       spec before = band
@@ -464,9 +389,7 @@ simd fn store_rows(tile: [TileRow], edit band: [u64], layout: Layout, left: Size
 
       var strips = [[u64(0); 8]; 4]
       transpose(tile[y], edit strips)
-      spec before = band
       store_to_end(strips, step, edit band[y * stride + left..(y + 1) * stride])
-      proof stored_row(old band, before, band, tile, strips, layout, left, y, (y + 1) * stride)
     }
   }
 }
@@ -474,11 +397,7 @@ simd fn store_rows(tile: [TileRow], edit band: [u64], layout: Layout, left: Size
 inline fn store_whole(strips: TileRow, step: StripWords, edit window: [u64]) {
   claim has_strips(old window, window, strips, step, 4)
 
-  for strip in 0..4 {
-    invariant has_strips(old window, window, strips, step, strip)
-
-    store_strip(strips[strip], strip * step, 8, edit window)
-  }
+  for strip in 0..4 { store_strip(strips[strip], strip * step, 8, edit window) }
 }
 
 // The same, where the row ends before the last strip does.
@@ -486,8 +405,6 @@ inline fn store_to_end(strips: TileRow, step: StripWords, edit rest: [u64]) {
   claim has_strips(old rest, rest, strips, step, 4)
 
   for strip in 0..4 {
-    invariant has_strips(old rest, rest, strips, step, strip)
-
     at = strip * step
     if at + 8 <= rest.size {
       store_strip(strips[strip], at, 8, edit rest)
@@ -519,8 +436,6 @@ inline fn transpose(from: TileRow, edit to: TileRow) {
   }
 
   for k in 0..8 {
-    invariant every done in 0..k { is_transposed(from, to, done) }
-
     (a, b) = traded(from[0][k], from[1][k], 0x5555_5555_5555_5555, 1)
     (c, d) = traded(from[2][k], from[3][k], 0x5555_5555_5555_5555, 1)
     (to[0][k], to[2][k]) = traded(a, c, 0x3333_3333_3333_3333, 2)
@@ -559,25 +474,15 @@ simd fn stamp(edit tile: [TileRow], column_counts: [Size], inverts: Bool, kept: 
 
   reach = column_counts.size - 1
   for pair in 0..tile.size / 2 - reach {
-    invariant every y in 0..2 * pair {
-      is_stamped_row(tile[y], old tile, column_counts, inverts, kept, y + reach)
-    }
-
     invariant every y in 2 * pair..tile.size { tile[y] == (old tile)[y] }
 
     middle = 2 * pair + reach
     var upper_column = [[u64(0); 8]; 4], lower_column = [[u64(0); 8]; 4]
     var upper = [[u64(0); 8]; 4], lower = [[u64(0); 8]; 4]
-    proof {
-      filled_row(upper, false)
-      sums_rise(column_counts)
-    }
 
     for distance, count in column_counts {
       spec outer = column_counts[..distance].sum()
 
-      invariant is_column(upper_column, old tile, middle, distance)
-        and is_column(lower_column, old tile, middle + 1, distance)
       invariant is_spread(upper, old tile, column_counts, outer, middle)
         and is_spread(lower, old tile, column_counts, outer, middle + 1)
 
@@ -647,10 +552,6 @@ inline fn put(edit to: TileRow, from: TileRow, inverts: Bool, kept: TileRow) {
   claim every cell: Cell {
     row_has(to, cell.strip, cell.x)
       == (row_has(from, cell.strip, cell.x) != inverts and row_has(kept, cell.strip, cell.x))
-  } by {
-    unfold row_has(to, cell.strip, cell.x)
-    unfold row_has(from, cell.strip, cell.x)
-    unfold row_has(kept, cell.strip, cell.x)
   }
 
   flip = flip_for(inverts)

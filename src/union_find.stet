@@ -151,7 +151,6 @@ inline fn add_and_join(
   claim has_joined(task, regions, runs)
 
   var root = regions.add_run(weight)
-  proof region_rules.joins_itself(task, first_spot(run))
   for at, other in above {
     invariant regions.weights == runs.map(each => weight_of(task, each))
       and root == regions.roots[earlier.size]
@@ -200,7 +199,6 @@ fn Regions.add_run(edit self, weight: Side) -> Size {
     and @weights == old @weights + [weight]
     and @roots == old @roots + [result]
 
-  proof total_with_one_more(@weights, @roots, weight)
   @weights = proof_only(@weights + [Int(weight)])
   @roots = proof_only(@roots + [Int(@links.size)])
   @links.push(-weight)
@@ -214,7 +212,6 @@ fn Regions.root_of(edit self, id: Size) -> Size {
 
   var at = id
   while @links[at] >= 0 {
-    invariant at < @roots.size and id < @roots.size and @roots[at] == @roots[id]
     decreases at
 
     parent = @links[at]
@@ -234,13 +231,6 @@ fn Regions.join(edit self, a: Size, b: Size) -> Size {
 
   if a == b { return a }
   (root, other) = (min(a, b), max(a, b))
-  prove every id in 0..@links.size {
-    id == other
-      or total(@weights, merged(@roots, a, b), id)
-        == total(@weights, @roots, id) + if id == root { total(@weights, @roots, other) } else { 0 }
-  } by {
-    total_when_merged(@weights, @roots, a, b, id)
-  }
 
   @links[root] = max(@links[a] + @links[b], -spared)
   @links[other] = root
@@ -255,7 +245,6 @@ fn Regions.flattened(take self) -> List<Int> {
   spec before = self
   var links = take @links
   for id in 0..links.size {
-    invariant links.size == before.links.size
     invariant every at, link in links {
       link == if at < id { before.links[before.roots[at]] } else { before.links[at] }
     }

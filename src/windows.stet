@@ -115,7 +115,6 @@ fn flip_strips(edit mask: Mask, strips: [Strip], edit runs: List<Run>) {
   }
 
   for done, strip in strips {
-    invariant mask.has_size_of(old mask)
     invariant every spot: Spot {
       (mask.has(spot.x, spot.y) != (old mask).has(spot.x, spot.y))
         == is_in_strips(strips[..done], spot)
@@ -124,7 +123,6 @@ fn flip_strips(edit mask: Mask, strips: [Strip], edit runs: List<Run>) {
     spec before = mask
     rows.list_runs([strip.pixels], strip.y, edit runs)
     for at, run in runs {
-      invariant mask.has_size_of(old mask)
       invariant every spot: Spot {
         (mask.has(spot.x, spot.y) != before.has(spot.x, spot.y))
           == any earlier in runs[..at] { earlier.has(spot.x - strip.left, spot.y) }
@@ -341,9 +339,7 @@ inline fn settle(
   proof {
     scope_is_of(band, around, window, kind, under, x)
     if is_set_up {
-      fewer_rows(window.y, share.height(), window.stride)
       scope_is_true(band, left_over.flips_below, around, kind, under, window.left, x, window.y)
-      unfold is_head(share.task, scope.seed)
     }
   }
 
@@ -354,16 +350,7 @@ inline fn settle(
     :stays => {}
     :unknown => left_over.unsettled.push(Pixel { x, y: around.first_y + window.y })
     :small(depth) => {
-      proof if is_set_up {
-        only_marks_save(scope, found[1..depth + 1])
-        prove scope.is_ready_to_flip(
-          band,
-          left_over.flips_below,
-          around,
-          window,
-          found[1..depth + 1],
-        )
-      }
+      proof if is_set_up { only_marks_save(scope, found[1..depth + 1]) }
 
       flip_found(edit band, around, window, found[1..depth + 1], edit left_over.flips_below, scope)
     }
@@ -478,7 +465,6 @@ inline fn flood_down(
       and is_within(window.seed, open)
       and window.seed != 0
     goes_above(scope, pixels)
-    nothing_left(pixels, scope.opens[0], 0, kind)
   }
 
   if reach_of(pixels, kind) & (window.load_near(band, around, -1) ^ flip) != 0 { return :stays }
@@ -486,11 +472,8 @@ inline fn flood_down(
   var size = 0, columns = u64(0), passed_by = u64(0), row_start = window.top
   var depth: Size = 0
   while depth < window_height {
-    invariant row_start == window.top + depth * window.stride and depth + 1 < scope.opens.size
     invariant open == scope.opens[depth + 1]
-    invariant is_within(pixels, scope.region(depth + 1)) and is_whole(pixels, open)
     invariant scope.is_part(found, depth) and size == pixel_count(found[1..depth + 1])
-    invariant is_within(window.seed, if depth == 0 { pixels } else { found[1] })
     invariant if is_off_sides(columns) {
       every n in 1..depth + 1 { is_off_sides(found[n]) }
     }
@@ -522,7 +505,6 @@ inline fn flood_down(
     }
 
     touched = reach_of(pixels, kind) & open
-    proof is_blank(touched)
     if touched == 0 {
       if passed_by != 0 { return none }
       prove scope.is_settled(depth + 1, 0, found[depth])
@@ -559,7 +541,6 @@ fn flood_any_way(
 
   flip = flip_for(not kind.is_product)
   last = min(window_height, (band.size + around.below.size - window.top) / window.stride)
-  prove last < scope.opens.size
   (found[0], found[1], found[2]) = (0, 0, 0)
   var size = 0, columns = u64(0), depth: Size = 0, n: Size = 1
   while n <= depth + 1 {
@@ -600,7 +581,6 @@ fn flood_any_way(
 
       open_above = window.load_near(band, around, n - 2) ^ flip
       proof {
-        prove open_above == scope.opens[n - 1]
         nothing_left(fresh, open_above, found[n - 1], kind)
         if n == 1 { goes_above(scope, fresh) }
       }
@@ -649,16 +629,12 @@ inline fn runs_of(open: u64, touched: u64) -> u64 {
   var runs = (open & ~(open +% seeds)) | seeds
   proof {
     prove runs == carried(open, touched)
-    carry_stays_in_runs(open, touched, 0)
-    as_words(touched, runs)
-    as_words(runs, open)
     as_words((runs <<% 1) & open, runs)
     prove every others: u64 {
       if is_within(touched, others) and is_whole(others, open) { is_within(runs, others) }
     } by {
       as_words(touched, others)
       as_words(others, open)
-      as_words(runs, others)
       carry_stays_in_runs(open, touched, others)
     }
   }
@@ -676,11 +652,9 @@ inline fn runs_of(open: u64, touched: u64) -> u64 {
 
     decreases rows.all_ones - runs
 
-    prove runs | ((runs >> 1) & open) > runs by bits
     runs |= (runs >> 1) & open
   }
 
-  proof is_blank((runs >> 1) & open & ~runs)
   runs
 }
 
@@ -709,13 +683,11 @@ inline fn flip_found(
   in_band: Size = min(found.size, band_height - window.y)
   if window.has_any(around.spared, window.y, found[..in_band])
       or window.has_any(around.spared_below, 0, found[in_band..]) {
-    proof if is_set_up { marks_are_seen(scope, around, window, found, in_band) }
     return
   }
 
   proof if is_set_up {
     marks_are_seen(scope, around, window, found, in_band)
-    unfold share.is_partway(band, flips_below)
     prove every spot: Spot {
       if scope.finds(found, spot) { not share.did(band, flips_below, spot) }
     }
@@ -731,23 +703,12 @@ inline fn flip_found(
     }
 
     strip = Strip { y: around.first_y + window.y + n, left: window.left, pixels: found[n] }
-    prove if is_set_up {
-      every spot: Spot {
-        strip.has(spot) == (scope.finds(found, spot) and spot.y - scope.seed.y == n)
-      }
-    }
 
     flips_below.push(strip)
   }
 
   window.flip_rows(edit band, found[..in_band])
   proof if is_set_up {
-    prove every spot: Spot {
-      share.has_changed(band, spot)
-        == (share.has_changed(old band, spot)
-          or (scope.finds(found, spot) and spot.y - scope.seed.y < in_band))
-    }
-
     flipped_region(share, old band, old flips_below, band, flips_below, scope.seed)
   }
 }
@@ -804,18 +765,7 @@ inline fn Window.has_any(self, marks: [u64], y: Size, found: [u64]) -> Bool {
     invariant row_start == (y + n) * @stride
     invariant every done in 0..n { not @is_marked(marks, y + done, found[done]) }
 
-    if row_start >= marks.size {
-      prove every later in n..found.size { not @is_marked(marks, y + later, found[later]) } by {
-        fewer_rows(y + later, y + n, @stride)
-      }
-
-      break
-    }
-
-    proof {
-      loaded_pixels(self, marks, y + n)
-      is_blank(@word_in(marks, row_start) & pixels)
-    }
+    if row_start >= marks.size { break }
 
     if @load(marks, row_start) & pixels != 0 { return true }
     row_start += @stride
@@ -839,8 +789,6 @@ inline fn Window.flip_rows(self, edit band: [u64], found: [u64]) {
   claim @has_flipped(old band, band, found, found.size)
 
   for n, pixels in found {
-    invariant @has_flipped(old band, band, found, n)
-
     spec before = band
     row_start = @top + n * @stride
     band[row_start + @first_word()] ^= pixels <<% (@left % 64)

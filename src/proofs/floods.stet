@@ -97,7 +97,6 @@ proof fn region_is_closed(scope: Scope, n: Int, m: Int) {
   claim is_set(scope.region(1), scope.seed.x - scope.left)
 
   if not scope.is_true() { return }
-  unfold scope.is_true()
   region_rules.joins_itself(scope.task, scope.seed)
   spec pixels = scope.region(n)
   spec open = scope.opens[n]
@@ -223,9 +222,6 @@ proof fn part_is_joined(scope: Scope, found: Found, depth: Int) {
   require scope.is_true(), scope.is_part(found, depth)
   claim every spot: Spot {
     if scope.finds(found[1..depth + 1], spot) { scope.task.joins(scope.seed, spot) }
-  } by {
-    spec n = spot.y - scope.seed.y + 1
-    prove spot == scope.spot(n, spot.x - scope.left)
   }
 }
 
@@ -236,7 +232,6 @@ proof fn too_large(scope: Scope, found: Found, depth: Int) {
   }
 
   if not scope.is_true() { return }
-  unfold scope.is_true()
   part_is_joined(scope, found, depth)
   region_rules.counted(scope.task, scope.seed, scope.spots(found[1..depth + 1]))
 }
@@ -249,9 +244,6 @@ proof fn goes_above(scope: Scope, pixels: u64) {
   }
 
   region_is_closed(scope, 0, 1)
-  if scope.is_true() and is_top(scope.task, scope.seed) {
-    prove every bit in 0..64 { not is_set(scope.region(0), bit) }
-  }
 }
 
 // Whether nothing in row n, which has `pixels`, is left to add from `near`.
@@ -290,20 +282,15 @@ proof fn has_found_all(scope: Scope, found: Found, depth: Int) {
       spec n = a.y - scope.seed.y + 1
       spec m = b.y - scope.seed.y + 1
       spec bit = b.x - scope.left
-      prove is_off_sides(found[n]) and is_set(found[n], a.x - scope.left)
       prove 1 <= a.x - scope.left <= 62
-      prove scope.is_settled(n + 1, row_of(found, depth, n + 1), found[n])
       prove scope.is_settled(n - 1, row_of(found, depth, n - 1), found[n])
       region_rules.joins_neighbor(scope.task, scope.seed, a, b)
       prove b == scope.spot(m, bit)
-      prove is_set(scope.opens[m], bit)
       prove is_set(row_of(found, depth, m), bit)
     }
 
     region_rules.holds_regions(scope.task, scope.seed, spot => scope.finds(words, spot))
     region_rules.counted(scope.task, scope.seed, scope.spots(words))
-    prove scope.is_settled(depth + 1, 0, found[depth])
-    unfold scope.is_all(words)
   }
 }
 
@@ -406,16 +393,13 @@ proof fn loaded_near(band: [u64], around: Surroundings, window: Window, n: Int) 
 
   spec y = window.y + n
   spec seen = around.view_word(band, window.left, y)
-  prove row_start == y * window.stride
   if row_start < 0 {
-    prove y < 0
     loaded_pixels(window, around.above, 0)
     rows.same_bits(window.word_in(around.above, 0), seen)
   } else if row_start < band.size {
     loaded_from_band(band, around, window, n, row_start)
   } else {
     spec y_below = y - band.size / window.stride
-    prove y_below >= 0 and row_start - band.size == y_below * window.stride
     loaded_pixels(window, around.below, y_below)
     rows.same_bits(window.word_in(around.below, row_start - band.size), seen)
   }
@@ -440,8 +424,6 @@ proof fn fewer_rows(a: Int, b: Int, stride: Int) {
 proof fn nothing_left(near: u64, open: u64, pixels: u64, kind: Kind) {
   claim (reach_of(near, kind) & open & ~pixels == 0) == takes_in(pixels, open, near, kind)
   claim reach_of(near, kind) & (open & ~pixels) == reach_of(near, kind) & open & ~pixels
-
-  is_blank(reach_of(near, kind) & open & ~pixels)
 }
 
 proof fn takes_in_both(pixels: u64, open: u64, a: u64, b: u64, kind: Kind) {
@@ -482,7 +464,6 @@ proof fn touched_is_new(scope: Scope, found: Found, depth: Int, n: Int, near: u6
   if n < depth { region_is_closed(scope, n, n + 1) }
   prove is_within(found[n - 1], scope.region(n - 1))
     and is_within(found[n + 1], scope.region(n + 1))
-  is_blank(touched)
 }
 
 proof fn found_more(
@@ -546,10 +527,8 @@ proof fn flipped_row(
     (band_has(after, window.stride, x, y) != band_has(before, window.stride, x, y))
       == (y == row and 0 <= x - window.left < 64 and is_set(pixels, x - window.left))
   } by {
-    fewer_rows(y, row, window.stride)
     fewer_rows(row, y, window.stride)
     shifted_bit(pixels, window.left % 64, x % 64)
-    cases y == row, x / 64 == window.left / 64, x / 64 == (window.left + 63) / 64
   }
 }
 

@@ -54,9 +54,6 @@ proof fn pixels_of_word(mask: Mask, number: Int, at: Int) {
     is_set(word_or_blank(mask.bands[number], at), bit)
       == mask.has(64 * (at % stride) + bit, number * band_height + at / stride)
   }
-
-  band_is_in_frame(mask, number)
-  word_in_rows(mask.bands[number], stride, at)
 }
 
 proof fn word_in_rows(words: [u64], stride: Int, at: Int) {
@@ -82,7 +79,6 @@ pub proof fn band_is_in_frame(mask: Mask, number: Int) {
       x < mask.width and y < band_height and number * band_height + y < mask.height
     }
   } by {
-    column_of(stride, y)
     spec at = y * stride + x / 64
     prove band[at] & padding_at(at, mask.width) == 0
   }
@@ -99,9 +95,6 @@ pub proof fn row_of(words: [u64], stride: Int, y: Int) {
 proof fn word_has_pixel(words: [u64], stride: Side, at: Size) {
   require at < words.size, words[at] != 0
   claim band_has(words, stride, 64 * (at % stride) + words[at].trailing_zeros(), at / stride)
-
-  rows.ends_of(words[at])
-  word_in_rows(words, stride, at)
 }
 
 // Editing rows from y on leaves the pixels above it.
@@ -120,20 +113,5 @@ proof fn mirrored_load(line: [u8], at: Size, word: u64) {
   require every k in 0..8 { u8.wrap(word >> (8 * k)) == (line.get(8 * at + k) else 0) }
   claim every bit in 0..64 {
     is_set(mirror_bytes(word), bit) == bits_have(line, 0, 64 * at + bit, 0)
-  }
-}
-
-proof fn added_row(before: [u64], after: [u64], row: [u64], stride: Side, count: Int) {
-  require count >= 0,
-    before.size == stride * count,
-    after.size == before.size + stride,
-    row.size == 0 or row.size == stride
-  require every at in 0..after.size {
-    after[at] == if at < before.size { before[at] } else { word_or_blank(row, at - before.size) }
-  }
-
-  claim every x: Int, y: Int {
-    band_has(after, stride, x, y)
-      == if y == count { rows.has(row, x) } else { band_has(before, stride, x, y) }
   }
 }

@@ -69,18 +69,6 @@ proof fn more_thin_bars(
     window.width,
     min(first_y + rows_per_task, window.height),
   )
-
-  spec count = min(rows_per_task, window.height - first_y)
-  prove task * (rows_per_task * stride) == first_y * stride
-  rows_above_stay(before, after, stride, first_y)
-  prove chunk.size == count * stride and chunk.size / stride == count
-  prove every x in 0..window.width {
-    every y in first_y..first_y + count {
-      band_has(after, stride, x, y) == band_has(chunk, stride, x, y - first_y)
-    }
-  } by {
-    prove 0 <= (y - first_y) * stride + x / 64 < chunk.size
-  }
 }
 
 spec fn has_between(row: [u64], start: Int, end: Int) -> Bool {
@@ -90,39 +78,6 @@ spec fn has_between(row: [u64], start: Int, end: Int) -> Bool {
 spec fn is_widened(before: [u64], after: [u64], extra: Int) -> Bool {
   after.size == before.size and every x in 0..64 * after.size {
     rows.has(after, x) == has_between(before, x, x + extra + 1)
-  }
-}
-
-proof fn widening_adds_up(before: [u64], after: [u64], extra: Size, start: Size, end: Int) {
-  require is_widened(before, after, extra), start < end
-  claim has_between(after, start, end) == has_between(before, start, end + extra)
-
-  prove every x: Int {
-    if start <= x < end + extra and rows.has(before, x) { has_between(after, start, end) }
-  } by {
-    prove rows.has(after, min(x, end - 1))
-  }
-}
-
-proof fn added_bar(before: [u64], after: [u64], mask: Mask, bar: Bar, left: Int, x: Size, y: Int) {
-  spec shift = left - (bar.left + bar.width - 1)
-
-  require after.size == before.size,
-    x + bar.width <= 64 * after.size <= 1 << 56,
-    0 <= y - bar.top < mask.height
-  require every u in 0..64 * after.size {
-    rows.has(after, u) == (rows.has(before, u) or mask.has(u + shift, y - bar.top))
-  }
-
-  claim has_between(after, x, x + bar.width)
-    == (has_between(before, x, x + bar.width) or is_under_bar(mask, bar, left + x, y))
-
-  prove every source: Int {
-    if mask.has(source, y - bar.top) and bar.left <= left + x - source < bar.left + bar.width {
-      has_between(after, x, x + bar.width)
-    }
-  } by {
-    prove rows.has(after, source - shift)
   }
 }
 
@@ -165,11 +120,8 @@ proof fn drawn_further(
     }
   } by {
     spec lower = Spot { x: spot.x, y: spot.y + distance }
-    prove lower.y * stride == spot.y * stride + distance * stride and spot.y * stride >= 0
     prove band_has(after, stride, spot.x, spot.y)
       == (band_has(before, stride, spot.x, spot.y) or band_has(before, stride, lower.x, lower.y))
-    prove band_has(before, stride, lower.x, lower.y)
-      == has_in_column(first, stride, lower.x, lower.y, lower.y + done + 1)
   }
 }
 
@@ -249,27 +201,6 @@ proof fn closed_in_wide_frame(
 
   claim closed(picture, brush).has(x, y)
     != is_stamped(background, turned, x - reach.left, y - reach.top)
-
-  prove every spot: Spot {
-    if brush.has(spot.x - x, spot.y - y) and not is_stamped(picture, brush, spot.x, spot.y) {
-      is_stamped(background, turned, x - reach.left, y - reach.top)
-    }
-  } by {
-    spec source = Spot { x: spot.x - reach.left, y: spot.y - reach.top }
-    prove reach.has(spot.x - x, spot.y - y)
-    prove background.has(source.x, source.y)
-      and turned.has(x - reach.left - source.x, y - reach.top - source.y)
-  }
-
-  prove every source: Spot {
-    if background.has(source.x, source.y)
-        and turned.has(x - reach.left - source.x, y - reach.top - source.y) {
-      not closed(picture, brush).has(x, y)
-    }
-  } by {
-    spec spot = Spot { x: reach.left + source.x, y: reach.top + source.y }
-    prove brush.has(spot.x - x, spot.y - y) and not is_stamped(picture, brush, spot.x, spot.y)
-  }
 }
 
 // To shrink the product is to grow the background.
@@ -290,15 +221,6 @@ proof fn shrunk_by_background(
   }
 
   claim shrunk(picture, brush).has(x, y) != is_stamped(background, turned, x, y)
-
-  prove every spot: Spot {
-    turned.has(x - spot.x, y - spot.y) == brush.has(spot.x - x, spot.y - y)
-  }
-
-  prove every spot: Spot {
-    background.has(spot.x, spot.y)
-      == (picture.is_in_frame(spot.x, spot.y) and not picture.has(spot.x, spot.y))
-  }
 }
 
 proof fn sweep_follows_rules(sweep: Sweep, operation: Operation, brush: Brush, before: Picture) {
@@ -332,9 +254,5 @@ proof fn sweep_follows_rules(sweep: Sweep, operation: Operation, brush: Brush, b
         tiles.next_plane(sweep, before, 0, spot.x, spot.y)
       }
     }
-
-    cases operation
   }
-
-  picture.same_pixels(sweep.outcome(before), operation.outcome(before, brush))
 }

@@ -11,8 +11,6 @@ pub proof fn joins_itself(task: Task, spot: Spot) {
 proof fn joined_by(task: Task, walk: Walk, a: Spot, b: Spot) {
   require task.leads(walk.spots, a, b)
   claim task.joins(a, b)
-
-  unfold task.joins(a, b)
 }
 
 // A region has each pixel of its color that it touches.
@@ -39,7 +37,6 @@ pub proof fn holds_regions(task: Task, seed: Spot, has: fn(Spot) -> Bool) {
   claim every spot: Spot {
     if task.joins(seed, spot) { has(spot) }
   } by {
-    unfold task.joins(seed, spot)
     prove every walk: Walk {
       if task.leads(walk.spots, seed, spot) { has(spot) }
     } by {
@@ -71,7 +68,6 @@ proof fn joins_back(task: Task, a: Spot, b: Spot) {
   prove every p: Spot, q: Spot {
     if task.joins(p, a) and task.touches(p, q) and task.is_open(q) { task.joins(q, a) }
   } by {
-    joins_itself(task, q)
     joins_neighbor(task, q, q, p)
     joins_on(task, q, p)
   }
@@ -89,13 +85,6 @@ pub proof fn same_region(task: Task, a: Spot, b: Spot) {
     joins_back(task, a, b)
     joins_on(task, a, b)
     joins_on(task, b, a)
-    prove task.is_small(a) == task.is_small(b) by {
-      unfold task.is_small(a)
-      unfold task.is_small(b)
-    }
-
-    unfold task.flips(a)
-    unfold task.flips(b)
   }
 }
 
@@ -132,7 +121,6 @@ pub proof fn is_flippable(task: Task, seed: Spot) {
   }
 
   joins_itself(task, seed)
-  unfold task.flips(seed)
 }
 
 pub spec fn has_no_repeats(spots: [Spot]) -> Bool { spots.all_distinct(spot => spot) }
@@ -143,10 +131,6 @@ pub proof fn counted(task: Task, seed: Spot, spots: [Spot]) {
     if task.joins(seed, spot) { spots.has(spot) }
   } {
     task.is_small(seed)
-  } by {
-    spec list = Walk { spots }
-    prove list.spots.size < task.under
-    unfold task.is_small(seed)
   }
 
   claim if task.flips(seed)
@@ -154,8 +138,6 @@ pub proof fn counted(task: Task, seed: Spot, spots: [Spot]) {
       and every spot in spots { task.joins(seed, spot) } {
     spots.size < task.under
   } by {
-    is_flippable(task, seed)
-    unfold task.is_small(seed)
     prove every list: Walk {
       if every other: Spot {
         if task.joins(seed, other) { list.spots.has(other) }

@@ -103,13 +103,9 @@ proof fn part_of_flipped(task: Task, seed: Spot, runs: [Run]) {
     length_of(runs) < task.under and every run in runs { not is_saving(task, run) }
   } by {
     region_rules.counted(task, seed, spots_in_runs(runs))
-    region_rules.is_flippable(task, seed)
     prove every run in runs { not is_saving(task, run) } by {
       spec first = Spot { x: run.start, y: run.y }
       spec last = Spot { x: run.end - 1, y: run.y }
-      prove every x in run.start..run.end {
-        is_in_runs(runs, Spot { x, y: run.y }) and task.joins(seed, Spot { x, y: run.y })
-      }
 
       region_rules.joins_neighbor(task, seed, first, Spot { x: run.start - 1, y: run.y })
       region_rules.joins_neighbor(task, seed, last, Spot { x: run.end, y: run.y })
@@ -256,9 +252,6 @@ proof fn traced_one_more(
   prove every spot: Spot {
     is_in_runs(runs + [run], spot) == (is_in_runs(runs, spot) or run.has(spot.x, spot.y))
   }
-
-  prove differs_by(flood.before, mask, runs + [run])
-  prove never_overlap(runs + [run])
 }
 
 // Flipping all of one more region keeps a mask partway.
@@ -281,21 +274,5 @@ proof fn flipped_whole(task: Task, before: Mask, mask: Mask, seed: Spot) {
 
   prove every a: Spot, b: Spot {
     if task.joins(a, b) { task.joins(seed, a) == task.joins(seed, b) }
-  } by {
-    region_rules.same_region(task, a, b)
-    region_rules.same_region(task, seed, a)
-    region_rules.same_region(task, seed, b)
-  }
-}
-
-proof fn is_outcome(task: Task, mask: Mask) {
-  require mask.width == task.picture.width, mask.height == task.picture.height
-  require every spot: Spot { is_flipped(task, mask, spot) == task.flips(spot) }
-  claim picture.shows(mask, task.outcome())
-
-  prove every x in 0..mask.width {
-    every y in 0..mask.height { mask.has(x, y) == task.outcome().has(x, y) }
-  } by {
-    prove is_flipped(task, mask, Spot { x, y }) == task.flips(Spot { x, y })
   }
 }

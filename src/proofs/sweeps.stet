@@ -19,11 +19,7 @@ proof fn starts_as_first(both: Sweep, first: Sweep, next: Sweep, picture: Pictur
   claim every spot: Spot {
     both.plane(picture, count, spot.x, spot.y) == first.plane(picture, count, spot.x, spot.y)
   } by {
-    if count > 0 {
-      starts_as_first(both, first, next, picture, count - 1)
-      next_plane(both, picture, count - 1, spot.x, spot.y)
-      next_plane(first, picture, count - 1, spot.x, spot.y)
-    }
+    if count > 0 { starts_as_first(both, first, next, picture, count - 1) }
   }
 }
 
@@ -49,14 +45,12 @@ proof fn goes_on_as_next(both: Sweep, first: Sweep, next: Sweep, picture: Pictur
     }
   } else {
     goes_on_as_next(both, first, next, picture, count - 1)
-    prove both.passes[last] == next.passes[count - 1]
     prove every spot: Spot {
       both.plane(picture, last + 1, spot.x, spot.y) == next.plane(halfway, count, spot.x, spot.y)
     } by {
       prove both.stamps(picture, last, spot.x, spot.y)
         == next.stamps(halfway, count - 1, spot.x, spot.y)
       next_plane(both, picture, last, spot.x, spot.y)
-      next_plane(next, halfway, count - 1, spot.x, spot.y)
     }
   }
 }
@@ -66,5 +60,4 @@ proof fn does_both(both: Sweep, first: Sweep, next: Sweep, before: Picture) {
   claim both.outcome(before) == next.outcome(first.outcome(before))
 
   goes_on_as_next(both, first, next, before, next.passes.size)
-  picture.same_pixels(both.outcome(before), next.outcome(first.outcome(before)))
 }

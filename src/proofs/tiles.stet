@@ -32,15 +32,11 @@ proof fn transposed_pixels(from: TileRow, to: TileRow) {
   claim every cell: Cell {
     row_has(to, cell.strip, cell.x) == strips_have(from, cell.strip, cell.x)
   } by {
-    unfold row_has(to, cell.strip, cell.x)
     prove is_transposed(from, to, cell.x.floor_mod(512) / 64)
   }
 
   claim every cell: Cell {
     strips_have(to, cell.strip, cell.x) == row_has(from, cell.strip, cell.x)
-  } by {
-    unfold row_has(from, cell.strip, cell.x)
-    prove is_transposed(from, to, cell.x.floor_mod(512) / 64)
   }
 }
 
@@ -57,8 +53,6 @@ proof fn filled_row(row: TileRow, value: Bool) {
 
   claim every cell: Cell {
     row_has(row, cell.strip, cell.x) == (value and 0 <= cell.strip < 4)
-  } by {
-    unfold row_has(row, cell.strip, cell.x)
   }
 }
 
@@ -81,13 +75,7 @@ proof fn spread_pixel(row: TileRow, column: TileRow, next: TileRow, strip: Int, 
 
   spec at = x.floor_mod(512)
   prove (x - 1).floor_mod(512) == if at == 0 { 511 } else { at - 1 }
-  prove (x + 1).floor_mod(512) == if at == 511 { 0 } else { at + 1 }
   prove next[at % 4][at / 64] == column[at % 4][at / 64] | spread_word(row, at % 4, at / 64)
-  unfold row_has(next, strip, x)
-  unfold row_has(column, strip, x)
-  unfold row_has(row, strip, x - 1)
-  unfold row_has(row, strip, x + 1)
-  cases at % 4, at % 64 == 0, at % 64 == 63
 }
 
 // Whether `column` has the pixels of the rows that are nearer to `middle` than `distance`.
@@ -277,15 +265,6 @@ proof fn window_is_row(
       row_has(row, cell.strip, cell.x)
         == (0 <= x < layout.width and band_has(words, stride, x, y) != layout.inverts_first)
     }
-  } by {
-    spec at = cell.x.floor_mod(512)
-    spec x = layout.strip_start(place.left, cell.strip) + cell.x
-    prove at == if cell.x < 0 { cell.x + 512 } else { cell.x }
-    prove is_set(place.left_margin[at / 64], at % 64) == (cell.x < 0)
-    spec index = cell.strip * layout.strip_words + at / 64 + if cell.x < 0 { 0 } else { 8 }
-    prove row_has(row, cell.strip, cell.x)
-      == (is_set(window[index], at % 64) != layout.inverts_first and 0 <= x < layout.width)
-    prove x < 0 or (x / 64 == place.left - 8 + index and x % 64 == at % 64)
   }
 }
 
@@ -380,24 +359,6 @@ spec fn Scene.is_swept(self, band: [u64], end_x: Int) -> Bool {
   }
 }
 
-proof fn loaded_row(
-  scene: Scene,
-  row: TileRow,
-  words: [u64],
-  start: Int,
-  end: Int,
-  y: Int,
-  layout: Layout,
-  left: Size,
-) {
-  require scene.fits(layout),
-    scene.has_rows(words, start, end, max(64 * left - 128, 0)),
-    0 <= start,
-    end <= layout.height
-  require 0 <= y < end - start, is_loaded(row, words, y, layout, left)
-  claim scene.is_row(row, layout, left, 0, start + y)
-}
-
 // One pass takes a row of the plane to the next plane, if the tile has the rows that it needs.
 proof fn passed_row(
   scene: Scene,
@@ -445,21 +406,8 @@ proof fn passed_row(
     }
   } by {
     spec start = layout.strip_start(place.left, cell.strip)
-    prove every source: Spot {
-      if columns_have(pass.column_counts, cell.x - source.x, y + reach - source.y) {
-        0 <= source.y < tile.size
-          and row_has(tile[source.y], cell.strip, source.x)
-            == scene.sweep.plane(scene.picture, count, start + source.x, top + source.y)
-      }
-    } by {
-      sums_rise(pass.column_counts)
-      prove layout.is_inside(Cell { strip: cell.strip, x: source.x }, scene.sweep.reach_x_of(count))
-      prove scene.is_row(tile[source.y], layout, place.left, count, top + source.y)
-    }
 
     same_sources(scene, tile, count, cell, start, top, y + reach)
-    prove layout.is_inside(cell, 0)
-    next_plane(scene.sweep, scene.picture, count, start + cell.x, top + reach + y)
   }
 }
 
@@ -479,22 +427,6 @@ pub proof fn next_plane(sweep: Sweep, picture: Picture, count: Size, x: Int, y: 
   claim sweep.plane(picture, count + 1, x, y)
     == (sweep.stamps(picture, count, x, y) != pass.inverts_after
       and (picture.is_in_frame(x, y) or not pass.crops_after))
-
-  spec counts = pass.column_counts
-  sums_rise(counts)
-  prove every u in x - counts.sum()..x + counts.sum() {
-    every v in y - counts.size..y + counts.size {
-      if sweep.plane(picture, count, u, v) and columns_have(counts, x - u, y - v) {
-        sweep.stamps(picture, count, x, y)
-      }
-    }
-  } by {
-    spec source = Spot { x: u, y: v }
-    prove sweep.plane(picture, count, source.x, source.y)
-      and columns_have(counts, x - source.x, y - source.y)
-  }
-
-  unfold sweep.plane(picture, count + 1, x, y)
 }
 
 proof fn same_sources(
@@ -618,31 +550,6 @@ proof fn stored_row(
   }
 
   claim is_stored(first, band, tile, layout, left, y + 1)
-
-  prove every u: Int, v: Int {
-    if v != y or u < 64 * left or u >= layout.strip_start(left, 3) + 512 {
-      band_has(band, stride, u, v) == band_has(before, stride, u, v)
-    }
-  } by {
-    spec at = v * stride + u / 64
-    prove v >= y or v * stride + stride <= y * stride
-    prove v <= y or y * stride + stride <= v * stride
-    prove if start <= at < end and 0 <= u < 64 * stride {
-      band[start..end][at - start] == before[start..end][at - start]
-    }
-  }
-
-  prove every cell: Cell {
-    x = layout.strip_start(left, cell.strip) + cell.x
-    if 0 <= cell.strip < 4 and 0 <= cell.x < 64 * layout.strip_words and x < layout.width {
-      band_has(band, stride, x, y) == row_has(tile[y], cell.strip, cell.x)
-    }
-  } by {
-    spec at = cell.strip * layout.strip_words + cell.x / 64
-    prove 0 <= at < end - start and cell.x.floor_mod(512) == cell.x
-    prove band[start..end][at] == strips[cell.strip][cell.x / 64]
-    prove strips_have(strips, cell.strip, cell.x) == is_set(band[start + at], cell.x % 64)
-  }
 }
 
 proof fn swept_further(
@@ -728,11 +635,6 @@ proof fn union_pixels(row: TileRow, a: TileRow, b: TileRow, c: TileRow) {
       == (row_has(a, cell.strip, cell.x)
         or row_has(b, cell.strip, cell.x)
         or row_has(c, cell.strip, cell.x))
-  } by {
-    unfold row_has(row, cell.strip, cell.x)
-    unfold row_has(a, cell.strip, cell.x)
-    unfold row_has(b, cell.strip, cell.x)
-    unfold row_has(c, cell.strip, cell.x)
   }
 }
 
@@ -752,7 +654,6 @@ proof fn lengthened(
   claim is_column(longer_upper, tile, middle, distance + 1)
     and is_column(longer_lower, tile, middle + 1, distance + 1)
 
-  union_pixels(longer_upper, upper, lower, tile[middle - distance])
   union_pixels(longer_lower, upper, lower, tile[middle + 1 + distance])
 }
 

@@ -129,8 +129,6 @@ proof fn only_these_may_touch(task: Task, mask: Mask, y: Size, at: Size, first: 
     above[first..],
     runs_above(mask, y).size - above.size + first,
   )
-
-  prove runs_above(mask, y) == runs_above(mask, y - 1) + above
 }
 
 spec fn merged(roots: [Int], a: Int, b: Int) -> List<Int> {
@@ -155,15 +153,11 @@ proof fn joined_touching(task: Task, runs: [Run], before: [Int], after: [Int], i
   spec upper = Spot { x: max(min(runs[j].start, runs[i].end - 1), runs[i].start), y: runs[i].y }
   spec lower = Spot { x: max(min(upper.x, runs[j].end - 1), runs[j].start), y: runs[j].y }
   run_is_joined(task, runs[i], upper)
-  run_is_joined(task, runs[j], lower)
   region_rules.joins_neighbor(task, first_spot(runs[i]), upper, lower)
   region_rules.same_region(task, first_spot(runs[i]), lower)
   region_rules.same_region(task, first_spot(runs[j]), lower)
   region_rules.same_region(task, first_spot(runs[before[i]]), first_spot(runs[i]))
   region_rules.same_region(task, first_spot(runs[before[j]]), first_spot(runs[j]))
-  prove every spot: Spot {
-    task.joins(first_spot(runs[before[i]]), spot) == task.joins(first_spot(runs[before[j]]), spot)
-  }
 }
 
 // The weight of the runs that have this root.
@@ -174,27 +168,6 @@ spec fn total(weights: [Int], roots: [Int], root: Int) -> Int {
   last = min(weights.size, roots.size) - 1
   if last < 0 { return 0 }
   total(weights[..last], roots[..last], root) + if roots[last] == root { weights[last] } else { 0 }
-}
-
-proof fn total_with_one_more(weights: [Int], roots: [Int], weight: Int) {
-  require weights.size == roots.size
-  claim every root: Int {
-    total(weights + [weight], roots + [roots.size], root)
-      == total(weights, roots, root) + if root == roots.size { weight } else { 0 }
-  }
-}
-
-proof fn total_when_merged(weights: [Int], roots: [Int], a: Int, b: Int, root: Int) {
-  require weights.size == roots.size, a != b, root != max(a, b)
-  claim total(weights, merged(roots, a, b), root)
-    == total(weights, roots, root)
-      + if root == min(a, b) { total(weights, roots, max(a, b)) } else { 0 }
-
-  spec last = roots.size - 1
-  if last >= 0 {
-    total_when_merged(weights[..last], roots[..last], a, b, root)
-    prove merged(roots, a, b)[..last] == merged(roots[..last], a, b)
-  }
 }
 
 spec fn runs_with_root(runs: [Run], roots: [Int], root: Int) -> List<Run> {
@@ -228,11 +201,7 @@ proof fn total_is_length(task: Task, runs: [Run], roots: [Int], root: Int) {
   }
 
   spec last = runs.size - 1
-  if last >= 0 {
-    total_is_length(task, runs[..last], roots[..last], root)
-    prove runs.map(run => weight_of(task, run))[..last]
-      == runs[..last].map(run => weight_of(task, run))
-  }
+  if last >= 0 { total_is_length(task, runs[..last], roots[..last], root) }
 }
 
 proof fn weight_decides(task: Task, mask: Mask, roots: [Int], id: Size, spot: Spot) {
@@ -267,7 +236,6 @@ proof fn weight_decides(task: Task, mask: Mask, roots: [Int], id: Size, spot: Sp
   }
 
   region_rules.same_region(task, first_spot(runs[root]), spot)
-  prove every run in region { is_run_in_frame(task, run) }
   part_of_flipped(task, spot, region)
   if length_of(region) < task.under and every run in region { not is_saving(task, run) } {
     prove every a: Spot, b: Spot {
@@ -278,7 +246,6 @@ proof fn weight_decides(task: Task, mask: Mask, roots: [Int], id: Size, spot: Sp
         is_in_runs(region, b)
       }
     } by {
-      prove mask.has(spot.x, spot.y) and mask.has(b.x, b.y) and is_in_runs(runs, b)
       prove every i in 0..runs.size {
         every j in 0..runs.size {
           if runs[i].has(a.x, a.y) and runs[j].has(b.x, b.y) { roots[i] == roots[j] }

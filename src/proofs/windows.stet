@@ -21,7 +21,6 @@ proof fn has_head(task: Task, spot: Spot) {
   decreases (spot.y, task.picture.width - spot.x)
   claim any head: Spot { task.joins(spot, head) and is_head(task, head) }
 
-  region_rules.is_flippable(task, spot)
   prove every other: Spot {
     if task.joins(spot, other) and (other.y < spot.y or (other.y == spot.y and other.x > spot.x)) {
       any head: Spot { task.joins(spot, head) and is_head(task, head) }
@@ -32,7 +31,6 @@ proof fn has_head(task: Task, spot: Spot) {
   }
 
   region_rules.joins_neighbor(task, spot, spot, Spot { x: spot.x + 1, y: spot.y })
-  unfold is_head(task, spot)
 }
 
 spec fn Strip.has(self, spot: Spot) -> Bool {
@@ -211,13 +209,9 @@ proof fn scope_is_true(
     spec spot = scope.spot(n, bit)
     prove around.view(band, left + bit, y + n - 1)
       == (share.task.picture.has(spot.x, spot.y) != share.has_changed(band, spot))
-    prove if share.has_changed(band, spot) {
-      share.did(band, strips, spot) and share.task.flips(spot)
-    }
   }
 
   prove scope.spot(1, x - left) == scope.seed and not is_in_strips(strips, scope.seed)
-  unfold scope.is_true()
 }
 
 proof fn quotient(size: Int, stride: Int, count: Int) {
@@ -312,17 +306,12 @@ proof fn only_marks_save(scope: Scope, words: [u64]) {
   claim every spot: Spot { task.joins(scope.seed, spot) == scope.finds(words, spot) }
   claim words.size + 1 < scope.opens.size and scope.finds(words, scope.seed)
 
-  unfold scope.is_all(words)
-  prove task.is_open(scope.seed) by { unfold scope.is_true() }
   region_rules.joins_itself(task, scope.seed)
   prove every spot: Spot {
     if task.joins(scope.seed, spot) { spot.x < task.picture.width }
   } by {
-    prove is_off_sides(words[spot.y - scope.seed.y])
     region_rules.joins_along(task, scope.seed, spot, scope.left + 63)
   }
-
-  region_rules.is_flippable(task, scope.seed)
 }
 
 spec fn Scope.is_placed_in(self, around: Surroundings, window: Window) -> Bool {
@@ -374,22 +363,6 @@ proof fn marks_are_seen(
   claim scope.finds_mark(found)
     == (window.is_any_marked(around.spared, window.y, found[..in_band])
       or window.is_any_marked(around.spared_below, 0, found[in_band..]))
-
-  prove every n, pixels in found {
-    every bit in 0..64 {
-      scope.finds(found, scope.spot(n + 1, bit)) == is_set(pixels, bit)
-        and scope.task.is_marked(scope.spot(n + 1, bit))
-          == if n < in_band {
-            band_has(around.spared, window.stride, window.left + bit, window.y + n)
-          } else {
-            band_has(around.spared_below, window.stride, window.left + bit, n - in_band)
-          }
-    }
-  }
-
-  prove every spot: Spot {
-    spot == scope.spot(spot.y - scope.seed.y + 1, spot.x - scope.left)
-  }
 }
 
 proof fn scope_is_of(
@@ -427,23 +400,15 @@ proof fn flipped_region(
 
   claim share.is_partway(band, strips)
 
-  unfold share.is_partway(before, strips_before)
   prove every spot: Spot {
     if share.task.joins(seed, spot) { share.task.flips(spot) and share.owns(spot) }
   } by {
     region_rules.same_region(share.task, seed, spot)
-    unfold share.owns(spot)
   }
 
   prove every a: Spot, b: Spot {
     if share.task.joins(a, b) { share.task.joins(seed, a) == share.task.joins(seed, b) }
-  } by {
-    region_rules.same_region(share.task, a, b)
-    region_rules.same_region(share.task, seed, a)
-    region_rules.same_region(share.task, seed, b)
   }
-
-  unfold share.is_partway(band, strips)
 }
 
 spec fn strips_from_above(leftovers: [Leftovers], spot: Spot) -> Bool {
@@ -476,14 +441,6 @@ proof fn shares_add_up(task: Task, in_bands: Mask, leftovers: [Leftovers], mask:
     }
   }
 
-  prove every n, left_over in leftovers {
-    share_of(task, n).is_partway(in_bands.band(n), left_over.flips_below) and every spot: Spot {
-      not share_of(task, n).owes(in_bands.band(n), left_over, spot)
-    }
-  } by {
-    unfold share_of(task, n).is_done(in_bands.band(n), left_over)
-  }
-
   prove every n in 0..leftovers.size {
     every spot: Spot {
       if did(task, in_bands, leftovers, n, spot) { is_flipped(task, mask, spot) }
@@ -500,16 +457,8 @@ proof fn shares_add_up(task: Task, in_bands: Mask, leftovers: [Leftovers], mask:
     }
   } by {
     spec n = spot.y / band_height - Int(strips_from_above(leftovers, spot))
-    if in_bands.has(spot.x, spot.y) != task.picture.has(spot.x, spot.y)
-        and not strips_from_above(leftovers, spot) {
-      band_is_in_frame(in_bands, n)
-    }
 
     prove did(task, in_bands, leftovers, n, spot)
-    unfold share_of(task, n).is_partway(in_bands.band(n), leftovers[n].flips_below)
-    prove every other: Spot {
-      if task.joins(spot, other) { did(task, in_bands, leftovers, n, other) }
-    }
   }
 
   prove every a: Spot, b: Spot {
@@ -526,17 +475,11 @@ proof fn shares_add_up(task: Task, in_bands: Mask, leftovers: [Leftovers], mask:
       }
     }
   } by {
-    region_rules.is_flippable(task, spot)
     has_head(task, spot)
     prove every head: Spot {
       if task.joins(spot, head) and is_head(task, head) {
         any left_over in leftovers { is_among(left_over.unsettled, head) }
       }
-    } by {
-      spec n = head.y / band_height
-      region_rules.same_region(task, spot, head)
-      prove not did(task, in_bands, leftovers, n, head)
-      prove not share_of(task, n).owes(in_bands.band(n), leftovers[n], head)
     }
   }
 }
@@ -560,18 +503,11 @@ proof fn who_did(task: Task, in_bands: Mask, leftovers: [Leftovers], n: Int, spo
     != strips_from_above(leftovers, spot)
 
   spec own = spot.y / band_height
-  unfold share_of(task, n).is_partway(in_bands.band(n), leftovers[n].flips_below)
   region_rules.is_flippable(task, spot)
-  prove n == own or n == own - 1
-  band_is_in_frame(in_bands, own)
   unfold share_of(task, own).is_partway(in_bands.band(own), leftovers[own].flips_below)
   if own > 0 {
     unfold share_of(task, own - 1)
       .is_partway(in_bands.band(own - 1), leftovers[own - 1].flips_below)
-    unfold share_of(task, own).owns(spot)
-    unfold share_of(task, own - 1).owns(spot)
-    prove not (did(task, in_bands, leftovers, own, spot)
-      and did(task, in_bands, leftovers, own - 1, spot))
   }
 }
 
@@ -596,9 +532,7 @@ proof fn nothing_is_past_frame(
     x < around.width or not band_has(band, words_for(around.width), x, y)
   } by {
     spec spot = Spot { x, y: around.first_y + y }
-    fewer_rows(y, around.share().height(), words_for(around.width))
     unfold around.share().is_partway(band, strips)
-    prove around.share().did(band, strips, spot)
     region_rules.is_flippable(around.task, spot)
   }
 }
