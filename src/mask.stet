@@ -335,7 +335,7 @@ pub fn Mask.get(self, x: Int, y: Int) -> Bool {
     and is_set(word_at(@bands[y / band_height], y % band_height * @stride() + x / 64), x % 64)
 }
 
-// What `get` returns, for proofs.
+// What `get` returns. Claims use this, since their numbers needn't fit in an Int.
 pub spec fn Mask.has(self, x: Int, y: Int) -> Bool {
   0 <= x < @width
     and 0 <= y < @height

@@ -2,12 +2,14 @@
 // flipping one changes no other, so they can be dealt with in any order. There are three ways, and
 // each takes what the one before it left:
 //
-// 1. windows.stet floods from the top of each region, a word at a time and on every core. That
-//    settles nearly all of them.
+// 1. windows.stet has floods.stet flood from the top of each region, a word at a time and on every
+//    core. That settles nearly all of them.
 // 2. `flood` follows a region that left its window, such as one that crosses into another band.
 // 3. union_find.stet measures all that remain, if flooding them would take too long.
+//
+// region_rules.stet says what the result has to be, and the lemmas are in proofs/.
 
-part union_find, windows, proofs/floods, proofs/regions, proofs/union_find, proofs/windows
+part floods, union_find, windows, proofs/floods, proofs/regions, proofs/union_find, proofs/windows
 
 import masks
 import ./mask { Halo, Mask, Rect, Side, band_has, band_height, band_is_in_frame }

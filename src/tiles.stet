@@ -394,6 +394,7 @@ simd fn store_rows(tile: [TileRow], edit band: [u64], layout: Layout, left: Size
   }
 }
 
+// Stores the four strips `step` words apart.
 inline fn store_whole(strips: TileRow, step: StripWords, edit window: [u64]) {
   claim has_strips(old window, window, strips, step, 4)
 

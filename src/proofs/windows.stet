@@ -536,3 +536,60 @@ proof fn nothing_is_past_frame(
     region_rules.is_flippable(around.task, spot)
   }
 }
+
+spec fn is_listed(numbers: [Size], number: Int) -> Bool {
+  any listed in numbers { listed == number }
+}
+
+// Whether numbers are in order, and are all below `end`.
+spec fn is_rising(numbers: [Size], end: Int) -> Bool {
+  every j, number in numbers {
+    number < end and every i in 0..j { numbers[i] < number }
+  }
+}
+
+proof fn surroundings_suit(
+  around: Surroundings,
+  mask: Mask,
+  halos: [Halo],
+  n: Size,
+  search: Search,
+  spare: Mask?,
+  task: Task,
+) {
+  spec stride = words_for(mask.width)
+  spec size = stride * share_of(task, n).height()
+
+  require is_for(task, search, spare), picture.shows(mask, task.picture)
+  require n < halos.size, halos.size == (mask.height + band_height - 1) / band_height
+  require mask.has_halo(halos[n], n * band_height, 1, rows_past_band)
+  require identical(around.task, task),
+    around.width == mask.width,
+    around.first_y == n * band_height,
+    around.below == halos[n].below
+  require if n == 0 {
+    around.above.size == stride and every word in around.above { word == 0 }
+  } else {
+    around.above == halos[n].above
+  }
+
+  require around.spared == band_of(spare, n), around.spared_below == band_of(spare, n + 1)
+
+  claim identical(around.share(), share_of(task, n))
+  claim around.suit(mask.band(n), size, search.kind, search.under)
+
+  band_is_in_frame(mask, n)
+  quotient(size, stride, share_of(task, n).height())
+  if spare is some(marks) {
+    band_is_in_frame(marks, n)
+    if n + 1 < halos.size { band_is_in_frame(marks, n + 1) }
+  }
+
+  prove around.has_marks(around.spared, around.first_y)
+  prove around.has_marks(around.spared_below, around.first_y + band_height)
+  prove around.share().is_fresh(mask.band(n))
+}
+
+spec fn band_of(spare: Mask?, n: Int) -> [u64] {
+  if spare is some(marks) and 0 <= n * band_height < marks.height { marks.band(n) } else { [] }
+}
