@@ -91,17 +91,26 @@ A mask of that size takes 6 MB, and `clean` holds two. A band of 256 rows that w
 
 ## What's proved
 
-These hold for every call that returns.
+These hold for every call that returns, on masks and brushes of any size.
 
+- **The cleaned mask is what the recipe gives when it's done pixel by pixel.** That's `pixel_by_pixel` in cutout.stet, and the rules for each step are in src/brush_rules.stet and src/region_rules.stet. They know nothing of words, bands, tiles or cores, so nothing leaks between row ends or goes wrong at a seam.
+- `:fill_holes` fills a hole exactly when it's enclosed, is under the limit and has no pixel marked exclude. `:remove_specks` removes a piece exactly when it's under the limit and has no pixel marked keep. The brush steps have no limit, and may cover a hole of any size that's narrow enough.
 - A pixel that's marked keep or exclude is the same in the cleaned mask as in the rough one, whatever the recipe.
-- `changed` has exactly the pixels that differ between those two masks.
+- `changed` has exactly the pixels that differ between those two masks, and `bounds` is the smallest rectangle that holds the cleaned product.
 - `clean` fails exactly when a mark is the wrong size.
-- No mask ever has a bit set past the end of a row. That the steps carry no pixel into another row is only tested.
-- `union`, `intersection`, `without`, `changes_from` and `patched` are right at every pixel.
+- Each kind of brush has just the pixels that its name says.
+- `get` reads back just what `new`, `set` and `fill` painted, and what `from_gray` and `from_bits` were given. Those two fail exactly when the bytes don't match the size.
+- `==`, `bounds`, `inverted`, `union`, `intersection`, `without`, `changes_from` and `patched` are right at every pixel.
+- No mask ever has a bit set past the end of a row.
+
+proved.stet checks the rules themselves. For instance, filling holes and closing cracks never take product away, and background that leads out of the frame is never filled.
+
+The floods, the union-find, and the stamping of each band or group of rows are proved to end. `clean` as a whole has no such claim, since the prover only allows one over parallel code that's also proved never to panic.
 
 ## What's only tested
 
-- Each step, and whole recipes, match a version that goes pixel by pixel (test/plain.stet). That covers which specks are removed, and that a hole is filled only if it's enclosed and under the limit. They're compared on generated masks, brushes and marks, with rows that end at and around a word's end, and on two masks of fifty megapixels. Specks and holes are also compared on every mask of 4 by 4. Large disks, diamonds and rectangles are compared with the package's own method for other brushes.
-- The bounds, the count, `==`, `inverted`, painting and the conversions. So is `get`, which is how the proved rules read a pixel.
+- `count`, `from_text`, `text`, `to_gray` and `to_bits`. So the proofs end at the cleaned mask, and don't cover writing it out.
+- The speed. test/large.stet has to clean fifty megapixels within 2 s.
+- That a valid call doesn't panic, except for `get`, where that's proved. Indexes and sums that aren't proved safe are checked at run time.
 
-Indexes and sums that aren't proved safe are checked at run time, and so is that a step keeps the mask's size.
+The tests also compare each step, and whole recipes, with a second pixel-by-pixel version (test/plain.stet), which shares nothing with the proved rules. They use generated masks, brushes and marks, with rows that end at and around a word's end, marks at the seams between bands, and masks that take several bands, tiles and cores. They also use every mask of 4 by 4 for specks and holes, and two masks of fifty megapixels.
