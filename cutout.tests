@@ -32,6 +32,14 @@ test "a later step doesn't build on a change to a marked pixel" {
   expect cleaned.mask == drawn("##...")
 }
 
+test "shrinking with a brush that's drawn off center adds no stripe along the frame" {
+  step = Step.shrink(Brush.from_mask(drawn("##... ##... ..... ..... .....")))
+  expect clean(Mask.new(6, 5), [step]).bounds is none
+
+  cleaned = clean(drawn("...... ..##.. ..##.. ...... ......"), [step])
+  expect cleaned.mask == drawn("...... ...... ...... ....#. ......")
+}
+
 test "marks of another size are refused" {
   other = each(Mask.new(3, 2), Mask.new(2, 3))
   expect clean(Mask.new(2, 2), [], Marks { keep: other }) fails :keep
