@@ -40,6 +40,13 @@ test "shrinking with a brush that's drawn off center adds no stripe along the fr
   expect cleaned.mask == drawn("...... ...... ...... ....#. ......")
 }
 
+test "no recipe makes product out of nothing" (seed: u64) {
+  var rng = random.new(seed)
+  blank = Mask.new(rng.between(1, 130), rng.between(1, 9))
+  recipe = List.filled_by(rng.between(1, 4), _ => any_step(edit rng).0)
+  expect clean(blank, recipe).bounds is none
+}
+
 test "marks of another size are refused" {
   other = each(Mask.new(3, 2), Mask.new(2, 3))
   expect clean(Mask.new(2, 2), [], Marks { keep: other }) fails :keep

@@ -1,7 +1,7 @@
 // Harm that must never happen, in a retoucher's terms. `clean` is proved to follow the rules in
 // src/brush_rules.stet and src/region_rules.stet, so these are a check on the rules themselves.
 
-import ./src/brush { Brush }
+import ./src/brush { Brush, touches_something }
 import ./src/brush_rules { closed, grown, is_stamped, shrunk }
 import ./src/mask { Mask }
 import ./src/picture { Picture, Spot }
@@ -21,6 +21,45 @@ pub proof fn repairs_go_one_way(
 
   // Removing specks never adds any.
   claim if without_specks(picture, under, marks).has(x, y) { picture.has(x, y) }
+}
+
+// No step makes product out of nothing.
+pub proof fn blank_stays_blank(
+  picture: Picture,
+  under: Int,
+  marks: Mask?,
+  brush: Brush,
+  x: Int,
+  y: Int,
+) {
+  require every spot: Spot { not picture.has(spot.x, spot.y) }
+  claim not grown(picture, brush).has(x, y)
+  claim not shrunk(picture, brush).has(x, y)
+  claim not closed(picture, brush).has(x, y)
+  claim not without_specks(picture, under, marks).has(x, y)
+  claim not with_holes_filled(picture, under, marks).has(x, y)
+
+  touches_something(brush, x, y)
+
+  spec task = Task { picture, removes_specks: false, under, marks }
+  spec here = Spot { x, y }
+  region_rules.joins_itself(task, here)
+  region_rules.joins_along(task, here, here, -1)
+  region_rules.is_flippable(task, here)
+}
+
+// Shrinking doesn't pull product off the frame, and with its center, a brush never adds any.
+pub proof fn shrinking_is_gentle(picture: Picture, brush: Brush, x: Int, y: Int) {
+  claim if every spot: Spot {
+    picture.has(spot.x, spot.y) == picture.is_in_frame(spot.x, spot.y)
+  } {
+    shrunk(picture, brush).has(x, y) == picture.has(x, y)
+  }
+
+  claim if brush.has(0, 0) and shrunk(picture, brush).has(x, y) { picture.has(x, y) }
+
+  spec here = Spot { x, y }
+  prove brush.has(here.x - x, here.y - y) == brush.has(0, 0)
 }
 
 // Whether each of some pixels has one color, and is a step along a row or a column from an earlier

@@ -19,6 +19,14 @@ internal spec fn bars_have(bars: [Bar], height: Int, x: Int, y: Int) -> Bool {
   }
 }
 
+// Wherever a brush is put, there's a pixel under it.
+pub proof fn touches_something(brush: Brush, x: Int, y: Int) {
+  claim any spot: Spot { brush.has(spot.x - x, spot.y - y) }
+
+  spec corner = Spot { x: x + brush.bars[0].left, y: y + brush.bars[0].top }
+  prove brush.has(corner.x - x, corner.y - y)
+}
+
 pub data EmptyBrush {}
 
 EmptyBrush is Shown {
