@@ -15,7 +15,8 @@
 4. A pixel that I marked keep or exclude never changes.
 5. A piece is removed as a speck only if it's under my size limit and I marked none of it keep.
 6. The bounds and the changed pixels that I'm given are exactly those of the cleaned mask.
-7. A fifty-megapixel mask is done in moments.
+7. No step makes product out of nothing, so a blank mask stays blank.
+8. A fifty-megapixel mask is done in moments.
 
 ## Other rules
 

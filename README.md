@@ -44,7 +44,7 @@ demo/main.stet is a longer example. Build it with `stet build demo/main.stet -o 
 | Step | What it does |
 |-|-|
 | `:grow(brush)` | Stamps the brush on every product pixel. |
-| `:shrink(brush)` | Leaves the pixels where the brush touches no background inside the frame. |
+| `:shrink(brush)` | Leaves the pixels where the brush touches no background inside the frame. Where all of the brush is beyond the frame, the pixel stays as it was. |
 | `:close_cracks(brush)` | Grows and then shrinks, as if there were no frame. That fills the gaps that are too narrow for the brush. |
 | `:remove_specks(under: n)` | Removes each piece of fewer than n pixels. Pixels that meet at a corner are one piece. |
 | `:fill_holes(under: n)` | Fills each hole of fewer than n pixels. A hole is background that's joined along rows and columns, and doesn't reach the frame. |

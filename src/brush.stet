@@ -144,6 +144,12 @@ fn of_thin_bars(take bars: List<Bar>) -> Brush {
 
 internal fn Brush.widest_first(self) -> [Bar] { @bars }
 
+internal fn Brush.has_center(self) -> Bool {
+  claim result == @has(0, 0)
+
+  @bars.any(bar => bar.left <= 0 < bar.left + bar.width and bar.top <= 0 < bar.top + @bar_height)
+}
+
 // The brush turned half way around its center.
 internal fn Brush.reflected(self) -> Brush {
   claim every at: Spot { result.has(at.x, at.y) == @has(-at.x, -at.y) }

@@ -15,13 +15,22 @@ pub spec fn grown(picture: Picture, brush: Brush) -> Picture {
   drawn(picture.width, picture.height, (x, y) => is_stamped(picture, brush, x, y))
 }
 
-// Leaves the pixels where the brush touches no background inside the frame.
+// Leaves the pixels where the brush touches no background inside the frame. Where all of the brush
+// is beyond the frame, the pixel stays as it was.
 pub spec fn shrunk(picture: Picture, brush: Brush) -> Picture {
-  drawn(picture.width, picture.height, (x, y) => every spot: Spot {
-    if brush.has(spot.x - x, spot.y - y) and picture.is_in_frame(spot.x, spot.y) {
-      picture.has(spot.x, spot.y)
-    }
+  drawn(picture.width, picture.height, (x, y) => {
+    not touches(picture, brush, false, x, y)
+      and (touches(picture, brush, true, x, y) or picture.has(x, y))
   })
+}
+
+// Whether the brush, when it's on a pixel, touches one of this color inside the frame.
+pub spec fn touches(picture: Picture, brush: Brush, is_product: Bool, x: Int, y: Int) -> Bool {
+  any spot: Spot {
+    brush.has(spot.x - x, spot.y - y)
+      and picture.is_in_frame(spot.x, spot.y)
+      and picture.has(spot.x, spot.y) == is_product
+  }
 }
 
 // Grows and then shrinks, as if there were no frame.

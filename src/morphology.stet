@@ -5,7 +5,7 @@ part proofs/morphology
 
 import parallel
 import ./brush { Bar, Brush, columns_have }
-import ./brush_rules { closed, grown, is_stamped, shrunk }
+import ./brush_rules { closed, grown, is_stamped, shrunk, touches }
 import ./mask { Mask, Rect, Side, band_has, band_height, row_of, rows_above_stay }
 import ./picture { Picture, Spot, picture_of, shows }
 import ./rows { words_for }
@@ -104,17 +104,38 @@ fn grow_by_bars(mask: Mask, brush: Brush) -> Mask {
 fn shrink_by_bars(take mask: Mask, brush: Brush) -> Mask {
   claim shows(result, shrunk(picture_of(mask), brush))
 
-  (background, turned) = (mask.inverted(), brush.reflected())
-  prove every x in 0..background.width {
-    every y in 0..background.height {
-      shrunk(picture_of(old mask), brush).has(x, y)
-        != is_stamped(picture_of(background), turned, x, y)
+  proof touches_own_pixel(picture_of(mask), brush)
+  if brush.has_center() { return touching_background(mask, brush).inverted() }
+
+  // This brush may lie wholly beyond the frame, where touching no background doesn't make product.
+  near_product = touching_product(mask, brush).union(mask)
+  near_product.without(touching_background(mask, brush))
+}
+
+// The pixels where the brush touches product.
+fn touching_product(mask: Mask, brush: Brush) -> Mask {
+  claim result.has_size_of(mask)
+  claim every x in 0..mask.width {
+    every y in 0..mask.height {
+      result.has(x, y) == touches(picture_of(mask), brush, true, x, y)
     }
-  } by {
-    shrunk_by_background(picture_of(old mask), brush, turned, picture_of(background), x, y)
   }
 
-  grow_by_bars(background, turned).inverted()
+  grow_by_bars(mask, brush.reflected())
+}
+
+// The pixels where the brush touches background inside the frame.
+fn touching_background(take mask: Mask, brush: Brush) -> Mask {
+  claim result.has_size_of(old mask)
+  claim every x in 0..result.width {
+    every y in 0..result.height {
+      result.has(x, y) == touches(picture_of(old mask), brush, false, x, y)
+    }
+  }
+
+  background = mask.inverted()
+  proof touches_opposite(picture_of(old mask), picture_of(background), brush)
+  touching_product(background, brush)
 }
 
 // Grows the mask into a frame that's large enough to lose nothing, and shrinks it back. Within the

@@ -25,6 +25,12 @@ test "shrinking doesn't pull a cropped product off the edge" {
   expect shrink(cropped, Brush.square(1)).text() == ".....\n.....\n###..\n###.."
 }
 
+test "a pixel stays as it was where all of the brush is beyond the frame" {
+  two_left = Brush.from_mask(Mask.from_text("#...."))
+  expect shrink(Mask.from_text("#...#"), two_left).text() == "#.#.."
+  expect shrink(Mask.from_text("#####"), two_left).text() == "#####"
+}
+
 test "nothing leaks from the end of a row to the next, or back" {
   width = each(63, 64, 65, 128)
   x = each(0, width - 1)

@@ -55,6 +55,10 @@ pub fn grow(grid: Grid, brush: [Offset]) -> Grid {
 
 pub fn shrink(grid: Grid, brush: [Offset]) -> Grid {
   Grid(grid.width, grid.height, (x, y) => {
+    if not brush.any(offset => grid.is_in_frame(x + offset.x, y + offset.y)) {
+      return grid.get(x, y)
+    }
+
     brush.all(
       offset => grid.get(x + offset.x, y + offset.y)
         or not grid.is_in_frame(x + offset.x, y + offset.y)

@@ -203,24 +203,28 @@ proof fn closed_in_wide_frame(
     != is_stamped(background, turned, x - reach.left, y - reach.top)
 }
 
-// To shrink the product is to grow the background.
-proof fn shrunk_by_background(
-  picture: Picture,
-  brush: Brush,
-  turned: Brush,
-  background: Picture,
-  x: Int,
-  y: Int,
-) {
-  require picture.is_in_frame(x, y),
-    background.width == picture.width,
-    background.height == picture.height
-  require every at: Spot { turned.has(at.x, at.y) == brush.has(-at.x, -at.y) }
-  require every u in 0..picture.width {
-    every v in 0..picture.height { background.has(u, v) != picture.has(u, v) }
+// A picture's background is the product of its inverse.
+proof fn touches_opposite(picture: Picture, inverse: Picture, brush: Brush) {
+  require inverse.width == picture.width, inverse.height == picture.height
+  require every x in 0..picture.width {
+    every y in 0..picture.height { inverse.has(x, y) != picture.has(x, y) }
   }
 
-  claim shrunk(picture, brush).has(x, y) != is_stamped(background, turned, x, y)
+  claim every x: Int, y: Int {
+    touches(picture, brush, false, x, y) == touches(inverse, brush, true, x, y)
+  }
+}
+
+// A brush that has its center is never wholly beyond the frame.
+proof fn touches_own_pixel(picture: Picture, brush: Brush) {
+  claim every x in 0..picture.width {
+    every y in 0..picture.height {
+      if brush.has(0, 0) { touches(picture, brush, picture.has(x, y), x, y) }
+    }
+  } by {
+    spec here = Spot { x, y }
+    prove brush.has(here.x - x, here.y - y) == brush.has(0, 0)
+  }
 }
 
 proof fn sweep_follows_rules(sweep: Sweep, operation: Operation, brush: Brush, before: Picture) {
