@@ -176,3 +176,16 @@ test "a region that's too long to flood is still measured" {
   expect fill_holes(line.inverted(), length, none) == line.inverted()
   expect fill_holes(line.inverted(), length + 1, none).count() == 3 * (length + 2)
 }
+
+// Does the first stage, and returns the number of pixels that it lists for the floods to start
+// from.
+fn seed_count(grid: Grid, search: Search) -> Size {
+  var mask = packed(grid)
+  task: ProofOnly<Task> = proof_only(task_for(mask, search, none))
+  flip_in_windows(edit mask, search, none, task).size
+}
+
+test "fine zigzags don't leave more seeds than the mask has words" {
+  zigzags = Grid(640, 300, (x, y) => x % 2 == y % 3)
+  expect seed_count(zigzags, Search { kind: :speck, under: 100 }) <= 10 * 300
+}
