@@ -189,3 +189,16 @@ test "fine zigzags don't leave more seeds than the mask has words" {
   zigzags = Grid(640, 300, (x, y) => x % 2 == y % 3)
   expect seed_count(zigzags, Search { kind: :speck, under: 100 }) <= 10 * 300
 }
+
+test "any repeating pattern is cleaned with no more seeds than the mask has words" (seed: u64) {
+  var rng = random.new(seed)
+  (across, down) = (rng.between(2, 4), rng.between(2, 5))
+  cell = Grid(across, down, (_, _) => rng.chance(0.5))
+  (width, height) = (rng.between(65, 128), [20, 270][rng.below(2)])
+  grid = Grid(width, height, (x, y) => y >= height - 25 and cell.get(x % across, y % down))
+  search = Search { kind: Kind.all[rng.below(2)], under: [100, 300, 1 << 56][rng.below(3)] }
+  expect seed_count(grid, search) <= 2 * height
+
+  unmarked = Grid(width, height, (_, _) => false)
+  expect flip_small_regions(packed(grid), search, none) == plain_flip(grid, search, unmarked)
+}

@@ -188,6 +188,9 @@ inline fn flip_in_band(
     share.is_done(band, result) and around.is_clear_past_frame(band)
   }
 
+  // What's left for the floods takes memory by the band's size, whatever is drawn in it.
+  claim result.unsettled.size <= band.size
+
   stride = words_for(around.width)
   var with_tops = List<Size>()
   find_tops(band[..stride], around.above, kind, 0, edit with_tops)
