@@ -87,7 +87,7 @@ A studio's batch of 100 rough masks of 8688 by 5792 pixels takes about 0.6 s, on
 
 The fastest brushes are convex and symmetric both ways, such as disks, diamonds and squares, and reach at most 128 pixels from their center, or 64 to close cracks. Any other works on a new mask, of up to the mask's size plus the brush's.
 
-A mask of that size takes 6 MB, and `clean` holds two. A band of 256 rows that was never painted takes nothing, so sparse marks are small. If a limit is so large that specks or holes can't be flooded quickly, measuring them takes 8 bytes for each run of pixels in a row, which comes to at most 200 MB.
+A mask of that size takes 6 MB, and `clean` holds two. A band of 256 rows that was never painted takes nothing, so sparse marks are small. If a limit is so large, or a pattern so fine, that specks or holes can't be flooded quickly, measuring them takes a few more masks, and 8 bytes for each run of pixels in a row. At worst, those runs take 200 MB, and the step takes a second or two.
 
 ## What's proved
 

@@ -5,7 +5,8 @@
 // 1. windows.stet has floods.stet flood from the top of each region, a word at a time and on every
 //    core. That settles nearly all of them.
 // 2. `flood` follows a region that left its window, such as one that crosses into another band.
-// 3. union_find.stet measures all that remain, if flooding them would take too long.
+// 3. union_find.stet measures all that remain, if flooding them would take too long or too much
+//    memory.
 //
 // region_rules.stet says what the result has to be, and the lemmas are in proofs/.
 
@@ -58,7 +59,7 @@ fn flip_small_regions(take mask: Mask, search: Search, spare: Mask?) -> Mask {
   // A large region may be flooded again from each of its tops, so the floods share a budget. It's
   // about what the union-find would take.
   budget = mask.stride() * mask.height + longest_flood
-  if flood_each(edit mask, unsettled, search, spare, budget, task) {
+  if unsettled is some(seeds) and flood_each(edit mask, seeds, search, spare, budget, task) {
     prove every spot: Spot, head: Spot {
       if task.joins(spot, head) { task.flips(spot) == task.flips(head) }
     } by {

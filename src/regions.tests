@@ -182,7 +182,7 @@ test "a region that's too long to flood is still measured" {
 fn seed_count(grid: Grid, search: Search) -> Size {
   var mask = packed(grid)
   task: ProofOnly<Task> = proof_only(task_for(mask, search, none))
-  flip_in_windows(edit mask, search, none, task).size
+  flip_in_windows(edit mask, search, none, task)?.size else 0
 }
 
 test "fine zigzags don't leave more seeds than the mask has words" {

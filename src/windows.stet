@@ -13,22 +13,27 @@ const rows_past_band = 16
 // Some of the pixels left..left + 64 of row y.
 data Strip { y: Size, left: Size, pixels: u64 }
 
-// What a band leaves to be done once the others are finished.
-data Leftovers { flips_below: List<Strip> = [], unsettled: List<Pixel> = [] }
+// What a band leaves to be done once the others are finished. It's crowded if it has more unsettled
+// tops than words, as a fine pattern can. Then it lists no more, and the union-find takes over.
+data Leftovers {
+  flips_below: List<Strip> = [],
+  unsettled: List<Pixel> = [],
+  is_crowded: Bool = false,
+}
 
 // Flips the small regions that fit in a window. Returns a pixel of every other one that may be
-// small.
+// small, or none if there are too many to flood.
 fn flip_in_windows(
   edit mask: Mask,
   search: Search,
   spare: Mask?,
   task: ProofOnly<Task>,
-) -> List<Pixel> {
+) -> List<Pixel>? {
   proved require is_for(task, search, spare), picture.shows(mask, task.picture)
   claim is_partway(task, mask)
   claim every spot: Spot {
-    if is_pending(task, mask, spot) {
-      any head: Spot { task.joins(spot, head) and is_among(result, head) }
+    if result is some(seeds) and is_pending(task, mask, spot) {
+      any head: Spot { task.joins(spot, head) and is_among(seeds, head) }
     }
   }
 
@@ -75,6 +80,8 @@ fn flip_in_windows(
   }
 
   proof shares_add_up(task, in_bands, leftovers, mask)
+  if leftovers.any(left_over => left_over.is_crowded) { return none }
+
   unsettled = leftovers.flat_map(left_over => left_over.unsettled)
   prove every left_over in leftovers {
     every pixel in left_over.unsettled { unsettled.has(pixel) }
@@ -215,6 +222,7 @@ inline fn flip_in_band(
 
   var y: Size = 0, row_start: Size = 0
   for done, at in with_tops {
+    invariant left_over.unsettled.size <= band.size
     invariant row_start == y * stride and every later in with_tops[done..] { row_start <= later }
     invariant if is_set_up {
       share.is_partway(band, left_over.flips_below) and every spot: Spot {
@@ -245,6 +253,7 @@ inline fn flip_in_band(
     }
 
     while tops != 0 {
+      invariant left_over.unsettled.size <= band.size
       invariant if is_set_up {
         share.is_partway(band, left_over.flips_below) and every spot: Spot {
           if share.owes(band, left_over, spot) {
@@ -298,6 +307,7 @@ inline fn settle(
     and share.is_partway(old band, old left_over.flips_below)
 
   proved require window.fits(band, around), window.has_seed_at(x)
+  claim left_over.unsettled.size <= max(old left_over.unsettled.size, band.size)
   claim if is_set_up { share.is_partway(band, left_over.flips_below) }
   claim if is_set_up {
     every spot: Spot {
@@ -321,6 +331,7 @@ inline fn settle(
 
   match verdict {
     :stays => {}
+    :unknown if left_over.unsettled.size >= band.size => left_over.is_crowded = true
     :unknown => left_over.unsettled.push(Pixel { x, y: around.first_y + window.y })
     :small(depth) => {
       proof if is_set_up { only_marks_save(scope, found[1..depth + 1]) }

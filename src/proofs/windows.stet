@@ -101,12 +101,14 @@ spec fn is_among(pixels: [Pixel], spot: Spot) -> Bool {
   any pixel in pixels { pixel.x == spot.x and pixel.y == spot.y }
 }
 
+spec fn Leftovers.passes_on(self, spot: Spot) -> Bool { @is_crowded or is_among(@unsettled, spot) }
+
 // Whether a pixel is one of the band's heads that it has neither flipped nor passed on.
 spec fn Share.owes(self, band: [u64], left_over: Leftovers, spot: Spot) -> Bool {
   is_head(@task, spot)
     and 0 <= spot.y - @first_y < band_height
     and not @did(band, left_over.flips_below, spot)
-    and not is_among(left_over.unsettled, spot)
+    and not left_over.passes_on(spot)
 }
 
 spec fn Share.is_done(self, band: [u64], left_over: Leftovers) -> Bool {
@@ -420,7 +422,7 @@ spec fn strips_from_above(leftovers: [Leftovers], spot: Spot) -> Bool {
 spec fn share_of(task: Task, number: Int) -> Share { Share { task, first_y: number * band_height } }
 
 // What the bands have done adds up to whole regions, and each other one has a head that's
-// unsettled.
+// passed on.
 proof fn shares_add_up(task: Task, in_bands: Mask, leftovers: [Leftovers], mask: Mask) {
   require in_bands.width == task.picture.width,
     in_bands.height == task.picture.height,
@@ -435,8 +437,7 @@ proof fn shares_add_up(task: Task, in_bands: Mask, leftovers: [Leftovers], mask:
   claim every spot: Spot {
     if is_pending(task, mask, spot) {
       any head: Spot {
-        task.joins(spot, head)
-          and any left_over in leftovers { is_among(left_over.unsettled, head) }
+        task.joins(spot, head) and any left_over in leftovers { left_over.passes_on(head) }
       }
     }
   }
@@ -470,15 +471,14 @@ proof fn shares_add_up(task: Task, in_bands: Mask, leftovers: [Leftovers], mask:
   prove every spot: Spot {
     if is_pending(task, mask, spot) {
       any head: Spot {
-        task.joins(spot, head)
-          and any left_over in leftovers { is_among(left_over.unsettled, head) }
+        task.joins(spot, head) and any left_over in leftovers { left_over.passes_on(head) }
       }
     }
   } by {
     has_head(task, spot)
     prove every head: Spot {
       if task.joins(spot, head) and is_head(task, head) {
-        any left_over in leftovers { is_among(left_over.unsettled, head) }
+        any left_over in leftovers { left_over.passes_on(head) }
       }
     }
   }
