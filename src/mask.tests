@@ -16,6 +16,11 @@ test "a bad drawing is refused" {
   expect Mask.from_text("##\n#x") fails :bad_character(1, 1)
 }
 
+test "a bad drawing's failure points to its mistake" {
+  expect Mask.from_text("#·\n##") fails :bad_character(1, 0)
+  expect Mask.from_text("\n##") fails :uneven_row(1)
+}
+
 test "there's no product beyond the frame" {
   var mask = Mask.new(64, 2)
   mask.fill(Rect { left: 0, top: 0, width: 64, height: 2 })
