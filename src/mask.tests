@@ -21,6 +21,30 @@ test "a bad drawing's failure points to its mistake" {
   expect Mask.from_text("\n##") fails :uneven_row(1)
 }
 
+test "any text is read as it's drawn, or refused for a reason that's true of it" (seed: u64) {
+  var rng = random.new(seed)
+  characters = ["#", "#", "#", ".", ".", ".", " ", "·", "…"]
+  width = rng.below(4)
+  lines = List.filled_by(rng.between(1, 3), _ => {
+    size = if rng.chance(0.8) { width } else { rng.below(4) }
+    List.filled_by(size, _ => characters[rng.below(characters.size)])
+  })
+
+  drawing = lines.map(line => line.join("") + "\n").join("")
+  mask = Mask.from_text(drawing) catch e {
+    match e {
+      :empty => expect lines.all(line => line.is_empty())
+      :uneven_row(y) => expect lines[y].size != lines[0].size
+      :bad_character(x, y) => expect lines[y][x] is not "#" | "."
+      :wrong_size(..) => panic("a drawing has no size to be wrong")
+    }
+
+    return
+  }
+
+  expect "{mask}\n" == drawing
+}
+
 test "there's no product beyond the frame" {
   var mask = Mask.new(64, 2)
   mask.fill(Rect { left: 0, top: 0, width: 64, height: 2 })
