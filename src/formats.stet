@@ -251,16 +251,19 @@ fn mirror_bytes(word: u64) -> u64 {
 // Reads a drawing that has a line for each row, with '#' for product and '.' for background.
 pub fn Mask.from_text(drawing: Str) -> Mask fails BadPixels {
   lines = drawing.lines()
-  first = lines.first() else fail :empty
-  if first.is_empty() { fail :empty }
-  if lines.find_where(line => line.size != first.size) is some(y) { fail :uneven_row(y) }
+  if lines.all(line => line.is_empty()) { fail :empty }
 
-  var mask = Mask.new(first.size, lines.size)
+  // Characters are checked first, since only then is a line's size its number of pixels.
   for y, line in lines {
-    for x, character in line.bytes {
-      if character is not '#' | '.' { fail :bad_character(x, y) }
-      mask.set(x, y, character == '#')
-    }
+    if line.bytes.find_where(byte => byte is not '#' | '.') is some(x) { fail :bad_character(x, y) }
+  }
+
+  width = lines[0].size
+  if lines.find_where(line => line.size != width) is some(y) { fail :uneven_row(y) }
+
+  var mask = Mask.new(width, lines.size)
+  for y, line in lines {
+    for x, character in line.bytes { mask.set(x, y, character == '#') }
   }
 
   mask
