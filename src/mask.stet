@@ -422,6 +422,7 @@ simd fn flip(edit words: [u64]) {
 
 // The pixels that are in either mask. Like the next three, it needs two masks of one size.
 pub fn Mask.union(take self, other: Mask) -> Mask {
+  claim result.has_size_of(other)
   claim every x: Int, y: Int {
     result.get(x, y) == ((old self).get(x, y) or other.get(x, y))
   }
@@ -431,6 +432,7 @@ pub fn Mask.union(take self, other: Mask) -> Mask {
 
 // The pixels that are in both masks.
 pub fn Mask.intersection(take self, other: Mask) -> Mask {
+  claim result.has_size_of(other)
   claim every x: Int, y: Int {
     result.get(x, y) == ((old self).get(x, y) and other.get(x, y))
   }
@@ -440,6 +442,7 @@ pub fn Mask.intersection(take self, other: Mask) -> Mask {
 
 // The pixels that are in this mask and not in the other.
 pub fn Mask.without(take self, other: Mask) -> Mask {
+  claim result.has_size_of(other)
   claim every x: Int, y: Int {
     result.get(x, y) == ((old self).get(x, y) and not other.get(x, y))
   }
