@@ -45,7 +45,6 @@ pub proof fn blank_stays_blank(
   spec here = Spot { x, y }
   region_rules.joins_itself(task, here)
   region_rules.joins_along(task, here, here, -1)
-  region_rules.is_flippable(task, here)
 }
 
 // Shrinking doesn't pull product off the frame, and with its center, a brush never adds any.
@@ -57,9 +56,6 @@ pub proof fn shrinking_is_gentle(picture: Picture, brush: Brush, x: Int, y: Int)
   }
 
   claim if brush.has(0, 0) and shrunk(picture, brush).has(x, y) { picture.has(x, y) }
-
-  spec here = Spot { x, y }
-  prove brush.has(here.x - x, here.y - y) == brush.has(0, 0)
 }
 
 // Whether each of some pixels has one color, and is a step along a row or a column from an earlier

@@ -104,7 +104,6 @@ fn grow_by_bars(mask: Mask, brush: Brush) -> Mask {
 fn shrink_by_bars(take mask: Mask, brush: Brush) -> Mask {
   claim shows(result, shrunk(picture_of(mask), brush))
 
-  proof touches_own_pixel(picture_of(mask), brush)
   if brush.has_center() { return touching_background(mask, brush).inverted() }
 
   // This brush may lie wholly beyond the frame, where touching no background doesn't make product.

@@ -215,18 +215,6 @@ proof fn touches_opposite(picture: Picture, inverse: Picture, brush: Brush) {
   }
 }
 
-// A brush that has its center is never wholly beyond the frame.
-proof fn touches_own_pixel(picture: Picture, brush: Brush) {
-  claim every x in 0..picture.width {
-    every y in 0..picture.height {
-      if brush.has(0, 0) { touches(picture, brush, picture.has(x, y), x, y) }
-    }
-  } by {
-    spec here = Spot { x, y }
-    prove brush.has(here.x - x, here.y - y) == brush.has(0, 0)
-  }
-}
-
 proof fn sweep_follows_rules(sweep: Sweep, operation: Operation, brush: Brush, before: Picture) {
   require sweep.inverts_first == (operation is :shrink),
     sweep.passes.size == if operation is :close_cracks { 2 } else { 1 }

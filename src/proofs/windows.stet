@@ -476,11 +476,6 @@ proof fn shares_add_up(task: Task, in_bands: Mask, leftovers: [Leftovers], mask:
     }
   } by {
     has_head(task, spot)
-    prove every head: Spot {
-      if task.joins(spot, head) and is_head(task, head) {
-        any left_over in leftovers { left_over.passes_on(head) }
-      }
-    }
   }
 }
 
@@ -505,10 +500,6 @@ proof fn who_did(task: Task, in_bands: Mask, leftovers: [Leftovers], n: Int, spo
   spec own = spot.y / band_height
   region_rules.is_flippable(task, spot)
   unfold share_of(task, own).is_partway(in_bands.band(own), leftovers[own].flips_below)
-  if own > 0 {
-    unfold share_of(task, own - 1)
-      .is_partway(in_bands.band(own - 1), leftovers[own - 1].flips_below)
-  }
 }
 
 // What the floods need of a band, which has `size` words unless it's blank.
