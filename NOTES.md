@@ -2,10 +2,10 @@
 
 ## Open questions about the spec
 
-1. **What if a mark disagrees with the rough mask?** "Keep" and "exclude" could force pixels on and off, but the spec also says that protected pixels never change. That sentence wins: a marked pixel stays as it came, so product pixels under an exclude mark stay product. A caller who wants to force them passes `rough.union(keep).without(exclude)` as the rough mask.
-2. **Does a mark protect more than its own pixels?** Here it does, in one way each. A piece with a pixel marked keep isn't a speck, and a hole with a pixel marked exclude isn't filled. So a dab is enough to save an earring, or the gap in a mug's handle.
+1. **What if a mark disagrees with the rough mask?** "Keep" and "exclude" could force pixels on and off, but the spec also says that protected pixels never change. That sentence wins: a marked pixel stays as it came, so product pixels under an exclude mark stay product. A speck that's all marked exclude is never removed, counts in the bounds, and grows with the rest. A caller who wants to force them passes `rough.union(keep).without(exclude)` as the rough mask.
+2. **Does a mark protect more than its own pixels?** Here it does, in one way each. A piece with a pixel marked keep isn't a speck, and a hole with a pixel marked exclude isn't filled. So a dab saves an earring, or the gap in a mug's handle, from those two steps. It doesn't from the brush steps: closing cracks fills a narrow gap all around the dab, and shrinking can leave only the dab of an earring.
 3. **Does the size limit on holes bind the brush steps too?** Here it only binds `fill_holes`. Growing, or closing cracks, covers any gap that's too narrow for the brush, unless it's marked.
-4. **What lies beyond the frame?** Background, except that shrinking ignores it. So a product that the photo crops isn't pulled off the edge, and closing cracks doesn't join a product to an edge that it's near.
+4. **What lies beyond the frame?** Background, except that shrinking ignores it. So a product that the photo crops isn't pulled off the edge, and closing cracks doesn't join a product to an edge that it's near. Where all of a drawn brush is beyond the frame, shrinking leaves the pixel as it was.
 
 ## Rules that must always hold
 

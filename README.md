@@ -51,7 +51,9 @@ demo/main.stet is a longer example. Build it with `stet build demo/main.stet -o 
 
 A brush is `Brush.disk(radius)`, `Brush.square(radius)`, `Brush.diamond(radius)`, `Brush.rectangle(width, height)`, or any shape by `Brush.from_mask(shape)`.
 
-`Marks { keep, exclude }` has two optional masks, and `clean` fails if one isn't the rough mask's size. No step changes a pixel that's in either. Also, a piece with a kept pixel isn't a speck, and a hole with an excluded pixel isn't filled. Marks protect pixels and don't paint them, so to force them on and off, start from `rough.union(keep).without(exclude)`.
+`Marks { keep, exclude }` has two optional masks, and `clean` fails if one isn't the rough mask's size. No step changes a pixel that's in either. Also, a piece with a kept pixel isn't a speck, and a hole with an excluded pixel isn't filled. But a brush step only spares the marked pixels themselves, so to save a detail from one, mark all of it.
+
+Marks protect pixels and don't paint them. Product that's marked exclude stays product, so it counts in the bounds, and `:grow` spreads from it. To force marked pixels on and off, start from `rough.union(keep).without(exclude)`.
 
 ## Masks
 
@@ -85,7 +87,7 @@ A studio's batch of 100 rough masks of 8688 by 5792 pixels takes about 0.6 s, on
 | Remove specks, close cracks and fill holes, with marks | 3 ms |
 | Remove specks from pure noise, or fill a checkerboard's holes | 30 ms, 100 ms |
 
-The fastest brushes are convex and symmetric both ways, such as disks, diamonds and squares, and reach at most 128 pixels from their center, or 64 to close cracks. Any other works on a new mask, of up to the mask's size plus the brush's.
+The fastest brushes are convex and symmetric both ways, such as disks, diamonds and squares, and reach at most 128 pixels from their center, or 64 to close cracks. Any other works on a few new masks, of up to the mask's size plus the brush's. Its time goes by that size too, so a square of radius 100,000 takes 2 s even on a tiny mask.
 
 A mask of that size takes 6 MB, and `clean` holds two. A band of 256 rows that was never painted takes nothing, so sparse marks are small. If a limit is so large, or a pattern so fine, that specks or holes can't be flooded quickly, measuring them takes a few more masks, and 8 bytes for each run of pixels in a row. At worst, those runs take 200 MB, and the step takes a second or two.
 
@@ -94,7 +96,8 @@ A mask of that size takes 6 MB, and `clean` holds two. A band of 256 rows that w
 These hold for every call that returns, on masks and brushes of any size.
 
 - **The cleaned mask is what the recipe gives when it's done pixel by pixel.** That's `pixel_by_pixel` in cutout.stet, and the rules for each step are in src/brush_rules.stet and src/region_rules.stet. They know nothing of words, bands, tiles or cores, so nothing leaks between row ends or goes wrong at a seam.
-- `:fill_holes` fills a hole exactly when it's enclosed, is under the limit and has no pixel marked exclude. `:remove_specks` removes a piece exactly when it's under the limit and has no pixel marked keep. The brush steps have no limit, and may cover a hole of any size that's narrow enough.
+- `:fill_holes` fills a hole exactly when it's enclosed, is under the limit and has no pixel marked exclude. `:remove_specks` removes a piece exactly when it's under the limit and has no pixel marked keep. Either way, only the unmarked pixels change.
+- Those rules don't bind the brush steps. Growing or closing cracks may cover a hole of any size that's narrow enough, and shrinking may wear away any piece, apart from their marked pixels.
 - A pixel that's marked keep or exclude is the same in the cleaned mask as in the rough one, whatever the recipe.
 - `changed` has exactly the pixels that differ between those two masks, and `bounds` is the smallest rectangle that holds the cleaned product.
 - `clean` fails exactly when a mark is the wrong size.
@@ -103,14 +106,14 @@ These hold for every call that returns, on masks and brushes of any size.
 - `==`, `bounds`, `inverted`, `union`, `intersection`, `without`, `changes_from` and `patched` are right at every pixel.
 - No mask ever has a bit set past the end of a row.
 
-proved.stet checks the rules themselves. For instance, filling holes and closing cracks never take product away, and background that leads out of the frame is never filled.
+proved.stet checks the rules themselves. For instance, no step makes product in a blank mask, filling holes and closing cracks never take product away, and background that leads out of the frame is never filled.
 
 The floods, the union-find, and the stamping of each band or group of rows are proved to end. `clean` as a whole has no such claim, since the prover only allows one over parallel code that's also proved never to panic.
 
 ## What's only tested
 
 - `count`, `from_text`, `text`, `to_gray` and `to_bits`. So the proofs end at the cleaned mask, and don't cover writing it out.
-- The speed. test/large.stet has to clean fifty megapixels within 2 s.
+- The speed and the memory. test/large.stet has to clean fifty megapixels within 2 s, and memory is measured by hand.
 - That a valid call doesn't panic, except for `get`, where that's proved. Indexes and sums that aren't proved safe are checked at run time.
 
 The tests also compare each step, and whole recipes, with a second pixel-by-pixel version (test/plain.stet), which shares nothing with the proved rules. They use generated masks, brushes and marks, with rows that end at and around a word's end, marks at the seams between bands, and masks that take several bands, tiles and cores. They also use every mask of 4 by 4 for specks and holes, and two masks of fifty megapixels.
