@@ -9,6 +9,8 @@ import ./src/morphology
 import ./src/picture { Picture, picture_of }
 import ./src/region_rules
 import ./src/regions
+import ./src/whisker_rules
+import ./src/whiskers
 
 pub type Mask = mask.Mask
 pub type Side = mask.Side
@@ -95,6 +97,14 @@ pub fn clean(take rough: Mask, recipe: [Step], marks: Marks = Marks {}) -> Clean
 
   // The changes take over the rough mask's memory.
   Cleaned { bounds: current.bounds(), changed: rough.changes_from(current), mask: current }
+}
+
+// The product pixels that the brush can't be laid over without covering background inside the
+// frame.
+pub fn thin_pixels(mask: Mask, brush: Brush) -> Mask {
+  claim picture.shows(result, whisker_rules.thin_of(picture_of(mask), brush))
+
+  whiskers.thin_pixels(mask, brush)
 }
 
 // Puts the marked pixels back as they were in the rough mask.

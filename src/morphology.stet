@@ -68,6 +68,16 @@ pub fn Queue.finish(edit self, edit mask: Mask) {
   if @waiting.take() is some(sweep) { sweep.apply(edit mask) }
 }
 
+// Does one operation at once.
+pub fn apply(take mask: Mask, operation: Operation, brush: Brush) -> Mask {
+  claim picture_of(result) == operation.outcome(picture_of(old mask), brush)
+
+  var queue = Queue()
+  queue.add(edit mask, operation, brush)
+  queue.finish(edit mask)
+  mask
+}
+
 // It's none if tiles can't take the brush.
 fn sweep_for(operation: Operation, brush: Brush) -> Sweep? {
   claim if result is some(sweep) {

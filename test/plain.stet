@@ -105,6 +105,20 @@ pub fn fill_holes(grid: Grid, under: Int, exclude: Grid) -> Grid {
   cleaned
 }
 
+pub fn thin_pixels(grid: Grid, brush: [Offset]) -> Grid {
+  Grid(grid.width, grid.height, (x, y) => {
+    grid.get(x, y) and not brush.any(offset => fits(grid, brush, x - offset.x, y - offset.y))
+  })
+}
+
+// Whether the brush covers no background inside the frame when its center is on a pixel.
+fn fits(grid: Grid, brush: [Offset], x: Int, y: Int) -> Bool {
+  brush.all(
+    offset => grid.get(x + offset.x, y + offset.y)
+      or not grid.is_in_frame(x + offset.x, y + offset.y)
+  )
+}
+
 // Floods each region of one color, and calls visit with the positions of its pixels.
 fn each_region(grid: Grid, color: Bool, neighbors: [Offset], visit: fn([Int])) {
   var is_waiting = grid.pixels.map(pixel => pixel == color)
