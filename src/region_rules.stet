@@ -73,6 +73,24 @@ pub spec fn Task.outcome(self) -> Picture {
   )
 }
 
+// Whether two pixels meet at a side or a corner, or are the same.
+pub spec fn meet(a: Spot, b: Spot) -> Bool { -1 <= a.x - b.x <= 1 and -1 <= a.y - b.y <= 1 }
+
+// A task that's only for asking which product is joined.
+pub spec fn pieces_of(picture: Picture) -> Task {
+  Task { picture, removes_specks: true, under: 0, marks: none }
+}
+
+pub spec fn is_one_piece(picture: Picture) -> Bool {
+  opaque
+
+  any first: Spot {
+    picture.has(first.x, first.y) and every spot: Spot {
+      if picture.has(spot.x, spot.y) { pieces_of(picture).joins(first, spot) }
+    }
+  }
+}
+
 pub spec fn without_specks(picture: Picture, under: Int, keep: Mask?) -> Picture {
   Task { picture, removes_specks: true, under, marks: keep }.outcome()
 }
