@@ -1,9 +1,11 @@
-// Says which pixels are thin, pixel by pixel. The proofs show that whiskers.stet finds just those.
-// Nothing here is compiled.
+// Says which pixels are thin and which of those are trimmed, pixel by pixel. The proofs show that
+// whiskers.stet does just that. Nothing here is compiled.
 
 import ./brush { Brush }
 import ./brush_rules
+import ./mask { Mask }
 import ./picture { Picture, Spot, drawn }
+import ./region_rules { Task, is_one_piece, meet, pieces_of }
 
 // The product pixels that the brush can be laid over without covering background inside the frame.
 // Its center may be anywhere, even beyond the frame.
@@ -22,4 +24,56 @@ pub spec fn body_of(picture: Picture, brush: Brush) -> Picture {
 pub spec fn thin_of(picture: Picture, brush: Brush) -> Picture {
   body = body_of(picture, brush)
   drawn(picture.width, picture.height, (x, y) => picture.has(x, y) and not body.has(x, y))
+}
+
+// The body pixels that meet a pixel's thin part. Each piece of this picture is one of its roots.
+pub spec fn roots_of(thin: Picture, body: Picture, spot: Spot) -> Picture {
+  drawn(
+    body.width,
+    body.height,
+    (x, y) => body.has(x, y) and any near: Spot {
+      pieces_of(thin).joins(spot, near) and meet(near, Spot { x, y })
+    },
+  )
+}
+
+// To trim a picture's whiskers.
+pub spec data Trim { picture: Picture, brush: Brush, under: Int, keep: Mask?, exclude: Mask? }
+
+pub spec fn Trim.thin(self) -> Picture { thin_of(@picture, @brush) }
+
+pub spec fn Trim.body(self) -> Picture { body_of(@picture, @brush) }
+
+// Its regions are the thin parts.
+pub spec fn Trim.parts(self) -> Task {
+  Task { picture: @thin(), removes_specks: true, under: @under, marks: none }
+}
+
+pub spec fn Trim.is_marked(self, spot: Spot) -> Bool {
+  (@keep is some(kept) and kept.has(spot.x, spot.y))
+    or (@exclude is some(excluded) and excluded.has(spot.x, spot.y))
+}
+
+// Whether a pixel is in the frame's outermost rows or columns.
+pub spec fn Trim.is_at_edge(self, spot: Spot) -> Bool {
+  spot.x == 0 or spot.y == 0 or spot.x == @picture.width - 1 or spot.y == @picture.height - 1
+}
+
+// A pixel is removed if its thin part is under the limit, has exactly one root, and has no pixel
+// that's marked or at the frame's edge.
+pub spec fn Trim.removes(self, spot: Spot) -> Bool {
+  @thin().has(spot.x, spot.y)
+    and @parts().is_small(spot)
+    and is_one_piece(roots_of(@thin(), @body(), spot))
+    and every other: Spot {
+      if @parts().joins(spot, other) { not @is_marked(other) and not @is_at_edge(other) }
+    }
+}
+
+pub spec fn Trim.outcome(self) -> Picture {
+  drawn(
+    @picture.width,
+    @picture.height,
+    (x, y) => @picture.has(x, y) and not @removes(Spot { x, y }),
+  )
 }

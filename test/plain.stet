@@ -105,10 +105,23 @@ pub fn fill_holes(grid: Grid, under: Int, exclude: Grid) -> Grid {
   cleaned
 }
 
+// Lays the brush everywhere that it reaches the frame, and returns the product that it never
+// covers.
 pub fn thin_pixels(grid: Grid, brush: [Offset]) -> Grid {
-  Grid(grid.width, grid.height, (x, y) => {
-    grid.get(x, y) and not brush.any(offset => fits(grid, brush, x - offset.x, y - offset.y))
-  })
+  reach_x = brush.map(offset => offset.x.abs()).max() else 0
+  reach_y = brush.map(offset => offset.y.abs()).max() else 0
+  var thin = grid
+  for y in -reach_y..grid.height + reach_y {
+    for x in -reach_x..grid.width + reach_x {
+      if not fits(grid, brush, x, y) { continue }
+      for offset in brush {
+        (u, v) = (x + offset.x, y + offset.y)
+        if grid.is_in_frame(u, v) { thin.pixels[v * grid.width + u] = false }
+      }
+    }
+  }
+
+  thin
 }
 
 // Whether the brush covers no background inside the frame when its center is on a pixel.
@@ -117,6 +130,52 @@ fn fits(grid: Grid, brush: [Offset], x: Int, y: Int) -> Bool {
     offset => grid.get(x + offset.x, y + offset.y)
       or not grid.is_in_frame(x + offset.x, y + offset.y)
   )
+}
+
+pub fn trim_whiskers(grid: Grid, brush: [Offset], under: Int, keep: Grid, exclude: Grid) -> Grid {
+  (thin, around) = (thin_pixels(grid, brush), offsets(3, 3, (_, _) => true))
+  var cleaned = grid
+  each_region(thin, true, around, thin_part => {
+    is_spared = thin_part.any(at => {
+      (x, y) = (at % grid.width, at / grid.width)
+      keep.pixels[at]
+        or exclude.pixels[at]
+        or x == 0
+        or y == 0
+        or x == grid.width - 1
+        or y == grid.height - 1
+    })
+
+    if thin_part.size < under and not is_spared and root_count(grid, thin, thin_part, around) == 1 {
+      for at in thin_part { cleaned.pixels[at] = false }
+    }
+  })
+
+  cleaned
+}
+
+fn root_count(grid: Grid, thin: Grid, thin_part: [Int], around: [Offset]) -> Int {
+  var meeting = Set<(Int, Int)>()
+  for at in thin_part {
+    for offset in around {
+      (x, y) = (at % grid.width + offset.x, at / grid.width + offset.y)
+      if grid.get(x, y) and not thin.get(x, y) { meeting.add((x, y)) }
+    }
+  }
+
+  var count = 0
+  for first in meeting.keys() {
+    if not meeting.has(first) { continue }
+    count += 1
+    var waiting: List<(Int, Int)> = [first]
+    while waiting.pop() is some((x, y)) {
+      if not meeting.has((x, y)) { continue }
+      _ = meeting.swap_remove((x, y))
+      for offset in around { waiting.push((x + offset.x, y + offset.y)) }
+    }
+  }
+
+  count
 }
 
 // Floods each region of one color, and calls visit with the positions of its pixels.

@@ -48,6 +48,23 @@ pub fn grid_of_size(edit rng: random.Rng, width: Int, height: Int) -> Grid {
   grid
 }
 
+// A grid and a small brush that leave many thin parts, with no root, one or several.
+pub fn ragged_scene(edit rng: random.Rng) -> (Grid, Brush, List<Offset>) {
+  (width, height) = [(20, 20), (64, 12), (66, 12), (131, 8), (8, 262)][rng.below(5)]
+  (density, margin) = ([0.35, 0.5, 0.7, 0.85][rng.below(4)], rng.below(2))
+  grid = Grid(width, height, (x, y) => {
+    margin <= x < width - margin and margin <= y < height - margin and rng.chance(density)
+  })
+
+  (brush, offsets) = match rng.below(3) {
+    0 => (Brush.disk(1), plain.disk(1))
+    1 => rectangle(rng.between(1, 3), rng.between(1, 3))
+    else => scattered(edit rng, rng.between(2, 4), rng.between(2, 4), 0.4)
+  }
+
+  (grid, brush, offsets)
+}
+
 // The result's padding is clear, so comparing a mask with it also finds bits that leaked there.
 pub fn packed(grid: Grid) -> Mask {
   var mask = Mask.new(grid.width, grid.height)
@@ -90,6 +107,12 @@ fn scattered(edit rng: random.Rng, width: Int, height: Int, density: F64) -> (Br
 // Marks that cover none, a little or much of a grid.
 pub fn marks_for(edit rng: random.Rng, grid: Grid) -> Grid {
   density = noise_levels[rng.below(noise_levels.size)]
+  Grid(grid.width, grid.height, (_, _) => rng.chance(density))
+}
+
+// Marks that are few enough to leave most small regions without any.
+pub fn dabs_for(edit rng: random.Rng, grid: Grid) -> Grid {
+  density = [0.0, 0.01, 0.05][rng.below(3)]
   Grid(grid.width, grid.height, (_, _) => rng.chance(density))
 }
 
