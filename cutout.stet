@@ -21,13 +21,15 @@ pub type EmptyBrush = brush.EmptyBrush
 
 // One step of a recipe. Sizes are numbers of pixels.
 pub type Step =
-  | grow(Brush)                 // Stamps the brush on every product pixel.
-  | shrink(Brush)               // Leaves the pixels where the brush touches no background.
-  | close_cracks(Brush)         // Fills the gaps that the brush doesn't fit into.
-  | remove_specks(under: Size)  // Removes the pieces that are smaller than this.
-  | fill_holes(under: Size)     // Fills the enclosed holes that are smaller than this.
+  | grow(Brush)                        // Stamps the brush on every product pixel.
+  | shrink(Brush)                      // Leaves the pixels where the brush touches no background.
+  | close_cracks(Brush)                // Fills the gaps that the brush doesn't fit into.
+  | remove_specks(under: Size)         // Removes the pieces that are smaller than this.
+  | fill_holes(under: Size)            // Fills the enclosed holes that are smaller than this.
+  | trim_whiskers(Brush, under: Size)  // Removes the small thin parts that hang by one root.
 
-// The areas that a retoucher has protected. No step changes a pixel that's in either one.
+// The areas that a retoucher has protected. No step changes a pixel that's in either one, and a
+// thin part that has such a pixel isn't trimmed.
 pub data Marks {
   keep: Mask? = none,     // A piece that has one of these pixels isn't removed as a speck.
   exclude: Mask? = none,  // A hole that has one of these pixels isn't filled.
@@ -100,7 +102,7 @@ pub fn clean(take rough: Mask, recipe: [Step], marks: Marks = Marks {}) -> Clean
 }
 
 // The product pixels that the brush can't be laid over without covering background inside the
-// frame.
+// frame. `:trim_whiskers` removes no others.
 pub fn thin_pixels(mask: Mask, brush: Brush) -> Mask {
   claim picture.shows(result, whisker_rules.thin_of(picture_of(mask), brush))
 
@@ -163,6 +165,10 @@ fn start(step: Step, edit current: Mask, edit queue: morphology.Queue, marks: Ma
       queue.finish(edit current)
       current = regions.fill_holes(current, under, marks.exclude)
     }
+    :trim_whiskers(shape, under) => {
+      queue.finish(edit current)
+      current = whiskers.trim(current, shape, under, marks.keep, marks.exclude)
+    }
   }
 }
 
@@ -185,6 +191,8 @@ spec fn Step.outcome(self, before: Picture, marks: Marks) -> Picture {
     :close_cracks(shape) => brush_rules.closed(before, shape)
     :remove_specks(under) => region_rules.without_specks(before, under, marks.keep)
     :fill_holes(under) => region_rules.with_holes_filled(before, under, marks.exclude)
+    :trim_whiskers(shape, under) =>
+      whisker_rules.trimmed(before, shape, under, marks.keep, marks.exclude)
   }
 }
 

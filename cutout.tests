@@ -94,6 +94,116 @@ test "any recipe matches on a mask that's shared among cores" (seed: u64, is_mar
   expect_plain_result(edit rng, rough, is_marked)
 }
 
+// Returns a mask of another's size that has just these pixels.
+fn dots(like: Mask, pixels: [(Size, Size)]) -> Mask {
+  var dotted = Mask.new(like.width, like.height)
+  for (x, y) in pixels { dotted.set(x, y, true) }
+  dotted
+}
+
+fn trim_under(under: Size) -> Step { :trim_whiskers(Brush.square(1), under) }
+
+const threaded_block = ".......... .####..... .#######.. .####..... .........."
+
+test "a thread that's under the limit is trimmed" {
+  rough = drawn(threaded_block)
+  thread = dots(rough, [(5, 2), (6, 2), (7, 2)])
+  expect thin_pixels(rough, Brush.square(1)) == thread
+
+  cleaned = clean(rough, [trim_under(4)])
+  expect cleaned.mask == rough.without(thread)
+  expect cleaned.changed == thread
+  expect cleaned.bounds == Rect { left: 1, top: 1, width: 4, height: 3 }
+  expect clean(rough, [trim_under(3)]).mask == rough
+}
+
+test "a dab of either kind saves a whole thread, and one beside it doesn't" {
+  rough = drawn(threaded_block)
+  expect clean(rough, [trim_under(4)], Marks { keep: dots(rough, [(7, 2)]) }).mask == rough
+  expect clean(rough, [trim_under(4)], Marks { exclude: dots(rough, [(6, 2)]) }).mask == rough
+  expect clean(rough, [trim_under(4)], Marks { keep: dots(rough, [(4, 2), (8, 2)]) }).changed
+    == dots(rough, [(5, 2), (6, 2), (7, 2)])
+}
+
+test "trimming leaves a link and a loose hair" {
+  rough = Mask.from_text("""
+    ..............
+    .###...###....
+    .###########..
+    .###...###....
+    ..............
+    ..####........
+    ..............
+    """)
+
+  cleaned = clean(rough, [trim_under(100)])
+  expect cleaned.changed == dots(rough, [(10, 2), (11, 2)])
+  expect thin_pixels(rough, Brush.square(1)).count() == 9
+  expect thin_pixels(cleaned.mask, Brush.square(1)).count() == 7
+}
+
+test "a loop is trimmed only if its feet share a root, and it hasn't been filled" {
+  rough = Mask.from_text("""
+    .............
+    .#####..###..
+    .#...#..#.#..
+    .###########.
+    .###########.
+    .###########.
+    .............
+    """)
+
+  expect clean(rough, [trim_under(100)]).changed
+    == dots(rough, [(8, 1), (9, 1), (10, 1), (8, 2), (10, 2)])
+  expect clean(rough, [:fill_holes(under: 4), trim_under(100)]).changed
+    == dots(rough, [(2, 2), (3, 2), (4, 2), (9, 2)])
+}
+
+test "a cropped body has roots, and a thread that reaches the frame stays" {
+  rough = drawn("..#...... ..#...#.. ..#...#.. #########")
+  expect clean(rough, [trim_under(100)]).changed == dots(rough, [(6, 1), (6, 2)])
+}
+
+test "trimming lays a brush as it's drawn, anywhere on its canvas" {
+  rough = drawn("..... .##.. .##.. .....")
+  (side, left, top) = each((2, 0, 0), (9, 0, 0), (9, 7, 0), (9, 0, 7), (9, 7, 7))
+  canvas = dots(Mask.new(side, side), [(left, top), (left, top + 1), (left + 1, top + 1)])
+  expect clean(rough, [:trim_whiskers(Brush.from_mask(canvas), under: 2)]).changed
+    == dots(rough, [(2, 1)])
+}
+
+test "a slanting thread across two words and two bands is trimmed, unless it's a link" {
+  var rough = Mask.new(300, 600)
+  rough.fill(Rect { left: 10, top: 200, width: 50, height: 50 })
+  thread = dots(rough, List.filled_by(20, n => (Size(60 + n), Size(250 + n))))
+  rough = rough.union(thread)
+  square = Brush.square(2)
+  expect clean(rough, [:trim_whiskers(square, under: 21)]).changed == thread
+  expect clean(rough, [:trim_whiskers(square, under: 20)]).mask == rough
+  expect clean(rough, [:trim_whiskers(square, under: 21)], Marks {
+    keep: dots(rough, [(79, 269)]),
+  }).mask == rough
+
+  rough.fill(Rect { left: 80, top: 270, width: 50, height: 50 })
+  expect clean(rough, [:trim_whiskers(square, under: each(0, 20, 21, 1 << 56))]).mask == rough
+}
+
+test "a round brush takes a box's corners for whiskers, unless they're dabbed" {
+  rough = drawn("....... .#####. .#####. .#####. .......")
+  step = Step.trim_whiskers(Brush.disk(1), under: 9)
+  expect clean(rough, [step], Marks { keep: dots(rough, [(1, 1)]) }).changed
+    == dots(rough, [(5, 1), (1, 3), (5, 3)])
+}
+
+test "trimming sees the brush steps before it, and may come twice" (seed: u64, is_marked: Bool) {
+  var rng = random.new(seed)
+  (rough, shape, offsets) = samples.ragged_scene(edit rng)
+  under = samples.any_limit(edit rng)
+  trim = (Step.trim_whiskers(shape, under), plain.Step.trim_whiskers(offsets, under))
+  grow = (Step.grow(Brush.rectangle(1, 3)), plain.Step.grow(plain.offsets(1, 3, (_, _) => true)))
+  expect recipes.first_mistake(edit rng, rough, [trim, grow, trim], is_marked) is none
+}
+
 test "each failure says what's wrong" {
   expect "{MisfitMarks.keep}" == "the keep marks aren't the same size as the mask"
   expect "{EmptyBrush {}}" == "a brush needs at least one pixel"

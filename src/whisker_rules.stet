@@ -77,3 +77,13 @@ pub spec fn Trim.outcome(self) -> Picture {
     (x, y) => @picture.has(x, y) and not @removes(Spot { x, y }),
   )
 }
+
+pub spec fn trimmed(
+  picture: Picture,
+  brush: Brush,
+  under: Int,
+  keep: Mask?,
+  exclude: Mask?,
+) -> Picture {
+  Trim { picture, brush, under, keep, exclude }.outcome()
+}

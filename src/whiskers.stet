@@ -28,7 +28,7 @@ pub fn thin_pixels(mask: Mask, brush: Brush) -> Mask {
 // Removes each thin part that has fewer than `under` pixels and exactly one root, unless one of its
 // pixels is marked or is at the frame's edge.
 pub fn trim(take mask: Mask, brush: Brush, under: Size, keep: Mask?, exclude: Mask?) -> Mask {
-  claim shows(result, Trim { picture: picture_of(old mask), brush, under, keep, exclude }.outcome())
+  claim shows(result, whisker_rules.trimmed(picture_of(old mask), brush, under, keep, exclude))
 
   thin = thin_pixels(mask, brush)
   body = duplicate(mask).without(thin)

@@ -207,6 +207,7 @@ pub type Step =
   | close_cracks(List<Offset>)
   | remove_specks(Int)
   | fill_holes(Int)
+  | trim_whiskers(List<Offset>, Int)
 
 pub fn clean(rough: Grid, recipe: [Step], keep: Grid, exclude: Grid) -> Grid {
   var grid = rough
@@ -217,6 +218,7 @@ pub fn clean(rough: Grid, recipe: [Step], keep: Grid, exclude: Grid) -> Grid {
       :close_cracks(brush) => close_cracks(grid, brush)
       :remove_specks(under) => remove_specks(grid, under, keep)
       :fill_holes(under) => fill_holes(grid, under, exclude)
+      :trim_whiskers(brush, under) => trim_whiskers(grid, brush, under, keep, exclude)
     }
 
     for at, pixel in proposed.pixels {

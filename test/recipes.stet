@@ -14,12 +14,13 @@ pub fn any_step(edit rng: random.Rng) -> (Step, plain.Step) {
 // The same, with a given brush if the step needs one.
 pub fn step_with(edit rng: random.Rng, shape: Brush, offsets: List<Offset>) -> (Step, plain.Step) {
   under = any_limit(edit rng)
-  match rng.below(5) {
+  match rng.below(6) {
     0 => (:grow(shape), :grow(offsets))
     1 => (:shrink(shape), :shrink(offsets))
     2 => (:close_cracks(shape), :close_cracks(offsets))
     3 => (:remove_specks(under), :remove_specks(under))
-    else => (:fill_holes(under), :fill_holes(under))
+    4 => (:fill_holes(under), :fill_holes(under))
+    else => (:trim_whiskers(shape, under), :trim_whiskers(offsets, under))
   }
 }
 
