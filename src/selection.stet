@@ -15,6 +15,7 @@ pub type Selection {
   unspread: Deque<Place>,  // Those that have gained some since a flood last spread from them.
 }
   claim every place in @places { @mask.has_word(place) and @mask.word(place) != 0 }
+  claim every place in @unspread.items() { @mask.has_word(place) }
   claim every spot: Spot {
     if @mask.has(spot.x, spot.y) { is_listed(@places, spot) }
   }
@@ -42,7 +43,25 @@ pub fn Selection.select_piece(edit self, source: Mask, x: Size, y: Size) {
   proof region_rules.joins_itself(pieces, seed)
 
   // The oldest word goes first, which keeps the queue short and lets a word's gains add up.
-  while @unspread.pop_front() is some(place) { @add_touching(source, place, @mask.word(place)) }
+  while @unspread.pop_front() is some(place) {
+    invariant @mask.has_size_of(source) and @has(seed) and @has_spread(source)
+    invariant every spot: Spot {
+      if @has(spot) { pieces.joins(seed, spot) }
+    }
+
+    spec before = self
+    @add_touching(source, place, @mask.word(place))
+    proof near_its_pixels(before.mask, place)
+    prove every near: Spot, spot: Spot {
+      if before.has(near) and meet(near, spot) and source.has(spot.x, spot.y) {
+        pieces.joins(seed, spot)
+      }
+    } by {
+      region_rules.joins_neighbor(pieces, seed, near, spot)
+    }
+  }
+
+  proof region_rules.holds_regions(pieces, seed, spot => @has(spot))
 }
 
 // Selects just the source's pixels that meet another selection at a side or a corner.
@@ -55,7 +74,21 @@ pub fn Selection.select_touching(edit self, source: Mask, other: Selection) {
   }
 
   @clear()
-  for place in other.places {
+  for done, place in other.places {
+    invariant @mask.has_size_of(source)
+    invariant every spot: Spot {
+      @has(spot)
+        == (source.has(spot.x, spot.y) and any near: Spot {
+          other.has(near) and is_listed(other.places[..done], near) and meet(near, spot)
+        })
+    }
+
+    proof near_its_pixels(other.mask, place)
+    prove every near: Spot {
+      is_listed(other.places[..done + 1], near)
+        == (is_listed(other.places[..done], near) or place.has(near.x, near.y))
+    }
+
     @add_touching(source, place, other.mask.word(place))
     @unspread.clear()
   }
@@ -68,7 +101,13 @@ pub fn Selection.is_one_piece(self, edit scratch: Selection) -> Bool {
   claim result == is_one_piece(picture_of(@mask))
 
   first = @places.first() else return false
-  scratch.select_piece(@mask, 64 * first.column + @mask.word(first).trailing_zeros(), first.y)
+  x = 64 * first.column + @mask.word(first).trailing_zeros()
+  scratch.select_piece(@mask, x, first.y)
+  proof {
+    region_rules.one_piece_from(picture_of(@mask), Spot { x, y: first.y })
+    words_settle_pixels(self, scratch.mask)
+  }
+
   @places.all(place => scratch.mask.word(place) == @mask.word(place))
 }
 
@@ -80,7 +119,13 @@ pub fn Selection.paint(self, edit target: Mask) {
     target.has(spot.x, spot.y) == ((old target).has(spot.x, spot.y) or @has(spot))
   }
 
-  for place in @places {
+  for done, place in @places {
+    invariant target.has_size_of(@mask)
+    invariant every spot: Spot {
+      target.has(spot.x, spot.y)
+        == ((old target).has(spot.x, spot.y) or (@has(spot) and is_listed(@places[..done], spot)))
+    }
+
     target.set_word(place, target.word(place) | @mask.word(place))
   }
 }
@@ -96,8 +141,22 @@ fn Selection.clear(edit self) {
 
 // Adds the source's pixels that meet some pixels of a word.
 inline fn Selection.add_touching(edit self, source: Mask, place: Place, pixels: u64) {
+  proved require @mask.has_size_of(source), source.has_word(place)
+  claim has_queued_gains(old self, self)
+  claim every spot: Spot {
+    @has(spot)
+      == ((old self).has(spot) or (source.has(spot.x, spot.y) and is_near(place, pixels, spot)))
+  }
+
   column = place.column
   for y in max(place.y - 1, 0)..min(place.y + 2, source.height) {
+    invariant has_queued_gains(old self, self)
+    invariant every spot: Spot {
+      @has(spot)
+        == ((old self).has(spot)
+          or (spot.y < y and source.has(spot.x, spot.y) and is_near(place, pixels, spot)))
+    }
+
     @add(source, Place { column, y }, pixels | (pixels <<% 1) | (pixels >> 1))
     if is_set(pixels, 0) and column > 0 { @add(source, Place { column: column - 1, y }, 1 << 63) }
     if is_set(pixels, 63) and column + 1 < source.stride() {
@@ -108,6 +167,14 @@ inline fn Selection.add_touching(edit self, source: Mask, place: Place, pixels: 
 
 // Adds the source's pixels that are among some bits of a word.
 inline fn Selection.add(edit self, source: Mask, place: Place, bits: u64) {
+  proved require @mask.has_size_of(source), source.has_word(place)
+  claim has_queued_gains(old self, self)
+  claim every spot: Spot {
+    @has(spot)
+      == ((old self).has(spot)
+        or (source.has(spot.x, spot.y) and is_among(place, bits, spot.x, spot.y)))
+  }
+
   before = @mask.word(place)
   after = before | (source.word(place) & bits)
   if after == before { return }

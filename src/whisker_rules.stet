@@ -62,6 +62,7 @@ pub spec fn Trim.is_at_edge(self, spot: Spot) -> Bool {
 // A pixel is removed if its thin part is under the limit, has exactly one root, and has no pixel
 // that's marked or at the frame's edge.
 pub spec fn Trim.removes(self, spot: Spot) -> Bool {
+  opaque
   @thin().has(spot.x, spot.y)
     and @parts().is_small(spot)
     and is_one_piece(roots_of(@thin(), @body(), spot))

@@ -12,8 +12,10 @@ import ./mask { Mask, Place, Rect, duplicate }
 import ./morphology
 import ./picture { Picture, Spot, picture_of, shows }
 import ./regions
+import ./rows
 import ./selection { Selection }
-import ./whisker_rules { Trim, body_of, thin_of }
+import ./whisker_rules { Trim, body_of, roots_of, thin_of }
+import ./region_rules { Task, is_one_piece, meet, pieces_of }
 
 // The product that the brush doesn't fit into is a crack in the background. Closing cracks lays the
 // brush turned half way around, so it's given one that's turned already.
@@ -30,19 +32,77 @@ pub fn thin_pixels(mask: Mask, brush: Brush) -> Mask {
 pub fn trim(take mask: Mask, brush: Brush, under: Size, keep: Mask?, exclude: Mask?) -> Mask {
   claim shows(result, whisker_rules.trimmed(picture_of(old mask), brush, under, keep, exclude))
 
+  spec trimming = Trim { picture: picture_of(mask), brush, under, keep, exclude }
   thin = thin_pixels(mask, brush)
   body = duplicate(mask).without(thin)
-  spared = regions.remove_specks(duplicate(thin), under, saving_pixels(mask, keep, exclude))
+  proof {
+    picture.is_picture_of(thin, trimming.thin())
+    picture.is_picture_of(body, trimming.body())
+  }
+
+  saving = saving_pixels(mask, keep, exclude)
+  spec specks = Task { picture: trimming.thin(), removes_specks: true, under, marks: saving }
+  prove finds_candidates(specks, trimming)
+  candidates = specks_in(thin, under, saving)
 
   // A part that has no root is never flooded. In sparse noise, that's nearly all of them.
-  near_body = morphology.apply(duplicate(body), :grow, Brush.square(1))
-  seeds = near_body.intersection(thin).without(spared)
-  mask.without(parts_with_one_root(seeds, thin, body))
+  seeds = pixels_meeting(candidates, body)
+  whiskers = parts_with_one_root(seeds, thin, body)
+  prove every spot: Spot { whiskers.has(spot.x, spot.y) == trimming.removes(spot) } by {
+    seeds_are_enough(specks, trimming, seeds, spot)
+  }
+
+  mask.without(whiskers)
+}
+
+// The pieces that are under the limit, and have none of the saving pixels.
+fn specks_in(mask: Mask, under: Size, saving: Mask?) -> Mask {
+  spec specks = Task { picture: picture_of(mask), removes_specks: true, under, marks: saving }
+
+  claim result.has_size_of(mask)
+  claim every spot: Spot { result.has(spot.x, spot.y) == specks.flips(spot) }
+
+  rest = regions.remove_specks(duplicate(mask), under, saving)
+  prove every spot: Spot {
+    specks.flips(spot) == (mask.has(spot.x, spot.y) != rest.has(spot.x, spot.y))
+  }
+
+  rest.changes_from(mask)
+}
+
+// The mask's pixels that meet some of another's at a side or a corner.
+fn pixels_meeting(mask: Mask, other: Mask) -> Mask {
+  claim result.has_size_of(mask)
+  claim every spot: Spot {
+    result.has(spot.x, spot.y)
+      == (mask.has(spot.x, spot.y) and meets_product(picture_of(other), spot))
+  } by {
+    prove if mask.has(spot.x, spot.y) or result.has(spot.x, spot.y) {
+      result.has(spot.x, spot.y) == result.get(spot.x, spot.y)
+    }
+  }
+
+  square = Brush.square(1)
+  proof square_reaches_neighbors(picture_of(other), square)
+  morphology.apply(duplicate(other), :grow, square).intersection(mask)
 }
 
 // The pixels that save their thin part: the marked ones, and the frame's outermost rows and
 // columns.
 fn saving_pixels(mask: Mask, keep: Mask?, exclude: Mask?) -> Mask {
+  claim result.has_size_of(mask)
+  claim every x in 0..mask.width {
+    every y in 0..mask.height {
+      result.has(x, y)
+        == (x == 0
+          or y == 0
+          or x == mask.width - 1
+          or y == mask.height - 1
+          or (keep is some(kept) and kept.has(x, y))
+          or (exclude is some(excluded) and excluded.has(x, y)))
+    }
+  }
+
   (width, height) = (mask.width, mask.height)
   var saving = Mask.new(width, height)
   saving.fill(Rect { left: 0, top: 0, width, height: 1 })
@@ -56,12 +116,38 @@ fn saving_pixels(mask: Mask, keep: Mask?, exclude: Mask?) -> Mask {
 
 // Returns the thin parts that have a seed, and exactly one root.
 fn parts_with_one_root(seeds: Mask, thin: Mask, body: Mask) -> Mask {
+  proved require seeds.has_size_of(thin), body.has_size_of(thin)
+  proved require every spot: Spot {
+    if seeds.has(spot.x, spot.y) { thin.has(spot.x, spot.y) }
+  }
+
+  claim result.has_size_of(thin)
+  claim every spot: Spot {
+    result.has(spot.x, spot.y)
+      == (is_seeded(seeds, picture_of(thin), spot)
+        and has_one_root(picture_of(thin), picture_of(body), spot))
+  }
+
   var judge = Judge(thin)
   for y in 0..seeds.height {
+    invariant judge.is_right(thin, body) and judge.has_reached(seeds, thin, 0, y)
+
     for column, word in seeds.row(y) {
+      invariant judge.is_right(thin, body) and judge.has_reached(seeds, thin, 64 * column, y)
+
+      prove every bit in 0..64 { rows.is_set(word, bit) == seeds.has(64 * column + bit, y) }
       loop {
+        invariant judge.is_right(thin, body) and judge.has_reached(seeds, thin, 64 * column, y)
+
         waiting = word & ~judge.judged.word(Place { column, y })
+        prove every x in 64 * column..64 * column + 64 {
+          rows.is_set(waiting, x % 64) == (seeds.has(x, y) and not judge.judged.has(x, y))
+        }
+
         if waiting == 0 { break }
+        proof rows.ends_of(waiting)
+        spec seed = Spot { x: 64 * column + waiting.trailing_zeros(), y }
+        prove seeds.has(seed.x, seed.y)
         judge.judge_part(thin, body, 64 * column + waiting.trailing_zeros(), y)
       }
     }
@@ -87,8 +173,33 @@ fn Judge.new(thin: Mask) -> Judge {
 // Judges the thin part that has pixel (x, y). Its roots are selected afresh, since a body pixel may
 // meet several parts, and one part's roots mustn't be joined through another's.
 fn Judge.judge_part(edit self, thin: Mask, body: Mask, x: Size, y: Size) {
+  spec pieces = pieces_of(picture_of(thin))
+  spec seed = Spot { x, y }
+
+  proved require @is_right(thin, body), thin.has(x, y)
+  claim @is_right(thin, body)
+  claim every spot: Spot {
+    @judged.has(spot.x, spot.y) == ((old @judged).has(spot.x, spot.y) or pieces.joins(seed, spot))
+  }
+
   @thin_part.select_piece(thin, x, y)
   @thin_part.paint(edit @judged)
   @roots.select_touching(body, @thin_part)
+  proof picture.is_picture_of(@roots.mask, roots_of(picture_of(thin), picture_of(body), seed))
+  prove every spot: Spot {
+    if pieces.joins(seed, spot) {
+      has_one_root(picture_of(thin), picture_of(body), spot)
+        == is_one_piece(picture_of(@roots.mask))
+    }
+  } by {
+    same_roots(picture_of(thin), picture_of(body), seed, spot)
+  }
+
+  prove every a: Spot, b: Spot {
+    if pieces.joins(seed, a) and pieces.joins(a, b) { pieces.joins(seed, b) }
+  } by {
+    region_rules.same_region(pieces, seed, a)
+  }
+
   if @roots.is_one_piece(edit @first_root) { @thin_part.paint(edit @with_one_root) }
 }

@@ -149,3 +149,32 @@ pub proof fn counted(task: Task, seed: Spot, spots: [Spot]) {
     }
   }
 }
+
+// Neither the limit nor the marks bear on what's joined, and the marks don't bear on what's small.
+pub proof fn same_regions(a: Task, b: Task, seed: Spot) {
+  require a.picture == b.picture, a.removes_specks == b.removes_specks
+  claim every spot: Spot { a.joins(seed, spot) == b.joins(seed, spot) }
+  claim if a.under == b.under { a.is_small(seed) == b.is_small(seed) }
+
+  prove every spot: Spot { a.joins(seed, spot) == b.joins(seed, spot) } by {
+    unfold a.joins(seed, spot)
+    unfold b.joins(seed, spot)
+  }
+}
+
+// Any pixel of a picture that's one piece is joined to all the rest.
+pub proof fn one_piece_from(picture: Picture, seed: Spot) {
+  spec pieces = pieces_of(picture)
+
+  require picture.has(seed.x, seed.y)
+
+  claim is_one_piece(picture) == every spot: Spot {
+    if picture.has(spot.x, spot.y) { pieces.joins(seed, spot) }
+  }
+
+  prove every first: Spot, spot: Spot {
+    if pieces.joins(first, seed) and pieces.joins(first, spot) { pieces.joins(seed, spot) }
+  } by {
+    same_region(pieces, first, seed)
+  }
+}

@@ -27,3 +27,133 @@ proof fn body_is_left_open(picture: Picture, brush: Brush, background: Picture, 
     }
   }
 }
+
+spec fn has_one_root(thin: Picture, body: Picture, spot: Spot) -> Bool {
+  is_one_piece(roots_of(thin, body, spot))
+}
+
+// Any pixel of a thin part can stand for it.
+proof fn same_roots(thin: Picture, body: Picture, a: Spot, b: Spot) {
+  require pieces_of(thin).joins(a, b)
+  claim roots_of(thin, body, a) == roots_of(thin, body, b)
+
+  region_rules.same_region(pieces_of(thin), a, b)
+  picture.same_pixels(roots_of(thin, body, a), roots_of(thin, body, b))
+}
+
+spec fn meets_product(picture: Picture, spot: Spot) -> Bool {
+  opaque
+  any near: Spot { picture.has(near.x, near.y) and meet(spot, near) }
+}
+
+proof fn square_reaches_neighbors(picture: Picture, square: Brush) {
+  require every at: Spot {
+    square.has(at.x, at.y) == (at.x.abs() <= 1 and at.y.abs() <= 1)
+  }
+
+  claim every spot: Spot {
+    is_stamped(picture, square, spot.x, spot.y) == meets_product(picture, spot)
+  } by {
+    prove every near: Spot {
+      square.has(spot.x - near.x, spot.y - near.y) == meet(spot, near)
+    }
+
+    unfold meets_product(picture, spot)
+  }
+}
+
+// Whether a pixel's thin part has a seed.
+spec fn is_seeded(seeds: Mask, thin: Picture, spot: Spot) -> Bool {
+  any seed: Spot {
+    seeds.has(seed.x, seed.y) and pieces_of(thin).joins(seed, spot)
+  }
+}
+
+// Whether it has judged whole parts, and rightly.
+spec fn Judge.is_right(self, thin: Mask, body: Mask) -> Bool {
+  @judged.has_size_of(thin)
+    and @with_one_root.has_size_of(thin)
+    and @thin_part.mask.has_size_of(thin)
+    and @roots.mask.has_size_of(thin)
+    and @first_root.mask.has_size_of(thin)
+    and body.has_size_of(thin)
+    and (every a: Spot, b: Spot {
+      if pieces_of(picture_of(thin)).joins(a, b) and @judged.has(a.x, a.y) { @judged.has(b.x, b.y) }
+    })
+    and every spot: Spot {
+      @with_one_root.has(spot.x, spot.y)
+        == (@judged.has(spot.x, spot.y) and has_one_root(picture_of(thin), picture_of(body), spot))
+    }
+}
+
+// Whether it has judged only parts that have a seed, and each seed that comes before pixel (x, y).
+spec fn Judge.has_reached(self, seeds: Mask, thin: Mask, x: Int, y: Int) -> Bool {
+  (every spot: Spot {
+    if @judged.has(spot.x, spot.y) { is_seeded(seeds, picture_of(thin), spot) }
+  })
+    and every spot: Spot {
+      if seeds.has(spot.x, spot.y) and (spot.y < y or (spot.y == y and spot.x < x)) {
+        @judged.has(spot.x, spot.y)
+      }
+    }
+}
+
+// Whether a task takes as specks the thin parts that are small, unmarked and off the frame's edge.
+spec fn finds_candidates(specks: Task, trimming: Trim) -> Bool {
+  specks.picture == trimming.thin()
+    and specks.removes_specks
+    and specks.under == trimming.under
+    and every spot: Spot {
+      if specks.picture.is_in_frame(spot.x, spot.y) {
+        specks.is_marked(spot) == (trimming.is_marked(spot) or trimming.is_at_edge(spot))
+      }
+    }
+}
+
+proof fn candidate_with_one_root(specks: Task, trimming: Trim, spot: Spot) {
+  require finds_candidates(specks, trimming)
+  claim trimming.removes(spot)
+    == (specks.flips(spot) and has_one_root(trimming.thin(), trimming.body(), spot))
+
+  region_rules.same_regions(specks, trimming.parts(), spot)
+  region_rules.is_flippable(specks, spot)
+}
+
+// A part that has a root has a pixel next to the body, so it's enough to flood from those.
+proof fn seeds_are_enough(specks: Task, trimming: Trim, seeds: Mask, spot: Spot) {
+  spec thin = trimming.thin()
+  spec body = trimming.body()
+
+  require finds_candidates(specks, trimming)
+  require every seed: Spot {
+    seeds.has(seed.x, seed.y) == (specks.flips(seed) and meets_product(body, seed))
+  }
+
+  claim trimming.removes(spot) == (is_seeded(seeds, thin, spot) and has_one_root(thin, body, spot))
+
+  candidate_with_one_root(specks, trimming, spot)
+  prove every other: Spot {
+    if pieces_of(thin).joins(spot, other) or pieces_of(thin).joins(other, spot) {
+      pieces_of(thin).joins(spot, other)
+        and pieces_of(thin).joins(other, spot)
+        and specks.flips(other) == specks.flips(spot)
+    }
+  } by {
+    region_rules.same_region(pieces_of(thin), spot, other)
+    region_rules.same_region(pieces_of(thin), other, spot)
+    region_rules.same_regions(specks, pieces_of(thin), spot)
+    region_rules.same_region(specks, spot, other)
+  }
+
+  prove every root: Spot {
+    if specks.flips(spot) and roots_of(thin, body, spot).has(root.x, root.y) {
+      is_seeded(seeds, thin, spot)
+    }
+  }
+
+  prove if has_one_root(thin, body, spot) {
+    any root: Spot { roots_of(thin, body, spot).has(root.x, root.y) }
+  } by {
+    unfold is_one_piece(roots_of(thin, body, spot))
+  }
+}
