@@ -1,11 +1,13 @@
 // Harm that must never happen, in a retoucher's terms. `clean` is proved to follow the rules in
-// src/brush_rules.stet and src/region_rules.stet, so these are a check on the rules themselves.
+// src/brush_rules.stet, src/region_rules.stet and src/whisker_rules.stet, so these are a check on
+// the rules themselves.
 
 import ./src/brush { Brush, touches_something }
 import ./src/brush_rules { closed, grown, is_stamped, shrunk }
 import ./src/mask { Mask }
 import ./src/picture { Picture, Spot }
-import ./src/region_rules { Task, has_no_repeats, with_holes_filled, without_specks }
+import ./src/region_rules { Task, has_no_repeats, pieces_of, with_holes_filled, without_specks }
+import ./src/whisker_rules { Trim }
 
 pub proof fn repairs_go_one_way(
   picture: Picture,
@@ -156,4 +158,51 @@ pub proof fn rows_dont_leak(a: Picture, b: Picture, brush: Brush, x: Int, y: Int
       is_stamped(a, brush, spot.x, spot.y) == is_stamped(b, brush, spot.x, spot.y)
     }
   }
+}
+
+// Trimming never adds a pixel, and never takes one that the brush fits over.
+pub proof fn trimming_takes_only_thin_pixels(trim: Trim, center: Spot, x: Int, y: Int) {
+  claim if trim.outcome().has(x, y) { trim.picture.has(x, y) }
+  claim if trim.brush.has(x - center.x, y - center.y) and every spot: Spot {
+    if trim.brush.has(spot.x - center.x, spot.y - center.y) { trim.picture.has(spot.x, spot.y) }
+  } {
+    trim.outcome().has(x, y)
+  }
+
+  spec here = Spot { x, y }
+  prove trim.brush.has(here.x - center.x, here.y - center.y)
+    == trim.brush.has(x - center.x, y - center.y)
+}
+
+// Trimming never cuts a piece in two.
+pub proof fn trimming_cuts_nothing(trim: Trim, a: Spot, b: Spot) {
+  require pieces_of(trim.picture).joins(a, b)
+  require trim.outcome().has(a.x, a.y), trim.outcome().has(b.x, b.y)
+  claim pieces_of(trim.outcome()).joins(a, b)
+
+  whisker_rules.stays_joined(trim, a, b)
+}
+
+// Trimming never removes a whole piece.
+pub proof fn trimming_leaves_every_piece(trim: Trim, spot: Spot) {
+  require trim.picture.has(spot.x, spot.y)
+  claim any left: Spot {
+    pieces_of(trim.picture).joins(spot, left) and trim.outcome().has(left.x, left.y)
+  }
+
+  region_rules.joins_itself(pieces_of(trim.picture), spot)
+  if trim.removes(spot) { whisker_rules.leaves_its_root(trim, spot) }
+}
+
+// All of a thin part stays if some of its pixels are as many as the limit, or one of them is
+// marked.
+pub proof fn tassels_stay_whole(trim: Trim, spot: Spot, others: [Spot]) {
+  require others.size > 0, every other in others { trim.parts().joins(spot, other) }
+  require is_large_or_marked(others, trim.under, trim.keep)
+    or is_large_or_marked(others, trim.under, trim.exclude)
+  claim trim.outcome().has(spot.x, spot.y)
+
+  region_rules.counted(trim.parts(), spot, others)
+  region_rules.is_flippable(trim.parts(), spot)
+  unfold trim.removes(spot)
 }

@@ -1,6 +1,8 @@
 // Says which pixels are thin and which of those are trimmed, pixel by pixel. The proofs show that
 // whiskers.stet does just that. Nothing here is compiled.
 
+part proofs/whisker_rules
+
 import ./brush { Brush }
 import ./brush_rules
 import ./mask { Mask }
@@ -63,6 +65,11 @@ pub spec fn Trim.is_at_edge(self, spot: Spot) -> Bool {
 // that's marked or at the frame's edge.
 pub spec fn Trim.removes(self, spot: Spot) -> Bool {
   opaque
+
+  claim if result {
+    @thin().has(spot.x, spot.y) and is_one_piece(roots_of(@thin(), @body(), spot))
+  }
+
   @thin().has(spot.x, spot.y)
     and @parts().is_small(spot)
     and is_one_piece(roots_of(@thin(), @body(), spot))

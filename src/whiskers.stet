@@ -192,7 +192,7 @@ fn Judge.judge_part(edit self, thin: Mask, body: Mask, x: Size, y: Size) {
         == is_one_piece(picture_of(@roots.mask))
     }
   } by {
-    same_roots(picture_of(thin), picture_of(body), seed, spot)
+    whisker_rules.same_roots(picture_of(thin), picture_of(body), seed, spot)
   }
 
   prove every a: Spot, b: Spot {

@@ -178,3 +178,26 @@ pub proof fn one_piece_from(picture: Picture, seed: Spot) {
     same_region(pieces, first, seed)
   }
 }
+
+// Adding product parts nothing that was joined.
+pub proof fn joins_in_larger(smaller: Picture, larger: Picture, seed: Spot) {
+  require smaller.has(seed.x, seed.y),
+    every spot: Spot {
+      if smaller.has(spot.x, spot.y) { larger.has(spot.x, spot.y) }
+    }
+
+  claim every spot: Spot {
+    if pieces_of(smaller).joins(seed, spot) { pieces_of(larger).joins(seed, spot) }
+  }
+
+  joins_itself(pieces_of(larger), seed)
+  prove every a: Spot, b: Spot {
+    if pieces_of(larger).joins(seed, a) and meet(a, b) and smaller.has(b.x, b.y) {
+      pieces_of(larger).joins(seed, b)
+    }
+  } by {
+    joins_neighbor(pieces_of(larger), seed, a, b)
+  }
+
+  holds_regions(pieces_of(smaller), seed, spot => pieces_of(larger).joins(seed, spot))
+}

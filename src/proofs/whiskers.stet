@@ -32,15 +32,6 @@ spec fn has_one_root(thin: Picture, body: Picture, spot: Spot) -> Bool {
   is_one_piece(roots_of(thin, body, spot))
 }
 
-// Any pixel of a thin part can stand for it.
-proof fn same_roots(thin: Picture, body: Picture, a: Spot, b: Spot) {
-  require pieces_of(thin).joins(a, b)
-  claim roots_of(thin, body, a) == roots_of(thin, body, b)
-
-  region_rules.same_region(pieces_of(thin), a, b)
-  picture.same_pixels(roots_of(thin, body, a), roots_of(thin, body, b))
-}
-
 spec fn meets_product(picture: Picture, spot: Spot) -> Bool {
   opaque
   any near: Spot { picture.has(near.x, near.y) and meet(spot, near) }
