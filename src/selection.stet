@@ -4,7 +4,7 @@
 
 part proofs/selection
 
-import ./mask { Mask, Place, Side }
+import ./mask { Mask, Place, Side, less_room, room_in }
 import ./picture { Picture, Spot, picture_of }
 import ./region_rules { is_one_piece, meet, pieces_of }
 import ./rows { is_set }
@@ -37,6 +37,7 @@ pub fn Selection.select_piece(edit self, source: Mask, x: Size, y: Size) {
   proved require @mask.has_size_of(source), source.has(x, y)
   claim @mask.has_size_of(source)
   claim every spot: Spot { @has(spot) == pieces.joins(seed, spot) }
+  claim terminates
 
   @clear()
   @add(source, Place { column: x / 64, y }, u64(1) << (x % 64))
@@ -48,6 +49,8 @@ pub fn Selection.select_piece(edit self, source: Mask, x: Size, y: Size) {
     invariant every spot: Spot {
       if @has(spot) { pieces.joins(seed, spot) }
     }
+
+    decreases (room_in(@mask), @unspread.size)
 
     spec before = self
     @add_touching(source, place, @mask.word(place))
@@ -180,6 +183,11 @@ inline fn Selection.add(edit self, source: Mask, place: Place, bits: u64) {
   if after == before { return }
 
   @mask.set_word(place, after)
+  proof {
+    rows.ends_of(after & ~before)
+    less_room(old @mask, @mask, 64 * place.column + (after & ~before).trailing_zeros(), place.y)
+  }
+
   if before == 0 { @places.push(place) }
   @unspread.push_back(place)
 }

@@ -8,7 +8,7 @@ part proofs/whiskers
 
 import ./brush { Brush }
 import ./brush_rules { closed, is_stamped }
-import ./mask { Mask, Place, Rect, duplicate }
+import ./mask { Mask, Place, Rect, duplicate, less_room, room_in }
 import ./morphology
 import ./picture { Picture, Spot, picture_of, shows }
 import ./regions
@@ -128,6 +128,8 @@ fn parts_with_one_root(seeds: Mask, thin: Mask, body: Mask) -> Mask {
         and has_one_root(picture_of(thin), picture_of(body), spot))
   }
 
+  claim terminates
+
   var judge = Judge(thin)
   for y in 0..seeds.height {
     invariant judge.is_right(thin, body) and judge.has_reached(seeds, thin, 0, y)
@@ -138,6 +140,7 @@ fn parts_with_one_root(seeds: Mask, thin: Mask, body: Mask) -> Mask {
       prove every bit in 0..64 { rows.is_set(word, bit) == seeds.has(64 * column + bit, y) }
       loop {
         invariant judge.is_right(thin, body) and judge.has_reached(seeds, thin, 64 * column, y)
+        decreases room_in(judge.judged)
 
         waiting = word & ~judge.judged.word(Place { column, y })
         prove every x in 64 * column..64 * column + 64 {
@@ -148,7 +151,12 @@ fn parts_with_one_root(seeds: Mask, thin: Mask, body: Mask) -> Mask {
         proof rows.ends_of(waiting)
         spec seed = Spot { x: 64 * column + waiting.trailing_zeros(), y }
         prove seeds.has(seed.x, seed.y)
+        spec before = judge.judged
         judge.judge_part(thin, body, 64 * column + waiting.trailing_zeros(), y)
+        proof {
+          region_rules.joins_itself(pieces_of(picture_of(thin)), seed)
+          less_room(before, judge.judged, seed.x, seed.y)
+        }
       }
     }
   }

@@ -115,3 +115,51 @@ proof fn mirrored_load(line: [u8], at: Size, word: u64) {
     is_set(mirror_bytes(word), bit) == bits_have(line, 0, 64 * at + bit, 0)
   }
 }
+
+// The number of background pixels in the frame.
+pub spec fn room_in(mask: Mask) -> Int {
+  opaque
+
+  claim result >= 0
+
+  room_before(mask, 0, mask.height)
+}
+
+// The same, in the rows above y and to the left of x in that row.
+spec fn room_before(mask: Mask, x: Int, y: Int) -> Int {
+  decreases (max(y, 0), max(x, 0))
+  claim result >= 0
+
+  if x > 0 {
+    return room_before(mask, x - 1, y) + Int(not mask.has(x - 1, y))
+  }
+
+  if y > 0 { room_before(mask, mask.width, y - 1) } else { 0 }
+}
+
+// Painting a pixel that was background leaves less room, so a loop can't do that forever.
+pub proof fn less_room(before: Mask, after: Mask, x: Int, y: Int) {
+  require has_gained(before, after, x, y)
+  claim room_in(after) < room_in(before)
+
+  less_room_before(before, after, x, y, 0, before.height)
+}
+
+spec fn has_gained(before: Mask, after: Mask, x: Int, y: Int) -> Bool {
+  after.has_size_of(before) and after.has(x, y) and not before.has(x, y) and every u: Int, v: Int {
+    if before.has(u, v) { after.has(u, v) }
+  }
+}
+
+proof fn less_room_before(before: Mask, after: Mask, x: Int, y: Int, end_x: Size, end_y: Size) {
+  require has_gained(before, after, x, y)
+  decreases (end_y, end_x)
+  claim room_before(after, end_x, end_y) + Int(y < end_y or (y == end_y and x < end_x))
+    <= room_before(before, end_x, end_y)
+
+  if end_x > 0 {
+    less_room_before(before, after, x, y, end_x - 1, end_y)
+  } else if end_y > 0 {
+    less_room_before(before, after, x, y, before.width, end_y - 1)
+  }
+}

@@ -40,13 +40,18 @@ proof fn near_its_pixels(mask: Mask, place: Place) {
   }
 }
 
-// Whether the queue has all that it had, and each pixel that has been selected since.
+// Whether the queue has all that it had, and each pixel that has been selected since. It only grows
+// if the selection does.
 spec fn has_queued_gains(before: Selection, after: Selection) -> Bool {
-  after.mask.has_size_of(before.mask) and every spot: Spot {
-    if is_listed(before.unspread.items(), spot) or (after.has(spot) and not before.has(spot)) {
-      is_listed(after.unspread.items(), spot)
+  after.mask.has_size_of(before.mask)
+    and (room_in(after.mask) < room_in(before.mask)
+      or (room_in(after.mask) == room_in(before.mask)
+        and after.unspread.size == before.unspread.size))
+    and every spot: Spot {
+      if is_listed(before.unspread.items(), spot) or (after.has(spot) and not before.has(spot)) {
+        is_listed(after.unspread.items(), spot)
+      }
     }
-  }
 }
 
 // Whether each selected pixel is still in the queue, or has brought in all of the source that it
