@@ -67,6 +67,21 @@ fn main() {
   time_recipe("close cracks, rectangle 4 by 2", rough, [:close_cracks(Brush.rectangle(4, 2))])
   time_recipe("grow, disk of radius 200", rough, [:grow(Brush.disk(200))])
 
+  whiskered = Mask.from_gray(width, height, scene.whiskered_gray())
+  time("thin pixels, disk of radius 2", () => cutout.thin_pixels(whiskered, Brush.disk(2)).count())
+  time_recipe("trim, disk of radius 2", whiskered, [:trim_whiskers(Brush.disk(2), under: 200)])
+  time_recipe("trim, disk of radius 10", whiskered, [:trim_whiskers(Brush.disk(10), under: 200)])
+  time_recipe("trim, rectangle of 4 by 4", whiskered, [
+    :trim_whiskers(Brush.rectangle(4, 4), under: 200),
+  ])
+  for density in [0.5, 0.9] {
+    noisy = Mask.from_gray(width, height, scene.noisy_gray(density))
+    time_recipe("trim noise of density {density}", noisy, [
+      :trim_whiskers(Brush.square(1), under: 200),
+    ])
+    time_recipe("the same, with no limit", noisy, [:trim_whiskers(Brush.square(1), under: 1 << 56)])
+  }
+
   // The same pixels in other shapes, and a few of them alone.
   for side in [1, 50, 1_000_000] {
     other = 50_000_000 / side
