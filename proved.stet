@@ -168,10 +168,6 @@ pub proof fn trimming_takes_only_thin_pixels(trim: Trim, center: Spot, x: Int, y
   } {
     trim.outcome().has(x, y)
   }
-
-  spec here = Spot { x, y }
-  prove trim.brush.has(here.x - center.x, here.y - center.y)
-    == trim.brush.has(x - center.x, y - center.y)
 }
 
 // Trimming never cuts a piece in two.
@@ -203,6 +199,4 @@ pub proof fn tassels_stay_whole(trim: Trim, spot: Spot, others: [Spot]) {
   claim trim.outcome().has(spot.x, spot.y)
 
   region_rules.counted(trim.parts(), spot, others)
-  region_rules.is_flippable(trim.parts(), spot)
-  unfold trim.removes(spot)
 }

@@ -416,7 +416,6 @@ internal inline fn Mask.word(self, place: Place) -> u64 {
     is_set(result, bit) == @has(64 * place.column + bit, place.y)
   }
 
-  proof band_is_in_frame(self, place.y / band_height)
   word_at(@bands[place.y / band_height], place.y % band_height * @stride() + place.column)
 }
 

@@ -78,7 +78,6 @@ pub fn Selection.select_touching(edit self, source: Mask, other: Selection) {
 
   @clear()
   for done, place in other.places {
-    invariant @mask.has_size_of(source)
     invariant every spot: Spot {
       @has(spot)
         == (source.has(spot.x, spot.y) and any near: Spot {
@@ -87,10 +86,6 @@ pub fn Selection.select_touching(edit self, source: Mask, other: Selection) {
     }
 
     proof near_its_pixels(other.mask, place)
-    prove every near: Spot {
-      is_listed(other.places[..done + 1], near)
-        == (is_listed(other.places[..done], near) or place.has(near.x, near.y))
-    }
 
     @add_touching(source, place, other.mask.word(place))
     @unspread.clear()
@@ -123,7 +118,6 @@ pub fn Selection.paint(self, edit target: Mask) {
   }
 
   for done, place in @places {
-    invariant target.has_size_of(@mask)
     invariant every spot: Spot {
       target.has(spot.x, spot.y)
         == ((old target).has(spot.x, spot.y) or (@has(spot) and is_listed(@places[..done], spot)))
@@ -153,7 +147,6 @@ inline fn Selection.add_touching(edit self, source: Mask, place: Place, pixels: 
 
   column = place.column
   for y in max(place.y - 1, 0)..min(place.y + 2, source.height) {
-    invariant has_queued_gains(old self, self)
     invariant every spot: Spot {
       @has(spot)
         == ((old self).has(spot)
@@ -184,7 +177,6 @@ inline fn Selection.add(edit self, source: Mask, place: Place, bits: u64) {
 
   @mask.set_word(place, after)
   proof {
-    rows.ends_of(after & ~before)
     less_room(old @mask, @mask, 64 * place.column + (after & ~before).trailing_zeros(), place.y)
   }
 

@@ -42,6 +42,8 @@ pub fn trim(take mask: Mask, brush: Brush, under: Size, keep: Mask?, exclude: Ma
 
   saving = saving_pixels(mask, keep, exclude)
   spec specks = Task { picture: trimming.thin(), removes_specks: true, under, marks: saving }
+
+  // This settles the limit, the marks and the frame's edge, which leaves just the roots.
   prove finds_candidates(specks, trimming)
   candidates = specks_in(thin, under, saving)
 
@@ -137,7 +139,6 @@ fn parts_with_one_root(seeds: Mask, thin: Mask, body: Mask) -> Mask {
     for column, word in seeds.row(y) {
       invariant judge.is_right(thin, body) and judge.has_reached(seeds, thin, 64 * column, y)
 
-      prove every bit in 0..64 { rows.is_set(word, bit) == seeds.has(64 * column + bit, y) }
       loop {
         invariant judge.is_right(thin, body) and judge.has_reached(seeds, thin, 64 * column, y)
         decreases room_in(judge.judged)
@@ -148,7 +149,6 @@ fn parts_with_one_root(seeds: Mask, thin: Mask, body: Mask) -> Mask {
         }
 
         if waiting == 0 { break }
-        proof rows.ends_of(waiting)
         spec seed = Spot { x: 64 * column + waiting.trailing_zeros(), y }
         prove seeds.has(seed.x, seed.y)
         spec before = judge.judged

@@ -155,11 +155,6 @@ pub proof fn same_regions(a: Task, b: Task, seed: Spot) {
   require a.picture == b.picture, a.removes_specks == b.removes_specks
   claim every spot: Spot { a.joins(seed, spot) == b.joins(seed, spot) }
   claim if a.under == b.under { a.is_small(seed) == b.is_small(seed) }
-
-  prove every spot: Spot { a.joins(seed, spot) == b.joins(seed, spot) } by {
-    unfold a.joins(seed, spot)
-    unfold b.joins(seed, spot)
-  }
 }
 
 // Any pixel of a picture that's one piece is joined to all the rest.
@@ -189,15 +184,4 @@ pub proof fn joins_in_larger(smaller: Picture, larger: Picture, seed: Spot) {
   claim every spot: Spot {
     if pieces_of(smaller).joins(seed, spot) { pieces_of(larger).joins(seed, spot) }
   }
-
-  joins_itself(pieces_of(larger), seed)
-  prove every a: Spot, b: Spot {
-    if pieces_of(larger).joins(seed, a) and meet(a, b) and smaller.has(b.x, b.y) {
-      pieces_of(larger).joins(seed, b)
-    }
-  } by {
-    joins_neighbor(pieces_of(larger), seed, a, b)
-  }
-
-  holds_regions(pieces_of(smaller), seed, spot => pieces_of(larger).joins(seed, spot))
 }

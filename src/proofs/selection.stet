@@ -28,15 +28,6 @@ proof fn near_its_pixels(mask: Mask, place: Place) {
     is_near(place, mask.word(place), spot) == any near: Spot {
       place.has(near.x, near.y) and mask.has(near.x, near.y) and meet(near, spot)
     }
-  } by {
-    spec left = Spot { x: spot.x - 1, y: place.y }
-    spec middle = Spot { x: spot.x, y: place.y }
-    spec right = Spot { x: spot.x + 1, y: place.y }
-    prove if is_near(place, mask.word(place), spot) {
-      (place.has(left.x, left.y) and mask.has(left.x, left.y) and meet(left, spot))
-        or (place.has(middle.x, middle.y) and mask.has(middle.x, middle.y) and meet(middle, spot))
-        or (place.has(right.x, right.y) and mask.has(right.x, right.y) and meet(right, spot))
-    }
   }
 }
 
@@ -80,16 +71,5 @@ proof fn words_settle_pixels(whole: Selection, some_of_it: Mask) {
     if whole.has(spot) { some_of_it.has(spot.x, spot.y) }
   } {
     every place in whole.places { some_of_it.word(place) == whole.mask.word(place) }
-  } by {
-    prove every place in whole.places { some_of_it.word(place) == whole.mask.word(place) } by {
-      prove every bit in 0..64 {
-        is_set(some_of_it.word(place), bit) == is_set(whole.mask.word(place), bit)
-      } by {
-        spec spot = Spot { x: 64 * place.column + bit, y: place.y }
-        prove whole.has(spot) == some_of_it.has(spot.x, spot.y)
-      }
-
-      rows.same_bits(some_of_it.word(place), whole.mask.word(place))
-    }
   }
 }

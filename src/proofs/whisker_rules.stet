@@ -8,7 +8,6 @@ pub proof fn same_roots(thin: Picture, body: Picture, a: Spot, b: Spot) {
   claim roots_of(thin, body, a) == roots_of(thin, body, b)
 
   region_rules.same_region(pieces_of(thin), a, b)
-  picture.same_pixels(roots_of(thin, body, a), roots_of(thin, body, b))
 }
 
 // A thin part goes whole or not at all.
@@ -19,9 +18,6 @@ pub proof fn same_fate(trim: Trim, a: Spot, b: Spot) {
   same_roots(trim.thin(), trim.body(), a, b)
   region_rules.same_regions(trim.parts(), pieces_of(trim.thin()), a)
   region_rules.same_region(trim.parts(), a, b)
-  prove trim.parts().is_small(a) == trim.parts().is_small(b)
-  unfold trim.removes(a)
-  unfold trim.removes(b)
 }
 
 // Product that meets a removed pixel is either in its part and removed too, or in its root and
@@ -118,7 +114,6 @@ pub proof fn leaves_its_root(trim: Trim, gone: Spot) {
     before.joins(gone, foot) and trim.outcome().has(foot.x, foot.y)
   }
 
-  prove any foot: Spot { roots.has(foot.x, foot.y) } by { unfold is_one_piece(roots) }
   region_rules.joins_in_larger(trim.thin(), trim.picture, gone)
   prove every foot: Spot {
     if roots.has(foot.x, foot.y) {

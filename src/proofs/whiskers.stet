@@ -19,13 +19,6 @@ proof fn body_is_left_open(picture: Picture, brush: Brush, background: Picture, 
     is_stamped(background, turned, center.x, center.y)
       == brush_rules.touches(picture, brush, false, center.x, center.y)
   }
-
-  prove every x in 0..picture.width {
-    every y in 0..picture.height {
-      body_of(picture, brush).has(x, y)
-        == (picture.has(x, y) and not closed(background, turned).has(x, y))
-    }
-  }
 }
 
 spec fn has_one_root(thin: Picture, body: Picture, spot: Spot) -> Bool {
@@ -44,12 +37,6 @@ proof fn square_reaches_neighbors(picture: Picture, square: Brush) {
 
   claim every spot: Spot {
     is_stamped(picture, square, spot.x, spot.y) == meets_product(picture, spot)
-  } by {
-    prove every near: Spot {
-      square.has(spot.x - near.x, spot.y - near.y) == meet(spot, near)
-    }
-
-    unfold meets_product(picture, spot)
   }
 }
 
@@ -107,7 +94,6 @@ proof fn candidate_with_one_root(specks: Task, trimming: Trim, spot: Spot) {
     == (specks.flips(spot) and has_one_root(trimming.thin(), trimming.body(), spot))
 
   region_rules.same_regions(specks, trimming.parts(), spot)
-  region_rules.is_flippable(specks, spot)
 }
 
 // A part that has a root has a pixel next to the body, so it's enough to flood from those.
