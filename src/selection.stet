@@ -88,7 +88,7 @@ pub fn Selection.select_touching(edit self, source: Mask, other: Selection) {
     proof near_its_pixels(other.mask, place)
 
     @add_touching(source, place, other.mask.word(place))
-    @unspread.clear()
+    @unspread.clear()  // Nothing spreads from these, so the queue needn't grow.
   }
 }
 

@@ -11,11 +11,11 @@ import ./brush_rules { closed, is_stamped }
 import ./mask { Mask, Place, Rect, duplicate, less_room, room_in }
 import ./morphology
 import ./picture { Picture, Spot, picture_of, shows }
+import ./region_rules { Task, is_one_piece, meet, pieces_of }
 import ./regions
 import ./rows
 import ./selection { Selection }
 import ./whisker_rules { Trim, body_of, roots_of, thin_of }
-import ./region_rules { Task, is_one_piece, meet, pieces_of }
 
 // The product that the brush doesn't fit into is a crack in the background. Closing cracks lays the
 // brush turned half way around, so it's given one that's turned already.
@@ -149,10 +149,11 @@ fn parts_with_one_root(seeds: Mask, thin: Mask, body: Mask) -> Mask {
         }
 
         if waiting == 0 { break }
-        spec seed = Spot { x: 64 * column + waiting.trailing_zeros(), y }
+        x = 64 * column + waiting.trailing_zeros()
+        spec seed = Spot { x, y }
         prove seeds.has(seed.x, seed.y)
         spec before = judge.judged
-        judge.judge_part(thin, body, 64 * column + waiting.trailing_zeros(), y)
+        judge.judge_part(thin, body, x, y)
         proof {
           region_rules.joins_itself(pieces_of(picture_of(thin)), seed)
           less_room(before, judge.judged, seed.x, seed.y)
