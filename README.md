@@ -48,12 +48,35 @@ demo/main.stet is a longer example. Build it with `stet build demo/main.stet -o 
 | `:close_cracks(brush)` | Grows and then shrinks, as if there were no frame. That fills the gaps that are too narrow for the brush. |
 | `:remove_specks(under: n)` | Removes each piece of fewer than n pixels. Pixels that meet at a corner are one piece. |
 | `:fill_holes(under: n)` | Fills each hole of fewer than n pixels. A hole is background that's joined along rows and columns, and doesn't reach the frame. |
+| `:trim_whiskers(brush, under: n)` | Removes each part of fewer than n pixels that's too thin for the brush and hangs by one root. See Whiskers, below. |
 
 A brush is `Brush.disk(radius)`, `Brush.square(radius)`, `Brush.diamond(radius)`, `Brush.rectangle(width, height)`, or any shape by `Brush.from_mask(shape)`.
 
-`Marks { keep, exclude }` has two optional masks, and `clean` fails if one isn't the rough mask's size. No step changes a pixel that's in either. Also, a piece with a kept pixel isn't a speck, and a hole with an excluded pixel isn't filled. But a brush step only spares the marked pixels themselves, so to save a detail from one, mark all of it.
+`Marks { keep, exclude }` has two optional masks, and `clean` fails if one isn't the rough mask's size. No step changes a pixel that's in either. Also, a piece with a kept pixel isn't a speck, a hole with an excluded pixel isn't filled, and a thin part with either isn't trimmed. But growing, shrinking and closing cracks only spare the marked pixels themselves, so to save a detail from those, mark all of it.
 
 Marks protect pixels and don't paint them. Product that's marked exclude stays product, so it counts in the bounds, and `:grow` spreads from it. To force marked pixels on and off, start from `rough.union(keep).without(exclude)`.
+
+## Whiskers
+
+Trimming takes lint and loose threads off the outline, and leaves straps, links and handles.
+
+A product pixel is **body** if the brush can be laid over it without covering background inside the frame. The brush is laid as it's drawn, may hang beyond the frame, and its center makes no difference. Every other product pixel is **thin**, and those that meet at a side or a corner are one **thin part**. The body pixels that meet a part are its **roots**, one for each group of them that's joined among themselves. So a thread has one root, a link has two, and a loose hair has none.
+
+A thin part is removed, whole, exactly when it's under the limit, has one root, has no marked pixel, and has none in the frame's outermost rows or columns. Each is judged once, on the mask as it is when the step begins. With `:trim_whiskers(Brush.square(1), under: 100)`, only the thread on the right goes:
+
+```text
+..............      ..............
+.###...###....      .###...###....
+.###########..      .#########....
+.###...###....      .###...###....
+..............      ..............
+..####........      ..####........
+..............      ..............
+```
+
+**A round brush takes a box's sharp corners for whiskers,** since it doesn't fit into them. Dab each corner to save it, or use a square brush if the box is upright.
+
+`thin_pixels(mask, brush)` returns the thin pixels as a mask of the same size, whatever their parts' sizes, roots or marks. Use it on the rough mask to see where to dab, and on the cleaned one to see what trimming left behind.
 
 ## Masks
 
@@ -86,18 +109,24 @@ A studio's batch of 100 rough masks of 8688 by 5792 pixels takes about 0.6 s, on
 | The same with a limit of a million pixels | 17 ms |
 | Remove specks, close cracks and fill holes, with marks | 3 ms |
 | Remove specks from pure noise, or fill a checkerboard's holes | 30 ms, 100 ms |
+| Trim 5,000 whiskers off a ragged outline, with a disk of radius 2 or 10 | 35 ms |
+| Find that mask's thin pixels, with a disk of radius 2 | 1 ms |
+| Trim pure noise, by its density, the brush and the limit | 0.1 to 1.3 s |
 
-The fastest brushes are convex and symmetric both ways, such as disks, diamonds and squares, and reach at most 128 pixels from their center, or 64 to close cracks. Any other works on a few new masks, of up to the mask's size plus the brush's. Its time goes by that size too, so a square of radius 100,000 takes 2 s even on a tiny mask.
+The fastest brushes are convex and symmetric both ways, such as disks, diamonds and squares, and reach at most 128 pixels from their center, or 64 to close cracks, trim or find thin pixels. Any other works on a few new masks, of up to the mask's size plus the brush's. Its time goes by that size too, so a square of radius 100,000 takes 2 s even on a tiny mask.
 
 A mask of that size takes 6 MB, and `clean` holds two. A band of 256 rows that was never painted takes nothing, so sparse marks are small. If a limit is so large, or a pattern so fine, that specks or holes can't be flooded quickly, measuring them takes a few more masks, and 8 bytes for each run of pixels in a row. At worst, those runs take 200 MB, and the step takes a second or two.
+
+Trimming holds about ten masks, and measures the thin parts as specks are measured, with the same worst case. Then it counts the roots of those that could go, on one core, in a time that goes by their total size. The slowest patterns that were found fill the frame with thin parts: twelve million bristles take 1.5 s, and upright stripes with no limit take 2 to 4 s and 240 MB.
 
 ## What's proved
 
 These hold for every call that returns, on masks and brushes of any size.
 
-- **The cleaned mask is what the recipe gives when it's done pixel by pixel.** That's `pixel_by_pixel` in cutout.stet, and the rules for each step are in src/brush_rules.stet and src/region_rules.stet. They know nothing of words, bands, tiles or cores, so nothing leaks between row ends or goes wrong at a seam.
+- **The cleaned mask is what the recipe gives when it's done pixel by pixel.** That's `pixel_by_pixel` in cutout.stet, and the rules for each step are in src/brush_rules.stet, src/region_rules.stet and src/whisker_rules.stet. They know nothing of words, bands, tiles or cores, so nothing leaks between row ends or goes wrong at a seam.
 - `:fill_holes` fills a hole exactly when it's enclosed, is under the limit and has no pixel marked exclude. `:remove_specks` removes a piece exactly when it's under the limit and has no pixel marked keep. Either way, only the unmarked pixels change.
-- Those rules don't bind the brush steps. Growing or closing cracks may cover a hole of any size that's narrow enough, and shrinking may wear away any piece, apart from their marked pixels.
+- Those rules don't bind the other steps. Growing or closing cracks may cover a hole of any size that's narrow enough, and shrinking may wear away any piece, apart from their marked pixels.
+- `:trim_whiskers` removes a thin part, whole, exactly when it's under the limit, has one root, and has no pixel that's marked or at the frame's edge. `thin_pixels` has exactly the thin pixels.
 - A pixel that's marked keep or exclude is the same in the cleaned mask as in the rough one, whatever the recipe.
 - `changed` has exactly the pixels that differ between those two masks, and `bounds` is the smallest rectangle that holds the cleaned product.
 - `clean` fails exactly when a mark is the wrong size.
@@ -106,14 +135,14 @@ These hold for every call that returns, on masks and brushes of any size.
 - `==`, `bounds`, `inverted`, `union`, `intersection`, `without`, `changes_from` and `patched` are right at every pixel.
 - No mask ever has a bit set past the end of a row.
 
-proved.stet checks the rules themselves. For instance, no step makes product in a blank mask, filling holes and closing cracks never take product away, and background that leads out of the frame is never filled.
+proved.stet checks the rules themselves. For instance, no step makes product in a blank mask, filling holes and closing cracks never take product away, and background that leads out of the frame is never filled. Trimming never adds a pixel, cuts a piece in two or removes a whole piece, and a thin part that's dabbed, or is as large as the limit, stays whole.
 
-The floods, the union-find, and the stamping of each band or group of rows are proved to end. `clean` as a whole has no such claim, since the prover only allows one over parallel code that's also proved never to panic.
+The floods, including trimming's, the union-find, and the stamping of each band or group of rows are proved to end. `clean` as a whole has no such claim, since the prover only allows one over parallel code that's also proved never to panic.
 
 ## What's only tested
 
 - `count`, `from_text`, `text`, `to_gray` and `to_bits`. So the proofs end at the cleaned mask, and don't cover writing it out.
-- The speed and the memory. test/large.stet has to clean fifty megapixels within 2 s, and memory is measured by hand.
+- The speed and the memory. test/large.stet has to clean fifty megapixels within 2 s. test/large_whiskers.stet has to trim as many within 2 s, or 15 s if they're noise. Memory is measured by hand.
 - That a valid call doesn't panic, except for `get`, where that's proved. Indexes and sums that aren't proved safe are checked at run time.
 
-The tests also compare each step, and whole recipes, with a second pixel-by-pixel version (test/plain.stet), which shares nothing with the proved rules. They use generated masks, brushes and marks, with rows that end at and around a word's end, marks at the seams between bands, and masks that take several bands, tiles and cores. They also use every mask of 4 by 4 for specks and holes, and two masks of fifty megapixels.
+The tests also compare each step, and whole recipes, with a second pixel-by-pixel version (test/plain.stet), which shares nothing with the proved rules. They use generated masks, brushes and marks, with rows that end at and around a word's end, marks at the seams between bands, and masks that take several bands, tiles and cores. They also use every mask of 4 by 4 for specks, holes and whiskers, and four masks of fifty megapixels.
