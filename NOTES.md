@@ -2,11 +2,11 @@
 
 ## Open questions about the spec
 
-None.
+1. **Should a rectangle be able to cut a whisker's tip loose?** The ticket says that inside a rectangle, each pixel comes out as it would with none, and that outside it nothing changes. If a trimming step's rectangle covers a whisker's base or middle but not its tip, that leaves the tip floating, which breaks rule 9. The ticket doesn't name that rule, so it's kept: such a whisker stays whole. Every other whisker loses just its pixels in the rectangle, as the ticket says.
 
 ## Rules that must always hold
 
-1. I get the same result as if my recipe had been done pixel by pixel.
+1. I get the same result as if my recipe had been done pixel by pixel, with or without rectangles.
 2. Nothing at the end of one row shows up in another row, or outside my mask.
 3. The step that fills holes fills one only if it's enclosed and under my size limit.
 4. A pixel that I marked keep or exclude never changes.
@@ -14,8 +14,9 @@ None.
 6. The bounds and the changed pixels that I'm given are exactly those of the cleaned mask.
 7. No step makes product out of nothing, so a blank mask stays blank.
 8. A fifty-megapixel mask is done in moments, even with thousands of whiskers to trim, and noise doesn't make it crawl.
-9. Trimming never cuts a piece in two, never removes a whole piece, and never adds a pixel.
+9. Trimming never cuts a piece in two, never removes a whole piece, and never adds a pixel, with or without a rectangle.
 10. A thin part that I dabbed, or that's as large as my limit, stays whole when I trim.
+11. A step that I gave a rectangle changes nothing outside it.
 
 ## Other rules
 
@@ -34,5 +35,9 @@ None.
 - A gray pixel that's equal to the threshold is product.
 - A product pixel is body if the brush, as drawn, can be laid over it without covering background inside the frame. Any other is thin, whatever the marks.
 - Thin pixels that meet at a side or a corner are one thin part. The body pixels that meet a part are its roots, one for each group of them that's joined among themselves.
-- Trimming removes a thin part, whole, exactly when it's under the limit, has one root, has no pixel marked keep or exclude, and has none in the frame's outermost rows or columns.
+- With no rectangle, trimming removes a thin part, whole, exactly when it's under the limit, has one root, has no pixel marked keep or exclude, and has none in the frame's outermost rows or columns.
 - Trimming judges every part once, on the mask as it is when the step begins.
+- Inside its rectangle, a step gives each pixel what it would with none, since it still sees the whole mask and all the marks. So a speck, a hole or a whisker that the rectangle's edge crosses is measured whole, and changed only inside.
+- The exception is a whisker that would leave some pixels loose if it lost just those in the rectangle. It stays whole.
+- A rectangle has at least one pixel, and may be anywhere. What's beyond the frame is ignored.
+- A step that has a rectangle can be given another, and then changes only pixels that are in both.
