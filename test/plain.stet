@@ -178,6 +178,19 @@ fn root_count(grid: Grid, thin: Grid, thin_part: [Int], around: [Offset]) -> Int
   count
 }
 
+pub data Area { left: Int, top: Int, width: Int, height: Int }
+
+pub fn Area.has(self, x: Int, y: Int) -> Bool {
+  x - @width < @left <= x and y - @height < @top <= y
+}
+
+// `after` is what a step makes of `before` when it has no rectangle.
+pub fn confine(before: Grid, after: Grid, area: Area) -> Grid {
+  Grid(before.width, before.height, (x, y) => {
+    if area.has(x, y) { after.get(x, y) } else { before.get(x, y) }
+  })
+}
+
 // Floods each region of one color, and calls visit with the positions of its pixels.
 fn each_region(grid: Grid, color: Bool, neighbors: [Offset], visit: fn([Int])) {
   var is_waiting = grid.pixels.map(pixel => pixel == color)

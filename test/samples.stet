@@ -2,7 +2,7 @@
 
 import random
 import ../src/brush { Brush }
-import ../src/mask { Mask }
+import ../src/mask { Mask, Rect }
 import ./plain { Grid, Offset }
 
 // Mistakes gather where a row ends at or near the end of a word.
@@ -123,4 +123,24 @@ pub fn any_limit(edit rng: random.Rng) -> Size {
     1 | 2 => rng.below(300)
     else => rng.below(8)
   }
+}
+
+// Returns a rectangle, and the same one for the plain version. It may hang beyond the grid's frame.
+pub fn any_area(edit rng: random.Rng, grid: Grid) -> (Rect, plain.Area) {
+  (left, width) = any_stretch(edit rng, grid.width, 64)
+  (top, height) = any_stretch(edit rng, grid.height, 256)
+  (Rect { left, top, width, height }, plain.Area { left, top, width, height })
+}
+
+// Returns a start and a length. Each end is often at or near a seam between words or bands.
+fn any_stretch(edit rng: random.Rng, side: Int, seam: Int) -> (Int, Int) {
+  ends = List.filled_by(2, _ => {
+    if side >= seam and rng.chance(0.4) {
+      seam * rng.between(1, side / seam) + rng.between(-2, 1)
+    } else {
+      rng.between(-2, side + 1)
+    }
+  })
+
+  (min(ends[0], ends[1]), (ends[0] - ends[1]).abs() + 1)
 }
