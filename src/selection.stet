@@ -127,6 +127,28 @@ pub fn Selection.paint(self, edit target: Mask) {
   }
 }
 
+// Returns the source's pieces that have a seed. Each seed has to be one of the source's pixels.
+pub fn pieces_with(seeds: Mask, source: Mask) -> Mask {
+  proved require seeds.has_size_of(source)
+  proved require every spot: Spot {
+    if seeds.has(spot.x, spot.y) { source.has(spot.x, spot.y) }
+  }
+
+  var found = Mask.new(source.width, source.height), piece = Selection(source.width, source.height)
+  for y in 0..seeds.height {
+    for column, word in seeds.row(y) {
+      loop {
+        waiting = word & ~found.word(Place { column, y })
+        if waiting == 0 { break }
+        piece.select_piece(source, 64 * column + waiting.trailing_zeros(), y)
+        piece.paint(edit found)
+      }
+    }
+  }
+
+  found
+}
+
 fn Selection.clear(edit self) {
   claim @mask.has_size_of(old @mask) and @unspread.is_empty()
   claim every spot: Spot { not @has(spot) }
