@@ -3,9 +3,11 @@
 //
 // rectangle_rules.stet says what the result has to be.
 
-import ./mask { Mask, Rect, Side }
+import ./mask { Mask, Rect, Side, duplicate }
 import ./picture { picture_of, shows }
 import ./rectangle_rules
+import ./selection { pieces_with }
+import ./whiskers { pixels_meeting }
 
 // Takes the pixels in the area from `after`, and leaves the rest.
 pub fn confine(take before: Mask, after: Mask, area: Rect) -> Mask {
@@ -13,6 +15,21 @@ pub fn confine(take before: Mask, after: Mask, area: Rect) -> Mask {
 
   inside = pixels_of(area, before.width, before.height)
   before.patched(after, inside)
+}
+
+// The same for trimming, which mustn't cut a piece in two. A whisker's pixels outside the area have
+// to stay, so if some of those would come loose, all of it stays.
+pub fn confine_trimming(take before: Mask, after: Mask, area: Rect) -> Mask {
+  inside = pixels_of(area, before.width, before.height)
+  whiskers = duplicate(before).without(after)
+  spared = pieces_with(loose_in(duplicate(whiskers).without(inside), after), whiskers)
+  before.without(whiskers.intersection(inside).without(spared))
+}
+
+// The stubs that don't meet the trimmed mask.
+fn loose_in(take stubs: Mask, trimmed: Mask) -> Mask {
+  attached = pieces_with(pixels_meeting(stubs, trimmed), stubs)
+  stubs.without(attached)
 }
 
 // A mask of this size that has the part of an area that's inside its frame.

@@ -1,5 +1,6 @@
 import random
-import ../test/plain
+import ../test/plain { Grid }
+import ./brush { Brush }
 import ../test/samples { any_area, any_grid, grid_of_size, packed, tall_grid }
 
 // Reads a drawing that has a space between its rows.
@@ -33,4 +34,60 @@ test "confining matches the plain version" (seed: u64) {
   (area, plain_area) = any_area(edit rng, before)
   expect confine(packed(before), packed(after), area)
     == packed(plain.confine(before, after, plain_area))
+}
+
+// Trims a drawing in the columns start..end.
+fn trimmed_in(drawing: Str, start: Int, end: Int) -> Mask {
+  before = drawn(drawing)
+  after = whiskers.trim(before, Brush.square(1), 100, none, none)
+  confine_trimming(before, after, Rect { left: start, top: 0, width: end - start, height: 99 })
+}
+
+const threaded_block = ".......... .###...... .########. .###...... .........."
+
+test "a whisker loses its tip, if that's all that's in the rectangle" {
+  expect trimmed_in(threaded_block, 6, 10)
+    == drawn(".......... .###...... .#####.... .###...... ..........")
+}
+
+test "a whisker stays whole if its tip would come loose" {
+  (start, end) = each((0, 5), (4, 8), (6, 7))
+  expect trimmed_in(threaded_block, start, end) == drawn(threaded_block)
+}
+
+test "sparing one whisker doesn't spare another" {
+  expect trimmed_in("........ .######. .###.... .####... ........", 4, 6)
+    == drawn("........ .######. .###.... .###.... ........")
+}
+
+test "a loop may lose one foot, since it hangs by the other, but not both" {
+  loop_on_bar = "....... ..###.. ..#.#.. .#####. .#####. .#####. ......."
+  expect trimmed_in(loop_on_bar, 0, 3)
+    == drawn("....... ...##.. ....#.. .#####. .#####. .#####. .......")
+
+  before = drawn(loop_on_bar)
+  after = whiskers.trim(before, Brush.square(1), 100, none, none)
+  expect confine_trimming(before, after, Rect { left: 0, top: 2, width: 7, height: 1 }) == before
+}
+
+fn expect_uncut(before: Grid, after: Grid, area: Rect, plain_area: plain.Area) {
+  expected = plain.confine_trimming(before, after, plain_area)
+  expect confine_trimming(packed(before), packed(after), area) == packed(expected)
+
+  // No piece is cut, and a whisker is spared only if one would be.
+  count = plain.piece_count(before)
+  unspared = plain.confine(before, after, plain_area)
+  expect plain.piece_count(expected) == count
+  expect (expected == unspared) == (plain.piece_count(unspared) == count)
+}
+
+test "confined trimming matches the plain version, and cuts nothing" (seed: u64) {
+  var rng = random.new(seed)
+  (before, _, offsets) = samples.ragged_scene(edit rng)
+  (keep, exclude) = (samples.dabs_for(edit rng, before), samples.dabs_for(edit rng, before))
+  after = plain.trim_whiskers(before, offsets, 1 << 56, keep, exclude)
+  for _ in 0..4 {
+    (area, plain_area) = any_area(edit rng, before)
+    expect_uncut(before, after, area, plain_area)
+  }
 }

@@ -73,7 +73,7 @@ fn specks_in(mask: Mask, under: Size, saving: Mask?) -> Mask {
 }
 
 // The mask's pixels that meet some of another's at a side or a corner.
-fn pixels_meeting(mask: Mask, other: Mask) -> Mask {
+pub fn pixels_meeting(mask: Mask, other: Mask) -> Mask {
   claim result.has_size_of(mask)
   claim every spot: Spot {
     result.has(spot.x, spot.y)

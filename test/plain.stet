@@ -191,6 +191,34 @@ pub fn confine(before: Grid, after: Grid, area: Area) -> Grid {
   })
 }
 
+// The same for trimming, and then it puts back each whisker that was cut into a piece of its own.
+pub fn confine_trimming(before: Grid, after: Grid, area: Area) -> Grid {
+  around = offsets(3, 3, (_, _) => true)
+  confined = confine(before, after, area)
+  var is_cut_off = List.filled(before.pixels.size, false)
+  each_region(confined, true, around, piece => {
+    if not piece.any(at => after.pixels[at]) {
+      for at in piece { is_cut_off[at] = true }
+    }
+  })
+
+  whiskers = Grid(before.width, before.height, (x, y) => before.get(x, y) != after.get(x, y))
+  var mended = confined
+  each_region(whiskers, true, around, whisker => {
+    if whisker.any(at => is_cut_off[at]) {
+      for at in whisker { mended.pixels[at] = true }
+    }
+  })
+
+  mended
+}
+
+pub fn piece_count(grid: Grid) -> Int {
+  var count = 0
+  each_region(grid, true, offsets(3, 3, (_, _) => true), _ => { count += 1 })
+  count
+}
+
 // Floods each region of one color, and calls visit with the positions of its pixels.
 fn each_region(grid: Grid, color: Bool, neighbors: [Offset], visit: fn([Int])) {
   var is_waiting = grid.pixels.map(pixel => pixel == color)
