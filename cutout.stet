@@ -7,6 +7,8 @@ import ./src/brush_rules
 import ./src/mask
 import ./src/morphology
 import ./src/picture { Picture, picture_of }
+import ./src/rectangle_rules
+import ./src/rectangles
 import ./src/region_rules
 import ./src/regions
 import ./src/whisker_rules
@@ -27,6 +29,11 @@ pub type Step =
   | remove_specks(under: Size)         // Removes the pieces that are smaller than this.
   | fill_holes(under: Size)            // Fills the enclosed holes that are smaller than this.
   | trim_whiskers(Brush, under: Size)  // Removes the small thin parts that hang by one root.
+  | within(Rect, Step)                 // Does another step, but changes only this rectangle.
+
+fn Step.is_trimming(self) -> Bool {
+  if self is :within(_, step) { step.is_trimming() } else { self is :trim_whiskers(..) }
+}
 
 // The areas that a retoucher has protected. No step changes a pixel that's in either one, and a
 // thin part that has such a pixel isn't trimmed.
@@ -169,6 +176,17 @@ fn start(step: Step, edit current: Mask, edit queue: morphology.Queue, marks: Ma
       queue.finish(edit current)
       current = whiskers.trim(current, shape, under, marks.keep, marks.exclude)
     }
+    :within(area, inner) => {
+      queue.finish(edit current)
+      var unconfined = mask.duplicate(current)
+      start(inner, edit unconfined, edit queue, marks)
+      queue.finish(edit unconfined)
+      current = if inner.is_trimming() {
+        rectangles.confine_trimming(current, unconfined, area)
+      } else {
+        rectangles.confine(current, unconfined, area)
+      }
+    }
   }
 }
 
@@ -193,6 +211,14 @@ spec fn Step.outcome(self, before: Picture, marks: Marks) -> Picture {
     :fill_holes(under) => region_rules.with_holes_filled(before, under, marks.exclude)
     :trim_whiskers(shape, under) =>
       whisker_rules.trimmed(before, shape, under, marks.keep, marks.exclude)
+    :within(area, step) => {
+      after = step.outcome(before, marks)
+      if step.is_trimming() {
+        rectangle_rules.ConfinedTrim { before, after, area }.outcome()
+      } else {
+        rectangle_rules.confined(before, after, area)
+      }
+    }
   }
 }
 

@@ -204,6 +204,88 @@ test "trimming sees the brush steps before it, and may come twice" (seed: u64, i
   expect recipes.first_mistake(edit rng, rough, [trim, grow, trim], is_marked) is none
 }
 
+fn within(left: Int, top: Int, width: Side, height: Side, take step: Step) -> Step {
+  :within(Rect { left, top, width, height }, step)
+}
+
+const grow_by_one = Step.grow(Brush.square(1))
+
+test "a brush reaches into a rectangle, which may hang beyond the frame" {
+  rough = dots(Mask.new(6, 5), [(2, 2)])
+  step = each(within(3, 0, 3, 5, grow_by_one), within(3, -10, 1000, 1000, grow_by_one))
+  cleaned = clean(rough, [step])
+  expect cleaned.changed == dots(rough, [(3, 1), (3, 2), (3, 3)])
+  expect cleaned.bounds == Rect { left: 2, top: 1, width: 2, height: 3 }
+  expect clean(rough, [step], Marks { exclude: dots(rough, [(3, 2)]) }).changed
+    == dots(rough, [(3, 1), (3, 3)])
+  expect clean(rough, [within(6, 0, 3, 5, grow_by_one)]).mask == rough
+}
+
+test "a rectangle's edge isn't background to shrinking" {
+  rough = drawn("........ .######. .######. .######. ........")
+  expect clean(rough, [within(0, 0, 4, 5, :shrink(Brush.square(1)))]).mask
+    == drawn("........ ....###. ..#####. ....###. ........")
+}
+
+test "a piece is measured whole, and a dab outside the rectangle saves it" {
+  rough = drawn("#..#...... .......... ....#####. .......... ....##...#")
+  step = within(2, 0, 3, 5, :remove_specks(under: 3))
+  expect clean(rough, [step]).changed == dots(rough, [(3, 0), (4, 4)])
+  expect clean(rough, [step], Marks { keep: dots(rough, [(5, 4)]) }).changed
+    == dots(rough, [(3, 0)])
+}
+
+test "a hole is measured whole, and a rectangle's edge doesn't open it" {
+  rough = drawn("########## #.#.###### ####....## ########## ####..#### ##########")
+  expect clean(rough, [within(2, 0, 3, 6, :fill_holes(under: 3))]).changed
+    == dots(rough, [(3, 1), (4, 4)])
+}
+
+const two_threads = "........... ....###.... .#########. ....###.... ..........."
+
+test "a whisker in a rectangle is trimmed, though its root is outside" {
+  rough = drawn(two_threads)
+  cleaned = clean(rough, [within(7, 2, 3, 1, trim_under(100))])
+  expect cleaned.changed == dots(rough, [(7, 2), (8, 2), (9, 2)])
+  expect cleaned.bounds == Rect { left: 1, top: 1, width: 6, height: 3 }
+}
+
+test "trimming in a rectangle may shorten a whisker, but never cuts its tip loose" {
+  rough = drawn(two_threads)
+  expect clean(rough, [within(8, 0, 3, 5, trim_under(100))]).changed
+    == dots(rough, [(8, 2), (9, 2)])
+  expect clean(rough, [within(0, 0, 9, 5, trim_under(100))]).changed
+    == dots(rough, [(1, 2), (2, 2), (3, 2)])
+}
+
+test "each step may have its own rectangle, or none" {
+  rough = dots(Mask.new(7, 7), [(3, 3)])
+  cleaned = clean(rough, [
+    grow_by_one,
+    within(0, 0, 3, 7, :shrink(Brush.square(1))),
+    within(5, 3, 1, 1, grow_by_one),
+  ])
+
+  expect cleaned.mask == drawn("....... ....... ...##.. ...###. ...##.. ....... .......")
+  expect cleaned.changed.count() == 6
+}
+
+test "a rectangle may lie across two words and two bands" {
+  var crack = Mask.new(300, 600), filled = Mask.new(300, 600)
+  crack.fill(Rect { left: 63, top: 0, width: 2, height: 600 })
+  (left, first_column, columns) = each((60, 63, 2), (64, 64, 1))
+  filled.fill(Rect { left: first_column, top: 250, width: columns, height: 20 })
+  step = within(left, 250, 10, 20, :close_cracks(Brush.square(1)))
+  expect clean(crack.inverted(), [step]).changed == filled
+}
+
+test "a step with two rectangles changes only what's in both, and still cuts nothing" {
+  rough = drawn(two_threads)
+  expect clean(rough, [within(0, 0, 2, 5, within(1, 0, 9, 2, grow_by_one))]).changed
+    == dots(rough, [(1, 1)])
+  expect clean(rough, [within(0, 0, 9, 5, within(7, 0, 9, 5, trim_under(100)))]).mask == rough
+}
+
 test "each failure says what's wrong" {
   expect "{MisfitMarks.keep}" == "the keep marks aren't the same size as the mask"
   expect "{EmptyBrush {}}" == "a brush needs at least one pixel"

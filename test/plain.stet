@@ -249,19 +249,35 @@ pub type Step =
   | remove_specks(Int)
   | fill_holes(Int)
   | trim_whiskers(List<Offset>, Int)
+  | within(Area, Step)
+
+fn is_trimming(step: Step) -> Bool {
+  match step {
+    :within(_, inner) => is_trimming(inner)
+    :trim_whiskers(..) => true
+    else => false
+  }
+}
+
+// What a step makes of a grid, before the marked pixels are put back.
+fn propose(grid: Grid, step: Step, keep: Grid, exclude: Grid) -> Grid {
+  match step {
+    :grow(brush) => grow(grid, brush)
+    :shrink(brush) => shrink(grid, brush)
+    :close_cracks(brush) => close_cracks(grid, brush)
+    :remove_specks(under) => remove_specks(grid, under, keep)
+    :fill_holes(under) => fill_holes(grid, under, exclude)
+    :trim_whiskers(brush, under) => trim_whiskers(grid, brush, under, keep, exclude)
+    :within(area, inner) if is_trimming(inner) =>
+      confine_trimming(grid, propose(grid, inner, keep, exclude), area)
+    :within(area, inner) => confine(grid, propose(grid, inner, keep, exclude), area)
+  }
+}
 
 pub fn clean(rough: Grid, recipe: [Step], keep: Grid, exclude: Grid) -> Grid {
   var grid = rough
   for step in recipe {
-    proposed = match step {
-      :grow(brush) => grow(grid, brush)
-      :shrink(brush) => shrink(grid, brush)
-      :close_cracks(brush) => close_cracks(grid, brush)
-      :remove_specks(under) => remove_specks(grid, under, keep)
-      :fill_holes(under) => fill_holes(grid, under, exclude)
-      :trim_whiskers(brush, under) => trim_whiskers(grid, brush, under, keep, exclude)
-    }
-
+    proposed = propose(grid, step, keep, exclude)
     for at, pixel in proposed.pixels {
       if not keep.pixels[at] and not exclude.pixels[at] { grid.pixels[at] = pixel }
     }
