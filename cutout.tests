@@ -286,6 +286,25 @@ test "a step with two rectangles changes only what's in both, and still cuts not
   expect clean(rough, [within(0, 0, 9, 5, within(7, 0, 9, 5, trim_under(100)))]).mask == rough
 }
 
+test "any recipe with rectangles matches the plain version" (seed: u64, is_marked: Bool) {
+  var rng = random.new(seed)
+  rough = if rng.chance(0.2) { tall_grid(edit rng, 12) } else { any_grid(edit rng) }
+  steps = List.filled_by(rng.between(1, 4), _ => {
+    step = any_step(edit rng)
+    recipes.confined(edit rng, step, rough)
+  })
+
+  expect recipes.first_mistake(edit rng, rough, steps, is_marked) is none
+}
+
+test "trimming in rectangles matches on a ragged mask" (seed: u64, is_marked: Bool) {
+  var rng = random.new(seed)
+  (rough, shape, offsets) = samples.ragged_scene(edit rng)
+  trim = (Step.trim_whiskers(shape, under: 300), plain.Step.trim_whiskers(offsets, 300))
+  steps = List.filled_by(3, _ => recipes.confined(edit rng, trim, rough))
+  expect recipes.first_mistake(edit rng, rough, steps, is_marked) is none
+}
+
 test "each failure says what's wrong" {
   expect "{MisfitMarks.keep}" == "the keep marks aren't the same size as the mask"
   expect "{EmptyBrush {}}" == "a brush needs at least one pixel"

@@ -1,6 +1,6 @@
 // Times each step on masks of fifty megapixels.
 
-import cutout { Brush, Marks, Mask, Step }
+import cutout { Brush, Marks, Mask, Rect, Step }
 import random
 import ../test/scene { height, width }
 
@@ -74,12 +74,26 @@ fn main() {
   time_recipe("trim, rectangle of 4 by 4", whiskered, [
     :trim_whiskers(Brush.rectangle(4, 4), under: 200),
   ])
+
+  half = Rect { left: 0, top: 0, width: width / 2, height }
+  closing = Step.close_cracks(Brush.disk(10))
+  time_recipe("close cracks in 100 by 100", rough, [
+    :within(Rect { left: 2000, top: 3000, width: 100, height: 100 }, closing),
+  ])
+  time_recipe("close cracks in the left half", rough, [:within(half, closing)])
+  time_recipe("trim in the left half", whiskered, [
+    :within(half, :trim_whiskers(Brush.disk(2), under: 200)),
+  ])
+
   for density in [0.5, 0.9] {
     noisy = Mask.from_gray(width, height, scene.noisy_gray(density))
     time_recipe("trim noise of density {density}", noisy, [
       :trim_whiskers(Brush.square(1), under: 200),
     ])
     time_recipe("the same, with no limit", noisy, [:trim_whiskers(Brush.square(1), under: 1 << 56)])
+    time_recipe("the same, in the left half", noisy, [
+      :within(half, :trim_whiskers(Brush.square(1), under: 1 << 56)),
+    ])
   }
 
   // The same pixels in other shapes, and a few of them alone.

@@ -7,7 +7,10 @@ import ./plain
 import ./recipes
 import ./samples
 
-const rounds = 24
+const rounds = 36
+
+// The rounds from this one on have rectangles.
+const first_confined = 24
 
 // A third of the brushes are lines, which reach far at little cost to the plain version. Their
 // lengths are on either side of where a strip narrows, and of where tiles give way to bars.
@@ -25,7 +28,11 @@ fn main() {
     var rng = random.new(seed)
     (width, height) = (rng.between(2000, 2100), rng.between(513, 540))
     rough = samples.banded_grid(edit rng, width, height)
-    steps = List.filled_by(rng.between(2, 4), _ => any_step(edit rng))
+    var steps = List.filled_by(rng.between(2, 4), _ => any_step(edit rng))
+    if seed >= first_confined {
+      steps = steps.map(step => recipes.confined(edit rng, step, rough))
+    }
+
     if recipes.first_mistake(edit rng, rough, steps, is_marked: seed % 2 == 0) is some(part) {
       panic("with seed {seed}, there's a mistake in {part}")
     }

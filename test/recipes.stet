@@ -3,7 +3,7 @@
 import random
 import ../cutout { Brush, Marks, Step }
 import ./plain { Grid, Offset }
-import ./samples { any_brush, any_limit, marks_for, packed }
+import ./samples { any_area, any_brush, any_limit, marks_for, packed }
 
 // Returns a step, and the same one for the plain version.
 pub fn any_step(edit rng: random.Rng) -> (Step, plain.Step) {
@@ -22,6 +22,20 @@ pub fn step_with(edit rng: random.Rng, shape: Brush, offsets: List<Offset>) -> (
     4 => (:fill_holes(under), :fill_holes(under))
     else => (:trim_whiskers(shape, under), :trim_whiskers(offsets, under))
   }
+}
+
+// Usually gives a step a rectangle, and sometimes more than one.
+pub fn confined(
+  edit rng: random.Rng,
+  take step: (Step, plain.Step),
+  grid: Grid,
+) -> (Step, plain.Step) {
+  for _ in 0..[0, 1, 1, 1, 2][rng.below(5)] {
+    (area, plain_area) = any_area(edit rng, grid)
+    step = (:within(area, step.0), :within(plain_area, step.1))
+  }
+
+  step
 }
 
 // Cleans a mask both ways, and names the first part of the results that differs.
