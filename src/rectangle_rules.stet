@@ -27,17 +27,17 @@ pub spec fn ConfinedTrim.stubs(self) -> Picture {
   drawn(@before.width, @before.height, (x, y) => @whiskers().has(x, y) and not @area.has(x, y))
 }
 
-// Whether a pixel is in a stub that meets none of what trimming leaves.
-pub spec fn ConfinedTrim.is_loose(self, spot: Spot) -> Bool {
-  @stubs().has(spot.x, spot.y) and not any near: Spot, foot: Spot {
-    pieces_of(@stubs()).joins(near, spot) and meet(near, foot) and @after.has(foot.x, foot.y)
+// Whether a pixel is in a stub that meets none of the trimmed picture.
+pub spec fn is_loose(stubs: Picture, trimmed: Picture, spot: Spot) -> Bool {
+  stubs.has(spot.x, spot.y) and not any near: Spot, foot: Spot {
+    pieces_of(stubs).joins(near, spot) and meet(near, foot) and trimmed.has(foot.x, foot.y)
   }
 }
 
 // Whether a pixel is in a whisker that has a loose stub.
 pub spec fn ConfinedTrim.spares(self, spot: Spot) -> Bool {
   any loose: Spot {
-    @is_loose(loose) and pieces_of(@whiskers()).joins(loose, spot)
+    is_loose(@stubs(), @after, loose) and pieces_of(@whiskers()).joins(loose, spot)
   }
 }
 

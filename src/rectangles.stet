@@ -4,8 +4,8 @@
 // rectangle_rules.stet says what the result has to be.
 
 import ./mask { Mask, Rect, Side, duplicate }
-import ./picture { picture_of, shows }
-import ./rectangle_rules
+import ./picture { Spot, picture_of, shows }
+import ./rectangle_rules { ConfinedTrim, is_loose }
 import ./selection { pieces_with }
 import ./whiskers { pixels_meeting }
 
@@ -17,19 +17,50 @@ pub fn confine(take before: Mask, after: Mask, area: Rect) -> Mask {
   before.patched(after, inside)
 }
 
-// The same for trimming, which mustn't cut a piece in two. A whisker's pixels outside the area have
-// to stay, so if some of those would come loose, all of it stays.
+// The same for trimming, which mustn't cut a piece in two. A whisker's stubs, which are its parts
+// outside the area, have to stay. So if one of those would come loose, all of the whisker stays.
 pub fn confine_trimming(take before: Mask, after: Mask, area: Rect) -> Mask {
+  spec trim = ConfinedTrim { before: picture_of(old before), after: picture_of(after), area }
+
+  claim shows(result, trim.outcome())
+
   inside = pixels_of(area, before.width, before.height)
   whiskers = duplicate(before).without(after)
-  spared = pieces_with(loose_in(duplicate(whiskers).without(inside), after), whiskers)
-  before.without(whiskers.intersection(inside).without(spared))
+  proof picture.is_picture_of(whiskers, trim.whiskers())
+
+  stubs = duplicate(whiskers).without(inside)
+  proof picture.is_picture_of(stubs, trim.stubs())
+
+  spared = pieces_with(loose_in(stubs, after), whiskers)
+  prove every spot: Spot { spared.has(spot.x, spot.y) == trim.spares(spot) }
+
+  trimmed = before.without(whiskers.intersection(inside).without(spared))
+  prove every x in 0..trimmed.width {
+    every y in 0..trimmed.height { trimmed.get(x, y) == trim.outcome().has(x, y) }
+  }
+
+  trimmed
 }
 
-// The stubs that don't meet the trimmed mask.
+// The stubs that meet none of the trimmed mask.
 fn loose_in(take stubs: Mask, trimmed: Mask) -> Mask {
+  claim result.has_size_of(old stubs)
+  claim every spot: Spot {
+    result.has(spot.x, spot.y) == is_loose(picture_of(old stubs), picture_of(trimmed), spot)
+  }
+
   attached = pieces_with(pixels_meeting(stubs, trimmed), stubs)
-  stubs.without(attached)
+  loose = stubs.without(attached)
+  prove every spot: Spot {
+    loose.has(spot.x, spot.y)
+      == ((old stubs).has(spot.x, spot.y) and not attached.has(spot.x, spot.y))
+  } by {
+    prove if loose.has(spot.x, spot.y) or (old stubs).has(spot.x, spot.y) {
+      loose.has(spot.x, spot.y) == loose.get(spot.x, spot.y)
+    }
+  }
+
+  loose
 }
 
 // A mask of this size that has the part of an area that's inside its frame.

@@ -14,7 +14,7 @@ import ./picture { Picture, Spot, picture_of, shows }
 import ./region_rules { Task, is_one_piece, meet, pieces_of }
 import ./regions
 import ./rows
-import ./selection { Selection }
+import ./selection { Selection, is_seeded }
 import ./whisker_rules { Trim, body_of, roots_of, thin_of }
 
 // The product that the brush doesn't fit into is a crack in the background. Closing cracks lays the

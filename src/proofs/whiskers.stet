@@ -25,7 +25,7 @@ spec fn has_one_root(thin: Picture, body: Picture, spot: Spot) -> Bool {
   is_one_piece(roots_of(thin, body, spot))
 }
 
-spec fn meets_product(picture: Picture, spot: Spot) -> Bool {
+pub spec fn meets_product(picture: Picture, spot: Spot) -> Bool {
   opaque
   any near: Spot { picture.has(near.x, near.y) and meet(spot, near) }
 }
@@ -37,13 +37,6 @@ proof fn square_reaches_neighbors(picture: Picture, square: Brush) {
 
   claim every spot: Spot {
     is_stamped(picture, square, spot.x, spot.y) == meets_product(picture, spot)
-  }
-}
-
-// Whether a pixel's thin part has a seed.
-spec fn is_seeded(seeds: Mask, thin: Picture, spot: Spot) -> Bool {
-  any seed: Spot {
-    seeds.has(seed.x, seed.y) and pieces_of(thin).joins(seed, spot)
   }
 }
 
