@@ -31,10 +31,6 @@ pub type Step =
   | trim_whiskers(Brush, under: Size)  // Removes the small thin parts that hang by one root.
   | within(Rect, Step)                 // Does another step, but changes only this rectangle.
 
-fn Step.is_trimming(self) -> Bool {
-  if self is :within(_, step) { step.is_trimming() } else { self is :trim_whiskers(..) }
-}
-
 // The areas that a retoucher has protected. No step changes a pixel that's in either one, and a
 // thin part that has such a pixel isn't trimmed.
 pub data Marks {
@@ -190,8 +186,14 @@ fn start(step: Step, edit current: Mask, edit queue: morphology.Queue, marks: Ma
   }
 }
 
+fn Step.is_trimming(self) -> Bool {
+  claim result == @trims()
+
+  if self is :within(_, step) { step.is_trimming() } else { self is :trim_whiskers(..) }
+}
+
 // A recipe done pixel by pixel. Marked pixels are put back after each step.
-spec fn pixel_by_pixel(rough: Picture, recipe: [Step], marks: Marks) -> Picture {
+internal spec fn pixel_by_pixel(rough: Picture, recipe: [Step], marks: Marks) -> Picture {
   claim result.width == rough.width and result.height == rough.height
 
   last = recipe.last() else return rough
@@ -202,7 +204,9 @@ spec fn pixel_by_pixel(rough: Picture, recipe: [Step], marks: Marks) -> Picture 
   )
 }
 
-spec fn Step.outcome(self, before: Picture, marks: Marks) -> Picture {
+internal spec fn Step.outcome(self, before: Picture, marks: Marks) -> Picture {
+  claim result.width == before.width and result.height == before.height
+
   match self {
     :grow(shape) => brush_rules.grown(before, shape)
     :shrink(shape) => brush_rules.shrunk(before, shape)
@@ -213,12 +217,20 @@ spec fn Step.outcome(self, before: Picture, marks: Marks) -> Picture {
       whisker_rules.trimmed(before, shape, under, marks.keep, marks.exclude)
     :within(area, step) => {
       after = step.outcome(before, marks)
-      if step.is_trimming() {
+      if step.trims() {
         rectangle_rules.ConfinedTrim { before, after, area }.outcome()
       } else {
         rectangle_rules.confined(before, after, area)
       }
     }
+  }
+}
+
+internal spec fn Step.trims(self) -> Bool {
+  match self {
+    :trim_whiskers(..) => true
+    :within(_, step) => step.trims()
+    :grow(_) | :shrink(_) | :close_cracks(_) | :remove_specks(_) | :fill_holes(_) => false
   }
 }
 

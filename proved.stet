@@ -1,12 +1,16 @@
 // Harm that must never happen, in a retoucher's terms. `clean` is proved to follow the rules in
-// src/brush_rules.stet, src/region_rules.stet and src/whisker_rules.stet, so these are a check on
-// the rules themselves.
+// src/brush_rules.stet, src/region_rules.stet, src/whisker_rules.stet and src/rectangle_rules.stet,
+// so these are a check on the rules themselves.
 
+import ./cutout { Marks, Step, pixel_by_pixel }
 import ./src/brush { Brush, touches_something }
 import ./src/brush_rules { closed, grown, is_stamped, shrunk }
-import ./src/mask { Mask }
+import ./src/mask { Mask, Rect }
 import ./src/picture { Picture, Spot }
-import ./src/region_rules { Task, has_no_repeats, pieces_of, with_holes_filled, without_specks }
+import ./src/rectangle_rules { ConfinedTrim, confined }
+import ./src/region_rules {
+  Task, has_no_repeats, keeps_pieces, pieces_of, with_holes_filled, without_specks,
+}
 import ./src/whisker_rules { Trim }
 
 pub proof fn repairs_go_one_way(
@@ -199,4 +203,93 @@ pub proof fn tassels_stay_whole(trim: Trim, spot: Spot, others: [Spot]) {
   claim trim.outcome().has(spot.x, spot.y)
 
   region_rules.counted(trim.parts(), spot, others)
+}
+
+// Wherever a step with a rectangle comes in a recipe, it changes nothing outside that.
+pub proof fn nothing_changes_outside(rough: Picture, recipe: [Step], marks: Marks, x: Int, y: Int) {
+  require recipe.last() is some(:within(area, _)) and not area.has(x, y)
+  claim pixel_by_pixel(rough, recipe, marks).has(x, y)
+    == pixel_by_pixel(rough, recipe[..recipe.size - 1], marks).has(x, y)
+}
+
+// Inside its rectangle, a step does what it would with none, unless that's trimming and would cut a
+// piece in two.
+pub proof fn inside_is_as_usual(
+  picture: Picture,
+  area: Rect,
+  step: Step,
+  marks: Marks,
+  x: Int,
+  y: Int,
+) {
+  spec usual = step.outcome(picture, marks)
+
+  require area.has(x, y)
+  require not step.trims() or keeps_pieces(picture, confined(picture, usual, area))
+
+  claim Step.within(area, step).outcome(picture, marks).has(x, y) == usual.has(x, y)
+
+  if step.trims() {
+    spec trim = ConfinedTrim { before: picture, after: usual, area }
+    trimming_keeps_pieces(picture, step, marks)
+    prove every spot: Spot { not rectangle_rules.is_loose(trim.stubs(), usual, spot) } by {
+      rectangle_rules.nothing_is_loose(trim, spot)
+    }
+
+    prove if usual.has(x, y) { picture.has(x, y) } by {
+      spec here = Spot { x, y }
+      prove usual.has(here.x, here.y)
+    }
+  }
+}
+
+// A rectangle never makes a step change a pixel that it wouldn't have. So a blank mask still stays
+// blank, and a hole, a piece or a thin part that would stay whole still does.
+pub proof fn rectangles_add_no_change(
+  picture: Picture,
+  area: Rect,
+  step: Step,
+  marks: Marks,
+  x: Int,
+  y: Int,
+) {
+  claim if step.outcome(picture, marks).has(x, y) == picture.has(x, y) {
+    Step.within(area, step).outcome(picture, marks).has(x, y) == picture.has(x, y)
+  }
+}
+
+// With any rectangles, trimming never adds a pixel, cuts a piece in two or removes a whole piece.
+pub proof fn trimming_keeps_pieces(picture: Picture, step: Step, marks: Marks) {
+  require step.trims()
+  claim keeps_pieces(picture, step.outcome(picture, marks))
+
+  if step is :within(area, inner) {
+    trimming_keeps_pieces(picture, inner, marks)
+    rectangle_rules.still_keeps_pieces(ConfinedTrim {
+      before: picture,
+      after: inner.outcome(picture, marks),
+      area,
+    })
+  } else if step is :trim_whiskers(brush, under) {
+    spec trim = Trim { picture, brush, under, keep: marks.keep, exclude: marks.exclude }
+    prove every a: Spot, b: Spot {
+      if pieces_of(picture).joins(a, b)
+          and trim.outcome().has(a.x, a.y)
+          and trim.outcome().has(b.x, b.y) {
+        pieces_of(trim.outcome()).joins(a, b)
+      }
+    } by {
+      trimming_cuts_nothing(trim, a, b)
+    }
+
+    prove every spot: Spot {
+      if picture.has(spot.x, spot.y) {
+        any left: Spot {
+          pieces_of(picture).joins(spot, left) and trim.outcome().has(left.x, left.y)
+        }
+      }
+    } by {
+      trimming_leaves_every_piece(trim, spot)
+    }
+  }
 }

@@ -1,9 +1,11 @@
 // Says what a step does when it's given a rectangle, pixel by pixel. The proofs show that
 // rectangles.stet does just that. Nothing here is compiled.
 
+part proofs/rectangle_rules
+
 import ./mask { Rect }
 import ./picture { Picture, Spot, drawn }
-import ./region_rules { meet, pieces_of }
+import ./region_rules { keeps_pieces, meet, pieces_of }
 
 // `after` is what the step makes of `before` when it has no rectangle.
 pub spec fn confined(before: Picture, after: Picture, area: Rect) -> Picture {

@@ -91,6 +91,25 @@ pub spec fn is_one_piece(picture: Picture) -> Bool {
   }
 }
 
+// Whether `after` adds no pixel, cuts no piece in two and leaves some of every piece.
+pub spec fn keeps_pieces(before: Picture, after: Picture) -> Bool {
+  (every spot: Spot {
+    if after.has(spot.x, spot.y) { before.has(spot.x, spot.y) }
+  })
+    and (every a: Spot, b: Spot {
+      if pieces_of(before).joins(a, b) and after.has(a.x, a.y) and after.has(b.x, b.y) {
+        pieces_of(after).joins(a, b)
+      }
+    })
+    and every spot: Spot {
+      if before.has(spot.x, spot.y) {
+        any left: Spot {
+          pieces_of(before).joins(spot, left) and after.has(left.x, left.y)
+        }
+      }
+    }
+}
+
 pub spec fn without_specks(picture: Picture, under: Int, keep: Mask?) -> Picture {
   Task { picture, removes_specks: true, under, marks: keep }.outcome()
 }
