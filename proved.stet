@@ -235,11 +235,6 @@ pub proof fn inside_is_as_usual(
     prove every spot: Spot { not rectangle_rules.is_loose(trim.stubs(), usual, spot) } by {
       rectangle_rules.nothing_is_loose(trim, spot)
     }
-
-    prove if usual.has(x, y) { picture.has(x, y) } by {
-      spec here = Spot { x, y }
-      prove usual.has(here.x, here.y)
-    }
   }
 }
 

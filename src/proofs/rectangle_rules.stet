@@ -75,7 +75,6 @@ proof fn all_is_anchored(trim: ConfinedTrim, spot: Spot) {
   } else if trim.spares(spot) {
     spared_is_anchored(trim, spot)
   } else {
-    region_rules.joins_itself(pieces_of(trim.whiskers()), spot)
     stub_is_anchored(trim, spot)
   }
 }
@@ -104,10 +103,11 @@ proof fn stays_joined(trim: ConfinedTrim, a: Spot, b: Spot) {
   } by {
     region_rules.same_region(pieces, a, b)
     region_rules.same_region(pieces, a, first)
+
+    // Trimming with no rectangle leaves the two anchors joined.
     prove pieces_of(trim.after).joins(first, second)
     region_rules.joins_in_larger(trim.after, trim.outcome(), first)
     region_rules.same_region(confined_pieces, a, first)
-    region_rules.same_region(confined_pieces, b, second)
     region_rules.same_region(confined_pieces, a, second)
   }
 }
