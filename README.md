@@ -49,6 +49,7 @@ demo/main.stet is a longer example. Build it with `stet build demo/main.stet -o 
 | `:remove_specks(under: n)` | Removes each piece of fewer than n pixels. Pixels that meet at a corner are one piece. |
 | `:fill_holes(under: n)` | Fills each hole of fewer than n pixels. A hole is background that's joined along rows and columns, and doesn't reach the frame. |
 | `:trim_whiskers(brush, under: n)` | Removes each part of fewer than n pixels that's too thin for the brush and hangs by one root. See Whiskers, below. |
+| `:within(rect, step)` | Does any step, but changes only the pixels in a rectangle. See Rectangles, below. |
 
 A brush is `Brush.disk(radius)`, `Brush.square(radius)`, `Brush.diamond(radius)`, `Brush.rectangle(width, height)`, or any shape by `Brush.from_mask(shape)`.
 
@@ -62,7 +63,7 @@ Trimming takes lint and loose threads off the outline, and leaves straps, links 
 
 A product pixel is **body** if the brush can be laid over it without covering background inside the frame. The brush is laid as it's drawn, may hang beyond the frame, and its center makes no difference. Every other product pixel is **thin**, and those that meet at a side or a corner are one **thin part**. The body pixels that meet a part are its **roots**, one for each group of them that's joined among themselves. So a thread has one root, a link has two, and a loose hair has none.
 
-A thin part is removed, whole, exactly when it's under the limit, has one root, has no marked pixel, and has none in the frame's outermost rows or columns. Each is judged once, on the mask as it is when the step begins. With `:trim_whiskers(Brush.square(1), under: 100)`, only the thread on the right goes:
+With no rectangle, a thin part is removed, whole, exactly when it's under the limit, has one root, has no marked pixel, and has none in the frame's outermost rows or columns. Each is judged once, on the mask as it is when the step begins. With `:trim_whiskers(Brush.square(1), under: 100)`, only the thread on the right goes:
 
 ```text
 ..............      ..............
@@ -77,6 +78,43 @@ A thin part is removed, whole, exactly when it's under the limit, has one root, 
 **A round brush takes a box's sharp corners for whiskers,** since it doesn't fit into them. Dab each corner to save it, or use a square brush if the box is upright.
 
 `thin_pixels(mask, brush)` returns the thin pixels as a mask of the same size, whatever their parts' sizes, roots or marks. Use it on the rough mask to see where to dab, and on the cleaned one to see what trimming left behind.
+
+## Rectangles
+
+To do a step in just one place, wrap it in `:within`. This closes the crack in a bag's side, and leaves its mesh panel open:
+
+```stet
+import shop/cutout { Brush, Mask, Rect }
+
+fn main() {
+  bag = Mask.from_text("""
+    ###.##########
+    ###.###.#.#.##
+    ###.##########
+    ###.###.#.#.##
+    ##############
+    """)
+
+  side = Rect { left: 0, top: 0, width: 6, height: 1000 }
+  cleaned = cutout.clean(bag, [:within(side, :close_cracks(Brush.square(1)))])
+  Console.print("{cleaned.mask}")
+}
+```
+```text
+##############
+#######.#.#.##
+##############
+#######.#.#.##
+##############
+```
+
+Each step of a recipe may have its own rectangle, or none. Inside it, each pixel comes out as the step would make it with no rectangle. Outside it, each stays as it was when the step began. The bounds and the changed pixels are still those of the whole mask.
+
+The step still sees the whole mask. A brush reaches across the rectangle's edge, pieces, holes and thin parts are measured whole, and marks count wherever they lie. So a speck that the edge crosses loses just its pixels inside.
+
+A rectangle has at least one pixel, and may hang beyond the frame on any side. The part beyond is ignored. A step that's wrapped twice changes only pixels that are in both rectangles.
+
+**Trimming never cuts a whisker's tip loose.** A whisker that the edge crosses loses its pixels inside only if the rest of it still hangs on. Otherwise it stays whole. So a rectangle over a thread's tip shortens it, and one over just its base or its middle leaves it alone. To remove all of a whisker, cover all of it.
 
 ## Masks
 
@@ -112,6 +150,8 @@ A studio's batch of 100 rough masks of 8688 by 5792 pixels takes about 0.6 s, on
 | Trim 5,000 whiskers off a ragged outline, with a disk of radius 2 or 10 | 35 ms |
 | Find that mask's thin pixels, with a disk of radius 2 | 1 ms |
 | Trim pure noise, by its density, the brush and the limit | 0.1 to 1.3 s |
+| Close cracks with a disk of radius 10, in a small rectangle or in half of the frame | 2 ms, 3 ms |
+| Trim those whiskers with a disk of radius 2, in half of the frame | 45 ms |
 
 The fastest brushes are convex and symmetric both ways, such as disks, diamonds and squares, and reach at most 128 pixels from their center, or 64 to close cracks, trim or find thin pixels. Any other works on a few new masks, of up to the mask's size plus the brush's. Its time goes by that size too, so a square of radius 100,000 takes 2 s even on a tiny mask.
 
@@ -119,14 +159,17 @@ A mask of that size takes 6 MB, and `clean` holds two. A band of 256 rows that w
 
 Trimming holds about ten masks, and measures the thin parts as specks are measured, with the same worst case. Then it counts the roots of those that could go, on one core, in a time that goes by their total size. The slowest patterns that were found fill the frame with thin parts: twelve million bristles take 1.5 s, and upright stripes with no limit take 2 to 4 s and 240 MB.
 
+A rectangle doesn't make a step faster, however small it is. The step is done on a copy of the whole mask, so it holds up to two more masks. Trimming then floods the whiskers outside the rectangle, on one core, which adds about half a second for millions of bristles.
+
 ## What's proved
 
 These hold for every call that returns, on masks and brushes of any size.
 
-- **The cleaned mask is what the recipe gives when it's done pixel by pixel.** That's `pixel_by_pixel` in cutout.stet, and the rules for each step are in src/brush_rules.stet, src/region_rules.stet and src/whisker_rules.stet. They know nothing of words, bands, tiles or cores, so nothing leaks between row ends or goes wrong at a seam.
-- `:fill_holes` fills a hole exactly when it's enclosed, is under the limit and has no pixel marked exclude. `:remove_specks` removes a piece exactly when it's under the limit and has no pixel marked keep. Either way, only the unmarked pixels change.
+- **The cleaned mask is what the recipe gives when it's done pixel by pixel.** That's `pixel_by_pixel` in cutout.stet, and the rules for each step are in src/brush_rules.stet, src/region_rules.stet, src/whisker_rules.stet and src/rectangle_rules.stet. They know nothing of words, bands, tiles or cores, so nothing leaks between row ends or goes wrong at a seam.
+- With no rectangle, `:fill_holes` fills a hole exactly when it's enclosed, is under the limit and has no pixel marked exclude, and `:remove_specks` removes a piece exactly when it's under the limit and has no pixel marked keep. Either way, only the unmarked pixels change.
 - Those rules don't bind the other steps. Growing or closing cracks may cover a hole of any size that's narrow enough, and shrinking may wear away any piece, apart from their marked pixels.
-- `:trim_whiskers` removes a thin part, whole, exactly when it's under the limit, has one root, and has no pixel that's marked or at the frame's edge. `thin_pixels` has exactly the thin pixels.
+- With no rectangle, `:trim_whiskers` removes a thin part, whole, exactly when it's under the limit, has one root, and has no pixel that's marked or at the frame's edge. `thin_pixels` has exactly the thin pixels.
+- A step that has a rectangle changes nothing outside it. Inside, it does what it would with none, unless it's trimming and that would cut a piece in two. Then the whiskers that would be cut stay whole.
 - A pixel that's marked keep or exclude is the same in the cleaned mask as in the rough one, whatever the recipe.
 - `changed` has exactly the pixels that differ between those two masks, and `bounds` is the smallest rectangle that holds the cleaned product.
 - `clean` fails exactly when a mark is the wrong size.
@@ -135,14 +178,14 @@ These hold for every call that returns, on masks and brushes of any size.
 - `==`, `bounds`, `inverted`, `union`, `intersection`, `without`, `changes_from` and `patched` are right at every pixel.
 - No mask ever has a bit set past the end of a row.
 
-proved.stet checks the rules themselves. For instance, no step makes product in a blank mask, filling holes and closing cracks never take product away, and background that leads out of the frame is never filled. Trimming never adds a pixel, cuts a piece in two or removes a whole piece, and a thin part that's dabbed, or is as large as the limit, stays whole.
+proved.stet checks the rules themselves. For instance, no step makes product in a blank mask, filling holes and closing cracks never take product away, and background that leads out of the frame is never filled. Trimming never adds a pixel, cuts a piece in two or removes a whole piece, and a thin part that's dabbed, or is as large as the limit, stays whole. All of that holds with rectangles too.
 
 The floods, including trimming's, the union-find, and the stamping of each band or group of rows are proved to end. `clean` as a whole has no such claim, since the prover only allows one over parallel code that's also proved never to panic.
 
 ## What's only tested
 
 - `count`, `from_text`, `text`, `to_gray` and `to_bits`. So the proofs end at the cleaned mask, and don't cover writing it out.
-- The speed and the memory. test/large.stet has to clean fifty megapixels within 2 s. test/large_whiskers.stet has to trim as many within 2 s, or 15 s if they're noise. Memory is measured by hand.
+- The speed and the memory. test/large.stet has to clean fifty megapixels within 2 s. test/large_whiskers.stet has to trim as many within 2 s, or 15 s if they're noise. test/large_rectangles.stet has 2 s for a recipe with rectangles. Memory is measured by hand.
 - That a valid call doesn't panic, except for `get`, where that's proved. Indexes and sums that aren't proved safe are checked at run time.
 
-The tests also compare each step, and whole recipes, with a second pixel-by-pixel version (test/plain.stet), which shares nothing with the proved rules. They use generated masks, brushes and marks, with rows that end at and around a word's end, marks at the seams between bands, and masks that take several bands, tiles and cores. They also use every mask of 4 by 4 for specks, holes and whiskers, and four masks of fifty megapixels.
+The tests also compare each step, and whole recipes, with a second pixel-by-pixel version (test/plain.stet), which shares nothing with the proved rules. They use generated masks, brushes, marks and rectangles, with rows that end at and around a word's end, marks at the seams between bands, and masks that take several bands, tiles and cores. They also use every mask of 4 by 4 for specks, holes and whiskers, and five masks of fifty megapixels.

@@ -210,6 +210,14 @@ fn within(left: Int, top: Int, width: Side, height: Side, take step: Step) -> St
 
 const grow_by_one = Step.grow(Brush.square(1))
 
+test "the README's bag loses its crack and keeps its mesh" {
+  bag = drawn("###.########## ###.###.#.#.## ###.########## ###.###.#.#.## ##############")
+  closing = Step.close_cracks(Brush.square(1))
+  expect clean(bag, [closing]).mask.inverted().count() == 0
+  expect clean(bag, [within(0, 0, 6, 1000, closing)]).mask
+    == drawn("############## #######.#.#.## ############## #######.#.#.## ##############")
+}
+
 test "a brush reaches into a rectangle, which may hang beyond the frame" {
   rough = dots(Mask.new(6, 5), [(2, 2)])
   step = each(within(3, 0, 3, 5, grow_by_one), within(3, -10, 1000, 1000, grow_by_one))
