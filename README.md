@@ -169,7 +169,8 @@ These hold for every call that returns, on masks and brushes of any size.
 - With no rectangle, `:fill_holes` fills a hole exactly when it's enclosed, is under the limit and has no pixel marked exclude, and `:remove_specks` removes a piece exactly when it's under the limit and has no pixel marked keep. Either way, only the unmarked pixels change.
 - Those rules don't bind the other steps. Growing or closing cracks may cover a hole of any size that's narrow enough, and shrinking may wear away any piece, apart from their marked pixels.
 - With no rectangle, `:trim_whiskers` removes a thin part, whole, exactly when it's under the limit, has one root, and has no pixel that's marked or at the frame's edge. `thin_pixels` has exactly the thin pixels.
-- A step that has a rectangle changes nothing outside it. Inside, it does what it would with none, unless it's trimming and that would cut a piece in two. Then the whiskers that would be cut stay whole.
+- A step that has a rectangle changes nothing outside it. Inside, it does what it would with none, unless it's trimming and that would cut part of a whisker loose.
+- Such a whisker stays whole. That's proved only for a step with one rectangle. If the step is wrapped twice, nothing comes loose, but a forked whisker may lose a branch (see REVIEWS.md).
 - A pixel that's marked keep or exclude is the same in the cleaned mask as in the rough one, whatever the recipe.
 - `changed` has exactly the pixels that differ between those two masks, and `bounds` is the smallest rectangle that holds the cleaned product.
 - `clean` fails exactly when a mark is the wrong size.
@@ -178,9 +179,15 @@ These hold for every call that returns, on masks and brushes of any size.
 - `==`, `bounds`, `inverted`, `union`, `intersection`, `without`, `changes_from` and `patched` are right at every pixel.
 - No mask ever has a bit set past the end of a row.
 
-proved.stet checks the rules themselves. For instance, no step makes product in a blank mask, filling holes and closing cracks never take product away, and background that leads out of the frame is never filled. Trimming never adds a pixel, cuts a piece in two or removes a whole piece, and a thin part that's dabbed, or is as large as the limit, stays whole. All of that holds with rectangles too.
+In case the pixel-by-pixel rules have a mistake of their own, proved.stet also proves these of them, with or without rectangles:
 
-The floods, including trimming's, the union-find, and the stamping of each band or group of rows are proved to end. `clean` as a whole has no such claim, since the prover only allows one over parallel code that's also proved never to panic.
+- No step makes product in a blank mask.
+- Filling holes and closing cracks never take product away.
+- `:fill_holes` never fills background that leads out of the frame. Growing and closing cracks may.
+- Trimming never adds a pixel, cuts a piece in two or removes a whole piece.
+- Trimming leaves a thin part whole if it has a marked pixel, or is as large as the limit.
+
+`clean` isn't proved to finish. Its main loops are: those that stamp the brush, and those that find and measure pieces, holes and thin parts.
 
 ## What's only tested
 
