@@ -47,3 +47,66 @@ It was all done from a separate program that added the package with `stet add`.
 - **README.md's two programs,** which print what it shows. The demo runs too.
 
 Memory wasn't measured.
+
+## 2027-01-07, a second look (1f49317)
+
+One new bug was found, and it stops users from shipping. There was no wrong mask, and no panic. The bug and the questions above still stand.
+
+### Bug: a program that adds the package and calls `clean` can't be released
+
+With stet 20270105-b000e3838, follow README.md in a new project:
+
+```sh
+stet new app tool
+cd app
+stet add PATH/TO/THIS/FOLDER shop/cutout
+rm -f src/main.tests src/rules.stet test/*
+# Put README.md's first program in src/main.stet.
+stet release
+```
+
+**The right answer** is a release in out/main. SPEC.md asks for a package that other programs import, and `stet release` is how they ship.
+
+**It failed** after a minute, with exit code 1, and built nothing:
+
+```text
+deps/shop.cutout/src/union_find.stet:15: not proved: no proof was found. The search reached its limit where the function ends at line 29.
+  It couldn't prove `task.flips(spot)` when `is_flipped(task, result, spot)`.
+...
+release: FAILED: the claim at deps/shop.cutout/src/union_find.stet:15 isn't proved.
+```
+
+- It failed every time, for three different programs, one of which only cleans a blank mask by an empty recipe. The caller's `stet prove --thorough` stops at the same claim.
+- No way around it was found. It still fails with `--thorough`, `--fresh`, an empty cache or another name for the package, after `stet prove deps`, and with this project's proofs/ copied in.
+- In the caller, `stet run`, `stet build` and `stet prove deps` pass. So does a release that only makes a mask or calls `thin_pixels`.
+- It doesn't show inside this project, where `stet release demo/main.stet` and `stet release --no-tests` pass.
+
+### For the owner to decide
+
+These follow the tickets' rules, so they aren't bugs. But a retoucher who reads that trimming takes lint "off the outline" wouldn't expect them.
+
+1. **Should trimming cut out a mesh panel?** The body all around a panel is one root, so a fine mesh that's under the limit is a whisker. So is the product among a few close pinholes. `:trim_whiskers(Brush.square(1), under: 100)` does the following, and the same to the bag in README.md. A later `:fill_holes(under: 4)` then leaves the hole, since it has 15 pixels.
+
+   ```text
+   ###########      ###########
+   ###########      ###########
+   ###########      ###########
+   ###.#.#.###      ###.....###
+   ###########      ###.....###
+   ###.#.#.###      ###.....###
+   ###########      ###########
+   ###########      ###########
+   ###########      ###########
+   ```
+
+2. **Should lint on a thin strap be trimmed?** It's one thin part with the strap, which has two roots, so it stays.
+
+### What was tried
+
+It was all done from separate programs that added the package, in places where the first review didn't look.
+
+- **Other builds and numbers of cores.** 6,000 random recipes agreed with a new model in Python, on the mask, changes, bounds, count, bits and gray. A tenth of them had 20 to 100 brush steps in a row. All ran in a plain build, with `--dev`, `--min` and `--no-avx512`, as JavaScript, and with `STET_CORES` at 1, 2, 3 and 16. They couldn't be run in a release, because of the bug.
+- **Several callers at once.** The same recipes gave the same answers from `cores.map` and `tasks.map`.
+- **Memory at fifty megapixels,** which is about what README.md says. The whole process peaked at 16 MB to grow, 28 MB to grow in a rectangle and 41 MB to trim. Over fourteen hard patterns, each with five recipes, the worst was 250 MB and 2.1 s. A thousand calls in a row peaked at 95 MB, against 80 MB for four. A step that's wrapped in several rectangles holds one more mask for each.
+- **Speckled brushes,** whose time goes by their number of runs. Closing cracks at fifty megapixels took 0.8 s with one of 200 by 200, and 20 s with one of 1000 by 1000.
+- **Smaller things, natively and as Wasm.** Every gray threshold on masks of several bands, one mask passed as the rough one and both marks, `==` on blank masks that are stored differently, the failures' messages, and a recipe of 20,000 steps.
