@@ -462,6 +462,12 @@ simd fn flip(edit words: [u64]) {
 // The pixels that are in either mask. Like the next three, it needs two masks of one size.
 pub fn Mask.union(take self, other: Mask) -> Mask {
   claim result.has_size_of(other)
+
+  // The rules speak of `has`, and getting there from `get` takes a long search.
+  claim every x: Int, y: Int {
+    result.has(x, y) == ((old self).has(x, y) or other.has(x, y))
+  }
+
   claim every x: Int, y: Int {
     result.get(x, y) == ((old self).get(x, y) or other.get(x, y))
   }
@@ -473,6 +479,10 @@ pub fn Mask.union(take self, other: Mask) -> Mask {
 pub fn Mask.intersection(take self, other: Mask) -> Mask {
   claim result.has_size_of(other)
   claim every x: Int, y: Int {
+    result.has(x, y) == ((old self).has(x, y) and other.has(x, y))
+  }
+
+  claim every x: Int, y: Int {
     result.get(x, y) == ((old self).get(x, y) and other.get(x, y))
   }
 
@@ -483,6 +493,10 @@ pub fn Mask.intersection(take self, other: Mask) -> Mask {
 pub fn Mask.without(take self, other: Mask) -> Mask {
   claim result.has_size_of(other)
   claim every x: Int, y: Int {
+    result.has(x, y) == ((old self).has(x, y) and not other.has(x, y))
+  }
+
+  claim every x: Int, y: Int {
     result.get(x, y) == ((old self).get(x, y) and not other.get(x, y))
   }
 
@@ -492,6 +506,10 @@ pub fn Mask.without(take self, other: Mask) -> Mask {
 // The pixels that are in just one of the masks.
 pub fn Mask.changes_from(take self, other: Mask) -> Mask {
   claim result.has_size_of(other)
+  claim every x: Int, y: Int {
+    result.has(x, y) == ((old self).has(x, y) != other.has(x, y))
+  }
+
   claim every x: Int, y: Int {
     result.get(x, y) == ((old self).get(x, y) != other.get(x, y))
   }

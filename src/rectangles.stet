@@ -3,11 +3,13 @@
 //
 // rectangle_rules.stet says what the result has to be.
 
+part proofs/rectangles
+
 import ./mask { Mask, Rect, Side, duplicate }
-import ./picture { Spot, picture_of, shows }
+import ./picture { Picture, Spot, picture_of, shows }
 import ./rectangle_rules { ConfinedTrim, is_loose }
-import ./selection { pieces_with }
-import ./whiskers { pixels_meeting }
+import ./selection { is_seeded, pieces_with }
+import ./whiskers { meets_product, pixels_meeting }
 
 // Takes the pixels in the area from `after`, and leaves the rest.
 pub fn confine(take before: Mask, after: Mask, area: Rect) -> Mask {
@@ -31,8 +33,9 @@ pub fn confine_trimming(take before: Mask, after: Mask, area: Rect) -> Mask {
   stubs = duplicate(whiskers).without(inside)
   proof picture.is_picture_of(stubs, trim.stubs())
 
-  spared = pieces_with(loose_in(stubs, after), whiskers)
-  prove every spot: Spot { spared.has(spot.x, spot.y) == trim.spares(spot) }
+  loose = loose_in(stubs, after)
+  spared = pieces_with(loose, whiskers)
+  proof spared_has_loose_stub(trim, loose)
 
   trimmed = before.without(whiskers.intersection(inside).without(spared))
   prove every x in 0..trimmed.width {
@@ -49,18 +52,10 @@ fn loose_in(take stubs: Mask, trimmed: Mask) -> Mask {
     result.has(spot.x, spot.y) == is_loose(picture_of(old stubs), picture_of(trimmed), spot)
   }
 
-  attached = pieces_with(pixels_meeting(stubs, trimmed), stubs)
-  loose = stubs.without(attached)
-  prove every spot: Spot {
-    loose.has(spot.x, spot.y)
-      == ((old stubs).has(spot.x, spot.y) and not attached.has(spot.x, spot.y))
-  } by {
-    prove if loose.has(spot.x, spot.y) or (old stubs).has(spot.x, spot.y) {
-      loose.has(spot.x, spot.y) == loose.get(spot.x, spot.y)
-    }
-  }
-
-  loose
+  bases = pixels_meeting(stubs, trimmed)
+  attached = pieces_with(bases, stubs)
+  proof loose_has_no_base(picture_of(stubs), picture_of(trimmed), bases)
+  stubs.without(attached)
 }
 
 // A mask of this size that has the part of an area that's inside its frame.

@@ -64,7 +64,17 @@ pub fn fill(edit row: [u64], start: Size, end: Size) {
     }
   }
 
-  each_word_of(start, end, (at, bits) => { row[at] |= bits })
+  each_word_of(start, end, (at, bits) => {
+    // The prover can find this, but only by a long search.
+    invariant every n in 0..row.size {
+      every bit in 0..64 {
+        is_set(row[n], bit)
+          == (is_set((old row)[n], bit) or (n < at and start <= 64 * n + bit < end))
+      }
+    }
+
+    row[at] |= bits
+  })
 }
 
 // Flips the pixels start..end.

@@ -64,12 +64,7 @@ fn specks_in(mask: Mask, under: Size, saving: Mask?) -> Mask {
   claim result.has_size_of(mask)
   claim every spot: Spot { result.has(spot.x, spot.y) == specks.flips(spot) }
 
-  rest = regions.remove_specks(duplicate(mask), under, saving)
-  prove every spot: Spot {
-    specks.flips(spot) == (mask.has(spot.x, spot.y) != rest.has(spot.x, spot.y))
-  }
-
-  rest.changes_from(mask)
+  regions.remove_specks(duplicate(mask), under, saving).changes_from(mask)
 }
 
 // The mask's pixels that meet some of another's at a side or a corner.
@@ -78,10 +73,6 @@ pub fn pixels_meeting(mask: Mask, other: Mask) -> Mask {
   claim every spot: Spot {
     result.has(spot.x, spot.y)
       == (mask.has(spot.x, spot.y) and meets_product(picture_of(other), spot))
-  } by {
-    prove if mask.has(spot.x, spot.y) or result.has(spot.x, spot.y) {
-      result.has(spot.x, spot.y) == result.get(spot.x, spot.y)
-    }
   }
 
   square = Brush.square(1)
@@ -194,7 +185,7 @@ fn Judge.judge_part(edit self, thin: Mask, body: Mask, x: Size, y: Size) {
   @thin_part.select_piece(thin, x, y)
   @thin_part.paint(edit @judged)
   @roots.select_touching(body, @thin_part)
-  proof picture.is_picture_of(@roots.mask, roots_of(picture_of(thin), picture_of(body), seed))
+  proof selects_roots(@roots, @thin_part, picture_of(thin), body, seed)
   prove every spot: Spot {
     if pieces.joins(seed, spot) {
       has_one_root(picture_of(thin), picture_of(body), spot)

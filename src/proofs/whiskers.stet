@@ -40,6 +40,32 @@ proof fn square_reaches_neighbors(picture: Picture, square: Brush) {
   }
 }
 
+// What's selected around a thin part is its roots.
+proof fn selects_roots(
+  roots: Selection,
+  thin_part: Selection,
+  thin: Picture,
+  body: Mask,
+  seed: Spot,
+) {
+  require roots.mask.has_size_of(body)
+  require every spot: Spot { thin_part.has(spot) == pieces_of(thin).joins(seed, spot) }
+  require every spot: Spot {
+    roots.has(spot)
+      == (body.has(spot.x, spot.y) and any near: Spot { thin_part.has(near) and meet(near, spot) })
+  }
+
+  claim picture_of(roots.mask) == roots_of(thin, picture_of(body), seed)
+
+  prove every x in 0..body.width {
+    every y in 0..body.height {
+      roots.has(Spot { x, y }) == roots_of(thin, picture_of(body), seed).has(x, y)
+    }
+  }
+
+  picture.same_pixels(picture_of(roots.mask), roots_of(thin, picture_of(body), seed))
+}
+
 // Whether it has judged whole parts, and rightly.
 spec fn Judge.is_right(self, thin: Mask, body: Mask) -> Bool {
   @judged.has_size_of(thin)
