@@ -195,6 +195,41 @@ test "a round brush takes a box's corners for whiskers, unless they're dabbed" {
     == dots(rough, [(5, 1), (1, 3), (5, 3)])
 }
 
+test "trimming leaves the product among pinholes, whatever the marks, so they can be filled" {
+  pinholes = dots(Mask.new(11, 9), [(3, 3), (5, 3), (7, 3), (3, 5), (5, 5), (7, 5)])
+  rough = pinholes.inverted()
+  expect clean(rough, [trim_under(100)]).mask == rough
+  expect clean(rough, [trim_under(100)], Marks { exclude: dots(rough, [(3, 3)]) }).mask == rough
+  expect clean(rough, [trim_under(100), :fill_holes(under: 4)]).mask.count() == 99
+}
+
+test "lint in an opening is trimmed, unless the opening is under the limit too" {
+  rough = Mask.from_text("""
+    ###########
+    ###########
+    ###########
+    ###.....###
+    #####...###
+    ###.....###
+    ###########
+    ###########
+    ###########
+    """)
+
+  lint = dots(rough, [(3, 4), (4, 4)])
+  expect clean(rough, [trim_under(each(3, 13))]).changed == lint
+  expect clean(rough, [trim_under(each(2, 14))]).mask == rough
+
+  // The opening is measured whole, though none of it is in the rectangle.
+  expect clean(rough, [within(3, 4, 2, 1, trim_under(13))]).changed == lint
+}
+
+test "a loop around a small hole is trimmed, since it has open background outside it" {
+  rough = drawn("......... .###..... .######.. .###..#.. .######.. .###..... .........")
+  expect clean(rough, [trim_under(100)]).mask
+    == drawn("......... .###..... .###..... .###..... .###..... .###..... .........")
+}
+
 test "trimming sees the brush steps before it, and may come twice" (seed: u64, is_marked: Bool) {
   var rng = random.new(seed)
   (rough, shape, offsets) = samples.ragged_scene(edit rng)
