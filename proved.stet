@@ -205,6 +205,24 @@ pub proof fn tassels_stay_whole(trim: Trim, spot: Spot, others: [Spot]) {
   region_rules.counted(trim.parts(), spot, others)
 }
 
+// All of a thin part stays if it has only product and small holes beside it. That's to say that
+// filling holes under the same limit would leave it with product on every side.
+pub proof fn meshes_stay_whole(trim: Trim, spot: Spot) {
+  spec filled = with_holes_filled(trim.picture, trim.under, none)
+
+  require trim.thin().has(spot.x, spot.y)
+  require every other: Spot {
+    if trim.parts().joins(spot, other) {
+      filled.has(other.x - 1, other.y)
+        and filled.has(other.x + 1, other.y)
+        and filled.has(other.x, other.y - 1)
+        and filled.has(other.x, other.y + 1)
+    }
+  }
+
+  claim trim.outcome().has(spot.x, spot.y)
+}
+
 // Wherever a step with a rectangle comes in a recipe, it changes nothing outside that.
 pub proof fn nothing_changes_outside(rough: Picture, recipe: [Step], marks: Marks, x: Int, y: Int) {
   require recipe.last() is some(:within(area, _)) and not area.has(x, y)

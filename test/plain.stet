@@ -134,6 +134,7 @@ fn fits(grid: Grid, brush: [Offset], x: Int, y: Int) -> Bool {
 
 pub fn trim_whiskers(grid: Grid, brush: [Offset], under: Int, keep: Grid, exclude: Grid) -> Grid {
   (thin, around) = (thin_pixels(grid, brush), offsets(3, 3, (_, _) => true))
+  filled = fill_holes(grid, under, Grid(grid.width, grid.height, (_, _) => false))
   var cleaned = grid
   each_region(thin, true, around, thin_part => {
     is_spared = thin_part.any(at => {
@@ -146,7 +147,13 @@ pub fn trim_whiskers(grid: Grid, brush: [Offset], under: Int, keep: Grid, exclud
         or y == grid.height - 1
     })
 
-    if thin_part.size < under and not is_spared and root_count(grid, thin, thin_part, around) == 1 {
+    is_exposed = thin_part.any(at => {
+      (x, y) = (at % grid.width, at / grid.width)
+      [(x - 1, y), (x + 1, y), (x, y - 1), (x, y + 1)].any(((u, v)) => not filled.get(u, v))
+    })
+
+    if is_spared or not is_exposed { return }
+    if thin_part.size < under and root_count(grid, thin, thin_part, around) == 1 {
       for at in thin_part { cleaned.pixels[at] = false }
     }
   })
