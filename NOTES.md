@@ -38,7 +38,7 @@
 - A product pixel is body if the brush, as drawn, can be laid over it without covering background inside the frame. Any other is thin, whatever the marks.
 - Thin pixels that meet at a side or a corner are one thin part. The body pixels that meet a part are its roots, one for each group of them that's joined among themselves.
 - With no rectangle, trimming removes a thin part, whole, exactly when it's under the limit, has one root, is exposed, has no pixel marked keep or exclude, and has none in the frame's outermost rows or columns.
-- A thin part is exposed if one of its pixels shares a side with background that isn't a small hole. A hole is small if it's under the trimming step's limit, measured whole, whatever the marks or rectangles.
+- A thin part is exposed if one of its pixels shares a side with background that isn't a small hole. A corner isn't enough. A hole is small if it's under the trimming step's limit, measured whole, whatever the marks or rectangles.
 - Trimming judges every part once, on the mask as it is when the step begins.
 - Inside its rectangle, a step gives each pixel what it would with none, since it still sees the whole mask and all the marks. So a speck, a hole or a whisker that the rectangle's edge crosses is measured whole, and changed only inside.
 - The exception is a whisker that would leave some pixels loose if it lost just those in the rectangle. It stays whole.

@@ -48,7 +48,7 @@ demo/main.stet is a longer example. Build it with `stet build demo/main.stet -o 
 | `:close_cracks(brush)` | Grows and then shrinks, as if there were no frame. That fills the gaps that are too narrow for the brush. |
 | `:remove_specks(under: n)` | Removes each piece of fewer than n pixels. Pixels that meet at a corner are one piece. |
 | `:fill_holes(under: n)` | Fills each hole of fewer than n pixels. A hole is background that's joined along rows and columns, and doesn't reach the frame. |
-| `:trim_whiskers(brush, under: n)` | Removes each part of fewer than n pixels that's too thin for the brush and hangs by one root. See Whiskers, below. |
+| `:trim_whiskers(brush, under: n)` | Removes each part of fewer than n pixels that's too thin for the brush and hangs off the outline by one root. See Whiskers, below. |
 | `:within(rect, step)` | Does any step, but changes only the pixels in a rectangle. See Rectangles, below. |
 
 A brush is `Brush.disk(radius)`, `Brush.square(radius)`, `Brush.diamond(radius)`, `Brush.rectangle(width, height)`, or any shape by `Brush.from_mask(shape)`.
@@ -59,11 +59,13 @@ Marks protect pixels and don't paint them. Product that's marked exclude stays p
 
 ## Whiskers
 
-Trimming takes lint and loose threads off the outline, and leaves straps, links and handles.
+Trimming takes lint and loose threads off the outline, and leaves straps, links, handles and mesh panels.
 
 A product pixel is **body** if the brush can be laid over it without covering background inside the frame. The brush is laid as it's drawn, may hang beyond the frame, and its center makes no difference. Every other product pixel is **thin**, and those that meet at a side or a corner are one **thin part**. The body pixels that meet a part are its **roots**, one for each group of them that's joined among themselves. So a thread has one root, a link has two, and a loose hair has none.
 
-With no rectangle, a thin part is removed, whole, exactly when it's under the limit, has one root, has no marked pixel, and has none in the frame's outermost rows or columns. Each is judged once, on the mask as it is when the step begins. With `:trim_whiskers(Brush.square(1), under: 100)`, only the thread on the right goes:
+A thin part is **exposed** if one of its pixels shares a side with background that isn't a small hole. A hole is as `:fill_holes` has it, and it's small if it has fewer pixels than the trimming step's limit. It's measured whole, whatever the marks or rectangles. So the product among pinholes, or in a fine mesh, isn't exposed.
+
+With no rectangle, a thin part is removed, whole, exactly when it's under the limit, has one root, is exposed, has no marked pixel, and has none in the frame's outermost rows or columns. Each is judged once, on the mask as it is when the step begins. With `:trim_whiskers(Brush.square(1), under: 100)`, only the thread on the right goes:
 
 ```text
 ..............      ..............
@@ -76,6 +78,12 @@ With no rectangle, a thin part is removed, whole, exactly when it's under the li
 ```
 
 **A round brush takes a box's sharp corners for whiskers,** since it doesn't fit into them. Dab each corner to save it, or use a square brush if the box is upright.
+
+The rule has three other limits:
+
+- **Lint in a handle's opening stays if your limit is larger than the opening,** since that's then a small hole. To trim it, use a limit that's no larger than the opening.
+- **A mesh that reaches the outline may still go,** since it's exposed there. Dab it to save it.
+- **Lint on a thin strap stays with the strap,** since they're one thin part.
 
 `thin_pixels(mask, brush)` returns the thin pixels as a mask of the same size, whatever their parts' sizes, roots or marks. Use it on the rough mask to see where to dab, and on the cleaned one to see what trimming left behind.
 
@@ -168,7 +176,7 @@ These hold for every call that returns, on masks and brushes of any size.
 - **The cleaned mask is what the recipe gives when it's done pixel by pixel.** That's `pixel_by_pixel` in cutout.stet, and the rules for each step are in src/brush_rules.stet, src/region_rules.stet, src/whisker_rules.stet and src/rectangle_rules.stet. They know nothing of words, bands, tiles or cores, so nothing leaks between row ends or goes wrong at a seam.
 - With no rectangle, `:fill_holes` fills a hole exactly when it's enclosed, is under the limit and has no pixel marked exclude, and `:remove_specks` removes a piece exactly when it's under the limit and has no pixel marked keep. Either way, only the unmarked pixels change.
 - Those rules don't bind the other steps. Growing or closing cracks may cover a hole of any size that's narrow enough, and shrinking may wear away any piece, apart from their marked pixels.
-- With no rectangle, `:trim_whiskers` removes a thin part, whole, exactly when it's under the limit, has one root, and has no pixel that's marked or at the frame's edge. `thin_pixels` has exactly the thin pixels.
+- With no rectangle, `:trim_whiskers` removes a thin part, whole, exactly when it's under the limit, has one root, is exposed, and has no pixel that's marked or at the frame's edge. `thin_pixels` has exactly the thin pixels.
 - A step that has a rectangle changes nothing outside it. Inside, it does what it would with none, unless it's trimming and that would cut part of a whisker loose.
 - Such a whisker stays whole. That's proved only for a step with one rectangle. If the step is wrapped twice, nothing comes loose, but a forked whisker may lose a branch (see REVIEWS.md).
 - A pixel that's marked keep or exclude is the same in the cleaned mask as in the rough one, whatever the recipe.
@@ -185,7 +193,7 @@ In case the pixel-by-pixel rules have a mistake of their own, proved.stet also p
 - Filling holes and closing cracks never take product away.
 - `:fill_holes` never fills background that leads out of the frame. Growing and closing cracks may.
 - Trimming never adds a pixel, cuts a piece in two or removes a whole piece.
-- Trimming leaves a thin part whole if it has a marked pixel, or is as large as the limit.
+- Trimming leaves a thin part whole if it has a marked pixel, is as large as the limit, or has only product and small holes beside it.
 
 `clean` isn't proved to finish. Its main loops are: those that stamp the brush, and those that find and measure pieces, holes and thin parts.
 

@@ -28,7 +28,7 @@ pub type Step =
   | close_cracks(Brush)                // Fills the gaps that the brush doesn't fit into.
   | remove_specks(under: Size)         // Removes the pieces that are smaller than this.
   | fill_holes(under: Size)            // Fills the enclosed holes that are smaller than this.
-  | trim_whiskers(Brush, under: Size)  // Removes the small thin parts that hang by one root.
+  | trim_whiskers(Brush, under: Size)  // Removes small thin parts that hang off the outline.
   | within(Rect, Step)                 // Does another step, but changes only this rectangle.
 
 // The areas that a retoucher has protected. No step changes a pixel that's in either one, and a

@@ -221,6 +221,8 @@ pub proof fn meshes_stay_whole(trim: Trim, spot: Spot) {
   }
 
   claim trim.outcome().has(spot.x, spot.y)
+
+  region_rules.same_regions(trim.parts(), pieces_of(trim.thin()), spot)
 }
 
 // Wherever a step with a rectangle comes in a recipe, it changes nothing outside that.

@@ -7,7 +7,7 @@ import ./brush { Brush }
 import ./brush_rules
 import ./mask { Mask }
 import ./picture { Picture, Spot, drawn }
-import ./region_rules { Task, is_one_piece, meet, pieces_of }
+import ./region_rules { Task, is_one_piece, meet, pieces_of, with_holes_filled }
 
 // The product pixels that the brush can be laid over without covering background inside the frame.
 // Its center may be anywhere, even beyond the frame.
@@ -61,9 +61,9 @@ pub spec fn Trim.is_at_edge(self, spot: Spot) -> Bool {
   spot.x == 0 or spot.y == 0 or spot.x == @picture.width - 1 or spot.y == @picture.height - 1
 }
 
-// A pixel is removed if its thin part is under the limit, has exactly one root, and has no pixel
-// that's marked or at the frame's edge.
-pub spec fn Trim.removes(self, spot: Spot) -> Bool {
+// Whether a pixel's thin part is under the limit, has exactly one root, and has no pixel that's
+// marked or at the frame's edge.
+pub spec fn Trim.is_hanging(self, spot: Spot) -> Bool {
   opaque
 
   claim if result {
@@ -77,6 +77,30 @@ pub spec fn Trim.removes(self, spot: Spot) -> Bool {
       if @parts().joins(spot, other) { not @is_marked(other) and not @is_at_edge(other) }
     }
 }
+
+pub spec fn share_a_side(a: Spot, b: Spot) -> Bool { (a.x - b.x).abs() + (a.y - b.y).abs() == 1 }
+
+// Whether a pixel shares a side with background that's inside the frame, and isn't a small hole.
+pub spec fn is_on_outline(picture: Picture, under: Int, spot: Spot) -> Bool {
+  opaque
+
+  any near: Spot {
+    share_a_side(spot, near)
+      and picture.is_in_frame(near.x, near.y)
+      and not with_holes_filled(picture, under, none).has(near.x, near.y)
+  }
+}
+
+// Whether some of a pixel's thin part is on the outline.
+pub spec fn Trim.is_exposed(self, spot: Spot) -> Bool {
+  opaque
+
+  any other: Spot {
+    pieces_of(@thin()).joins(spot, other) and is_on_outline(@picture, @under, other)
+  }
+}
+
+pub spec fn Trim.removes(self, spot: Spot) -> Bool { @is_hanging(spot) and @is_exposed(spot) }
 
 pub spec fn Trim.outcome(self) -> Picture {
   drawn(

@@ -1,6 +1,6 @@
 // Finds a mask's thin pixels, and trims its whiskers. The thin parts that are small enough to go
 // are found as specks are, on every core. Then each that meets the body is flooded, and so are its
-// roots.
+// roots. Those with one root are flooded again from the outline, which leaves out any mesh.
 //
 // whisker_rules.stet says what the result has to be.
 
@@ -14,8 +14,8 @@ import ./picture { Picture, Spot, picture_of, shows }
 import ./region_rules { Task, is_one_piece, meet, pieces_of }
 import ./regions
 import ./rows
-import ./selection { Selection, is_seeded }
-import ./whisker_rules { Trim, body_of, roots_of, thin_of }
+import ./selection { Selection, is_seeded, pieces_with }
+import ./whisker_rules { Trim, body_of, is_on_outline, roots_of, share_a_side, thin_of }
 
 // The product that the brush doesn't fit into is a crack in the background. Closing cracks lays the
 // brush turned half way around, so it's given one that's turned already.
@@ -27,8 +27,8 @@ pub fn thin_pixels(mask: Mask, brush: Brush) -> Mask {
   morphology.apply(background, :close_cracks, turned).intersection(mask)
 }
 
-// Removes each thin part that has fewer than `under` pixels and exactly one root, unless one of its
-// pixels is marked or is at the frame's edge.
+// Removes each thin part that has fewer than `under` pixels, exactly one root and a pixel on the
+// outline, unless one of its pixels is marked or is at the frame's edge.
 pub fn trim(take mask: Mask, brush: Brush, under: Size, keep: Mask?, exclude: Mask?) -> Mask {
   claim shows(result, whisker_rules.trimmed(picture_of(old mask), brush, under, keep, exclude))
 
@@ -49,12 +49,31 @@ pub fn trim(take mask: Mask, brush: Brush, under: Size, keep: Mask?, exclude: Ma
 
   // A part that has no root is never flooded. In sparse noise, that's nearly all of them.
   seeds = pixels_meeting(candidates, body)
-  whiskers = parts_with_one_root(seeds, thin, body)
-  prove every spot: Spot { whiskers.has(spot.x, spot.y) == trimming.removes(spot) } by {
+  hanging = parts_with_one_root(seeds, thin, body)
+  prove every spot: Spot { hanging.has(spot.x, spot.y) == trimming.is_hanging(spot) } by {
     seeds_are_enough(specks, trimming, seeds, spot)
   }
 
+  exposed = outline_of(mask, under).intersection(hanging)
+  whiskers = pieces_with(exposed, thin)
+  prove every spot: Spot { whiskers.has(spot.x, spot.y) == trimming.removes(spot) } by {
+    exposed_parts_go(trimming, exposed, spot)
+  }
+
   mask.without(whiskers)
+}
+
+// The product pixels that share a side with background, other than a hole that's under the limit.
+fn outline_of(mask: Mask, under: Size) -> Mask {
+  claim result.has_size_of(mask)
+  claim every spot: Spot {
+    result.has(spot.x, spot.y)
+      == (mask.has(spot.x, spot.y) and is_on_outline(picture_of(mask), under, spot))
+  }
+
+  (open, cross) = (regions.fill_holes(duplicate(mask), under, none).inverted(), Brush.diamond(1))
+  proof cross_reaches_outline(picture_of(mask), under, picture_of(open), cross)
+  morphology.apply(open, :grow, cross).intersection(mask)
 }
 
 // The pieces that are under the limit, and have none of the saving pixels.

@@ -56,9 +56,12 @@ test "a part that reaches any side of the frame stays" {
 }
 
 test "a loop's two roots aren't joined through the root of a whisker between them" {
-  handle = "......... .#######. .#.....#. .#..#..#. .#######. .#######. .#######. ........."
-  expect trimmed(handle, 100).changes_from(drawn(handle))
-    == drawn("......... ......... ......... ....#.... ......... ......... ......... .........")
+  // The loop has 13 pixels, which is under the limit, and its opening has 14, which isn't.
+  handle =
+    "......... .#######. .#.....#. .#.....#. .#..#..#. .#######. .#######. .#######. ........."
+  expect trimmed(handle, 14).changes_from(drawn(handle)) == drawn(
+    "......... ......... ......... ......... ....#.... ......... ......... ......... ........."
+  )
 }
 
 test "a whisker's root may be in the next word, or the next band" {

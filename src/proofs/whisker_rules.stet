@@ -13,8 +13,10 @@ pub proof fn same_roots(thin: Picture, body: Picture, a: Spot, b: Spot) {
 // A thin part goes whole or not at all.
 pub proof fn same_fate(trim: Trim, a: Spot, b: Spot) {
   require pieces_of(trim.thin()).joins(a, b)
+  claim trim.is_hanging(a) == trim.is_hanging(b)
   claim trim.removes(a) == trim.removes(b)
 
+  region_rules.same_region(pieces_of(trim.thin()), a, b)
   same_roots(trim.thin(), trim.body(), a, b)
   region_rules.same_regions(trim.parts(), pieces_of(trim.thin()), a)
   region_rules.same_region(trim.parts(), a, b)

@@ -40,6 +40,35 @@ proof fn square_reaches_neighbors(picture: Picture, square: Brush) {
   }
 }
 
+proof fn cross_reaches_outline(picture: Picture, under: Int, open: Picture, cross: Brush) {
+  spec filled = region_rules.with_holes_filled(picture, under, none)
+
+  require open.width == picture.width, open.height == picture.height
+  require every x in 0..picture.width {
+    every y in 0..picture.height { open.has(x, y) != filled.has(x, y) }
+  }
+
+  require every at: Spot { cross.has(at.x, at.y) == (at.x.abs() + at.y.abs() <= 1) }
+
+  claim every spot: Spot {
+    if picture.has(spot.x, spot.y) {
+      is_stamped(open, cross, spot.x, spot.y) == is_on_outline(picture, under, spot)
+    }
+  } by {
+    prove not open.has(spot.x, spot.y)
+
+    // This step saves a long search.
+    prove every near: Spot {
+      open.has(near.x, near.y)
+          == (picture.is_in_frame(near.x, near.y) and not filled.has(near.x, near.y))
+        and cross.has(spot.x - near.x, spot.y - near.y)
+          == (near == spot or share_a_side(spot, near))
+    }
+
+    unfold is_on_outline(picture, under, spot)
+  }
+}
+
 // What's selected around a thin part is its roots.
 proof fn selects_roots(
   roots: Selection,
@@ -109,7 +138,7 @@ spec fn finds_candidates(specks: Task, trimming: Trim) -> Bool {
 
 proof fn candidate_with_one_root(specks: Task, trimming: Trim, spot: Spot) {
   require finds_candidates(specks, trimming)
-  claim trimming.removes(spot)
+  claim trimming.is_hanging(spot)
     == (specks.flips(spot) and has_one_root(trimming.thin(), trimming.body(), spot))
 
   region_rules.same_regions(specks, trimming.parts(), spot)
@@ -125,7 +154,8 @@ proof fn seeds_are_enough(specks: Task, trimming: Trim, seeds: Mask, spot: Spot)
     seeds.has(seed.x, seed.y) == (specks.flips(seed) and meets_product(body, seed))
   }
 
-  claim trimming.removes(spot) == (is_seeded(seeds, thin, spot) and has_one_root(thin, body, spot))
+  claim trimming.is_hanging(spot)
+    == (is_seeded(seeds, thin, spot) and has_one_root(thin, body, spot))
 
   candidate_with_one_root(specks, trimming, spot)
   prove every other: Spot {
@@ -152,4 +182,31 @@ proof fn seeds_are_enough(specks: Task, trimming: Trim, seeds: Mask, spot: Spot)
   } by {
     unfold is_one_piece(roots_of(thin, body, spot))
   }
+}
+
+// A part is hanging at all of its pixels or at none, so it's enough to flood from those on the
+// outline.
+proof fn exposed_parts_go(trimming: Trim, exposed: Mask, spot: Spot) {
+  spec parts = pieces_of(trimming.thin())
+
+  require every seed: Spot {
+    exposed.has(seed.x, seed.y)
+      == (trimming.is_hanging(seed) and is_on_outline(trimming.picture, trimming.under, seed))
+  }
+
+  claim trimming.removes(spot) == is_seeded(exposed, trimming.thin(), spot)
+
+  prove every other: Spot {
+    if parts.joins(spot, other) or parts.joins(other, spot) {
+      parts.joins(spot, other)
+        and parts.joins(other, spot)
+        and trimming.is_hanging(other) == trimming.is_hanging(spot)
+    }
+  } by {
+    region_rules.same_region(parts, spot, other)
+    region_rules.same_region(parts, other, spot)
+    whisker_rules.same_fate(trimming, spot, other)
+  }
+
+  unfold trimming.is_exposed(spot)
 }
