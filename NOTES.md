@@ -27,6 +27,7 @@
 - The size limit on holes binds only the step that fills holes. Growing, or closing cracks, covers any unmarked gap that's too narrow for the brush.
 - Beyond the frame is background, which shrinking and trimming ignore. Where all of a drawn brush is beyond the frame, shrinking leaves the pixel as it was.
 - A mask or a brush has at least one pixel, and only memory limits its size.
+- A square or a rectangle that's far larger than the mask costs about as much as one that just spans it.
 - Marked pixels are put back after each step, so a later step never builds on a change to one. Closing cracks is one step.
 - A speck with an excluded pixel loses only its unmarked pixels, and a hole with a kept pixel is filled only at its unmarked ones.
 - A piece or a hole is measured as it is when its step begins, marked pixels included.

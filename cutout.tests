@@ -1,7 +1,7 @@
 import random
 import ./test/plain { Grid }
 import ./test/recipes { any_step }
-import ./test/samples { any_grid, banded_grid, grid_of_size, tall_grid }
+import ./test/samples { any_grid, banded_grid, grid_of_size, packed, tall_grid }
 
 // Reads a drawing that has a space between its rows.
 fn drawn(drawing: Str) -> Mask { Mask.from_text(drawing.replace(" ", "\n")) }
@@ -92,6 +92,36 @@ test "any recipe matches on a mask that's shared among cores" (seed: u64, is_mar
   height = rng.between(16_384, 16_700)
   rough = banded_grid(edit rng, 3, height)
   expect_plain_result(edit rng, rough, is_marked)
+}
+
+// Returns a brush's side, and one for the plain version. Half are so long that no machine could do
+// work that goes by their length, and then the plain version's just reaches past the mask.
+fn any_brush_side(edit rng: random.Rng, mask_side: Int) -> (Side, Int) {
+  if rng.chance(0.5) { return (rng.between(1 << 50, 1 << 56), 2 * mask_side + 1) }
+  side = rng.between(1, 2 * mask_side + 2)
+  (side, side)
+}
+
+test "a rectangular brush of any size takes work that goes by the mask's" (seed: u64) {
+  var rng = random.new(seed)
+  (width, height) = (rng.between(1, 7), rng.between(1, 6))
+  rough = grid_of_size(edit rng, width, height)
+  (brush_width, plain_width) = any_brush_side(edit rng, width)
+  (brush_height, plain_height) = any_brush_side(edit rng, height)
+  shape = Brush.rectangle(brush_width, brush_height)
+  offsets = plain.offsets(plain_width, plain_height, (_, _) => true)
+
+  expect thin_pixels(packed(rough), shape) == packed(plain.thin_pixels(rough, offsets))
+  steps: List<(Step, plain.Step)> = [
+    (:grow(shape), :grow(offsets)),
+    (:shrink(shape), :shrink(offsets)),
+    (:close_cracks(shape), :close_cracks(offsets)),
+    (:trim_whiskers(shape, under: 9), :trim_whiskers(offsets, 9)),
+  ]
+
+  for step in steps.chunks(1) {
+    expect recipes.first_mistake(edit rng, rough, step, is_marked: false) is none
+  }
 }
 
 // Returns a mask of another's size that has just these pixels.
