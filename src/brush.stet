@@ -39,7 +39,13 @@ pub fn Brush.rectangle(width: Side, height: Side) -> Brush {
     result.has(at.x, at.y) == (0 <= at.x + width / 2 < width and 0 <= at.y + height / 2 < height)
   }
 
-  Brush { bars: [Bar { left: -(width / 2), top: -(height / 2), width }], bar_height: height }
+  Brush.of_box(Rect { left: -(width / 2), top: -(height / 2), width, height })
+}
+
+internal fn Brush.of_box(box: Rect) -> Brush {
+  claim every at: Spot { result.has(at.x, at.y) == box.has(at.x, at.y) }
+
+  Brush { bars: [Bar { left: box.left, top: box.top, width: box.width }], bar_height: box.height }
 }
 
 // Reaches `radius` pixels from its center each way, so its side is 2 * radius + 1.
@@ -148,6 +154,17 @@ internal fn Brush.has_center(self) -> Bool {
   claim result == @has(0, 0)
 
   @bars.any(bar => bar.left <= 0 < bar.left + bar.width and bar.top <= 0 < bar.top + @bar_height)
+}
+
+// The offsets of a brush that's one bar over its center, as every square and rectangle is.
+internal fn Brush.as_box(self) -> Rect? {
+  claim if result is some(box) {
+    box.has(0, 0) and every at: Spot { @has(at.x, at.y) == box.has(at.x, at.y) }
+  }
+
+  [bar] = @bars else return none
+  if not @has_center() { return none }
+  Rect { left: bar.left, top: bar.top, width: bar.width, height: @bar_height }
 }
 
 // The brush turned half way around its center.

@@ -1,13 +1,13 @@
 // Grows and shrinks a mask with a brush. To shrink the product is to grow the background, so it's
 // all done by stamping. tiles.stet stamps the usual brushes, and `stamp_bars` stamps any other.
 
-part proofs/morphology
+part proofs/cropping, proofs/morphology
 
 import parallel
 import ./brush { Bar, Brush, columns_have }
 import ./brush_rules { closed, grown, is_stamped, shrunk, touches }
 import ./mask { Mask, Rect, Side, band_has, band_height, row_of, rows_above_stay }
-import ./picture { Picture, Spot, picture_of, shows }
+import ./picture { Picture, Spot, picture_of, same_pixels, shows }
 import ./rows { words_for }
 import ./tiles { Pass, Sweep }
 
@@ -46,7 +46,14 @@ pub fn Queue.add(edit self, edit mask: Mask, operation: Operation, brush: Brush)
 
   next = sweep_for(operation, brush) else {
     @finish(edit mask)
-    mask = by_bars(mask, operation, brush)
+    mask = if brush.as_box() is some(box) {
+      cropped = Brush.of_box(within_reach(box, mask.width, mask.height))
+      proof cropping_changes_nothing(operation, picture_of(mask), box, brush, cropped)
+      by_bars(mask, operation, cropped)
+    } else {
+      by_bars(mask, operation, brush)
+    }
+
     return
   }
 
@@ -93,6 +100,19 @@ fn sweep_for(operation: Operation, brush: Brush) -> Sweep? {
   }
 
   made
+}
+
+// The offsets of a box that can lead from one pixel of a frame to another. Stamping by bars takes
+// time and memory by the brush's size, and a box gives the same answers without the rest. Another
+// shape may not, since any part of its outline can reach into the frame when cracks are closed.
+fn within_reach(box: Rect, width: Side, height: Side) -> Rect {
+  claim every at: Spot {
+    result.has(at.x, at.y) == (box.has(at.x, at.y) and at.x.abs() < width and at.y.abs() < height)
+  }
+
+  (left, right) = (max(box.left, 1 - width), min(box.left + box.width, width))
+  (top, bottom) = (max(box.top, 1 - height), min(box.top + box.height, height))
+  Rect { left, top, width: right - left, height: bottom - top }
 }
 
 fn by_bars(take mask: Mask, operation: Operation, brush: Brush) -> Mask {
