@@ -359,6 +359,28 @@ test "a step with two rectangles changes only what's in both, and still cuts not
   expect clean(rough, [within(0, 0, 9, 5, within(7, 0, 9, 5, trim_under(100)))]).mask == rough
 }
 
+const forked_whisker = ".............. .###..######.. .#####........ .###..###..... .............."
+
+test "two rectangles that would cut a fork's tip loose leave it whole, in either order" {
+  rough = drawn(forked_whisker)
+  step = each(
+    within(0, 0, 10, 5, within(6, 0, 10, 5, trim_under(100))),
+    within(6, 0, 10, 5, within(0, 0, 10, 5, trim_under(100))),
+  )
+
+  expect clean(rough, [step]).mask == rough
+}
+
+test "a branch in two rectangles is trimmed, though one of them alone would spare it" {
+  rough = drawn(forked_whisker)
+  step = each(
+    within(6, 3, 3, 1, within(6, 0, 4, 5, trim_under(100))),
+    within(6, 0, 4, 5, within(6, 3, 3, 1, trim_under(100))),
+  )
+
+  expect clean(rough, [step]).changed == dots(rough, [(6, 3), (7, 3), (8, 3)])
+}
+
 test "any recipe with rectangles matches the plain version" (seed: u64, is_marked: Bool) {
   var rng = random.new(seed)
   rough = if rng.chance(0.2) { tall_grid(edit rng, 12) } else { any_grid(edit rng) }
