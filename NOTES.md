@@ -2,7 +2,7 @@
 
 ## Open questions about the spec
 
-1. **Should a rectangle be able to cut a whisker's tip loose?** The ticket says that inside a rectangle, each pixel comes out as it would with none, and that outside it nothing changes. If a trimming step's rectangle covers a whisker's base or middle but not its tip, that leaves the tip floating, which breaks rule 9. The ticket doesn't name that rule, so it's kept: such a whisker stays whole. Every other whisker loses just its pixels in the rectangle, as the ticket says.
+None.
 
 ## Rules that must always hold
 
@@ -19,6 +19,7 @@
 11. A step that I gave a rectangle changes nothing outside it.
 12. My program can be released once I've added the package, whichever steps it uses.
 13. Trimming never removes a thin part that has only product and small holes beside it.
+14. A step with several rectangles gives the same result as with just their overlap.
 
 ## Other rules
 
@@ -44,4 +45,4 @@
 - Inside its rectangle, a step gives each pixel what it would with none, since it still sees the whole mask and all the marks. So a speck, a hole or a whisker that the rectangle's edge crosses is measured whole, and changed only inside.
 - The exception is a whisker that would leave some pixels loose if it lost just those in the rectangle. It stays whole.
 - A rectangle has at least one pixel, and may be anywhere. What's beyond the frame is ignored.
-- A step that has a rectangle can be given another, and then changes only pixels that are in both.
+- A step that has a rectangle can be given more, in any order. If they share no pixel, it changes nothing.

@@ -400,6 +400,30 @@ test "trimming in rectangles matches on a ragged mask" (seed: u64, is_marked: Bo
   expect recipes.first_mistake(edit rng, rough, steps, is_marked) is none
 }
 
+test "trimming in several rectangles is the same as in their overlap" (seed: u64) {
+  var rng = random.new(seed)
+  grid = samples.bushy_whisker(edit rng)
+  for _ in 0..20 {
+    (overlap, _) = samples.any_area(edit rng, grid)
+
+    // Each of these reaches past the overlap on a different side.
+    Rect { left, top, width, height } = overlap
+    extra = rng.between(1, 9)
+    var areas = [
+      Rect { ..overlap, left: left - extra, width: width + extra },
+      Rect { ..overlap, top: top - extra, height: height + extra },
+      Rect { ..overlap, width: width + extra },
+      Rect { ..overlap, height: height + extra },
+    ]
+
+    rng.shuffle(edit areas)
+    var step = trim_under(100)
+    for area in areas[..rng.between(2, 4)] { step = :within(area, step) }
+    expect clean(packed(grid), [step]).mask
+      == clean(packed(grid), [:within(overlap, trim_under(100))]).mask
+  }
+}
+
 test "each failure says what's wrong" {
   expect "{MisfitMarks.keep}" == "the keep marks aren't the same size as the mask"
   expect "{EmptyBrush {}}" == "a brush needs at least one pixel"

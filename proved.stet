@@ -273,6 +273,36 @@ pub proof fn rectangles_add_no_change(
   }
 }
 
+// A step with two rectangles does just what it does with their overlap. That step may have more of
+// its own, so this holds for any number of them.
+pub proof fn only_the_overlap_counts(
+  picture: Picture,
+  outer: Rect,
+  inner: Rect,
+  overlap: Rect,
+  step: Step,
+  marks: Marks,
+) {
+  require every at: Spot {
+    overlap.has(at.x, at.y) == (outer.has(at.x, at.y) and inner.has(at.x, at.y))
+  }
+
+  claim Step.within(outer, :within(inner, step)).outcome(picture, marks)
+    == Step.within(overlap, step).outcome(picture, marks)
+}
+
+// If they share no pixel, it changes nothing.
+pub proof fn no_overlap_changes_nothing(
+  picture: Picture,
+  outer: Rect,
+  inner: Rect,
+  step: Step,
+  marks: Marks,
+) {
+  require every at: Spot { not (outer.has(at.x, at.y) and inner.has(at.x, at.y)) }
+  claim Step.within(outer, :within(inner, step)).outcome(picture, marks) == picture
+}
+
 // With any rectangles, trimming never adds a pixel, cuts a piece in two or removes a whole piece.
 pub proof fn trimming_keeps_pieces(picture: Picture, step: Step, marks: Marks) {
   require step.trims()

@@ -191,6 +191,14 @@ pub fn Area.has(self, x: Int, y: Int) -> Bool {
   x - @width < @left <= x and y - @height < @top <= y
 }
 
+// It's none if the areas share no pixel.
+fn Area.overlap(self, other: Area) -> Area? {
+  (left, right) = (max(@left, other.left), min(@left + @width, other.left + other.width))
+  (top, bottom) = (max(@top, other.top), min(@top + @height, other.top + other.height))
+  if left >= right or top >= bottom { return none }
+  Area { left, top, width: right - left, height: bottom - top }
+}
+
 // `after` is what a step makes of `before` when it has no rectangle.
 pub fn confine(before: Grid, after: Grid, area: Area) -> Grid {
   Grid(before.width, before.height, (x, y) => {
@@ -275,6 +283,10 @@ fn propose(grid: Grid, step: Step, keep: Grid, exclude: Grid) -> Grid {
     :remove_specks(under) => remove_specks(grid, under, keep)
     :fill_holes(under) => fill_holes(grid, under, exclude)
     :trim_whiskers(brush, under) => trim_whiskers(grid, brush, under, keep, exclude)
+    :within(area, :within(other, inner)) => {
+      overlap = area.overlap(other) else return grid
+      propose(grid, :within(overlap, inner), keep, exclude)
+    }
     :within(area, inner) if is_trimming(inner) =>
       confine_trimming(grid, propose(grid, inner, keep, exclude), area)
     :within(area, inner) => confine(grid, propose(grid, inner, keep, exclude), area)

@@ -65,6 +65,14 @@ pub fn ragged_scene(edit rng: random.Rng) -> (Grid, Brush, List<Offset>) {
   (grid, brush, offsets)
 }
 
+// A block with a stem that leads into noise. To a square of radius 1, that's usually a whisker with
+// many forks.
+pub fn bushy_whisker(edit rng: random.Rng) -> Grid {
+  Grid(14, 9, (x, y) => {
+    1 <= x < 13 and 1 <= y < 8 and (x < 4 or (x < 7 and y == 4) or (x > 4 and rng.chance(0.35)))
+  })
+}
+
 // The result's padding is clear, so comparing a mask with it also finds bits that leaked there.
 pub fn packed(grid: Grid) -> Mask {
   var mask = Mask.new(grid.width, grid.height)
