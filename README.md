@@ -120,7 +120,7 @@ Each step of a recipe may have its own rectangle, or none. Inside it, each pixel
 
 The step still sees the whole mask. A brush reaches across the rectangle's edge, pieces, holes and thin parts are measured whole, and marks count wherever they lie. So a speck that the edge crosses loses just its pixels inside.
 
-A rectangle has at least one pixel, and may hang beyond the frame on any side. The part beyond is ignored. A step that's wrapped twice changes only pixels that are in both rectangles.
+A rectangle has at least one pixel, and may hang beyond the frame on any side. The part beyond is ignored. A step that's wrapped in several rectangles does just what it would in their overlap, whatever their order. If they share no pixel, it changes nothing.
 
 **Trimming never cuts a whisker's tip loose.** A whisker that the edge crosses loses its pixels inside only if the rest of it still hangs on. Otherwise it stays whole. So a rectangle over a thread's tip shortens it, and one over just its base or its middle leaves it alone. To remove all of a whisker, cover all of it.
 
@@ -181,8 +181,8 @@ These hold for every call that returns, on masks and brushes of any size.
 - With no rectangle, `:fill_holes` fills a hole exactly when it's enclosed, is under the limit and has no pixel marked exclude, and `:remove_specks` removes a piece exactly when it's under the limit and has no pixel marked keep. Either way, only the unmarked pixels change.
 - Those rules don't bind the other steps. Growing or closing cracks may cover a hole of any size that's narrow enough, and shrinking may wear away any piece, apart from their marked pixels.
 - With no rectangle, `:trim_whiskers` removes a thin part, whole, exactly when it's under the limit, has one root, is exposed, and has no pixel that's marked or at the frame's edge. `thin_pixels` has exactly the thin pixels.
-- A step that has a rectangle changes nothing outside it. Inside, it does what it would with none, unless it's trimming and that would cut part of a whisker loose.
-- Such a whisker stays whole. That's proved only for a step with one rectangle. If the step is wrapped twice, nothing comes loose, but a forked whisker may lose a branch (see REVIEWS.md).
+- A step that has a rectangle changes nothing outside it. Inside, it does what it would with none, unless it's trimming and that would cut part of a whisker loose. Such a whisker stays whole.
+- A step with several rectangles gives the same result as with just their overlap, and changes nothing if there's none.
 - A pixel that's marked keep or exclude is the same in the cleaned mask as in the rough one, whatever the recipe.
 - `changed` has exactly the pixels that differ between those two masks, and `bounds` is the smallest rectangle that holds the cleaned product.
 - `clean` fails exactly when a mark is the wrong size.

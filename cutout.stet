@@ -156,6 +156,30 @@ spec fn is_stencil_of(stencil: mask.Stencil?, marked: Mask?) -> Bool {
 fn start(step: Step, edit current: Mask, edit queue: morphology.Queue, marks: Marks) {
   claim queue.outcome(current) == step.outcome((old queue).outcome(old current), marks)
 
+  :within(area, inner) = step else {
+    start_unconfined(step, edit current, edit queue, marks)
+    return
+  }
+
+  queue.finish(edit current)
+  var unconfined = mask.duplicate(current)
+  start_unconfined(step, edit unconfined, edit queue, marks)
+  queue.finish(edit unconfined)
+
+  // Whether a whisker would come loose depends on all of the rectangles at once.
+  inside = inner.overlap_with(area, current.width, current.height)
+  proof picture.is_picture_of(inside, step.area(current.width, current.height))
+  current = if step.is_trimming() {
+    rectangles.confine_trimming(current, unconfined, inside)
+  } else {
+    rectangles.confine(current, unconfined, inside)
+  }
+}
+
+// The same, as if the step had no rectangles.
+fn start_unconfined(step: Step, edit current: Mask, edit queue: morphology.Queue, marks: Marks) {
+  claim queue.outcome(current) == step.unconfined((old queue).outcome(old current), marks)
+
   match step {
     :grow(shape) => queue.add(edit current, :grow, shape)
     :shrink(shape) => queue.add(edit current, :shrink, shape)
@@ -172,18 +196,19 @@ fn start(step: Step, edit current: Mask, edit queue: morphology.Queue, marks: Ma
       queue.finish(edit current)
       current = whiskers.trim(current, shape, under, marks.keep, marks.exclude)
     }
-    :within(area, inner) => {
-      queue.finish(edit current)
-      var unconfined = mask.duplicate(current)
-      start(inner, edit unconfined, edit queue, marks)
-      queue.finish(edit unconfined)
-      current = if inner.is_trimming() {
-        rectangles.confine_trimming(current, unconfined, area)
-      } else {
-        rectangles.confine(current, unconfined, area)
-      }
-    }
+    :within(_, inner) => start_unconfined(inner, edit current, edit queue, marks)
   }
+}
+
+// The pixels of a frame that are in an area, and in all of the step's rectangles.
+fn Step.overlap_with(self, area: Rect, width: Side, height: Side) -> Mask {
+  claim result.width == width, result.height == height
+  claim every x in 0..width {
+    every y in 0..height { result.has(x, y) == (area.has(x, y) and @may_change(x, y)) }
+  }
+
+  :within(other, inner) = self else return rectangles.pixels_of(area, width, height)
+  inner.overlap_with(other, width, height).intersection(rectangles.pixels_of(area, width, height))
 }
 
 fn Step.is_trimming(self) -> Bool {
@@ -207,6 +232,21 @@ internal spec fn pixel_by_pixel(rough: Picture, recipe: [Step], marks: Marks) ->
 internal spec fn Step.outcome(self, before: Picture, marks: Marks) -> Picture {
   claim result.width == before.width and result.height == before.height
 
+  after = @unconfined(before, marks)
+  if self is not :within(..) { return after }
+
+  area = @area(before.width, before.height)
+  if @trims() {
+    rectangle_rules.ConfinedTrim { before, after, area }.outcome()
+  } else {
+    rectangle_rules.confined(before, after, area)
+  }
+}
+
+// The outcome that the step would have with no rectangles.
+internal spec fn Step.unconfined(self, before: Picture, marks: Marks) -> Picture {
+  claim result.width == before.width and result.height == before.height
+
   match self {
     :grow(shape) => brush_rules.grown(before, shape)
     :shrink(shape) => brush_rules.shrunk(before, shape)
@@ -215,15 +255,17 @@ internal spec fn Step.outcome(self, before: Picture, marks: Marks) -> Picture {
     :fill_holes(under) => region_rules.with_holes_filled(before, under, marks.exclude)
     :trim_whiskers(shape, under) =>
       whisker_rules.trimmed(before, shape, under, marks.keep, marks.exclude)
-    :within(area, step) => {
-      after = step.outcome(before, marks)
-      if step.trims() {
-        rectangle_rules.ConfinedTrim { before, after, area }.outcome()
-      } else {
-        rectangle_rules.confined(before, after, area)
-      }
-    }
+    :within(_, step) => step.unconfined(before, marks)
   }
+}
+
+// The pixels of a frame that are in all of the step's rectangles.
+internal spec fn Step.area(self, width: Int, height: Int) -> Picture {
+  picture.drawn(width, height, (x, y) => @may_change(x, y))
+}
+
+spec fn Step.may_change(self, x: Int, y: Int) -> Bool {
+  if self is :within(area, step) { area.has(x, y) and step.may_change(x, y) } else { true }
 }
 
 internal spec fn Step.trims(self) -> Bool {

@@ -6,7 +6,7 @@ import ./cutout { Marks, Step, pixel_by_pixel }
 import ./src/brush { Brush, touches_something }
 import ./src/brush_rules { closed, grown, is_stamped, shrunk }
 import ./src/mask { Mask, Rect }
-import ./src/picture { Picture, Spot }
+import ./src/picture { Picture, Spot, drawn, same_pixels }
 import ./src/rectangle_rules { ConfinedTrim, confined }
 import ./src/region_rules {
   Task, has_no_repeats, keeps_pieces, pieces_of, with_holes_filled, without_specks,
@@ -232,6 +232,10 @@ pub proof fn nothing_changes_outside(rough: Picture, recipe: [Step], marks: Mark
     == pixel_by_pixel(rough, recipe[..recipe.size - 1], marks).has(x, y)
 }
 
+// Trimming judges its whiskers by the overlap of its rectangles, and not by one after another. So
+// `only_the_overlap_counts` is what says how a further rectangle bears on such a step.
+spec fn is_confined_trimming(step: Step) -> Bool { step.trims() and step is :within(..) }
+
 // Inside its rectangle, a step does what it would with none, unless that's trimming and would cut a
 // piece in two.
 pub proof fn inside_is_as_usual(
@@ -243,14 +247,16 @@ pub proof fn inside_is_as_usual(
   y: Int,
 ) {
   spec usual = step.outcome(picture, marks)
+  spec inside = drawn(picture.width, picture.height, (u, v) => area.has(u, v))
 
-  require area.has(x, y)
-  require not step.trims() or keeps_pieces(picture, confined(picture, usual, area))
+  require area.has(x, y), not is_confined_trimming(step)
+  require not step.trims() or keeps_pieces(picture, confined(picture, usual, inside))
 
   claim Step.within(area, step).outcome(picture, marks).has(x, y) == usual.has(x, y)
 
   if step.trims() {
-    spec trim = ConfinedTrim { before: picture, after: usual, area }
+    spec trim = ConfinedTrim { before: picture, after: usual, area: inside }
+    same_pixels(inside, Step.within(area, step).area(picture.width, picture.height))
     trimming_keeps_pieces(picture, step, marks)
     prove every spot: Spot { not rectangle_rules.is_loose(trim.stubs(), usual, spot) } by {
       rectangle_rules.nothing_is_loose(trim, spot)
@@ -268,7 +274,12 @@ pub proof fn rectangles_add_no_change(
   x: Int,
   y: Int,
 ) {
-  claim if step.outcome(picture, marks).has(x, y) == picture.has(x, y) {
+  claim if step.unconfined(picture, marks).has(x, y) == picture.has(x, y) {
+    Step.within(area, step).outcome(picture, marks).has(x, y) == picture.has(x, y)
+  }
+
+  claim if step.outcome(picture, marks).has(x, y) == picture.has(x, y)
+      and not is_confined_trimming(step) {
     Step.within(area, step).outcome(picture, marks).has(x, y) == picture.has(x, y)
   }
 }
@@ -289,6 +300,17 @@ pub proof fn only_the_overlap_counts(
 
   claim Step.within(outer, :within(inner, step)).outcome(picture, marks)
     == Step.within(overlap, step).outcome(picture, marks)
+
+  spec both = Step.within(outer, :within(inner, step)).area(picture.width, picture.height)
+  spec one = Step.within(overlap, step).area(picture.width, picture.height)
+  prove every x in 0..picture.width {
+    every y in 0..picture.height { both.has(x, y) == one.has(x, y) }
+  } by {
+    spec at = Spot { x, y }
+    prove overlap.has(at.x, at.y) == (outer.has(at.x, at.y) and inner.has(at.x, at.y))
+  }
+
+  same_pixels(both, one)
 }
 
 // If they share no pixel, it changes nothing.
@@ -301,19 +323,28 @@ pub proof fn no_overlap_changes_nothing(
 ) {
   require every at: Spot { not (outer.has(at.x, at.y) and inner.has(at.x, at.y)) }
   claim Step.within(outer, :within(inner, step)).outcome(picture, marks) == picture
+
+  spec both = Step.within(outer, :within(inner, step))
+  prove every at: Spot { not both.area(picture.width, picture.height).has(at.x, at.y) }
+  prove every x in 0..picture.width {
+    every y in 0..picture.height { both.outcome(picture, marks).has(x, y) == picture.has(x, y) }
+  }
+
+  same_pixels(both.outcome(picture, marks), picture)
 }
 
 // With any rectangles, trimming never adds a pixel, cuts a piece in two or removes a whole piece.
 pub proof fn trimming_keeps_pieces(picture: Picture, step: Step, marks: Marks) {
   require step.trims()
   claim keeps_pieces(picture, step.outcome(picture, marks))
+  claim keeps_pieces(picture, step.unconfined(picture, marks))
 
-  if step is :within(area, inner) {
+  if step is :within(_, inner) {
     trimming_keeps_pieces(picture, inner, marks)
     rectangle_rules.still_keeps_pieces(ConfinedTrim {
       before: picture,
-      after: inner.outcome(picture, marks),
-      area,
+      after: inner.unconfined(picture, marks),
+      area: step.area(picture.width, picture.height),
     })
   } else if step is :trim_whiskers(brush, under) {
     spec trim = Trim { picture, brush, under, keep: marks.keep, exclude: marks.exclude }

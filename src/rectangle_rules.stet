@@ -3,12 +3,12 @@
 
 part proofs/rectangle_rules
 
-import ./mask { Rect }
 import ./picture { Picture, Spot, drawn }
 import ./region_rules { keeps_pieces, meet, pieces_of }
 
-// `after` is what the step makes of `before` when it has no rectangle.
-pub spec fn confined(before: Picture, after: Picture, area: Rect) -> Picture {
+// `after` is what the step makes of `before` when it has no rectangle, and `area` has the pixels
+// that are in all of its rectangles.
+pub spec fn confined(before: Picture, after: Picture, area: Picture) -> Picture {
   drawn(before.width, before.height, (x, y) => if area.has(x, y) {
     after.has(x, y)
   } else {
@@ -17,7 +17,7 @@ pub spec fn confined(before: Picture, after: Picture, area: Rect) -> Picture {
 }
 
 // To confine trimming to an area. `after` is what trimming makes of `before` without it.
-pub spec data ConfinedTrim { before: Picture, after: Picture, area: Rect }
+pub spec data ConfinedTrim { before: Picture, after: Picture, area: Picture }
 
 // Each piece of this picture is one whisker.
 pub spec fn ConfinedTrim.whiskers(self) -> Picture {

@@ -12,32 +12,37 @@ import ./selection { is_seeded, pieces_with }
 import ./whiskers { meets_product, pixels_meeting }
 
 // Takes the pixels in the area from `after`, and leaves the rest.
-pub fn confine(take before: Mask, after: Mask, area: Rect) -> Mask {
-  claim shows(result, rectangle_rules.confined(picture_of(old before), picture_of(after), area))
+pub fn confine(take before: Mask, after: Mask, area: Mask) -> Mask {
+  claim shows(
+    result,
+    rectangle_rules.confined(picture_of(old before), picture_of(after), picture_of(area)),
+  )
 
-  inside = pixels_of(area, before.width, before.height)
-  before.patched(after, inside)
+  before.patched(after, area)
 }
 
 // The same for trimming, which mustn't cut a piece in two. A whisker's stubs, which are its parts
 // outside the area, have to stay. So if one of those would come loose, all of the whisker stays.
-pub fn confine_trimming(take before: Mask, after: Mask, area: Rect) -> Mask {
-  spec trim = ConfinedTrim { before: picture_of(old before), after: picture_of(after), area }
+pub fn confine_trimming(take before: Mask, after: Mask, area: Mask) -> Mask {
+  spec trim = ConfinedTrim {
+    before: picture_of(old before),
+    after: picture_of(after),
+    area: picture_of(area),
+  }
 
   claim shows(result, trim.outcome())
 
-  inside = pixels_of(area, before.width, before.height)
   whiskers = duplicate(before).without(after)
   proof picture.is_picture_of(whiskers, trim.whiskers())
 
-  stubs = duplicate(whiskers).without(inside)
+  stubs = duplicate(whiskers).without(area)
   proof picture.is_picture_of(stubs, trim.stubs())
 
   loose = loose_in(stubs, after)
   spared = pieces_with(loose, whiskers)
   proof spared_has_loose_stub(trim, loose)
 
-  trimmed = before.without(whiskers.intersection(inside).without(spared))
+  trimmed = before.without(whiskers.intersection(area).without(spared))
   prove every x in 0..trimmed.width {
     every y in 0..trimmed.height { trimmed.get(x, y) == trim.outcome().has(x, y) }
   }
@@ -59,7 +64,7 @@ fn loose_in(take stubs: Mask, trimmed: Mask) -> Mask {
 }
 
 // A mask of this size that has the part of an area that's inside its frame.
-fn pixels_of(area: Rect, width: Side, height: Side) -> Mask {
+pub fn pixels_of(area: Rect, width: Side, height: Side) -> Mask {
   claim result.width == width, result.height == height
   claim every x in 0..width {
     every y in 0..height { result.has(x, y) == area.has(x, y) }

@@ -8,7 +8,11 @@ fn drawn(drawing: Str) -> Mask { Mask.from_text(drawing.replace(" ", "\n")) }
 
 // Which pixels of a mask of 4 by 3 a rectangle lets a step change.
 fn reached(left: Int, top: Int, width: Side, height: Side) -> Mask {
-  confine(Mask.new(4, 3), Mask.new(4, 3).inverted(), Rect { left, top, width, height })
+  confine(
+    Mask.new(4, 3),
+    Mask.new(4, 3).inverted(),
+    pixels_of(Rect { left, top, width, height }, 4, 3),
+  )
 }
 
 test "a rectangle may hang beyond any side of the frame" {
@@ -32,7 +36,7 @@ test "confining matches the plain version" (seed: u64) {
   before = if rng.chance(0.2) { tall_grid(edit rng, 66) } else { any_grid(edit rng) }
   after = grid_of_size(edit rng, before.width, before.height)
   (area, plain_area) = any_area(edit rng, before)
-  expect confine(packed(before), packed(after), area)
+  expect confine(packed(before), packed(after), pixels_of(area, before.width, before.height))
     == packed(plain.confine(before, after, plain_area))
 }
 
@@ -40,7 +44,8 @@ test "confining matches the plain version" (seed: u64) {
 fn trimmed_in(drawing: Str, start: Int, end: Int) -> Mask {
   before = drawn(drawing)
   after = whiskers.trim(before, Brush.square(1), 100, none, none)
-  confine_trimming(before, after, Rect { left: start, top: 0, width: end - start, height: 99 })
+  columns = Rect { left: start, top: 0, width: end - start, height: 99 }
+  confine_trimming(before, after, pixels_of(columns, before.width, before.height))
 }
 
 const threaded_block = ".......... .###...... .########. .###...... .........."
@@ -67,12 +72,17 @@ test "a loop may lose one foot, since it hangs by the other, but not both" {
 
   before = drawn(loop_on_bar)
   after = whiskers.trim(before, Brush.square(1), 100, none, none)
-  expect confine_trimming(before, after, Rect { left: 0, top: 2, width: 7, height: 1 }) == before
+  feet = pixels_of(Rect { left: 0, top: 2, width: 7, height: 1 }, 7, 7)
+  expect confine_trimming(before, after, feet) == before
 }
 
 fn expect_uncut(before: Grid, after: Grid, area: Rect, plain_area: plain.Area) {
   expected = plain.confine_trimming(before, after, plain_area)
-  expect confine_trimming(packed(before), packed(after), area) == packed(expected)
+  expect confine_trimming(
+    packed(before),
+    packed(after),
+    pixels_of(area, before.width, before.height),
+  ) == packed(expected)
 
   // No piece is cut, and a whisker is spared only if one would be.
   count = plain.piece_count(before)

@@ -191,11 +191,10 @@ pub fn Area.has(self, x: Int, y: Int) -> Bool {
   x - @width < @left <= x and y - @height < @top <= y
 }
 
-// It's none if the areas share no pixel.
-fn Area.overlap(self, other: Area) -> Area? {
+// If the areas share no pixel, its width or its height is 0 or less.
+fn Area.overlap(self, other: Area) -> Area {
   (left, right) = (max(@left, other.left), min(@left + @width, other.left + other.width))
   (top, bottom) = (max(@top, other.top), min(@top + @height, other.top + other.height))
-  if left >= right or top >= bottom { return none }
   Area { left, top, width: right - left, height: bottom - top }
 }
 
@@ -266,30 +265,27 @@ pub type Step =
   | trim_whiskers(List<Offset>, Int)
   | within(Area, Step)
 
-fn is_trimming(step: Step) -> Bool {
-  match step {
-    :within(_, inner) => is_trimming(inner)
-    :trim_whiskers(..) => true
-    else => false
-  }
-}
-
-// What a step makes of a grid, before the marked pixels are put back.
-fn propose(grid: Grid, step: Step, keep: Grid, exclude: Grid) -> Grid {
-  match step {
+// What a step makes of a grid, before the marked pixels are put back. `area` is the overlap of the
+// rectangles that are around it.
+fn propose(grid: Grid, step: Step, keep: Grid, exclude: Grid, area: Area? = none) -> Grid {
+  after = match step {
     :grow(brush) => grow(grid, brush)
     :shrink(brush) => shrink(grid, brush)
     :close_cracks(brush) => close_cracks(grid, brush)
     :remove_specks(under) => remove_specks(grid, under, keep)
     :fill_holes(under) => fill_holes(grid, under, exclude)
     :trim_whiskers(brush, under) => trim_whiskers(grid, brush, under, keep, exclude)
-    :within(area, :within(other, inner)) => {
-      overlap = area.overlap(other) else return grid
-      propose(grid, :within(overlap, inner), keep, exclude)
+    :within(next, inner) => {
+      overlap = if area is some(outer) { outer.overlap(next) } else { next }
+      return propose(grid, inner, keep, exclude, overlap)
     }
-    :within(area, inner) if is_trimming(inner) =>
-      confine_trimming(grid, propose(grid, inner, keep, exclude), area)
-    :within(area, inner) => confine(grid, propose(grid, inner, keep, exclude), area)
+  }
+
+  inside = area else return after
+  if step is :trim_whiskers(..) {
+    confine_trimming(grid, after, inside)
+  } else {
+    confine(grid, after, inside)
   }
 }
 
