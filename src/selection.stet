@@ -109,6 +109,27 @@ pub fn Selection.is_one_piece(self, edit scratch: Selection) -> Bool {
   @places.all(place => scratch.mask.word(place) == @mask.word(place))
 }
 
+// Whether any selected pixel is product in a mask.
+pub fn Selection.has_any_of(self, other: Mask) -> Bool {
+  proved require other.has_size_of(@mask)
+  claim result == any spot: Spot { @has(spot) and other.has(spot.x, spot.y) }
+
+  for done, place in @places {
+    invariant every spot: Spot {
+      if is_listed(@places[..done], spot) { not (@has(spot) and other.has(spot.x, spot.y)) }
+    }
+
+    in_both = @mask.word(place) & other.word(place)
+    if in_both != 0 {
+      spec first = Spot { x: 64 * place.column + in_both.trailing_zeros(), y: place.y }
+      prove @has(first) and other.has(first.x, first.y)
+      return true
+    }
+  }
+
+  false
+}
+
 // Makes the selected pixels product in a mask.
 pub fn Selection.paint(self, edit target: Mask) {
   proved require target.has_size_of(@mask)

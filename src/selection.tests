@@ -18,6 +18,13 @@ test "selecting a piece replaces what was selected" {
   expect target == drawn("#..#. ...#. ...##")
 }
 
+test "a selection has some of a mask only if they share a pixel" {
+  var selection = Selection(5, 2)
+  selection.select_piece(drawn("#..#. .#.#."), 0, 0)
+  expect selection.has_any_of(drawn("..... .##.."))
+  expect not selection.has_any_of(drawn(".#### #.###"))
+}
+
 test "the pixels that touch a selection may be no piece, one or two" {
   (source, is_one) = each(("..... .....", false), ("#.... .###.", true), ("#...# .....", false))
   var line = Selection(5, 2), touching = Selection(5, 2), scratch = Selection(5, 2)

@@ -1,6 +1,6 @@
 // Finds a mask's thin pixels, and trims its whiskers. The thin parts that are small enough to go
 // are found as specks are, on every core. Then each that meets the body is flooded, and so are its
-// roots. Those with one root are flooded again from the outline, which leaves out any mesh.
+// roots if it's on the outline.
 //
 // whisker_rules.stet says what the result has to be.
 
@@ -14,7 +14,7 @@ import ./picture { Picture, Spot, picture_of, shows }
 import ./region_rules { Task, is_one_piece, meet, pieces_of }
 import ./regions
 import ./rows
-import ./selection { Selection, is_seeded, pieces_with }
+import ./selection { Selection, is_seeded }
 import ./whisker_rules { Trim, body_of, is_on_outline, roots_of, share_a_side, thin_of }
 
 // The product that the brush doesn't fit into is a crack in the background. Closing cracks lays the
@@ -43,21 +43,17 @@ pub fn trim(take mask: Mask, brush: Brush, under: Size, keep: Mask?, exclude: Ma
   saving = saving_pixels(mask, keep, exclude)
   spec specks = Task { picture: trimming.thin(), removes_specks: true, under, marks: saving }
 
-  // This settles the limit, the marks and the frame's edge, which leaves just the roots.
+  // This settles the limit, the marks and the frame's edge, which leaves the roots and the outline.
   prove finds_candidates(specks, trimming)
   candidates = specks_in(thin, under, saving)
 
   // A part that has no root is never flooded. In sparse noise, that's nearly all of them.
   seeds = pixels_meeting(candidates, body)
-  hanging = parts_with_one_root(seeds, thin, body)
-  prove every spot: Spot { hanging.has(spot.x, spot.y) == trimming.is_hanging(spot) } by {
-    seeds_are_enough(specks, trimming, seeds, spot)
-  }
-
-  exposed = outline_of(mask, under).intersection(hanging)
-  whiskers = pieces_with(exposed, thin)
+  outline = outline_of(mask, under)
+  whiskers = whiskers_from(seeds, thin, body, outline)
   prove every spot: Spot { whiskers.has(spot.x, spot.y) == trimming.removes(spot) } by {
-    exposed_parts_go(trimming, exposed, spot)
+    seeds_are_enough(specks, trimming, seeds, spot)
+    outline_exposes(trimming, outline, spot)
   }
 
   mask.without(whiskers)
@@ -126,9 +122,9 @@ fn saving_pixels(mask: Mask, keep: Mask?, exclude: Mask?) -> Mask {
   saving
 }
 
-// Returns the thin parts that have a seed, and exactly one root.
-fn parts_with_one_root(seeds: Mask, thin: Mask, body: Mask) -> Mask {
-  proved require seeds.has_size_of(thin), body.has_size_of(thin)
+// Returns the thin parts that have a seed, some of the outline, and exactly one root.
+fn whiskers_from(seeds: Mask, thin: Mask, body: Mask, outline: Mask) -> Mask {
+  proved require seeds.has_size_of(thin), body.has_size_of(thin), outline.has_size_of(thin)
   proved require every spot: Spot {
     if seeds.has(spot.x, spot.y) { thin.has(spot.x, spot.y) }
   }
@@ -136,21 +132,22 @@ fn parts_with_one_root(seeds: Mask, thin: Mask, body: Mask) -> Mask {
   claim result.has_size_of(thin)
   claim every spot: Spot {
     result.has(spot.x, spot.y)
-      == (is_seeded(seeds, picture_of(thin), spot)
-        and has_one_root(picture_of(thin), picture_of(body), spot))
+      == (is_seeded(seeds, picture_of(thin), spot) and is_whisker(thin, body, outline, spot))
   }
 
   claim terminates
 
   var judge = Judge(thin)
   for y in 0..seeds.height {
-    invariant judge.is_right(thin, body) and judge.has_reached(seeds, thin, 0, y)
+    invariant judge.is_right(thin, body, outline) and judge.has_reached(seeds, thin, 0, y)
 
     for column, word in seeds.row(y) {
-      invariant judge.is_right(thin, body) and judge.has_reached(seeds, thin, 64 * column, y)
+      invariant judge.is_right(thin, body, outline)
+        and judge.has_reached(seeds, thin, 64 * column, y)
 
       loop {
-        invariant judge.is_right(thin, body) and judge.has_reached(seeds, thin, 64 * column, y)
+        invariant judge.is_right(thin, body, outline)
+          and judge.has_reached(seeds, thin, 64 * column, y)
         decreases room_in(judge.judged)
 
         waiting = word & ~judge.judged.word(Place { column, y })
@@ -163,7 +160,7 @@ fn parts_with_one_root(seeds: Mask, thin: Mask, body: Mask) -> Mask {
         spec seed = Spot { x, y }
         prove seeds.has(seed.x, seed.y)
         spec before = judge.judged
-        judge.judge_part(thin, body, x, y)
+        judge.judge_part(thin, body, outline, x, y)
         proof {
           region_rules.joins_itself(pieces_of(picture_of(thin)), seed)
           less_room(before, judge.judged, seed.x, seed.y)
@@ -172,13 +169,13 @@ fn parts_with_one_root(seeds: Mask, thin: Mask, body: Mask) -> Mask {
     }
   }
 
-  take judge.with_one_root
+  take judge.whiskers
 }
 
 // The parts that have been judged so far, and the selections that each one reuses.
 type Judge {
   judged: Mask,
-  with_one_root: Mask,
+  whiskers: Mask,
   thin_part: Selection,
   roots: Selection,
   first_root: Selection,
@@ -186,23 +183,32 @@ type Judge {
 
 fn Judge.new(thin: Mask) -> Judge {
   (blank, empty) = (Mask.new(thin.width, thin.height), Selection(thin.width, thin.height))
-  Judge { judged: blank, with_one_root: blank, thin_part: empty, roots: empty, first_root: empty }
+  Judge { judged: blank, whiskers: blank, thin_part: empty, roots: empty, first_root: empty }
 }
 
 // Judges the thin part that has pixel (x, y). Its roots are selected afresh, since a body pixel may
 // meet several parts, and one part's roots mustn't be joined through another's.
-fn Judge.judge_part(edit self, thin: Mask, body: Mask, x: Size, y: Size) {
+fn Judge.judge_part(edit self, thin: Mask, body: Mask, outline: Mask, x: Size, y: Size) {
   spec pieces = pieces_of(picture_of(thin))
   spec seed = Spot { x, y }
 
-  proved require @is_right(thin, body), thin.has(x, y)
-  claim @is_right(thin, body)
+  proved require @is_right(thin, body, outline), thin.has(x, y)
+  claim @is_right(thin, body, outline)
   claim every spot: Spot {
     @judged.has(spot.x, spot.y) == ((old @judged).has(spot.x, spot.y) or pieces.joins(seed, spot))
   }
 
   @thin_part.select_piece(thin, x, y)
   @thin_part.paint(edit @judged)
+  prove every a: Spot, b: Spot {
+    if pieces.joins(seed, a) and pieces.joins(a, b) { pieces.joins(seed, b) }
+  } by {
+    region_rules.same_region(pieces, seed, a)
+  }
+
+  proof any_pixel_is_seeded(@thin_part, picture_of(thin), outline, seed)
+  if not @thin_part.has_any_of(outline) { return }
+
   @roots.select_touching(body, @thin_part)
   proof selects_roots(@roots, @thin_part, picture_of(thin), body, seed)
   prove every spot: Spot {
@@ -214,11 +220,5 @@ fn Judge.judge_part(edit self, thin: Mask, body: Mask, x: Size, y: Size) {
     whisker_rules.same_roots(picture_of(thin), picture_of(body), seed, spot)
   }
 
-  prove every a: Spot, b: Spot {
-    if pieces.joins(seed, a) and pieces.joins(a, b) { pieces.joins(seed, b) }
-  } by {
-    region_rules.same_region(pieces, seed, a)
-  }
-
-  if @roots.is_one_piece(edit @first_root) { @thin_part.paint(edit @with_one_root) }
+  if @roots.is_one_piece(edit @first_root) { @thin_part.paint(edit @whiskers) }
 }

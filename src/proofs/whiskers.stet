@@ -25,6 +25,11 @@ spec fn has_one_root(thin: Picture, body: Picture, spot: Spot) -> Bool {
   is_one_piece(roots_of(thin, body, spot))
 }
 
+spec fn is_whisker(thin: Mask, body: Mask, outline: Mask, spot: Spot) -> Bool {
+  is_seeded(outline, picture_of(thin), spot)
+    and has_one_root(picture_of(thin), picture_of(body), spot)
+}
+
 pub spec fn meets_product(picture: Picture, spot: Spot) -> Bool {
   opaque
   any near: Spot { picture.has(near.x, near.y) and meet(spot, near) }
@@ -96,19 +101,20 @@ proof fn selects_roots(
 }
 
 // Whether it has judged whole parts, and rightly.
-spec fn Judge.is_right(self, thin: Mask, body: Mask) -> Bool {
+spec fn Judge.is_right(self, thin: Mask, body: Mask, outline: Mask) -> Bool {
   @judged.has_size_of(thin)
-    and @with_one_root.has_size_of(thin)
+    and @whiskers.has_size_of(thin)
     and @thin_part.mask.has_size_of(thin)
     and @roots.mask.has_size_of(thin)
     and @first_root.mask.has_size_of(thin)
     and body.has_size_of(thin)
+    and outline.has_size_of(thin)
     and (every a: Spot, b: Spot {
       if pieces_of(picture_of(thin)).joins(a, b) and @judged.has(a.x, a.y) { @judged.has(b.x, b.y) }
     })
     and every spot: Spot {
-      @with_one_root.has(spot.x, spot.y)
-        == (@judged.has(spot.x, spot.y) and has_one_root(picture_of(thin), picture_of(body), spot))
+      @whiskers.has(spot.x, spot.y)
+        == (@judged.has(spot.x, spot.y) and is_whisker(thin, body, outline, spot))
     }
 }
 
@@ -184,29 +190,41 @@ proof fn seeds_are_enough(specks: Task, trimming: Trim, seeds: Mask, spot: Spot)
   }
 }
 
-// A part is hanging at all of its pixels or at none, so it's enough to flood from those on the
-// outline.
-proof fn exposed_parts_go(trimming: Trim, exposed: Mask, spot: Spot) {
+proof fn outline_exposes(trimming: Trim, outline: Mask, spot: Spot) {
   spec parts = pieces_of(trimming.thin())
 
   require every seed: Spot {
-    exposed.has(seed.x, seed.y)
-      == (trimming.is_hanging(seed) and is_on_outline(trimming.picture, trimming.under, seed))
+    outline.has(seed.x, seed.y)
+      == (trimming.picture.has(seed.x, seed.y)
+        and is_on_outline(trimming.picture, trimming.under, seed))
   }
 
-  claim trimming.removes(spot) == is_seeded(exposed, trimming.thin(), spot)
+  claim trimming.is_exposed(spot) == is_seeded(outline, trimming.thin(), spot)
 
-  prove every other: Spot {
-    if parts.joins(spot, other) or parts.joins(other, spot) {
-      parts.joins(spot, other)
-        and parts.joins(other, spot)
-        and trimming.is_hanging(other) == trimming.is_hanging(spot)
-    }
-  } by {
+  prove every other: Spot { parts.joins(spot, other) == parts.joins(other, spot) } by {
     region_rules.same_region(parts, spot, other)
     region_rules.same_region(parts, other, spot)
-    whisker_rules.same_fate(trimming, spot, other)
   }
 
   unfold trimming.is_exposed(spot)
+}
+
+// Whether a part has some of the outline doesn't depend on which of its pixels stands for it.
+proof fn any_pixel_is_seeded(thin_part: Selection, thin: Picture, outline: Mask, seed: Spot) {
+  spec parts = pieces_of(thin)
+
+  require every spot: Spot { thin_part.has(spot) == parts.joins(seed, spot) }
+
+  claim every spot: Spot {
+    if parts.joins(seed, spot) {
+      is_seeded(outline, thin, spot)
+        == any other: Spot { thin_part.has(other) and outline.has(other.x, other.y) }
+    }
+  } by {
+    prove every other: Spot { thin_part.has(other) == parts.joins(other, spot) } by {
+      region_rules.same_region(parts, seed, spot)
+      region_rules.same_region(parts, spot, other)
+      region_rules.same_region(parts, other, spot)
+    }
+  }
 }
