@@ -326,11 +326,6 @@ pub proof fn no_overlap_changes_nothing(
 
   spec both = Step.within(outer, :within(inner, step))
   prove every at: Spot { not both.area(picture.width, picture.height).has(at.x, at.y) }
-  prove every x in 0..picture.width {
-    every y in 0..picture.height { both.outcome(picture, marks).has(x, y) == picture.has(x, y) }
-  }
-
-  same_pixels(both.outcome(picture, marks), picture)
 }
 
 // With any rectangles, trimming never adds a pixel, cuts a piece in two or removes a whole piece.

@@ -121,6 +121,7 @@ pub fn Selection.has_any_of(self, other: Mask) -> Bool {
 
     in_both = @mask.word(place) & other.word(place)
     if in_both != 0 {
+      // This is the pixel that the claim says exists.
       spec first = Spot { x: 64 * place.column + in_both.trailing_zeros(), y: place.y }
       prove @has(first) and other.has(first.x, first.y)
       return true

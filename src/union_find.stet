@@ -26,15 +26,10 @@ fn flip_by_union_find(
     small_regions(mask.inverted(), search, spare, task)
   }
 
-  // Without these two steps, the search is so long that a caller's release may not finish it.
+  // This keeps the search short enough for a caller's release.
   prove every spot: Spot { small.has(spot.x, spot.y) == is_pending(task, mask, spot) }
 
-  flipped = mask.changes_from(small)
-  prove every spot: Spot {
-    flipped.has(spot.x, spot.y) == ((old mask).has(spot.x, spot.y) != small.has(spot.x, spot.y))
-  }
-
-  flipped
+  mask.changes_from(small)
 }
 
 // Returns the regions of set pixels that are under the limit and aren't spared.

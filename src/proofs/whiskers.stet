@@ -60,8 +60,6 @@ proof fn cross_reaches_outline(picture: Picture, under: Int, open: Picture, cros
       is_stamped(open, cross, spot.x, spot.y) == is_on_outline(picture, under, spot)
     }
   } by {
-    prove not open.has(spot.x, spot.y)
-
     // This step saves a long search.
     prove every near: Spot {
       open.has(near.x, near.y)
@@ -69,8 +67,6 @@ proof fn cross_reaches_outline(picture: Picture, under: Int, open: Picture, cros
         and cross.has(spot.x - near.x, spot.y - near.y)
           == (near == spot or share_a_side(spot, near))
     }
-
-    unfold is_on_outline(picture, under, spot)
   }
 }
 
@@ -96,8 +92,6 @@ proof fn selects_roots(
       roots.has(Spot { x, y }) == roots_of(thin, picture_of(body), seed).has(x, y)
     }
   }
-
-  picture.same_pixels(picture_of(roots.mask), roots_of(thin, picture_of(body), seed))
 }
 
 // Whether it has judged whole parts, and rightly.
@@ -203,10 +197,7 @@ proof fn outline_exposes(trimming: Trim, outline: Mask, spot: Spot) {
 
   prove every other: Spot { parts.joins(spot, other) == parts.joins(other, spot) } by {
     region_rules.same_region(parts, spot, other)
-    region_rules.same_region(parts, other, spot)
   }
-
-  unfold trimming.is_exposed(spot)
 }
 
 // Whether a part has some of the outline doesn't depend on which of its pixels stands for it.
@@ -223,7 +214,6 @@ proof fn any_pixel_is_seeded(thin_part: Selection, thin: Picture, outline: Mask,
   } by {
     prove every other: Spot { thin_part.has(other) == parts.joins(other, spot) } by {
       region_rules.same_region(parts, seed, spot)
-      region_rules.same_region(parts, spot, other)
       region_rules.same_region(parts, other, spot)
     }
   }
