@@ -155,23 +155,23 @@ A studio's batch of 100 rough masks of 8688 by 5792 pixels takes about 0.6 s, on
 | The same with a limit of a million pixels | 17 ms |
 | Remove specks, close cracks and fill holes, with marks | 3 ms |
 | Remove specks from pure noise, or fill a checkerboard's holes | 30 ms, 100 ms |
-| Trim 5,000 whiskers off a ragged outline, with a disk of radius 2 or 10 | 35 ms |
+| Trim 5,000 whiskers off a ragged outline, with a disk of radius 2 or 10 | 40 ms |
 | Find that mask's thin pixels, with a disk of radius 2 | 1 ms |
 | Trim pure noise, by its density, the brush and the limit | 0.1 to 1.3 s |
 | Close cracks with a disk of radius 10, in a small rectangle or in half of the frame | 2 ms, 3 ms |
-| Trim those whiskers with a disk of radius 2, in half of the frame | 45 ms |
+| Trim those whiskers with a disk of radius 2, in half of the frame | 55 ms |
 
 The fastest brushes are convex and symmetric both ways, such as disks, diamonds and squares, and reach at most 128 pixels from their center, or 64 to close cracks, trim or find thin pixels. Any other works on a few new masks, of up to the mask's size plus the brush's. Its time goes by that size too.
 
-`Brush.square` and `Brush.rectangle` never cost more than one that just reaches across the mask from any pixel. However large they are, closing cracks takes under a millisecond on a tiny mask, and 0.3 s and 150 MB on one of 8660 by 5774.
+A `Brush.square` or a `Brush.rectangle` that's far larger than the mask costs about as much as one that just reaches across it from any pixel. However large it is, closing cracks takes under a millisecond on a tiny mask, and 0.3 s and 150 MB on one of 8660 by 5774.
 
 **A huge disk, diamond or drawn brush can use up your memory,** so check a radius that someone typed. Even on a tiny mask, closing cracks, trimming or finding thin pixels takes 100 MB at a radius of 10,000, and 900 MB at 30,000. That goes by the radius squared, so 100,000 needs about 10 GB.
 
 A mask of that size takes 6 MB, and `clean` holds two. A band of 256 rows that was never painted takes nothing, so sparse marks are small. If a limit is so large, or a pattern so fine, that specks or holes can't be flooded quickly, measuring them takes a few more masks, and 8 bytes for each run of pixels in a row. At worst, those runs take 200 MB, and the step takes a second or two.
 
-Trimming holds about ten masks, and measures the thin parts as specks are measured, with the same worst case. Then it counts the roots of those that could go, on one core, in a time that goes by their total size. The slowest patterns that were found fill the frame with thin parts: twelve million bristles take 1.5 s, and upright stripes with no limit take 2 to 4 s and 240 MB.
+Trimming holds about ten masks, and measures the thin parts and the holes as the speck and hole steps do, with the same worst case. Then it counts the roots of those that could go, on one core, in a time that goes by their total size. The slowest patterns that were found fill the frame with thin parts: twelve million bristles take 1.5 s, and upright stripes with no limit take 2 to 4 s and 240 MB.
 
-A rectangle doesn't make a step faster, however small it is. The step is done on a copy of the whole mask, so it holds up to two more masks. Trimming then floods the whiskers outside the rectangle, on one core, which adds about half a second for millions of bristles.
+A rectangle doesn't make a step faster, however small it is. The step is done on a copy of the whole mask, so it holds up to two more masks, or three if it has several rectangles. Trimming then floods the whiskers outside the rectangle, on one core, which adds about half a second for millions of bristles.
 
 ## What's proved
 
@@ -205,6 +205,7 @@ In case the pixel-by-pixel rules have a mistake of their own, proved.stet also p
 
 - `count`, `from_text`, `text`, `to_gray` and `to_bits`. So the proofs end at the cleaned mask, and don't cover writing it out.
 - The speed and the memory. test/large.stet has to clean fifty megapixels within 2 s. test/large_whiskers.stet has to trim as many within 2 s, or 15 s if they're noise. test/large_rectangles.stet has 2 s for a recipe with rectangles, and test/huge_brush.stet has 1 s for each use of a huge square. Memory is measured by hand.
+- That a program which adds the package can be released. Your first release proves the package's claims again, which takes about a minute on four cores. slow/release.sh releases the two programs above, and one that uses every call, each in a new project.
 - That a valid call doesn't panic, except for `get`, where that's proved. Indexes and sums that aren't proved safe are checked at run time.
 
 The tests also compare each step, and whole recipes, with a second pixel-by-pixel version (test/plain.stet), which shares nothing with the proved rules. They use generated masks, brushes, marks and rectangles, with rows that end at and around a word's end, marks at the seams between bands, and masks that take several bands, tiles and cores. They also use every mask of 4 by 4 for specks, holes and whiskers, and five masks of fifty megapixels.

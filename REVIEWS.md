@@ -1,5 +1,7 @@
 # Reviews
 
+Each review describes the commit that it names. The bugs in the two below have since been fixed, and the owner has settled their questions.
+
 ## 2027-01-07, after rectangles were added (7559eae)
 
 One small bug was found. There was no panic, and no other wrong answer.
