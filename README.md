@@ -59,7 +59,7 @@ Marks protect pixels and don't paint them. Product that's marked exclude stays p
 
 ## Whiskers
 
-Trimming takes lint and loose threads off the outline, and leaves straps, links, handles and mesh panels.
+Trimming takes lint and loose threads off the outline, and leaves straps, links, handles and fine mesh inside the product.
 
 A product pixel is **body** if the brush can be laid over it without covering background inside the frame. The brush is laid as it's drawn, may hang beyond the frame, and its center makes no difference. Every other product pixel is **thin**, and those that meet at a side or a corner are one **thin part**. The body pixels that meet a part are its **roots**, one for each group of them that's joined among themselves. So a thread has one root, a link has two, and a loose hair has none.
 

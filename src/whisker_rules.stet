@@ -100,7 +100,13 @@ pub spec fn Trim.is_exposed(self, spot: Spot) -> Bool {
   }
 }
 
-pub spec fn Trim.removes(self, spot: Spot) -> Bool { @is_hanging(spot) and @is_exposed(spot) }
+pub spec fn Trim.removes(self, spot: Spot) -> Bool {
+  claim if result {
+    @thin().has(spot.x, spot.y) and is_one_piece(roots_of(@thin(), @body(), spot))
+  }
+
+  @is_hanging(spot) and @is_exposed(spot)
+}
 
 pub spec fn Trim.outcome(self) -> Picture {
   drawn(
