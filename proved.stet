@@ -223,6 +223,7 @@ pub proof fn meshes_stay_whole(trim: Trim, spot: Spot) {
   claim trim.outcome().has(spot.x, spot.y)
 
   region_rules.same_regions(trim.parts(), pieces_of(trim.thin()), spot)
+  prove not trim.is_exposed(spot)  // This is the condition that such a part fails.
 }
 
 // Wherever a step with a rectangle comes in a recipe, it changes nothing outside that.

@@ -101,6 +101,8 @@ pub spec fn Trim.is_exposed(self, spot: Spot) -> Bool {
 }
 
 pub spec fn Trim.removes(self, spot: Spot) -> Bool {
+  opaque
+
   claim if result {
     @thin().has(spot.x, spot.y) and is_one_piece(roots_of(@thin(), @body(), spot))
   }
