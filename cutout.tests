@@ -1,10 +1,8 @@
 import random
+import ./test/drawings { dots, drawn, threaded_block }
 import ./test/plain { Grid }
 import ./test/recipes { any_step }
 import ./test/samples { any_grid, banded_grid, grid_of_size, packed, tall_grid }
-
-// Reads a drawing that has a space between its rows.
-fn drawn(drawing: Str) -> Mask { Mask.from_text(drawing.replace(" ", "\n")) }
 
 test "a recipe returns the cleaned mask, its bounds and the changed pixels" {
   rough = drawn("#..... ..###. ..#.#. ..###.")
@@ -124,16 +122,7 @@ test "a rectangular brush of any size takes work that goes by the mask's" (seed:
   }
 }
 
-// Returns a mask of another's size that has just these pixels.
-fn dots(like: Mask, pixels: [(Size, Size)]) -> Mask {
-  var dotted = Mask.new(like.width, like.height)
-  for (x, y) in pixels { dotted.set(x, y, true) }
-  dotted
-}
-
 fn trim_under(under: Size) -> Step { :trim_whiskers(Brush.square(1), under) }
-
-const threaded_block = ".......... .####..... .#######.. .####..... .........."
 
 test "a thread that's under the limit is trimmed" {
   rough = drawn(threaded_block)

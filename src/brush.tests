@@ -1,5 +1,5 @@
 // Draws the offsets from -2 to 2, with a space after each row but the last.
-fn drawn(brush: Brush) -> Text {
+fn drawing_of(brush: Brush) -> Text {
   var mask = Mask.new(5, 5)
   for bar in brush.bars {
     mask.fill(Rect {
@@ -13,7 +13,7 @@ fn drawn(brush: Brush) -> Text {
   mask.text().replace("\n", " ")
 }
 
-test drawn {
+test drawing_of {
   Brush.square(0)       => "..... ..... ..#.. ..... ....."
   Brush.disk(0)         => "..... ..... ..#.. ..... ....."
   Brush.square(1)       => "..... .###. .###. .###. ....."
@@ -24,14 +24,14 @@ test drawn {
 
 test "a drawn brush keeps its shape, and can be turned around" {
   brush = Brush.from_mask(Mask.from_text("#.##\n.#..\n...."))
-  expect drawn(brush) == "..... #.##. .#... ..... ....."
-  expect drawn(brush.reflected()) == "..... ..... ...#. .##.# ....."
+  expect drawing_of(brush) == "..... #.##. .#... ..... ....."
+  expect drawing_of(brush.reflected()) == "..... ..... ...#. .##.# ....."
   expect brush.extent() == Rect { left: -2, top: -1, width: 4, height: 2 }
   expect brush.bars.map(bar => Int(bar.width)) == [2, 1, 1]
 }
 
 test "an even rectangle is turned around its center" {
-  expect drawn(Brush.rectangle(4, 2).reflected()) == "..... ..... .#### .#### ....."
+  expect drawing_of(Brush.rectangle(4, 2).reflected()) == "..... ..... .#### .#### ....."
 }
 
 test "a bar can fill its row to the end of a word" {

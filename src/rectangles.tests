@@ -1,10 +1,8 @@
 import random
-import ../test/plain { Grid }
 import ./brush { Brush }
+import ../test/drawings { drawn }
+import ../test/plain { Grid }
 import ../test/samples { any_area, any_grid, grid_of_size, packed, tall_grid }
-
-// Reads a drawing that has a space between its rows.
-fn drawn(drawing: Str) -> Mask { Mask.from_text(drawing.replace(" ", "\n")) }
 
 // Which pixels of a mask of 4 by 3 a rectangle lets a step change.
 fn reached(left: Int, top: Int, width: Side, height: Side) -> Mask {
@@ -48,16 +46,16 @@ fn trimmed_in(drawing: Str, start: Int, end: Int) -> Mask {
   confine_trimming(before, after, pixels_of(columns, before.width, before.height))
 }
 
-const threaded_block = ".......... .###...... .########. .###...... .........."
+const long_thread = ".......... .###...... .########. .###...... .........."
 
 test "a whisker loses its tip, if that's all that's in the rectangle" {
-  expect trimmed_in(threaded_block, 6, 10)
+  expect trimmed_in(long_thread, 6, 10)
     == drawn(".......... .###...... .#####.... .###...... ..........")
 }
 
 test "a whisker stays whole if its tip would come loose" {
   (start, end) = each((0, 5), (4, 8), (6, 7))
-  expect trimmed_in(threaded_block, start, end) == drawn(threaded_block)
+  expect trimmed_in(long_thread, start, end) == drawn(long_thread)
 }
 
 test "sparing one whisker doesn't spare another" {

@@ -1,9 +1,7 @@
 import random
+import ../test/drawings { drawn }
 import ../test/plain { Grid }
 import ../test/samples { any_grid, any_limit, grid_of_size, marks_for, packed, tall_grid }
-
-// Reads a drawing that has a space between its rows.
-fn drawn(drawing: Str) -> Mask { Mask.from_text(drawing.replace(" ", "\n")) }
 
 test "a speck has to be under the limit, and pixels that meet at a corner are one piece" {
   mask = drawn("#..#.. ....#. ##...#")

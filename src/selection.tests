@@ -1,9 +1,7 @@
 import random
+import ../test/drawings { drawn }
 import ../test/plain { Grid }
 import ../test/samples { any_grid, packed, tall_grid }
-
-// Reads a drawing that has a space between its rows.
-fn drawn(drawing: Str) -> Mask { Mask.from_text(drawing.replace(" ", "\n")) }
 
 test "selecting a piece replaces what was selected" {
   source = drawn("#..#. .#.#. ...##")

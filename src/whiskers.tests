@@ -1,13 +1,10 @@
 import random
+import ../test/drawings { drawn, threaded_block }
 import ../test/plain { Grid }
 import ../test/samples { any_brush, any_grid, packed, tall_grid }
 
-// Reads a drawing that has a space between its rows.
-fn drawn(drawing: Str) -> Mask { Mask.from_text(drawing.replace(" ", "\n")) }
-
 test "a thread is thin, and the block that it hangs on isn't" {
-  mask = drawn(".......... .####..... .#######.. .####..... ..........")
-  expect thin_pixels(mask, Brush.square(1))
+  expect thin_pixels(drawn(threaded_block), Brush.square(1))
     == drawn(".......... .......... .....###.. .......... ..........")
 }
 
@@ -37,9 +34,8 @@ fn trimmed(drawing: Str, under: Size) -> Mask {
 }
 
 test "a whisker has to be under the limit" {
-  thread = ".......... .####..... .#######.. .####..... .........."
-  expect trimmed(thread, each(0, 1, 3)) == drawn(thread)
-  expect trimmed(thread, each(4, 1 << 56))
+  expect trimmed(threaded_block, each(0, 1, 3)) == drawn(threaded_block)
+  expect trimmed(threaded_block, each(4, 1 << 56))
     == drawn(".......... .####..... .####..... .####..... ..........")
 }
 
