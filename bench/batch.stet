@@ -1,6 +1,7 @@
 // Times a studio's batch of 100 rough masks of fifty megapixels, taken one after another.
 
-import cutout { Brush, Marks, Mask, Rect, Step }
+import cutout { Brush, Marks, Mask, Step }
+import ../test/samples { rect_of }
 import ../test/studio { height, width }
 
 const batch_size = 100
@@ -18,10 +19,7 @@ fn recipe_for(job: Size) -> List<Step> {
 
 fn painted(seed: Int) -> Mask {
   var marks = Mask.new(width, height)
-  for area in studio.marked_areas(seed) {
-    marks.fill(Rect { left: area.left, top: area.top, width: area.width, height: area.height })
-  }
-
+  for area in studio.marked_areas(seed) { marks.fill(rect_of(area)) }
   marks
 }
 

@@ -114,7 +114,7 @@ test "the count and the bounds are those of the pixels" (seed: u64) {
   grid = if rng.chance(0.8) { any_grid(edit rng) } else { tall_grid(edit rng, 70) }
   mask = packed(grid)
   expect mask.count() == grid.pixels.count(is_product => is_product)
-  expect mask.bounds().map(it => (it.left, it.top, Int(it.width), Int(it.height))) == grid.bounds()
+  expect mask.bounds() == samples.bounds_of(grid)
 }
 
 test "each side of the bounds may come from any band" {

@@ -2,6 +2,7 @@
 
 import cutout { Brush, Marks, Mask, Rect }
 import ./plain { Grid }
+import ./samples { bounds_of }
 import ./scene { height, width }
 
 // This is many times what it takes, so that a busy machine passes. Going pixel by pixel doesn't.
@@ -53,8 +54,7 @@ fn main() {
     }
   }
 
-  bounds = cleaned.bounds.map(it => (it.left, it.top, Int(it.width), Int(it.height)))
-  if bounds != expected.bounds() { panic("the bounds are wrong") }
+  if cleaned.bounds != bounds_of(expected) { panic("the bounds are wrong") }
   if elapsed > time_limit { panic("cleaning took {elapsed}") }
   Console.print("{cleaned.changed.count()} pixels were changed in {elapsed}")
 }

@@ -3,6 +3,7 @@
 
 import cutout { Brush, Marks, Mask, Rect, Step }
 import ./plain { Area, Grid }
+import ./samples { rect_of }
 import ./scene { height, width }
 
 // This is many times what it takes, so that a busy machine passes.
@@ -15,9 +16,7 @@ const areas = [
   Area { left: 4097, top: -1, width: 9000, height: 2561 },
 ]
 
-fn within(area: Area, take step: Step) -> Step {
-  :within(Rect { left: area.left, top: area.top, width: area.width, height: area.height }, step)
-}
+fn within(area: Area, take step: Step) -> Step { :within(rect_of(area), step) }
 
 fn main() {
   gray = scene.whiskered_gray()

@@ -3,6 +3,7 @@
 
 import cutout { Brush, Mask }
 import ./plain { Grid }
+import ./samples { bounds_of }
 import ./studio { height, width }
 
 fn main() {
@@ -37,8 +38,7 @@ fn main() {
     changes += Int(is_product != rough.pixels[at])
   }
 
-  bounds = cleaned.bounds.map(it => (it.left, it.top, Int(it.width), Int(it.height)))
-  if bounds != expected.bounds() { panic("the bounds are wrong") }
+  if cleaned.bounds != bounds_of(expected) { panic("the bounds are wrong") }
   if cleaned.changed.count() != changes { panic("the count of changes is wrong") }
   Console.print("{changes} pixels were changed")
 }

@@ -15,8 +15,8 @@ pub fn Grid.is_in_frame(self, x: Int, y: Int) -> Bool { 0 <= x < @width and 0 <=
 
 pub fn Grid.get(self, x: Int, y: Int) -> Bool { @is_in_frame(x, y) and @pixels[y * @width + x] }
 
-// Returns the left, top, width and height of the product.
-pub fn Grid.bounds(self) -> (Int, Int, Int, Int)? {
+// The smallest area that holds the product.
+pub fn Grid.bounds(self) -> Area? {
   var left = @width, top = @height, right = -1, bottom = -1
   for y in 0..@height {
     for x in 0..@width {
@@ -27,7 +27,8 @@ pub fn Grid.bounds(self) -> (Int, Int, Int, Int)? {
     }
   }
 
-  if right < 0 { none } else { (left, top, right - left + 1, bottom - top + 1) }
+  if right < 0 { return none }
+  Area { left, top, width: right - left + 1, height: bottom - top + 1 }
 }
 
 // A brush is a list of these.

@@ -3,7 +3,7 @@
 import random
 import ../cutout { Brush, Marks, Step }
 import ./plain { Grid, Offset }
-import ./samples { any_area, any_brush, any_limit, marks_for, packed }
+import ./samples { any_area, any_brush, any_limit, bounds_of, marks_for, packed }
 
 // Returns a step, and the same one for the plain version.
 pub fn any_step(edit rng: random.Rng) -> (Step, plain.Step) {
@@ -53,9 +53,8 @@ pub fn first_mistake(
 
   expected = plain.clean(rough, steps.map(pair => pair.1), keep, exclude)
   changed = Grid(rough.width, rough.height, (x, y) => expected.get(x, y) != rough.get(x, y))
-  bounds = cleaned.bounds.map(it => (it.left, it.top, Int(it.width), Int(it.height)))
   if cleaned.mask != packed(expected) { return "the mask" }
   if cleaned.changed != packed(changed) { return "the changes" }
-  if bounds != expected.bounds() { return "the bounds" }
+  if cleaned.bounds != bounds_of(expected) { return "the bounds" }
   none
 }

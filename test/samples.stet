@@ -85,6 +85,13 @@ pub fn packed(grid: Grid) -> Mask {
   mask
 }
 
+pub fn rect_of(area: plain.Area) -> Rect {
+  Rect { left: area.left, top: area.top, width: area.width, height: area.height }
+}
+
+// The plain version's bounds, in the form that the package gives them.
+pub fn bounds_of(grid: Grid) -> Rect? { grid.bounds().map(rect_of) }
+
 // Returns a brush, and the offsets that it should stand for.
 pub fn any_brush(edit rng: random.Rng) -> (Brush, List<Offset>) {
   radius = rng.below(6)

@@ -1,11 +1,10 @@
 // Rough masks like those of a studio's batch, for large_studio.stet and bench/batch.stet.
 
 import random
+import ./plain { Area }
 
 pub const width = 8688
 pub const height = 5792
-
-pub data Area { left: Int, top: Int, width: Int, height: Int }
 
 // Returns a byte for each pixel of a mug, which covers a fifth to a half of the frame as `photo`
 // goes from 0 to 3. It has a ragged outline, a dozen cracks, and 20,000 specks and pinholes.
