@@ -1,6 +1,7 @@
 // Times each use of a square brush that's far larger than the mask.
 
 import cutout { Brush, Mask }
+import ./comparison { check_time }
 
 const time_limit = 1s
 
@@ -10,8 +11,7 @@ fn check<E>(name: Str, expected: Str, work: fn() -> Mask fails E) fails E {
   elapsed = Clock.monotonic() - start
 
   if answer.text() != expected { panic("{name} gave\n{answer}") }
-  if elapsed > time_limit { panic("{name} took {elapsed}") }
-  Console.print("{name} took {elapsed}")
+  check_time(name, elapsed, time_limit)
 }
 
 fn main() {

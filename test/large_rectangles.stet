@@ -1,13 +1,11 @@
 // Does steps in rectangles of a mask of fifty megapixels, and compares each pixel with the plain
 // version's.
 
-import cutout { Brush, Marks, Mask, Rect, Step }
+import cutout { Brush, Marks, Mask, Step }
+import ./comparison { check_result, check_time, grid_of_gray, marks_over }
 import ./plain { Area, Grid }
 import ./samples { rect_of }
 import ./scene { height, width }
-
-// This is many times what it takes, so that a busy machine passes.
-const time_limit = 2s
 
 // The first one's edge runs along the ring's rim, through many whiskers.
 const areas = [
@@ -20,8 +18,8 @@ fn within(area: Area, take step: Step) -> Step { :within(rect_of(area), step) }
 
 fn main() {
   gray = scene.whiskered_gray()
-  var keep = Mask.new(width, height)
-  keep.fill(Rect { left: 1000, top: 2000, width: 1500, height: 300 })
+  rough = grid_of_gray(width, height, gray)
+  (keep, plain_keep) = marks_over(Area { left: 1000, top: 2000, width: 1500, height: 300 }, rough)
 
   start = Clock.monotonic()
   cleaned = cutout.clean(
@@ -38,23 +36,17 @@ fn main() {
   elapsed = Clock.monotonic() - start
 
   expected = plain.clean(
-    Grid { width, height, pixels: gray.map(level => level >= 128) },
+    rough,
     [
       :within(areas[0], :trim_whiskers(plain.disk(2), 200)),
       :within(areas[1], :close_cracks(plain.disk(2))),
       :fill_holes(100),
       :within(areas[2], :remove_specks(64)),
     ],
-    Grid(width, height, (x, y) => 1000 <= x < 2500 and 2000 <= y < 2300),
+    plain_keep,
     Grid(width, height, (_, _) => false),
   )
 
-  for y in 0..height {
-    for x in 0..width {
-      if cleaned.mask.get(x, y) != expected.get(x, y) { panic("pixel {x}, {y} is wrong") }
-    }
-  }
-
-  if elapsed > time_limit { panic("cleaning took {elapsed}") }
-  Console.print("{cleaned.changed.count()} pixels were changed in {elapsed}")
+  check_result("the ring", cleaned, rough, expected)
+  check_time("cleaning", elapsed, limit: 2s)
 }

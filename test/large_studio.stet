@@ -2,8 +2,8 @@
 // large.stet it has no marks, so its last two steps share a sweep.
 
 import cutout { Brush, Mask }
+import ./comparison { check_result, grid_of_gray }
 import ./plain { Grid }
-import ./samples { bounds_of }
 import ./studio { height, width }
 
 fn main() {
@@ -16,7 +16,7 @@ fn main() {
     :grow(Brush.disk(2)),
   ])
 
-  rough = Grid { width, height, pixels: gray.map(level => level >= 128) }
+  rough = grid_of_gray(width, height, gray)
   unmarked = Grid(width, height, (_, _) => false)
   recipe: List<plain.Step> = [
     :remove_specks(100),
@@ -26,19 +26,5 @@ fn main() {
     :grow(plain.disk(2)),
   ]
 
-  expected = plain.clean(rough, recipe, unmarked, unmarked)
-  bits = cleaned.mask.to_bits()
-  var changes = 0
-  for at, is_product in expected.pixels {
-    // The width is a whole number of bytes.
-    if ((bits[at / 8] >> (7 - at % 8)) & 1 == 1) != is_product {
-      panic("pixel {at % width}, {at / width} is wrong")
-    }
-
-    changes += Int(is_product != rough.pixels[at])
-  }
-
-  if cleaned.bounds != bounds_of(expected) { panic("the bounds are wrong") }
-  if cleaned.changed.count() != changes { panic("the count of changes is wrong") }
-  Console.print("{changes} pixels were changed")
+  check_result("the mug", cleaned, rough, plain.clean(rough, recipe, unmarked, unmarked))
 }
