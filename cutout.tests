@@ -1,8 +1,39 @@
+// Tests of what callers use, by subject. The modules in src/ have their own.
+
 import random
 import ./test/drawings { dots, drawn, threaded_block }
 import ./test/plain { Grid }
 import ./test/recipes { any_step }
 import ./test/samples { any_grid, banded_grid, grid_of_size, packed, tall_grid }
+
+// --- Helpers ---
+
+const two_threads = "........... ....###.... .#########. ....###.... ..........."
+
+const forked_whisker = ".............. .###..######.. .#####........ .###..###..... .............."
+
+const grow_by_one = Step.grow(Brush.square(1))
+
+fn trim_under(under: Size) -> Step { :trim_whiskers(Brush.square(1), under) }
+
+fn within(left: Int, top: Int, width: Side, height: Side, take step: Step) -> Step {
+  :within(Rect { left, top, width, height }, step)
+}
+
+fn expect_plain_result(edit rng: random.Rng, rough: Grid, is_marked: Bool) {
+  steps = List.filled_by(rng.between(if is_marked { 1 } else { 2 }, 4), _ => any_step(edit rng))
+  expect recipes.first_mistake(edit rng, rough, steps, is_marked) is none
+}
+
+// Returns a brush's side, and one for the plain version. Half are so long that no machine could do
+// work that goes by their length, and then the plain version's just reaches past the mask.
+fn any_brush_side(edit rng: random.Rng, mask_side: Int) -> (Side, Int) {
+  if rng.chance(0.5) { return (rng.between(1 << 50, 1 << 56), 2 * mask_side + 1) }
+  side = rng.between(1, 2 * mask_side + 2)
+  (side, side)
+}
+
+// --- Results and failures ---
 
 test "a recipe returns the cleaned mask, its bounds and the changed pixels" {
   rough = drawn("#..... ..###. ..#.#. ..###.")
@@ -17,6 +48,21 @@ test "an empty recipe changes nothing, and an empty result has no bounds" {
   expect clean(drawn("#."), [:remove_specks(under: 2)]).bounds is none
 }
 
+test "marks of another size are refused" {
+  other = each(Mask.new(3, 2), Mask.new(2, 3))
+  expect clean(Mask.new(2, 2), [], Marks { keep: other }) fails :keep
+  expect clean(Mask.new(2, 2), [], Marks { exclude: other }) fails :exclude
+}
+
+test "each failure says what's wrong" {
+  expect "{MisfitMarks.keep}" == "the keep marks aren't the same size as the mask"
+  expect "{EmptyBrush {}}" == "a brush needs at least one pixel"
+  expect "{BadPixels.wrong_size(3, 2, 4)}" == "3 bytes aren't a picture of 2 by 4"
+  expect "{BadPixels.bad_character(2, 4)}" == "pixel 2 of row 4 isn't '#' or '.'"
+}
+
+// --- Marks ---
+
 test "a marked pixel stays as it came, even where the marks disagree with it or each other" {
   rough = drawn("#.#.#.#.")
   marks = Marks { keep: drawn("####...."), exclude: drawn("..####..") }
@@ -30,74 +76,14 @@ test "a later step doesn't build on a change to a marked pixel" {
   expect cleaned.mask == drawn("##...")
 }
 
+// --- Brushes ---
+
 test "shrinking with a brush that's drawn off center adds no stripe along the frame" {
   step = Step.shrink(Brush.from_mask(drawn("##... ##... ..... ..... .....")))
   expect clean(Mask.new(6, 5), [step]).bounds is none
 
   cleaned = clean(drawn("...... ..##.. ..##.. ...... ......"), [step])
   expect cleaned.mask == drawn("...... ...... ...... ....#. ......")
-}
-
-test "no recipe makes product out of nothing" (seed: u64) {
-  var rng = random.new(seed)
-  blank = Mask.new(rng.between(1, 130), rng.between(1, 9))
-  recipe = List.filled_by(rng.between(1, 4), _ => any_step(edit rng).0)
-  expect clean(blank, recipe).bounds is none
-}
-
-test "marks of another size are refused" {
-  other = each(Mask.new(3, 2), Mask.new(2, 3))
-  expect clean(Mask.new(2, 2), [], Marks { keep: other }) fails :keep
-  expect clean(Mask.new(2, 2), [], Marks { exclude: other }) fails :exclude
-}
-
-fn expect_plain_result(edit rng: random.Rng, rough: Grid, is_marked: Bool) {
-  steps = List.filled_by(rng.between(if is_marked { 1 } else { 2 }, 4), _ => any_step(edit rng))
-  expect recipes.first_mistake(edit rng, rough, steps, is_marked) is none
-}
-
-test "any recipe matches the same one done pixel by pixel" (seed: u64) {
-  var rng = random.new(seed)
-  rough = any_grid(edit rng)
-  expect_plain_result(edit rng, rough, is_marked: true)
-}
-
-test "any recipe without marks matches the same one done pixel by pixel" (seed: u64) {
-  var rng = random.new(seed)
-  rough = any_grid(edit rng)
-  expect_plain_result(edit rng, rough, is_marked: false)
-}
-
-// These masks are thin, to keep the plain version quick. test/drawn_recipes.stet has some that are
-// tall and wide at once.
-test "any recipe matches on a mask of several bands" (seed: u64, is_marked: Bool) {
-  var rng = random.new(seed)
-  width = [1, 5, 12, 66][rng.below(4)]
-  rough = tall_grid(edit rng, width)
-  expect_plain_result(edit rng, rough, is_marked)
-}
-
-test "any recipe matches on a mask of several tiles" (seed: u64, is_marked: Bool) {
-  var rng = random.new(seed)
-  (width, height) = ([1537, 1793, 1857, 3600][rng.below(4)], rng.between(1, 6))
-  rough = grid_of_size(edit rng, width, height)
-  expect_plain_result(edit rng, rough, is_marked)
-}
-
-test "any recipe matches on a mask that's shared among cores" (seed: u64, is_marked: Bool) {
-  set_time_limit(120s)
-  var rng = random.new(seed)
-  height = rng.between(16_384, 16_700)
-  rough = banded_grid(edit rng, 3, height)
-  expect_plain_result(edit rng, rough, is_marked)
-}
-
-// Returns a brush's side, and one for the plain version. Half are so long that no machine could do
-// work that goes by their length, and then the plain version's just reaches past the mask.
-fn any_brush_side(edit rng: random.Rng, mask_side: Int) -> (Side, Int) {
-  if rng.chance(0.5) { return (rng.between(1 << 50, 1 << 56), 2 * mask_side + 1) }
-  side = rng.between(1, 2 * mask_side + 2)
-  (side, side)
 }
 
 test "a rectangular brush of any size takes work that goes by the mask's" (seed: u64) {
@@ -122,7 +108,7 @@ test "a rectangular brush of any size takes work that goes by the mask's" (seed:
   }
 }
 
-fn trim_under(under: Size) -> Step { :trim_whiskers(Brush.square(1), under) }
+// --- Trimming: which thin parts go ---
 
 test "a thread that's under the limit is trimmed" {
   rough = drawn(threaded_block)
@@ -134,14 +120,6 @@ test "a thread that's under the limit is trimmed" {
   expect cleaned.changed == thread
   expect cleaned.bounds == Rect { left: 1, top: 1, width: 4, height: 3 }
   expect clean(rough, [trim_under(3)]).mask == rough
-}
-
-test "a dab of either kind saves a whole thread, and one beside it doesn't" {
-  rough = drawn(threaded_block)
-  expect clean(rough, [trim_under(4)], Marks { keep: dots(rough, [(7, 2)]) }).mask == rough
-  expect clean(rough, [trim_under(4)], Marks { exclude: dots(rough, [(6, 2)]) }).mask == rough
-  expect clean(rough, [trim_under(4)], Marks { keep: dots(rough, [(4, 2), (8, 2)]) }).changed
-    == dots(rough, [(5, 2), (6, 2), (7, 2)])
 }
 
 test "trimming leaves a link and a loose hair" {
@@ -183,14 +161,6 @@ test "a cropped body has roots, and a thread that reaches the frame stays" {
   expect clean(rough, [trim_under(100)]).changed == dots(rough, [(6, 1), (6, 2)])
 }
 
-test "trimming lays a brush as it's drawn, anywhere on its canvas" {
-  rough = drawn("..... .##.. .##.. .....")
-  (side, left, top) = each((2, 0, 0), (9, 0, 0), (9, 7, 0), (9, 0, 7), (9, 7, 7))
-  canvas = dots(Mask.new(side, side), [(left, top), (left, top + 1), (left + 1, top + 1)])
-  expect clean(rough, [:trim_whiskers(Brush.from_mask(canvas), under: 2)]).changed
-    == dots(rough, [(2, 1)])
-}
-
 test "a slanting thread across two words and two bands is trimmed, unless it's a link" {
   var rough = Mask.new(300, 600)
   rough.fill(Rect { left: 10, top: 200, width: 50, height: 50 })
@@ -207,12 +177,32 @@ test "a slanting thread across two words and two bands is trimmed, unless it's a
   expect clean(rough, [:trim_whiskers(square, under: each(0, 20, 21, 1 << 56))]).mask == rough
 }
 
+test "a dab of either kind saves a whole thread, and one beside it doesn't" {
+  rough = drawn(threaded_block)
+  expect clean(rough, [trim_under(4)], Marks { keep: dots(rough, [(7, 2)]) }).mask == rough
+  expect clean(rough, [trim_under(4)], Marks { exclude: dots(rough, [(6, 2)]) }).mask == rough
+  expect clean(rough, [trim_under(4)], Marks { keep: dots(rough, [(4, 2), (8, 2)]) }).changed
+    == dots(rough, [(5, 2), (6, 2), (7, 2)])
+}
+
+// --- Trimming: the brush's shape ---
+
+test "trimming lays a brush as it's drawn, anywhere on its canvas" {
+  rough = drawn("..... .##.. .##.. .....")
+  (side, left, top) = each((2, 0, 0), (9, 0, 0), (9, 7, 0), (9, 0, 7), (9, 7, 7))
+  canvas = dots(Mask.new(side, side), [(left, top), (left, top + 1), (left + 1, top + 1)])
+  expect clean(rough, [:trim_whiskers(Brush.from_mask(canvas), under: 2)]).changed
+    == dots(rough, [(2, 1)])
+}
+
 test "a round brush takes a box's corners for whiskers, unless they're dabbed" {
   rough = drawn("....... .#####. .#####. .#####. .......")
   step = Step.trim_whiskers(Brush.disk(1), under: 9)
   expect clean(rough, [step], Marks { keep: dots(rough, [(1, 1)]) }).changed
     == dots(rough, [(5, 1), (1, 3), (5, 3)])
 }
+
+// --- Trimming: small holes and the outline ---
 
 test "trimming leaves the product among pinholes, whatever the marks, so they can be filled" {
   pinholes = dots(Mask.new(11, 9), [(3, 3), (5, 3), (7, 3), (3, 5), (5, 5), (7, 5)])
@@ -249,20 +239,7 @@ test "a loop around a small hole is trimmed, since it has open background outsid
     == drawn("......... .###..... .###..... .###..... .###..... .###..... .........")
 }
 
-test "trimming sees the brush steps before it, and may come twice" (seed: u64, is_marked: Bool) {
-  var rng = random.new(seed)
-  (rough, shape, offsets) = samples.ragged_scene(edit rng)
-  under = samples.any_limit(edit rng)
-  trim = (Step.trim_whiskers(shape, under), plain.Step.trim_whiskers(offsets, under))
-  grow = (Step.grow(Brush.rectangle(1, 3)), plain.Step.grow(plain.offsets(1, 3, (_, _) => true)))
-  expect recipes.first_mistake(edit rng, rough, [trim, grow, trim], is_marked) is none
-}
-
-fn within(left: Int, top: Int, width: Side, height: Side, take step: Step) -> Step {
-  :within(Rect { left, top, width, height }, step)
-}
-
-const grow_by_one = Step.grow(Brush.square(1))
+// --- A step in a rectangle ---
 
 test "the README's bag loses its crack and keeps its mesh" {
   bag = drawn("###.########## ###.###.#.#.## ###.########## ###.###.#.#.## ##############")
@@ -303,8 +280,6 @@ test "a hole is measured whole, and a rectangle's edge doesn't open it" {
     == dots(rough, [(3, 1), (4, 4)])
 }
 
-const two_threads = "........... ....###.... .#########. ....###.... ..........."
-
 test "a whisker in a rectangle is trimmed, though its root is outside" {
   rough = drawn(two_threads)
   cleaned = clean(rough, [within(7, 2, 3, 1, trim_under(100))])
@@ -341,14 +316,14 @@ test "a rectangle may lie across two words and two bands" {
   expect clean(crack.inverted(), [step]).changed == filled
 }
 
+// --- A step in several rectangles ---
+
 test "a step with two rectangles changes only what's in both, and still cuts nothing" {
   rough = drawn(two_threads)
   expect clean(rough, [within(0, 0, 2, 5, within(1, 0, 9, 2, grow_by_one))]).changed
     == dots(rough, [(1, 1)])
   expect clean(rough, [within(0, 0, 9, 5, within(7, 0, 9, 5, trim_under(100)))]).mask == rough
 }
-
-const forked_whisker = ".............. .###..######.. .#####........ .###..###..... .............."
 
 test "two rectangles that would cut a fork's tip loose leave it whole, in either order" {
   rough = drawn(forked_whisker)
@@ -368,25 +343,6 @@ test "a branch in two rectangles is trimmed, though one of them alone would spar
   )
 
   expect clean(rough, [step]).changed == dots(rough, [(6, 3), (7, 3), (8, 3)])
-}
-
-test "any recipe with rectangles matches the plain version" (seed: u64, is_marked: Bool) {
-  var rng = random.new(seed)
-  rough = if rng.chance(0.2) { tall_grid(edit rng, 12) } else { any_grid(edit rng) }
-  steps = List.filled_by(rng.between(1, 4), _ => {
-    step = any_step(edit rng)
-    recipes.confined(edit rng, step, rough)
-  })
-
-  expect recipes.first_mistake(edit rng, rough, steps, is_marked) is none
-}
-
-test "trimming in rectangles matches on a ragged mask" (seed: u64, is_marked: Bool) {
-  var rng = random.new(seed)
-  (rough, shape, offsets) = samples.ragged_scene(edit rng)
-  trim = (Step.trim_whiskers(shape, under: 300), plain.Step.trim_whiskers(offsets, 300))
-  steps = List.filled_by(3, _ => recipes.confined(edit rng, trim, rough))
-  expect recipes.first_mistake(edit rng, rough, steps, is_marked) is none
 }
 
 test "trimming in several rectangles is the same as in their overlap" (seed: u64) {
@@ -413,9 +369,75 @@ test "trimming in several rectangles is the same as in their overlap" (seed: u64
   }
 }
 
-test "each failure says what's wrong" {
-  expect "{MisfitMarks.keep}" == "the keep marks aren't the same size as the mask"
-  expect "{EmptyBrush {}}" == "a brush needs at least one pixel"
-  expect "{BadPixels.wrong_size(3, 2, 4)}" == "3 bytes aren't a picture of 2 by 4"
-  expect "{BadPixels.bad_character(2, 4)}" == "pixel 2 of row 4 isn't '#' or '.'"
+// --- Generated recipes ---
+
+test "no recipe makes product out of nothing" (seed: u64) {
+  var rng = random.new(seed)
+  blank = Mask.new(rng.between(1, 130), rng.between(1, 9))
+  recipe = List.filled_by(rng.between(1, 4), _ => any_step(edit rng).0)
+  expect clean(blank, recipe).bounds is none
+}
+
+test "any recipe matches the same one done pixel by pixel" (seed: u64) {
+  var rng = random.new(seed)
+  rough = any_grid(edit rng)
+  expect_plain_result(edit rng, rough, is_marked: true)
+}
+
+test "any recipe without marks matches the same one done pixel by pixel" (seed: u64) {
+  var rng = random.new(seed)
+  rough = any_grid(edit rng)
+  expect_plain_result(edit rng, rough, is_marked: false)
+}
+
+// These masks are thin, to keep the plain version quick. test/drawn_recipes.stet has some that are
+// tall and wide at once.
+test "any recipe matches on a mask of several bands" (seed: u64, is_marked: Bool) {
+  var rng = random.new(seed)
+  width = [1, 5, 12, 66][rng.below(4)]
+  rough = tall_grid(edit rng, width)
+  expect_plain_result(edit rng, rough, is_marked)
+}
+
+test "any recipe matches on a mask of several tiles" (seed: u64, is_marked: Bool) {
+  var rng = random.new(seed)
+  (width, height) = ([1537, 1793, 1857, 3600][rng.below(4)], rng.between(1, 6))
+  rough = grid_of_size(edit rng, width, height)
+  expect_plain_result(edit rng, rough, is_marked)
+}
+
+test "any recipe matches on a mask that's shared among cores" (seed: u64, is_marked: Bool) {
+  set_time_limit(120s)
+  var rng = random.new(seed)
+  height = rng.between(16_384, 16_700)
+  rough = banded_grid(edit rng, 3, height)
+  expect_plain_result(edit rng, rough, is_marked)
+}
+
+test "trimming sees the brush steps before it, and may come twice" (seed: u64, is_marked: Bool) {
+  var rng = random.new(seed)
+  (rough, shape, offsets) = samples.ragged_scene(edit rng)
+  under = samples.any_limit(edit rng)
+  trim = (Step.trim_whiskers(shape, under), plain.Step.trim_whiskers(offsets, under))
+  grow = (Step.grow(Brush.rectangle(1, 3)), plain.Step.grow(plain.offsets(1, 3, (_, _) => true)))
+  expect recipes.first_mistake(edit rng, rough, [trim, grow, trim], is_marked) is none
+}
+
+test "any recipe with rectangles matches the plain version" (seed: u64, is_marked: Bool) {
+  var rng = random.new(seed)
+  rough = if rng.chance(0.2) { tall_grid(edit rng, 12) } else { any_grid(edit rng) }
+  steps = List.filled_by(rng.between(1, 4), _ => {
+    step = any_step(edit rng)
+    recipes.confined(edit rng, step, rough)
+  })
+
+  expect recipes.first_mistake(edit rng, rough, steps, is_marked) is none
+}
+
+test "trimming in rectangles matches on a ragged mask" (seed: u64, is_marked: Bool) {
+  var rng = random.new(seed)
+  (rough, shape, offsets) = samples.ragged_scene(edit rng)
+  trim = (Step.trim_whiskers(shape, under: 300), plain.Step.trim_whiskers(offsets, 300))
+  steps = List.filled_by(3, _ => recipes.confined(edit rng, trim, rough))
+  expect recipes.first_mistake(edit rng, rough, steps, is_marked) is none
 }
