@@ -20,6 +20,12 @@ fn within(left: Int, top: Int, width: Side, height: Side, take step: Step) -> St
   :within(Rect { left, top, width, height }, step)
 }
 
+// A test that calls this runs with each rectangle as the outer one.
+fn in_either_order(a: Rect, b: Rect, take step: Step) -> Step {
+  (outer, inner) = each((a, b), (b, a))
+  :within(outer, :within(inner, step))
+}
+
 fn expect_plain_result(edit rng: random.Rng, rough: Grid, is_marked: Bool) {
   steps = List.filled_by(rng.between(if is_marked { 1 } else { 2 }, 4), _ => any_step(edit rng))
   expect recipes.first_mistake(edit rng, rough, steps, is_marked) is none
@@ -54,6 +60,11 @@ test "marks of another size are refused" {
   expect clean(Mask.new(2, 2), [], Marks { exclude: other }) fails :exclude
 }
 
+test "if both marks are of another size, the failure names the keep marks" {
+  other = Mask.new(3, 2)
+  expect clean(Mask.new(2, 2), [], Marks { keep: other, exclude: other }) fails :keep
+}
+
 test "each failure says what's wrong" {
   expect "{MisfitMarks.keep}" == "the keep marks aren't the same size as the mask"
   expect "{EmptyBrush {}}" == "a brush needs at least one pixel"
@@ -74,6 +85,27 @@ test "a later step doesn't build on a change to a marked pixel" {
   step = Step.grow(Brush.square(1))
   cleaned = clean(drawn("#...."), [step, step, step], Marks { exclude: drawn("..#..") })
   expect cleaned.mask == drawn("##...")
+}
+
+// --- Specks and holes ---
+
+test "a speck with an excluded pixel loses only the others" {
+  rough = drawn("..... .###. .....")
+  cleaned = clean(rough, [:remove_specks(under: 4)], Marks { exclude: dots(rough, [(2, 1)]) })
+  expect cleaned.changed == dots(rough, [(1, 1), (3, 1)])
+  expect cleaned.bounds == Rect { left: 2, top: 1, width: 1, height: 1 }
+}
+
+test "a hole with a kept pixel is filled only at the others" {
+  rough = drawn("##### #...# #####")
+  expect clean(rough, [:fill_holes(under: 4)], Marks { keep: dots(rough, [(2, 1)]) }).changed
+    == dots(rough, [(1, 1), (3, 1)])
+}
+
+test "an island doesn't count toward its hole's size" {
+  rough = drawn("##### #...# #.#.# #...# #####")
+  expect clean(rough, [:fill_holes(under: 9)]).mask.count() == 25
+  expect clean(rough, [:fill_holes(under: 8)]).mask == rough
 }
 
 // --- Brushes ---
@@ -137,6 +169,12 @@ test "trimming leaves a link and a loose hair" {
   expect cleaned.changed == dots(rough, [(10, 2), (11, 2)])
   expect thin_pixels(rough, Brush.square(1)).count() == 9
   expect thin_pixels(cleaned.mask, Brush.square(1)).count() == 7
+}
+
+test "lint on a thin strap stays with it" {
+  rough = drawn("........... .###.#.###. .#########. .###...###. ...........")
+  expect thin_pixels(rough, Brush.square(1)) == dots(rough, [(5, 1), (4, 2), (5, 2), (6, 2)])
+  expect clean(rough, [trim_under(100)]).mask == rough
 }
 
 test "a loop is trimmed only if its feet share a root, and it hasn't been filled" {
@@ -239,6 +277,31 @@ test "a loop around a small hole is trimmed, since it has open background outsid
     == drawn("......... .###..... .###..... .###..... .###..... .###..... .........")
 }
 
+test "a mesh that reaches the outline goes, unless it's dabbed" {
+  rough = Mask.from_text("""
+    .............
+    .###########.
+    .###########.
+    .###########.
+    .####.#.####.
+    .###########.
+    .............
+    """)
+
+  expect clean(rough, [trim_under(100)]).changed == dots(rough, [(6, 4), (5, 5), (6, 5), (7, 5)])
+  expect clean(rough, [trim_under(100)], Marks { keep: dots(rough, [(6, 4)]) }).mask == rough
+}
+
+test "open background that meets a thin part at just a corner doesn't expose it" {
+  rough = drawn("######## ######## ##..#### ###.#### #.######")
+  thin = dots(rough, [(2, 3)])
+  expect thin_pixels(rough, Brush.square(1)) == thin
+  expect clean(rough, [trim_under(100)]).mask == rough
+
+  // With this limit, the hole beside it isn't small.
+  expect clean(rough, [trim_under(3)]).changed == thin
+}
+
 // --- A step in a rectangle ---
 
 test "the README's bag loses its crack and keeps its mesh" {
@@ -323,6 +386,24 @@ test "a step with two rectangles changes only what's in both, and still cuts not
   expect clean(rough, [within(0, 0, 2, 5, within(1, 0, 9, 2, grow_by_one))]).changed
     == dots(rough, [(1, 1)])
   expect clean(rough, [within(0, 0, 9, 5, within(7, 0, 9, 5, trim_under(100)))]).mask == rough
+}
+
+test "rectangles that are side by side change nothing, and those that overlap change just that" {
+  rough = dots(Mask.new(5, 5), [(2, 2)])
+  first = Rect { left: 0, top: 0, width: 2, height: 5 }
+  beside = Rect { left: 2, top: 0, width: 3, height: 5 }
+  overlapping = Rect { left: 1, top: 0, width: 4, height: 5 }
+  expect clean(rough, [in_either_order(first, beside, grow_by_one)]).mask == rough
+  expect clean(rough, [in_either_order(first, overlapping, grow_by_one)]).changed
+    == dots(rough, [(1, 1), (1, 2), (1, 3)])
+}
+
+test "rectangles at the ends of Int change nothing, and don't panic" {
+  rough = dots(Mask.new(5, 5), [(2, 2)])
+  farthest = Rect { left: Int.max_value(), top: Int.max_value(), width: 5, height: 5 }
+  corner = each(0, Int.min_value(), Int.max_value())
+  other = Rect { left: corner, top: corner, width: 5, height: 5 }
+  expect clean(rough, [in_either_order(farthest, other, grow_by_one)]).mask == rough
 }
 
 test "two rectangles that would cut a fork's tip loose leave it whole, in either order" {
