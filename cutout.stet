@@ -3,13 +3,14 @@
 pub module
 
 import ./src/brush
-import ./src/brush_rules
 import ./src/mask
 import ./src/morphology
-import ./src/picture { Picture, picture_of }
-import ./src/rectangle_rules
+import ./src/picture { picture_of }
+import ./src/recipe_rules {
+  area_of, fits, is_marked, leaves_marked_pixels, may_change, outcome_of, pixel_by_pixel, restored,
+  trims, unconfined,
+}
 import ./src/rectangles
-import ./src/region_rules
 import ./src/regions
 import ./src/whisker_rules
 import ./src/whiskers
@@ -154,7 +155,7 @@ spec fn is_stencil_of(stencil: mask.Stencil?, marked: Mask?) -> Bool {
 
 // Does a step, or leaves it in the queue.
 fn start(step: Step, edit current: Mask, edit queue: morphology.Queue, marks: Marks) {
-  claim queue.outcome(current) == step.outcome((old queue).outcome(old current), marks)
+  claim queue.outcome(current) == outcome_of(step, (old queue).outcome(old current), marks)
 
   :within(area, inner) = step else {
     start_unconfined(step, edit current, edit queue, marks)
@@ -162,23 +163,23 @@ fn start(step: Step, edit current: Mask, edit queue: morphology.Queue, marks: Ma
   }
 
   queue.finish(edit current)
-  var unconfined = mask.duplicate(current)
-  start_unconfined(step, edit unconfined, edit queue, marks)
-  queue.finish(edit unconfined)
+  var after = mask.duplicate(current)
+  start_unconfined(step, edit after, edit queue, marks)
+  queue.finish(edit after)
 
   // Whether a whisker would come loose depends on all of the rectangles at once.
   inside = inner.overlap_with(area, current.width, current.height)
-  proof picture.is_picture_of(inside, step.area(current.width, current.height))
+  proof picture.is_picture_of(inside, area_of(step, current.width, current.height))
   current = if step.is_trimming() {
-    rectangles.confine_trimming(current, unconfined, inside)
+    rectangles.confine_trimming(current, after, inside)
   } else {
-    rectangles.confine(current, unconfined, inside)
+    rectangles.confine(current, after, inside)
   }
 }
 
 // The same, as if the step had no rectangles.
 fn start_unconfined(step: Step, edit current: Mask, edit queue: morphology.Queue, marks: Marks) {
-  claim queue.outcome(current) == step.unconfined((old queue).outcome(old current), marks)
+  claim queue.outcome(current) == unconfined(step, (old queue).outcome(old current), marks)
 
   match step {
     :grow(shape) => queue.add(edit current, :grow, shape)
@@ -204,7 +205,9 @@ fn start_unconfined(step: Step, edit current: Mask, edit queue: morphology.Queue
 fn Step.overlap_with(self, area: Rect, width: Side, height: Side) -> Mask {
   claim result.width == width, result.height == height
   claim every x in 0..width {
-    every y in 0..height { result.has(x, y) == (area.has(x, y) and @may_change(x, y)) }
+    every y in 0..height {
+      result.has(x, y) == (area.has(x, y) and may_change(self, x, y))
+    }
   }
 
   :within(other, inner) = self else return rectangles.pixels_of(area, width, height)
@@ -212,93 +215,7 @@ fn Step.overlap_with(self, area: Rect, width: Side, height: Side) -> Mask {
 }
 
 fn Step.is_trimming(self) -> Bool {
-  claim result == @trims()
+  claim result == trims(self)
 
   if self is :within(_, step) { step.is_trimming() } else { self is :trim_whiskers(..) }
-}
-
-// A recipe done pixel by pixel. Marked pixels are put back after each step.
-internal spec fn pixel_by_pixel(rough: Picture, recipe: [Step], marks: Marks) -> Picture {
-  claim result.width == rough.width and result.height == rough.height
-
-  last = recipe.last() else return rough
-  restored(
-    last.outcome(pixel_by_pixel(rough, recipe[..recipe.size - 1], marks), marks),
-    rough,
-    marks,
-  )
-}
-
-internal spec fn Step.outcome(self, before: Picture, marks: Marks) -> Picture {
-  claim result.width == before.width and result.height == before.height
-
-  after = @unconfined(before, marks)
-  if self is not :within(..) { return after }
-
-  area = @area(before.width, before.height)
-  if @trims() {
-    rectangle_rules.ConfinedTrim { before, after, area }.outcome()
-  } else {
-    rectangle_rules.confined(before, after, area)
-  }
-}
-
-// The outcome that the step would have with no rectangles.
-internal spec fn Step.unconfined(self, before: Picture, marks: Marks) -> Picture {
-  claim result.width == before.width and result.height == before.height
-
-  match self {
-    :grow(shape) => brush_rules.grown(before, shape)
-    :shrink(shape) => brush_rules.shrunk(before, shape)
-    :close_cracks(shape) => brush_rules.closed(before, shape)
-    :remove_specks(under) => region_rules.without_specks(before, under, marks.keep)
-    :fill_holes(under) => region_rules.with_holes_filled(before, under, marks.exclude)
-    :trim_whiskers(shape, under) =>
-      whisker_rules.trimmed(before, shape, under, marks.keep, marks.exclude)
-    :within(_, step) => step.unconfined(before, marks)
-  }
-}
-
-// The pixels of a frame that are in all of the step's rectangles.
-internal spec fn Step.area(self, width: Int, height: Int) -> Picture {
-  picture.drawn(width, height, (x, y) => @may_change(x, y))
-}
-
-spec fn Step.may_change(self, x: Int, y: Int) -> Bool {
-  if self is :within(area, step) { area.has(x, y) and step.may_change(x, y) } else { true }
-}
-
-internal spec fn Step.trims(self) -> Bool {
-  match self {
-    :trim_whiskers(..) => true
-    :within(_, step) => step.trims()
-    :grow(_) | :shrink(_) | :close_cracks(_) | :remove_specks(_) | :fill_holes(_) => false
-  }
-}
-
-spec fn restored(proposed: Picture, rough: Picture, marks: Marks) -> Picture {
-  picture.drawn(rough.width, rough.height, (x, y) => if is_marked(marks, x, y) {
-    rough.has(x, y)
-  } else {
-    proposed.has(x, y)
-  })
-}
-
-spec fn fits(marked: Mask?, rough: Mask) -> Bool {
-  if marked is some(area) {
-    area.width == rough.width and area.height == rough.height
-  } else {
-    true
-  }
-}
-
-spec fn is_marked(marks: Marks, x: Int, y: Int) -> Bool {
-  (marks.keep is some(kept) and kept.has(x, y))
-    or (marks.exclude is some(excluded) and excluded.has(x, y))
-}
-
-spec fn leaves_marked_pixels(cleaned: Mask, rough: Mask, marks: Marks) -> Bool {
-  every x: Int, y: Int {
-    if is_marked(marks, x, y) { cleaned.get(x, y) == rough.get(x, y) }
-  }
 }

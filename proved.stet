@@ -1,12 +1,13 @@
 // Harm that must never happen, in a retoucher's terms. `clean` is proved to follow the rules in
-// src/brush_rules.stet, src/region_rules.stet, src/whisker_rules.stet and src/rectangle_rules.stet,
-// so these are a check on the rules themselves.
+// src/recipe_rules.stet and the files that it imports, so these are a check on the rules
+// themselves.
 
-import ./cutout { Marks, Step, pixel_by_pixel }
+import ./cutout { Marks, Step }
 import ./src/brush { Brush, touches_something }
 import ./src/brush_rules { closed, grown, is_stamped, shrunk }
 import ./src/mask { Mask, Rect }
 import ./src/picture { Picture, Spot, drawn, same_pixels }
+import ./src/recipe_rules { area_of, outcome_of, pixel_by_pixel, trims, unconfined }
 import ./src/rectangle_rules { ConfinedTrim, confined }
 import ./src/region_rules {
   Task, has_no_repeats, keeps_pieces, pieces_of, with_holes_filled, without_specks,
@@ -235,7 +236,7 @@ pub proof fn nothing_changes_outside(rough: Picture, recipe: [Step], marks: Mark
 
 // Trimming judges its whiskers by the overlap of its rectangles, and not by one after another. So
 // `only_the_overlap_counts` is what says how a further rectangle bears on such a step.
-spec fn is_confined_trimming(step: Step) -> Bool { step.trims() and step is :within(..) }
+spec fn is_confined_trimming(step: Step) -> Bool { trims(step) and step is :within(..) }
 
 // Inside its rectangle, a step does what it would with none, unless that's trimming and would cut a
 // piece in two.
@@ -247,17 +248,17 @@ pub proof fn inside_is_as_usual(
   x: Int,
   y: Int,
 ) {
-  spec usual = step.outcome(picture, marks)
+  spec usual = outcome_of(step, picture, marks)
   spec inside = drawn(picture.width, picture.height, (u, v) => area.has(u, v))
 
   require area.has(x, y), not is_confined_trimming(step)
-  require not step.trims() or keeps_pieces(picture, confined(picture, usual, inside))
+  require not trims(step) or keeps_pieces(picture, confined(picture, usual, inside))
 
-  claim Step.within(area, step).outcome(picture, marks).has(x, y) == usual.has(x, y)
+  claim outcome_of(:within(area, step), picture, marks).has(x, y) == usual.has(x, y)
 
-  if step.trims() {
+  if trims(step) {
     spec trim = ConfinedTrim { before: picture, after: usual, area: inside }
-    same_pixels(inside, Step.within(area, step).area(picture.width, picture.height))
+    same_pixels(inside, area_of(:within(area, step), picture.width, picture.height))
     trimming_keeps_pieces(picture, step, marks)
     prove every spot: Spot { not rectangle_rules.is_loose(trim.stubs(), usual, spot) } by {
       rectangle_rules.nothing_is_loose(trim, spot)
@@ -275,13 +276,13 @@ pub proof fn rectangles_add_no_change(
   x: Int,
   y: Int,
 ) {
-  claim if step.unconfined(picture, marks).has(x, y) == picture.has(x, y) {
-    Step.within(area, step).outcome(picture, marks).has(x, y) == picture.has(x, y)
+  claim if unconfined(step, picture, marks).has(x, y) == picture.has(x, y) {
+    outcome_of(:within(area, step), picture, marks).has(x, y) == picture.has(x, y)
   }
 
-  claim if step.outcome(picture, marks).has(x, y) == picture.has(x, y)
+  claim if outcome_of(step, picture, marks).has(x, y) == picture.has(x, y)
       and not is_confined_trimming(step) {
-    Step.within(area, step).outcome(picture, marks).has(x, y) == picture.has(x, y)
+    outcome_of(:within(area, step), picture, marks).has(x, y) == picture.has(x, y)
   }
 }
 
@@ -299,11 +300,11 @@ pub proof fn only_the_overlap_counts(
     overlap.has(at.x, at.y) == (outer.has(at.x, at.y) and inner.has(at.x, at.y))
   }
 
-  claim Step.within(outer, :within(inner, step)).outcome(picture, marks)
-    == Step.within(overlap, step).outcome(picture, marks)
+  claim outcome_of(:within(outer, :within(inner, step)), picture, marks)
+    == outcome_of(:within(overlap, step), picture, marks)
 
-  spec both = Step.within(outer, :within(inner, step)).area(picture.width, picture.height)
-  spec one = Step.within(overlap, step).area(picture.width, picture.height)
+  spec both = area_of(:within(outer, :within(inner, step)), picture.width, picture.height)
+  spec one = area_of(:within(overlap, step), picture.width, picture.height)
   prove every x in 0..picture.width {
     every y in 0..picture.height { both.has(x, y) == one.has(x, y) }
   } by {
@@ -323,24 +324,26 @@ pub proof fn no_overlap_changes_nothing(
   marks: Marks,
 ) {
   require every at: Spot { not (outer.has(at.x, at.y) and inner.has(at.x, at.y)) }
-  claim Step.within(outer, :within(inner, step)).outcome(picture, marks) == picture
+  claim outcome_of(:within(outer, :within(inner, step)), picture, marks) == picture
 
   spec both = Step.within(outer, :within(inner, step))
-  prove every at: Spot { not both.area(picture.width, picture.height).has(at.x, at.y) }
+  prove every at: Spot {
+    not area_of(both, picture.width, picture.height).has(at.x, at.y)
+  }
 }
 
 // With any rectangles, trimming never adds a pixel, cuts a piece in two or removes a whole piece.
 pub proof fn trimming_keeps_pieces(picture: Picture, step: Step, marks: Marks) {
-  require step.trims()
-  claim keeps_pieces(picture, step.outcome(picture, marks))
-  claim keeps_pieces(picture, step.unconfined(picture, marks))
+  require trims(step)
+  claim keeps_pieces(picture, outcome_of(step, picture, marks))
+  claim keeps_pieces(picture, unconfined(step, picture, marks))
 
   if step is :within(_, inner) {
     trimming_keeps_pieces(picture, inner, marks)
     rectangle_rules.still_keeps_pieces(ConfinedTrim {
       before: picture,
-      after: inner.unconfined(picture, marks),
-      area: step.area(picture.width, picture.height),
+      after: unconfined(inner, picture, marks),
+      area: area_of(step, picture.width, picture.height),
     })
   } else if step is :trim_whiskers(brush, under) {
     spec trim = Trim { picture, brush, under, keep: marks.keep, exclude: marks.exclude }
