@@ -4,12 +4,17 @@ import ../test/drawings { drawn }
 import ../test/plain { Grid }
 import ../test/samples { any_area, any_grid, grid_of_size, packed, tall_grid }
 
+// The pixels of a frame that are in an area, which may be anywhere.
+fn pixels_in(area: Rect, width: Side, height: Side) -> Mask {
+  pixels_of(overlap(Rect { left: 0, top: 0, width, height }, area), width, height)
+}
+
 // Which pixels of a mask of 4 by 3 a rectangle lets a step change.
 fn reached(left: Int, top: Int, width: Side, height: Side) -> Mask {
   confine(
     Mask.new(4, 3),
     Mask.new(4, 3).inverted(),
-    pixels_of(Rect { left, top, width, height }, 4, 3),
+    pixels_in(Rect { left, top, width, height }, 4, 3),
   )
 }
 
@@ -34,7 +39,7 @@ test "confining matches the plain version" (seed: u64) {
   before = if rng.chance(0.2) { tall_grid(edit rng, 66) } else { any_grid(edit rng) }
   after = grid_of_size(edit rng, before.width, before.height)
   (area, plain_area) = any_area(edit rng, before)
-  expect confine(packed(before), packed(after), pixels_of(area, before.width, before.height))
+  expect confine(packed(before), packed(after), pixels_in(area, before.width, before.height))
     == packed(plain.confine(before, after, plain_area))
 }
 
@@ -43,7 +48,7 @@ fn trimmed_in(drawing: Str, start: Int, end: Int) -> Mask {
   before = drawn(drawing)
   after = whiskers.trim(before, Brush.square(1), 100, none, none)
   columns = Rect { left: start, top: 0, width: end - start, height: 99 }
-  confine_trimming(before, after, pixels_of(columns, before.width, before.height))
+  confine_trimming(before, after, pixels_in(columns, before.width, before.height))
 }
 
 const long_thread = ".......... .###...... .########. .###...... .........."
@@ -70,7 +75,7 @@ test "a loop may lose one foot, since it hangs by the other, but not both" {
 
   before = drawn(loop_on_bar)
   after = whiskers.trim(before, Brush.square(1), 100, none, none)
-  feet = pixels_of(Rect { left: 0, top: 2, width: 7, height: 1 }, 7, 7)
+  feet = pixels_in(Rect { left: 0, top: 2, width: 7, height: 1 }, 7, 7)
   expect confine_trimming(before, after, feet) == before
 }
 
@@ -79,7 +84,7 @@ fn expect_uncut(before: Grid, after: Grid, area: Rect, plain_area: plain.Area) {
   expect confine_trimming(
     packed(before),
     packed(after),
-    pixels_of(area, before.width, before.height),
+    pixels_in(area, before.width, before.height),
   ) == packed(expected)
 
   // No piece is cut, and a whisker is spared only if one would be.
