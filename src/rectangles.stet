@@ -12,8 +12,7 @@ import ./picture { Picture, Spot, picture_of, shows }
 import ./recipe
 import ./recipe_rules { area_of, may_change, outcome_of, trims, unconfined }
 import ./rectangle_rules { ConfinedTrim, is_loose }
-import ./selection { is_seeded, pieces_with }
-import ./whiskers { meets_product, pixels_meeting }
+import ./seeding { is_seeded, meets_product, pieces_with, pixels_meeting }
 
 // Does a step that has at least one rectangle.
 pub fn run_confined(take before: Mask, step: Step, marks: Marks) -> Mask {

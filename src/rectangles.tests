@@ -1,5 +1,6 @@
 import random
 import ./brush { Brush }
+import ./whiskers
 import ../test/drawings { drawn }
 import ../test/plain { Grid }
 import ../test/samples { any_area, any_grid, grid_of_size, packed, tall_grid }

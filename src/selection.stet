@@ -149,61 +149,6 @@ pub fn Selection.paint(self, edit target: Mask) {
   }
 }
 
-// Returns the source's pieces that have a seed. Each seed has to be one of the source's pixels.
-pub fn pieces_with(seeds: Mask, source: Mask) -> Mask {
-  proved require seeds.has_size_of(source)
-  proved require every spot: Spot {
-    if seeds.has(spot.x, spot.y) { source.has(spot.x, spot.y) }
-  }
-
-  claim result.has_size_of(source)
-  claim every spot: Spot {
-    result.has(spot.x, spot.y) == is_seeded(seeds, picture_of(source), spot)
-  }
-
-  claim terminates
-
-  spec pieces = pieces_of(picture_of(source))
-  var found = Mask.new(source.width, source.height), piece = Selection(source.width, source.height)
-  for y in 0..seeds.height {
-    invariant piece.mask.has_size_of(source) and has_found(found, seeds, source, 0, y)
-
-    for column, word in seeds.row(y) {
-      invariant piece.mask.has_size_of(source) and has_found(found, seeds, source, 64 * column, y)
-
-      loop {
-        invariant piece.mask.has_size_of(source) and has_found(found, seeds, source, 64 * column, y)
-        decreases room_in(found)
-
-        waiting = word & ~found.word(Place { column, y })
-        prove every x in 64 * column..64 * column + 64 {
-          is_set(waiting, x % 64) == (seeds.has(x, y) and not found.has(x, y))
-        }
-
-        if waiting == 0 { break }
-        x = 64 * column + waiting.trailing_zeros()
-        spec seed = Spot { x, y }
-        prove seeds.has(seed.x, seed.y)
-        spec before = found
-        piece.select_piece(source, x, y)
-        piece.paint(edit found)
-        prove every a: Spot, b: Spot {
-          if pieces.joins(seed, a) and pieces.joins(a, b) { pieces.joins(seed, b) }
-        } by {
-          region_rules.same_region(pieces, seed, a)
-        }
-
-        proof {
-          region_rules.joins_itself(pieces, seed)
-          less_room(before, found, seed.x, seed.y)
-        }
-      }
-    }
-  }
-
-  found
-}
-
 fn Selection.clear(edit self) {
   claim @mask.has_size_of(old @mask) and @unspread.is_empty()
   claim every spot: Spot { not @has(spot) }

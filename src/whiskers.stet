@@ -8,13 +8,13 @@ part proofs/whiskers
 
 import ./brush { Brush }
 import ./brush_rules { closed, is_stamped }
-import ./mask { Mask, Place, Rect, duplicate, less_room, room_in }
+import ./mask { Mask, Rect, duplicate, room_in }
 import ./morphology
 import ./picture { Picture, Spot, picture_of, shows }
 import ./region_rules { Task, is_one_piece, meet, pieces_of }
 import ./regions
-import ./rows
-import ./selection { Selection, is_seeded }
+import ./seeding { PieceFinder, are_seeds_in, is_seeded, meets_product, pixels_meeting }
+import ./selection { Selection }
 import ./whisker_rules { Trim, body_of, is_on_outline, roots_of, share_a_side, thin_of }
 
 // The product that the brush doesn't fit into is a crack in the background. Closing cracks lays the
@@ -82,19 +82,6 @@ fn specks_in(mask: Mask, under: Size, saving: Mask?) -> Mask {
   regions.remove_specks(duplicate(mask), under, saving).changes_from(mask)
 }
 
-// The mask's pixels that meet some of another's at a side or a corner.
-pub fn pixels_meeting(mask: Mask, other: Mask) -> Mask {
-  claim result.has_size_of(mask)
-  claim every spot: Spot {
-    result.has(spot.x, spot.y)
-      == (mask.has(spot.x, spot.y) and meets_product(picture_of(other), spot))
-  }
-
-  square = Brush.square(1)
-  proof square_reaches_neighbors(picture_of(other), square)
-  morphology.apply(duplicate(other), :grow, square).intersection(mask)
-}
-
 // The pixels that save their thin part: the marked ones, and the frame's outermost rows and
 // columns.
 fn saving_pixels(mask: Mask, keep: Mask?, exclude: Mask?) -> Mask {
@@ -124,101 +111,76 @@ fn saving_pixels(mask: Mask, keep: Mask?, exclude: Mask?) -> Mask {
 
 // Returns the thin parts that have a seed, some of the outline, and exactly one root.
 fn whiskers_from(seeds: Mask, thin: Mask, body: Mask, outline: Mask) -> Mask {
-  proved require seeds.has_size_of(thin), body.has_size_of(thin), outline.has_size_of(thin)
-  proved require every spot: Spot {
-    if seeds.has(spot.x, spot.y) { thin.has(spot.x, spot.y) }
-  }
-
+  proved require are_seeds_in(seeds, thin), body.has_size_of(thin), outline.has_size_of(thin)
   claim result.has_size_of(thin)
   claim every spot: Spot {
     result.has(spot.x, spot.y)
-      == (is_seeded(seeds, picture_of(thin), spot) and is_whisker(thin, body, outline, spot))
+      == (is_seeded(seeds, picture_of(thin), spot)
+        and is_exposed_with_one_root(thin, body, outline, spot))
   }
 
   claim terminates
 
-  var judge = Judge(thin)
-  for y in 0..seeds.height {
-    invariant judge.is_right(thin, body, outline) and judge.has_reached(seeds, thin, 0, y)
+  var finder = PieceFinder(seeds, thin), whiskers = Mask.new(thin.width, thin.height)
+  var roots = Selection(thin.width, thin.height), scratch = Selection(thin.width, thin.height)
+  while finder.select_next() is some(seed) {
+    invariant identical(finder.seeds, seeds) and identical(finder.source, thin)
+    invariant whiskers.has_size_of(thin)
+      and roots.mask.has_size_of(thin)
+      and scratch.mask.has_size_of(thin)
+    invariant every spot: Spot {
+      whiskers.has(spot.x, spot.y)
+        == (finder.found.has(spot.x, spot.y)
+          and is_exposed_with_one_root(thin, body, outline, spot))
+    }
 
-    for column, word in seeds.row(y) {
-      invariant judge.is_right(thin, body, outline)
-        and judge.has_reached(seeds, thin, 64 * column, y)
+    decreases room_in(finder.found)
 
-      loop {
-        invariant judge.is_right(thin, body, outline)
-          and judge.has_reached(seeds, thin, 64 * column, y)
-        decreases room_in(judge.judged)
-
-        waiting = word & ~judge.judged.word(Place { column, y })
-        prove every x in 64 * column..64 * column + 64 {
-          rows.is_set(waiting, x % 64) == (seeds.has(x, y) and not judge.judged.has(x, y))
-        }
-
-        if waiting == 0 { break }
-        x = 64 * column + waiting.trailing_zeros()
-        spec seed = Spot { x, y }
-        prove seeds.has(seed.x, seed.y)
-        spec before = judge.judged
-        judge.judge_part(thin, body, outline, x, y)
-        proof {
-          region_rules.joins_itself(pieces_of(picture_of(thin)), seed)
-          less_room(before, judge.judged, seed.x, seed.y)
-        }
-      }
+    piece = finder.piece
+    if hangs_off_outline(piece, body, outline, edit roots, edit scratch, proof_only(thin), seed) {
+      piece.paint(edit whiskers)
     }
   }
 
-  take judge.whiskers
+  whiskers
 }
 
-// The parts that have been judged so far, and the selections that each one reuses.
-type Judge {
-  judged: Mask,
-  whiskers: Mask,
+// Whether a thin part has some of the outline, and exactly one root. Its roots are selected afresh,
+// since a body pixel may meet several parts, and one part's roots mustn't be joined through
+// another's.
+fn hangs_off_outline(
   thin_part: Selection,
-  roots: Selection,
-  first_root: Selection,
-}
-
-fn Judge.new(thin: Mask) -> Judge {
-  (blank, empty) = (Mask.new(thin.width, thin.height), Selection(thin.width, thin.height))
-  Judge { judged: blank, whiskers: blank, thin_part: empty, roots: empty, first_root: empty }
-}
-
-// Judges the thin part that has pixel (x, y). Its roots are selected afresh, since a body pixel may
-// meet several parts, and one part's roots mustn't be joined through another's.
-fn Judge.judge_part(edit self, thin: Mask, body: Mask, outline: Mask, x: Size, y: Size) {
+  body: Mask,
+  outline: Mask,
+  edit roots: Selection,
+  edit scratch: Selection,
+  thin: ProofOnly<Mask>,
+  seed: ProofOnly<Spot>,
+) -> Bool {
   spec pieces = pieces_of(picture_of(thin))
-  spec seed = Spot { x, y }
 
-  proved require @is_right(thin, body, outline), thin.has(x, y)
-  claim @is_right(thin, body, outline)
+  proved require thin_part.mask.has_size_of(body), outline.has_size_of(body)
+  proved require roots.mask.has_size_of(body), scratch.mask.has_size_of(body)
+  proved require every spot: Spot { thin_part.has(spot) == pieces.joins(seed, spot) }
+  claim roots.mask.has_size_of(body), scratch.mask.has_size_of(body)
   claim every spot: Spot {
-    @judged.has(spot.x, spot.y) == ((old @judged).has(spot.x, spot.y) or pieces.joins(seed, spot))
+    if thin_part.has(spot) {
+      result == is_exposed_with_one_root(thin, body, outline, spot)
+    }
   }
 
-  @thin_part.select_piece(thin, x, y)
-  @thin_part.paint(edit @judged)
-  prove every a: Spot, b: Spot {
-    if pieces.joins(seed, a) and pieces.joins(a, b) { pieces.joins(seed, b) }
-  } by {
-    region_rules.same_region(pieces, seed, a)
-  }
+  proof any_pixel_is_seeded(thin_part, picture_of(thin), outline, seed)
+  if not thin_part.has_any_of(outline) { return false }
 
-  proof any_pixel_is_seeded(@thin_part, picture_of(thin), outline, seed)
-  if not @thin_part.has_any_of(outline) { return }
-
-  @roots.select_touching(body, @thin_part)
-  proof selects_roots(@roots, @thin_part, picture_of(thin), body, seed)
+  roots.select_touching(body, thin_part)
+  proof selects_roots(roots, thin_part, picture_of(thin), body, seed)
   prove every spot: Spot {
     if pieces.joins(seed, spot) {
-      has_one_root(picture_of(thin), picture_of(body), spot)
-        == is_one_piece(picture_of(@roots.mask))
+      has_one_root(picture_of(thin), picture_of(body), spot) == is_one_piece(picture_of(roots.mask))
     }
   } by {
     whisker_rules.same_roots(picture_of(thin), picture_of(body), seed, spot)
   }
 
-  if @roots.is_one_piece(edit @first_root) { @thin_part.paint(edit @whiskers) }
+  roots.is_one_piece(edit scratch)
 }

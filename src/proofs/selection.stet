@@ -73,26 +73,3 @@ proof fn words_settle_pixels(whole: Selection, some_of_it: Mask) {
     every place in whole.places { some_of_it.word(place) == whole.mask.word(place) }
   }
 }
-
-// Whether a pixel's piece has a seed.
-pub spec fn is_seeded(seeds: Mask, picture: Picture, spot: Spot) -> Bool {
-  any seed: Spot {
-    seeds.has(seed.x, seed.y) and pieces_of(picture).joins(seed, spot)
-  }
-}
-
-// Whether `found` is whole pieces that have a seed, with each seed that comes before pixel (x, y).
-spec fn has_found(found: Mask, seeds: Mask, source: Mask, x: Int, y: Int) -> Bool {
-  found.has_size_of(source)
-    and (every a: Spot, b: Spot {
-      if pieces_of(picture_of(source)).joins(a, b) and found.has(a.x, a.y) { found.has(b.x, b.y) }
-    })
-    and (every spot: Spot {
-      if found.has(spot.x, spot.y) { is_seeded(seeds, picture_of(source), spot) }
-    })
-    and every spot: Spot {
-      if seeds.has(spot.x, spot.y) and (spot.y < y or (spot.y == y and spot.x < x)) {
-        found.has(spot.x, spot.y)
-      }
-    }
-}

@@ -25,24 +25,9 @@ spec fn has_one_root(thin: Picture, body: Picture, spot: Spot) -> Bool {
   is_one_piece(roots_of(thin, body, spot))
 }
 
-spec fn is_whisker(thin: Mask, body: Mask, outline: Mask, spot: Spot) -> Bool {
+spec fn is_exposed_with_one_root(thin: Mask, body: Mask, outline: Mask, spot: Spot) -> Bool {
   is_seeded(outline, picture_of(thin), spot)
     and has_one_root(picture_of(thin), picture_of(body), spot)
-}
-
-pub spec fn meets_product(picture: Picture, spot: Spot) -> Bool {
-  opaque
-  any near: Spot { picture.has(near.x, near.y) and meet(spot, near) }
-}
-
-proof fn square_reaches_neighbors(picture: Picture, square: Brush) {
-  require every at: Spot {
-    square.has(at.x, at.y) == (at.x.abs() <= 1 and at.y.abs() <= 1)
-  }
-
-  claim every spot: Spot {
-    is_stamped(picture, square, spot.x, spot.y) == meets_product(picture, spot)
-  }
 }
 
 proof fn cross_reaches_outline(picture: Picture, under: Int, open: Picture, cross: Brush) {
@@ -92,36 +77,6 @@ proof fn selects_roots(
       roots.has(Spot { x, y }) == roots_of(thin, picture_of(body), seed).has(x, y)
     }
   }
-}
-
-// Whether it has judged whole parts, and rightly.
-spec fn Judge.is_right(self, thin: Mask, body: Mask, outline: Mask) -> Bool {
-  @judged.has_size_of(thin)
-    and @whiskers.has_size_of(thin)
-    and @thin_part.mask.has_size_of(thin)
-    and @roots.mask.has_size_of(thin)
-    and @first_root.mask.has_size_of(thin)
-    and body.has_size_of(thin)
-    and outline.has_size_of(thin)
-    and (every a: Spot, b: Spot {
-      if pieces_of(picture_of(thin)).joins(a, b) and @judged.has(a.x, a.y) { @judged.has(b.x, b.y) }
-    })
-    and every spot: Spot {
-      @whiskers.has(spot.x, spot.y)
-        == (@judged.has(spot.x, spot.y) and is_whisker(thin, body, outline, spot))
-    }
-}
-
-// Whether it has judged only parts that have a seed, and each seed that comes before pixel (x, y).
-spec fn Judge.has_reached(self, seeds: Mask, thin: Mask, x: Int, y: Int) -> Bool {
-  (every spot: Spot {
-    if @judged.has(spot.x, spot.y) { is_seeded(seeds, picture_of(thin), spot) }
-  })
-    and every spot: Spot {
-      if seeds.has(spot.x, spot.y) and (spot.y < y or (spot.y == y and spot.x < x)) {
-        @judged.has(spot.x, spot.y)
-      }
-    }
 }
 
 // Whether a task takes as specks the thin parts that are small, unmarked and off the frame's edge.
