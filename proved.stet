@@ -112,7 +112,7 @@ proof fn patch_stays(task: Task, spots: [Spot]) {
   patch_is_joined(task, spots, spots.size)
   region_rules.counted(task, spots[0], spots)
   prove every spot in spots { task.flips(spot) == task.flips(spots[0]) } by {
-    region_rules.same_region(task, spots[0], spot)
+    region_rules.joined_pixels_agree(task, spots[0], spot)
   }
 }
 
@@ -223,7 +223,7 @@ pub proof fn meshes_stay_whole(trim: Trim, spot: Spot) {
 
   claim trim.outcome().has(spot.x, spot.y)
 
-  region_rules.same_regions(trim.parts(), pieces_of(trim.thin()), spot)
+  region_rules.tasks_share_regions(trim.parts(), pieces_of(trim.thin()), spot)
   prove not trim.is_exposed(spot)  // This is the condition that such a part fails.
 }
 

@@ -118,7 +118,7 @@ pub fn Brush.from_mask(shape: Mask) -> Brush fails EmptyBrush {
 
   if bars.is_empty() { fail EmptyBrush {} }
   prove bars_have(bars, 1, bars[0].left, bars[0].top)
-  of_thin_bars(bars)
+  of_flat_bars(bars)
 }
 
 // Makes a brush whose rows y and -y reach `reaches[y]` pixels to each side.
@@ -138,10 +138,10 @@ fn symmetric(reaches: [Size]) -> Brush {
     bars.push(Bar { left: -reach, top: y, width: 2 * reach + 1 })
   }
 
-  of_thin_bars(bars)
+  of_flat_bars(bars)
 }
 
-fn of_thin_bars(take bars: List<Bar>) -> Brush {
+fn of_flat_bars(take bars: List<Bar>) -> Brush {
   claim every at: Spot { result.has(at.x, at.y) == bars_have(bars, 1, at.x, at.y) }
 
   bars.sort_by(bar => -bar.width)

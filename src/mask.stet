@@ -36,7 +36,7 @@ pub Mask is Equal {
 
     if not @has_size_of(other) { return false }
     for number, band in @bands {
-      if not same_pixels(band, other.bands[number]) {
+      if not bands_are_equal(band, other.bands[number]) {
         proof pixels_settle_words(self, other, number)
         return false
       }
@@ -46,7 +46,7 @@ pub Mask is Equal {
   }
 }
 
-fn same_pixels(a: [u64], b: [u64]) -> Bool {
+fn bands_are_equal(a: [u64], b: [u64]) -> Bool {
   if a.size == b.size { a == b } else { a.all(word => word == 0) and b.all(word => word == 0) }
 }
 

@@ -204,13 +204,13 @@ fn stamp_bars(mask: Mask, brush: Brush, window: Rect) -> Mask {
 
   // Stamp only the bottom row of each bar, and then draw that upward to the bar's height.
   (stride, extra_rows) = (words_for(window.width), brush.bar_height - 1)
-  var words = stamp_thin_bars(mask, brush, Rect {
+  var words = stamp_flat_bars(mask, brush, Rect {
     ..window,
     top: window.top - extra_rows,
     height: window.height + extra_rows,
   })
 
-  spec thin = words
+  spec flat = words
   draw_upward(edit words, stride, extra_rows)
   prove every x in 0..window.width {
     every y in 0..window.height {
@@ -218,7 +218,7 @@ fn stamp_bars(mask: Mask, brush: Brush, window: Rect) -> Mask {
         == is_stamped(picture_of(mask), brush, window.left + x, window.top + y)
     }
   } by {
-    thin_bars_add_up(mask, brush, thin, stride, window.left, window.top - extra_rows, x, y)
+    flat_bars_add_up(mask, brush, flat, stride, window.left, window.top - extra_rows, x, y)
   }
 
   mask_of_rows(words, window.width, window.height)
@@ -247,16 +247,16 @@ fn copy_rows(words: [u64], stride: Side, first_y: Size, edit band: [u64]) {
   band.copy_from(words[first_y * stride..][..band.size])
 }
 
-// Returns the rows of a window, stamped as if each bar were only its top row.
-fn stamp_thin_bars(mask: Mask, brush: Brush, window: Rect) -> List<u64> {
-  claim has_thin_bars(result, mask, brush, window.left, window.top, window.width, window.height)
+// Returns the rows of a window, stamped as if each bar were flat, which is to say only its top row.
+fn stamp_flat_bars(mask: Mask, brush: Brush, window: Rect) -> List<u64> {
+  claim has_flat_bars(result, mask, brush, window.left, window.top, window.width, window.height)
 
   stride = words_for(window.width)
   rows_per_task = words_per_task.ceil_div(stride)
   var words = List.filled(stride * window.height, u64(0))
   edit all_words = words[..]
   parallel.each_index(window.height.ceil_div(rows_per_task), task => {
-    invariant has_thin_bars(
+    invariant has_flat_bars(
       all_words,
       mask,
       brush,
@@ -275,15 +275,15 @@ fn stamp_thin_bars(mask: Mask, brush: Brush, window: Rect) -> List<u64> {
       window.top + task * rows_per_task,
       window.width,
     )
-    proof more_thin_bars(before, all_words, mask, brush, window, task, rows_per_task)
+    proof more_flat_bars(before, all_words, mask, brush, window, task, rows_per_task)
   })
 
   words
 }
 
-// Fills `out` with rows that start at (left, top), as if each bar were only its top row.
+// Fills `out` with rows that start at (left, top), as if each bar were flat.
 simd fn stamp_rows(edit out: [u64], mask: Mask, brush: Brush, left: Int, top: Int, width: Side) {
-  claim has_thin_bars(out, mask, brush, left, top, width, out.size / words_for(width))
+  claim has_flat_bars(out, mask, brush, left, top, width, out.size / words_for(width))
   claim terminates
 
   stride = words_for(width)
@@ -313,7 +313,7 @@ inline fn stamp_row(
 
   require not bars.is_empty()
   claim every x in 0..width {
-    rows.has(row, x) == is_under_thin_bar(mask, bars, left + x, y)
+    rows.has(row, x) == is_under_flat_bar(mask, bars, left + x, y)
   }
 
   row.fill(0)
@@ -321,7 +321,7 @@ inline fn stamp_row(
   for done, bar in bars {
     invariant 1 <= width_to_go <= bars[0].width
     invariant every x in 0..width {
-      has_between(row, x, x + width_to_go) == is_under_thin_bar(mask, bars[..done], left + x, y)
+      has_between(row, x, x + width_to_go) == is_under_flat_bar(mask, bars[..done], left + x, y)
     }
 
     source_y = y - bar.top

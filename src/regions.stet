@@ -63,7 +63,7 @@ fn flip_small_regions(take mask: Mask, search: Search, spare: Mask?) -> Mask {
     prove every spot: Spot, head: Spot {
       if task.joins(spot, head) { task.flips(spot) == task.flips(head) }
     } by {
-      region_rules.same_region(task, spot, head)
+      region_rules.joined_pixels_agree(task, spot, head)
     }
   } else {
     mask = flip_by_union_find(mask, search, spare, task)

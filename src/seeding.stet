@@ -93,7 +93,7 @@ pub fn PieceFinder.select_next(edit self) -> ProofOnly<Spot>? {
   prove every a: Spot, b: Spot {
     if pieces.joins(seed, a) and pieces.joins(a, b) { pieces.joins(seed, b) }
   } by {
-    region_rules.same_region(pieces, seed, a)
+    region_rules.joined_pixels_agree(pieces, seed, a)
   }
 
   proof {

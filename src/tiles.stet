@@ -156,25 +156,25 @@ fn sweep_band(
   (row_count, tile_words) = (band.size / stride, 4 * layout.strip_words)
   var tile = List.filled(row_count.round_up(2) + 2 * layout.reach_y, blank_row)
   var next = List.filled(if stride > tile_words { tile.size } else { 0 }, blank_row)
-  var place = place_at(layout, 0)
-  load_tile(edit tile, band, halo, layout, place, scene)
+  var setup = setup_at(layout, 0)
+  load_tile(edit tile, band, halo, layout, setup, scene)
   loop {
-    invariant place.suits(layout) and tile.size == row_count.round_up(2) + 2 * layout.reach_y
+    invariant setup.suits(layout) and tile.size == row_count.round_up(2) + 2 * layout.reach_y
     invariant stride <= tile_words or next.size == tile.size
     invariant if is_set_up {
-      scene.is_tile(tile, layout, place.left, 0)
-        and scene.is_swept(band, 64 * place.left)
-        and scene.is_unswept(band, halo, layout, 64 * (place.left + 4))
+      scene.is_tile(tile, layout, setup.left, 0)
+        and scene.is_swept(band, 64 * setup.left)
+        and scene.is_unswept(band, halo, layout, 64 * (setup.left + 4))
     }
 
-    stamp_passes(edit tile, first_y - layout.reach_y, sweep.passes, layout, place, scene)
+    stamp_passes(edit tile, first_y - layout.reach_y, sweep.passes, layout, setup, scene)
 
     // Storing a tile overwrites the start of the next and its margin, so that one is loaded first.
-    left = place.left
+    left = setup.left
     is_last = left + tile_words >= stride
     if not is_last {
-      place = place_at(layout, left + tile_words)
-      load_tile(edit next, band, halo, layout, place, scene)
+      setup = setup_at(layout, left + tile_words)
+      load_tile(edit next, band, halo, layout, setup, scene)
     }
 
     spec before = band
@@ -194,16 +194,16 @@ fn stamp_passes(
   first_y: Int,
   passes: [Pass],
   layout: Layout,
-  place: Place,
+  setup: TileSetup,
   scene: ProofOnly<Scene>,
 ) {
-  spec is_set_up = scene.fits(layout) and scene.is_tile(old tile, layout, place.left, 0)
+  spec is_set_up = scene.fits(layout) and scene.is_tile(old tile, layout, setup.left, 0)
 
-  proved require place.suits(layout),
+  proved require setup.suits(layout),
     passes == scene.sweep.passes,
     first_y == scene.first_y - layout.reach_y
   claim if is_set_up and 2 * layout.reach_y <= tile.size {
-    scene.is_tile(tile[..tile.size - 2 * layout.reach_y], layout, place.left, passes.size)
+    scene.is_tile(tile[..tile.size - 2 * layout.reach_y], layout, setup.left, passes.size)
   }
 
   var row_count = tile.size, top = first_y
@@ -213,7 +213,7 @@ fn stamp_passes(
 
     var kept = [[all_ones; 8]; 4]
     proof filled_row(kept, true)
-    if pass.crops_after { transpose(place.in_frame, edit kept) }
+    if pass.crops_after { transpose(setup.in_frame, edit kept) }
     spec before = tile.first_items(max(row_count, 0))
     stamp(edit tile[..row_count], pass.column_counts, pass.inverts_after, kept)
 
@@ -227,13 +227,13 @@ fn stamp_passes(
     proof filled_row(blank_row, false)
     prove if is_set_up {
       every y in 0..row_count {
-        scene.is_row(tile[y], layout, place.left, count + 1, top + y)
+        scene.is_row(tile[y], layout, setup.left, count + 1, top + y)
       }
     } by {
       prove every y in 0..row_count {
-        scene.is_row(tile[y], layout, place.left, count + 1, top + y)
+        scene.is_row(tile[y], layout, setup.left, count + 1, top + y)
       } by {
-        passed_row(scene, before, tile[y], kept, layout, place, count, top - reach, y)
+        passed_row(scene, before, tile[y], kept, layout, setup, count, top - reach, y)
       }
     }
   }
@@ -241,9 +241,9 @@ fn stamp_passes(
 
 // A strip's vector is a ring. It starts with the words between its margins, then has its right
 // margin, and ends with its left one. `left` is the first strip's first word in a row of the mask.
-data Place { left: Size, left_margin: Vector, in_frame: [Vector; 4] }
+data TileSetup { left: Size, left_margin: Vector, in_frame: [Vector; 4] }
 
-fn place_at(layout: Layout, left: Size) -> Place {
+fn setup_at(layout: Layout, left: Size) -> TileSetup {
   claim result.left == left and result.suits(layout)
 
   var left_margin = [u64(0); 8], in_frame = blank_row
@@ -265,7 +265,7 @@ fn place_at(layout: Layout, left: Size) -> Place {
     }
   }
 
-  Place { left, left_margin, in_frame }
+  TileSetup { left, left_margin, in_frame }
 }
 
 // Loads a tile, from the top of the halo to its bottom.
@@ -274,27 +274,27 @@ fn load_tile(
   band: [u64],
   halo: Halo,
   layout: Layout,
-  place: Place,
+  setup: TileSetup,
   scene: ProofOnly<Scene>,
 ) {
-  spec is_set_up = scene.is_unswept(band, halo, layout, max(64 * place.left - 128, 0))
+  spec is_set_up = scene.is_unswept(band, halo, layout, max(64 * setup.left - 128, 0))
     and (old tile).size <= band_height + 2 * layout.reach_y
 
-  proved require place.suits(layout)
-  claim if is_set_up { scene.is_tile(tile, layout, place.left, 0) }
+  proved require setup.suits(layout)
+  claim if is_set_up { scene.is_tile(tile, layout, setup.left, 0) }
 
   stride = words_for(layout.width)
   band_start = layout.reach_y
   band_end = band_start + band.size / stride
   (start, end) = (band_start - halo.above.size / stride, band_end + halo.below.size / stride)
   tile[..start].fill(blank_row)
-  load_rows(edit tile[start..band_start], halo.above, layout, place)
-  load_rows(edit tile[band_start..band_end], band, layout, place)
-  load_rows(edit tile[band_end..end], halo.below, layout, place)
+  load_rows(edit tile[start..band_start], halo.above, layout, setup)
+  load_rows(edit tile[band_start..band_end], band, layout, setup)
+  load_rows(edit tile[band_end..end], halo.below, layout, setup)
   tile[end..].fill(blank_row)
   proof if is_set_up {
     spec top = scene.first_y - layout.reach_y
-    prove every y, row in tile { scene.is_row(row, layout, place.left, 0, top + y) } by {
+    prove every y, row in tile { scene.is_row(row, layout, setup.left, 0, top + y) } by {
       if y < start or y >= end { filled_row(row, false) }
     }
   }
@@ -303,23 +303,23 @@ fn load_tile(
 // A tile's row comes from the 8 words before its first, and at most 32 from there on.
 const window_words = 40
 
-simd fn load_rows(edit tile: [TileRow], words: [u64], layout: Layout, place: Place) {
-  proved require place.suits(layout)
-  claim every y, row in tile { is_loaded(row, words, y, layout, place.left) }
+simd fn load_rows(edit tile: [TileRow], words: [u64], layout: Layout, setup: TileSetup) {
+  proved require setup.suits(layout)
+  claim every y, row in tile { is_loaded(row, words, y, layout, setup.left) }
 
   stride = words_for(layout.width)
   step = layout.strip_words
   (left_margin, in_frame, flip) =
-    (place.left_margin, place.in_frame, flip_for(layout.inverts_first))
+    (setup.left_margin, setup.in_frame, flip_for(layout.inverts_first))
   for y in 0..tile.size {
-    invariant every done in 0..y { is_loaded(tile[done], words, done, layout, place.left) }
+    invariant every done in 0..y { is_loaded(tile[done], words, done, layout, setup.left) }
 
-    start = y * stride + place.left - 8
+    start = y * stride + setup.left - 8
     if 0 <= start <= words.size - window_words {
       for line in 1..5 { words.prefetch(start + 8 * stride + 8 * line) }
       window = words[start..start + window_words]
       load_row(edit tile[y], window, step, left_margin, flip, in_frame)
-      proof window_is_row(tile[y], window, words, y, layout, place)
+      proof window_is_row(tile[y], window, words, y, layout, setup)
     } else {
       var window = [u64(0); window_words]
       for at in max(start, 0)..min(start + window_words, words.size) {

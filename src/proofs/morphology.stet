@@ -9,11 +9,11 @@ spec fn is_under_bar(mask: Mask, bar: Bar, x: Int, y: Int) -> Bool {
   }
 }
 
-spec fn is_under_thin_bar(mask: Mask, bars: [Bar], x: Int, y: Int) -> Bool {
+spec fn is_under_flat_bar(mask: Mask, bars: [Bar], x: Int, y: Int) -> Bool {
   any bar in bars { is_under_bar(mask, bar, x, y) }
 }
 
-spec fn has_thin_bars(
+spec fn has_flat_bars(
   words: [u64],
   mask: Mask,
   brush: Brush,
@@ -25,12 +25,12 @@ spec fn has_thin_bars(
   every x in 0..width {
     every y in 0..height {
       band_has(words, words_for(width), x, y)
-        == is_under_thin_bar(mask, brush.widest_first(), left + x, top + y)
+        == is_under_flat_bar(mask, brush.widest_first(), left + x, top + y)
     }
   }
 }
 
-proof fn more_thin_bars(
+proof fn more_flat_bars(
   before: [u64],
   after: [u64],
   mask: Mask,
@@ -49,8 +49,8 @@ proof fn more_thin_bars(
     rows_per_task * stride <= 1 << 56
   require every at in 0..task * (rows_per_task * stride) { after.get(at) == before.get(at) }
   require task * (rows_per_task * stride) <= after.size
-  require has_thin_bars(before, mask, brush, window.left, window.top, window.width, first_y)
-  require has_thin_bars(
+  require has_flat_bars(before, mask, brush, window.left, window.top, window.width, first_y)
+  require has_flat_bars(
     chunk,
     mask,
     brush,
@@ -60,7 +60,7 @@ proof fn more_thin_bars(
     chunk.size / stride,
   )
 
-  claim has_thin_bars(
+  claim has_flat_bars(
     after,
     mask,
     brush,
@@ -126,10 +126,10 @@ proof fn drawn_further(
 }
 
 // A bar is its top row, drawn down to its height.
-proof fn thin_bars_add_up(
+proof fn flat_bars_add_up(
   mask: Mask,
   brush: Brush,
-  thin: [u64],
+  flat: [u64],
   stride: Side,
   left: Int,
   top: Int,
@@ -140,10 +140,10 @@ proof fn thin_bars_add_up(
   spec target = top + y + brush.bar_height - 1
 
   require every v in y..y + brush.bar_height {
-    band_has(thin, stride, x, v) == is_under_thin_bar(mask, bars, left + x, top + v)
+    band_has(flat, stride, x, v) == is_under_flat_bar(mask, bars, left + x, top + v)
   }
 
-  claim has_in_column(thin, stride, x, y, y + brush.bar_height)
+  claim has_in_column(flat, stride, x, y, y + brush.bar_height)
     == is_stamped(picture_of(mask), brush, left + x, target)
 
   prove every bar in bars {
@@ -151,13 +151,13 @@ proof fn thin_bars_add_up(
       if mask.has(source.x, source.y)
           and bar.left <= left + x - source.x < bar.left + bar.width
           and bar.top <= target - source.y < bar.top + brush.bar_height {
-        has_in_column(thin, stride, x, y, y + brush.bar_height)
+        has_in_column(flat, stride, x, y, y + brush.bar_height)
       }
     }
   } by {
     spec spot = Spot { x, y: source.y + bar.top - top }
     prove is_under_bar(mask, bar, left + x, top + spot.y)
-    prove band_has(thin, stride, spot.x, spot.y)
+    prove band_has(flat, stride, spot.x, spot.y)
   }
 
   prove every bar in bars {

@@ -19,7 +19,7 @@ proof fn stub_is_anchored(trim: ConfinedTrim, spot: Spot) {
       confined_pieces.joins(spot, foot)
     }
   } by {
-    region_rules.same_region(pieces_of(trim.stubs()), near, spot)
+    region_rules.joined_pixels_agree(pieces_of(trim.stubs()), near, spot)
     region_rules.joins_neighbor(confined_pieces, spot, near, foot)
   }
 }
@@ -101,14 +101,14 @@ proof fn stays_joined(trim: ConfinedTrim, a: Spot, b: Spot) {
       confined_pieces.joins(a, b)
     }
   } by {
-    region_rules.same_region(pieces, a, b)
-    region_rules.same_region(pieces, a, first)
+    region_rules.joined_pixels_agree(pieces, a, b)
+    region_rules.joined_pixels_agree(pieces, a, first)
 
     // Trimming with no rectangle leaves the two anchors joined.
     prove pieces_of(trim.after).joins(first, second)
     region_rules.joins_in_larger(trim.after, trim.outcome(), first)
-    region_rules.same_region(confined_pieces, a, first)
-    region_rules.same_region(confined_pieces, a, second)
+    region_rules.joined_pixels_agree(confined_pieces, a, first)
+    region_rules.joined_pixels_agree(confined_pieces, a, second)
   }
 }
 
@@ -143,7 +143,7 @@ pub proof fn nothing_is_loose(trim: ConfinedTrim, spot: Spot) {
         stubs.joins(spot, next)
       }
     } by {
-      region_rules.same_region(stubs, spot, near)
+      region_rules.joined_pixels_agree(stubs, spot, near)
       region_rules.joins_neighbor(stubs, spot, near, next)
     }
 

@@ -76,7 +76,7 @@ proof fn joins_back(task: Task, a: Spot, b: Spot) {
 }
 
 // Any pixel of a region can stand for it.
-pub proof fn same_region(task: Task, a: Spot, b: Spot) {
+pub proof fn joined_pixels_agree(task: Task, a: Spot, b: Spot) {
   claim if task.joins(a, b) {
     task.joins(b, a)
       and task.flips(a) == task.flips(b)
@@ -151,7 +151,7 @@ pub proof fn counted(task: Task, seed: Spot, spots: [Spot]) {
 }
 
 // Neither the limit nor the marks bear on what's joined, and the marks don't bear on what's small.
-pub proof fn same_regions(a: Task, b: Task, seed: Spot) {
+pub proof fn tasks_share_regions(a: Task, b: Task, seed: Spot) {
   require a.picture == b.picture, a.removes_specks == b.removes_specks
   claim every spot: Spot { a.joins(seed, spot) == b.joins(seed, spot) }
   claim if a.under == b.under { a.is_small(seed) == b.is_small(seed) }
@@ -170,7 +170,7 @@ pub proof fn one_piece_from(picture: Picture, seed: Spot) {
   prove every first: Spot, spot: Spot {
     if pieces.joins(first, seed) and pieces.joins(first, spot) { pieces.joins(seed, spot) }
   } by {
-    same_region(pieces, first, seed)
+    joined_pixels_agree(pieces, first, seed)
   }
 }
 

@@ -269,7 +269,7 @@ proof fn flipped_whole(task: Task, before: Mask, mask: Mask, seed: Spot) {
   prove every spot: Spot {
     if task.joins(seed, spot) { task.flips(spot) }
   } by {
-    region_rules.same_region(task, seed, spot)
+    region_rules.joined_pixels_agree(task, seed, spot)
   }
 
   prove every a: Spot, b: Spot {

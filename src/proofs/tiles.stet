@@ -190,7 +190,7 @@ spec fn Layout.is_inside(self, cell: Cell, border: Int) -> Bool {
   0 <= cell.strip < 4 and border <= cell.x + @margin() < 512 - border
 }
 
-spec fn Place.suits(self, layout: Layout) -> Bool {
+spec fn TileSetup.suits(self, layout: Layout) -> Bool {
   (every k in 0..8 {
     every bit in 0..64 {
       is_set(@left_margin[k], bit) == (64 * k + bit >= 512 - layout.margin())
@@ -244,23 +244,23 @@ proof fn window_is_row(
   words: [u64],
   y: Size,
   layout: Layout,
-  place: Place,
+  setup: TileSetup,
 ) {
   spec stride = words_for(layout.width)
 
-  require place.suits(layout),
+  require setup.suits(layout),
     is_from_window(
       row,
       window,
       layout.strip_words,
-      place.left_margin,
+      setup.left_margin,
       flip_for(layout.inverts_first),
-      place.in_frame,
+      setup.in_frame,
     )
-  require every at, word in window { word == (words.get(y * stride + place.left - 8 + at) else 0) }
+  require every at, word in window { word == (words.get(y * stride + setup.left - 8 + at) else 0) }
 
   claim every cell: Cell {
-    x = layout.strip_start(place.left, cell.strip) + cell.x
+    x = layout.strip_start(setup.left, cell.strip) + cell.x
     if layout.is_inside(cell, 0) {
       row_has(row, cell.strip, cell.x)
         == (0 <= x < layout.width and band_has(words, stride, x, y) != layout.inverts_first)
@@ -366,7 +366,7 @@ proof fn passed_row(
   row: TileRow,
   kept: TileRow,
   layout: Layout,
-  place: Place,
+  setup: TileSetup,
   count: Size,
   top: Int,
   y: Size,
@@ -376,9 +376,9 @@ proof fn passed_row(
 
   require count < scene.sweep.passes.size,
     y + 2 * reach < tile.size,
-    place.suits(layout),
+    setup.suits(layout),
     scene.fits(layout)
-  require every n, other in tile { scene.is_row(other, layout, place.left, count, top + n) }
+  require every n, other in tile { scene.is_row(other, layout, setup.left, count, top + n) }
   require if pass.crops_after and not (0 <= top + reach + y < layout.height) {
     is_all(row, false)
   } else {
@@ -387,25 +387,25 @@ proof fn passed_row(
 
   require if pass.crops_after {
     every cell: Cell {
-      row_has(kept, cell.strip, cell.x) == strips_have(place.in_frame, cell.strip, cell.x)
+      row_has(kept, cell.strip, cell.x) == strips_have(setup.in_frame, cell.strip, cell.x)
     }
   } else {
     is_all(kept, true)
   }
 
-  claim scene.is_row(row, layout, place.left, count + 1, top + reach + y)
+  claim scene.is_row(row, layout, setup.left, count + 1, top + reach + y)
 
   prove every cell: Cell {
     if layout.is_inside(cell, scene.sweep.reach_x_of(count + 1)) {
       row_has(row, cell.strip, cell.x) == scene.sweep.plane(
         scene.picture,
         count + 1,
-        layout.strip_start(place.left, cell.strip) + cell.x,
+        layout.strip_start(setup.left, cell.strip) + cell.x,
         top + reach + y,
       )
     }
   } by {
-    spec start = layout.strip_start(place.left, cell.strip)
+    spec start = layout.strip_start(setup.left, cell.strip)
 
     same_sources(scene, tile, count, cell, start, top, y + reach)
   }

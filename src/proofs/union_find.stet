@@ -154,10 +154,10 @@ proof fn joined_touching(task: Task, runs: [Run], before: [Int], after: [Int], i
   spec lower = Spot { x: max(min(upper.x, runs[j].end - 1), runs[j].start), y: runs[j].y }
   run_is_joined(task, runs[i], upper)
   region_rules.joins_neighbor(task, first_spot(runs[i]), upper, lower)
-  region_rules.same_region(task, first_spot(runs[i]), lower)
-  region_rules.same_region(task, first_spot(runs[j]), lower)
-  region_rules.same_region(task, first_spot(runs[before[i]]), first_spot(runs[i]))
-  region_rules.same_region(task, first_spot(runs[before[j]]), first_spot(runs[j]))
+  region_rules.joined_pixels_agree(task, first_spot(runs[i]), lower)
+  region_rules.joined_pixels_agree(task, first_spot(runs[j]), lower)
+  region_rules.joined_pixels_agree(task, first_spot(runs[before[i]]), first_spot(runs[i]))
+  region_rules.joined_pixels_agree(task, first_spot(runs[before[j]]), first_spot(runs[j]))
 }
 
 // The weight of the runs that have this root.
@@ -232,10 +232,10 @@ proof fn weight_decides(task: Task, mask: Mask, roots: [Int], id: Size, spot: Sp
     }
   } by {
     run_is_joined(task, run, other)
-    region_rules.same_region(task, first_spot(runs[root]), first_spot(run))
+    region_rules.joined_pixels_agree(task, first_spot(runs[root]), first_spot(run))
   }
 
-  region_rules.same_region(task, first_spot(runs[root]), spot)
+  region_rules.joined_pixels_agree(task, first_spot(runs[root]), spot)
   part_of_flipped(task, spot, region)
   if length_of(region) < task.under and every run in region { not is_saving(task, run) } {
     prove every a: Spot, b: Spot {

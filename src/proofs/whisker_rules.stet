@@ -7,7 +7,7 @@ pub proof fn same_roots(thin: Picture, body: Picture, a: Spot, b: Spot) {
   require pieces_of(thin).joins(a, b)
   claim roots_of(thin, body, a) == roots_of(thin, body, b)
 
-  region_rules.same_region(pieces_of(thin), a, b)
+  region_rules.joined_pixels_agree(pieces_of(thin), a, b)
 }
 
 // A thin part goes whole or not at all.
@@ -16,10 +16,10 @@ pub proof fn same_fate(trim: Trim, a: Spot, b: Spot) {
   claim trim.is_hanging(a) == trim.is_hanging(b)
   claim trim.removes(a) == trim.removes(b)
 
-  region_rules.same_region(pieces_of(trim.thin()), a, b)
+  region_rules.joined_pixels_agree(pieces_of(trim.thin()), a, b)
   same_roots(trim.thin(), trim.body(), a, b)
-  region_rules.same_regions(trim.parts(), pieces_of(trim.thin()), a)
-  region_rules.same_region(trim.parts(), a, b)
+  region_rules.tasks_share_regions(trim.parts(), pieces_of(trim.thin()), a)
+  region_rules.joined_pixels_agree(trim.parts(), a, b)
 }
 
 // Product that meets a removed pixel is either in its part and removed too, or in its root and
@@ -82,7 +82,7 @@ proof fn reaches_neighbor(trim: Trim, from: Spot, spot: Spot, next: Spot) {
   } else if trim.removes(next) {
     next_to_removed(trim, next, spot)
     root_stays_joined(trim, next, spot)
-    region_rules.same_region(after, from, spot)
+    region_rules.joined_pixels_agree(after, from, spot)
   } else {
     region_rules.joins_neighbor(after, from, spot, next)
   }

@@ -96,7 +96,7 @@ proof fn candidate_with_one_root(specks: Task, trimming: Trim, spot: Spot) {
   claim trimming.is_hanging(spot)
     == (specks.flips(spot) and has_one_root(trimming.thin(), trimming.body(), spot))
 
-  region_rules.same_regions(specks, trimming.parts(), spot)
+  region_rules.tasks_share_regions(specks, trimming.parts(), spot)
 }
 
 // A part that has a root has a pixel next to the body, so it's enough to flood from those.
@@ -120,10 +120,10 @@ proof fn seeds_are_enough(specks: Task, trimming: Trim, seeds: Mask, spot: Spot)
         and specks.flips(other) == specks.flips(spot)
     }
   } by {
-    region_rules.same_region(pieces_of(thin), spot, other)
-    region_rules.same_region(pieces_of(thin), other, spot)
-    region_rules.same_regions(specks, pieces_of(thin), spot)
-    region_rules.same_region(specks, spot, other)
+    region_rules.joined_pixels_agree(pieces_of(thin), spot, other)
+    region_rules.joined_pixels_agree(pieces_of(thin), other, spot)
+    region_rules.tasks_share_regions(specks, pieces_of(thin), spot)
+    region_rules.joined_pixels_agree(specks, spot, other)
   }
 
   prove every root: Spot {
@@ -151,7 +151,7 @@ proof fn outline_exposes(trimming: Trim, outline: Mask, spot: Spot) {
   claim trimming.is_exposed(spot) == is_seeded(outline, trimming.thin(), spot)
 
   prove every other: Spot { parts.joins(spot, other) == parts.joins(other, spot) } by {
-    region_rules.same_region(parts, spot, other)
+    region_rules.joined_pixels_agree(parts, spot, other)
   }
 }
 
@@ -168,8 +168,8 @@ proof fn any_pixel_is_seeded(thin_part: Selection, thin: Picture, outline: Mask,
     }
   } by {
     prove every other: Spot { thin_part.has(other) == parts.joins(other, spot) } by {
-      region_rules.same_region(parts, seed, spot)
-      region_rules.same_region(parts, other, spot)
+      region_rules.joined_pixels_agree(parts, seed, spot)
+      region_rules.joined_pixels_agree(parts, other, spot)
     }
   }
 }

@@ -26,7 +26,7 @@ proof fn has_head(task: Task, spot: Spot) {
       any head: Spot { task.joins(spot, head) and is_head(task, head) }
     }
   } by {
-    region_rules.same_region(task, spot, other)
+    region_rules.joined_pixels_agree(task, spot, other)
     has_head(task, other)
   }
 
@@ -405,7 +405,7 @@ proof fn flipped_region(
   prove every spot: Spot {
     if share.task.joins(seed, spot) { share.task.flips(spot) and share.owns(spot) }
   } by {
-    region_rules.same_region(share.task, seed, spot)
+    region_rules.joined_pixels_agree(share.task, seed, spot)
   }
 
   prove every a: Spot, b: Spot {
@@ -465,7 +465,7 @@ proof fn shares_add_up(task: Task, in_bands: Mask, leftovers: [Leftovers], mask:
   prove every a: Spot, b: Spot {
     if task.joins(a, b) { task.joins(b, a) }
   } by {
-    region_rules.same_region(task, a, b)
+    region_rules.joined_pixels_agree(task, a, b)
   }
 
   prove every spot: Spot {
