@@ -17,24 +17,24 @@ import ./src/whisker_rules { Trim }
 pub proof fn repairs_go_one_way(
   picture: Picture,
   under: Int,
-  marks: Mask?,
+  protected: Mask?,
   brush: Brush,
   x: Int,
   y: Int,
 ) {
   // Filling holes and closing cracks never take product away.
-  claim if picture.has(x, y) { with_holes_filled(picture, under, marks).has(x, y) }
+  claim if picture.has(x, y) { with_holes_filled(picture, under, protected).has(x, y) }
   claim if picture.has(x, y) { closed(picture, brush).has(x, y) }
 
   // Removing specks never adds any.
-  claim if without_specks(picture, under, marks).has(x, y) { picture.has(x, y) }
+  claim if without_specks(picture, under, protected).has(x, y) { picture.has(x, y) }
 }
 
 // No step makes product out of nothing.
 pub proof fn blank_stays_blank(
   picture: Picture,
   under: Int,
-  marks: Mask?,
+  protected: Mask?,
   brush: Brush,
   x: Int,
   y: Int,
@@ -43,12 +43,12 @@ pub proof fn blank_stays_blank(
   claim not grown(picture, brush).has(x, y)
   claim not shrunk(picture, brush).has(x, y)
   claim not closed(picture, brush).has(x, y)
-  claim not without_specks(picture, under, marks).has(x, y)
-  claim not with_holes_filled(picture, under, marks).has(x, y)
+  claim not without_specks(picture, under, protected).has(x, y)
+  claim not with_holes_filled(picture, under, protected).has(x, y)
 
   touches_something(brush, x, y)
 
-  spec task = Task { picture, removes_specks: false, under, marks }
+  spec task = Task { picture, removes_specks: false, under, protected }
   spec here = Spot { x, y }
   region_rules.joins_itself(task, here)
   region_rules.joins_along(task, here, here, -1)
@@ -82,31 +82,31 @@ spec fn is_patch(picture: Picture, is_product: Bool, spots: [Spot]) -> Bool {
 pub proof fn gaps_stay_open(picture: Picture, under: Int, exclude: Mask?, gap: [Spot]) {
   require is_patch(picture, false, gap)
   require (any spot in gap { not picture.is_in_frame(spot.x, spot.y) })
-    or is_large_or_marked(gap, under, exclude)
+    or is_large_or_protected(gap, under, exclude)
   claim every spot in gap {
     not with_holes_filled(picture, under, exclude).has(spot.x, spot.y)
   }
 
-  patch_stays(Task { picture, removes_specks: false, under, marks: exclude }, gap)
+  patch_stays(Task { picture, removes_specks: false, under, protected: exclude }, gap)
 }
 
 // Product is never removed if it has as many pixels as the limit, or has one that's marked keep.
 pub proof fn pieces_stay(picture: Picture, under: Int, keep: Mask?, piece: [Spot]) {
-  require is_patch(picture, true, piece), is_large_or_marked(piece, under, keep)
+  require is_patch(picture, true, piece), is_large_or_protected(piece, under, keep)
   claim every spot in piece { without_specks(picture, under, keep).has(spot.x, spot.y) }
 
-  patch_stays(Task { picture, removes_specks: true, under, marks: keep }, piece)
+  patch_stays(Task { picture, removes_specks: true, under, protected: keep }, piece)
 }
 
-spec fn is_large_or_marked(spots: [Spot], under: Int, marks: Mask?) -> Bool {
+spec fn is_large_or_protected(spots: [Spot], under: Int, protected: Mask?) -> Bool {
   (has_no_repeats(spots) and spots.size >= under)
-    or (marks is some(marked) and any spot in spots { marked.has(spot.x, spot.y) })
+    or (protected is some(area) and any spot in spots { area.has(spot.x, spot.y) })
 }
 
 proof fn patch_stays(task: Task, spots: [Spot]) {
   require is_patch(task.picture, task.removes_specks, spots)
   require (any spot in spots { not task.picture.is_in_frame(spot.x, spot.y) })
-    or is_large_or_marked(spots, task.under, task.marks)
+    or is_large_or_protected(spots, task.under, task.protected)
   claim every spot in spots { not task.flips(spot) }
 
   patch_is_joined(task, spots, spots.size)
@@ -137,7 +137,7 @@ pub proof fn pinholes_are_filled(picture: Picture, x: Int, y: Int) {
   require picture.has(x - 1, y), picture.has(x + 1, y), picture.has(x, y - 1), picture.has(x, y + 1)
   claim with_holes_filled(picture, 2, none).has(x, y)
 
-  spec task = Task { picture, removes_specks: false, under: 2, marks: none }
+  spec task = Task { picture, removes_specks: false, under: 2, protected: none }
   spec pinhole = Spot { x, y }
   if not picture.has(x, y) {
     region_rules.holds_regions(task, pinhole, spot => spot == pinhole)
@@ -199,8 +199,8 @@ pub proof fn trimming_leaves_every_piece(trim: Trim, spot: Spot) {
 // marked.
 pub proof fn tassels_stay_whole(trim: Trim, spot: Spot, others: [Spot]) {
   require others.size > 0, every other in others { trim.parts().joins(spot, other) }
-  require is_large_or_marked(others, trim.under, trim.keep)
-    or is_large_or_marked(others, trim.under, trim.exclude)
+  require is_large_or_protected(others, trim.under, trim.keep)
+    or is_large_or_protected(others, trim.under, trim.exclude)
   claim trim.outcome().has(spot.x, spot.y)
 
   region_rules.counted(trim.parts(), spot, others)

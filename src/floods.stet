@@ -283,31 +283,31 @@ inline fn Window.load_near(self, band: [u64], around: Surroundings, n: Int) -> u
   }
 }
 
-// Whether a band of marks has any of the pixels, from its row y down to its last.
-inline fn Window.has_any(self, marks: [u64], y: Size, found: [u64]) -> Bool {
-  claim result == @is_any_marked(marks, y, found)
+// Whether a band of the protected mask has any of the pixels, from its row y down to its last.
+inline fn Window.has_any(self, protected: [u64], y: Size, found: [u64]) -> Bool {
+  claim result == @is_any_protected(protected, y, found)
 
   var row_start = y * @stride
   for n, pixels in found {
     invariant row_start == (y + n) * @stride
-    invariant every done in 0..n { not @is_marked(marks, y + done, found[done]) }
+    invariant every done in 0..n { not @is_protected(protected, y + done, found[done]) }
 
-    if row_start >= marks.size { break }
+    if row_start >= protected.size { break }
 
-    if @load(marks, row_start) & pixels != 0 { return true }
+    if @load(protected, row_start) & pixels != 0 { return true }
     row_start += @stride
   }
 
   false
 }
 
-spec fn Window.is_any_marked(self, marks: [u64], y: Int, found: [u64]) -> Bool {
-  any n in 0..found.size { @is_marked(marks, y + n, found[n]) }
+spec fn Window.is_any_protected(self, protected: [u64], y: Int, found: [u64]) -> Bool {
+  any n in 0..found.size { @is_protected(protected, y + n, found[n]) }
 }
 
-spec fn Window.is_marked(self, marks: [u64], y: Int, pixels: u64) -> Bool {
+spec fn Window.is_protected(self, protected: [u64], y: Int, pixels: u64) -> Bool {
   any bit in 0..64 {
-    is_set(pixels, bit) and band_has(marks, @stride, @left + bit, y)
+    is_set(pixels, bit) and band_has(protected, @stride, @left + bit, y)
   }
 }
 

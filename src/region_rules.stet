@@ -6,8 +6,9 @@ part proofs/region_rules
 import ./mask { Mask }
 import ./picture { Picture, Spot }
 
-// To remove specks from a picture, or to fill its holes.
-pub spec data Task { picture: Picture, removes_specks: Bool, under: Int, marks: Mask? }
+// To remove specks from a picture, or to fill its holes. A region that has a pixel of `protected`
+// stays as it is.
+pub spec data Task { picture: Picture, removes_specks: Bool, under: Int, protected: Mask? }
 
 // Whether a pixel has the color of the regions that are sought.
 pub spec fn Task.is_open(self, spot: Spot) -> Bool {
@@ -48,11 +49,11 @@ pub spec fn Task.is_small(self, spot: Spot) -> Bool {
   }
 }
 
-pub spec fn Task.is_marked(self, spot: Spot) -> Bool {
-  @marks is some(marks) and marks.has(spot.x, spot.y)
+pub spec fn Task.is_protected(self, spot: Spot) -> Bool {
+  @protected is some(area) and area.has(spot.x, spot.y)
 }
 
-// A pixel is flipped if its region is under the limit, is enclosed, and has no marked pixel.
+// A pixel is flipped if its region is under the limit, is enclosed, and has no protected pixel.
 pub spec fn Task.flips(self, spot: Spot) -> Bool {
   opaque
 
@@ -60,7 +61,7 @@ pub spec fn Task.flips(self, spot: Spot) -> Bool {
 
   @is_open(spot) and @is_small(spot) and every other: Spot {
     if @joins(spot, other) {
-      @picture.is_in_frame(other.x, other.y) and not @is_marked(other)
+      @picture.is_in_frame(other.x, other.y) and not @is_protected(other)
     }
   }
 }
@@ -78,7 +79,7 @@ pub spec fn meet(a: Spot, b: Spot) -> Bool { -1 <= a.x - b.x <= 1 and -1 <= a.y 
 
 // A task that's only for asking which product is joined.
 pub spec fn pieces_of(picture: Picture) -> Task {
-  Task { picture, removes_specks: true, under: 0, marks: none }
+  Task { picture, removes_specks: true, under: 0, protected: none }
 }
 
 pub spec fn is_one_piece(picture: Picture) -> Bool {
@@ -111,9 +112,9 @@ pub spec fn keeps_pieces(before: Picture, after: Picture) -> Bool {
 }
 
 pub spec fn without_specks(picture: Picture, under: Int, keep: Mask?) -> Picture {
-  Task { picture, removes_specks: true, under, marks: keep }.outcome()
+  Task { picture, removes_specks: true, under, protected: keep }.outcome()
 }
 
 pub spec fn with_holes_filled(picture: Picture, under: Int, exclude: Mask?) -> Picture {
-  Task { picture, removes_specks: false, under, marks: exclude }.outcome()
+  Task { picture, removes_specks: false, under, protected: exclude }.outcome()
 }

@@ -49,24 +49,24 @@ pub fn fill_holes(take mask: Mask, under: Size, exclude: Mask?) -> Mask {
   flip_small_regions(mask, Search { kind: :hole, under }, exclude)
 }
 
-fn flip_small_regions(take mask: Mask, search: Search, spare: Mask?) -> Mask {
-  require spare is none or spare?.has_size_of(mask) == true
-  claim picture.shows(result, task_for(old mask, search, spare).outcome())
+fn flip_small_regions(take mask: Mask, search: Search, protected: Mask?) -> Mask {
+  require protected is none or protected?.has_size_of(mask) == true
+  claim picture.shows(result, task_for(old mask, search, protected).outcome())
 
-  task: ProofOnly<Task> = proof_only(task_for(mask, search, spare))
-  unsettled = flip_in_windows(edit mask, search, spare, task)
+  task: ProofOnly<Task> = proof_only(task_for(mask, search, protected))
+  unsettled = flip_in_windows(edit mask, search, protected, task)
 
   // A large region may be flooded again from each of its tops, so the floods share a budget. It's
   // about what the union-find would take.
   budget = mask.stride() * mask.height + longest_flood
-  if unsettled is some(seeds) and flood_each(edit mask, seeds, search, spare, budget, task) {
+  if unsettled is some(seeds) and flood_each(edit mask, seeds, search, protected, budget, task) {
     prove every spot: Spot, head: Spot {
       if task.joins(spot, head) { task.flips(spot) == task.flips(head) }
     } by {
       region_rules.joined_pixels_agree(task, spot, head)
     }
   } else {
-    mask = flip_by_union_find(mask, search, spare, task)
+    mask = flip_by_union_find(mask, search, protected, task)
   }
 
   mask
@@ -81,11 +81,11 @@ fn flood_each(
   edit mask: Mask,
   seeds: [Pixel],
   search: Search,
-  spare: Mask?,
+  protected: Mask?,
   budget: Int,
   task: ProofOnly<Task>,
 ) -> Bool {
-  proved require is_for(task, search, spare), is_partway(task, mask)
+  proved require is_for(task, search, protected), is_partway(task, mask)
   claim is_partway(task, mask)
   claim every spot: Spot {
     if is_pending(task, mask, spot) {
@@ -100,7 +100,7 @@ fn flood_each(
     if mask.get(seed.x, seed.y) != search.kind.is_product { continue }
 
     runs.clear()
-    flood_or_leave(edit mask, edit runs, seed, search, spare, task)
+    flood_or_leave(edit mask, edit runs, seed, search, protected, task)
     words_left -= runs.sum(run => words_for(run.end - run.start))
     if runs.size > longest_flood or words_left < 0 { return false }
   }
@@ -115,13 +115,13 @@ fn flood_or_leave(
   edit runs: List<Run>,
   seed: Pixel,
   search: Search,
-  spare: Mask?,
+  protected: Mask?,
   task: ProofOnly<Task>,
 ) {
   spec from = Spot { x: seed.x, y: seed.y }
 
   require seed.x < mask.width, seed.y < mask.height
-  proved require is_for(task, search, spare),
+  proved require is_for(task, search, protected),
     is_partway(task, mask),
     runs.is_empty(),
     mask.has(seed.x, seed.y) == search.kind.is_product
@@ -133,7 +133,7 @@ fn flood_or_leave(
   }
 
   flooding: ProofOnly<Flood> = proof_only(Flood { task, before: mask, seed: from })
-  if flood(edit mask, edit runs, seed, search, spare, flooding) {
+  if flood(edit mask, edit runs, seed, search, protected, flooding) {
     proof {
       region_rules.joins_itself(task, from)
       flipped_whole(task, old mask, mask, from)
@@ -156,12 +156,12 @@ fn flood(
   edit runs: List<Run>,
   seed: Pixel,
   search: Search,
-  spare: Mask?,
+  protected: Mask?,
   flooding: ProofOnly<Flood>,
 ) -> Bool {
   spec task = flooding.task
 
-  proved require is_for(task, search, spare),
+  proved require is_for(task, search, protected),
     flooding.is_true(),
     identical(flooding.before, mask),
     runs.is_empty()
@@ -200,7 +200,7 @@ fn flood(
     }
 
     if size >= under or runs.size > longest_flood { return false }
-    if is_spared(mask, kind, spare, runs[done], proof_only(task)) { return false }
+    if must_stay(mask, kind, protected, runs[done], proof_only(task)) { return false }
 
     (left, right) = (max(start - slack, 0), min(end + slack, mask.width))
     if y > 0 {
@@ -264,13 +264,19 @@ fn flip_runs_within(
 }
 
 // Whether a run's region has to stay, however small it is.
-inline fn is_spared(mask: Mask, kind: Kind, spare: Mask?, run: Run, task: ProofOnly<Task>) -> Bool {
-  proved require kind.is_product == task.removes_specks, identical(spare, task.marks)
+inline fn must_stay(
+  mask: Mask,
+  kind: Kind,
+  protected: Mask?,
+  run: Run,
+  task: ProofOnly<Task>,
+) -> Bool {
+  proved require kind.is_product == task.removes_specks, identical(protected, task.protected)
   proved require mask.width == task.picture.width, mask.height == task.picture.height
-  claim result == is_saving(task, run)
+  claim result == saves_region(task, run)
 
   Run { y, start, end } = run
   touches_frame = y == 0 or y == mask.height - 1 or start == 0 or end == mask.width
   (touches_frame and not kind.may_touch_frame)
-    or (spare is some(marks) and rows.has_any(marks.row(y), start, end))
+    or (protected is some(area) and rows.has_any(area.row(y), start, end))
 }

@@ -58,9 +58,9 @@ test "specks and holes match the plain versions" (seed: u64) {
   grid = any_grid(edit rng)
   marks = marks_for(edit rng, grid)
   under = any_limit(edit rng)
-  (mask, spare) = (packed(grid), packed(marks))
-  expect remove_specks(mask, under, spare) == packed(plain.remove_specks(grid, under, marks))
-  expect fill_holes(mask, under, spare) == packed(plain.fill_holes(grid, under, marks))
+  (mask, protected) = (packed(grid), packed(marks))
+  expect remove_specks(mask, under, protected) == packed(plain.remove_specks(grid, under, marks))
+  expect fill_holes(mask, under, protected) == packed(plain.fill_holes(grid, under, marks))
 }
 
 fn plain_flip(grid: Grid, search: Search, marks: Grid) -> Mask {
@@ -155,14 +155,17 @@ test "the union-find matches the plain versions, after floods that gave up or no
   grid = any_grid(edit rng)
   marks = marks_for(edit rng, grid)
   search = any_search(edit rng)
-  (spare, expected) = (packed(marks), plain_flip(grid, search, marks))
-  task: ProofOnly<Task> = proof_only(task_for(packed(grid), search, spare))
-  expect flip_by_union_find(packed(grid), search, spare, task) == expected
+  (protected, expected) = (packed(marks), plain_flip(grid, search, marks))
+  task: ProofOnly<Task> = proof_only(task_for(packed(grid), search, protected))
+  expect flip_by_union_find(packed(grid), search, protected, task) == expected
 
   var mask = packed(grid)
   seeds = List.filled_by(grid.pixels.size, at => Pixel { x: at % grid.width, y: at / grid.width })
-  if flood_each(edit mask, seeds, search, spare, rng.below(3000), task) { expect mask == expected }
-  expect flip_by_union_find(mask, search, spare, task) == expected
+  if flood_each(edit mask, seeds, search, protected, rng.below(3000), task) {
+    expect mask == expected
+  }
+
+  expect flip_by_union_find(mask, search, protected, task) == expected
 }
 
 test "a region that's too long to flood is still measured" {

@@ -7,10 +7,10 @@ part of regions
 fn flip_by_union_find(
   take mask: Mask,
   search: Search,
-  spare: Mask?,
+  protected: Mask?,
   task: ProofOnly<Task>,
 ) -> Mask {
-  proved require is_for(task, search, spare), is_partway(task, mask)
+  proved require is_for(task, search, protected), is_partway(task, mask)
   claim result.has_size_of(old mask)
   claim every spot: Spot { is_flipped(task, result, spot) == task.flips(spot) }
 
@@ -21,9 +21,9 @@ fn flip_by_union_find(
   }
 
   small = if search.kind.is_product {
-    small_regions(mask, search, spare, task)
+    small_regions(mask, search, protected, task)
   } else {
-    small_regions(mask.inverted(), search, spare, task)
+    small_regions(mask.inverted(), search, protected, task)
   }
 
   // This keeps the search short enough for a caller's release.
@@ -32,11 +32,11 @@ fn flip_by_union_find(
   mask.changes_from(small)
 }
 
-// Returns the regions of set pixels that are under the limit and aren't spared.
-fn small_regions(mask: Mask, search: Search, spare: Mask?, task: ProofOnly<Task>) -> Mask {
+// Returns the regions of set pixels that are under the limit and don't have to stay.
+fn small_regions(mask: Mask, search: Search, protected: Mask?, task: ProofOnly<Task>) -> Mask {
   spec all_runs = runs_above(mask, mask.height)
 
-  proved require is_for(task, search, spare), has_whole_regions(task, mask)
+  proved require is_for(task, search, protected), has_whole_regions(task, mask)
   claim result.has_size_of(mask)
   claim every spot: Spot {
     result.has(spot.x, spot.y) == (mask.has(spot.x, spot.y) and task.flips(spot))
@@ -44,7 +44,7 @@ fn small_regions(mask: Mask, search: Search, spare: Mask?, task: ProofOnly<Task>
 
   claim terminates
 
-  regions = join_runs(mask, search.kind, spare, task)
+  regions = join_runs(mask, search.kind, protected, task)
   prove every id, run in all_runs {
     every spot: Spot {
       if run.has(spot.x, spot.y) { task.flips(spot) == (regions.weight_of(id) < search.under) }
@@ -85,9 +85,9 @@ fn small_regions(mask: Mask, search: Search, spare: Mask?, task: ProofOnly<Task>
   small
 }
 
-fn join_runs(mask: Mask, kind: Kind, spare: Mask?, task: ProofOnly<Task>) -> Regions {
+fn join_runs(mask: Mask, kind: Kind, protected: Mask?, task: ProofOnly<Task>) -> Regions {
   proved require kind.is_product == task.removes_specks,
-    identical(spare, task.marks),
+    identical(protected, task.protected),
     has_whole_regions(task, mask)
   claim has_joined(task, result, runs_above(mask, mask.height))
 
@@ -114,7 +114,12 @@ fn join_runs(mask: Mask, kind: Kind, spare: Mask?, task: ProofOnly<Task>) -> Reg
         first += 1
       }
 
-      weight = if is_spared(mask, kind, spare, run, task) { spared } else { run.end - run.start }
+      weight = if must_stay(mask, kind, protected, run, task) {
+        max_weight
+      } else {
+        run.end - run.start
+      }
+
       earlier: ProofOnly<List<Run>> = proof_only(runs_above(mask, y) + here[..at])
       proof only_these_may_touch(task, mask, y, at, first)
       add_and_join(
@@ -172,7 +177,7 @@ inline fn add_and_join(
 }
 
 // A region's weight is its number of pixels, or this if it has to stay. No limit is above it.
-const spared = 1 << 56
+const max_weight = 1 << 56
 
 // A union-find forest, with one number for each run. That's the id of an earlier run in the same
 // region, or for a region's first run, which is its root, minus the region's weight.
@@ -188,12 +193,12 @@ type Regions {
     link < id and @roots[id] == if link < 0 { id } else { @roots[link] }
   }
   claim every id, link in @links {
-    if link < 0 { -link == min(total(@weights, @roots, id), spared) }
+    if link < 0 { -link == min(total(@weights, @roots, id), max_weight) }
   }
 
 // The weight of a run's region.
 spec fn Regions.weight_of(self, id: Int) -> Int {
-  if @roots.get(id) is some(root) { min(total(@weights, @roots, root), spared) } else { 0 }
+  if @roots.get(id) is some(root) { min(total(@weights, @roots, root), max_weight) } else { 0 }
 }
 
 // Adds a run as a region of its own, and returns its id.
@@ -235,7 +240,7 @@ fn Regions.join(edit self, a: Size, b: Size) -> Size {
   if a == b { return a }
   (root, other) = (min(a, b), max(a, b))
 
-  @links[root] = max(@links[a] + @links[b], -spared)
+  @links[root] = max(@links[a] + @links[b], -max_weight)
   @links[other] = root
   @roots = proof_only(merged(@roots, a, b))
   root

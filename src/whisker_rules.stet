@@ -48,7 +48,7 @@ pub spec fn Trim.body(self) -> Picture { body_of(@picture, @brush) }
 
 // Its regions are the thin parts.
 pub spec fn Trim.parts(self) -> Task {
-  Task { picture: @thin(), removes_specks: true, under: @under, marks: none }
+  Task { picture: @thin(), removes_specks: true, under: @under, protected: none }
 }
 
 pub spec fn Trim.is_marked(self, spot: Spot) -> Bool {

@@ -40,12 +40,12 @@ pub fn trim(take mask: Mask, brush: Brush, under: Size, keep: Mask?, exclude: Ma
     picture.is_picture_of(body, trimming.body())
   }
 
-  saving = saving_pixels(mask, keep, exclude)
-  spec specks = Task { picture: trimming.thin(), removes_specks: true, under, marks: saving }
+  protected = protected_pixels(mask, keep, exclude)
+  spec specks = Task { picture: trimming.thin(), removes_specks: true, under, protected }
 
   // This settles the limit, the marks and the frame's edge, which leaves the roots and the outline.
   prove finds_candidates(specks, trimming)
-  candidates = specks_in(thin, under, saving)
+  candidates = specks_in(thin, under, protected)
 
   // A part that has no root is never flooded. In sparse noise, that's nearly all of them.
   seeds = pixels_meeting(candidates, body)
@@ -72,19 +72,19 @@ fn outline_of(mask: Mask, under: Size) -> Mask {
   morphology.apply(open, :grow, cross).intersection(mask)
 }
 
-// The pieces that are under the limit, and have none of the saving pixels.
-fn specks_in(mask: Mask, under: Size, saving: Mask?) -> Mask {
-  spec specks = Task { picture: picture_of(mask), removes_specks: true, under, marks: saving }
+// The pieces that are under the limit, and have none of the protected pixels.
+fn specks_in(mask: Mask, under: Size, protected: Mask?) -> Mask {
+  spec specks = Task { picture: picture_of(mask), removes_specks: true, under, protected }
 
   claim result.has_size_of(mask)
   claim every spot: Spot { result.has(spot.x, spot.y) == specks.flips(spot) }
 
-  regions.remove_specks(duplicate(mask), under, saving).changes_from(mask)
+  regions.remove_specks(duplicate(mask), under, protected).changes_from(mask)
 }
 
-// The pixels that save their thin part: the marked ones, and the frame's outermost rows and
+// The pixels that protect their thin part: the marked ones, and the frame's outermost rows and
 // columns.
-fn saving_pixels(mask: Mask, keep: Mask?, exclude: Mask?) -> Mask {
+fn protected_pixels(mask: Mask, keep: Mask?, exclude: Mask?) -> Mask {
   claim result.has_size_of(mask)
   claim every x in 0..mask.width {
     every y in 0..mask.height {
@@ -99,14 +99,14 @@ fn saving_pixels(mask: Mask, keep: Mask?, exclude: Mask?) -> Mask {
   }
 
   (width, height) = (mask.width, mask.height)
-  var saving = Mask.new(width, height)
-  saving.fill(Rect { left: 0, top: 0, width, height: 1 })
-  saving.fill(Rect { left: 0, top: height - 1, width, height: 1 })
-  saving.fill(Rect { left: 0, top: 0, width: 1, height })
-  saving.fill(Rect { left: width - 1, top: 0, width: 1, height })
-  if keep is some(area) { saving = saving.union(area) }
-  if exclude is some(area) { saving = saving.union(area) }
-  saving
+  var protected = Mask.new(width, height)
+  protected.fill(Rect { left: 0, top: 0, width, height: 1 })
+  protected.fill(Rect { left: 0, top: height - 1, width, height: 1 })
+  protected.fill(Rect { left: 0, top: 0, width: 1, height })
+  protected.fill(Rect { left: width - 1, top: 0, width: 1, height })
+  if keep is some(area) { protected = protected.union(area) }
+  if exclude is some(area) { protected = protected.union(area) }
+  protected
 }
 
 // Returns the thin parts that have a seed, some of the outline, and exactly one root.

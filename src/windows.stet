@@ -26,10 +26,10 @@ data Leftovers {
 fn flip_in_windows(
   edit mask: Mask,
   search: Search,
-  spare: Mask?,
+  protected: Mask?,
   task: ProofOnly<Task>,
 ) -> List<Pixel>? {
-  proved require is_for(task, search, spare), picture.shows(mask, task.picture)
+  proved require is_for(task, search, protected), picture.shows(mask, task.picture)
   claim is_partway(task, mask)
   claim every spot: Spot {
     if result is some(seeds) and is_pending(task, mask, spot) {
@@ -43,7 +43,7 @@ fn flip_in_windows(
   width = mask.width
   spec before = mask
   mask.edit_bands_with(edit leftovers, (number, edit band, edit left_over) => {
-    around = surroundings_of(number, halos, blank_row, width, spare, task)
+    around = surroundings_of(number, halos, blank_row, width, protected, task)
     left_over = match search.kind {
       :speck => flip_specks(edit band, around, search.under)
       :hole => flip_holes(edit band, around, search.under)
@@ -53,12 +53,12 @@ fn flip_in_windows(
   spec in_bands = mask
   prove every n, left_over in leftovers { share_of(task, n).is_done(mask.band(n), left_over) } by {
     surroundings_suit(
-      surroundings_of(n, halos, blank_row, width, spare, task),
+      surroundings_of(n, halos, blank_row, width, protected, task),
       before,
       halos,
       n,
       search,
-      spare,
+      protected,
       task,
     )
   }
@@ -123,15 +123,16 @@ fn flip_strips(edit mask: Mask, strips: [Strip], edit runs: List<Run>) {
   }
 }
 
-// The rows next to a band, and the marks for it and the next one, which are empty if it has none.
+// The rows next to a band, and the protected pixels of it and the next, which are empty if it has
+// none.
 data Surroundings {
   task: ProofOnly<Task>,
   width: Side,
   first_y: Size,
   above: [u64],
   below: [u64],
-  spared: [u64],
-  spared_below: [u64],
+  protected: [u64],
+  protected_below: [u64],
 }
 
 fn surroundings_of(
@@ -139,7 +140,7 @@ fn surroundings_of(
   halos: [Halo],
   blank_row: [u64],
   width: Side,
-  spare: Mask?,
+  protected: Mask?,
   task: ProofOnly<Task>,
 ) -> Surroundings {
   Surroundings {
@@ -149,9 +150,9 @@ fn surroundings_of(
     // With background above the frame, no hole has its top in the first row.
     above: if number == 0 { blank_row } else { halos[number].above },
     below: halos[number].below,
-    spared: if spare is some(marks) { marks.band(number) } else { [] },
-    spared_below: if spare is some(marks) and number + 1 < halos.size {
-      marks.band(number + 1)
+    protected: if protected is some(area) { area.band(number) } else { [] },
+    protected_below: if protected is some(area) and number + 1 < halos.size {
+      area.band(number + 1)
     } else {
       []
     },
@@ -334,7 +335,7 @@ inline fn settle(
     :unknown if left_over.unsettled.size >= band.size => left_over.is_crowded = true
     :unknown => left_over.unsettled.push(Pixel { x, y: around.first_y + window.y })
     :small(depth) => {
-      proof if is_set_up { only_marks_save(scope, found[1..depth + 1]) }
+      proof if is_set_up { only_protection_saves(scope, found[1..depth + 1]) }
 
       flip_found(edit band, around, window, found[1..depth + 1], edit left_over.flips_below, scope)
     }
@@ -402,7 +403,7 @@ inline fn top_ends(word: u64, above: u64, kind: Kind) -> u64 {
   untouched & ~(untouched +% starts) & ~(open >> 1)
 }
 
-// Flips a small region whose top is in its window's first row, unless it has a marked pixel. Its
+// Flips a small region whose top is in its window's first row, unless it has a protected pixel. Its
 // rows in the next band are added to `flips_below`.
 inline fn flip_found(
   edit band: [u64],
@@ -425,13 +426,13 @@ inline fn flip_found(
   }
 
   in_band: Size = min(found.size, band_height - window.y)
-  if window.has_any(around.spared, window.y, found[..in_band])
-      or window.has_any(around.spared_below, 0, found[in_band..]) {
+  if window.has_any(around.protected, window.y, found[..in_band])
+      or window.has_any(around.protected_below, 0, found[in_band..]) {
     return
   }
 
   proof if is_set_up {
-    marks_are_seen(scope, around, window, found, in_band)
+    protected_are_seen(scope, around, window, found, in_band)
     prove every spot: Spot {
       if scope.finds(found, spot) { not share.did(band, flips_below, spot) }
     }

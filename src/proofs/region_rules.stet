@@ -107,14 +107,14 @@ pub proof fn is_flippable(task: Task, seed: Spot) {
   claim if task.flips(seed) {
     task.joins(seed, seed) and task.is_small(seed) and every spot: Spot {
       if task.joins(seed, spot) {
-        task.picture.is_in_frame(spot.x, spot.y) and not task.is_marked(spot)
+        task.picture.is_in_frame(spot.x, spot.y) and not task.is_protected(spot)
       }
     }
   }
 
   claim if task.is_open(seed) and task.is_small(seed) and every spot: Spot {
     if task.joins(seed, spot) {
-      task.picture.is_in_frame(spot.x, spot.y) and not task.is_marked(spot)
+      task.picture.is_in_frame(spot.x, spot.y) and not task.is_protected(spot)
     }
   } {
     task.flips(seed)
@@ -150,7 +150,8 @@ pub proof fn counted(task: Task, seed: Spot, spots: [Spot]) {
   }
 }
 
-// Neither the limit nor the marks bear on what's joined, and the marks don't bear on what's small.
+// Neither the limit nor protection bears on what's joined, and protection doesn't bear on what's
+// small.
 pub proof fn tasks_share_regions(a: Task, b: Task, seed: Spot) {
   require a.picture == b.picture, a.removes_specks == b.removes_specks
   claim every spot: Spot { a.joins(seed, spot) == b.joins(seed, spot) }

@@ -2,21 +2,21 @@
 
 part of regions
 
-spec fn task_for(mask: Mask, search: Search, spare: Mask?) -> Task {
+spec fn task_for(mask: Mask, search: Search, protected: Mask?) -> Task {
   Task {
     picture: picture.picture_of(mask),
     removes_specks: search.kind.is_product,
     under: search.under,
-    marks: spare,
+    protected,
   }
 }
 
-spec fn is_for(task: Task, search: Search, spare: Mask?) -> Bool {
+spec fn is_for(task: Task, search: Search, protected: Mask?) -> Bool {
   task.removes_specks == search.kind.is_product
     and task.under == search.under
-    and identical(task.marks, spare)
-    and if spare is some(marks) {
-      marks.width == task.picture.width and marks.height == task.picture.height
+    and identical(task.protected, protected)
+    and if protected is some(area) {
+      area.width == task.picture.width and area.height == task.picture.height
     } else {
       true
     }
@@ -78,14 +78,14 @@ spec fn spots_in_runs(runs: [Run]) -> List<Spot> {
   spots_in_runs(runs[..runs.size - 1]) + spots_in_run(last)
 }
 
-// Whether a run has a marked pixel, or is background at the frame.
-spec fn is_saving(task: Task, run: Run) -> Bool {
+// Whether a run has a protected pixel, or is background at the frame.
+spec fn saves_region(task: Task, run: Run) -> Bool {
   at_frame = run.y == 0
     or run.y == task.picture.height - 1
     or run.start == 0
     or run.end == task.picture.width
   (at_frame and not task.removes_specks)
-    or any x in run.start..run.end { task.is_marked(Spot { x, y: run.y }) }
+    or any x in run.start..run.end { task.is_protected(Spot { x, y: run.y }) }
 }
 
 spec fn is_run_in_frame(task: Task, run: Run) -> Bool {
@@ -100,10 +100,10 @@ proof fn part_of_flipped(task: Task, seed: Spot, runs: [Run]) {
   }
 
   claim if task.flips(seed) {
-    length_of(runs) < task.under and every run in runs { not is_saving(task, run) }
+    length_of(runs) < task.under and every run in runs { not saves_region(task, run) }
   } by {
     region_rules.counted(task, seed, spots_in_runs(runs))
-    prove every run in runs { not is_saving(task, run) } by {
+    prove every run in runs { not saves_region(task, run) } by {
       spec first = Spot { x: run.start, y: run.y }
       spec last = Spot { x: run.end - 1, y: run.y }
 
@@ -118,7 +118,7 @@ proof fn part_of_flipped(task: Task, seed: Spot, runs: [Run]) {
 // If they have each pixel of it that they touch, they're all of it, and the converse holds too.
 proof fn all_of_region(task: Task, seed: Spot, runs: [Run]) {
   require is_in_runs(runs, seed), length_of(runs) < task.under
-  require every run in runs { is_run_in_frame(task, run) and not is_saving(task, run) }
+  require every run in runs { is_run_in_frame(task, run) and not saves_region(task, run) }
   require every spot: Spot {
     if is_in_runs(runs, spot) { task.joins(seed, spot) }
   }
@@ -144,7 +144,7 @@ proof fn all_of_region(task: Task, seed: Spot, runs: [Run]) {
   region_rules.holds_regions(task, seed, spot => is_in_runs(runs, spot))
   region_rules.counted(task, seed, spots_in_runs(runs))
   prove every spot: Spot {
-    if is_in_runs(runs, spot) { not task.is_marked(spot) }
+    if is_in_runs(runs, spot) { not task.is_protected(spot) }
   } by {
     prove spot == Spot { x: spot.x, y: spot.y }
   }

@@ -74,7 +74,7 @@ spec fn runs_touch(task: Task, above: Run, below: Run) -> Bool {
 }
 
 spec fn weight_of(task: Task, run: Run) -> Int {
-  if is_saving(task, run) { spared } else { run.end - run.start }
+  if saves_region(task, run) { max_weight } else { run.end - run.start }
 }
 
 spec fn joins_only_regions(task: Task, roots: [Int], runs: [Run]) -> Bool {
@@ -194,10 +194,10 @@ proof fn total_is_length(task: Task, runs: [Run], roots: [Int], root: Int) {
 
   require runs.size == roots.size, every run in runs { run.start < run.end }
 
-  claim if every run in region { not is_saving(task, run) } {
+  claim if every run in region { not saves_region(task, run) } {
     weight == length_of(region)
   } else {
-    weight >= spared
+    weight >= max_weight
   }
 
   spec last = runs.size - 1
@@ -210,7 +210,7 @@ proof fn weight_decides(task: Task, mask: Mask, roots: [Int], id: Size, spot: Sp
   require has_whole_regions(task, mask),
     id < runs.size,
     runs[id].has(spot.x, spot.y),
-    task.under <= spared
+    task.under <= max_weight
   require joins_only_regions(task, roots, runs), joins_all_that_touch(task, roots, runs)
 
   claim task.flips(spot)
@@ -237,7 +237,7 @@ proof fn weight_decides(task: Task, mask: Mask, roots: [Int], id: Size, spot: Sp
 
   region_rules.joined_pixels_agree(task, first_spot(runs[root]), spot)
   part_of_flipped(task, spot, region)
-  if length_of(region) < task.under and every run in region { not is_saving(task, run) } {
+  if length_of(region) < task.under and every run in region { not saves_region(task, run) } {
     prove every a: Spot, b: Spot {
       if is_in_runs(region, a)
           and task.touches(a, b)

@@ -86,7 +86,7 @@ spec fn finds_candidates(specks: Task, trimming: Trim) -> Bool {
     and specks.under == trimming.under
     and every spot: Spot {
       if specks.picture.is_in_frame(spot.x, spot.y) {
-        specks.is_marked(spot) == (trimming.is_marked(spot) or trimming.is_at_edge(spot))
+        specks.is_protected(spot) == (trimming.is_marked(spot) or trimming.is_at_edge(spot))
       }
     }
 }

@@ -139,14 +139,14 @@ spec fn Surroundings.is_true(self, size: Int, kind: Kind, under: Size) -> Bool {
       band_has(@below, stride, x, y)
         == (0 <= y < rows_below and picture.has(x, @first_y + band_height + y))
     })
-    and @has_marks(@spared, @first_y)
-    and @has_marks(@spared_below, @first_y + band_height)
+    and @has_protected(@protected, @first_y)
+    and @has_protected(@protected_below, @first_y + band_height)
 }
 
-spec fn Surroundings.has_marks(self, marks: [u64], first_y: Int) -> Bool {
+spec fn Surroundings.has_protected(self, protected: [u64], first_y: Int) -> Bool {
   every x: Int, y: Int {
-    band_has(marks, words_for(@width), x, y)
-      == (0 <= y < band_height and @task.is_marked(Spot { x, y: first_y + y }))
+    band_has(protected, words_for(@width), x, y)
+      == (0 <= y < band_height and @task.is_protected(Spot { x, y: first_y + y }))
   }
 }
 
@@ -296,15 +296,16 @@ proof fn carry_reaches_ends(pixels: u64, open: u64, touched: u64) {
   ) by bits
 }
 
-// A small region that keeps off its window's sides is inside the frame, so only a mark can save it.
-proof fn only_marks_save(scope: Scope, words: [u64]) {
+// A small region that keeps off its window's sides is inside the frame, so only protection can save
+// it.
+proof fn only_protection_saves(scope: Scope, words: [u64]) {
   spec task = scope.task
 
   require scope.is_true(), scope.is_all(words), scope.left >= 0, scope.seed.y >= 0
   require scope.seed.y + scope.opens.size - 1 <= task.picture.height
 
   claim task.flips(scope.seed)
-    == not any spot: Spot { scope.finds(words, spot) and task.is_marked(spot) }
+    == not any spot: Spot { scope.finds(words, spot) and task.is_protected(spot) }
   claim every spot: Spot { task.joins(scope.seed, spot) == scope.finds(words, spot) }
   claim words.size + 1 < scope.opens.size and scope.finds(words, scope.seed)
 
@@ -322,11 +323,11 @@ spec fn Scope.is_placed_in(self, around: Surroundings, window: Window) -> Bool {
     and @seed.y == around.first_y + window.y
     and window.stride == words_for(around.width)
     and around.width == @task.picture.width
-    and around.has_marks(around.spared, around.first_y)
-    and around.has_marks(around.spared_below, around.first_y + band_height)
+    and around.has_protected(around.protected, around.first_y)
+    and around.has_protected(around.protected_below, around.first_y + band_height)
 }
 
-// Whether `found` is all of a region that hasn't been flipped, and that only a mark can save.
+// Whether `found` is all of a region that hasn't been flipped, and that only protection can save.
 spec fn Scope.is_ready_to_flip(
   self,
   band: [u64],
@@ -341,18 +342,18 @@ spec fn Scope.is_ready_to_flip(
     and window.y + found.size < share.height() + rows_past_band
     and @seed.y + found.size < @task.picture.height
     and (every spot: Spot { @task.joins(@seed, spot) == @finds(found, spot) })
-    and @task.flips(@seed) != @finds_mark(found)
+    and @task.flips(@seed) != @finds_protected(found)
     and share.is_partway(band, strips)
     and not share.did(band, strips, @seed)
 }
 
-spec fn Scope.finds_mark(self, found: [u64]) -> Bool {
-  any spot: Spot { @finds(found, spot) and @task.is_marked(spot) }
+spec fn Scope.finds_protected(self, found: [u64]) -> Bool {
+  any spot: Spot { @finds(found, spot) and @task.is_protected(spot) }
 }
 
-// The first `in_band` rows are checked against the band's marks, and the rest against the next
-// band's.
-proof fn marks_are_seen(
+// The first `in_band` rows are checked against the band's protected pixels, and the rest against
+// the next band's.
+proof fn protected_are_seen(
   scope: Scope,
   around: Surroundings,
   window: Window,
@@ -362,9 +363,9 @@ proof fn marks_are_seen(
   require scope.is_placed_in(around, window),
     in_band == min(found.size, band_height - window.y),
     found.size - in_band < band_height
-  claim scope.finds_mark(found)
-    == (window.is_any_marked(around.spared, window.y, found[..in_band])
-      or window.is_any_marked(around.spared_below, 0, found[in_band..]))
+  claim scope.finds_protected(found)
+    == (window.is_any_protected(around.protected, window.y, found[..in_band])
+      or window.is_any_protected(around.protected_below, 0, found[in_band..]))
 }
 
 proof fn scope_is_of(
@@ -545,13 +546,13 @@ proof fn surroundings_suit(
   halos: [Halo],
   n: Size,
   search: Search,
-  spare: Mask?,
+  protected: Mask?,
   task: Task,
 ) {
   spec stride = words_for(mask.width)
   spec size = stride * share_of(task, n).height()
 
-  require is_for(task, search, spare), picture.shows(mask, task.picture)
+  require is_for(task, search, protected), picture.shows(mask, task.picture)
   require n < halos.size, halos.size == (mask.height + band_height - 1) / band_height
   require mask.has_halo(halos[n], n * band_height, 1, rows_past_band)
   require identical(around.task, task),
@@ -564,23 +565,24 @@ proof fn surroundings_suit(
     around.above == halos[n].above
   }
 
-  require around.spared == band_of(spare, n), around.spared_below == band_of(spare, n + 1)
+  require around.protected == band_of(protected, n),
+    around.protected_below == band_of(protected, n + 1)
 
   claim identical(around.share(), share_of(task, n))
   claim around.suit(mask.band(n), size, search.kind, search.under)
 
   band_is_in_frame(mask, n)
   quotient(size, stride, share_of(task, n).height())
-  if spare is some(marks) {
-    band_is_in_frame(marks, n)
-    if n + 1 < halos.size { band_is_in_frame(marks, n + 1) }
+  if protected is some(area) {
+    band_is_in_frame(area, n)
+    if n + 1 < halos.size { band_is_in_frame(area, n + 1) }
   }
 
-  prove around.has_marks(around.spared, around.first_y)
-  prove around.has_marks(around.spared_below, around.first_y + band_height)
+  prove around.has_protected(around.protected, around.first_y)
+  prove around.has_protected(around.protected_below, around.first_y + band_height)
   prove around.share().is_fresh(mask.band(n))
 }
 
-spec fn band_of(spare: Mask?, n: Int) -> [u64] {
-  if spare is some(marks) and 0 <= n * band_height < marks.height { marks.band(n) } else { [] }
+spec fn band_of(protected: Mask?, n: Int) -> [u64] {
+  if protected is some(area) and 0 <= n * band_height < area.height { area.band(n) } else { [] }
 }
