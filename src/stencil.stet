@@ -156,8 +156,6 @@ spec fn is_patched(band: [u64], before: [u64], source: [u64], area: [u64], size:
   }
 }
 
-spec fn word_or_blank(band: [u64], at: Int) -> u64 { band.get(at) else 0 }
-
 proof fn patched_stays_clear(before: u64, source: u64, area: u64, padding: u64) {
   require before & padding == 0, source & padding == 0
   claim patched_word(before, source, area) & padding == 0
