@@ -121,16 +121,14 @@ simd fn flip(edit words: [u64]) {
 }
 
 // The pixels that are in either mask. Like the next three, it needs two masks of one size.
+//
+// All four make their claim by `has`, and `get`'s own claim says that it's the same. Keep it that
+// way round: the rules speak of `has`, and getting there from `get` takes long searches, which a
+// caller's release would have to repeat.
 pub fn Mask.union(take self, other: Mask) -> Mask {
   claim result.has_size_of(other)
-
-  // The rules speak of `has`, and getting there from `get` takes a long search.
   claim every x: Int, y: Int {
     result.has(x, y) == ((old self).has(x, y) or other.has(x, y))
-  }
-
-  claim every x: Int, y: Int {
-    result.get(x, y) == ((old self).get(x, y) or other.get(x, y))
   }
 
   @combined(other, (a, b) => a | b)
@@ -143,10 +141,6 @@ pub fn Mask.intersection(take self, other: Mask) -> Mask {
     result.has(x, y) == ((old self).has(x, y) and other.has(x, y))
   }
 
-  claim every x: Int, y: Int {
-    result.get(x, y) == ((old self).get(x, y) and other.get(x, y))
-  }
-
   @combined(other, (a, b) => a & b)
 }
 
@@ -157,10 +151,6 @@ pub fn Mask.without(take self, other: Mask) -> Mask {
     result.has(x, y) == ((old self).has(x, y) and not other.has(x, y))
   }
 
-  claim every x: Int, y: Int {
-    result.get(x, y) == ((old self).get(x, y) and not other.get(x, y))
-  }
-
   @combined(other, (a, b) => a & ~b)
 }
 
@@ -169,10 +159,6 @@ pub fn Mask.changes_from(take self, other: Mask) -> Mask {
   claim result.has_size_of(other)
   claim every x: Int, y: Int {
     result.has(x, y) == ((old self).has(x, y) != other.has(x, y))
-  }
-
-  claim every x: Int, y: Int {
-    result.get(x, y) == ((old self).get(x, y) != other.get(x, y))
   }
 
   @combined(other, (a, b) => a ^ b)
