@@ -44,18 +44,17 @@ pub spec fn Queue.outcome(self, mask: Mask) -> Picture {
 pub fn Queue.add(edit self, edit mask: Mask, operation: Operation, brush: Brush) {
   claim @outcome(mask) == operation.outcome((old self).outcome(old mask), brush)
 
-  next = sweep_for(operation, brush) else {
+  if sweep_for(operation, brush) is some(sweep) {
+    @add_sweep(edit mask, sweep)
+  } else {
     @finish(edit mask)
-    mask = if brush.as_box() is some(box) {
-      cropped = Brush.of_box(within_reach(box, mask.width, mask.height))
-      proof cropping_changes_nothing(operation, picture_of(mask), box, brush, cropped)
-      by_bars(mask, operation, cropped)
-    } else {
-      by_bars(mask, operation, brush)
-    }
-
-    return
+    mask = without_tiles(mask, operation, brush)
   }
+}
+
+// Joins a sweep to the one that's waiting, unless together they'd reach so far that they're slower.
+fn Queue.add_sweep(edit self, edit mask: Mask, take next: Sweep) {
+  claim @outcome(mask) == (old next).outcome((old self).outcome(old mask))
 
   if @waiting is some(earlier) {
     both = earlier.followed_by(next)
@@ -100,6 +99,16 @@ fn sweep_for(operation: Operation, brush: Brush) -> Sweep? {
   }
 
   made
+}
+
+// Does an operation by bars. A square or a rectangle is cropped first, so that a huge one is quick.
+fn without_tiles(take mask: Mask, operation: Operation, brush: Brush) -> Mask {
+  claim shows(result, operation.outcome(picture_of(old mask), brush))
+
+  box = brush.as_box() else return by_bars(mask, operation, brush)
+  cropped = Brush.of_box(within_reach(box, mask.width, mask.height))
+  proof cropping_changes_nothing(operation, picture_of(mask), box, brush, cropped)
+  by_bars(mask, operation, cropped)
 }
 
 // The offsets of a box that can lead from one pixel of a frame to another. Stamping by bars takes
