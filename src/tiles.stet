@@ -225,11 +225,7 @@ fn stamp_passes(
     }
 
     proof filled_row(blank_row, false)
-    prove if is_set_up {
-      every y in 0..row_count {
-        scene.is_row(tile[y], layout, setup.left, count + 1, top + y)
-      }
-    } by {
+    proof if is_set_up {
       prove every y in 0..row_count {
         scene.is_row(tile[y], layout, setup.left, count + 1, top + y)
       } by {
