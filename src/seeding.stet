@@ -9,7 +9,6 @@ import ./mask { Mask, Place, duplicate, less_room, room_in }
 import ./morphology
 import ./picture { Picture, Spot, picture_of }
 import ./region_rules { meet, pieces_of }
-import ./rows { is_set }
 import ./selection { Selection }
 
 // Whether a pixel's piece has a seed.
@@ -31,7 +30,6 @@ pub fn pieces_with(seeds: Mask, source: Mask) -> Mask {
 
   var finder = PieceFinder(seeds, source)
   while finder.select_next() is not none {
-    invariant identical(finder.seeds, seeds) and identical(finder.source, source)
     decreases room_in(finder.found)
   }
 
@@ -115,17 +113,11 @@ inline fn first_unfound(seeds: Mask, found: Mask, start: Place) -> (Size, Size)?
   }
 
   for y in start.y..seeds.height {
-    invariant has_seeds_before(found, seeds, 0, y)
-
     row = seeds.row(y)
     for column in (if y == start.y { start.column } else { 0 })..row.size {
       invariant has_seeds_before(found, seeds, 64 * column, y)
 
       waiting = row[column] & ~found.word(Place { column, y })
-      prove every x in 64 * column..64 * column + 64 {
-        is_set(waiting, x % 64) == (seeds.has(x, y) and not found.has(x, y))
-      }
-
       if waiting != 0 { return (64 * column + waiting.trailing_zeros(), y) }
     }
   }

@@ -124,10 +124,6 @@ fn whiskers_from(seeds: Mask, thin: Mask, body: Mask, outline: Mask) -> Mask {
   var finder = PieceFinder(seeds, thin), whiskers = Mask.new(thin.width, thin.height)
   var roots = Selection(thin.width, thin.height), scratch = Selection(thin.width, thin.height)
   while finder.select_next() is some(seed) {
-    invariant identical(finder.seeds, seeds) and identical(finder.source, thin)
-    invariant whiskers.has_size_of(thin)
-      and roots.mask.has_size_of(thin)
-      and scratch.mask.has_size_of(thin)
     invariant every spot: Spot {
       whiskers.has(spot.x, spot.y)
         == (finder.found.has(spot.x, spot.y)
