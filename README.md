@@ -1,8 +1,14 @@
 # cutout
 
-A Stet package that grows, shrinks and repairs one-bit product silhouettes, sixty-four pixels at a time. Give it a rough mask and a recipe, and it returns the cleaned mask, its bounds and the pixels that changed. Pixels that are marked keep or exclude stay as they are.
+This Stet package cleans up the rough masks that are used to cut a product out of a photo. It removes specks, fills holes, closes cracks, trims lint, and grows or shrinks the shape. It works on sixty-four pixels at a time, so most steps take a few milliseconds on a photo of fifty megapixels.
 
-Add it to your program with `stet add PATH/TO/THIS/FOLDER shop/cutout`, and then:
+A **mask** is a picture with one bit for each pixel, which says whether that pixel is **product** or **background**. Its edge is the **frame**. A **recipe** is a list of steps to do to a mask, in order. **Marks** are optional masks that show which pixels a recipe mustn't change.
+
+## Cleaning a mask
+
+Add the package to your program with `stet add PATH/TO/THIS/FOLDER shop/cutout`. Then load a mask, and give it to `cutout.clean` with a recipe.
+
+This program draws its mask as text, with `#` for product and `.` for background. It removes the speck at the top left, fills the hole and closes the crack. The speck at the top right stays, since it's marked keep.
 
 ```stet
 import shop/cutout { Brush, Marks, Mask }
@@ -35,11 +41,29 @@ fn main() {
 5 pixels changed
 ```
 
+The result of `clean(rough, recipe, marks)` has three fields. `mask` is the cleaned mask, and `changed` is a mask of the pixels that differ from the rough one. `bounds` is the smallest rectangle that holds the product, or none if no product is left.
+
 demo/main.stet is a longer example. Build it with `stet build demo/main.stet -o tmp/demo`, and run tmp/demo.
 
-## Recipes
+## Loading and saving masks
 
-`clean(rough, recipe, marks)` does the steps in order. Its result has `mask`, `changed`, and `bounds`, which is none if no product is left.
+A real mask usually comes from `Mask.from_gray` or `Mask.from_bits`, and goes back out by `to_gray` or `to_bits`. The package doesn't read or write image files. x counts from 0 at the left, and y from 0 at the top.
+
+| To | Call |
+|-|-|
+| Make a blank one | `Mask.new(width, height)` |
+| Convert a byte for each pixel, such as an alpha channel | `Mask.from_gray(width, height, bytes, threshold: 128)`, `to_gray()` |
+| Convert a bit for each pixel, packed as in PBM or a one-bit PNG | `Mask.from_bits(width, height, bytes)`, `to_bits()` |
+| Convert a drawing of `#` and `.` | `Mask.from_text(drawing)`, `text()` |
+| Read and paint | `get(x, y)`, `set(x, y, is_product)`, `fill(Rect { left, top, width, height })` |
+| Measure | `width`, `height`, `count()`, `bounds()` |
+| Combine | `inverted()`, `union(b)`, `intersection(b)`, `without(b)`, `changes_from(b)`, `patched(source, area)` |
+
+The readers fail on pixels that don't make a picture. Painting outside the frame, or combining masks of different sizes, is a caller's mistake and panics.
+
+## Steps
+
+A **brush** is the shape that some steps work with. It's `Brush.disk(radius)`, `Brush.square(radius)`, `Brush.diamond(radius)`, `Brush.rectangle(width, height)`, or any shape that you draw, by `Brush.from_mask(shape)`.
 
 | Step | What it does |
 |-|-|
@@ -51,11 +75,17 @@ demo/main.stet is a longer example. Build it with `stet build demo/main.stet -o 
 | `:trim_whiskers(brush, under: n)` | Removes each part of fewer than n pixels that's too thin for the brush and hangs off the outline by one root. See Whiskers, below. |
 | `:within(rect, step)` | Does any step, but changes only the pixels in a rectangle. See Rectangles, below. |
 
-A brush is `Brush.disk(radius)`, `Brush.square(radius)`, `Brush.diamond(radius)`, `Brush.rectangle(width, height)`, or any shape by `Brush.from_mask(shape)`.
+A step's size limit binds only that step. Growing or closing cracks may cover a hole of any size that's narrow enough, and shrinking may wear away any piece.
 
-`Marks { keep, exclude }` has two optional masks, and `clean` fails if one isn't the rough mask's size. No step changes a pixel that's in either. Also, a piece with a kept pixel isn't a speck, a hole with an excluded pixel isn't filled, and a thin part with either isn't trimmed. But growing, shrinking and closing cracks only spare the marked pixels themselves, so to save a detail from those, mark all of it.
+## Marks
 
-Marks protect pixels and don't paint them. Product that's marked exclude stays product, so it counts in the bounds, and `:grow` spreads from it. To force marked pixels on and off, start from `rough.union(keep).without(exclude)`.
+`Marks { keep, exclude }` has two optional masks, and `clean` fails if one isn't the rough mask's size. No step changes a pixel that's in either.
+
+A **dab**, which is as little as one marked pixel, can save a whole detail. A piece with a kept pixel isn't a speck, a hole with an excluded pixel isn't filled, and a thin part with either isn't trimmed. A dab of the other kind saves only its own pixels from the speck or the hole step.
+
+**Growing, shrinking and closing cracks spare only the marked pixels themselves.** To save a detail from those, mark all of it.
+
+**Marks protect pixels and don't paint them.** Product that's marked exclude stays product, so it counts in the bounds, and `:grow` spreads from it. To force marked pixels on and off, start from `rough.union(keep).without(exclude)`.
 
 ## Whiskers
 
@@ -124,62 +154,39 @@ A rectangle has at least one pixel, and may hang beyond the frame on any side. T
 
 **Trimming never cuts a whisker's tip loose.** A whisker that the edge crosses loses its pixels inside only if the rest of it still hangs on. Otherwise it stays whole. So a rectangle over a thread's tip shortens it, and one over just its base or its middle leaves it alone. To remove all of a whisker, cover all of it.
 
-## Masks
+## Speed and memory
 
-x counts from the left, and y from the top.
+These times are for a mask of fifty megapixels, on four cores at 2.1 GHz with AVX-512. bench/main.stet measures these and more.
 
-| To | Call |
-|-|-|
-| Make a blank one | `Mask.new(width, height)` |
-| Convert a byte for each pixel, such as an alpha channel | `Mask.from_gray(width, height, bytes, threshold: 128)`, `to_gray()` |
-| Convert a bit for each pixel, packed as in PBM or a one-bit PNG | `Mask.from_bits(width, height, bytes)`, `to_bits()` |
-| Convert a drawing of `#` and `.` | `Mask.from_text(drawing)`, `text()` |
-| Read and paint | `get(x, y)`, `set(x, y, is_product)`, `fill(Rect { left, top, width, height })` |
-| Measure | `width`, `height`, `count()`, `bounds()` |
-| Combine | `inverted()`, `union(b)`, `intersection(b)`, `without(b)`, `changes_from(b)`, `patched(source, area)` |
-
-The readers fail on pixels that don't make a picture. Painting outside the frame, or combining masks of different sizes, is a caller's mistake and panics.
-
-## Speed
-
-A studio's batch of 100 rough masks of 8688 by 5792 pixels takes about 0.6 s, on four cores at 2.1 GHz with AVX-512, or 0.9 s with AVX2. That's for reading each from gray, five steps, marks on half of them, the bounds, the count of changes and writing bits. It needs about 37 MB on top of the gray. bench/batch.stet measures it.
-
-`clean` takes over the rough mask's memory for `changed`. If you use the rough mask afterward, it's copied for you, which takes about 0.6 ms. These times include that copy, for a mask of 8660 by 5774. bench/main.stet measures them.
-
-| Recipe | Time |
+| Work | Time |
 |-|-:|
-| Grow by a disk or a square of radius 10, or of 100 | 1.7 ms, 8 ms |
-| Grow by a rectangle of 10 by 10, or a disk of radius 200 | 4 ms, 70 ms |
-| Close cracks with a disk of radius 10 | 2 ms |
+| Grow, shrink or close cracks with a disk of radius 10 | 2 ms |
 | Remove specks, or fill holes | 2 ms |
-| The same with a limit of a million pixels | 17 ms |
 | Remove specks, close cracks and fill holes, with marks | 3 ms |
-| Remove specks from pure noise, or fill a checkerboard's holes | 30 ms, 100 ms |
-| Trim 5,000 whiskers off a ragged outline, with a disk of radius 2 or 10 | 40 ms |
-| Find that mask's thin pixels, with a disk of radius 2 | 1 ms |
-| Trim pure noise, by its density, the brush and the limit | 0.1 to 1.3 s |
-| Close cracks with a disk of radius 10, in a small rectangle or in half of the frame | 2 ms, 3 ms |
-| Trim those whiskers with a disk of radius 2, in half of the frame | 55 ms |
+| Trim 5,000 whiskers off a ragged outline | 40 ms |
+| Remove specks from pure noise, or fill a checkerboard's holes | 30 to 100 ms |
+| Trim pure noise | 0.1 to 1.3 s |
 
-The fastest brushes are convex and symmetric both ways, such as disks, diamonds and squares, and reach at most 128 pixels from their center, or 64 to close cracks, trim or find thin pixels. Any other works on a few new masks, of up to the mask's size plus the brush's. Its time goes by that size too.
+A studio's batch of 100 such masks takes about 0.6 s, or 0.9 s with AVX2, from reading gray through five steps to writing bits. bench/batch.stet measures it.
 
-A `Brush.square` or a `Brush.rectangle` that's far larger than the mask costs about as much as one that just reaches across it from any pixel. However large it is, closing cracks takes under a millisecond on a tiny mask, and 0.3 s and 150 MB on one of 8660 by 5774.
+A mask of that size takes 6 MB. `clean` holds two, or about ten while it trims. It takes over the rough mask's memory, so that's copied for you if you use it afterward. Sparse marks are small, since a band of 256 rows that was never painted takes nothing.
 
-**A huge disk, diamond or drawn brush can use up your memory,** so check a radius that someone typed. Even on a tiny mask, closing cracks, trimming or finding thin pixels takes 100 MB at a radius of 10,000, and 900 MB at 30,000. That goes by the radius squared, so 100,000 needs about 10 GB.
+Some inputs cost much more:
 
-A mask of that size takes 6 MB, and `clean` holds two. A band of 256 rows that was never painted takes nothing, so sparse marks are small. If a limit is so large, or a pattern so fine, that specks or holes can't be flooded quickly, measuring them takes a few more masks, and 8 bytes for each run of pixels in a row. At worst, those runs take 200 MB, and the step takes a second or two.
-
-Trimming holds about ten masks, and measures the thin parts and the holes as the speck and hole steps do, with the same worst case. Then it counts the roots of those that could go, on one core, in a time that goes by their total size. The slowest patterns that were found fill the frame with thin parts: twelve million bristles take 1.5 s, and upright stripes with no limit take 2 to 4 s and 240 MB.
-
-A rectangle doesn't make a step faster, however small it is. The step is done on a copy of the whole mask, so it holds up to two more masks, or three if it has several rectangles. Trimming then floods the whiskers outside the rectangle, on one core, which adds about half a second for millions of bristles.
+- **A huge disk, diamond or drawn brush can use up your memory,** so check a radius that someone typed. Even on a tiny mask, closing cracks, trimming or finding thin pixels takes 100 MB at a radius of 10,000. That goes by the radius squared, so 100,000 needs about 10 GB.
+- **A huge square or rectangle costs about as much as one that just reaches across the mask** from any pixel. Closing cracks with one takes under a millisecond on a tiny mask, and 0.3 s and 150 MB at fifty megapixels.
+- **A speckled brush's time goes by its number of runs,** which are the unbroken stretches of pixels in its rows. Closing cracks at fifty megapixels took 0.8 s with one of 200 by 200, and 20 s with one of 1000 by 1000.
+- **Large or lopsided brushes are slower.** The fastest are convex and symmetric both ways, such as disks, diamonds and squares, and reach at most 128 pixels from their center, or 64 to close cracks, trim or find thin pixels. Any other works on a few new masks, of up to the mask's size plus the brush's, and its time goes by that size. Growing by a disk of radius 200 takes 70 ms.
+- **A very large limit or a very fine pattern makes specks and holes slower to measure.** At worst, that takes a second or two, a few more masks and another 200 MB. Trimming has the same worst case.
+- **Trimming counts roots on one core,** in a time that goes by the total size of the thin parts that could go. The slowest patterns that were found fill the frame with those, and take up to 4 s and 240 MB.
+- **A rectangle doesn't make a step faster, however small it is.** The step is done on a copy of the whole mask, so it holds up to two more masks. Trimming then floods the whiskers outside the rectangle, which adds about half a second for millions of them.
 
 ## What's proved
 
-These hold for every call that returns, on masks and brushes of any size.
+The Stet compiler proves these for all inputs, and not just for those that a test tries. They hold for every call that returns, on masks and brushes of any size.
 
 - **The cleaned mask is what the recipe gives when it's done pixel by pixel.** That's `pixel_by_pixel` in src/recipe_rules.stet, and the rules for each step are in src/brush_rules.stet, src/region_rules.stet, src/whisker_rules.stet and src/rectangle_rules.stet. They know nothing of words, bands, tiles or cores, so nothing leaks between row ends or goes wrong at a seam.
 - With no rectangle, `:fill_holes` fills a hole exactly when it's enclosed, is under the limit and has no pixel marked exclude, and `:remove_specks` removes a piece exactly when it's under the limit and has no pixel marked keep. Either way, only the unmarked pixels change.
-- Those rules don't bind the other steps. Growing or closing cracks may cover a hole of any size that's narrow enough, and shrinking may wear away any piece, apart from their marked pixels.
 - With no rectangle, `:trim_whiskers` removes a thin part, whole, exactly when it's under the limit, has one root, is exposed, and has no pixel that's marked or at the frame's edge. `thin_pixels` has exactly the thin pixels.
 - A step that has a rectangle changes nothing outside it. Inside, it does what it would with none, unless it's trimming and that would cut part of a whisker loose. Such a whisker stays whole.
 - A step with several rectangles gives the same result as with just their overlap, and changes nothing if there's none.
@@ -199,13 +206,13 @@ In case the pixel-by-pixel rules have a mistake of their own, proved.stet also p
 - Trimming never adds a pixel, cuts a piece in two or removes a whole piece.
 - Trimming leaves a thin part whole if it has a marked pixel, is as large as the limit, or has only product and small holes beside it.
 
-`clean` isn't proved to finish. Its main loops are: those that stamp the brush, and those that find and measure pieces, holes and thin parts.
+`clean` isn't proved to finish. Its main loops are proved to, which are those that stamp the brush, and those that find and measure pieces, holes and thin parts.
 
 ## What's only tested
 
-- `count`, `from_text`, `text`, `to_gray` and `to_bits`. So the proofs end at the cleaned mask, and don't cover writing it out.
-- The speed and the memory. test/large.stet has to clean fifty megapixels within 2 s. test/large_whiskers.stet has to trim as many within 2 s, or 15 s if they're noise. test/large_rectangles.stet has 2 s for a recipe with rectangles, and test/huge_brush.stet has 1 s for each use of a huge square. Memory is measured by hand.
-- That a program which adds the package can be released. Your first release proves the package's claims again, which takes about a minute on four cores. slow/release.sh releases the two programs above, and one that uses every call, each in a new project.
-- That a valid call doesn't panic, except for `get`, where that's proved. Indexes and sums that aren't proved safe are checked at run time.
+- `count`, `from_text`, `text`, `to_gray` and `to_bits` are only tested. So the proofs end at the cleaned mask, and don't cover writing it out.
+- The speed is tested by scripts. test/large.stet has to clean fifty megapixels within 2 s. test/large_whiskers.stet has to trim as many within 2 s, or 15 s if they're noise. test/large_rectangles.stet has 2 s for a recipe with rectangles, and test/huge_brush.stet has 1 s for each use of a huge square. Memory is measured by hand.
+- slow/release.sh tests that a program which adds the package can be released. It releases the two programs above, and one that uses every call, each in a new project. Your own first release proves the package's claims again, which takes about a minute on four cores.
+- It's only tested that a valid call doesn't panic, except for `get`, where that's proved. Indexes and sums that aren't proved safe are checked at run time.
 
 The tests also compare each step, and whole recipes, with a second pixel-by-pixel version (test/plain.stet), which shares nothing with the proved rules. They use generated masks, brushes, marks and rectangles, with rows that end at and around a word's end, marks at the seams between bands, and masks that take several bands, tiles and cores. They also use every mask of 4 by 4 for specks, holes and whiskers, and five masks of fifty megapixels.
