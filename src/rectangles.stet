@@ -45,7 +45,7 @@ fn unwrap(step: Step, frame: Rect) -> (read Step, Rect?) {
   }
 
   claim every x: Int, y: Int {
-    is_in(result.1, x, y) == (frame.has(x, y) and may_change(step, x, y))
+    area_has(result.1, x, y) == (frame.has(x, y) and may_change(step, x, y))
   }
 
   :within(area, inner) = step else return (step, frame)
@@ -57,7 +57,7 @@ fn unwrap(step: Step, frame: Rect) -> (read Step, Rect?) {
 // anywhere.
 fn overlap(inside: Rect?, area: Rect) -> Rect? {
   claim every x: Int, y: Int {
-    is_in(result, x, y) == (is_in(inside, x, y) and area.has(x, y))
+    area_has(result, x, y) == (area_has(inside, x, y) and area.has(x, y))
   }
 
   box = try inside
@@ -75,7 +75,7 @@ fn overlap(inside: Rect?, area: Rect) -> Rect? {
 fn pixels_of(inside: Rect?, width: Side, height: Side) -> Mask {
   claim result.width == width, result.height == height
   claim every x in 0..width {
-    every y in 0..height { result.has(x, y) == is_in(inside, x, y) }
+    every y in 0..height { result.has(x, y) == area_has(inside, x, y) }
   }
 
   var pixels = Mask.new(width, height)
@@ -84,7 +84,7 @@ fn pixels_of(inside: Rect?, width: Side, height: Side) -> Mask {
 }
 
 // Whether a pixel is in a rectangle, where none stands for an empty one.
-spec fn is_in(area: Rect?, x: Int, y: Int) -> Bool { area is some(box) and box.has(x, y) }
+spec fn area_has(area: Rect?, x: Int, y: Int) -> Bool { area is some(box) and box.has(x, y) }
 
 // Takes the pixels in the area from `after`, and leaves the rest.
 fn confine(take before: Mask, after: Mask, area: Mask) -> Mask {
