@@ -206,7 +206,7 @@ In case the pixel-by-pixel rules have a mistake of their own, proved.stet also p
 - Trimming never adds a pixel, cuts a piece in two or removes a whole piece.
 - Trimming leaves a thin part whole if it has a marked pixel, is as large as the limit, or has only product and small holes beside it.
 
-`clean` isn't proved to finish. Its main loops are proved to, which are those that stamp the brush, and those that find and measure pieces, holes and thin parts.
+`clean` as a whole isn't proved to finish. The loops that stamp the brush, and those that find and measure pieces, holes and thin parts, are proved to end.
 
 ## What's only tested
 
