@@ -63,10 +63,6 @@ internal inline fn Mask.edit_bands_with<T: Copy>(
     edit bands = all_bands.chunk_up_to(task, per_task)
     edit own_notes = notes.chunk_up_to(task, per_task)
     for at in 0..bands.size {
-      invariant every n in at..bands.size {
-        bands[n] == before.bands[first + n] and identical(own_notes[n], (old notes)[first + n])
-      }
-
       invariant every n in 0..at {
         is_worked(before, first + n, (old notes)[first + n], work, bands[n], own_notes[n])
       }

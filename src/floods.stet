@@ -211,7 +211,6 @@ inline fn runs_of(open: u64, touched: u64) -> u64 {
   var runs = (open & ~(open +% seeds)) | seeds
   proof {
     prove runs == carried(open, touched)
-    as_words((runs <<% 1) & open, runs)
     prove every others: u64 {
       if is_within(touched, others) and is_whole(others, open) { is_within(runs, others) }
     } by {
@@ -223,7 +222,6 @@ inline fn runs_of(open: u64, touched: u64) -> u64 {
 
   // A later run may still lack its start.
   while (runs >> 1) & open & ~runs != 0 {
-    invariant is_within(touched, runs) and is_within(runs, open)
     invariant every bit in 1..64 {
       if is_set(open, bit) and is_set(runs, bit - 1) { is_set(runs, bit) }
     }

@@ -36,7 +36,6 @@ pub fn run_recipe(rough: Mask, recipe: [Step], marks: Marks) -> Mask {
     }
 
     proof picture.same_pixels(queue.outcome(current), restored(proposed, picture_of(rough), marks))
-    prove recipe[..done + 1][..done] == recipe[..done]
   }
 
   if not is_marked_anywhere { queue.finish(edit current) }  // Otherwise it's empty.

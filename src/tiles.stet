@@ -308,14 +308,11 @@ simd fn load_rows(edit tile: [TileRow], words: [u64], layout: Layout, setup: Til
   (left_margin, in_frame, flip) =
     (setup.left_margin, setup.in_frame, flip_for(layout.inverts_first))
   for y in 0..tile.size {
-    invariant every done in 0..y { is_loaded(tile[done], words, done, layout, setup.left) }
-
     start = y * stride + setup.left - 8
     if 0 <= start <= words.size - window_words {
       for line in 1..5 { words.prefetch(start + 8 * stride + 8 * line) }
       window = words[start..start + window_words]
       load_row(edit tile[y], window, step, left_margin, flip, in_frame)
-      proof window_is_row(tile[y], window, words, y, layout, setup)
     } else {
       var window = [u64(0); window_words]
       for at in max(start, 0)..min(start + window_words, words.size) {

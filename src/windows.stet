@@ -98,12 +98,7 @@ fn flip_strips(edit mask: Mask, strips: [Strip], edit runs: List<Run>) {
     (mask.has(spot.x, spot.y) != (old mask).has(spot.x, spot.y)) == is_in_strips(strips, spot)
   }
 
-  for done, strip in strips {
-    invariant every spot: Spot {
-      (mask.has(spot.x, spot.y) != (old mask).has(spot.x, spot.y))
-        == is_in_strips(strips[..done], spot)
-    }
-
+  for strip in strips {
     spec before = mask
     rows.list_runs([strip.pixels], strip.y, edit runs)
     for at, run in runs {
@@ -359,7 +354,6 @@ inline fn find_tops(
 
   whole = words.size - words.size % 64
   for number in 0..words.size / 64 {
-    invariant is_rising(with_tops, first + 64 * number) and (old with_tops).is_prefix_of(with_tops)
     invariant every at in 0..64 * number {
       if top_ends(words[at], above[at], kind) != 0 { is_listed(with_tops, first + at) }
     }

@@ -282,7 +282,6 @@ proof fn has_found_all(scope: Scope, found: Found, depth: Int) {
       spec n = a.y - scope.seed.y + 1
       spec m = b.y - scope.seed.y + 1
       spec bit = b.x - scope.left
-      prove 1 <= a.x - scope.left <= 62
       prove scope.is_settled(n - 1, row_of(found, depth, n - 1), found[n])
       region_rules.joins_neighbor(scope.task, scope.seed, a, b)
       prove b == scope.spot(m, bit)

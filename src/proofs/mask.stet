@@ -78,9 +78,6 @@ pub proof fn band_is_in_frame(mask: Mask, number: Int) {
     if band_has(band, stride, x, y) {
       x < mask.width and y < band_height and number * band_height + y < mask.height
     }
-  } by {
-    spec at = y * stride + x / 64
-    prove band[at] & padding_at(at, mask.width) == 0
   }
 }
 

@@ -238,36 +238,6 @@ spec fn is_from_window(
   }
 }
 
-proof fn window_is_row(
-  row: TileRow,
-  window: [u64],
-  words: [u64],
-  y: Size,
-  layout: Layout,
-  setup: TileSetup,
-) {
-  spec stride = words_for(layout.width)
-
-  require setup.suits(layout),
-    is_from_window(
-      row,
-      window,
-      layout.strip_words,
-      setup.left_margin,
-      flip_for(layout.inverts_first),
-      setup.in_frame,
-    )
-  require every at, word in window { word == (words.get(y * stride + setup.left - 8 + at) else 0) }
-
-  claim every cell: Cell {
-    x = layout.strip_start(setup.left, cell.strip) + cell.x
-    if layout.is_inside(cell, 0) {
-      row_has(row, cell.strip, cell.x)
-        == (0 <= x < layout.width and band_has(words, stride, x, y) != layout.inverts_first)
-    }
-  }
-}
-
 // A sweep of some picture, as seen from the band that starts at row `first_y`.
 spec data Scene { picture: Picture, sweep: Sweep, first_y: Int }
 
